@@ -1,0 +1,49 @@
+// Numbers, characters and lists in a stream of bits, as the front of a dictionary stores them.
+import cursor/bits
+import ./coder { Width }
+import ./damage { Damaged }
+
+// Returns the number of bits that it takes to tell this many things apart.
+pub fn width_for(count: Size) -> Width { u32(max(count - 1, 0)).bit_width() }
+
+// Writes the Elias gamma code of the next number up, so that 0 takes one bit.
+pub fn put_number(edit writer: bits.Writer, number: u32) {
+  width = (u64(number) + 1).bit_width() - 1
+  writer.unary(u32(width))
+  writer.put(Int(number) + 1, width)
+}
+
+pub fn get_number(edit reader: bits.Reader) -> u32 {
+  width = reader.unary() catch _ { fail Damaged.malformed }
+  if width > 32 { fail Damaged.malformed }
+  u32.of((1 << width) + Int(get_bits(edit reader, width)) - 1) else fail Damaged.malformed
+}
+
+pub fn get_bits(edit reader: bits.Reader, width: Width) -> u32 {
+  u32(reader.unsigned(width) catch _ { fail Damaged.malformed })
+}
+
+pub fn put_flag(edit writer: bits.Writer, flag: Bool) { writer.put(Int(flag), 1) }
+
+pub fn get_flag(edit reader: bits.Reader) -> Bool { get_bits(edit reader, 1) == 1 }
+
+pub fn put_char(edit writer: bits.Writer, char: Char) { put_number(edit writer, u32(Int(char))) }
+
+pub fn get_char(edit reader: bits.Reader) -> Char {
+  Char.of(get_number(edit reader)) else fail Damaged.malformed
+}
+
+pub fn put_list<T>(edit writer: bits.Writer, items: [T], put_item: fn(edit bits.Writer, T)) {
+  put_number(edit writer, u32(items.size))
+  for item in items { put_item(edit writer, item) }
+}
+
+// Each item has to take at least one bit, so that a false count runs into the end of the input.
+pub fn get_list<T>(
+  edit reader: bits.Reader,
+  get_item: fn(edit bits.Reader) -> T fails Damaged,
+) -> List<T> {
+  var items = List<T>()
+  for _ in 0..get_number(edit reader) { items.push(get_item(edit reader)) }
+  items
+}

@@ -1,0 +1,63 @@
+const small_layout = Layout { feature_widths: [5, 5, 2], outcome_width: 3 }
+
+fn leaf_of(outcomes: [Outcome]) -> Node {
+  :leaf(outcomes.map(outcome => Choice { outcome, confidence: 12 }))
+}
+
+// Predicts 1 if the second feature is 9, and otherwise 2, with 5 as its usual correction.
+fn small_tree() -> Tree {
+  question = Question { feature: 1, value: 9 }
+  Tree { layout: small_layout, root: :branch(question, leaf_of([1]), leaf_of([2, 5])) }
+}
+
+fn written(tree: Tree) -> List<u8> {
+  var writer = bits.Writer.new()
+  put(edit writer, tree)
+  writer.finish()
+}
+
+fn read_back(tree: Tree) -> Tree {
+  bytes = written(tree)
+  var reader = bits.reader(bytes)
+  get(edit reader, small_layout.feature_widths)
+}
+
+expect small_tree().predict([9; max_features]) == 1
+expect small_tree().predict([8; max_features]) == 2
+
+test "any outcome can be coded, whether or not its leaf expects it" {
+  context: Context = [each(8, 9); max_features]
+  outcome = u32(each(0..8))
+  var encoder = Encoder.new()
+  small_tree().encode(edit encoder, context, outcome)
+  message = encoder.finish()
+
+  var decoder = Decoder.new(message)
+  expect small_tree().decode(edit decoder, context) == outcome
+}
+
+test "a tree reads back, and occupies the bits that its layout says" {
+  bytes = written(small_tree())
+  var reader = bits.reader(bytes)
+  expect get(edit reader, small_layout.feature_widths) == small_tree()
+
+  question_size = small_layout.question_size(Question { feature: 1, value: 9 })
+  expect (question_size, small_layout.leaf_size(1), small_layout.leaf_size(2)) == (8, 9, 17)
+  expect reader.position == 5 + 8 + 9 + 17  // The outcomes' width takes the first five.
+}
+
+test "a tree that's too deep is refused" {
+  var tree = Tree { layout: small_layout, root: leaf_of([0]) }
+  question = Question { feature: 0, value: 0 }
+  for _ in 0..max_questions { tree.root = :branch(question, leaf_of([1]), tree.root) }
+  expect read_back(tree) == tree
+
+  tree.root = :branch(question, leaf_of([1]), tree.root)
+  expect read_back(tree) fails Damaged.malformed
+}
+
+test "a question about a feature that doesn't exist is refused" {
+  layout = Layout { feature_widths: [5, 5, 2, 2], outcome_width: 3 }
+  root = Node.branch(Question { feature: 3, value: 0 }, leaf_of([1]), leaf_of([2]))
+  expect read_back(Tree { layout, root }) fails Damaged.malformed
+}
