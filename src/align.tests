@@ -1,0 +1,40 @@
+import ./helpers { Line }
+import ./word_list { Entry }
+
+fn transcripts_of(entries: [Entry]) -> List<Transcript> {
+  entries.map(entry => Transcript { spelling: entry.spelling, sounds: entry.pronunciations[0] })
+}
+
+// Shows how this line is aligned, when it's among the English sample.
+fn aligned_in_english(line: Str) -> Text {
+  entries = word_list.parse(helpers.english) + word_list.parse(line)
+  transcripts = transcripts_of(entries)
+  align(transcripts)[entries.size - 1].join("|")
+}
+
+test "English letters find their own sounds" {
+  expect aligned_in_english("box B AA K S") == "B|AA|K S"
+  expect aligned_in_english("knight N AY T") == "|N|AY|||T"
+  expect aligned_in_english("cake K EY K") == "K|EY|K|"
+  expect aligned_in_english("smells S M EH L Z") == "S|M|EH|L||Z"
+}
+
+test "more sounds than the letters can take are spread evenly" {
+  expect aligned_in_english("w D AH B AH L Y UW") == "D AH B AH L Y UW"
+  expect aligned_in_english("mr M IH S T ER") == "M IH|S T ER"
+}
+
+test "long words are aligned, up to the search's limit and past it" {
+  size = each(max_searched_letters, max_searched_letters + 1, 1000)
+  sounds = List.filled_by(2 * size, at => "S{at}").join(" ")
+  expect aligned_in_english("{"e".repeat(size)} {sounds}").replace("|", " ") == sounds
+}
+
+test "each letter gets a run, and the runs make up the pronunciation" (lines: List<Line>) {
+  entries = helpers.entries_of(lines)
+  transcripts = transcripts_of(entries)
+  for at, runs in align(transcripts) {
+    expect runs.size == transcripts[at].spelling.char_count()
+    expect runs.filter(run => run != "").join(" ") == transcripts[at].sounds
+  }
+}

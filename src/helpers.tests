@@ -1,0 +1,33 @@
+import ./word_list { Entry }
+
+pub const english: [u8] = embed "../samples/english.txt"
+
+// There are few of each, so that generated words often share their beginnings and their sounds.
+pub table Glyph | text: Str {
+  a             | "a"
+  b             | "b"
+  capital       | "A"
+  accented      | "é"
+  han           | "語"
+}
+
+pub table Symbol | text: Str {
+  ah             | "AH0"
+  b              | "B"
+  esh            | "ʃ"
+  stop           | "?"
+}
+
+pub type Glyphs = List<Glyph> where it.size > 0
+pub type Symbols = List<Symbol> where it.size > 0
+pub data Line { glyphs: Glyphs, symbols: Symbols }
+
+pub fn spelled(glyphs: [Glyph]) -> Text { glyphs.map(glyph => glyph.text).join("") }
+
+pub fn Line.sounds(self) -> Text { @symbols.map(symbol => symbol.text).join(" ") }
+
+pub fn text_of(lines: [Line]) -> Text {
+  lines.map(line => "{spelled(line.glyphs)} {line.sounds()}\n").join("")
+}
+
+pub fn entries_of(lines: [Line]) -> List<Entry> { word_list.parse(text_of(lines)) }
