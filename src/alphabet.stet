@@ -1,0 +1,54 @@
+// Numbers the characters that a dictionary's spellings use, from the commonest to the rarest.
+import cursor/bits
+import ./fields
+import ./tree { FeatureWidth }
+
+pub type Letter = u32
+
+pub type Alphabet { pub readonly chars: List<Char>, ids: Map<Char, Letter> }
+
+fn Alphabet.new(take chars: List<Char>) -> Alphabet {
+  var ids = Map<Char, Letter>()
+  for id, char in chars { ids[char] = u32(id) }
+  Alphabet { chars, ids }
+}
+
+pub fn learn(spellings: [Str]) -> Alphabet {
+  var counts = Map<Char, Int>()
+  for spelling in spellings {
+    for char in spelling.chars { counts.increment(char) }
+  }
+
+  Alphabet.new(counts.entry_list().sorted_by(entry => -entry.value).map(entry => entry.key))
+}
+
+// Returns none if one of the characters isn't in the alphabet.
+pub fn Alphabet.letters_of(self, spelling: Str) -> List<Letter>? {
+  var letters = List<Letter>()
+  for char in spelling.chars { letters.push(try @ids.get(char)) }
+  letters
+}
+
+pub fn Alphabet.spelling_of(self, letters: [Letter]) -> Text {
+  var spelling = ""
+  for letter in letters { spelling.push_char(@chars[letter]) }
+  spelling
+}
+
+// Returns a letter as a tree sees it. Beyond the word's ends that's 0, and in a very large alphabet
+// the rare letters all look alike.
+pub inline fn code_at(letters: [Letter], at: Int) -> u8 {
+  if letters.get(at) is some(letter) { u8(min(letter, 254)) + 1 } else { 0 }
+}
+
+pub fn Alphabet.code_count(self) -> Size { min(@chars.size, 255) + 1 }
+
+pub fn Alphabet.code_width(self) -> FeatureWidth { fields.width_for(@code_count()) }
+
+pub fn put(edit writer: bits.Writer, alphabet: Alphabet) {
+  fields.put_list(edit writer, alphabet.chars, fields.put_char)
+}
+
+pub fn get(edit reader: bits.Reader) -> Alphabet {
+  Alphabet.new(fields.get_list(edit reader, fields.get_char))
+}
