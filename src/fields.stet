@@ -1,4 +1,4 @@
-// Numbers, characters and lists in a stream of bits, as the front of a dictionary stores them.
+// Numbers, text and lists in a stream of bits, as the front of a dictionary stores them.
 import cursor/bits
 import ./coder { Width }
 import ./damage { Damaged }
@@ -31,6 +31,16 @@ pub fn put_char(edit writer: bits.Writer, char: Char) { put_number(edit writer, 
 
 pub fn get_char(edit reader: bits.Reader) -> Char {
   Char.of(get_number(edit reader)) else fail Damaged.malformed
+}
+
+pub fn put_text(edit writer: bits.Writer, text: Text) {
+  put_list(edit writer, text.char_list(), put_char)
+}
+
+pub fn get_text(edit reader: bits.Reader) -> Text {
+  var text = ""
+  for _ in 0..get_number(edit reader) { text.push_char(get_char(edit reader)) }
+  text
 }
 
 pub fn put_list<T>(edit writer: bits.Writer, items: [T], put_item: fn(edit bits.Writer, T)) {

@@ -1,0 +1,44 @@
+const toy_letters = "aceilmnost"
+const hard: Reading = 0
+const soft: Reading = 1
+
+fn toy_alphabet() -> Alphabet { alphabet.learn([toy_letters]) }
+
+fn lettered(spelling: Str) -> List<Letter> {
+  toy_alphabet().letters_of(spelling) else panic("the tests keep to the alphabet")
+}
+
+// Learns a language in which c is soft before e or i, and each other letter has one reading.
+fn toy_rules() -> Rules {
+  var words = List<Word>()
+  for before in toy_letters.chars {
+    for after in toy_letters.chars {
+      reading = if after is 'e' | 'i' { soft } else { hard }
+      words.push(Word { letters: lettered("{before}c{after}"), variants: [[0, reading, 0]] })
+    }
+  }
+
+  learn(toy_alphabet(), words)
+}
+
+test "a rule carries over to words that it wasn't learned from" {
+  expect toy_rules().predict(lettered("accent")) == [0, hard, soft, 0, 0, 0]
+  expect toy_rules().branch_count() == 2
+}
+
+// Codes one pronunciation, checks that it reads back, and returns its size.
+fn coded_size(spelling: Str, variant: [Reading]) -> Size {
+  learned = toy_rules()
+  var encoder = Encoder.new()
+  learned.encode(edit encoder, lettered(spelling), variant)
+  message = encoder.finish()
+
+  var decoder = Decoder.new(message)
+  expect learned.decode(edit decoder, lettered(spelling)) == variant
+  message.size
+}
+
+test "only the sounds that break the rules take up room" {
+  expect coded_size("cececece", [soft, 0, soft, 0, soft, 0, soft, 0]) == 1
+  expect coded_size("cececece", [hard, 0, hard, 0, soft, 0, soft, 0]) > 2
+}
