@@ -1,0 +1,155 @@
+// All that's learned from a word list, and the blocks of words that it codes.
+//
+// A block is one message of the arithmetic coder, and can be read without any other. Each of its
+// words is a spelling, and then each pronunciation followed by whether there's another.
+import cursor/bits
+import ./align { Transcript }
+import ./alphabet { Alphabet, Letter }
+import ./coder { Decoder, Encoder }
+import ./grow { Sample }
+import ./phonics { Rules, Word }
+import ./readings { Readings }
+import ./speller { Speller }
+import ./tree { Context, FeatureWidths, Outcome, Tree, max_features }
+import ./word_list { Entry }
+
+// Larger blocks pack a little tighter, but a lookup decodes half of one on average.
+pub const block_size = 32
+
+pub data Model {
+  alphabet: Alphabet,
+  speller: Speller,
+  readings: Readings,
+  rules: Rules,
+  has_another: Tree,
+}
+
+// Returns the model, and the words in its terms, sorted by their letters.
+pub fn learn(entries: [Entry]) -> (Model, List<Word>) {
+  known = alphabet.learn(entries.map(entry => entry.spelling[..]))
+  (collected, words) = aligned_words(entries, known)
+  model = Model {
+    speller: speller.learn(known, neighbors(words)),
+    readings: collected,
+    rules: phonics.learn(known, words),
+    has_another: grow.learn(words.flat_map(word => variant_samples(word)), variant_widths),
+    alphabet: known,
+  }
+
+  (model, words)
+}
+
+fn aligned_words(entries: [Entry], known: Alphabet) -> (Readings, List<Word>) {
+  var transcripts = List<Transcript>()
+  for entry in entries {
+    for sounds in entry.pronunciations {
+      transcripts.push(Transcript { spelling: entry.spelling, sounds })
+    }
+  }
+
+  alignments = align.align(transcripts)
+  var collector = readings.Collector.new(known.chars.size), words = List<Word>(), used = 0
+  for entry in entries {
+    letters = known.letters_of(entry.spelling) else panic("the alphabet came from these words")
+    variants = alignments[used..used + entry.pronunciations.size].map(runs => {
+      List.filled_by(letters.size, at => collector.add(letters[at], runs[at]))
+    })
+
+    used += variants.size
+    words.push(Word { letters, variants })
+  }
+
+  words.sort_with((a, b) => a.letters < b.letters)
+  (collector.finish(), words)
+}
+
+// Pairs each spelling with the one before it in its block.
+fn neighbors(words: [Word]) -> List<([Letter], [Letter])> {
+  var pairs = List<([Letter], [Letter])>()
+  for at, word in words {
+    previous = if at % block_size == 0 { word.letters[..0] } else { words[at - 1].letters[..] }
+    pairs.push((previous, word.letters[..]))
+  }
+
+  pairs
+}
+
+// Whether a word has another pronunciation is predicted from how many it has had, and its length.
+const variant_widths: FeatureWidths = [2, 4]
+
+fn variant_context(letters: [Letter], done: Size) -> Context {
+  var context: Context = [0; max_features]
+  context[0] = u8(min(done, 3))
+  context[1] = u8(min(letters.size, 15))
+  context
+}
+
+fn variant_sample(word: Word, done: Size) -> Sample {
+  outcome: Outcome = if done < word.variants.size { 1 } else { 0 }
+  Sample { context: variant_context(word.letters, done), outcome }
+}
+
+fn variant_samples(word: Word) -> List<Sample> {
+  List.filled_by(word.variants.size, at => variant_sample(word, at + 1))
+}
+
+pub fn Model.encode_block(self, words: [Word]) -> List<u8> {
+  var encoder = Encoder.new()
+  for at, word in words {
+    @encode_word(edit encoder, words.get(at - 1) else Word {}, word)
+  }
+
+  encoder.finish()
+}
+
+fn Model.encode_word(self, edit encoder: Encoder, previous: Word, word: Word) {
+  @speller.encode(edit encoder, previous.letters, word.letters)
+  for at, variant in word.variants {
+    @rules.encode(edit encoder, word.letters, variant)
+    sample = variant_sample(word, at + 1)
+    @has_another.encode(edit encoder, sample.context, sample.outcome)
+  }
+}
+
+// Turns a word into the next one in its block. The first follows an empty word.
+pub fn Model.decode_word(self, edit decoder: Decoder, edit word: Word) {
+  @speller.decode(edit decoder, edit word.letters)
+  word.variants.clear()
+  loop {
+    word.variants.push(@rules.decode(edit decoder, word.letters))
+    context = variant_context(word.letters, word.variants.size)
+    if @has_another.decode(edit decoder, context) == 0 { return }
+  }
+}
+
+pub fn Model.first_spelling(self, block: [u8]) -> List<Letter> {
+  var decoder = Decoder.new(block), letters = List<Letter>()
+  @speller.decode(edit decoder, edit letters)
+  letters
+}
+
+pub fn Model.entry_of(self, word: Word) -> Entry {
+  Entry {
+    spelling: @alphabet.spelling_of(word.letters),
+    pronunciations: word.variants.map(variant => @readings.pronounce(word.letters, variant)),
+  }
+}
+
+pub fn put(edit writer: bits.Writer, model: Model) {
+  alphabet.put(edit writer, model.alphabet)
+  speller.put(edit writer, model.speller)
+  readings.put(edit writer, model.readings)
+  phonics.put(edit writer, model.rules)
+  tree.put(edit writer, model.has_another)
+}
+
+pub fn get(edit reader: bits.Reader) -> Model {
+  known = alphabet.get(edit reader)
+  Model {
+    speller: speller.get(edit reader, known),
+    readings: readings.get(edit reader, known.chars.size),
+    rules: phonics.get(edit reader, known),
+    has_another: tree.get(edit reader, variant_widths),
+    alphabet: known,
+  }
+}

@@ -1,0 +1,35 @@
+import ./helpers { Line }
+
+// Codes the entries in blocks, and decodes each with a model that has been stored and loaded.
+fn through_blocks(entries: [Entry]) -> List<Entry> {
+  (learned, words) = learn(entries)
+  var writer = bits.Writer.new()
+  put(edit writer, learned)
+  stored = writer.finish()
+
+  var reader = bits.reader(stored), decoded = List<Entry>()
+  loaded = get(edit reader)
+  expect loaded == learned
+  for group in words.chunks(block_size) {
+    block = learned.encode_block(group)
+    expect loaded.first_spelling(block) == group[0].letters
+
+    var decoder = Decoder.new(block), word = Word {}
+    for _ in group {
+      loaded.decode_word(edit decoder, edit word)
+      decoded.push(loaded.entry_of(word))
+    }
+  }
+
+  decoded.sorted_by(entry => entry.spelling[..])
+}
+
+test "the English sample reads back" {
+  entries = word_list.parse(helpers.english)
+  expect through_blocks(entries) == entries
+}
+
+test "any words read back" (lines: List<Line>) {
+  entries = helpers.entries_of(lines)
+  expect through_blocks(entries) == entries
+}
