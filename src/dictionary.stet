@@ -1,0 +1,124 @@
+// The packed dictionary. Inside its envelope, it has:
+//
+//   the model
+//   the number of words
+//   the width of a block's size, and then each block's size in bytes
+//   zeros up to a whole byte
+//   the blocks
+//
+// There's no index of spellings. A lookup does a binary search on the blocks' first words.
+import parallel
+import cursor/bits
+import ./alphabet { Letter }
+import ./coder { Decoder, Width }
+import ./damage { Damaged }
+import ./envelope
+import ./fields
+import ./model { Model, block_size }
+import ./phonics { Word }
+import ./word_list { Entry }
+
+data Block { word_count: Size, bytes: [u8] }
+
+pub type Dictionary { pub readonly model: Model, blocks: List<Block> }
+
+// The words have to be sorted by their letters.
+pub fn write(learned: Model, words: [Word]) -> List<u8> {
+  blocks = parallel.map(words.chunks(block_size).list(), group => learned.encode_block(group))
+  size_width = fields.width_for((blocks.map(block => block.size).max() else 0) + 1)
+
+  var writer = bits.Writer.new()
+  model.put(edit writer, learned)
+  fields.put_number(edit writer, u32(words.size))
+  fields.put_number(edit writer, u32(size_width))
+  for block in blocks { writer.put(block.size, size_width) }
+
+  var contents = writer.finish()
+  for block in blocks { contents.extend(block) }
+  envelope.seal(contents)
+}
+
+// Loads the model. The blocks stay packed, where they are in `file`.
+pub fn open(file: [u8]) -> Dictionary {
+  claim if succeeds { envelope.is_sealed(file) }
+
+  contents = envelope.unseal(file)
+  var reader = bits.reader(contents)
+  loaded = model.get(edit reader)
+  word_count = Int(fields.get_number(edit reader))
+  sizes = get_block_sizes(edit reader, word_count.ceil_div(block_size))
+
+  var blocks = List<Block>(), rest = contents.last_items(reader.remaining() / 8)
+  for at, size in sizes {
+    if size > rest.size { fail Damaged.malformed }
+    blocks.push(Block {
+      word_count: min(word_count - at * block_size, block_size),
+      bytes: rest[..size],
+    })
+
+    rest = rest[size..]
+  }
+
+  if not rest.is_empty() { fail Damaged.malformed }
+  Dictionary { model: loaded, blocks }
+}
+
+fn get_block_sizes(edit reader: bits.Reader, count: Size) -> List<u32> {
+  width = Width.of(fields.get_number(edit reader)) else fail Damaged.malformed
+  var sizes = List<u32>()
+  for _ in 0..count {
+    size = fields.get_bits(edit reader, width)
+    if size == 0 { fail Damaged.malformed }
+    sizes.push(size)
+  }
+
+  sizes
+}
+
+pub fn Dictionary.find(self, spelling: Str) -> Word? {
+  // A word that's only similar is never passed off as this one.
+  claim if succeeds and result is some(word) {
+    @model.alphabet.letters_of(spelling) == word.letters
+  }
+
+  wanted = try @model.alphabet.letters_of(spelling)
+  block = try @blocks.get(@blocks_up_to(wanted) - 1)
+  var decoder = Decoder.new(block.bytes), word = Word {}
+  for _ in 0..block.word_count {
+    @model.decode_word(edit decoder, edit word)
+    if word.letters == wanted { return word }
+    if word.letters > wanted { break }
+  }
+
+  none
+}
+
+// Counts the blocks whose first word doesn't come after this one.
+fn Dictionary.blocks_up_to(self, wanted: List<Letter>) -> Size {
+  var low = 0, high = @blocks.size
+  while low < high {
+    middle = (low + high) / 2
+    if @model.first_spelling(@blocks[middle].bytes) <= wanted {
+      low = middle + 1
+    } else {
+      high = middle
+    }
+  }
+
+  low
+}
+
+// Returns all the entries, sorted by spelling.
+pub fn Dictionary.entries(self) -> List<Entry> {
+  var entries = List<Entry>()
+  for block in @blocks {
+    var decoder = Decoder.new(block.bytes), word = Word {}
+    for _ in 0..block.word_count {
+      @model.decode_word(edit decoder, edit word)
+      entries.push(@model.entry_of(word))
+    }
+  }
+
+  entries.sort_by(entry => entry.spelling[..])
+  entries
+}

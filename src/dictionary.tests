@@ -1,0 +1,58 @@
+import ./helpers { Glyph, Line }
+
+fn packed(entries: [Entry]) -> List<u8> {
+  (learned, words) = model.learn(entries)
+  write(learned, words)
+}
+
+fn Dictionary.entry(self, spelling: Str) -> Entry? { @model.entry_of(try @find(spelling)) }
+
+test "a lookup matches a search of the list" (lines: List<Line>, others: List<List<Glyph>>) {
+  entries = helpers.entries_of(lines)
+  file = packed(entries)
+  opened = open(file)
+  expect opened.entries() == entries
+  for entry in entries { expect opened.entry(entry.spelling) == entry }
+  for other in others {
+    spelling = helpers.spelled(other)
+    expect opened.entry(spelling) == entries.first_where(entry => entry.spelling == spelling)
+  }
+}
+
+test "words are found, and others aren't, at the edges of blocks" {
+  english = word_list.parse(helpers.english)
+  count = each(0, 1, block_size - 1, block_size, block_size + 1, 5 * block_size)
+  file = packed(List.filled_by(count, at => english[2 * at]))
+  opened = open(file)
+  for at, entry in english {
+    is_listed = at % 2 == 0 and at < 2 * count
+    expect opened.entry(entry.spelling) == if is_listed { some(entry) } else { none }
+  }
+}
+
+// Reads a file in every way, and returns false if it's refused.
+fn is_readable(file: [u8]) -> Bool {
+  {
+    opened = open(file)
+    _ = opened.find("bat")
+    _ = opened.entries()
+  } catch _ {
+    return false
+  }
+
+  true
+}
+
+// These files have a good checksum, so they get past the envelope.
+test "a forged file doesn't crash or hang the reader" {
+  file = packed(word_list.parse(helpers.english)[..40])
+  contents = envelope.unseal(file)
+  for at in 0..contents.size {
+    expect not is_readable(envelope.seal(contents[..at]))
+    for bit in 0..8 {
+      var forged = copy contents
+      forged[at] ^= u8(1) << bit
+      _ = is_readable(envelope.seal(forged))
+    }
+  }
+}
