@@ -22,7 +22,7 @@ data Block { word_count: Size, bytes: [u8] }
 
 pub type Dictionary { pub readonly model: Model, blocks: List<Block> }
 
-// The words have to be sorted by their letters.
+// The model and the words have to come from one call of `model.learn`.
 pub fn write(learned: Model, words: [Word]) -> List<u8> {
   blocks = parallel.map(words.chunks(block_size).list(), group => learned.encode_block(group))
   size_width = fields.width_for((blocks.map(block => block.size).max() else 0) + 1)

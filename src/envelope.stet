@@ -5,23 +5,28 @@ must not panic
 import crc
 import ./damage { Damaged }
 
-const signature = "PPP"
+// No text starts like this, since 0xf8 is never in UTF-8.
+const signature: [u8; 3] = [0xf8, 'P', 'P']
 const version: u8 = 1
 const header_size = 4
 const checksum_size = 4
 
 pub fn seal(contents: [u8]) -> List<u8> {
-  var file = copy signature.bytes
+  var file = copy signature[..]
   file.push(version)
   file.extend(contents)
   file.put_le32(crc.crc32(0, contents))
   file
 }
 
+pub fn has_signature(file: [u8]) -> Bool {
+  file.size >= header_size and file.starts_with(signature)
+}
+
 pub fn unseal(file: [u8]) -> [u8] {
   claim succeeds == is_sealed(file)
 
-  if file.size < header_size or not file.starts_with(signature) { fail Damaged.foreign }
+  if not has_signature(file) { fail Damaged.foreign }
   if file[signature.size] != version { fail Damaged.other_version }
 
   end = file.size - checksum_size
@@ -33,7 +38,7 @@ pub fn unseal(file: [u8]) -> [u8] {
 pub spec fn is_sealed(file: [u8]) -> Bool {
   end = file.size - checksum_size
   end >= header_size
-    and file[..header_size] == ['P', 'P', 'P', version]
+    and file[..header_size] == [0xf8, 'P', 'P', version]
     and file.le32(end) == crc.crc32_of(0, file[header_size..end])
 }
 

@@ -5,7 +5,7 @@ test "contents come back as they went in" (contents: List<u8>) {
 test "each kind of bad file is named" {
   expect unseal("cat K AE T\n") fails Damaged.foreign
   expect unseal("") fails Damaged.foreign
-  expect unseal(concat(["PPP", [2, 0, 0, 0, 0]])) fails Damaged.other_version
+  expect unseal([0xf8, 'P', 'P', 2, 0, 0, 0, 0]) fails Damaged.other_version
   expect unseal(seal("contents") + [0]) fails Damaged.bad_checksum
 }
 
