@@ -22,10 +22,12 @@ pub fn learn(spellings: [Str]) -> Alphabet {
   Alphabet.new(counts.entry_list().sorted_by(entry => -entry.value).map(entry => entry.key))
 }
 
+pub fn Alphabet.letter_of(self, char: Char) -> Letter? { @ids.get(char) }
+
 // Returns none if one of the characters isn't in the alphabet.
 pub fn Alphabet.letters_of(self, spelling: Str) -> List<Letter>? {
   var letters = List<Letter>()
-  for char in spelling.chars { letters.push(try @ids.get(char)) }
+  for char in spelling.chars { letters.push(try @letter_of(char)) }
   letters
 }
 

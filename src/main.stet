@@ -3,15 +3,17 @@ import cli
 import io
 import system
 import ./damage { Damaged }
-import ./dictionary
+import ./dictionary { Dictionary }
 import ./packer
+import ./report
 import ./word_list { BadLine }
 import ./envelope
 
 // Packs a pronouncing dictionary into a small file, and looks words up in it.
 type Command =
-  | pack(list: cli.FileOrDash, PackOptions)  // learn rules from a word list, and pack it
-  | unpack(dictionary: cli.File)             // print the whole word list
+  | pack(list: cli.FileOrDash, PackOptions)          // learn rules from a word list, and pack it
+  | lookup(dictionary: cli.File, words: List<Text>)  // pronounce words, or each line of the input
+  | unpack(dictionary: cli.File)                     // print the whole word list
 
 data PackOptions {
   out: cli.File,  // where to save the dictionary
@@ -54,6 +56,27 @@ fn is_replaceable(path: Path) -> Bool {
   stat.kind is :file and (stat.size == 0 or envelope.has_signature(io.read(path)))
 }
 
+// With no words, it answers each line of standard input as that arrives.
+fn answer_each(
+  path: Path,
+  words: [Text],
+  lines_for: fn(Dictionary, Str) -> List<Text> fails Damaged,
+) {
+  file = io.read(path)
+  opened = dictionary.open(file)
+  for word in words { print_lines(lines_for(opened, word)) }
+  if words.is_empty() {
+    io.each_stdin_line(line => {
+      word = line.trim().utf8_lossy()
+      if not word.is_empty() { print_lines(lines_for(opened, word)) }
+    })
+  }
+}
+
+fn print_lines(lines: [Text]) {
+  for line in lines { Console.print(line) }
+}
+
 fn unpack(path: Path) {
   file = io.read(path)
   text = word_list.format(dictionary.open(file).entries())
@@ -63,6 +86,7 @@ fn unpack(path: Path) {
 fn run(command: Command) {
   match command {
     :pack(list, options) => pack(list.path(), options.out.path())
+    :lookup(file, words) => answer_each(file.path(), words, report.lookup_lines)
     :unpack(file) => unpack(file.path())
   }
 }
@@ -70,7 +94,7 @@ fn run(command: Command) {
 const bad_data: u8 = 1
 const cannot_run: u8 = 2
 
-fn report(exit_code: u8, message: Str) -> u8 {
+fn complain(exit_code: u8, message: Str) -> u8 {
   io.report(exit_code, "pronounce: {system.unquoted_line(message)}")
 }
 
@@ -78,10 +102,10 @@ fn main() -> u8 {
   command = cli.read<Command>("pronounce") catch e { return cli.report(e) }
   run(command) catch e {
     return match e {
-      BadLine(line) => report(bad_data, "{line}")
-      Damaged(damage) => report(bad_data, "{damage}")
-      Refusal(refusal) => report(cannot_run, refusal.message)
-      io.Error(failure) => report(cannot_run, "{failure}")
+      BadLine(line) => complain(bad_data, "{line}")
+      Damaged(damage) => complain(bad_data, "{damage}")
+      Refusal(refusal) => complain(cannot_run, refusal.message)
+      io.Error(failure) => complain(cannot_run, "{failure}")
     }
   }
 

@@ -33,6 +33,14 @@ test "a list is packed from a file or standard input, and unpacked" with scenari
   })
 }
 
+test "words are looked up from the arguments or standard input" with scenarios {
+  with_tool(() => {
+    expected = printed("read\tlisted\tR IY D\nread\tlisted\tR EH D\nAt\tGUESS\tAE T\tlike at\n")
+    expect run_command("lookup small.ppp read At") == expected
+    expect run_command("lookup small.ppp", input: "read\r\n\n At") == expected
+  })
+}
+
 test "a list that's refused leaves the files as they were" with scenarios {
   with_tool(() => {
     before = saved("small.ppp")
@@ -58,7 +66,7 @@ test "a damaged dictionary is refused" with scenarios {
   with_tool(() => {
     expect run_command("unpack small.txt") == refused(1, "the file isn't a packed dictionary")
     write_file("small.ppp", saved("small.ppp") + [0])
-    expect run_command("unpack small.ppp")
+    expect run_command(each("unpack small.ppp", "lookup small.ppp at"))
       == refused(1, "the dictionary is damaged: its checksum doesn't match")
   })
 }

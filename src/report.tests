@@ -1,0 +1,60 @@
+import ./helpers { Glyph, Line }
+import ./packer
+import ./word_list
+
+fn looked_up(list: [u8], spellings: [Str]) -> List<Text> {
+  file = packer.pack(word_list.parse(list))
+  opened = dictionary.open(file)
+  spellings.flat_map(spelling => lookup_lines(opened, spelling))
+}
+
+test "new words are guessed by the rules" {
+  expect looked_up(helpers.english, ["shrimp", "flake"])
+    == ["shrimp\tGUESS\tSH R IH M P\tby the rules", "flake\tGUESS\tF L EY K\tby the rules"]
+}
+
+test "a guess misses a pattern that was too rare to pay for its branch" {
+  expect looked_up(helpers.english, ["quench", "brox"])
+    == ["quench\tGUESS\tK W EH N\tby the rules", "brox\tGUESS\tB R OW K S\tby the rules"]
+}
+
+test "another case of a listed word is only a guess" {
+  list = "polish P AA\nPolish P OW\nNASA N AE\nParis P EH\ndon't D OW\ncafé K AE"
+  expect looked_up(list, ["Polish", "POLISH", "nasa", "PARIS", "Don’t", "cafe\u{301}"]) == [
+    "Polish\tlisted\tP OW",
+    "POLISH\tGUESS\tP AA\tlike polish",
+    "nasa\tGUESS\tN AE\tlike NASA",
+    "PARIS\tGUESS\tP EH\tlike Paris",
+    "Don’t\tGUESS\tD OW\tlike don't",
+    "cafe\u{301}\tGUESS\tK AE\tlike café",
+  ]
+}
+
+test "a guess says which characters it had no rule for" {
+  expect looked_up(helpers.english, ["FLÏP", "flip2!", "語", ""]) == [
+    "FLÏP\tGUESS\tF L IH P\tby the rules",
+    "flip2!\tGUESS\tF L IH P\tby the rules, skipping \"2!\"",
+    "語\tGUESS\t\tby the rules, skipping \"語\"",
+    "\tGUESS\t\tby the rules",
+  ]
+}
+
+test "a spelling can't forge a mark" {
+  [line] = looked_up("a AH", ["a\tlisted\tAH\na"]) else panic("expected one line")
+  expect line.split('\t').get(1) == "GUESS" and not line.has('\n')
+}
+
+test "the lines match a search of the word list" (lines: List<Line>, other: List<Glyph>) {
+  file = packer.pack(helpers.entries_of(lines))
+  opened = dictionary.open(file)
+  for glyphs in lines.map(line => copy line.glyphs[..]) + [other] {
+    spelling = helpers.spelled(glyphs)
+    supplied = lines.filter(line => line.glyphs == glyphs)
+    shown = lookup_lines(opened, spelling)
+    if supplied.is_empty() {
+      expect not shown.is_empty() and shown.all(line => line.starts_with("{spelling}\tGUESS\t"))
+    } else {
+      expect shown == supplied.map(line => "{spelling}\tlisted\t{line.sounds()}")
+    }
+  }
+}
