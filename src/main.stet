@@ -11,9 +11,10 @@ import ./envelope
 
 // Packs a pronouncing dictionary into a small file, and looks words up in it.
 type Command =
-  | pack(list: cli.FileOrDash, PackOptions)          // learn rules from a word list, and pack it
-  | lookup(dictionary: cli.File, words: List<Text>)  // pronounce words, or each line of the input
-  | unpack(dictionary: cli.File)                     // print the whole word list
+  | pack(list: cli.FileOrDash, PackOptions)           // learn rules from a word list, and pack it
+  | lookup(dictionary: cli.File, words: List<Text>)   // pronounce words, or each line of the input
+  | explain(dictionary: cli.File, words: List<Text>)  // show which sounds are exceptions
+  | unpack(dictionary: cli.File)                      // print the whole word list
 
 data PackOptions {
   out: cli.File,  // where to save the dictionary
@@ -87,6 +88,7 @@ fn run(command: Command) {
   match command {
     :pack(list, options) => pack(list.path(), options.out.path())
     :lookup(file, words) => answer_each(file.path(), words, report.lookup_lines)
+    :explain(file, words) => answer_each(file.path(), words, report.explanation_lines)
     :unpack(file) => unpack(file.path())
   }
 }

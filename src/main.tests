@@ -41,6 +41,12 @@ test "words are looked up from the arguments or standard input" with scenarios {
   })
 }
 
+test "a word is explained" with scenarios {
+  with_tool(() => {
+    expect run_command("explain small.ppp at").stdout.starts_with("at (listed, ")
+  })
+}
+
 test "a list that's refused leaves the files as they were" with scenarios {
   with_tool(() => {
     before = saved("small.ppp")

@@ -46,6 +46,20 @@ pub fn Rules.predict(self, letters: [Letter]) -> List<Reading> {
   List.filled_by(letters.size, at => @trees[letters[at]].predict(context_at(letters, at)))
 }
 
+// What the rules say of one letter, and how it's really read.
+pub data Verdict { letter: Letter, predicted: Reading, actual: Reading }
+
+pub fn Verdict.is_exception(self) -> Bool { @actual != @predicted }
+
+pub fn Rules.verdicts(self, letters: [Letter], variant: [Reading]) -> List<Verdict> {
+  require variant.size == letters.size
+
+  predicted = @predict(letters)
+  List.filled_by(letters.size, at => {
+    Verdict { letter: letters[at], predicted: predicted[at], actual: variant[at] }
+  })
+}
+
 pub fn Rules.encode(self, edit encoder: Encoder, letters: [Letter], variant: [Reading]) {
   for at, letter in letters {
     @trees[letter].encode(edit encoder, context_at(letters, at), variant[at])

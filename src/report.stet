@@ -1,8 +1,12 @@
 // Shows answers to the reader.
 import printf
+import unicode
+import ./alphabet { Letter }
 import ./answer { Answer, Source }
 import ./dictionary { Dictionary }
 import ./model { Model }
+import ./phonics { Verdict }
+import ./readings { Reading }
 
 table mark(source: Source) -> Str {
   :listed                    => "listed"
@@ -41,4 +45,47 @@ fn basis(known: Model, found: Answer) -> Text? {
     :rules("") => "by the rules"
     :rules(skipped) => "by the rules, skipping \"{printf.replace_control_chars(skipped)}\""
   }
+}
+
+// Returns a heading and a table for each pronunciation, which show where it breaks the rules.
+pub fn explanation_lines(opened: Dictionary, spelling: Str) -> List<Text> {
+  known = opened.model
+  found = answer.look_up(opened, spelling)
+  var source = "{mark(found.source)}"
+  if basis(known, found) is some(note) { source.add(" {note}") }
+
+  var lines = List<Text>()
+  for variant in found.word.variants {
+    sounds = known.readings.pronounce(found.word.letters, variant)
+    verdicts = known.rules.verdicts(found.word.letters, variant)
+    exceptions =
+      verdicts.count(verdict => verdict.is_exception()).with_noun("exception", "exceptions")
+    lines.push("{printf.replace_control_chars(spelling)} ({source}, {exceptions}): {sounds}")
+    for row in letter_table(known, verdicts).lines() { lines.push("  {row}") }
+  }
+
+  lines
+}
+
+fn letter_table(known: Model, verdicts: [Verdict]) -> Text {
+  var rows = List<List<Text>>()
+  for verdict in verdicts {
+    var row: List<Text> = [
+      known.alphabet.spelling_of([verdict.letter]),
+      reading_name(known, verdict.letter, verdict.actual),
+    ]
+
+    if verdict.is_exception() {
+      row.push("<- the rules say {reading_name(known, verdict.letter, verdict.predicted)}")
+    }
+
+    rows.push(row)
+  }
+
+  unicode.format_table(rows, [])
+}
+
+fn reading_name(known: Model, letter: Letter, reading: Reading) -> Text {
+  sounds = known.readings.sounds(letter, reading)
+  if sounds.is_empty() { "(silent)" } else { sounds }
 }

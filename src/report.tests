@@ -58,3 +58,49 @@ test "the lines match a search of the word list" (lines: List<Line>, other: List
     }
   }
 }
+
+fn explained(spelling: Str) -> List<Text> {
+  file = packer.pack(word_list.parse(helpers.english))
+  explanation_lines(dictionary.open(file), spelling)
+}
+
+test "each pronunciation shows its own exceptions" {
+  expect explained("live") == [
+    "live (listed, 1 exception): L IH V",
+    "  l  L",
+    "  i  IH        <- the rules say AY",
+    "  v  V",
+    "  e  (silent)",
+    "live (listed, 0 exceptions): L AY V",
+    "  l  L",
+    "  i  AY",
+    "  v  V",
+    "  e  (silent)",
+  ]
+}
+
+test "an explained guess is marked too" {
+  expect explained("vex")
+    == ["vex (GUESS by the rules, 0 exceptions): V EH K S", "  v  V", "  e  EH", "  x  K S"]
+  expect explained("Lamb")[0] == "Lamb (GUESS like lamb, 1 exception): L AE M"
+}
+
+test "in a regular language, just the one planted exception is shown" {
+  planted = each(0..3)
+  var list = ""
+  for number in 0..64 {
+    letters = List.filled_by(3, at => ["a", "b", "c", "d"][(number >> (2 * at)) & 3])
+    var sounds = letters.map(letter => letter.upper_ascii())
+    if letters.join("") == "cab" { sounds[planted] = "X" }
+    list.add("{letters.join("")} {sounds.join(" ")}\n")
+  }
+
+  entries = word_list.parse(list)
+  file = packer.pack(entries)
+  opened = dictionary.open(file)
+  for entry in entries {
+    for at, row in explanation_lines(opened, entry.spelling)[1..] {
+      expect row.contains("the rules say") == (entry.spelling == "cab" and at == planted)
+    }
+  }
+}
