@@ -7,8 +7,8 @@ import ./align { Transcript }
 import ./alphabet { Alphabet, Letter }
 import ./coder { Decoder, Encoder }
 import ./grow { Sample }
-import ./phonics { Rules, Word }
-import ./readings { Readings }
+import ./phonics { Rules, Spoken, Word }
+import ./readings { Reading, Readings }
 import ./speller { Speller }
 import ./tree { Context, FeatureWidths, Outcome, Tree, max_features }
 import ./word_list { Entry }
@@ -28,10 +28,14 @@ pub data Model {
 pub fn learn(entries: [Entry]) -> (Model, List<Word>) {
   known = alphabet.learn(entries.map(entry => entry.spelling[..]))
   (collected, words) = aligned_words(entries, known)
+  pairs = words.chunks(block_size).list().flat_map(block => with_previous(block))
   model = Model {
-    speller: speller.learn(known, neighbors(words)),
+    speller: speller.learn(
+      known,
+      pairs.map(((previous, word)) => (previous.letters[..], word.letters[..])),
+    ),
     readings: collected,
-    rules: phonics.learn(known, words),
+    rules: phonics.learn(known, pairs.flat_map(((previous, word)) => spoken(previous, word))),
     has_another: grow.learn(words.flat_map(word => variant_samples(word)), variant_widths),
     alphabet: known,
   }
@@ -63,15 +67,34 @@ fn aligned_words(entries: [Entry], known: Alphabet) -> (Readings, List<Word>) {
   (collector.finish(), words)
 }
 
-// Pairs each spelling with the one before it in its block.
-fn neighbors(words: [Word]) -> List<([Letter], [Letter])> {
-  var pairs = List<([Letter], [Letter])>()
-  for at, word in words {
-    previous = if at % block_size == 0 { word.letters[..0] } else { words[at - 1].letters[..] }
-    pairs.push((previous, word.letters[..]))
+const no_word = Word {}
+
+// Pairs each word of a block with the one before it.
+fn with_previous(block: [Word]) -> List<(read Word, read Word)> {
+  var pairs = List<(read Word, read Word)>(), previous: read Word = no_word
+  for word in block {
+    pairs.push((previous, word))
+    previous = word
   }
 
   pairs
+}
+
+// A word's first pronunciation follows the previous word's first, and each other follows the one
+// before it.
+fn spoken(previous: Word, word: Word) -> List<Spoken> {
+  shared = speller.shared_count(previous.letters, word.letters)
+  var all = List<Spoken>(), precedent = first_readings(previous, shared)
+  for variant in word.variants {
+    all.push(Spoken { letters: word.letters, variant, precedent })
+    precedent = variant
+  }
+
+  all
+}
+
+fn first_readings(word: Word, count: Size) -> [Reading] {
+  if word.variants.first() is some(variant) { variant[..count] } else { [] }
 }
 
 // Whether a word has another pronunciation is predicted from how many it has had, and its length.
@@ -95,17 +118,14 @@ fn variant_samples(word: Word) -> List<Sample> {
 
 pub fn Model.encode_block(self, words: [Word]) -> List<u8> {
   var encoder = Encoder.new()
-  for at, word in words {
-    @encode_word(edit encoder, words.get(at - 1) else Word {}, word)
-  }
-
+  for (previous, word) in with_previous(words) { @encode_word(edit encoder, previous, word) }
   encoder.finish()
 }
 
 fn Model.encode_word(self, edit encoder: Encoder, previous: Word, word: Word) {
   @speller.encode(edit encoder, previous.letters, word.letters)
-  for at, variant in word.variants {
-    @rules.encode(edit encoder, word.letters, variant)
+  for at, variant in spoken(previous, word) {
+    @rules.encode(edit encoder, variant)
     sample = variant_sample(word, at + 1)
     @has_another.encode(edit encoder, sample.context, sample.outcome)
   }
@@ -113,18 +133,19 @@ fn Model.encode_word(self, edit encoder: Encoder, previous: Word, word: Word) {
 
 // Turns a word into the next one in its block. The first follows an empty word.
 pub fn Model.decode_word(self, edit decoder: Decoder, edit word: Word) {
-  @speller.decode(edit decoder, edit word.letters)
+  shared = @speller.decode(edit decoder, edit word.letters)
+  first = @rules.decode(edit decoder, word.letters, first_readings(word, shared))
   word.variants.clear()
-  loop {
-    word.variants.push(@rules.decode(edit decoder, word.letters))
-    context = variant_context(word.letters, word.variants.size)
-    if @has_another.decode(edit decoder, context) == 0 { return }
+  word.variants.push(first)
+  while @has_another.decode(edit decoder, variant_context(word.letters, word.variants.size)) == 1 {
+    next = @rules.decode(edit decoder, word.letters, word.variants[word.variants.size - 1])
+    word.variants.push(next)
   }
 }
 
 pub fn Model.first_spelling(self, block: [u8]) -> List<Letter> {
   var decoder = Decoder.new(block), letters = List<Letter>()
-  @speller.decode(edit decoder, edit letters)
+  _ = @speller.decode(edit decoder, edit letters)
   letters
 }
 

@@ -1,17 +1,24 @@
 // The letter-to-sound rules. Each letter has a tree that predicts its reading from the letters
 // around it, and a pronunciation is coded as corrections to those predictions.
+//
+// Neighbors such as "island" and "islands" tend to need the same corrections. So a pronunciation
+// has a precedent: the readings of the one before it, for as many letters as they share. Wherever
+// that breaks a rule, a flag says whether this one breaks it in the same way.
 import parallel
 import cursor/bits
 import ./alphabet { Alphabet, Letter, code_at }
 import ./coder { Decoder, Encoder }
 import ./grow { Sample }
 import ./readings { Reading }
-import ./tree { Context, FeatureWidths, Tree, max_features }
+import ./tree { Context, FeatureWidths, Leaf, Tree, max_features }
 
 // Each of the variants is a pronunciation, with a reading for each letter.
 pub data Word { letters: List<Letter> = [], variants: List<List<Reading>> = [] }
 
-pub type Rules { trees: List<Tree> }
+// A pronunciation as it's coded.
+pub data Spoken { letters: [Letter], variant: [Reading], precedent: [Reading] }
+
+pub type Rules { trees: List<Tree>, repeats: Tree }
 
 // The letters that a tree can ask about. The nearest come first, so that they win ties.
 const offsets = [1, -1, 2, -2, 3, -3, 4, -4]
@@ -26,18 +33,55 @@ fn feature_widths(alphabet: Alphabet) -> FeatureWidths {
   List.filled(offsets.size, alphabet.code_width())
 }
 
-pub fn learn(alphabet: Alphabet, words: [Word]) -> Rules {
+// Returns the precedent's reading of a letter, if it has one that isn't the leaf's prediction.
+fn earlier_correction(precedent: [Reading], at: Size, leaf: Leaf) -> Reading? {
+  reading = try precedent.get(at)
+  if reading == leaf[0].outcome { none } else { reading }
+}
+
+fn repeat_context(letters: [Letter], shared: Size, at: Size) -> Context {
+  require at < shared
+
+  var context: Context = [0; max_features]
+  context[0] = code_at(letters, at)
+  context[1] = u8(min(shared - at - 1, 3))
+  context[2] = if shared == letters.size { 1 } else { 0 }
+  context
+}
+
+fn repeat_widths(alphabet: Alphabet) -> FeatureWidths { [alphabet.code_width(), 2, 1] }
+
+pub fn learn(alphabet: Alphabet, corpus: [Spoken]) -> Rules {
   var samples = List.filled(alphabet.chars.size, List<Sample>())
-  for word in words {
-    for at, letter in word.letters {
-      context = context_at(word.letters, at)
-      for variant in word.variants {
-        samples[letter].push(Sample { context, outcome: variant[at] })
-      }
+  for spoken in corpus {
+    for at, letter in spoken.letters {
+      context = context_at(spoken.letters, at)
+      samples[letter].push(Sample { context, outcome: spoken.variant[at] })
     }
   }
 
-  Rules { trees: parallel.map(samples, group => grow.learn(group, feature_widths(alphabet))) }
+  trees = parallel.map(samples, group => grow.learn(group, feature_widths(alphabet)))
+  repeats = grow.learn(repeat_samples(trees, corpus), repeat_widths(alphabet))
+  Rules { trees, repeats }
+}
+
+fn repeat_samples(trees: [Tree], corpus: [Spoken]) -> List<Sample> {
+  var samples = List<Sample>()
+  for Spoken { letters, variant, precedent } in corpus {
+    for at in 0..precedent.size {
+      earlier = earlier_correction(precedent, at, leaf_at(trees, letters, at)) else continue
+      context = repeat_context(letters, precedent.size, at)
+      samples.push(Sample { context, outcome: u32(variant[at] == earlier) })
+    }
+  }
+
+  samples
+}
+
+fn leaf_at(trees: [Tree], letters: [Letter], at: Size) -> read Leaf {
+  from trees
+
+  trees[letters[at]].root.leaf_for(context_at(letters, at))
 }
 
 pub fn Rules.predict(self, letters: [Letter]) -> List<Reading> {
@@ -60,27 +104,48 @@ pub fn Rules.verdicts(self, letters: [Letter], variant: [Reading]) -> List<Verdi
   })
 }
 
-pub fn Rules.encode(self, edit encoder: Encoder, letters: [Letter], variant: [Reading]) {
-  for at, letter in letters {
-    @trees[letter].encode(edit encoder, context_at(letters, at), variant[at])
+pub fn Rules.encode(self, edit encoder: Encoder, spoken: Spoken) {
+  Spoken { letters, variant, precedent } = spoken
+  for at, reading in variant {
+    leaf = leaf_at(@trees, letters, at)
+    earlier = earlier_correction(precedent, at, leaf)
+    if earlier is not none {
+      context = repeat_context(letters, precedent.size, at)
+      @repeats.encode(edit encoder, context, u32(earlier == reading))
+      if earlier == reading { continue }
+    }
+
+    @trees[letters[at]].layout.encode(edit encoder, leaf, reading, other => earlier != other)
   }
 }
 
-pub fn Rules.decode(self, edit decoder: Decoder, letters: [Letter]) -> List<Reading> {
-  List.filled_by(
-    letters.size,
-    at => @trees[letters[at]].decode(edit decoder, context_at(letters, at)),
-  )
+pub fn Rules.decode(
+  self,
+  edit decoder: Decoder,
+  letters: [Letter],
+  precedent: [Reading],
+) -> List<Reading> {
+  List.filled_by(letters.size, at => {
+    leaf = leaf_at(@trees, letters, at)
+    earlier = earlier_correction(precedent, at, leaf)
+    if earlier is some(reading) {
+      context = repeat_context(letters, precedent.size, at)
+      if @repeats.decode(edit decoder, context) == 1 { return reading }
+    }
+
+    @trees[letters[at]].layout.decode(edit decoder, leaf, other => earlier != other)
+  })
 }
 
 pub fn Rules.branch_count(self) -> Int { @trees.sum(each => each.root.branch_count()) }
 
 pub fn put(edit writer: bits.Writer, rules: Rules) {
   for each in rules.trees { tree.put(edit writer, each) }
+  tree.put(edit writer, rules.repeats)
 }
 
 pub fn get(edit reader: bits.Reader, alphabet: Alphabet) -> Rules {
   var trees = List<Tree>()
   for _ in alphabet.chars { trees.push(tree.get(edit reader, feature_widths(alphabet))) }
-  Rules { trees }
+  Rules { trees, repeats: tree.get(edit reader, repeat_widths(alphabet)) }
 }

@@ -18,7 +18,9 @@ fn toy_rules() -> Rules {
     }
   }
 
-  learn(toy_alphabet(), words)
+  corpus =
+    words.map(word => Spoken { letters: word.letters, variant: word.variants[0], precedent: [] })
+  learn(toy_alphabet(), corpus)
 }
 
 test "a rule carries over to words that it wasn't learned from" {
@@ -27,18 +29,27 @@ test "a rule carries over to words that it wasn't learned from" {
 }
 
 // Codes one pronunciation, checks that it reads back, and returns its size.
-fn coded_size(spelling: Str, variant: [Reading]) -> Size {
-  learned = toy_rules()
+fn coded_size(spelling: Str, variant: [Reading], precedent: [Reading] = []) -> Size {
+  usually_repeats =
+    List.filled_by(10, at => Sample { context: [0; max_features], outcome: u32(at > 0) })
+  learned = Rules { ..toy_rules(), repeats: grow.learn(usually_repeats, []) }
+
   var encoder = Encoder.new()
-  learned.encode(edit encoder, lettered(spelling), variant)
+  letters = lettered(spelling)
+  learned.encode(edit encoder, Spoken { letters, variant, precedent })
   message = encoder.finish()
 
   var decoder = Decoder.new(message)
-  expect learned.decode(edit decoder, lettered(spelling)) == variant
+  expect learned.decode(edit decoder, letters, precedent) == variant
   message.size
 }
 
 test "only the sounds that break the rules take up room" {
   expect coded_size("cececece", [soft, 0, soft, 0, soft, 0, soft, 0]) == 1
   expect coded_size("cececece", [hard, 0, hard, 0, soft, 0, soft, 0]) > 2
+}
+
+test "a correction is cheap if the precedent had it too, and needn't be repeated" {
+  expect coded_size("cecece", [hard, 0, hard, 0, soft, 0], [hard, 0, hard]) == 1
+  expect coded_size("cecece", [hard, 0, soft, 0, soft, 0], [hard, 0, hard]) == 1
 }

@@ -82,8 +82,8 @@ pub fn Speller.encode(self, edit encoder: Encoder, previous: [Letter], word: [Le
   )
 }
 
-// Turns a spelling into the next one.
-pub fn Speller.decode(self, edit decoder: Decoder, edit word: List<Letter>) {
+// Turns a spelling into the next one, and returns how many of its letters were kept.
+pub fn Speller.decode(self, edit decoder: Decoder, edit word: List<Letter>) -> Size {
   previous_size = word.size
   var dropped = u8(0)
   while not word.is_empty() {
@@ -97,7 +97,7 @@ pub fn Speller.decode(self, edit decoder: Decoder, edit word: List<Letter>) {
   loop {
     context = context_of(word, word.size - shared, replace(edit dropped, 0))
     outcome = @trees[tree_for(:add, word)].decode(edit decoder, context)
-    if outcome == stop { return }
+    if outcome == stop { return shared }
     if outcome > @letter_count { fail Damaged.malformed }
     word.push(outcome - 1)
   }

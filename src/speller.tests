@@ -20,7 +20,7 @@ fn coded_size(spellings: [Str]) -> Size {
   var reader = bits.reader(stored), decoder = Decoder.new(message), word = List<Letter>()
   loaded = get(edit reader, known)
   for expected in words[1..] {
-    loaded.decode(edit decoder, edit word)
+    _ = loaded.decode(edit decoder, edit word)
     expect word == expected
   }
 

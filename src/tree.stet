@@ -82,24 +82,47 @@ pub data Tree { layout: Layout, root: Node }
 
 pub fn Tree.predict(self, context: Context) -> Outcome { @root.leaf_for(context)[0].outcome }
 
-// Answers the leaf's choices in turn, and spells the outcome out if it's none of them.
 pub fn Tree.encode(self, edit encoder: Encoder, context: Context, outcome: Outcome) {
-  require Int(outcome) < 1 << @layout.outcome_width
+  @layout.encode(edit encoder, @root.leaf_for(context), outcome, _ => true)
+}
 
-  for choice in @root.leaf_for(context) {
+pub fn Tree.decode(self, edit decoder: Decoder, context: Context) -> Outcome {
+  @layout.decode(edit decoder, @root.leaf_for(context), _ => true)
+}
+
+// Answers the leaf's choices in turn, and spells the outcome out if it's none of them. No bits are
+// spent on a choice that both ends know to be impossible.
+pub fn Layout.encode(
+  self,
+  edit encoder: Encoder,
+  leaf: Leaf,
+  outcome: Outcome,
+  is_possible: fn(Outcome) -> Bool,
+) {
+  require Int(outcome) < 1 << @outcome_width
+
+  for choice in leaf {
+    if not is_possible(choice.outcome) { continue }
     encoder.put(choice.outcome == outcome, chances[choice.confidence])
     if choice.outcome == outcome { return }
   }
 
-  encoder.put_plain(outcome, @layout.outcome_width)
+  encoder.put_plain(outcome, @outcome_width)
 }
 
-pub fn Tree.decode(self, edit decoder: Decoder, context: Context) -> Outcome {
-  for choice in @root.leaf_for(context) {
-    if decoder.get(chances[choice.confidence]) { return choice.outcome }
+pub fn Layout.decode(
+  self,
+  edit decoder: Decoder,
+  leaf: Leaf,
+  is_possible: fn(Outcome) -> Bool,
+) -> Outcome {
+  for choice in leaf {
+    if is_possible(choice.outcome) and decoder.get(chances[choice.confidence]) {
+      return choice.outcome
+    }
   }
 
-  decoder.get_plain(@layout.outcome_width)
+  decoder.get_plain(@outcome_width)
 }
 
 // The features' widths aren't written, since whoever reads the tree knows them.
