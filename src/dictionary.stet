@@ -94,15 +94,12 @@ pub fn Dictionary.find(self, spelling: Str) -> Word? {
 }
 
 // Counts the blocks whose first word doesn't come after this one.
-fn Dictionary.blocks_up_to(self, wanted: List<Letter>) -> Size {
+fn Dictionary.blocks_up_to(self, wanted: [Letter]) -> Size {
   var low = 0, high = @blocks.size
   while low < high {
     middle = (low + high) / 2
-    if @model.first_spelling(@blocks[middle].bytes) <= wanted {
-      low = middle + 1
-    } else {
-      high = middle
-    }
+    is_after = @model.speller.starts_after(@blocks[middle].bytes, wanted)
+    if is_after { high = middle } else { low = middle + 1 }
   }
 
   low

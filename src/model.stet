@@ -143,12 +143,6 @@ pub fn Model.decode_word(self, edit decoder: Decoder, edit word: Word) {
   }
 }
 
-pub fn Model.first_spelling(self, block: [u8]) -> List<Letter> {
-  var decoder = Decoder.new(block), letters = List<Letter>()
-  _ = @speller.decode(edit decoder, edit letters)
-  letters
-}
-
 pub fn Model.entry_of(self, word: Word) -> Entry {
   Entry {
     spelling: @alphabet.spelling_of(word.letters),

@@ -12,7 +12,9 @@ fn through_blocks(entries: [Entry]) -> List<Entry> {
   expect loaded == learned
   for group in words.chunks(block_size) {
     block = learned.encode_block(group)
-    expect loaded.first_spelling(block) == group[0].letters
+    for other in words {
+      expect loaded.speller.starts_after(block, other.letters) == (group[0].letters > other.letters)
+    }
 
     var decoder = Decoder.new(block), word = Word {}
     for _ in group {

@@ -94,13 +94,36 @@ pub fn Speller.decode(self, edit decoder: Decoder, edit word: List<Letter>) -> S
   }
 
   shared = word.size
-  loop {
-    context = context_of(word, word.size - shared, replace(edit dropped, 0))
-    outcome = @trees[tree_for(:add, word)].decode(edit decoder, context)
-    if outcome == stop { return shared }
-    if outcome > @letter_count { fail Damaged.malformed }
-    word.push(outcome - 1)
+  while @decode_letter(edit decoder, word, word.size - shared, dropped) is some(letter) {
+    word.push(letter)
+    dropped = 0
   }
+
+  shared
+}
+
+// Whether the first spelling of a block sorts after this one. It decodes only as far as they agree.
+pub fn Speller.starts_after(self, block: [u8], wanted: [Letter]) -> Bool {
+  var decoder = Decoder.new(block)
+  for size in 0..=wanted.size {
+    letter = @decode_letter(edit decoder, wanted[..size], size, 0) else return false
+    if size < wanted.size and letter != wanted[size] { return letter > wanted[size] }
+  }
+
+  true
+}
+
+// Returns none at the end of the word.
+fn Speller.decode_letter(
+  self,
+  edit decoder: Decoder,
+  so_far: [Letter],
+  done: Size,
+  dropped: u8,
+) -> Letter? {
+  outcome = @trees[tree_for(:add, so_far)].decode(edit decoder, context_of(so_far, done, dropped))
+  if outcome > @letter_count { fail Damaged.malformed }
+  if outcome == stop { none } else { outcome - 1 }
 }
 
 pub fn put(edit writer: bits.Writer, speller: Speller) {
