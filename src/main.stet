@@ -68,7 +68,8 @@ fn answer_each(
   for word in words { print_lines(lines_for(opened, word)) }
   if words.is_empty() {
     io.each_stdin_line(line => {
-      word = line.trim().utf8_lossy()
+      // Bytes that aren't UTF-8 are escaped as in an argument. U+FFFD might match a listed word.
+      word: Text = line.trim().utf8() else system.decode_file_name(line.trim())
       if not word.is_empty() { print_lines(lines_for(opened, word)) }
     })
   }

@@ -41,6 +41,13 @@ test "words are looked up from the arguments or standard input" with scenarios {
   })
 }
 
+test "input that isn't UTF-8 is a guess" with scenarios {
+  with_tool(() => {
+    _ = run_command("pack - -o new.ppp", input: "a\u{fffd} AH")
+    expect run_command("lookup new.ppp", input: ['a', 0xff]).stdout.contains("\tGUESS\t")
+  })
+}
+
 test "a word is explained" with scenarios {
   with_tool(() => {
     expect run_command("explain small.ppp at").stdout.starts_with("at (listed, ")
