@@ -41,6 +41,7 @@ pub fn write(learned: Model, words: [Word]) -> List<u8> {
 // Loads the model. The blocks stay packed, where they are in `file`.
 pub fn open(file: [u8]) -> Dictionary {
   claim if succeeds { envelope.is_sealed(file) }
+  claim never panics except ["deep recursion"]  // A tree's depth is limited as it's read.
 
   contents = envelope.unseal(file)
   var reader = bits.reader(contents)

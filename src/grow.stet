@@ -10,11 +10,6 @@ import ./tree {
 pub data Sample { context: Context, outcome: Outcome }
 
 pub fn learn(samples: [Sample], feature_widths: FeatureWidths) -> Tree {
-  // This is the only way that the packer makes a tree, so none escapes pruning.
-  claim any draft: Draft {
-    prune.every_branch_pays(draft) and result.root == draft.without_estimates()
-  }
-
   var sorted = copy samples
   sorted.sort_by_int(sample => sample.outcome)
   outcome_count = if sorted.last() is some(last) { Int(last.outcome) + 1 } else { 0 }

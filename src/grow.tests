@@ -1,6 +1,7 @@
 import random
 import cursor/bits
 import ./coder { certain }
+import ./helpers { branch_count }
 import ./tree { Node, chances }
 
 const widths: FeatureWidths = [2, 2, 2]
@@ -24,28 +25,28 @@ fn noisy_samples(seed: u64, count: Size, noise_percent: Int) -> List<Sample> {
 test "a rule is learned through noise" {
   learned = learn(noisy_samples(1, 3000, 10), widths)
   expect noisy_samples(2, 200, 0).all(sample => learned.predict(sample.context) == sample.outcome)
-  expect learned.root.branch_count() == 4
+  expect branch_count(learned.root) == 4
 }
 
 test "noise alone earns no branch" {
-  expect learn(noisy_samples(1, 3000, 100), widths).root.branch_count() == 0
+  expect branch_count(learn(noisy_samples(1, 3000, 100), widths).root) == 0
 }
 
 test "a rare exception earns no branch, but a common one does" {
   usual = List.filled(50, sample_of([0], 0))
-  expect learn(usual + [sample_of([1], 1)], widths).root.branch_count() == 0
-  expect learn(usual + List.filled(10, sample_of([1], 1)), widths).root.branch_count() == 1
+  expect branch_count(learn(usual + [sample_of([1], 1)], widths).root) == 0
+  expect branch_count(learn(usual + List.filled(10, sample_of([1], 1)), widths).root) == 1
 }
 
 test "no samples, or samples that can't be told apart, make one leaf" {
-  expect learn([], widths).root.branch_count() == 0
-  expect learn(List.filled_by(500, at => sample_of([1], at % 2)), widths).root.branch_count() == 0
+  expect branch_count(learn([], widths).root) == 0
+  expect branch_count(learn(List.filled_by(500, at => sample_of([1], at % 2)), widths).root) == 0
 }
 
 test "a tree that could use a longer chain of questions still reads back" {
   samples = List.filled_by(200 * 30, at => sample_of([at % 200], at % 200))
   learned = learn(samples, [8])
-  expect learned.root.branch_count() == max_questions
+  expect branch_count(learned.root) == max_questions
   expect stored_bits(learned) > 0
 }
 

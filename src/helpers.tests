@@ -1,3 +1,4 @@
+import ./tree { Node }
 import ./word_list { Entry }
 
 pub const english: [u8] = embed "../samples/english.txt"
@@ -31,3 +32,10 @@ pub fn text_of(lines: [Line]) -> Text {
 }
 
 pub fn entries_of(lines: [Line]) -> List<Entry> { word_list.parse(text_of(lines)) }
+
+pub fn branch_count(node: Node) -> Int {
+  match node {
+    :leaf(_) => 0
+    :branch(_, yes, no) => 1 + branch_count(yes) + branch_count(no)
+  }
+}

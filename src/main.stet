@@ -4,10 +4,10 @@ import io
 import system
 import ./damage { Damaged }
 import ./dictionary { Dictionary }
+import ./envelope
 import ./packer
 import ./report
 import ./word_list { BadLine }
-import ./envelope
 
 // Packs a pronouncing dictionary into a small file, and looks words up in it.
 type Command =
@@ -32,6 +32,9 @@ table Refusal    | message: Str {
 claim before io.save(_, file, _) {
   last word_list.parse returned entries and packer.holds_exactly(file, entries)
 }
+
+// Nothing is saved over a file that was found not to be a dictionary.
+claim before io.save(path, _, _) { is_replaceable(path) returned true }
 
 claim never uses files except [files.read, io.save]
 

@@ -29,13 +29,12 @@ pub fn learn(entries: [Entry]) -> (Model, List<Word>) {
   known = alphabet.learn(entries.map(entry => entry.spelling[..]))
   (collected, words) = aligned_words(entries, known)
   pairs = words.chunks(block_size).list().flat_map(block => with_previous(block))
+  spellings = pairs.map(((previous, word)) => (previous.letters[..], word.letters[..]))
+  corpus = pairs.flat_map(((previous, word)) => spoken(previous, word))
   model = Model {
-    speller: speller.learn(
-      known,
-      pairs.map(((previous, word)) => (previous.letters[..], word.letters[..])),
-    ),
+    speller: speller.learn(known, spellings),
     readings: collected,
-    rules: phonics.learn(known, pairs.flat_map(((previous, word)) => spoken(previous, word))),
+    rules: phonics.learn(known, corpus),
     has_another: grow.learn(words.flat_map(word => variant_samples(word)), variant_widths),
     alphabet: known,
   }

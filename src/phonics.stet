@@ -137,8 +137,6 @@ pub fn Rules.decode(
   })
 }
 
-pub fn Rules.branch_count(self) -> Int { @trees.sum(each => each.root.branch_count()) }
-
 pub fn put(edit writer: bits.Writer, rules: Rules) {
   for each in rules.trees { tree.put(edit writer, each) }
   tree.put(edit writer, rules.repeats)

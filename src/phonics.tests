@@ -1,3 +1,5 @@
+import ./helpers { branch_count }
+
 const toy_letters = "aceilmnost"
 const hard: Reading = 0
 const soft: Reading = 1
@@ -25,7 +27,7 @@ fn toy_rules() -> Rules {
 
 test "a rule carries over to words that it wasn't learned from" {
   expect toy_rules().predict(lettered("accent")) == [0, hard, soft, 0, 0, 0]
-  expect toy_rules().branch_count() == 2
+  expect toy_rules().trees.sum(each => branch_count(each.root)) == 2
 }
 
 // Codes one pronunciation, checks that it reads back, and returns its size.

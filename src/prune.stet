@@ -68,6 +68,9 @@ pub fn prune(grown: Draft) -> (Draft, Cost) {
 }
 
 pub fn Draft.without_estimates(self) -> Node {
+  // This is how a draft becomes a tree that can be stored, so none escapes pruning.
+  proved require every_branch_pays(self)
+
   match self {
     :leaf(fit) => :leaf(fit.leaf)
     :branch(split, yes, no) =>

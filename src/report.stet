@@ -26,6 +26,13 @@ pub fn lookup_lines(opened: Dictionary, spelling: Str) -> List<Text> {
     }
   }
 
+  // A listed word's lines have its stored pronunciations, in order, and nothing else.
+  claim if succeeds and opened.find(spelling) is some(word) {
+    stored = opened.model.entry_of(word).pronunciations
+    result.size == stored.size
+      and every at in 0..stored.size { result[at] == line_start(spelling, "listed") + stored[at] }
+  }
+
   found = answer.look_up(opened, spelling)
   start = line_start(spelling, mark(found.source))
   end = if basis(opened.model, found) is some(note) { "\t{note}" } else { "" }

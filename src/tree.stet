@@ -50,13 +50,6 @@ pub fn Node.leaf_for(self, context: Context) -> read Leaf {
   }
 }
 
-pub fn Node.branch_count(self) -> Int {
-  match self {
-    :leaf(_) => 0
-    :branch(_, yes, no) => 1 + yes.branch_count() + no.branch_count()
-  }
-}
-
 // The number of bits in the value of each feature that's in use.
 pub type FeatureWidths = List<FeatureWidth> where it.size <= max_features
 pub type FeatureWidth = Int where 0 <= it <= 8
