@@ -1,3 +1,4 @@
+import codec
 import ./helpers { Glyph, Line }
 
 fn packed(entries: [Entry]) -> List<u8> {
@@ -55,4 +56,20 @@ test "a forged file doesn't crash or hang the reader" {
       _ = is_readable(envelope.seal(forged))
     }
   }
+}
+
+// A round trip would still pass if the writer and the reader changed together.
+test "a file from version 1 of the format still reads" {
+  base64 = """
+    +FBQAQuBjAyAYgMwHADaBvA6gbANIGoDmB2AygaAOgHEDuBuA9AeAPMBlCJGDEmRUrpiH/GIIl7xgFIb8YciYFAhMCgQ
+    mRAknxAfPJgUDEKMOhLCoMhxkEJ9eT4oHJ8YhCfXk+Ink+MIpPryfXk+vAhQENATGBCAksCMBaYEICgwIQEZgQgITAlA
+    WmBGAksCgBYYFYCSwIwFNgVgLCAmoCewJ4EhAVWBEAksCUBJYEIC0wKAFpAU0BFQEhgSwJKAqMCoBJQFtAUUBXQE5gQg
+    LCQHQRCEhoiKjI8tIR0IQjJNKREtMabacntQpBajKpKapSq0JSSsRXrBFlaW0uJdS80dTaSvphzeUKPSB8eJDE9Bi9RB
+    8bnAB4uISEORJFLyIMKvIleYUwi9evIUhV5FEYAnn4+aCOWEdS3KMzkMETbiUziNr3fbHeTwl1IgVje8SBi/mA6WmWsO
+    VCDg2KIRVXluxG5FhEO14tG6b749y1/u2I/avg+1t8GpGem6ZCXPVQaCqQdNYsnOIF14BR7fmeltiv9B4txT+EFvss7n
+    Or+TxOSSOsVOe/aENqu76zABbAP38SvFk9MwfTt22L1Xk/6wt+OisZxJlw==
+    """
+
+  file = try codec.from_base64(base64)
+  expect open(file).entries() == word_list.parse(helpers.english)[..78]
 }
