@@ -12,3 +12,13 @@
 4. A sound is shown as an exception exactly when it isn't what the rules predict.
 5. A damaged dictionary is refused, and isn't read aloud wrongly.
 6. Packing never destroys my word list, or leaves me with half a dictionary.
+
+## Other rules
+- A word's pronunciations are in the order of their lines, whatever numbers such as `(2)` say. One that's listed twice is kept twice.
+- A line with no sounds, a control character or bytes that aren't UTF-8 stops the pack. So does a list with no words.
+- `pack` replaces an existing file only if it's empty or a packed dictionary.
+- A guess borrows from a listed word if it matches once it's in lower case, capitalized or in capitals, with its accents composed and its apostrophes straight. Otherwise it follows the rules.
+- The rules read each letter of a guess in its commonest case, and drop an accent that they don't know. They skip any other unknown character and say so, which can leave a guess with no sounds.
+- A letter that should be silent and isn't, or the reverse, counts as an exception.
+- Pruning estimates each word's corrections as if it stood alone. In the file, one that repeats its neighbor's usually costs less.
+- `unpack` sorts by spelling. It adds `(1)` to a spelling that really ends in a number in brackets, so that its output packs again.
