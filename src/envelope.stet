@@ -47,16 +47,7 @@ pub proof fn a_changed_byte_is_refused(good: [u8], at: Size, byte: u8) {
   require is_sealed(good), at < good.size, byte != good[at]
   claim not is_sealed(good.with_item_at(at, byte))
 
-  bad = good.with_item_at(at, byte)
   end = good.size - checksum_size
   contents = good[header_size..end]
-  if at < header_size {
-    prove bad[..header_size][at] != good[..header_size][at]
-  } else if at < end {
-    prove bad[header_size..end] == contents.with_item_at(at - header_size, byte)
-    crc.crc32_shows_change(0, contents, at - header_size, byte)
-  } else {
-    prove bad[header_size..end] == contents
-    prove bad.le32(end) != good.le32(end)
-  }
+  if header_size <= at < end { crc.crc32_shows_change(0, contents, at - header_size, byte) }
 }
