@@ -53,7 +53,7 @@ pub type Encoder { interval: Interval = Interval {}, output: List<u8> = [] }
 
 pub fn Encoder.new() -> Encoder { Encoder {} }
 
-pub fn Encoder.put(edit self, answer: Bool, chance: Chance) {
+pub inline fn Encoder.put(edit self, answer: Bool, chance: Chance) {
   @interval = @interval.narrowed(@interval.boundary(chance), answer, byte => @output.push(byte))
 }
 
@@ -78,7 +78,7 @@ pub fn Decoder.new(message: [u8]) -> Decoder {
 }
 
 // Fails if the message has run out, so that a damaged one can't go on forever.
-pub fn Decoder.get(edit self, chance: Chance) -> Bool {
+pub inline fn Decoder.get(edit self, chance: Chance) -> Bool {
   boundary = @interval.boundary(chance)
   answer = @window <= boundary
   @interval = @interval.narrowed(boundary, answer, _ => {
@@ -90,7 +90,7 @@ pub fn Decoder.get(edit self, chance: Chance) -> Bool {
   answer
 }
 
-pub fn Decoder.get_plain(edit self, width: Width) -> u32 {
+pub inline fn Decoder.get_plain(edit self, width: Width) -> u32 {
   var number = u32(0)
   for bit in reverse 0..width {
     if @get(certain / 2) { number |= u32(1) << bit }

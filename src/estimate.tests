@@ -1,5 +1,6 @@
 import ./coder { Encoder }
-import ./tree { Tree, max_features }
+import ./forest { Forest }
+import ./tree { Tree }
 
 const byte_layout = Layout { feature_widths: [], outcome_width: 8 }
 
@@ -20,12 +21,12 @@ test "a leaf lists the common outcomes in order, and leaves out the rare ones" {
 test "the estimate is within two bytes of what the coder writes" (first: u8, others: List<u8>) {
   tallies = tallies_of(([first] + others).first_items(256).map(count => Int(count) + 1))
   fit = fit_leaf(tallies, byte_layout)
-  one_leaf = Tree { layout: byte_layout, root: :leaf(fit.leaf) }
+  one_leaf = Forest([Tree { layout: byte_layout, root: :leaf(fit.leaf) }], [])
 
   var encoder = Encoder.new()
   for tally in tallies {
     for _ in 0..tally.count {
-      one_leaf.encode(edit encoder, [0; max_features], tally.outcome)
+      one_leaf.encode(edit encoder, one_leaf.predict(0, 0), tally.outcome)
     }
   }
 

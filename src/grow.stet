@@ -95,7 +95,7 @@ fn Grower.best_question(edit self, samples: [Sample], tallies: [Tally]) -> Quest
   for run in tallies {
     for sample in samples[start..start + run.count] {
       for feature in 0..@layout.feature_widths.size {
-        @in_run.add(slot_of(feature, sample.context[feature]), 1)
+        @in_run.add(slot_of(feature, tree.value_in(sample.context, u8(feature))), 1)
       }
     }
 

@@ -1,14 +1,15 @@
 import random
 import cursor/bits
 import ./coder { certain }
-import ./helpers { branch_count }
+import ./forest { Forest }
+import ./helpers { branch_count, leaf_for }
 import ./tree { Node, chances }
 
 const widths: FeatureWidths = [2, 2, 2]
 
 fn sample_of(features: [Int], outcome: Int) -> Sample {
-  var context: Context = [0; max_features]
-  for at, value in features { context[at] = u8(value) }
+  var context: Context = 0
+  for at, value in features { context |= u64(value) << (8 * at) }
   Sample { context, outcome: u32(outcome) }
 }
 
@@ -24,7 +25,8 @@ fn noisy_samples(seed: u64, count: Size, noise_percent: Int) -> List<Sample> {
 
 test "a rule is learned through noise" {
   learned = learn(noisy_samples(1, 3000, 10), widths)
-  expect noisy_samples(2, 200, 0).all(sample => learned.predict(sample.context) == sample.outcome)
+  expect noisy_samples(2, 200, 0)
+    .all(sample => leaf_for(learned.root, sample.context)[0].outcome == sample.outcome)
   expect branch_count(learned.root) == 4
 }
 
@@ -53,11 +55,12 @@ test "a tree that could use a longer chain of questions still reads back" {
 // Counts the bits that the file really spends on a tree.
 fn stored_bits(stored: Tree) -> Int {
   var writer = bits.Writer.new()
-  tree.put(edit writer, stored)
+  flat = Forest([stored], stored.layout.feature_widths)
+  forest.put(edit writer, flat)
   bytes = writer.finish()
 
   var reader = bits.reader(bytes)
-  expect tree.get(edit reader, stored.layout.feature_widths) == stored
+  expect forest.get(edit reader, 1, stored.layout.feature_widths) == flat
   reader.position
 }
 
@@ -65,7 +68,7 @@ fn stored_bits(stored: Tree) -> Int {
 fn plain_cost(layout: Layout, root: Node, samples: [Sample]) -> F64 {
   var cost = F64(stored_bits(Tree { layout, root }))
   for sample in samples {
-    leaf = root.leaf_for(sample.context)
+    leaf = leaf_for(root, sample.context)
     rank = leaf.find_where(choice => choice.outcome == sample.outcome)
     odds = leaf.map(choice => F64(chances[choice.confidence]) / F64(certain))
     for refused in odds[..(rank else leaf.size)] { cost -= (1.0 - refused).log2() }

@@ -1,4 +1,4 @@
-import ./tree { Node }
+import ./tree { Context, Leaf, Node }
 import ./word_list { Entry }
 
 pub const english: [u8] = embed "../samples/english.txt"
@@ -37,5 +37,12 @@ pub fn branch_count(node: Node) -> Int {
   match node {
     :leaf(_) => 0
     :branch(_, yes, no) => 1 + branch_count(yes) + branch_count(no)
+  }
+}
+
+pub fn leaf_for(node: Node, context: Context) -> Leaf {
+  match node {
+    :leaf(leaf) => leaf
+    :branch(question, yes, no) => leaf_for(if question.holds(context) { yes } else { no }, context)
   }
 }

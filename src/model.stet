@@ -6,11 +6,12 @@ import cursor/bits
 import ./align { Transcript }
 import ./alphabet { Alphabet, Letter }
 import ./coder { Decoder, Encoder }
+import ./forest { Forest }
 import ./grow { Sample }
 import ./phonics { Rules, Spoken, Word }
 import ./readings { Reading, Readings }
 import ./speller { Speller }
-import ./tree { Context, FeatureWidths, Outcome, Tree, max_features }
+import ./tree { Context, FeatureWidths, Outcome }
 import ./word_list { Entry }
 
 // Larger blocks pack a little tighter, but a lookup decodes half of one on average.
@@ -21,7 +22,7 @@ pub data Model {
   speller: Speller,
   readings: Readings,
   rules: Rules,
-  has_another: Tree,
+  has_another: Forest,
 }
 
 // Returns the model, and the words in its terms, sorted by their letters.
@@ -31,11 +32,12 @@ pub fn learn(entries: [Entry]) -> (Model, List<Word>) {
   pairs = words.chunks(block_size).list().flat_map(block => with_previous(block))
   spellings = pairs.map(((previous, word)) => (previous.letters[..], word.letters[..]))
   corpus = pairs.flat_map(((previous, word)) => spoken(previous, word))
+  has_another = grow.learn(words.flat_map(word => variant_samples(word)), variant_widths)
   model = Model {
     speller: speller.learn(known, spellings),
     readings: collected,
     rules: phonics.learn(known, corpus),
-    has_another: grow.learn(words.flat_map(word => variant_samples(word)), variant_widths),
+    has_another: Forest([has_another], variant_widths),
     alphabet: known,
   }
 
@@ -100,10 +102,7 @@ fn first_readings(word: Word, count: Size) -> [Reading] {
 const variant_widths: FeatureWidths = [2, 4]
 
 fn variant_context(letters: [Letter], done: Size) -> Context {
-  var context: Context = [0; max_features]
-  context[0] = u8(min(done, 3))
-  context[1] = u8(min(letters.size, 15))
-  context
+  tree.context_of([u8(min(done, 3)), u8(min(letters.size, 15))])
 }
 
 fn variant_sample(word: Word, done: Size) -> Sample {
@@ -126,7 +125,7 @@ fn Model.encode_word(self, edit encoder: Encoder, previous: Word, word: Word) {
   for at, variant in spoken(previous, word) {
     @rules.encode(edit encoder, variant)
     sample = variant_sample(word, at + 1)
-    @has_another.encode(edit encoder, sample.context, sample.outcome)
+    @has_another.encode(edit encoder, @has_another.predict(0, sample.context), sample.outcome)
   }
 }
 
@@ -136,7 +135,9 @@ pub fn Model.decode_word(self, edit decoder: Decoder, edit word: Word) {
   first = @rules.decode(edit decoder, word.letters, first_readings(word, shared))
   word.variants.clear()
   word.variants.push(first)
-  while @has_another.decode(edit decoder, variant_context(word.letters, word.variants.size)) == 1 {
+  loop {
+    leaf = @has_another.predict(0, variant_context(word.letters, word.variants.size))
+    if @has_another.decode(edit decoder, leaf) != 1 { break }
     next = @rules.decode(edit decoder, word.letters, word.variants[word.variants.size - 1])
     word.variants.push(next)
   }
@@ -154,7 +155,7 @@ pub fn put(edit writer: bits.Writer, model: Model) {
   speller.put(edit writer, model.speller)
   readings.put(edit writer, model.readings)
   phonics.put(edit writer, model.rules)
-  tree.put(edit writer, model.has_another)
+  forest.put(edit writer, model.has_another)
 }
 
 pub fn get(edit reader: bits.Reader) -> Model {
@@ -163,7 +164,7 @@ pub fn get(edit reader: bits.Reader) -> Model {
     speller: speller.get(edit reader, known),
     readings: readings.get(edit reader, known.chars.size),
     rules: phonics.get(edit reader, known),
-    has_another: tree.get(edit reader, variant_widths),
+    has_another: forest.get(edit reader, 1, variant_widths),
     alphabet: known,
   }
 }

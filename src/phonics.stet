@@ -4,13 +4,15 @@
 // Neighbors such as "island" and "islands" tend to need the same corrections. So a pronunciation
 // has a precedent: the readings of the one before it, for as many letters as they share. Wherever
 // that breaks a rule, a flag says whether this one breaks it in the same way.
+import arrays
 import parallel
 import cursor/bits
 import ./alphabet { Alphabet, Letter, code_at }
 import ./coder { Decoder, Encoder }
+import ./forest { Forest, Prediction }
 import ./grow { Sample }
 import ./readings { Reading }
-import ./tree { Context, FeatureWidths, Leaf, Tree, max_features }
+import ./tree { Context, FeatureWidths }
 
 // Each of the variants is a pronunciation, with a reading for each letter.
 pub data Word { letters: List<Letter> = [], variants: List<List<Reading>> = [] }
@@ -18,15 +20,13 @@ pub data Word { letters: List<Letter> = [], variants: List<List<Reading>> = [] }
 // A pronunciation as it's coded.
 pub data Spoken { letters: [Letter], variant: [Reading], precedent: [Reading] }
 
-pub type Rules { trees: List<Tree>, repeats: Tree }
+pub type Rules { trees: Forest, repeats: Forest }
 
 // The letters that a tree can ask about. The nearest come first, so that they win ties.
 const offsets = [1, -1, 2, -2, 3, -3, 4, -4]
 
 fn context_at(letters: [Letter], at: Size) -> Context {
-  var context: Context = [0; max_features]
-  for feature, offset in offsets { context[feature] = code_at(letters, at + offset) }
-  context
+  tree.context_of(arrays.map(offsets, offset => code_at(letters, at + offset)))
 }
 
 fn feature_widths(alphabet: Alphabet) -> FeatureWidths {
@@ -34,19 +34,15 @@ fn feature_widths(alphabet: Alphabet) -> FeatureWidths {
 }
 
 // Returns the precedent's reading of a letter, if it has one that isn't the leaf's prediction.
-fn earlier_correction(precedent: [Reading], at: Size, leaf: Leaf) -> Reading? {
+fn earlier_correction(precedent: [Reading], at: Size, leaf: Prediction) -> Reading? {
   reading = try precedent.get(at)
-  if reading == leaf[0].outcome { none } else { reading }
+  if reading == leaf.outcome { none } else { reading }
 }
 
 fn repeat_context(letters: [Letter], shared: Size, at: Size) -> Context {
   require at < shared
 
-  var context: Context = [0; max_features]
-  context[0] = code_at(letters, at)
-  context[1] = u8(min(shared - at - 1, 3))
-  context[2] = if shared == letters.size { 1 } else { 0 }
-  context
+  tree.context_of([code_at(letters, at), u8(min(shared - at - 1, 3)), u8(shared == letters.size)])
 }
 
 fn repeat_widths(alphabet: Alphabet) -> FeatureWidths { [alphabet.code_width(), 2, 1] }
@@ -60,12 +56,13 @@ pub fn learn(alphabet: Alphabet, corpus: [Spoken]) -> Rules {
     }
   }
 
-  trees = parallel.map(samples, group => grow.learn(group, feature_widths(alphabet)))
+  widths = feature_widths(alphabet)
+  trees = Forest(parallel.map(samples, group => grow.learn(group, widths)), widths)
   repeats = grow.learn(repeat_samples(trees, corpus), repeat_widths(alphabet))
-  Rules { trees, repeats }
+  Rules { trees, repeats: Forest([repeats], repeat_widths(alphabet)) }
 }
 
-fn repeat_samples(trees: [Tree], corpus: [Spoken]) -> List<Sample> {
+fn repeat_samples(trees: Forest, corpus: [Spoken]) -> List<Sample> {
   var samples = List<Sample>()
   for Spoken { letters, variant, precedent } in corpus {
     for at in 0..precedent.size {
@@ -78,16 +75,14 @@ fn repeat_samples(trees: [Tree], corpus: [Spoken]) -> List<Sample> {
   samples
 }
 
-fn leaf_at(trees: [Tree], letters: [Letter], at: Size) -> read Leaf {
-  from trees
-
-  trees[letters[at]].root.leaf_for(context_at(letters, at))
+fn leaf_at(trees: Forest, letters: [Letter], at: Size) -> Prediction {
+  trees.predict(letters[at], context_at(letters, at))
 }
 
 pub fn Rules.predict(self, letters: [Letter]) -> List<Reading> {
   claim result.size == letters.size
 
-  List.filled_by(letters.size, at => @trees[letters[at]].predict(context_at(letters, at)))
+  List.filled_by(letters.size, at => leaf_at(@trees, letters, at).outcome)
 }
 
 // What the rules say of one letter, and how it's really read.
@@ -111,11 +106,11 @@ pub fn Rules.encode(self, edit encoder: Encoder, spoken: Spoken) {
     earlier = earlier_correction(precedent, at, leaf)
     if earlier is not none {
       context = repeat_context(letters, precedent.size, at)
-      @repeats.encode(edit encoder, context, u32(earlier == reading))
+      @repeats.encode(edit encoder, @repeats.predict(0, context), u32(earlier == reading))
       if earlier == reading { continue }
     }
 
-    @trees[letters[at]].layout.encode(edit encoder, leaf, reading, other => earlier != other)
+    @trees.encode(edit encoder, leaf, reading, earlier)
   }
 }
 
@@ -130,20 +125,19 @@ pub fn Rules.decode(
     earlier = earlier_correction(precedent, at, leaf)
     if earlier is some(reading) {
       context = repeat_context(letters, precedent.size, at)
-      if @repeats.decode(edit decoder, context) == 1 { return reading }
+      if @repeats.decode(edit decoder, @repeats.predict(0, context)) == 1 { return reading }
     }
 
-    @trees[letters[at]].layout.decode(edit decoder, leaf, other => earlier != other)
+    @trees.decode(edit decoder, leaf, earlier)
   })
 }
 
 pub fn put(edit writer: bits.Writer, rules: Rules) {
-  for each in rules.trees { tree.put(edit writer, each) }
-  tree.put(edit writer, rules.repeats)
+  forest.put(edit writer, rules.trees)
+  forest.put(edit writer, rules.repeats)
 }
 
 pub fn get(edit reader: bits.Reader, alphabet: Alphabet) -> Rules {
-  var trees = List<Tree>()
-  for _ in alphabet.chars { trees.push(tree.get(edit reader, feature_widths(alphabet))) }
-  Rules { trees, repeats: tree.get(edit reader, repeat_widths(alphabet)) }
+  trees = forest.get(edit reader, alphabet.chars.size, feature_widths(alphabet))
+  Rules { trees, repeats: forest.get(edit reader, 1, repeat_widths(alphabet)) }
 }

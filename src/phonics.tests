@@ -1,5 +1,3 @@
-import ./helpers { branch_count }
-
 const toy_letters = "aceilmnost"
 const hard: Reading = 0
 const soft: Reading = 1
@@ -27,14 +25,13 @@ fn toy_rules() -> Rules {
 
 test "a rule carries over to words that it wasn't learned from" {
   expect toy_rules().predict(lettered("accent")) == [0, hard, soft, 0, 0, 0]
-  expect toy_rules().trees.sum(each => branch_count(each.root)) == 2
+  expect toy_rules().trees.branch_count() == 2
 }
 
 // Codes one pronunciation, checks that it reads back, and returns its size.
 fn coded_size(spelling: Str, variant: [Reading], precedent: [Reading] = []) -> Size {
-  usually_repeats =
-    List.filled_by(10, at => Sample { context: [0; max_features], outcome: u32(at > 0) })
-  learned = Rules { ..toy_rules(), repeats: grow.learn(usually_repeats, []) }
+  usually_repeats = List.filled_by(10, at => Sample { context: 0, outcome: u32(at > 0) })
+  learned = Rules { ..toy_rules(), repeats: Forest([grow.learn(usually_repeats, [])], []) }
 
   var encoder = Encoder.new()
   letters = lettered(spelling)

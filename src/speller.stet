@@ -5,15 +5,16 @@ import cursor/bits
 import ./alphabet { Alphabet, Letter, code_at }
 import ./coder { Decoder, Encoder }
 import ./damage { Damaged }
+import ./forest { Forest }
 import ./grow { Sample }
-import ./tree { Context, FeatureWidths, Outcome, Tree, max_features }
+import ./tree { Context, FeatureWidths, Outcome }
 
 // A drop's outcome is 1, and an addition's is its letter plus 1.
 type Edit = drop | add
 
 const stop: Outcome = 0
 
-pub type Speller { letter_count: Size, trees: List<Tree> }
+pub type Speller { letter_count: Size, trees: Forest }
 
 fn tree_count(alphabet: Alphabet) -> Size { Edit.all.size * alphabet.code_count() }
 
@@ -23,13 +24,16 @@ fn tree_for(kind: Edit, so_far: [Letter]) -> Size {
 
 // `done` counts this word's edits of the same kind, and `dropped` is the code of a letter that the
 // last edit dropped, or else 0.
-fn context_of(so_far: [Letter], done: Size, dropped: u8) -> Context {
-  var context: Context = [0; max_features]
-  for back in 0..3 { context[back] = code_at(so_far, so_far.size - 2 - back) }
-  context[3] = dropped
-  context[4] = u8(min(done, 7))
-  context[5] = u8(min(so_far.size, 15))
-  context
+inline fn context_of(so_far: [Letter], done: Size, dropped: u8) -> Context {
+  size = so_far.size
+  tree.context_of([
+    code_at(so_far, size - 2),
+    code_at(so_far, size - 3),
+    code_at(so_far, size - 4),
+    dropped,
+    u8(min(done, 7)),
+    u8(min(size, 15)),
+  ])
 }
 
 fn feature_widths(alphabet: Alphabet) -> FeatureWidths {
@@ -70,7 +74,8 @@ pub fn learn(alphabet: Alphabet, pairs: [([Letter], [Letter])]) -> Speller {
     }))
   }
 
-  trees = parallel.map(samples, group => grow.learn(group, feature_widths(alphabet)))
+  widths = feature_widths(alphabet)
+  trees = Forest(parallel.map(samples, group => grow.learn(group, widths)), widths)
   Speller { letter_count: alphabet.chars.size, trees }
 }
 
@@ -78,7 +83,7 @@ pub fn Speller.encode(self, edit encoder: Encoder, previous: [Letter], word: [Le
   each_step(
     previous,
     word,
-    (at, context, outcome) => @trees[at].encode(edit encoder, context, outcome),
+    (at, context, outcome) => @trees.encode(edit encoder, @trees.predict(at, context), outcome),
   )
 }
 
@@ -88,7 +93,8 @@ pub fn Speller.decode(self, edit decoder: Decoder, edit word: List<Letter>) -> S
   var dropped = u8(0)
   while not word.is_empty() {
     context = context_of(word, previous_size - word.size, dropped)
-    if @trees[tree_for(:drop, word)].decode(edit decoder, context) == stop { break }
+    leaf = @trees.predict(tree_for(:drop, word), context)
+    if @trees.decode(edit decoder, leaf) == stop { break }
     dropped = code_at(word, word.size - 1)
     word.truncate(word.size - 1)
   }
@@ -121,17 +127,15 @@ fn Speller.decode_letter(
   done: Size,
   dropped: u8,
 ) -> Letter? {
-  outcome = @trees[tree_for(:add, so_far)].decode(edit decoder, context_of(so_far, done, dropped))
+  leaf = @trees.predict(tree_for(:add, so_far), context_of(so_far, done, dropped))
+  outcome = @trees.decode(edit decoder, leaf)
   if outcome > @letter_count { fail Damaged.malformed }
   if outcome == stop { none } else { outcome - 1 }
 }
 
-pub fn put(edit writer: bits.Writer, speller: Speller) {
-  for each in speller.trees { tree.put(edit writer, each) }
-}
+pub fn put(edit writer: bits.Writer, speller: Speller) { forest.put(edit writer, speller.trees) }
 
 pub fn get(edit reader: bits.Reader, alphabet: Alphabet) -> Speller {
-  var trees = List<Tree>()
-  for _ in 0..tree_count(alphabet) { trees.push(tree.get(edit reader, feature_widths(alphabet))) }
+  trees = forest.get(edit reader, tree_count(alphabet), feature_widths(alphabet))
   Speller { letter_count: alphabet.chars.size, trees }
 }

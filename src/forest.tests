@@ -1,3 +1,5 @@
+import ./tree { Choice, Layout, max_features }
+
 const small_layout = Layout { feature_widths: [5, 5, 2], outcome_width: 3 }
 
 fn leaf_of(outcomes: [Outcome]) -> Node {
@@ -10,36 +12,42 @@ fn small_tree() -> Tree {
   Tree { layout: small_layout, root: :branch(question, leaf_of([1]), leaf_of([2, 5])) }
 }
 
+fn forest_of(only: Tree) -> Forest { Forest([only], only.layout.feature_widths) }
+
 fn written(tree: Tree) -> List<u8> {
   var writer = bits.Writer.new()
-  put(edit writer, tree)
+  put(edit writer, forest_of(tree))
   writer.finish()
 }
 
-fn read_back(tree: Tree) -> Tree {
+fn read_back(tree: Tree) -> Forest {
   bytes = written(tree)
   var reader = bits.reader(bytes)
-  get(edit reader, small_layout.feature_widths)
+  get(edit reader, 1, small_layout.feature_widths)
 }
 
-expect small_tree().predict([9; max_features]) == 1
-expect small_tree().predict([8; max_features]) == 2
+fn small_leaf(value: u8) -> Prediction {
+  forest_of(small_tree()).predict(0, tree.context_of([value; max_features]))
+}
+
+expect small_leaf(9).outcome == 1
+expect small_leaf(8).outcome == 2
 
 test "any outcome can be coded, whether or not its leaf expects it" {
-  context: Context = [each(8, 9); max_features]
+  leaf = small_leaf(each(8, 9))
   outcome = u32(each(0..8))
   var encoder = Encoder.new()
-  small_tree().encode(edit encoder, context, outcome)
+  forest_of(small_tree()).encode(edit encoder, leaf, outcome)
   message = encoder.finish()
 
   var decoder = Decoder.new(message)
-  expect small_tree().decode(edit decoder, context) == outcome
+  expect forest_of(small_tree()).decode(edit decoder, leaf) == outcome
 }
 
 test "a tree reads back, and occupies the bits that its layout says" {
   bytes = written(small_tree())
   var reader = bits.reader(bytes)
-  expect get(edit reader, small_layout.feature_widths) == small_tree()
+  expect get(edit reader, 1, small_layout.feature_widths) == forest_of(small_tree())
 
   question_size = small_layout.question_size(Question { feature: 1, value: 9 })
   expect (question_size, small_layout.leaf_size(1), small_layout.leaf_size(2)) == (8, 9, 17)
@@ -50,7 +58,7 @@ test "a tree that's too deep is refused" {
   var tree = Tree { layout: small_layout, root: leaf_of([0]) }
   question = Question { feature: 0, value: 0 }
   for _ in 0..max_questions { tree.root = :branch(question, leaf_of([1]), tree.root) }
-  expect read_back(tree) == tree
+  expect read_back(tree) == forest_of(tree)
 
   tree.root = :branch(question, leaf_of([1]), tree.root)
   expect read_back(tree) fails Damaged.malformed
