@@ -32,3 +32,10 @@ test "the estimate is within two bytes of what the coder writes" (first: u8, oth
 
   expect (8 * encoder.finish().size - fit.coded / one_bit).abs() <= 16
 }
+
+test "the pricer agrees with the leaf that's fitted" (first: u8, others: List<u8>) {
+  tallies = tallies_of(([first] + others).first_items(256).map(count => Int(count) + 1))
+  fit = fit_leaf(tallies, byte_layout)
+  var pricer = Pricer(byte_layout)
+  expect pricer.costs(tallies, tally => tally.count).as_leaf == fit.size + fit.coded
+}

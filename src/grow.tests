@@ -3,6 +3,7 @@ import cursor/bits
 import ./coder { certain }
 import ./forest { Forest }
 import ./helpers { branch_count, leaf_for }
+import ./plain_grow
 import ./tree { Node, chances }
 
 const widths: FeatureWidths = [2, 2, 2]
@@ -95,4 +96,37 @@ test "every branch pays when its costs are counted again" (seed: u64, tens: u8, 
   samples = noisy_samples(seed, 10 * Int(tens % 64), noise % 101)
   learned = learn(samples, widths)
   expect_branches_pay(learned.layout, learned.root, samples)
+}
+
+// Has skewed and repeated features, so that questions often tie.
+fn varied_samples(seed: u64, count: Size, feature_widths: FeatureWidths) -> List<Sample> {
+  var rng = random.new(seed)
+  (outcome_count, noise_percent) = (2 + rng.below(1 + rng.below(40)), rng.below(50))
+  List.filled_by(count, _ => {
+    common = rng.below(256)
+    features = feature_widths.map(width => {
+      (if rng.below(3) == 0 { rng.below(1 + rng.below(8)) } else { common }) % (1 << width)
+    })
+
+    regular = features.first_items(2).sum() % 5
+    sample_of(
+      features,
+      (if rng.below(100) < noise_percent { rng.below(99) } else { regular }) % outcome_count,
+    )
+  })
+}
+
+test "the tree is the one that growing in full would give" (
+  seed: u64,
+  size: u8,
+  scale: u8,
+  feature_widths: FeatureWidths,
+) {
+  samples = varied_samples(seed, Int(size) * (1 + scale % 4), feature_widths)
+  expect learn(samples, feature_widths) == plain_grow.learn(samples, feature_widths)
+}
+
+test "so is one with too many samples for the tables of entropies" {
+  samples = noisy_samples(3, 50_000, 5)
+  expect learn(samples, widths) == plain_grow.learn(samples, widths)
 }
