@@ -23,7 +23,8 @@ data Block { word_count: Size, bytes: [u8] }
 pub type Dictionary { pub readonly model: Model, blocks: List<Block> }
 
 // The model and the words have to come from one call of `model.learn`.
-pub fn write(learned: Model, words: [Word]) -> List<u8> {
+pub fn write(take learned: Model, words: [Word]) -> List<u8> {
+  learned.add_shortcuts()
   blocks = parallel.map(words.chunks(block_size).list(), group => learned.encode_block(group))
   size_width = fields.width_for((blocks.map(block => block.size).max() else 0) + 1)
 
@@ -75,6 +76,8 @@ fn get_block_sizes(edit reader: bits.Reader, count: Size) -> List<u32> {
 
   sizes
 }
+
+pub fn Dictionary.add_shortcuts(edit self) { @model.add_shortcuts() }
 
 pub fn Dictionary.find(self, spelling: Str) -> Word? {
   // A word that's only similar is never passed off as this one.

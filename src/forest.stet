@@ -7,8 +7,10 @@ import cursor/bits
 import ./coder { Decoder, Encoder, Width, certain }
 import ./damage { Damaged }
 import ./fields
+import ./shortcut { Shortcut, Shortcuts, max_exits }
 import ./tree {
-  Context, FeatureWidths, Node, Outcome, Question, Tree, chances, confidence_width, max_questions,
+  Context, FeatureWidths, Node, Outcome, Question, Tree, chances, confidence_width, max_features,
+  max_questions,
 }
 
 // Cells are in the same order as in the file, so a branch's yes side is the next cell.
@@ -21,12 +23,17 @@ type ShortChance = u16 where 0 < it < certain
 // The index of a node's first cell.
 type Place = u32
 
-data Root { place: Place, outcome_width: u8 where it <= 32 }
+data Root { place: Place, outcome_width: u8 where it <= 32, shortcut: Shortcut = shortcut.stay }
 
 // The leaf that a context leads to.
 pub type Prediction { pub readonly outcome: Outcome, tree: Size, place: Size }
 
-pub type Forest { feature_widths: FeatureWidths, roots: List<Root> = [], cells: List<Cell> = [] }
+pub type Forest {
+  feature_widths: FeatureWidths,
+  roots: List<Root> = [],
+  cells: List<Cell> = [],
+  shortcuts: Shortcuts = Shortcuts(),
+}
 
 pub fn Forest.new(trees: [Tree], feature_widths: FeatureWidths) -> Forest {
   var forest = Forest { feature_widths }
@@ -56,8 +63,52 @@ fn flatten(node: Node, edit cells: List<Cell>) {
 
 pub fn Forest.branch_count(self) -> Size { @cells.count(cell => cell is :branch(_, _)) }
 
+// Makes predictions several times quicker, which pays if there will be many thousands of them.
+pub fn Forest.add_shortcuts(edit self) {
+  value_count = 1 << (@feature_widths.max() else 0)
+  for tree in 0..min(@roots.size, max_shortcuts) {
+    start = @roots[tree].place
+    if @cells[start] is not :branch(_, _) { continue }
+
+    // The branches with the most below them are the likeliest to be reached.
+    end: Size = if @roots.get(tree + 1) is some(next) { next.place } else { @cells.size }
+    var sizes = List<Size>()
+    list_branch_sizes(@cells, start, end, edit sizes)
+    left_out = if sizes.size < max_exits { 0 } else { sizes.sorted()[sizes.size - max_exits] }
+
+    var top = shortcut.Top {}
+    describe_top(@cells, start, end, left_out, edit top)
+    @roots[tree].shortcut = @shortcuts.add(top, start, value_count)
+  }
+}
+
+// Trees for the commonest letters come first. Shortcuts for thousands more would only take room.
+const max_shortcuts = 128
+
+// Lists the number of cells in each branch of the node that's in `cells[start..end]`.
+fn list_branch_sizes(cells: [Cell], start: Size, end: Size, edit sizes: List<Size>) {
+  :branch(_, no) = cells[start] else return
+  sizes.push(end - start)
+  list_branch_sizes(cells, start + 1, no, edit sizes)
+  list_branch_sizes(cells, no, end, edit sizes)
+}
+
+// Describes the branches that have more cells than `left_out`.
+fn describe_top(cells: [Cell], start: Size, end: Size, left_out: Size, edit top: shortcut.Top) {
+  if end - start > left_out and cells[start] is :branch(question, no) {
+    first_exit = top.exits.size
+    describe_top(cells, start + 1, no, left_out, edit top)
+    top.forks.push(shortcut.Fork { question, first_exit, end_exit: top.exits.size })
+    describe_top(cells, no, end, left_out, edit top)
+  } else {
+    top.exits.push(u32(start))
+  }
+}
+
 pub inline fn Forest.predict(self, tree: Size, context: Context) -> Prediction {
-  var place: Size = @roots[tree].place
+  root = @roots[tree]
+  var place: Size = root.place
+  if not @shortcuts.is_empty() { place += @shortcuts.follow(root.shortcut, context) }
   loop {
     match @cells[place] {
       :choice(_, _, outcome) => return Prediction { outcome, tree, place }

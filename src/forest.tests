@@ -1,3 +1,6 @@
+import arrays
+import random
+import ./helpers
 import ./tree { Choice, Layout, max_features }
 
 const small_layout = Layout { feature_widths: [5, 5, 2], outcome_width: 3 }
@@ -68,4 +71,29 @@ test "a question about a feature that doesn't exist is refused" {
   layout = Layout { feature_widths: [5, 5, 2, 2], outcome_width: 3 }
   root = Node.branch(Question { feature: 3, value: 0 }, leaf_of([1]), leaf_of([2]))
   expect read_back(Tree { layout, root }) fails Damaged.malformed
+}
+
+fn random_node(edit rng: random.Rng, leaf_count: Size) -> Node {
+  if leaf_count == 1 { return leaf_of([u32(rng.below(1 << 20)), 0]) }
+
+  question = Question { feature: u8(rng.below(max_features)), value: u8(rng.below(4)) }
+  yes_count = 1 + rng.below(leaf_count - 1)
+  :branch(question, random_node(edit rng, yes_count), random_node(edit rng, leaf_count - yes_count))
+}
+
+test "a shortcut leads to the leaf that the questions do" (seed: u64) {
+  var rng = random.new(seed)
+  layout = Layout { feature_widths: List.filled(max_features, 2), outcome_width: 20 }
+  trees = [1, 2, 65, max_exits, max_exits + 1, 3 * max_exits].map(leaf_count => {
+    Tree { layout, root: random_node(edit rng, leaf_count) }
+  })
+
+  var quick = Forest(trees, layout.feature_widths)
+  quick.add_shortcuts()
+  for _ in 0..50 {
+    context = tree.context_of(arrays.map([0; max_features], _ => u8(rng.below(4))))
+    for at, each in trees {
+      expect quick.predict(at, context).outcome == helpers.leaf_for(each.root, context)[0].outcome
+    }
+  }
 }

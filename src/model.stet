@@ -114,6 +114,13 @@ fn variant_samples(word: Word) -> List<Sample> {
   List.filled_by(word.variants.size, at => variant_sample(word, at + 1))
 }
 
+// See `Forest.add_shortcuts`.
+pub fn Model.add_shortcuts(edit self) {
+  @speller.add_shortcuts()
+  @rules.add_shortcuts()
+  @has_another.add_shortcuts()
+}
+
 pub fn Model.encode_block(self, words: [Word]) -> List<u8> {
   var encoder = Encoder.new()
   for (previous, word) in with_previous(words) { @encode_word(edit encoder, previous, word) }

@@ -17,7 +17,8 @@ pub fn pack(entries: [Entry]) -> List<u8> {
 // Whether the file has these entries and no others, and a lookup finds each of them.
 pub fn holds_exactly(file: [u8], entries: [Entry]) -> Bool {
   {
-    opened = dictionary.open(file)
+    var opened = dictionary.open(file)
+    opened.add_shortcuts()
     opened.entries() == entries
       and parallel.map(entries, entry => is_found(opened, entry)).all(found => found)
   } catch _ {

@@ -79,6 +79,11 @@ fn leaf_at(trees: Forest, letters: [Letter], at: Size) -> Prediction {
   trees.predict(letters[at], context_at(letters, at))
 }
 
+pub fn Rules.add_shortcuts(edit self) {
+  @trees.add_shortcuts()
+  @repeats.add_shortcuts()
+}
+
 pub fn Rules.predict(self, letters: [Letter]) -> List<Reading> {
   claim result.size == letters.size
 

@@ -79,6 +79,8 @@ pub fn learn(alphabet: Alphabet, pairs: [([Letter], [Letter])]) -> Speller {
   Speller { letter_count: alphabet.chars.size, trees }
 }
 
+pub fn Speller.add_shortcuts(edit self) { @trees.add_shortcuts() }
+
 pub fn Speller.encode(self, edit encoder: Encoder, previous: [Letter], word: [Letter]) {
   each_step(
     previous,
