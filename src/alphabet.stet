@@ -37,10 +37,15 @@ pub fn Alphabet.spelling_of(self, letters: [Letter]) -> Text {
   spelling
 }
 
-// Returns a letter as a tree sees it. Beyond the word's ends that's 0, and in a very large alphabet
-// the rare letters all look alike.
+// Returns a letter as a tree sees it. In a very large alphabet, the rare letters all look alike.
+pub inline fn code_of(letter: Letter) -> u8 { u8(min(letter, 254)) + 1 }
+
+// The code is 0 beyond the word's ends. A branch for that would often be mispredicted.
 pub inline fn code_at(letters: [Letter], at: Int) -> u8 {
-  if letters.get(at) is some(letter) { u8(min(letter, 254)) + 1 } else { 0 }
+  if letters.is_empty() { return 0 }
+
+  nearest = at.clamp(0, letters.size - 1)
+  code_of(letters[nearest]) * u8(nearest == at)
 }
 
 pub fn Alphabet.code_count(self) -> Size { min(@chars.size, 255) + 1 }

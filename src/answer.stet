@@ -52,7 +52,7 @@ fn guess_by_rules(opened: Dictionary, spelling: Str) -> Answer {
   }
 
   predicted = opened.model.rules.predict(letters)
-  Answer { word: Word { letters, variants: [predicted] }, source: :rules(skipped) }
+  Answer { word: Word { letters, readings: predicted, variant_count: 1 }, source: :rules(skipped) }
 }
 
 // A character that the dictionary has never seen may be known without its accent.

@@ -11,10 +11,11 @@ import parallel
 import cursor/bits
 import ./alphabet { Letter }
 import ./coder { Decoder, Width }
+import ./corpus { Corpus, block_size }
 import ./damage { Damaged }
 import ./envelope
 import ./fields
-import ./model { Model, block_size }
+import ./model { Model }
 import ./phonics { Word }
 import ./word_list { Entry }
 
@@ -23,14 +24,13 @@ data Block { word_count: Size, bytes: [u8] }
 pub type Dictionary { pub readonly model: Model, blocks: List<Block> }
 
 // The model and the words have to come from one call of `model.learn`.
-pub fn write(take learned: Model, words: [Word]) -> List<u8> {
-  learned.add_shortcuts()
-  blocks = parallel.map(words.chunks(block_size).list(), group => learned.encode_block(group))
+pub fn write(learned: Model, words: Corpus) -> List<u8> {
+  blocks = parallel.filled_by(words.block_count(), block => learned.encode_block(words, block))
   size_width = fields.width_for((blocks.map(block => block.size).max() else 0) + 1)
 
   var writer = bits.Writer.new()
   model.put(edit writer, learned)
-  fields.put_number(edit writer, u32(words.size))
+  fields.put_number(edit writer, u32(words.spans.size))
   fields.put_number(edit writer, u32(size_width))
   for block in blocks { writer.put(block.size, size_width) }
 

@@ -65,6 +65,8 @@ pub fn Forest.branch_count(self) -> Size { @cells.count(cell => cell is :branch(
 
 // Makes predictions several times quicker, which pays if there will be many thousands of them.
 pub fn Forest.add_shortcuts(edit self) {
+  if not @shortcuts.is_empty() { return }
+
   value_count = 1 << (@feature_widths.max() else 0)
   for tree in 0..min(@roots.size, max_shortcuts) {
     start = @roots[tree].place

@@ -4,21 +4,10 @@ import ./estimate { Cost, Tally, one_bit }
 import ./fields
 import ./prune { Draft, Split }
 import ./splitter { Group, Splitter }
-import ./tree { Context, FeatureWidths, Layout, Outcome, Tree, max_questions }
-
-pub data Sample { context: Context, outcome: Outcome }
-
-pub fn learn(samples: [Sample], feature_widths: FeatureWidths) -> Tree {
-  var sorted = copy samples
-  sorted.sort_by_int(sample => sample.outcome)
-  tallies = sorted
-    .chunks_by(sample => sample.outcome)
-    .map(run => Tally { outcome: run[0].outcome, count: run.size })
-  learn_sorted(sorted.map(sample => sample.context), tallies, feature_widths)
-}
+import ./tree { Context, FeatureWidths, Layout, Tree, max_questions }
 
 // The contexts are sorted by outcome, and `tallies` has the length of each outcome's run.
-pub fn learn_sorted(
+pub fn learn(
   take contexts: List<Context>,
   tallies: [Tally],
   feature_widths: FeatureWidths,

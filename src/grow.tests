@@ -3,10 +3,18 @@ import cursor/bits
 import ./coder { certain }
 import ./forest { Forest }
 import ./helpers { branch_count, leaf_for }
-import ./plain_grow
+import ./plain_grow { Sample }
 import ./tree { Node, chances }
 
 const widths: FeatureWidths = [2, 2, 2]
+
+fn learn_from(samples: [Sample], feature_widths: FeatureWidths) -> Tree {
+  sorted = samples.sorted_by(sample => sample.outcome)
+  tallies = sorted
+    .chunks_by(sample => sample.outcome)
+    .map(run => Tally { outcome: run[0].outcome, count: run.size })
+  learn(sorted.map(sample => sample.context), tallies, feature_widths)
+}
 
 fn sample_of(features: [Int], outcome: Int) -> Sample {
   var context: Context = 0
@@ -25,30 +33,31 @@ fn noisy_samples(seed: u64, count: Size, noise_percent: Int) -> List<Sample> {
 }
 
 test "a rule is learned through noise" {
-  learned = learn(noisy_samples(1, 3000, 10), widths)
+  learned = learn_from(noisy_samples(1, 3000, 10), widths)
   expect noisy_samples(2, 200, 0)
     .all(sample => leaf_for(learned.root, sample.context)[0].outcome == sample.outcome)
   expect branch_count(learned.root) == 4
 }
 
 test "noise alone earns no branch" {
-  expect branch_count(learn(noisy_samples(1, 3000, 100), widths).root) == 0
+  expect branch_count(learn_from(noisy_samples(1, 3000, 100), widths).root) == 0
 }
 
 test "a rare exception earns no branch, but a common one does" {
   usual = List.filled(50, sample_of([0], 0))
-  expect branch_count(learn(usual + [sample_of([1], 1)], widths).root) == 0
-  expect branch_count(learn(usual + List.filled(10, sample_of([1], 1)), widths).root) == 1
+  expect branch_count(learn_from(usual + [sample_of([1], 1)], widths).root) == 0
+  expect branch_count(learn_from(usual + List.filled(10, sample_of([1], 1)), widths).root) == 1
 }
 
 test "no samples, or samples that can't be told apart, make one leaf" {
-  expect branch_count(learn([], widths).root) == 0
-  expect branch_count(learn(List.filled_by(500, at => sample_of([1], at % 2)), widths).root) == 0
+  expect branch_count(learn_from([], widths).root) == 0
+  expect branch_count(learn_from(List.filled_by(500, at => sample_of([1], at % 2)), widths).root)
+    == 0
 }
 
 test "a tree that could use a longer chain of questions still reads back" {
   samples = List.filled_by(200 * 30, at => sample_of([at % 200], at % 200))
-  learned = learn(samples, [8])
+  learned = learn_from(samples, [8])
   expect branch_count(learned.root) == max_questions
   expect stored_bits(learned) > 0
 }
@@ -94,7 +103,7 @@ fn expect_branches_pay(layout: Layout, node: Node, samples: [Sample]) {
 
 test "every branch pays when its costs are counted again" (seed: u64, tens: u8, noise: u8) {
   samples = noisy_samples(seed, 10 * Int(tens % 64), noise % 101)
-  learned = learn(samples, widths)
+  learned = learn_from(samples, widths)
   expect_branches_pay(learned.layout, learned.root, samples)
 }
 
@@ -123,10 +132,10 @@ test "the tree is the one that growing in full would give" (
   feature_widths: FeatureWidths,
 ) {
   samples = varied_samples(seed, Int(size) * (1 + scale % 4), feature_widths)
-  expect learn(samples, feature_widths) == plain_grow.learn(samples, feature_widths)
+  expect learn_from(samples, feature_widths) == plain_grow.learn(samples, feature_widths)
 }
 
 test "so is one with too many samples for the tables of entropies" {
   samples = noisy_samples(3, 50_000, 5)
-  expect learn(samples, widths) == plain_grow.learn(samples, widths)
+  expect learn_from(samples, widths) == plain_grow.learn(samples, widths)
 }

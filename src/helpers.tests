@@ -1,3 +1,5 @@
+import ./corpus { Corpus, Span }
+import ./phonics { Word }
 import ./tree { Context, Leaf, Node }
 import ./word_list { Entry }
 
@@ -45,4 +47,16 @@ pub fn leaf_for(node: Node, context: Context) -> Leaf {
     :leaf(leaf) => leaf
     :branch(question, yes, no) => leaf_for(if question.holds(context) { yes } else { no }, context)
   }
+}
+
+// Keeps the words in the order that they're given.
+pub fn corpus_of(words: [Word]) -> Corpus {
+  var letters = List<u32>(), spans = List<Span>()
+  for word in words {
+    (size, variant_count) = (u32(word.letters.size), u32(word.variant_count))
+    spans.push(Span { start: letters.size, size, variant_count })
+    letters.extend(word.letters.repeat(word.variant_count))
+  }
+
+  Corpus(letters, words.flat_map(word => word.readings), spans)
 }

@@ -6,16 +6,14 @@ import cursor/bits
 import ./align { Transcript }
 import ./alphabet { Alphabet, Letter }
 import ./coder { Decoder, Encoder }
+import ./corpus { Corpus, Listed, Span }
 import ./forest { Forest }
-import ./grow { Sample }
-import ./phonics { Rules, Spoken, Word }
-import ./readings { Reading, Readings }
+import ./phonics { Rules, Word }
+import ./readings { Readings }
+import ./samples
 import ./speller { Speller }
-import ./tree { Context, FeatureWidths, Outcome }
+import ./tree { Context, FeatureWidths }
 import ./word_list { Entry }
-
-// Larger blocks pack a little tighter, but a lookup decodes half of one on average.
-pub const block_size = 32
 
 pub data Model {
   alphabet: Alphabet,
@@ -25,77 +23,63 @@ pub data Model {
   has_another: Forest,
 }
 
-// Returns the model, and the words in its terms, sorted by their letters.
-pub fn learn(entries: [Entry]) -> (Model, List<Word>) {
+// Returns the model, and the words in its terms.
+pub fn learn(entries: [Entry]) -> (Model, Corpus) {
   known = alphabet.learn(entries.map(entry => entry.spelling[..]))
   (collected, words) = aligned_words(entries, known)
-  pairs = words.chunks(block_size).list().flat_map(block => with_previous(block))
-  spellings = pairs.map(((previous, word)) => (previous.letters[..], word.letters[..]))
-  corpus = pairs.flat_map(((previous, word)) => spoken(previous, word))
-  has_another = grow.learn(words.flat_map(word => variant_samples(word)), variant_widths)
-  model = Model {
-    speller: speller.learn(known, spellings),
+  (learn_trees(known, collected, words), words)
+}
+
+pub fn learn_trees(take known: Alphabet, take collected: Readings, words: Corpus) -> Model {
+  has_another = samples.learn_forest(
+    1,
+    variant_widths,
+    words.block_count(),
+    (block, edit found) => {
+      words.each_word(
+        block,
+        word => for done in 1..=word.variant_count {
+          found.add(0, variant_context(word.letters, done), u32(done < word.variant_count))
+        },
+      )
+    },
+  )
+
+  var model = Model {
+    speller: speller.learn(known, words),
     readings: collected,
-    rules: phonics.learn(known, corpus),
-    has_another: Forest([has_another], variant_widths),
+    rules: phonics.learn(known, words),
+    has_another,
     alphabet: known,
   }
 
-  (model, words)
+  model.add_shortcuts()
+  model
 }
 
-fn aligned_words(entries: [Entry], known: Alphabet) -> (Readings, List<Word>) {
-  var transcripts = List<Transcript>()
+fn aligned_words(entries: [Entry], known: Alphabet) -> (Readings, Corpus) {
+  var transcripts = List<Transcript>(), letters = List<Letter>(), words = List<Span>()
   for entry in entries {
+    spelled = known.letters_of(entry.spelling) else panic("the alphabet came from these words")
+    words.push(Span {
+      start: letters.size,
+      size: u32(spelled.size),
+      variant_count: u32(entry.pronunciations.size),
+    })
+
     for sounds in entry.pronunciations {
       transcripts.push(Transcript { spelling: entry.spelling, sounds })
+      letters.extend(spelled)
     }
   }
 
-  alignments = align.align(transcripts)
-  var collector = readings.Collector.new(known.chars.size), words = List<Word>(), used = 0
-  for entry in entries {
-    letters = known.letters_of(entry.spelling) else panic("the alphabet came from these words")
-    variants = alignments[used..used + entry.pronunciations.size].map(runs => {
-      List.filled_by(letters.size, at => collector.add(letters[at], runs[at]))
-    })
-
-    used += variants.size
-    words.push(Word { letters, variants })
+  var collector = readings.Collector.new(known.chars.size), chosen = List<u32>()
+  for runs in align.align(transcripts) {
+    for run in runs { chosen.push(collector.add(letters[chosen.size], run)) }
   }
 
-  words.sort_with((a, b) => a.letters < b.letters)
-  (collector.finish(), words)
-}
-
-const no_word = Word {}
-
-// Pairs each word of a block with the one before it.
-fn with_previous(block: [Word]) -> List<(read Word, read Word)> {
-  var pairs = List<(read Word, read Word)>(), previous: read Word = no_word
-  for word in block {
-    pairs.push((previous, word))
-    previous = word
-  }
-
-  pairs
-}
-
-// A word's first pronunciation follows the previous word's first, and each other follows the one
-// before it.
-fn spoken(previous: Word, word: Word) -> List<Spoken> {
-  shared = speller.shared_count(previous.letters, word.letters)
-  var all = List<Spoken>(), precedent = first_readings(previous, shared)
-  for variant in word.variants {
-    all.push(Spoken { letters: word.letters, variant, precedent })
-    precedent = variant
-  }
-
-  all
-}
-
-fn first_readings(word: Word, count: Size) -> [Reading] {
-  if word.variants.first() is some(variant) { variant[..count] } else { [] }
+  words.sort_with((a, b) => a.of(letters) < b.of(letters))
+  (collector.finish(), Corpus(letters, chosen, words))
 }
 
 // Whether a word has another pronunciation is predicted from how many it has had, and its length.
@@ -105,15 +89,6 @@ fn variant_context(letters: [Letter], done: Size) -> Context {
   tree.context_of([u8(min(done, 3)), u8(min(letters.size, 15))])
 }
 
-fn variant_sample(word: Word, done: Size) -> Sample {
-  outcome: Outcome = if done < word.variants.size { 1 } else { 0 }
-  Sample { context: variant_context(word.letters, done), outcome }
-}
-
-fn variant_samples(word: Word) -> List<Sample> {
-  List.filled_by(word.variants.size, at => variant_sample(word, at + 1))
-}
-
 // See `Forest.add_shortcuts`.
 pub fn Model.add_shortcuts(edit self) {
   @speller.add_shortcuts()
@@ -121,39 +96,47 @@ pub fn Model.add_shortcuts(edit self) {
   @has_another.add_shortcuts()
 }
 
-pub fn Model.encode_block(self, words: [Word]) -> List<u8> {
+pub simd fn Model.encode_block(self, words: Corpus, block: Size) -> List<u8> {
   var encoder = Encoder.new()
-  for (previous, word) in with_previous(words) { @encode_word(edit encoder, previous, word) }
+  words.each_word(block, word => @encode_word(edit encoder, word))
   encoder.finish()
 }
 
-fn Model.encode_word(self, edit encoder: Encoder, previous: Word, word: Word) {
-  @speller.encode(edit encoder, previous.letters, word.letters)
-  for at, variant in spoken(previous, word) {
-    @rules.encode(edit encoder, variant)
-    sample = variant_sample(word, at + 1)
-    @has_another.encode(edit encoder, @has_another.predict(0, sample.context), sample.outcome)
+fn Model.encode_word(self, edit encoder: Encoder, word: Listed) {
+  @speller.encode(edit encoder, word)
+  for done in 1..=word.variant_count {
+    @rules.encode(edit encoder, word.spoken(done - 1))
+    leaf = @has_another.predict(0, variant_context(word.letters, done))
+    @has_another.encode(edit encoder, leaf, u32(done < word.variant_count))
   }
 }
 
 // Turns a word into the next one in its block. The first follows an empty word.
-pub fn Model.decode_word(self, edit decoder: Decoder, edit word: Word) {
-  shared = @speller.decode(edit decoder, edit word.letters)
-  first = @rules.decode(edit decoder, word.letters, first_readings(word, shared))
-  word.variants.clear()
-  word.variants.push(first)
+pub simd fn Model.decode_word(self, edit decoder: Decoder, edit word: Word) {
+  var shared = @speller.decode(edit decoder, edit word.letters)
+  size = word.letters.size
+  word.readings.truncate(size)
+  word.readings.grow_to(size, 0)
+  word.variant_count = 1
   loop {
-    leaf = @has_another.predict(0, variant_context(word.letters, word.variants.size))
-    if @has_another.decode(edit decoder, leaf) != 1 { break }
-    next = @rules.decode(edit decoder, word.letters, word.variants[word.variants.size - 1])
-    word.variants.push(next)
+    @rules.decode(edit decoder, word.letters, edit word.readings.last_items(size), shared)
+    leaf = @has_another.predict(0, variant_context(word.letters, word.variant_count))
+    if @has_another.decode(edit decoder, leaf) != 1 { return }
+
+    // This pronunciation is the next one's precedent.
+    for _ in 0..size { word.readings.push(word.readings[word.readings.size - size]) }
+    word.variant_count += 1
+    shared = size
   }
 }
 
 pub fn Model.entry_of(self, word: Word) -> Entry {
   Entry {
     spelling: @alphabet.spelling_of(word.letters),
-    pronunciations: word.variants.map(variant => @readings.pronounce(word.letters, variant)),
+    pronunciations: List.filled_by(
+      word.variant_count,
+      at => @readings.pronounce(word.letters, word.variant(at)),
+    ),
   }
 }
 

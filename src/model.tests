@@ -8,12 +8,14 @@ fn through_blocks(entries: [Entry]) -> List<Entry> {
   stored = writer.finish()
 
   var reader = bits.reader(stored), decoded = List<Entry>()
-  loaded = get(edit reader)
+  var loaded = get(edit reader)
+  loaded.add_shortcuts()
   expect loaded == learned
-  for group in words.chunks(block_size) {
-    block = learned.encode_block(group)
-    for other in words {
-      expect loaded.speller.starts_after(block, other.letters) == (group[0].letters > other.letters)
+  spellings = entries.filter_map(entry => learned.alphabet.letters_of(entry.spelling)).sorted()
+  for at, group in spellings.chunks(corpus.block_size).list() {
+    block = learned.encode_block(words, at)
+    for other in spellings {
+      expect loaded.speller.starts_after(block, other) == (group[0] > other)
     }
 
     var decoder = Decoder.new(block), word = Word {}

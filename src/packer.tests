@@ -1,4 +1,4 @@
-import ./speller
+import ./helpers
 
 fn survives(text: Str) -> Bool {
   entries = word_list.parse(text)
@@ -24,14 +24,11 @@ test "the check notices any difference" {
 
 test "the check notices words that are stored but can't be found" {
   entries = word_list.parse("a AH\nb B IY")
-  (learned, words) = model.learn(entries)
-  (a, b) = (words[0].letters[..], words[1].letters[..])
-  backward = model.Model {
-    ..learned,
-    speller: speller.learn(learned.alphabet, [(b[..0], b), (b, a)]),
-  }
-
-  file = dictionary.write(backward, words.reversed())
+  good = pack(entries)
+  opened = dictionary.open(good)
+  backward = helpers.corpus_of(["b", "a"].filter_map(spelling => opened.find(spelling)))
+  learned = model.learn_trees(opened.model.alphabet, opened.model.readings, backward)
+  file = dictionary.write(learned, backward)
   expect dictionary.open(file).entries() == entries
   expect not holds_exactly(file, entries)
 }

@@ -4,37 +4,47 @@
 // Neighbors such as "island" and "islands" tend to need the same corrections. So a pronunciation
 // has a precedent: the readings of the one before it, for as many letters as they share. Wherever
 // that breaks a rule, a flag says whether this one breaks it in the same way.
-import arrays
-import parallel
 import cursor/bits
-import ./alphabet { Alphabet, Letter, code_at }
+import ./alphabet { Alphabet, Letter, code_at, code_of }
 import ./coder { Decoder, Encoder }
+import ./corpus { Corpus, Spoken }
 import ./forest { Forest, Prediction }
-import ./grow { Sample }
 import ./readings { Reading }
+import ./samples { Samples }
 import ./tree { Context, FeatureWidths }
 
-// Each of the variants is a pronunciation, with a reading for each letter.
-pub data Word { letters: List<Letter> = [], variants: List<List<Reading>> = [] }
+// Each of a word's variants is a pronunciation, with a reading for each letter. They're stored one
+// after another.
+pub data Word { letters: List<Letter> = [], readings: List<Reading> = [], variant_count: Size = 0 }
 
-// A pronunciation as it's coded.
-pub data Spoken { letters: [Letter], variant: [Reading], precedent: [Reading] }
+pub inline fn Word.variant(self, number: Size) -> [Reading] {
+  @readings.chunk(number, @letters.size)
+}
 
 pub type Rules { trees: Forest, repeats: Forest }
 
-// The letters that a tree can ask about. The nearest come first, so that they win ties.
-const offsets = [1, -1, 2, -2, 3, -3, 4, -4]
+// A tree can ask about this many letters on either side. The nearest come first, so that they win
+// ties: the next letter, the previous one, the one after next, and so on.
+const reach = 4
 
-fn context_at(letters: [Letter], at: Size) -> Context {
-  tree.context_of(arrays.map(offsets, offset => code_at(letters, at + offset)))
+// Visits each letter's position and context. From one letter to the next, those ahead each move
+// two features down, and those behind move two up.
+inline fn each_context<E>(letters: [Letter], count: Size, visit: fn(Size, Context) fails E) {
+  var ahead = u64(0), behind = u64(0)
+  for at in 1..reach { ahead = (ahead >> 16) | (u64(code_at(letters, at)) << 48) }
+  for at, letter in letters[..count] {
+    ahead = (ahead >> 16) | (u64(code_at(letters, at + reach)) << 48)
+    visit(at, ahead | behind)
+    behind = (behind <<% 16) | (u64(code_of(letter)) << 8)
+  }
 }
 
 fn feature_widths(alphabet: Alphabet) -> FeatureWidths {
-  List.filled(offsets.size, alphabet.code_width())
+  List.filled(2 * reach, alphabet.code_width())
 }
 
 // Returns the precedent's reading of a letter, if it has one that isn't the leaf's prediction.
-fn earlier_correction(precedent: [Reading], at: Size, leaf: Prediction) -> Reading? {
+inline fn earlier_correction(precedent: [Reading], at: Size, leaf: Prediction) -> Reading? {
   reading = try precedent.get(at)
   if reading == leaf.outcome { none } else { reading }
 }
@@ -47,36 +57,50 @@ fn repeat_context(letters: [Letter], shared: Size, at: Size) -> Context {
 
 fn repeat_widths(alphabet: Alphabet) -> FeatureWidths { [alphabet.code_width(), 2, 1] }
 
-pub fn learn(alphabet: Alphabet, corpus: [Spoken]) -> Rules {
-  var samples = List.filled(alphabet.chars.size, List<Sample>())
-  for spoken in corpus {
-    for at, letter in spoken.letters {
-      context = context_at(spoken.letters, at)
-      samples[letter].push(Sample { context, outcome: spoken.variant[at] })
-    }
-  }
+pub fn learn(alphabet: Alphabet, words: Corpus) -> Rules {
+  var trees = samples.learn_forest(
+    alphabet.chars.size,
+    feature_widths(alphabet),
+    words.block_count(),
+    (block, edit found) => add_samples(words, block, edit found),
+  )
 
-  widths = feature_widths(alphabet)
-  trees = Forest(parallel.map(samples, group => grow.learn(group, widths)), widths)
-  repeats = grow.learn(repeat_samples(trees, corpus), repeat_widths(alphabet))
-  Rules { trees, repeats: Forest([repeats], repeat_widths(alphabet)) }
+  trees.add_shortcuts()
+  repeats = samples.learn_forest(
+    1,
+    repeat_widths(alphabet),
+    words.block_count(),
+    (block, edit found) => add_repeat_samples(trees, words, block, edit found),
+  )
+
+  Rules { trees, repeats }
 }
 
-fn repeat_samples(trees: Forest, corpus: [Spoken]) -> List<Sample> {
-  var samples = List<Sample>()
-  for Spoken { letters, variant, precedent } in corpus {
-    for at in 0..precedent.size {
-      earlier = earlier_correction(precedent, at, leaf_at(trees, letters, at)) else continue
-      context = repeat_context(letters, precedent.size, at)
-      samples.push(Sample { context, outcome: u32(variant[at] == earlier) })
-    }
-  }
-
-  samples
+simd fn add_samples(words: Corpus, block: Size, edit found: Samples) {
+  words.each_word(
+    block,
+    word => for number in 0..word.variant_count {
+      Spoken { letters, variant, .. } = word.spoken(number)
+      each_context(
+        letters,
+        letters.size,
+        (at, context) => found.add(letters[at], context, variant[at]),
+      )
+    },
+  )
 }
 
-fn leaf_at(trees: Forest, letters: [Letter], at: Size) -> Prediction {
-  trees.predict(letters[at], context_at(letters, at))
+simd fn add_repeat_samples(trees: Forest, words: Corpus, block: Size, edit found: Samples) {
+  words.each_word(
+    block,
+    word => for number in 0..word.variant_count {
+      Spoken { letters, variant, precedent } = word.spoken(number)
+      each_context(letters, precedent.size, (at, context) => {
+        earlier = earlier_correction(precedent, at, trees.predict(letters[at], context)) else return
+        found.add(0, repeat_context(letters, precedent.size, at), u32(variant[at] == earlier))
+      })
+    },
+  )
 }
 
 pub fn Rules.add_shortcuts(edit self) {
@@ -87,7 +111,12 @@ pub fn Rules.add_shortcuts(edit self) {
 pub fn Rules.predict(self, letters: [Letter]) -> List<Reading> {
   claim result.size == letters.size
 
-  List.filled_by(letters.size, at => leaf_at(@trees, letters, at).outcome)
+  var predicted = List.filled(letters.size, u32(0))
+  each_context(letters, letters.size, (at, context) => {
+    predicted[at] = @trees.predict(letters[at], context).outcome
+  })
+
+  predicted
 }
 
 // What the rules say of one letter, and how it's really read.
@@ -106,35 +135,62 @@ pub fn Rules.verdicts(self, letters: [Letter], variant: [Reading]) -> List<Verdi
 
 pub fn Rules.encode(self, edit encoder: Encoder, spoken: Spoken) {
   Spoken { letters, variant, precedent } = spoken
-  for at, reading in variant {
-    leaf = leaf_at(@trees, letters, at)
-    earlier = earlier_correction(precedent, at, leaf)
-    if earlier is not none {
-      context = repeat_context(letters, precedent.size, at)
-      @repeats.encode(edit encoder, @repeats.predict(0, context), u32(earlier == reading))
-      if earlier == reading { continue }
+  each_context(letters, letters.size, (at, context) => {
+    leaf = @trees.predict(letters[at], context)
+    match earlier_correction(precedent, at, leaf) {
+      none => @trees.encode(edit encoder, leaf, variant[at])
+      some(earlier) => @encode_repeat(
+        edit encoder,
+        repeat_context(letters, precedent.size, at),
+        leaf,
+        earlier,
+        variant[at],
+      )
     }
-
-    @trees.encode(edit encoder, leaf, reading, earlier)
-  }
+  })
 }
 
+fn Rules.encode_repeat(
+  self,
+  edit encoder: Encoder,
+  context: Context,
+  leaf: Prediction,
+  earlier: Reading,
+  actual: Reading,
+) {
+  @repeats.encode(edit encoder, @repeats.predict(0, context), u32(earlier == actual))
+  if earlier != actual { @trees.encode(edit encoder, leaf, actual, earlier) }
+}
+
+// The variant's first `shared` readings start as its precedent.
 pub fn Rules.decode(
   self,
   edit decoder: Decoder,
   letters: [Letter],
-  precedent: [Reading],
-) -> List<Reading> {
-  List.filled_by(letters.size, at => {
-    leaf = leaf_at(@trees, letters, at)
-    earlier = earlier_correction(precedent, at, leaf)
-    if earlier is some(reading) {
-      context = repeat_context(letters, precedent.size, at)
-      if @repeats.decode(edit decoder, @repeats.predict(0, context)) == 1 { return reading }
-    }
+  edit variant: [Reading],
+  shared: Size,
+) {
+  require variant.size == letters.size, shared <= letters.size
 
-    @trees.decode(edit decoder, leaf, earlier)
+  each_context(letters, letters.size, (at, context) => {
+    leaf = @trees.predict(letters[at], context)
+    variant[at] = match earlier_correction(variant[..shared], at, leaf) {
+      none => @trees.decode(edit decoder, leaf)
+      some(earlier) =>
+        @decode_repeat(edit decoder, repeat_context(letters, shared, at), leaf, earlier)
+    }
   })
+}
+
+fn Rules.decode_repeat(
+  self,
+  edit decoder: Decoder,
+  context: Context,
+  leaf: Prediction,
+  earlier: Reading,
+) -> Reading {
+  if @repeats.decode(edit decoder, @repeats.predict(0, context)) == 1 { return earlier }
+  @trees.decode(edit decoder, leaf, earlier)
 }
 
 pub fn put(edit writer: bits.Writer, rules: Rules) {

@@ -1,3 +1,5 @@
+import ./helpers
+
 const toy_letters = "aceilmnost"
 const hard: Reading = 0
 const soft: Reading = 1
@@ -14,13 +16,15 @@ fn toy_rules() -> Rules {
   for before in toy_letters.chars {
     for after in toy_letters.chars {
       reading = if after is 'e' | 'i' { soft } else { hard }
-      words.push(Word { letters: lettered("{before}c{after}"), variants: [[0, reading, 0]] })
+      words.push(Word {
+        letters: lettered("{before}c{after}"),
+        readings: [0, reading, 0],
+        variant_count: 1,
+      })
     }
   }
 
-  corpus =
-    words.map(word => Spoken { letters: word.letters, variant: word.variants[0], precedent: [] })
-  learn(toy_alphabet(), corpus)
+  learn(toy_alphabet(), helpers.corpus_of(words))
 }
 
 test "a rule carries over to words that it wasn't learned from" {
@@ -30,16 +34,19 @@ test "a rule carries over to words that it wasn't learned from" {
 
 // Codes one pronunciation, checks that it reads back, and returns its size.
 fn coded_size(spelling: Str, variant: [Reading], precedent: [Reading] = []) -> Size {
-  usually_repeats = List.filled_by(10, at => Sample { context: 0, outcome: u32(at > 0) })
-  learned = Rules { ..toy_rules(), repeats: Forest([grow.learn(usually_repeats, [])], []) }
+  usually_repeats =
+    samples.learn_forest(1, [], 10, (at, edit found) => found.add(0, 0, u32(at > 0)))
+  learned = Rules { ..toy_rules(), repeats: usually_repeats }
 
   var encoder = Encoder.new()
   letters = lettered(spelling)
   learned.encode(edit encoder, Spoken { letters, variant, precedent })
   message = encoder.finish()
 
-  var decoder = Decoder.new(message)
-  expect learned.decode(edit decoder, letters, precedent) == variant
+  var decoder = Decoder.new(message), decoded = copy precedent
+  decoded.grow_to(letters.size, 0)
+  learned.decode(edit decoder, letters, edit decoded, precedent.size)
+  expect decoded == variant
   message.size
 }
 

@@ -1,11 +1,12 @@
 // The plain way to learn a tree, which grows it in full and counts each node afresh.
 import ./estimate { Tally, one_bit }
 import ./fields
-import ./grow { Sample }
 import ./prune { Draft, Split }
 import ./tree {
   Context, FeatureWidths, Layout, Outcome, Question, Tree, max_features, max_questions,
 }
+
+pub data Sample { context: Context, outcome: Outcome }
 
 pub fn learn(samples: [Sample], feature_widths: FeatureWidths) -> Tree {
   var sorted = copy samples

@@ -62,7 +62,8 @@ pub fn explanation_lines(opened: Dictionary, spelling: Str) -> List<Text> {
   if basis(known, found) is some(note) { source.add(" {note}") }
 
   var lines = List<Text>()
-  for variant in found.word.variants {
+  for number in 0..found.word.variant_count {
+    variant = found.word.variant(number)
     sounds = known.readings.pronounce(found.word.letters, variant)
     verdicts = known.rules.verdicts(found.word.letters, variant)
     exceptions =

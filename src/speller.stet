@@ -1,12 +1,12 @@
 // Codes a spelling as an edit of the one before it: drop some letters from its end, and add others.
 // Trees predict each step. There's one of each kind for each letter that the word ends in so far.
-import parallel
 import cursor/bits
-import ./alphabet { Alphabet, Letter, code_at }
+import ./alphabet { Alphabet, Letter, code_at, code_of }
 import ./coder { Decoder, Encoder }
+import ./corpus { Corpus, Listed }
 import ./damage { Damaged }
 import ./forest { Forest }
-import ./grow { Sample }
+import ./samples { Samples }
 import ./tree { Context, FeatureWidths, Outcome }
 
 // A drop's outcome is 1, and an addition's is its letter plus 1.
@@ -18,22 +18,35 @@ pub type Speller { letter_count: Size, trees: Forest }
 
 fn tree_count(alphabet: Alphabet) -> Size { Edit.all.size * alphabet.code_count() }
 
-fn tree_for(kind: Edit, so_far: [Letter]) -> Size {
-  Edit.all.size * Int(code_at(so_far, so_far.size - 1)) + Int(kind)
+// The codes of a spelling's last four letters, with the last in the lowest byte.
+data Ending { codes: u32 = 0 }
+
+inline fn Ending.of(word: [Letter]) -> Ending {
+  var ending = Ending {}
+  for back in reverse 0..4 {
+    ending = ending.followed_by(code_at(word, word.size - 1 - back))
+  }
+
+  ending
 }
 
-// `done` counts this word's edits of the same kind, and `dropped` is the code of a letter that the
-// last edit dropped, or else 0.
-inline fn context_of(so_far: [Letter], done: Size, dropped: u8) -> Context {
-  size = so_far.size
-  tree.context_of([
-    code_at(so_far, size - 2),
-    code_at(so_far, size - 3),
-    code_at(so_far, size - 4),
-    dropped,
-    u8(min(done, 7)),
-    u8(min(size, 15)),
-  ])
+inline fn Ending.last(self) -> u8 { u8.wrap(@codes) }
+
+inline fn Ending.followed_by(self, code: u8) -> Ending {
+  Ending { codes: (@codes <<% 8) | u32(code) }
+}
+
+// Turns the ending of a word's first `size + 1` letters into that of its first `size`.
+inline fn Ending.cut_to(self, word: [Letter], size: Size) -> Ending {
+  Ending { codes: (@codes >> 8) | (u32(code_at(word, size - 4)) << 24) }
+}
+
+inline fn Ending.tree_for(self, kind: Edit) -> Size { Edit.all.size * Int(@last()) + Int(kind) }
+
+// The first three features are the letters before the last. `done` counts this word's edits of the
+// same kind, and `dropped` is the code of a letter that the last edit dropped, or else 0.
+inline fn Ending.context(self, size: Size, done: Size, dropped: u8) -> Context {
+  u64(@codes >> 8) | tree.context_of([0, 0, 0, dropped, u8(min(done, 7)), u8(min(size, 15))])
 }
 
 fn feature_widths(alphabet: Alphabet) -> FeatureWidths {
@@ -41,96 +54,95 @@ fn feature_widths(alphabet: Alphabet) -> FeatureWidths {
   [code, code, code, code, 3, 4]
 }
 
-pub fn shared_count(previous: [Letter], word: [Letter]) -> Size {
-  claim result <= previous.size, result <= word.size
-
-  var count = 0
-  while count < min(previous.size, word.size) and previous[count] == word[count] { count += 1 }
-  count
-}
-
 // Visits the tree, context and outcome of each step from one spelling to the next.
-inline fn each_step(previous: [Letter], word: [Letter], visit: fn(Size, Context, Outcome)) {
-  shared = shared_count(previous, word)
-  for size in reverse max(shared, 1)..previous.size + 1 {
-    context = context_of(previous[..size], previous.size - size, code_at(previous, size))
-    visit(tree_for(:drop, previous[..size]), context, if size > shared { 1 } else { stop })
+inline fn each_step(word: Listed, visit: fn(Size, Context, Outcome)) {
+  (previous, shared) = (word.previous, word.shared)
+  var ending = Ending.of(previous), dropped = u8(0)
+  for size in reverse 1..previous.size + 1 {
+    visit(
+      ending.tree_for(:drop),
+      ending.context(size, previous.size - size, dropped),
+      u32(size > shared),
+    )
+    if size == shared { break }
+    (dropped, ending) = (ending.last(), ending.cut_to(previous, size - 1))
   }
 
-  for size in shared..=word.size {
-    dropped = if size == shared { code_at(previous, size) } else { 0 }
-    outcome = if size < word.size { word[size] + 1 } else { stop }
-    visit(tree_for(:add, word[..size]), context_of(word[..size], size - shared, dropped), outcome)
+  for size in shared..word.letters.size {
+    letter = word.letters[size]
+    visit(ending.tree_for(:add), ending.context(size, size - shared, dropped), letter + 1)
+    (dropped, ending) = (0, ending.followed_by(code_of(letter)))
   }
+
+  size = word.letters.size
+  visit(ending.tree_for(:add), ending.context(size, size - shared, dropped), stop)
 }
 
-// Each pair is a spelling and the one that follows it.
-pub fn learn(alphabet: Alphabet, pairs: [([Letter], [Letter])]) -> Speller {
-  var samples = List.filled(tree_count(alphabet), List<Sample>())
-  for (previous, word) in pairs {
-    each_step(previous, word, (at, context, outcome) => samples[at].push(Sample {
-      context,
-      outcome,
-    }))
-  }
+pub fn learn(alphabet: Alphabet, words: Corpus) -> Speller {
+  trees = samples.learn_forest(
+    tree_count(alphabet),
+    feature_widths(alphabet),
+    words.block_count(),
+    (block, edit found) => add_samples(words, block, edit found),
+  )
 
-  widths = feature_widths(alphabet)
-  trees = Forest(parallel.map(samples, group => grow.learn(group, widths)), widths)
   Speller { letter_count: alphabet.chars.size, trees }
+}
+
+simd fn add_samples(words: Corpus, block: Size, edit found: Samples) {
+  words.each_word(block, word => {
+    each_step(word, (at, context, outcome) => found.add(at, context, outcome))
+  })
 }
 
 pub fn Speller.add_shortcuts(edit self) { @trees.add_shortcuts() }
 
-pub fn Speller.encode(self, edit encoder: Encoder, previous: [Letter], word: [Letter]) {
-  each_step(
-    previous,
-    word,
-    (at, context, outcome) => @trees.encode(edit encoder, @trees.predict(at, context), outcome),
-  )
+pub fn Speller.encode(self, edit encoder: Encoder, word: Listed) {
+  each_step(word, (at, context, outcome) => {
+    @trees.encode(edit encoder, @trees.predict(at, context), outcome)
+  })
 }
 
 // Turns a spelling into the next one, and returns how many of its letters were kept.
 pub fn Speller.decode(self, edit decoder: Decoder, edit word: List<Letter>) -> Size {
-  previous_size = word.size
-  var dropped = u8(0)
-  while not word.is_empty() {
-    context = context_of(word, previous_size - word.size, dropped)
-    leaf = @trees.predict(tree_for(:drop, word), context)
+  var ending = Ending.of(word), dropped = u8(0), shared: Size = word.size
+  while shared > 0 {
+    leaf =
+      @trees.predict(ending.tree_for(:drop), ending.context(shared, word.size - shared, dropped))
     if @trees.decode(edit decoder, leaf) == stop { break }
-    dropped = code_at(word, word.size - 1)
-    word.truncate(word.size - 1)
+    shared -= 1
+    (dropped, ending) = (ending.last(), ending.cut_to(word, shared))
   }
 
-  shared = word.size
-  while @decode_letter(edit decoder, word, word.size - shared, dropped) is some(letter) {
+  word.truncate(shared)
+  loop {
+    context = ending.context(word.size, word.size - shared, dropped)
+    letter = @decode_letter(edit decoder, ending, context) else return shared
     word.push(letter)
-    dropped = 0
+    (dropped, ending) = (0, ending.followed_by(code_of(letter)))
   }
-
-  shared
 }
 
 // Whether the first spelling of a block sorts after this one. It decodes only as far as they agree.
 pub fn Speller.starts_after(self, block: [u8], wanted: [Letter]) -> Bool {
-  var decoder = Decoder.new(block)
+  var decoder = Decoder.new(block), ending = Ending {}
   for size in 0..=wanted.size {
-    letter = @decode_letter(edit decoder, wanted[..size], size, 0) else return false
+    letter = @decode_letter(edit decoder, ending, ending.context(size, size, 0)) else return false
     if size < wanted.size and letter != wanted[size] { return letter > wanted[size] }
+    ending = ending.followed_by(code_of(letter))
   }
 
   true
 }
 
 // Returns none at the end of the word.
-fn Speller.decode_letter(
+inline fn Speller.decode_letter(
   self,
   edit decoder: Decoder,
-  so_far: [Letter],
-  done: Size,
-  dropped: u8,
+  ending: Ending,
+  context: Context,
 ) -> Letter? {
-  leaf = @trees.predict(tree_for(:add, so_far), context_of(so_far, done, dropped))
-  outcome = @trees.decode(edit decoder, leaf)
+  outcome = @trees.decode(edit decoder, @trees.predict(ending.tree_for(:add), context))
   if outcome > @letter_count { fail Damaged.malformed }
   if outcome == stop { none } else { outcome - 1 }
 }

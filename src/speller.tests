@@ -1,30 +1,35 @@
 import ./helpers { Glyphs }
+import ./phonics { Word }
 import ./word_list
 
-// Codes the spellings as one message, checks that they read back, and returns its size.
+// Codes the spellings in blocks, checks that they read back, and returns their size.
 fn coded_size(spellings: [Str]) -> Size {
   known = alphabet.learn(spellings)
-  var words: List<List<Letter>> = [[]]
-  for spelling in spellings {
-    words.push(known.letters_of(spelling) else panic("it was learned"))
-  }
+  letters = spellings.map(spelling => known.letters_of(spelling) else panic("it was learned"))
+  words =
+    helpers.corpus_of(letters.map(each => Word { letters: each, variant_count: 1, readings: each }))
+  learned = learn(known, words)
 
-  pairs = List.filled_by(spellings.size, at => (words[at][..], words[at + 1][..]))
-  learned = learn(known, pairs)
-
-  var encoder = Encoder.new(), writer = bits.Writer.new()
-  for (previous, word) in pairs { learned.encode(edit encoder, previous, word) }
+  var writer = bits.Writer.new()
   put(edit writer, learned)
-  (message, stored) = (encoder.finish(), writer.finish())
+  stored = writer.finish()
 
-  var reader = bits.reader(stored), decoder = Decoder.new(message), word = List<Letter>()
+  var reader = bits.reader(stored), size = 0
   loaded = get(edit reader, known)
-  for expected in words[1..] {
-    _ = loaded.decode(edit decoder, edit word)
-    expect word == expected
+  for block in 0..words.block_count() {
+    var encoder = Encoder.new()
+    words.each_word(block, listed => learned.encode(edit encoder, listed))
+    message = encoder.finish()
+    size += message.size
+
+    var decoder = Decoder.new(message), word = List<Letter>()
+    for expected in letters.chunk_up_to(block, corpus.block_size) {
+      _ = loaded.decode(edit decoder, edit word)
+      expect word == expected
+    }
   }
 
-  message.size
+  size
 }
 
 test "any spellings read back" (words: List<Glyphs>) {
