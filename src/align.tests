@@ -7,7 +7,7 @@ fn transcripts_of(entries: [Entry]) -> List<Transcript> {
 
 // Shows how this line is aligned, when it's among the English sample.
 fn aligned_in_english(line: Str) -> Text {
-  entries = word_list.parse(helpers.english) + word_list.parse(line)
+  entries = helpers.parsed(helpers.english) + helpers.parsed(line)
   transcripts = transcripts_of(entries)
   align(transcripts)[entries.size - 1].join("|")
 }

@@ -1,34 +1,93 @@
 // Numbers the characters that a dictionary's spellings use, from the commonest to the rarest.
+import parallel
 import cursor/bits
 import ./fields
+import ./numbering { Numbering }
 import ./tree { FeatureWidth }
+import ./word_list { WordList }
 
 pub type Letter = u32
 
-pub type Alphabet { pub readonly chars: List<Char>, ids: Map<Char, Letter> }
-
-fn Alphabet.new(take chars: List<Char>) -> Alphabet {
-  var ids = Map<Char, Letter>()
-  for id, char in chars { ids[char] = u32(id) }
-  Alphabet { chars, ids }
+pub type Alphabet {
+  pub readonly chars: List<Char>,
+  ascii_ids: [Letter?; 128],
+  other_ids: Map<Char, Letter>,
 }
 
-pub fn learn(spellings: [Str]) -> Alphabet {
+fn Alphabet.new(take chars: List<Char>) -> Alphabet {
+  var ascii_ids: [Letter?; 128] = [none; 128], other_ids = Map<Char, Letter>()
+  for id, char in chars {
+    if Int(char) < 128 { ascii_ids[Int(char)] = u32(id) } else { other_ids[char] = u32(id) }
+  }
+
+  Alphabet { chars, ascii_ids, other_ids }
+}
+
+// A word counts once, however many lines it has. A tie goes to the character that turns up first.
+pub fn learn(list: WordList) -> Alphabet {
+  parts = parallel.filled_by(list.lines.size.ceil_div(lines_per_part), part => {
+    count_chars(list, part * lines_per_part)
+  })
+
   var counts = Map<Char, Int>()
-  for spelling in spellings {
-    for char in spelling.chars { counts.increment(char) }
+  for part in parts {
+    for (char, count) in part { counts.get_or_insert(char, 0) += count }
   }
 
   Alphabet.new(counts.entry_list().sorted_by(entry => -entry.value).map(entry => entry.key))
 }
 
-pub fn Alphabet.letter_of(self, char: Char) -> Letter? { @ids.get(char) }
+const lines_per_part = 4096
+
+fn count_chars(list: WordList, first: Size) -> List<(Char, Int)> {
+  var seen = Numbering(), counts = List<(Char, Int)>()
+  for at, line in list.lines[first..].first_items(lines_per_part) {
+    if not list.starts_word(first + at) { continue }
+    each_char(line.spelling, char => {
+      number = seen.number(u64(Int(char)))
+      if number == counts.size { counts.push((char, 0)) }
+      counts[number].1 += 1
+    })
+  }
+
+  counts
+}
+
+// The spelling has to be UTF-8.
+pub inline fn each_char(spelling: [u8], visit: fn(Char)) {
+  var at: Size = 0
+  while at < spelling.size {
+    (char, size) = char_at(spelling, at) else panic("the spelling was checked")
+    visit(char)
+    at += size
+  }
+}
+
+inline fn char_at(bytes: [u8], at: Size) -> (Char, Size)? {
+  if bytes[at] < 128 { (Char(bytes[at]), 1) } else { bytes.decode_char(at) }
+}
+
+pub inline fn Alphabet.letter_of(self, char: Char) -> Letter? {
+  if Int(char) < 128 { @ascii_ids[Int(char)] } else { @other_ids.get(char) }
+}
+
+// Replaces `letters` with a spelling's, or returns false if it has anything else.
+pub fn Alphabet.spell(self, spelling: [u8], edit letters: List<Letter>) -> Bool {
+  letters.clear()
+  var at: Size = 0
+  while at < spelling.size {
+    (char, size) = char_at(spelling, at) else return false
+    letters.push(@letter_of(char) else return false)
+    at += size
+  }
+
+  true
+}
 
 // Returns none if one of the characters isn't in the alphabet.
 pub fn Alphabet.letters_of(self, spelling: Str) -> List<Letter>? {
   var letters = List<Letter>()
-  for char in spelling.chars { letters.push(try @letter_of(char)) }
-  letters
+  if @spell(spelling, edit letters) { letters } else { none }
 }
 
 pub fn Alphabet.spelling_of(self, letters: [Letter]) -> Text {

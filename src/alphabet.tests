@@ -1,5 +1,7 @@
+import ./helpers
+
 test "letters are numbered by how common they are" {
-  alphabet = learn(["béé", "éa", "a"])
+  alphabet = helpers.alphabet_of(["béé", "éa", "a"])
   expect alphabet.letters_of("abé") == [1, 2, 0]
   expect alphabet.spelling_of([1, 2, 0]) == "abé"
   expect alphabet.letters_of("abc") is none

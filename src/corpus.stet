@@ -8,6 +8,7 @@ pub const block_size = 32
 // A word's letters are at `start`, and so are the readings of its pronunciations, one after
 // another.
 pub data Span {
+  line: u32,  // its first in the word list
   start: Size,
   size: u32,
   variant_count: u32,
@@ -61,7 +62,7 @@ pub inline fn Listed.spoken(self, variant: Size) -> Spoken {
 pub fn Corpus.block_count(self) -> Size { @spans.size.ceil_div(block_size) }
 
 pub inline fn Corpus.each_word(self, block: Size, visit: fn(Listed)) {
-  var previous = Span { start: 0, size: 0, variant_count: 0 }
+  var previous = Span { line: 0, start: 0, size: 0, variant_count: 0 }
   for word in @spans.chunk_up_to(block, block_size) {
     visit(Listed {
       letters: word.of(@letters),

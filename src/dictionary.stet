@@ -21,7 +21,11 @@ import ./word_list { Entry }
 
 data Block { word_count: Size, bytes: [u8] }
 
-pub type Dictionary { pub readonly model: Model, blocks: List<Block> }
+pub type Dictionary {
+  pub readonly model: Model,
+  pub readonly word_count: Size,
+  blocks: List<Block>,
+}
 
 // The model and the words have to come from one call of `model.learn`.
 pub fn write(learned: Model, words: Corpus) -> List<u8> {
@@ -62,7 +66,7 @@ pub fn open(file: [u8]) -> Dictionary {
   }
 
   if not rest.is_empty() { fail Damaged.malformed }
-  Dictionary { model: loaded, blocks }
+  Dictionary { model: loaded, word_count, blocks }
 }
 
 fn get_block_sizes(edit reader: bits.Reader, count: Size) -> List<u32> {
@@ -89,7 +93,7 @@ pub fn Dictionary.find(self, spelling: Str) -> Word? {
   block = try @blocks.get(@blocks_up_to(wanted) - 1)
   var decoder = Decoder.new(block.bytes), word = Word {}
   for _ in 0..block.word_count {
-    @model.decode_word(edit decoder, edit word)
+    _ = @model.decode_word(edit decoder, edit word)
     if word.letters == wanted { return word }
     if word.letters > wanted { break }
   }
@@ -109,13 +113,33 @@ fn Dictionary.blocks_up_to(self, wanted: [Letter]) -> Size {
   low
 }
 
+pub fn Dictionary.block_count(self) -> Size { @blocks.size }
+
+// Visits a block's words. It fails unless each sorts before the next, and the last before the next
+// block, which is all that it takes for the search to find them.
+pub inline fn Dictionary.each_word_in_order(self, block: Size, visit: fn(Word) fails Damaged) {
+  var decoder = Decoder.new(@blocks[block].bytes), word = Word {}, previous = List<Letter>()
+  for _ in 0..@blocks[block].word_count {
+    shared = @model.decode_word(edit decoder, edit word)
+    if word.letters[shared..] <= previous[shared..] { fail Damaged.malformed }
+    visit(word)
+    previous.clear()
+    previous.extend(word.letters)
+  }
+
+  if @blocks.get(block + 1) is some(next)
+      and not @model.speller.starts_after(next.bytes, previous) {
+    fail Damaged.malformed
+  }
+}
+
 // Returns all the entries, sorted by spelling.
 pub fn Dictionary.entries(self) -> List<Entry> {
   var entries = List<Entry>()
   for block in @blocks {
     var decoder = Decoder.new(block.bytes), word = Word {}
     for _ in 0..block.word_count {
-      @model.decode_word(edit decoder, edit word)
+      _ = @model.decode_word(edit decoder, edit word)
       entries.push(@model.entry_of(word))
     }
   }

@@ -2,7 +2,7 @@ import codec
 import ./helpers { Glyph, Line }
 
 fn packed(entries: [Entry]) -> List<u8> {
-  (learned, words) = model.learn(entries)
+  (learned, words) = model.learn(word_list.parse(word_list.format(entries)))
   write(learned, words)
 }
 
@@ -21,7 +21,7 @@ test "a lookup matches a search of the list" (lines: List<Line>, others: List<Li
 }
 
 test "words are found, and others aren't, at the edges of blocks" {
-  english = word_list.parse(helpers.english)
+  english = helpers.parsed(helpers.english)
   count = each(0, 1, block_size - 1, block_size, block_size + 1, 5 * block_size)
   file = packed(List.filled_by(count, at => english[2 * at]))
   opened = open(file)
@@ -46,7 +46,7 @@ fn is_readable(file: [u8]) -> Bool {
 
 // These files have a good checksum, so they get past the envelope.
 test "a forged file doesn't crash or hang the reader" {
-  file = packed(word_list.parse(helpers.english)[..40])
+  file = packed(helpers.parsed(helpers.english)[..40])
   contents = envelope.unseal(file)
   for at in 0..contents.size {
     expect not is_readable(envelope.seal(contents[..at]))
@@ -71,5 +71,5 @@ test "a file from version 1 of the format still reads" {
     """
 
   file = try codec.from_base64(base64)
-  expect open(file).entries() == word_list.parse(helpers.english)[..78]
+  expect open(file).entries() == helpers.parsed(helpers.english)[..78]
 }

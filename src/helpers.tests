@@ -1,7 +1,8 @@
+import ./alphabet { Alphabet }
 import ./corpus { Corpus, Span }
 import ./phonics { Word }
 import ./tree { Context, Leaf, Node }
-import ./word_list { Entry }
+import ./word_list { Entry, WordList }
 
 pub const english: [u8] = embed "../samples/english.txt"
 
@@ -33,7 +34,25 @@ pub fn text_of(lines: [Line]) -> Text {
   lines.map(line => "{spelled(line.glyphs)} {line.sounds()}\n").join("")
 }
 
-pub fn entries_of(lines: [Line]) -> List<Entry> { word_list.parse(text_of(lines)) }
+pub fn entries_of(lines: [Line]) -> List<Entry> { parsed(text_of(lines)) }
+
+pub fn entries_in(list: WordList) -> List<Entry> {
+  var entries = List<Entry>()
+  for at, first in list.lines {
+    if not list.starts_word(at) { continue }
+    pronunciations =
+      list.lines_of_word(at).map(line => line.sounds.utf8_lossy().words().list().join(" "))
+    entries.push(Entry { spelling: first.spelling.utf8_lossy(), pronunciations })
+  }
+
+  entries
+}
+
+pub fn parsed(text: [u8]) -> List<Entry> { entries_in(word_list.parse(text)) }
+
+pub fn alphabet_of(spellings: [Str]) -> Alphabet {
+  alphabet.learn(word_list.parse(spellings.map(spelling => "{spelling}\tS\n").join("")))
+}
 
 pub fn branch_count(node: Node) -> Int {
   match node {
@@ -54,7 +73,7 @@ pub fn corpus_of(words: [Word]) -> Corpus {
   var letters = List<u32>(), spans = List<Span>()
   for word in words {
     (size, variant_count) = (u32(word.letters.size), u32(word.variant_count))
-    spans.push(Span { start: letters.size, size, variant_count })
+    spans.push(Span { line: u32(spans.size), start: letters.size, size, variant_count })
     letters.extend(word.letters.repeat(word.variant_count))
   }
 

@@ -30,7 +30,7 @@ table Refusal    | message: Str {
 
 // Whatever is saved has been checked against the word list that was read.
 claim before io.save(_, file, _) {
-  last word_list.parse returned entries and packer.holds_exactly(file, entries)
+  last word_list.parse returned list and packer.holds_exactly(file, list, _) returned true
 }
 
 // Nothing is saved over a file that was found not to be a dictionary.
@@ -42,13 +42,13 @@ fn pack(list: Path?, out: Path) {
   if not is_replaceable(out) { fail Refusal.foreign_output }
 
   text = io.reader_or_stdin(list).read_all()
-  entries = word_list.parse(text)
-  if entries.is_empty() { fail Refusal.no_words }
+  parsed = word_list.parse(text)
+  if parsed.word_count == 0 { fail Refusal.no_words }
 
-  file = packer.pack(entries)
+  file = packer.pack(parsed)
   io.save(out, file)
 
-  words = entries.size.with_noun("word", "words")
+  words = parsed.word_count.with_noun("word", "words")
   Console.print(
     "packed {words} from {text.size.with_commas()} bytes into {file.size.with_commas()}"
   )

@@ -13,7 +13,7 @@ import ./readings { Readings }
 import ./samples
 import ./speller { Speller }
 import ./tree { Context, FeatureWidths }
-import ./word_list { Entry }
+import ./word_list { Entry, WordList }
 
 pub data Model {
   alphabet: Alphabet,
@@ -24,9 +24,9 @@ pub data Model {
 }
 
 // Returns the model, and the words in its terms.
-pub fn learn(entries: [Entry]) -> (Model, Corpus) {
-  known = alphabet.learn(entries.map(entry => entry.spelling[..]))
-  (collected, words) = aligned_words(entries, known)
+pub fn learn(list: WordList) -> (Model, Corpus) {
+  known = alphabet.learn(list)
+  (collected, words) = aligned_words(list, known)
   (learn_trees(known, collected, words), words)
 }
 
@@ -57,24 +57,31 @@ pub fn learn_trees(take known: Alphabet, take collected: Readings, words: Corpus
   model
 }
 
-fn aligned_words(entries: [Entry], known: Alphabet) -> (Readings, Corpus) {
-  var transcripts = List<Transcript>(), letters = List<Letter>(), words = List<Span>()
-  for entry in entries {
-    spelled = known.letters_of(entry.spelling) else panic("the alphabet came from these words")
-    words.push(Span {
-      start: letters.size,
-      size: u32(spelled.size),
-      variant_count: u32(entry.pronunciations.size),
-    })
-
-    for sounds in entry.pronunciations {
-      transcripts.push(Transcript { spelling: entry.spelling, sounds })
-      letters.extend(spelled)
+fn aligned_words(list: WordList, known: Alphabet) -> (Readings, Corpus) {
+  var transcripts = List<(Str, Text)>(), letters = List<Letter>(), words = List<Span>()
+  for at, line in list.lines {
+    spelling = line.spelling.utf8() else panic("the line was checked")
+    sounds = line.sounds.utf8() else panic("the line was checked")
+    spelled = known.letters_of(spelling) else panic("the alphabet came from these words")
+    if list.starts_word(at) {
+      variant_count = u32(list.lines_of_word(at).size)
+      words.push(Span {
+        line: u32(at),
+        start: letters.size,
+        size: u32(spelled.size),
+        variant_count,
+      })
     }
+
+    transcripts.push((spelling, sounds.words().list().join(" ")))
+    letters.extend(spelled)
   }
 
   var collector = readings.Collector.new(known.chars.size), chosen = List<u32>()
-  for runs in align.align(transcripts) {
+  for runs in align.align(transcripts.map(pair => Transcript {
+    spelling: pair.0,
+    sounds: pair.1,
+  })) {
     for run in runs { chosen.push(collector.add(letters[chosen.size], run)) }
   }
 
@@ -111,9 +118,11 @@ fn Model.encode_word(self, edit encoder: Encoder, word: Listed) {
   }
 }
 
-// Turns a word into the next one in its block. The first follows an empty word.
-pub simd fn Model.decode_word(self, edit decoder: Decoder, edit word: Word) {
-  var shared = @speller.decode(edit decoder, edit word.letters)
+// Turns a word into the next one in its block, and returns how many letters it kept. The first
+// follows an empty word.
+pub simd fn Model.decode_word(self, edit decoder: Decoder, edit word: Word) -> Size {
+  kept = @speller.decode(edit decoder, edit word.letters)
+  var shared = kept
   size = word.letters.size
   word.readings.truncate(size)
   word.readings.grow_to(size, 0)
@@ -121,7 +130,7 @@ pub simd fn Model.decode_word(self, edit decoder: Decoder, edit word: Word) {
   loop {
     @rules.decode(edit decoder, word.letters, edit word.readings.last_items(size), shared)
     leaf = @has_another.predict(0, variant_context(word.letters, word.variant_count))
-    if @has_another.decode(edit decoder, leaf) != 1 { return }
+    if @has_another.decode(edit decoder, leaf) != 1 { return kept }
 
     // This pronunciation is the next one's precedent.
     for _ in 0..size { word.readings.push(word.readings[word.readings.size - size]) }

@@ -2,7 +2,7 @@ import ./helpers { Line }
 
 // Codes the entries in blocks, and decodes each with a model that has been stored and loaded.
 fn through_blocks(entries: [Entry]) -> List<Entry> {
-  (learned, words) = learn(entries)
+  (learned, words) = learn(word_list.parse(word_list.format(entries)))
   var writer = bits.Writer.new()
   put(edit writer, learned)
   stored = writer.finish()
@@ -20,7 +20,7 @@ fn through_blocks(entries: [Entry]) -> List<Entry> {
 
     var decoder = Decoder.new(block), word = Word {}
     for _ in group {
-      loaded.decode_word(edit decoder, edit word)
+      _ = loaded.decode_word(edit decoder, edit word)
       decoded.push(loaded.entry_of(word))
     }
   }
@@ -29,7 +29,7 @@ fn through_blocks(entries: [Entry]) -> List<Entry> {
 }
 
 test "the English sample reads back" {
-  entries = word_list.parse(helpers.english)
+  entries = helpers.parsed(helpers.english)
   expect through_blocks(entries) == entries
 }
 

@@ -1,31 +1,64 @@
 // Packs a word list, and checks every word of the result before letting it go.
 import parallel
+import ./corpus { Span, block_size }
 import ./dictionary { Dictionary }
 import ./model
-import ./word_list { Entry }
+import ./phonics { Word }
+import ./word_list { WordList }
 
-// The entries have to be sorted by spelling, as `word_list.parse` returns them.
-pub fn pack(entries: [Entry]) -> List<u8> {
-  claim holds_exactly(result, entries)
-
-  (learned, words) = model.learn(entries)
+pub fn pack(list: WordList) -> List<u8> {
+  (learned, words) = model.learn(list)
   file = dictionary.write(learned, words)
-  if not holds_exactly(file, entries) { panic("the packed dictionary doesn't match its word list") }
+  if not holds_exactly(file, list, words.spans) {
+    panic("the packed dictionary doesn't match its word list")
+  }
+
   file
 }
 
-// Whether the file has these entries and no others, and a lookup finds each of them.
-pub fn holds_exactly(file: [u8], entries: [Entry]) -> Bool {
-  {
-    var opened = dictionary.open(file)
-    opened.add_shortcuts()
-    opened.entries() == entries
-      and parallel.map(entries, entry => is_found(opened, entry)).all(found => found)
-  } catch _ {
-    false
-  }
+// Whether the file has the list's words and no others, in the strict order that a lookup's search
+// needs. The spans only say which line to compare each word with, so wrong ones can't hide a fault.
+pub fn holds_exactly(file: [u8], list: WordList, spans: [Span]) -> Bool {
+  var opened = dictionary.open(file) catch _ { return false }
+  if opened.word_count != list.word_count or spans.size != list.word_count { return false }
+
+  opened.add_shortcuts()
+  verdicts = parallel.filled_by(opened.block_count(), block => {
+    block_holds(opened, block, list, spans.chunk_up_to(block, block_size)) catch _ { false }
+  })
+
+  verdicts.all(holds => holds)
 }
 
-fn is_found(opened: Dictionary, entry: Entry) -> Bool {
-  opened.find(entry.spelling) is some(word) and opened.model.entry_of(word) == entry
+fn block_holds(opened: Dictionary, block: Size, list: WordList, spans: [Span]) -> Bool {
+  var scratch = Scratch {}, count = 0, all_match = true
+  opened.each_word_in_order(block, word => {
+    all_match = all_match and matches(opened, word, list, spans[count].line, edit scratch)
+    count += 1
+  })
+
+  all_match
+}
+
+data Scratch { letters: List<u32> = [], sounds: List<u8> = [] }
+
+// Whether the word has just the lines of the spelling that's first listed on this line.
+fn matches(
+  opened: Dictionary,
+  word: Word,
+  list: WordList,
+  first: Size,
+  edit scratch: Scratch,
+) -> Bool {
+  lines = list.lines_of_word(first)
+  if not list.starts_word(first) or lines.size != word.variant_count { return false }
+  if not opened.model.alphabet.spell(lines[0].spelling, edit scratch.letters) { return false }
+
+  for at, line in lines {
+    scratch.sounds.clear()
+    opened.model.readings.add_sounds(word.letters, word.variant(at), edit scratch.sounds)
+    if not line.has_sounds(scratch.sounds) { return false }
+  }
+
+  scratch.letters == word.letters
 }

@@ -1,36 +1,61 @@
 import ./helpers
 
 fn survives(text: Str) -> Bool {
-  entries = word_list.parse(text)
-  file = pack(entries)
-  dictionary.open(file).entries() == entries
+  file = pack(word_list.parse(text))
+  dictionary.open(file).entries() == helpers.parsed(text)
+}
+
+// Whether any way of pairing the file's two words with the text's lines passes the check.
+fn can_pass(file: [u8], text: Str) -> Bool {
+  list = word_list.parse(text)
+  spans = List.filled_by(list.lines.size, at => Span {
+    line: u32(at),
+    start: 0,
+    size: 0,
+    variant_count: 0,
+  })
+
+  holds_exactly(file, list, spans)
+    or spans.any(a => spans.any(b => holds_exactly(file, list, [a, b])))
 }
 
 test "the check notices any difference" {
   file = pack(word_list.parse("at AE T\nread R IY D\nread R EH D"))
-  expect holds_exactly(file, word_list.parse("at AE T\nread R IY D\nread R EH D"))
-  expect not holds_exactly(file[1..], [])
+  expect can_pass(file, "at AE T\nread R IY D\nread R EH D")
+  expect not can_pass(file[1..], "")
 
   other = each(
     "at AE T\nread R EH D\nread R IY D",
     "at AE T\nread R IY D",
     "at AH T\nread R IY D\nread R EH D",
     "at AE T",
+    "ta AE T\nread R IY D\nread R EH D",
+    "at AE T\nread R D\nread R IY D\nread R EH D",
     "at AE T\nread R IY D\nread R EH D\ntea T IY",
   )
 
-  expect not holds_exactly(file, word_list.parse(other))
+  expect not can_pass(file, other)
 }
 
 test "the check notices words that are stored but can't be found" {
-  entries = word_list.parse("a AH\nb B IY")
-  good = pack(entries)
+  // Two words are swapped, inside a block or across the edge of one.
+  swapped = each(0, block_size - 1)
+  spellings = List.filled_by(block_size + 1, at => "a".repeat(at + 1))
+  text = spellings.map(spelling => "{spelling} AH\n").join("")
+  list = word_list.parse(text)
+  good = pack(list)
   opened = dictionary.open(good)
-  backward = helpers.corpus_of(["b", "a"].filter_map(spelling => opened.find(spelling)))
+  var words = spellings.filter_map(spelling => opened.find(spelling))
+  var spans = copy helpers.corpus_of(words).spans
+  expect holds_exactly(good, list, spans)
+
+  words.swap(swapped, swapped + 1)
+  spans.swap(swapped, swapped + 1)
+  backward = helpers.corpus_of(words)
   learned = model.learn_trees(opened.model.alphabet, opened.model.readings, backward)
   file = dictionary.write(learned, backward)
-  expect dictionary.open(file).entries() == entries
-  expect not holds_exactly(file, entries)
+  expect dictionary.open(file).entries() == helpers.parsed(text)
+  expect not holds_exactly(file, list, spans)
 }
 
 test "odd word lists survive" {

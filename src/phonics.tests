@@ -4,7 +4,7 @@ const toy_letters = "aceilmnost"
 const hard: Reading = 0
 const soft: Reading = 1
 
-fn toy_alphabet() -> Alphabet { alphabet.learn([toy_letters]) }
+fn toy_alphabet() -> Alphabet { helpers.alphabet_of([toy_letters]) }
 
 fn lettered(spelling: Str) -> List<Letter> {
   toy_alphabet().letters_of(spelling) else panic("the tests keep to the alphabet")

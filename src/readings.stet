@@ -32,18 +32,23 @@ pub fn Readings.sounds(self, letter: Letter, reading: Reading) -> Str {
   @by_letter.get(letter)?.get(reading) else fail Damaged.malformed
 }
 
-// Joins the sounds of each letter's reading.
-pub fn Readings.pronounce(self, letters: [Letter], chosen: [Reading]) -> Pronunciation {
+// Adds the sounds of each letter's reading to `out`, with spaces between them.
+pub fn Readings.add_sounds(self, letters: [Letter], chosen: [Reading], edit out: List<u8>) {
   require chosen.size == letters.size
 
-  var joined = ""
+  start = out.size
   for at, letter in letters {
     sounds = @sounds(letter, chosen[at])
-    if not sounds.is_empty() and not joined.is_empty() { joined.push(' ') }
-    joined.add(sounds)
+    if not sounds.is_empty() and out.size > start { out.push(' ') }
+    out.extend(sounds)
   }
+}
 
-  joined
+// Joins the sounds of each letter's reading.
+pub fn Readings.pronounce(self, letters: [Letter], chosen: [Reading]) -> Pronunciation {
+  var joined = List<u8>()
+  @add_sounds(letters, chosen, edit joined)
+  joined.into_text_lossy()
 }
 
 pub fn put(edit writer: bits.Writer, readings: Readings) {

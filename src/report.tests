@@ -45,7 +45,7 @@ test "a spelling can't forge a mark" {
 }
 
 test "the lines match a search of the word list" (lines: List<Line>, other: List<Glyph>) {
-  file = packer.pack(helpers.entries_of(lines))
+  file = packer.pack(word_list.parse(helpers.text_of(lines)))
   opened = dictionary.open(file)
   for glyphs in lines.map(line => copy line.glyphs[..]) + [other] {
     spelling = helpers.spelled(glyphs)
@@ -95,8 +95,8 @@ test "in a regular language, just the one planted exception is shown" {
     list.add("{letters.join("")} {sounds.join(" ")}\n")
   }
 
-  entries = word_list.parse(list)
-  file = packer.pack(entries)
+  entries = helpers.parsed(list)
+  file = packer.pack(word_list.parse(list))
   opened = dictionary.open(file)
   for entry in entries {
     for at, row in explanation_lines(opened, entry.spelling)[1..] {

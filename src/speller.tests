@@ -1,10 +1,9 @@
 import ./helpers { Glyphs }
 import ./phonics { Word }
-import ./word_list
 
 // Codes the spellings in blocks, checks that they read back, and returns their size.
 fn coded_size(spellings: [Str]) -> Size {
-  known = alphabet.learn(spellings)
+  known = helpers.alphabet_of(spellings)
   letters = spellings.map(spelling => known.letters_of(spelling) else panic("it was learned"))
   words =
     helpers.corpus_of(letters.map(each => Word { letters: each, variant_count: 1, readings: each }))
@@ -38,6 +37,6 @@ test "any spellings read back" (words: List<Glyphs>) {
 }
 
 test "a sorted English word takes under two bytes" {
-  entries = word_list.parse(helpers.english)
+  entries = helpers.parsed(helpers.english)
   expect coded_size(entries.map(entry => entry.spelling[..])) < 2 * entries.size
 }

@@ -6,6 +6,8 @@
 //   ice cream<TAB>AY1 S K R IY2 M
 //
 // If a line has a tab, its spelling ends there, and # is a sound like any other.
+import parallel
+import ./sorting
 
 // Sound symbols, with one space between them.
 pub type Pronunciation = Text
@@ -27,58 +29,141 @@ BadLine is Shown {
 
 const byte_order_mark = "\u{feff}"
 
-// Returns one entry for each spelling, sorted by spelling.
-pub fn parse(input: [u8]) -> List<Entry> {
-  var lines = List<(Str, Pronunciation)>(), number = 0
-  for line in (input.strip_prefix(byte_order_mark) else input).split('\n') {
-    number += 1
-    parsed = parse_line(line) catch problem { fail BadLine { number, problem } }
-    if parsed is some(pair) { lines.push(pair) }
-  }
+// Both parts are UTF-8. The sounds are as they were typed, with any blanks between them.
+pub data Line { spelling: [u8], sounds: [u8] }
 
-  // The sort is stable, so each word's pronunciations stay in their order.
-  lines.sort_by(line => line.0)
-
-  var entries = List<Entry>()
-  for (spelling, sounds) in take lines {
-    if edit entries.last() is some(entry) and entry.spelling == spelling {
-      entry.pronunciations.push(sounds)
-    } else {
-      entries.push(Entry { spelling, pronunciations: [sounds] })
-    }
-  }
-
-  entries
+// Whether the line has these sounds, which have one space between them.
+pub inline fn Line.has_sounds(self, sounds: [u8]) -> Bool {
+  sounds == @sounds or sounds.split(' ').list() == @sounds.words().list()
 }
+
+// The lines are sorted by spelling, and a word's own are in the order that they were typed.
+pub type WordList {
+  pub readonly lines: List<Line>,
+  pub readonly word_count: Size,
+  is_first: List<Bool>,
+}
+
+pub fn WordList.starts_word(self, line: Size) -> Bool { @is_first[line] }
+
+// Returns this line, and those after it that have the same spelling.
+pub inline fn WordList.lines_of_word(self, first: Size) -> [Line] {
+  var end = first + 1
+  while @is_first.get(end) == false { end += 1 }
+  @lines[first..end]
+}
+
+// Each core reads whole lines, in pieces of about `piece_size` bytes.
+pub fn parse(input: [u8], piece_size: Size = 1 << 16) -> WordList {
+  text = input.strip_prefix(byte_order_mark) else input
+  pieces = whole_lines(text, piece_size)
+  var bounds: List<Int> = [0]
+  for count in parallel.map(pieces, piece => line_count(piece)) {
+    bounds.push(bounds[bounds.size - 1] + count)
+  }
+
+  var lines = List.filled(bounds[pieces.size], Line { spelling: text[..0], sounds: text[..0] })
+  parallel.parts(
+    edit lines,
+    bounds,
+    (at, edit part) => parse_piece(pieces[at], bounds[at], edit part),
+  )
+  lines.retain(line => not line.spelling.is_empty())
+  if parallel
+      .filled_by(lines.size, at => at > 0 and lines[at].spelling < lines[at - 1].spelling)
+      .has(true) {
+    order = sorting.sorted_indexes(
+      lines.size,
+      at => lines[at].spelling.load_le64_padded().swap_bytes(),
+      (a, b) => lines[a].spelling < lines[b].spelling,
+    )
+
+    lines = parallel.map(order, at => lines[at])
+  }
+
+  is_first =
+    parallel.filled_by(lines.size, at => at == 0 or lines[at].spelling != lines[at - 1].spelling)
+  WordList { lines, word_count: is_first.count(first => first), is_first }
+}
+
+// Cuts text after a line break, about every `size` bytes.
+pub fn whole_lines(text: [u8], size: Size) -> List<[u8]> {
+  var pieces = List<[u8]>(), rest = text
+  while not rest.is_empty() {
+    least = min(size, rest.size)
+    piece = rest.first_items(least + rest[least..].find_or_end('\n') + 1)
+    pieces.push(piece)
+    rest = rest[piece.size..]
+  }
+
+  pieces
+}
+
+simd fn line_count(piece: [u8]) -> Size {
+  piece.count(byte => byte == '\n') + Int(not piece.ends_with("\n"))
+}
+
+// Leaves a blank line or a comment as it is in `lines`.
+simd fn parse_piece(piece: [u8], lines_before: Size, edit lines: [Line]) {
+  from piece
+
+  var rest = piece
+  for at, edit line in lines {
+    // Most lines have only these bytes, and so needn't be checked again.
+    ordinary_size = rest.skip(0, ordinary)
+    is_ordinary = rest[ordinary_size..] is ['\n', ..] | ['\r', '\n', ..]
+    end = if is_ordinary {
+      ordinary_size + Int(rest[ordinary_size] == '\r')
+    } else {
+      rest.find_or_end('\n')
+    }
+
+    parsed = parse_line(rest[..end], is_ordinary) catch problem {
+      fail BadLine { number: lines_before + at + 1, problem }
+    }
+
+    if parsed is some(found) { line = found }
+    rest = rest[min(end + 1, rest.size)..]
+  }
+}
+
+const ordinary = ascii_set_where(byte => ' ' <= byte < 0x7f and byte != '#')
+const control = ascii_set_where(byte => (byte < ' ' and byte != '\t') or byte == 0x7f)
 
 // Returns none for a blank line or a comment.
-fn parse_line(bytes: [u8]) -> (Str, Pronunciation)? {
-  if bytes.trim().is_empty() or bytes.trim().starts_with(";;;") { return none }
-  line = (bytes.utf8() else fail Problem.not_utf8).trim_suffix("\r")
-  if line.bytes.any(byte => (byte < ' ' and byte != '\t') or byte == 0x7f) {
-    fail Problem.control_character
-  }
+inline fn parse_line(bytes: [u8], is_ordinary: Bool) -> Line? {
+  trimmed = bytes.trim()
+  if trimmed.is_empty() or trimmed.starts_with(";;;") { return none }
 
-  (spelling, sounds) = split_line(line)
+  (spelling, rest) = if is_ordinary { trimmed.cut(' ') } else { checked_cut(bytes) }
+  sounds = (rest else []).trim()
   if spelling.is_empty() { fail Problem.no_spelling }
   if sounds.is_empty() { fail Problem.no_sounds }
-  (without_variant_number(spelling), sounds.join(" "))
+  Line { spelling: without_variant_number(spelling), sounds }
 }
 
-fn split_line(line: Str) -> (Str, List<Str>) {
-  if line.cut('\t') is (spelling, some(rest)) { return (spelling.trim(), rest.words().list()) }
+// Returns a line's spelling, and its sounds without any comment.
+fn checked_cut(bytes: [u8]) -> ([u8], [u8]?) {
+  line = bytes.strip_suffix("\r") else bytes
+  if line.utf8() is none { fail Problem.not_utf8 }
+  if line.find_in(control) is not none { fail Problem.control_character }
+  if line.cut('\t') is (spelling, some(rest)) { return (spelling.trim(), rest) }
 
   (spelling, rest) = line.trim().cut(' ')
-  var sounds = (rest else "").words().list()
-  if sounds.find("#") is some(comment) { sounds.truncate(comment) }
-  (spelling, sounds)
+  (spelling, without_comment(rest else []))
+}
+
+fn without_comment(sounds: [u8]) -> [u8] {
+  if sounds == "#" or sounds.starts_with("# ") { return sounds[..0] }
+  if sounds.cut_bytes(" # ") is (before, some(_)) { return before }
+  sounds.strip_suffix(" #") else sounds
 }
 
 // Turns "read(2)" into "read".
-fn without_variant_number(spelling: Str) -> Str {
-  (word, some(rest)) = spelling.cut_last('(') else return spelling
-  digits = rest.strip_suffix(")") else return spelling
-  is_number = not digits.is_empty() and digits.bytes.all(byte => byte.is_digit())
+inline fn without_variant_number(spelling: [u8]) -> [u8] {
+  unclosed = spelling.strip_suffix(")") else return spelling
+  (word, some(digits)) = unclosed.cut_last('(') else return spelling
+  is_number = not digits.is_empty() and digits.all(byte => byte.is_digit())
   if is_number and not word.is_empty() { word.trim_end() } else { spelling }
 }
 
@@ -87,7 +172,7 @@ pub fn format(entries: [Entry]) -> Text {
   var text = ""
   for entry in entries {
     // A spelling that really ends in something like "(2)" needs another number to protect it.
-    number = if without_variant_number(entry.spelling) == entry.spelling { "" } else { "(1)" }
+    number = if without_variant_number(entry.spelling) == entry.spelling.bytes { "" } else { "(1)" }
     for sounds in entry.pronunciations { text.add("{entry.spelling}{number}\t{sounds}\n") }
   }
 

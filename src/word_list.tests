@@ -1,7 +1,11 @@
-fn tidied(input: [u8]) -> Text { format(parse(input)) }
+import sim
+import ./helpers { parsed }
+import ./plain_word_list
+
+fn tidied(input: [u8]) -> Text { format(parsed(input)) }
 
 test "words are sorted, and pronunciations keep their order and their repeats" {
-  expect parse("read R IY D\nat AE T\nread(3) R EH D\nread(2) R IY D") == [
+  expect parsed("read R IY D\nat AE T\nread(3) R EH D\nread(2) R IY D") == [
     Entry { spelling: "at", pronunciations: ["AE T"] },
     Entry { spelling: "read", pronunciations: ["R IY D", "R EH D", "R IY D"] },
   ]
@@ -18,28 +22,63 @@ test "a tab allows spaces in a spelling, and # as a sound" {
 }
 
 test "only a number in brackets after a word marks a variant" {
-  entries = parse("(2) T UW\n401(k) K EY\nf() EH F\ng(2)(1) JH IY")
+  entries = parsed("(2) T UW\n401(k) K EY\nf() EH F\ng(2)(1) JH IY")
   expect entries.map(entry => entry.spelling) == ["(2)", "401(k)", "f()", "g(2)"]
-  expect parse(format(entries)) == entries
+  expect parsed(format(entries)) == entries
 }
 
 test "a bad line is refused by its number" {
-  expect parse("a AH\n\nb\n") fails BadLine { number: 3, problem: :no_sounds }
-  expect parse("ice cream\t") fails BadLine { number: 1, problem: :no_sounds }
-  expect parse("b # B IY") fails BadLine { number: 1, problem: :no_sounds }
-  expect parse("\tB IY") fails BadLine { number: 1, problem: :no_spelling }
-  expect parse("a AH\rb B IY") fails BadLine { number: 1, problem: :control_character }
-  expect parse([0xff, ' ', 'A']) fails BadLine { number: 1, problem: :not_utf8 }
+  expect parsed("a AH\n\nb\n") fails BadLine { number: 3, problem: :no_sounds }
+  expect parsed("ice cream\t") fails BadLine { number: 1, problem: :no_sounds }
+  expect parsed("b # B IY") fails BadLine { number: 1, problem: :no_sounds }
+  expect parsed("\tB IY") fails BadLine { number: 1, problem: :no_spelling }
+  expect parsed("a AH\rb B IY") fails BadLine { number: 1, problem: :control_character }
+  expect parsed([0xff, ' ', 'A']) fails BadLine { number: 1, problem: :not_utf8 }
 }
 
 type Spelling = a | ab | b
 
 test "each word gets the pronunciations of its own lines" (lines: List<(Spelling, u8)>) {
-  entries = parse(lines.map(((word, sound)) => "{word.name} S{sound}\n").join(""))
+  entries = parsed(lines.map(((word, sound)) => "{word.name} S{sound}\n").join(""))
   expected = Spelling.all.map(word => Entry {
     spelling: word.name,
     pronunciations: lines.filter(line => line.0 == word).map(line => "S{line.1}"),
   })
 
   expect entries == expected.filter(entry => not entry.pronunciations.is_empty())
+}
+
+const scraps: [Str] = [
+  "a", "b", "longer-than-a-key", "é", " ", " ", "  ", " A", " #", "#", "\t", "(2)", ";;;",
+]
+
+const rare_scraps: [List<u8>] = [['\r'], [0x0c], [0x7f], [0xff], ['\n']]
+
+fn any_line() -> List<u8> {
+  var line = List<u8>()
+  for _ in 0..Sim.below(7) {
+    if Sim.below(60) == 0 {
+      line.extend(sim.one_of(rare_scraps))
+    } else {
+      line.extend(sim.one_of(scraps))
+    }
+  }
+
+  concat([sim.one_of(["", "a", "b"]), line, sim.one_of(["a B\n", "b B \r\n", "a B #\n", " C D\n"])])
+}
+
+test "any text is read as the plain parser reads it" (line_count: u8, piece_size: u8) {
+  whole = List.filled_by(line_count % 8, _ => any_line()).flatten()
+  text = whole[..max(whole.size - Sim.below(3), 0)]
+  expected = plain_word_list.parse(text) catch refusal {
+    _ = parse(text, piece_size) catch own {
+      expect own == refusal
+      return
+    }
+
+    panic("a bad line was accepted")
+  }
+
+  list = parse(text, piece_size)
+  expect helpers.entries_in(list) == expected and list.word_count == expected.size
 }
