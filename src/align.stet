@@ -2,12 +2,14 @@
 //
 // Expectation maximization finds how likely each letter is to make each run of up to two sounds,
 // and then each pronunciation takes its likeliest path. A poor alignment only costs space.
+import arrays
 import parallel
+import ./alphabet { Letter, Spellings }
+import ./lattice { Ids, Lattice, Scratch, lanes, max_run }
+import ./numbering { Numbering }
+import ./runs { Run, Runs }
+import ./word_list { Line }
 
-// `sounds` has one space between symbols.
-pub data Transcript { spelling: Str, sounds: Str } where not spelling.is_empty()
-
-const max_run = 2
 const rounds = 8
 
 // The weights of a silent letter, one sound and two sounds. They favor the simplest reading.
@@ -17,180 +19,271 @@ const run_priors = [0.3, 1.0, 0.05]
 const min_weight = 1e-6
 const max_searched_letters = 48
 
-// Returns the sounds of each letter of each transcript. A silent letter has "".
-pub fn align(transcripts: [Transcript]) -> List<List<Str>> {
-  var search = Search {}
-  lattices = transcripts.map(transcript => search.add(transcript))
+// Floats are added up share by share, so the number of shares mustn't depend on the machine.
+const max_shares = 8
 
-  var weights = search.pairings.map(pairing => run_priors[pairing.run])
-  for _ in 0..rounds { weights = search.reweighed(lattices, weights) }
+// These only affect speed, and tests make them small.
+pub data Tuning { lines_per_share: Size = 2048, max_dense_pairings: Size = 1 << 18 }
 
-  // Integers add up the same in any order, so ties, as in "ll", always go the same way.
-  costs = weights.map(weight => (-1024.0 * weight.ln()).to_int() else panic("a weight is zero"))
-  List.filled_by(transcripts.size, at => {
-    transcript = transcripts[at]
-    starts = sound_starts(transcript.sounds)
-    cuts = if lattices[at] is some(lattice) {
-      search.grids[lattice.grid].cheapest_cuts(lattice.pairings, costs)
-    } else {
-      even_cuts(transcript.spelling.char_count(), starts.size - 1)
-    }
-
-    List.filled_by(
-      cuts.size - 1,
-      k => sounds_between(transcript.sounds, starts, cuts[k], cuts[k + 1]),
-    )
-  })
-}
-
-// Returns the offset of each sound, and then the offset that one more would have.
-fn sound_starts(sounds: Str) -> List<Size> {
-  var starts: List<Size> = [0]
-  for at, byte in sounds.bytes {
-    if byte == ' ' { starts.push(at + 1) }
-  }
-
-  starts + [sounds.size + 1]
-}
-
-fn sounds_between(sounds: Str, starts: [Size], first: Size, end: Size) -> Str {
-  from sounds
-
-  if first == end { "" } else { sounds[starts[first]..starts[end] - 1] }
-}
-
-// Cuts are the number of sounds before each letter, and then the number in all. These are for what
-// isn't searched: a very long spelling, or one such as "w" that has too many sounds.
-fn even_cuts(letter_count: Size, sound_count: Size) -> List<Size> {
-  List.filled_by(letter_count + 1, at => at * sound_count / letter_count)
-}
-
-// The letter at `position` makes `run` sounds, which leads from one state to another.
-data Step { position: u8, first_sound: u8, run: u8, source: u16, target: u16 }
-
-// All the ways to share some sounds among some letters. A state is a count of each that have been
-// used, and the steps are in order of position.
-data Grid { state_count: Size, steps: List<Step> }
-
-fn Grid.new(letter_count: Size, sound_count: Size) -> Grid {
-  row = sound_count + 1
-  var steps = List<Step>()
-  for position in 0..letter_count {
-    for first in 0..=min(sound_count, position * max_run) {
-      for run in 0..=max_run {
-        sounds_left = sound_count - first - run
-        if not (0 <= sounds_left <= (letter_count - position - 1) * max_run) { continue }
-        steps.push(Step {
-          position: u8(position),
-          first_sound: u8(first),
-          run: u8(run),
-          source: u16(position * row + first),
-          target: u16((position + 1) * row + first + run),
-        })
-      }
-    }
-  }
-
-  Grid { state_count: (letter_count + 1) * row, steps }
-}
-
-// A transcript's grid, and the pairing that each of the grid's steps stands for.
-data Lattice { grid: Size, pairings: List<u32> }
-
-// A letter with a run of particular sounds.
-data Pairing { letter: Char, run: u8 }
-
-data Search {
-  grids: List<Grid> = [],
-  grid_ids: Map<(Int, Int), Size> = Map(),
-  pairings: List<Pairing> = [],
-  pairing_ids: Map<(Char, u64), u32> = Map(),
-  sound_ids: Map<Text, u32> = Map(),
-}
-
-// Returns none if the transcript can't be searched.
-fn Search.add(edit self, transcript: Transcript) -> Lattice? {
-  letters = transcript.spelling.char_list()
-  sounds = transcript.sounds.split(' ').map(symbol => @sound_id(symbol))
-  if letters.size > max_searched_letters or sounds.size > letters.size * max_run { return none }
-
-  grid = @grid_ids.get_or_insert((letters.size, sounds.size), @grids.size)
-  if grid == @grids.size { @grids.push(Grid.new(letters.size, sounds.size)) }
-
-  pairings = @grids[grid].steps.map(step => {
-    var run_key = u64(0)
-    for k in 0..step.run {
-      run_key = (run_key << 32) | u64(sounds[step.first_sound + k])
-    }
-
-    letter = letters[step.position]
-    id = @pairing_ids.get_or_insert((letter, run_key), u32(@pairings.size))
-    if id == @pairings.size { @pairings.push(Pairing { letter, run: step.run }) }
-    id
-  })
-
-  Lattice { grid, pairings }
-}
-
-// Ids start at 1, so that runs of different lengths have different keys.
-fn Search.sound_id(edit self, symbol: Str) -> u32 {
-  next = u32(@sound_ids.size + 1)
-  @sound_ids.get_or_insert(symbol, next)
-}
-
-// Weighs each pairing by its share of its letter's uses, as the old weights would have them.
-fn Search.reweighed(self, lattices: [Lattice?], weights: [F64]) -> List<F64> {
-  expected = parallel.fold(
-    lattices.size,
-    16,
-    List.filled(weights.size, 0.0),
-    (edit counts, at) => if lattices[at] is some(lattice) {
-      @grids[lattice.grid].count_uses(lattice.pairings, weights, edit counts)
-    },
-    (edit counts, take part) => for id, count in part { counts[id] += count },
+// Returns the text of each run, and the run that each of the spellings' letters makes.
+pub fn align(
+  lines: [Line],
+  spellings: Spellings,
+  tuning: Tuning = Tuning {},
+) -> (List<Text>, List<Run>) {
+  count = min(lines.size.ceil_div(tuning.lines_per_share), max_shares)
+  var shares = parallel.filled_by(
+    count,
+    at => Share(lines, spellings, at * lines.size / count, (at + 1) * lines.size / count),
   )
 
-  var totals = Map<Char, F64>()
-  for id, pairing in @pairings { totals.get_or_insert(pairing.letter, 0.0) += expected[id] }
+  var all_runs = Runs()
+  renumberings = shares.map(share => share.runs.texts.map(text => all_runs.of_text(text)))
+  shares.parallel_each((at, edit share) => share.renumber(renumberings[at]))
 
-  List.filled_by(weights.size, id => {
-    pairing = @pairings[id]
-    total = totals.get(pairing.letter) else panic("every letter was added up")
-    (run_priors[pairing.run] * expected[id] / total).clamp(min_weight, 1.0)
+  pairings = number_pairings(edit shares, spellings.alphabet_size, all_runs.texts.size, tuning)
+  run_weights = all_runs.texts.map(text => run_priors[min(text.words().count(), max_run)])
+  var weights = pairings.map(pairing => run_weights[pairing.run])
+  for _ in 0..rounds {
+    shares.parallel_each((_, edit share) => share.count_uses(weights))
+    weights = reweighed(shares, pairings, run_weights, spellings.alphabet_size)
+  }
+
+  // Integers add up the same in any order, so ties, as in "ll", always go the same way.
+  costs = parallel.map(
+    weights,
+    weight => u32((-1024.0 * weight.ln()).to_int() else panic("a weight is zero")),
+  )
+  var chosen = List.filled(spellings.letters.size, runs.silence)
+  bounds = shares.map(share => Int(share.first_letter)) + [chosen.size]
+  parallel.parts(edit chosen, bounds, (at, edit own) => shares[at].choose(costs, edit own))
+  (all_runs.texts, chosen)
+}
+
+// A letter with a run of particular sounds.
+data Pairing { letter: Letter, run: Run }
+
+// If there are few enough pairings, every one has a number that can be worked out when it's needed.
+// Otherwise, each batch stores the numbers of those that it has.
+fn number_pairings(
+  edit shares: [Share],
+  alphabet_size: Size,
+  run_count: Size,
+  tuning: Tuning,
+) -> List<Pairing> {
+  if alphabet_size * run_count <= tuning.max_dense_pairings {
+    for edit share in shares { share.run_count = u32(run_count) }
+    return List.filled_by(alphabet_size * run_count, id => Pairing {
+      letter: u32(id / run_count),
+      run: u32(id % run_count),
+    })
+  }
+
+  var seen = Numbering()
+  for edit share in shares {
+    for edit batch in share.batches {
+      batch.stored_pairings = share.shapes[batch.shape].rows_of_choices.map(((letter, run)) => {
+        arrays.filled_by(
+          lane => seen.number((u64(batch.rows[letter][lane]) << 32) | u64(batch.rows[run][lane]))
+        )
+      })
+    }
+  }
+
+  seen.keys.map(key => Pairing { letter: u32(key >> 32), run: u32.wrap(key) })
+}
+
+// Weighs each pairing by its share of its letter's uses.
+fn reweighed(
+  shares: [Share],
+  pairings: [Pairing],
+  run_weights: [F64],
+  alphabet_size: Size,
+) -> List<F64> {
+  var weights = List.filled(pairings.size, 0.0), totals = List.filled(alphabet_size, 0.0)
+  weights.parallel_chunks(
+    2048,
+    (first, edit part) => for share in shares {
+      for at, count in share.counts[first..first + part.size] { part[at] += count }
+    },
+  )
+
+  for id, pairing in pairings { totals[pairing.letter] += weights[id] }
+  for id, edit weight in weights {
+    Pairing { letter, run } = pairings[id]
+
+    // A letter has no uses if none of its words is searched.
+    weight = if totals[letter] == 0.0 {
+      1.0
+    } else {
+      (run_weights[run] * weight / totals[letter]).clamp(min_weight, 1.0)
+    }
+  }
+
+  weights
+}
+
+// The words that have so many letters and sounds. Their batches have a row for each letter, and
+// then one for silence, one for each sound and one for each pair of sounds.
+data Shape {
+  letter_count: Size,
+  lattice: Lattice,
+  rows_of_choices: List<(u16, u16)>,  // the letter's row, and the run's
+  open_batch: Size? = none,
+}
+
+fn Shape.new(letter_count: Size, sound_count: Size) -> Shape {
+  paths = Lattice(letter_count, sound_count)
+  first_rows = [letter_count, letter_count + 1, letter_count + 1 + sound_count]
+  rows_of_choices = paths.choices.map(
+    choice => (u16(choice.position), u16(first_rows[choice.length] + choice.first_sound))
+  )
+  Shape { letter_count, lattice: paths, rows_of_choices }
+}
+
+// Words of one shape, with one in each lane. `starts` has where their letters are in the share.
+data Batch {
+  shape: Size,
+  rows: List<Ids>,
+  word_count: Size = 0,
+  starts: [Size; lanes] = [0; lanes],
+  stored_pairings: List<Ids> = [],
+}
+
+// The lines that one core works on.
+data Share {
+  first_letter: Size,
+  runs: Runs = Runs(),
+  shape_ids: Numbering = Numbering(),
+  shapes: List<Shape> = [],
+  batches: List<Batch> = [],
+  unsearched: List<(Size, Run)> = [],  // a letter's place in the share, and its run
+  run_count: u32 = 0,
+  counts: List<F64> = [],
+}
+
+simd fn Share.new(lines: [Line], spellings: Spellings, first: Size, end: Size) -> Share {
+  var share = Share { first_letter: spellings.starts[first] }, sounds = List<Run>()
+  for at in first..end {
+    letters = spellings.of_line(at)
+    start = spellings.starts[at] - share.first_letter
+    share.runs.split(lines[at].sounds, edit sounds)
+    if letters.size <= max_searched_letters and sounds.size <= letters.size * max_run {
+      share.add(start, letters, sounds)
+    } else {
+      share.spread_evenly(start, letters.size, sounds)
+    }
+  }
+
+  share
+}
+
+fn Share.add(edit self, start: Size, letters: [Letter], sounds: [Run]) {
+  id = @shape_ids.number(u64((letters.size << 8) | sounds.size))
+  if id == @shapes.size { @shapes.push(Shape(letters.size, sounds.size)) }
+
+  index = @shapes[id].open_batch else @batches.size
+  if index == @batches.size {
+    @batches.push(Batch {
+      shape: id,
+      rows: List.filled(letters.size + 2 * sounds.size, [u32(0); lanes]),
+    })
+  }
+
+  edit batch = @batches[index]
+  lane = batch.word_count
+  batch.starts[lane] = start
+  batch.word_count += 1
+  @shapes[id].open_batch = if batch.word_count < lanes { index } else { none }
+
+  for at, letter in letters { batch.rows[at][lane] = letter }
+  edit run_rows = batch.rows[letters.size + 1..]
+  run_rows[0][lane] = sounds[0]
+  for at in 1..sounds.size {
+    run_rows[at][lane] = sounds[at]
+    run_rows[sounds.size + at - 1][lane] = @runs.of_pair(sounds[at - 1], sounds[at])
+  }
+}
+
+// This is for what isn't searched: a very long spelling, or one such as "w" that has too many
+// sounds.
+fn Share.spread_evenly(edit self, start: Size, letter_count: Size, sounds: [Run]) {
+  for at in 0..letter_count {
+    own = sounds[at * sounds.size / letter_count..(at + 1) * sounds.size / letter_count]
+    text = own.map(sound => @runs.texts[sound][..]).join(" ")
+    @unsearched.push((start + at, @runs.of_text(text)))
+  }
+}
+
+// Changes the share's own numbers for runs to those that all the shares use.
+fn Share.renumber(edit self, numbers: [Run]) {
+  for edit letter in @unsearched { letter.1 = numbers[letter.1] }
+  for edit batch in @batches {
+    for edit row in batch.rows[@shapes[batch.shape].letter_count..] {
+      for lane in 0..lanes { row[lane] = numbers[row[lane]] }
+    }
+  }
+}
+
+// Visits each batch with its lattice, and the pairings that the lattice's choices stand for.
+inline fn Share.each_batch(self, visit: fn(Batch, Lattice, [Ids])) {
+  var worked_out = List<Ids>()
+  for batch in @batches {
+    shape = @shapes[batch.shape]
+    count = shape.rows_of_choices.size
+    worked_out.grow_to(count, [0; lanes])
+    is_dense = batch.stored_pairings.is_empty()
+    if is_dense {
+      dense_pairings(batch.rows, shape.rows_of_choices, @run_count, edit worked_out[..count])
+    }
+
+    visit(
+      batch,
+      shape.lattice,
+      if is_dense { worked_out[..count] } else { batch.stored_pairings[..] },
+    )
+  }
+}
+
+simd fn dense_pairings(
+  rows: [Ids],
+  rows_of_choices: [(u16, u16)],
+  run_count: u32,
+  edit pairings: [Ids],
+) {
+  require pairings.size == rows_of_choices.size
+
+  for at, (letter_row, run_row) in rows_of_choices {
+    (letters, made) = (rows[letter_row], rows[run_row])
+    var ids: Ids = [0; lanes]
+    for lane in 0..lanes { ids[lane] = letters[lane] * run_count + made[lane] }
+    pairings[at] = ids
+  }
+}
+
+fn Share.count_uses(edit self, weights: [F64]) {
+  var counts = @counts.take(), scratch = Scratch()
+  counts.clear()
+  counts.grow_to(weights.size, 0.0)
+  @each_batch((batch, paths, pairings) => {
+    paths.count_uses(pairings, batch.word_count, weights, edit counts, edit scratch)
   })
+
+  @counts = counts
 }
 
-// Adds the chance that each step is taken to its pairing's count (the forward-backward algorithm).
-fn Grid.count_uses(self, pairings: [u32], weights: [F64], edit counts: [F64]) {
-  var before = List.filled(@state_count, 0.0), after = List.filled(@state_count, 0.0)
-  before[0] = 1.0
-  for at, step in @steps {
-    before[step.target] += before[step.source] * weights[pairings[at]]
-  }
+fn Share.choose(self, costs: [u32], edit chosen: [Run]) {
+  for (at, run) in @unsearched { chosen[at] = run }
 
-  after[@state_count - 1] = 1.0 / before[@state_count - 1]
-  for at, step in reverse @steps {
-    onward = weights[pairings[at]] * after[step.target]
-    after[step.source] += onward
-    counts[pairings[at]] += before[step.source] * onward
-  }
-}
-
-// In a tie, the earlier letter gets the sound.
-fn Grid.cheapest_cuts(self, pairings: [u32], costs: [Int]) -> List<Size> {
-  var least = List.filled(@state_count, Int.max_value()), best_steps = List.filled(@state_count, 0)
-  least[@state_count - 1] = 0
-  for at, step in reverse @steps {
-    cost = costs[pairings[at]] + least[step.target]
-    if cost < least[step.source] { (least[step.source], best_steps[step.source]) = (cost, at) }
-  }
-
-  var cuts: List<Size> = [0], state = 0
-  while state != @state_count - 1 {
-    step = @steps[best_steps[state]]
-    cuts.push(step.first_sound + step.run)
-    state = step.target
-  }
-
-  cuts
+  var scratch = Scratch()
+  @each_batch((batch, paths, pairings) => {
+    rows_of_choices = @shapes[batch.shape].rows_of_choices
+    paths.find_cheapest(pairings, costs, edit scratch)
+    for lane in 0..batch.word_count {
+      paths.each_choice_made(scratch, lane, choice => {
+        (position, run_row) = rows_of_choices[choice]
+        chosen[batch.starts[lane] + position] = batch.rows[run_row][lane]
+      })
+    }
+  })
 }

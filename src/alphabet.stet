@@ -4,7 +4,7 @@ import cursor/bits
 import ./fields
 import ./numbering { Numbering }
 import ./tree { FeatureWidth }
-import ./word_list { WordList }
+import ./word_list { Line, WordList }
 
 pub type Letter = u32
 
@@ -54,7 +54,7 @@ fn count_chars(list: WordList, first: Size) -> List<(Char, Int)> {
 }
 
 // The spelling has to be UTF-8.
-pub inline fn each_char(spelling: [u8], visit: fn(Char)) {
+inline fn each_char(spelling: [u8], visit: fn(Char)) {
   var at: Size = 0
   while at < spelling.size {
     (char, size) = char_at(spelling, at) else panic("the spelling was checked")
@@ -82,6 +82,49 @@ pub fn Alphabet.spell(self, spelling: [u8], edit letters: List<Letter>) -> Bool 
   }
 
   true
+}
+
+// The letters of line `n` are `letters[starts[n]..starts[n + 1]]`.
+pub data Spellings { letters: List<Letter>, starts: List<Int>, alphabet_size: Size }
+
+pub inline fn Spellings.of_line(self, line: Size) -> [Letter] {
+  @letters[@starts[line]..@starts[line + 1]]
+}
+
+// The alphabet has to have been learned from these lines.
+pub fn Alphabet.spell_all(self, lines: [Line]) -> Spellings {
+  var starts = parallel.filled_by(lines.size + 1, at => if at == 0 {
+    0
+  } else {
+    char_count(lines[at - 1].spelling)
+  })
+
+  var total = 0
+  for edit start in starts {
+    total += start
+    start = total
+  }
+
+  var letters = List.filled(total, u32(0))
+  bounds = List.filled_by(
+    lines.size.ceil_div(lines_per_part) + 1,
+    part => starts[min(part * lines_per_part, lines.size)],
+  )
+  parallel.parts(edit letters, bounds, (part, edit own) => {
+    var at = 0
+    for line in lines.chunk_up_to(part, lines_per_part) {
+      each_char(line.spelling, char => {
+        own[at] = @letter_of(char) else panic("the alphabet came from these lines")
+        at += 1
+      })
+    }
+  })
+
+  Spellings { letters, starts, alphabet_size: @chars.size }
+}
+
+fn char_count(spelling: [u8]) -> Int {
+  if spelling.is_ascii() { spelling.size } else { spelling.count(byte => byte & 0xc0 != 0x80) }
 }
 
 // Returns none if one of the characters isn't in the alphabet.

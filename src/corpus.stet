@@ -1,6 +1,10 @@
 // A whole word list in a model's terms. Its words are sorted by their letters, and cut into blocks.
-import ./alphabet { Letter }
+import parallel
+import ./alphabet { Letter, Spellings }
+import ./fields
 import ./readings { Reading }
+import ./sorting
+import ./word_list { WordList }
 
 // Larger blocks pack a little tighter, but a lookup decodes half of one on average.
 pub const block_size = 32
@@ -8,8 +12,8 @@ pub const block_size = 32
 // A word's letters are at `start`, and so are the readings of its pronunciations, one after
 // another.
 pub data Span {
-  line: u32,  // its first in the word list
   start: Size,
+  line: u32,  // its first in the word list
   size: u32,
   variant_count: u32,
   shared: u32 = 0,  // the letters that it has in common with the word before it in its block
@@ -31,6 +35,44 @@ pub fn Corpus.new(
   )
 
   Corpus { letters, readings, spans }
+}
+
+// Returns a span for each word of the list, in the order of their letters.
+pub fn sorted_spans(list: WordList, spellings: Spellings) -> List<Span> {
+  var firsts = List<u32>()
+  for line in 0..list.lines.size {
+    if list.starts_word(line) { firsts.push(u32(line)) }
+  }
+
+  width = max(fields.width_for(spellings.alphabet_size + 1), 1)
+  order = sorting.sorted_indexes(
+    firsts.size,
+    at => sort_key(spellings.of_line(firsts[at]), width),
+    (a, b) => spellings.of_line(firsts[a]) < spellings.of_line(firsts[b]),
+  )
+
+  parallel.map(order, at => {
+    line = firsts[at]
+    size = u32(spellings.of_line(line).size)
+    Span {
+      line,
+      start: spellings.starts[line],
+      size,
+      variant_count: u32(list.lines_of_word(line).size),
+    }
+  })
+}
+
+// Packs as many letters as fit, from the top bit down.
+fn sort_key(letters: [Letter], width: Size) -> u64 {
+  var key = u64(0), shift = 64
+  for letter in letters {
+    shift -= width
+    if shift < 0 { break }
+    key |= (u64(letter) + 1) << shift
+  }
+
+  key
 }
 
 pub inline fn Span.of(self, items: [u32]) -> [u32] { items[@start..@start + @size] }

@@ -3,10 +3,10 @@
 // A block is one message of the arithmetic coder, and can be read without any other. Each of its
 // words is a spelling, and then each pronunciation followed by whether there's another.
 import cursor/bits
-import ./align { Transcript }
+import ./align
 import ./alphabet { Alphabet, Letter }
 import ./coder { Decoder, Encoder }
-import ./corpus { Corpus, Listed, Span }
+import ./corpus { Corpus, Listed }
 import ./forest { Forest }
 import ./phonics { Rules, Word }
 import ./readings { Readings }
@@ -58,35 +58,11 @@ pub fn learn_trees(take known: Alphabet, take collected: Readings, words: Corpus
 }
 
 fn aligned_words(list: WordList, known: Alphabet) -> (Readings, Corpus) {
-  var transcripts = List<(Str, Text)>(), letters = List<Letter>(), words = List<Span>()
-  for at, line in list.lines {
-    spelling = line.spelling.utf8() else panic("the line was checked")
-    sounds = line.sounds.utf8() else panic("the line was checked")
-    spelled = known.letters_of(spelling) else panic("the alphabet came from these words")
-    if list.starts_word(at) {
-      variant_count = u32(list.lines_of_word(at).size)
-      words.push(Span {
-        line: u32(at),
-        start: letters.size,
-        size: u32(spelled.size),
-        variant_count,
-      })
-    }
-
-    transcripts.push((spelling, sounds.words().list().join(" ")))
-    letters.extend(spelled)
-  }
-
-  var collector = readings.Collector.new(known.chars.size), chosen = List<u32>()
-  for runs in align.align(transcripts.map(pair => Transcript {
-    spelling: pair.0,
-    sounds: pair.1,
-  })) {
-    for run in runs { chosen.push(collector.add(letters[chosen.size], run)) }
-  }
-
-  words.sort_with((a, b) => a.of(letters) < b.of(letters))
-  (collector.finish(), Corpus(letters, chosen, words))
+  spellings = known.spell_all(list.lines)
+  var (texts, chosen) = align.align(list.lines, spellings)
+  collected = readings.collect(known.chars.size, spellings.letters, texts, edit chosen)
+  spans = corpus.sorted_spans(list, spellings)
+  (collected, Corpus(take spellings.letters, chosen, spans))
 }
 
 // Whether a word has another pronunciation is predicted from how many it has had, and its length.

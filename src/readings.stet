@@ -1,10 +1,12 @@
 // The ways that each letter is read. A reading is a run of sounds, such as "K S" for x, or "" for a
 // silent letter. They're stored as a list of sound symbols, and then as indexes into that.
+import parallel
 import cursor/bits
 import ./alphabet { Letter }
 import ./coder { Width }
 import ./damage { Damaged }
 import ./fields
+import ./numbering { Numbering }
 import ./word_list { Pronunciation }
 
 // An index into one letter's readings.
@@ -12,21 +14,41 @@ pub type Reading = u32
 
 pub type Readings { by_letter: List<List<Text>> }
 
-// Numbers each letter's readings as they turn up.
-pub type Collector { by_letter: List<Map<Text, Reading>> }
+// Numbers each letter's readings as they turn up. `chosen` has the run that each of `letters`
+// makes, as an index into `texts`, and is changed to have its reading.
+pub fn collect(
+  alphabet_size: Size,
+  letters: [Letter],
+  texts: [Text],
+  edit chosen: [u32],
+) -> Readings {
+  bounds =
+    List.filled_by(chosen.size.ceil_div(part_size) + 1, at => min(at * part_size, chosen.size))
+  found = parallel.map_parts(edit chosen, bounds, (part, edit own) => {
+    var seen = Numbering()
+    for at, letter in letters.chunk_up_to(part, part_size) {
+      own[at] = seen.number((u64(letter) << 32) | u64(own[at]))
+    }
 
-pub fn Collector.new(letter_count: Size) -> Collector {
-  Collector { by_letter: List.filled(letter_count, Map<Text, Reading>()) }
+    copy seen.keys
+  })
+
+  var known = List.filled(alphabet_size, Map<Text, Reading>())
+  renumberings = found.map(keys => keys.map(key => {
+    edit own = known[Int(key >> 32)]
+    next = u32(own.size)
+    own.get_or_insert(texts[u32.wrap(key)], next)
+  }))
+
+  parallel.parts(edit chosen, bounds, (part, edit own) => {
+    numbers = renumberings[part]
+    for edit reading in own { reading = numbers[reading] }
+  })
+
+  Readings { by_letter: known.map(own => own.keys()) }
 }
 
-pub fn Collector.add(edit self, letter: Letter, sounds: Str) -> Reading {
-  next = u32(@by_letter[letter].size)
-  @by_letter[letter].get_or_insert(sounds, next)
-}
-
-pub fn Collector.finish(self) -> Readings {
-  Readings { by_letter: @by_letter.map(known => known.keys()) }
-}
+const part_size = 1 << 16
 
 pub fn Readings.sounds(self, letter: Letter, reading: Reading) -> Str {
   @by_letter.get(letter)?.get(reading) else fail Damaged.malformed

@@ -1,8 +1,7 @@
 test "each letter numbers its own readings, and they read back" {
-  var seen = Collector.new(3)
-  expect [seen.add(0, "K S"), seen.add(0, ""), seen.add(0, "K S"), seen.add(2, "ʃ")] == [0, 1, 0, 0]
-
-  known = seen.finish()
+  var chosen: List<u32> = [2, 0, 2, 1]
+  known = collect(3, [0, 0, 0, 2], ["", "ʃ", "K S"], edit chosen)
+  expect chosen == [0, 1, 0, 0]
   expect known.pronounce([0, 2, 0, 0], [1, 0, 1, 0]) == "ʃ K S"
   expect known.pronounce([1], [0]) fails Damaged.malformed
 
