@@ -1,5 +1,6 @@
 import ./helpers
 import ./plain_align { Transcript }
+import ./share { max_searched_letters }
 import ./word_list { Entry }
 
 fn transcripts_of(entries: [Entry]) -> List<Transcript> {
@@ -57,7 +58,7 @@ fn expect_plain_alignment(entries: [Entry]) {
   for tuning in [
     Tuning {},
     Tuning { lines_per_share: 3 },
-    Tuning { lines_per_share: 3, max_dense_pairings: 0 },
+    Tuning { lines_per_share: 3, max_dense_cues: 0 },
   ] {
     expect aligned(transcripts, tuning).map(own => own.join("|")) == expected
   }

@@ -1,119 +1,203 @@
+import arrays
+
 // All the ways to share some sounds among some letters. Words of the same shape have the same
 // lattice, so several are searched side by side, with one in each lane of a vector.
+//
+// A state is a count of the letters and of the sounds that have been used. From there, the next
+// letter is silent, or makes the next sound or the next two. A cue stands for that letter and those
+// sounds, so that one visit to a table serves both of the steps that aren't silent.
 pub const lanes = 8
 pub const max_run = 2
 
 pub type Ids = [u32; lanes]
 type Floats = [F64; lanes]
 
-// The letter at `position` makes `length` sounds, from `first_sound` on. Each letter has only one
-// silent choice, however many sounds come before it.
-pub data Choice { position: u8, first_sound: u8, length: u8 }
+// A number for each letter's silence, and for each cue's one sound and two sounds.
+pub data Table<T> { silent: List<T> = [], spoken: List<[T; max_run]> = [] }
 
-// A choice leads from one state to another. A state is a count of the letters and of the sounds
-// that have been used.
-data Step { choice: u16, source: u16, target: u16 }
+// The states before one letter, which have used `least..end` sounds.
+pub data Band { least: u16, end: u16, first_state: u16, end_state: u16 }
 
-// The steps are in order of position, from the first state to the last.
-pub type Lattice { pub readonly choices: List<Choice>, steps: List<Step>, state_count: Size }
+// The grids have a row of `row_size` for each position. Their items outside the bands never change.
+pub type Lattice {
+  pub readonly bands: List<Band>,
+  pub readonly state_count: Size,
+  sound_count: u8,
+  row_size: u8,
+}
 
 pub fn Lattice.new(letter_count: Size, sound_count: Size) -> Lattice {
-  var choices = List<Choice>(), steps = List<Step>(), first_state = 0
+  var bands = List<Band>(), state_count = 0
   for position in 0..letter_count {
-    (least, most) = sounds_used(position, letter_count, sound_count)
-    (next_least, next_most) = sounds_used(position + 1, letter_count, sound_count)
-    next_first_state = first_state + most - least + 1
-    silent = choices.size
-    choices.push(Choice { position: u8(position), first_sound: 0, length: 0 })
-    for used in least..=most {
-      for length in max(next_least - used, 0)..=min(next_most - used, max_run) {
-        steps.push(Step {
-          choice: u16(if length == 0 { silent } else { choices.size }),
-          source: u16(first_state + used - least),
-          target: u16(next_first_state + used + length - next_least),
-        })
+    least = max(sound_count - (letter_count - position) * max_run, 0)
+    end = min(sound_count, position * max_run) + 1
+    bands.push(Band {
+      least: u16(least),
+      end: u16(end),
+      first_state: u16(state_count),
+      end_state: u16(state_count + end - least),
+    })
 
-        if length > 0 {
-          choices.push(Choice { position: u8(position), first_sound: u8(used), length: u8(length) })
-        }
-      }
-    }
-
-    first_state = next_first_state
+    state_count += end - least
   }
 
-  Lattice { choices, steps, state_count: first_state + 1 }
-}
-
-// Returns the fewest and the most sounds that the letters before this position can make.
-fn sounds_used(position: Size, letter_count: Size, sound_count: Size) -> (Int, Int) {
-  (max(sound_count - (letter_count - position) * max_run, 0), min(sound_count, position * max_run))
-}
-
-// Each list has an item for each choice or each state.
-pub type Scratch {
-  weights: List<Floats> = [],
-  uses: List<Floats> = [],
-  before: List<Floats> = [],
-  after: List<Floats> = [],
-  costs: List<Ids> = [],
-  least: List<Ids> = [],
-  best_steps: List<Ids> = [],
-}
-
-pub fn Scratch.new() -> Scratch { Scratch {} }
-
-inline fn reset<T: Plain>(edit items: List<T>, size: Size, value: T) {
-  items.grow_to(size, value)
-  for edit item in items[..size] { item = value }
-}
-
-inline fn gather<T: Plain>(table: [T], ids: [Ids], edit found: [[T; lanes]]) {
-  require found.size == ids.size
-
-  for at in 0..ids.size {
-    for lane in 0..lanes { found[at][lane] = table[ids[at][lane]] }
+  Lattice {
+    bands,
+    state_count,
+    sound_count: u8(sound_count),
+    row_size: u8(sound_count + max_run + 1),
   }
 }
 
-// Adds the chance that each choice is made to its pairing's count (the forward-backward algorithm).
-// `pairings` has what each choice stands for, and only the first `word_count` lanes are counted.
+fn Lattice.grid<T: Plain>(self, outside: T, at_end: T) -> List<[T; lanes]> {
+  var grid = List.filled((@bands.size + 1) * @row_size, [outside; lanes])
+  grid[@bands.size * @row_size + @sound_count] = [at_end; lanes]
+  grid
+}
+
+// Passes a band's part of a grid, and the part of the next row that its steps lead to.
+inline fn Lattice.with_rows<T: Plain>(
+  self,
+  edit grid: [T],
+  position: Size,
+  use: fn(edit [T], [T]),
+) {
+  band = @bands[position]
+  edit rows = grid[position * @row_size..]
+  use(
+    edit rows[..@row_size][band.least..band.end],
+    rows[@row_size..][band.least..Int(band.end) + max_run],
+  )
+}
+
+// Returns the numbers for one sound, and for two.
+inline fn gather<T: Plain>(spoken: [[T; max_run]], cues: Ids, zero: T) -> ([T; lanes], [T; lanes]) {
+  var both = [zero; 2 * lanes], ones = [zero; lanes], twos = [zero; lanes]
+  for lane in 0..lanes {
+    found = spoken[cues[lane]]
+    for k in 0..2 { both[2 * lane + k] = found[k] }
+  }
+
+  for lane in 0..lanes {
+    (ones[lane], twos[lane]) = (both[2 * lane], both[2 * lane + 1])
+  }
+
+  (ones, twos)
+}
+
+// Scratch space for `count_uses`. `after` is a grid with the weight of all the ways on from a
+// state.
+pub type Counter { weights: List<[Floats; max_run]>, before: List<Floats>, after: List<Floats> }
+
+pub fn Lattice.counter(self) -> Counter {
+  Counter {
+    weights: List.filled(@state_count, [[0.0; lanes]; max_run]),
+    before: List.filled(@row_size, [0.0; lanes]),
+    after: @grid(0.0, 1.0),
+  }
+}
+
+// Adds the chance that each step is taken to its count (the forward-backward algorithm). There's a
+// cue for each state, and only the first `word_count` lanes are counted.
 pub simd fn Lattice.count_uses(
   self,
-  pairings: [Ids],
+  letters: [Ids],
+  cues: [Ids],
   word_count: Size,
-  weights: [F64],
-  edit counts: [F64],
-  edit scratch: Scratch,
+  weights: Table<F64>,
+  edit counts: Table<F64>,
+  edit counter: Counter,
 ) {
-  scratch.weights.grow_to(pairings.size, [0.0; lanes])
-  reset(edit scratch.uses, pairings.size, [0.0; lanes])
-  reset(edit scratch.before, @state_count, [0.0; lanes])
-  reset(edit scratch.after, @state_count, [0.0; lanes])
-  edit own_weights = scratch.weights[..pairings.size]
-  edit uses = scratch.uses[..pairings.size]
-  edit before = scratch.before[..@state_count]
-  edit after = scratch.after[..@state_count]
-  gather(weights, pairings, edit own_weights)
-
-  before[0] = [1.0; lanes]
-  for step in @steps {
-    before[step.target] =
-      plus(before[step.target], times(before[step.source], own_weights[step.choice]))
+  for position, band in reverse @bands {
+    silent: Floats = arrays.filled_by(lane => weights.silent[letters[position][lane]])
+    @with_rows(edit counter.after, position, (edit here, next) => {
+      weigh_band(
+        cues[band.first_state..band.end_state],
+        weights.spoken,
+        silent,
+        next,
+        edit here,
+        edit counter.weights[band.first_state..band.end_state],
+      )
+    })
   }
 
-  for lane in 0..word_count {
-    after[@state_count - 1][lane] = 1.0 / before[@state_count - 1][lane]
+  counter.before[0] =
+    arrays.filled_by(lane => if lane < word_count { 1.0 / counter.after[0][lane] } else { 0.0 })
+  for position, band in @bands {
+    silent: Floats = arrays.filled_by(lane => weights.silent[letters[position][lane]])
+    @with_rows(edit counter.after, position, (edit _, next) => {
+      edit before = counter.before[band.least..Int(band.end) + max_run]
+      uses = count_band(
+        cues[band.first_state..band.end_state],
+        counter.weights[band.first_state..band.end_state],
+        silent,
+        next,
+        edit before,
+        edit counts.spoken,
+      )
+      for lane in 0..lanes { counts.silent[letters[position][lane]] += uses[lane] }
+    })
+  }
+}
+
+simd fn weigh_band(
+  cues: [Ids],
+  spoken: [[F64; max_run]],
+  silent: Floats,
+  next: [Floats],
+  edit here: [Floats],
+  edit weights: [[Floats; max_run]],
+) {
+  require here.size == cues.size, weights.size == cues.size, next.size == cues.size + max_run
+
+  for at in 0..cues.size {
+    (one, two) = gather(spoken, cues[at], 0.0)
+    weights[at][0] = one
+    weights[at][1] = two
+    here[at] =
+      plus(plus(times(two, next[at + 2]), times(one, next[at + 1])), times(silent, next[at]))
+  }
+}
+
+// Moves `before` on to the next band, and returns the chance that the letter is silent.
+simd fn count_band(
+  cues: [Ids],
+  weights: [[Floats; max_run]],
+  silent: Floats,
+  next: [Floats],
+  edit before: [Floats],
+  edit counts: [[F64; max_run]],
+) -> Floats {
+  require weights.size == cues.size, next.size == cues.size + max_run, before.size == next.size
+
+  var silences = [0.0; lanes], one_on = [0.0; lanes], two_on = [0.0; lanes]
+  for at in 0..cues.size {
+    by_none = times(before[at], silent)
+    by_one = times(before[at], weights[at][0])
+    by_two = times(before[at], weights[at][1])
+    before[at] = plus(one_on, by_none)
+    one_on = plus(two_on, by_one)
+    two_on = by_two
+    silences = plus(silences, times(by_none, next[at]))
+    scatter(edit counts, cues[at], times(by_one, next[at + 1]), times(by_two, next[at + 2]))
   }
 
-  for step in reverse @steps {
-    onward = times(own_weights[step.choice], after[step.target])
-    after[step.source] = plus(after[step.source], onward)
-    uses[step.choice] = plus(uses[step.choice], times(before[step.source], onward))
+  before[cues.size] = one_on
+  before[cues.size + 1] = two_on
+  silences
+}
+
+inline fn scatter(edit counts: [[F64; max_run]], cues: Ids, ones: Floats, twos: Floats) {
+  var both = [0.0; 2 * lanes]
+  for lane in 0..lanes {
+    (both[2 * lane], both[2 * lane + 1]) = (ones[lane], twos[lane])
   }
 
-  for at in 0..pairings.size {
-    for lane in 0..lanes { counts[pairings[at][lane]] += uses[at][lane] }
+  for lane in 0..lanes {
+    var sum = counts[cues[lane]]
+    for k in 0..2 { sum[k] += both[2 * lane + k] }
+    counts[cues[lane]] = sum
   }
 }
 
@@ -129,38 +213,54 @@ inline fn times(a: Floats, b: Floats) -> Floats {
   product
 }
 
-// Finds each lane's cheapest path, for `each_choice_made`. In a tie, the earlier letter gets the
-// sound.
-pub simd fn Lattice.find_cheapest(self, pairings: [Ids], costs: [u32], edit scratch: Scratch) {
-  scratch.costs.grow_to(pairings.size, [0; lanes])
-  scratch.best_steps.grow_to(@state_count, [0; lanes])
-  reset(edit scratch.least, @state_count, [u32.max_value(); lanes])
-  edit own_costs = scratch.costs[..pairings.size]
-  edit least = scratch.least[..@state_count]
-  edit best_steps = scratch.best_steps[..@state_count]
-  gather(costs, pairings, edit own_costs)
+// Grids with the cost of the cheapest way on from each state, and the sounds that it takes first.
+pub type Paths { least: List<Ids>, lengths: List<Ids> }
 
-  least[@state_count - 1] = [0; lanes]
-  for at, step in reverse @steps {
-    (own, onward, index) = (own_costs[step.choice], least[step.target], u32(at))
-    var lowest = least[step.source], best = best_steps[step.source]
-    for lane in 0..lanes {
-      cost = own[lane] + onward[lane]
-      best[lane] = if cost < lowest[lane] { index } else { best[lane] }
-      lowest[lane] = min(cost, lowest[lane])
-    }
+// It's more than any path costs, and a step can still be added to it.
+const dead_end = u32(1) << 30
 
-    least[step.source] = lowest
-    best_steps[step.source] = best
+pub fn Lattice.paths(self) -> Paths {
+  Paths { least: @grid(dead_end, 0), lengths: @grid(u32(0), 0) }
+}
+
+// In a tie, the earlier letter gets the sound.
+pub simd fn Lattice.find_cheapest(
+  self,
+  letters: [Ids],
+  cues: [Ids],
+  costs: Table<u32>,
+  edit paths: Paths,
+) {
+  for position, band in reverse @bands {
+    silent: Ids = arrays.filled_by(lane => costs.silent[letters[position][lane]])
+    edit lengths = paths.lengths[position * @row_size + band.least..]
+    @with_rows(
+      edit paths.least,
+      position,
+      (edit here, next) => for at, own in cues[band.first_state..band.end_state] {
+        (one, two) = gather(costs.spoken, own, 0)
+        (after_none, after_one, after_two) = (next[at], next[at + 1], next[at + 2])
+        var least: Ids = [0; lanes], length: Ids = [0; lanes]
+        for lane in 0..lanes {
+          (by_one, by_two) = (one[lane] + after_one[lane], two[lane] + after_two[lane])
+          least[lane] = min(silent[lane] + after_none[lane], min(by_one, by_two))
+          length[lane] = if by_two == least[lane] { 2 } else { u32(by_one == least[lane]) }
+        }
+
+        here[at] = least
+        lengths[at] = length
+      },
+    )
   }
 }
 
-// Visits the index of each letter's choice on the path that `find_cheapest` found.
-pub inline fn Lattice.each_choice_made(self, scratch: Scratch, lane: Size, visit: fn(Size)) {
-  var state = 0
-  while state != @state_count - 1 {
-    step = @steps[scratch.best_steps[state][lane]]
-    visit(step.choice)
-    state = step.target
+// Visits each letter's position on a lane's cheapest path, with its first sound and how many it
+// makes.
+pub inline fn Lattice.each_step(self, paths: Paths, lane: Size, visit: fn(Size, Size, Size)) {
+  var used = 0
+  for position in 0..@bands.size {
+    length = paths.lengths[position * @row_size + used][lane]
+    visit(position, used, length)
+    used += length
   }
 }
