@@ -9,50 +9,65 @@ pub type Source =
   | similar_word          // such as "cat", when "Cat" was asked for
   | rules(skipped: Text)  // without the characters that there's no rule for
 
-pub data Answer { word: Word, source: Source }
+// Sets `word` to the answer.
+pub inline fn look_up(opened: Dictionary, spelling: Str, edit word: Word) -> Source {
+  if opened.find_into(spelling, edit word) { :listed } else { guess(opened, spelling, edit word) }
+}
 
-pub fn look_up(opened: Dictionary, spelling: Str) -> Answer {
-  // A listed word is answered as it's stored, and no other is called listed.
-  claim if succeeds {
-    if result.source is :listed {
-      opened.find(spelling) == result.word
-    } else {
-      opened.find(spelling) is none
-    }
-  }
-
-  if opened.find(spelling) is some(word) { return Answer { word, source: :listed } }
+fn guess(opened: Dictionary, spelling: Str, edit word: Word) -> Source {
+  claim if succeeds { result is not :listed }
 
   // Print has curly apostrophes, and a scanner may give an accent as a separate character.
-  plain = unicode.nfc(spelling).replace("’", "'")
-  for similar in in_each_case(plain) {
-    if similar != spelling and opened.find(similar) is some(word) {
-      return Answer { word, source: :similar_word }
-    }
+  plain: Text = if spelling.is_ascii() { spelling } else { unicode.nfc(spelling).replace("’", "'") }
+  for case in Case.all {
+    similar = if plain.is_ascii() { ascii_in_case(plain, case) } else { in_case(plain, case) }
+    if similar != spelling and opened.find_into(similar, edit word) { return :similar_word }
   }
 
-  guess_by_rules(opened, plain)
+  :rules(guess_by_rules(opened, plain, edit word))
 }
 
-fn in_each_case(spelling: Str) -> List<Text> {
-  lower = unicode.lower(spelling)
-  initial = unicode.first_graphemes(lower, 1)
-  [spelling, lower, unicode.upper(initial) + lower.trim_prefix(initial), unicode.upper(spelling)]
+type Case = unchanged | lower | capitalized | upper
+
+fn in_case(spelling: Str, case: Case) -> Text {
+  match case {
+    :unchanged => spelling
+    :lower => unicode.lower(spelling)
+    :capitalized => {
+      lower = unicode.lower(spelling)
+      initial = unicode.first_graphemes(lower, 1)
+      unicode.upper(initial) + lower.trim_prefix(initial)
+    }
+    :upper => unicode.upper(spelling)
+  }
 }
 
-fn guess_by_rules(opened: Dictionary, spelling: Str) -> Answer {
-  claim result.source is :rules(_)
+fn ascii_in_case(spelling: Str, case: Case) -> Text {
+  match case {
+    :unchanged => spelling
+    :lower => spelling.lower_ascii()
+    :capitalized => {
+      initial = spelling.first_bytes(1)
+      initial.upper_ascii() + spelling[initial.size..].lower_ascii()
+    }
+    :upper => spelling.upper_ascii()
+  }
+}
 
-  var letters = List<Letter>(), skipped = ""
+// Returns the characters that were skipped.
+fn guess_by_rules(opened: Dictionary, spelling: Str, edit word: Word) -> Text {
+  var skipped = ""
+  word.letters.clear()
   for char in spelling.chars {
     match nearest_letter(opened.model.alphabet, char) {
-      some(letter) => letters.push(letter)
+      some(letter) => word.letters.push(letter)
       none => skipped.push_char(char)
     }
   }
 
-  predicted = opened.model.rules.predict(letters)
-  Answer { word: Word { letters, readings: predicted, variant_count: 1 }, source: :rules(skipped) }
+  word.readings = opened.model.rules.predict(word.letters)
+  word.variant_count = 1
+  skipped
 }
 
 // A character that the dictionary has never seen may be known without its accent.
@@ -63,6 +78,10 @@ fn nearest_letter(known: Alphabet, char: Char) -> Letter? {
 
 // The commonest case of a letter has the lowest number, and the best rules.
 fn commonest_case(known: Alphabet, char: Char) -> Letter? {
-  cases = [char, unicode.lower_char(char), unicode.upper_char(char)]
-  cases.filter_map(each => known.letter_of(each)).min()
+  var commonest = known.letter_of(char)
+  for other in [unicode.lower_char(char), unicode.upper_char(char)] {
+    if known.letter_of(other) is some(letter) { commonest = min(letter, commonest else letter) }
+  }
+
+  commonest
 }

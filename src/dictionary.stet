@@ -89,7 +89,19 @@ pub fn Dictionary.find(self, spelling: Str) -> Word? {
     @model.alphabet.letters_of(spelling) == word.letters
   }
 
-  wanted = try @model.alphabet.letters_of(spelling)
+  var word = Word {}
+  if @find_into(spelling, edit word) { word } else { none }
+}
+
+// Returns whether the spelling is listed. If it isn't, `word` is left with anything.
+pub inline fn Dictionary.find_into(self, spelling: Str, edit word: Word) -> Bool {
+  if not @model.alphabet.spell(spelling, edit word.letters) { return false }
+
+  word = @search(word.letters) else return false
+  true
+}
+
+fn Dictionary.search(self, wanted: [Letter]) -> Word? {
   block = try @blocks.get(@blocks_up_to(wanted) - 1)
   var decoder = Decoder.new(block.bytes), word = Word {}
   for _ in 0..block.word_count {

@@ -3,10 +3,11 @@ import cli
 import io
 import system
 import ./damage { Damaged }
-import ./dictionary { Dictionary }
+import ./dictionary
 import ./envelope
 import ./packer
-import ./report
+import ./report { Report, Style }
+import ./session { Session }
 import ./word_list { BadLine }
 
 // Packs a pronouncing dictionary into a small file, and looks words up in it.
@@ -61,25 +62,46 @@ fn is_replaceable(path: Path) -> Bool {
 }
 
 // With no words, it answers each line of standard input as that arrives.
-fn answer_each(
-  path: Path,
-  words: [Text],
-  lines_for: fn(Dictionary, Str) -> List<Text> fails Damaged,
-) {
+fn answer_each(path: Path, words: [Text], style: Style) {
   file = io.read(path)
   opened = dictionary.open(file)
-  for word in words { print_lines(lines_for(opened, word)) }
-  if words.is_empty() {
-    io.each_stdin_line(line => {
-      // Bytes that aren't UTF-8 are escaped as in an argument. U+FFFD might match a listed word.
-      word: Text = line.trim().utf8() else system.decode_file_name(line.trim())
-      if not word.is_empty() { print_lines(lines_for(opened, word)) }
-    })
+  if words.is_empty() { return answer_input(Session(opened, style)) }
+
+  var answers = Report(style)
+  for word in words {
+    answers.clear()
+    answers.add(opened, word)
+    Stdout.write(answers.text)
   }
 }
 
-fn print_lines(lines: [Text]) {
-  for line in lines { Console.print(line) }
+fn answer_input(take answers: Session) {
+  var input = io.stdin(), unfinished = 0, is_at_start = true
+
+  // A file is read ahead, but a stream's lines are answered before it's waited for again.
+  read_ahead = if input.size() is none { 1 } else { 1 << 17 }
+  loop {
+    has_ended = input.fill(unfinished + read_ahead) == unfinished
+    last_break = input.buffered()[unfinished..].find_last('\n')
+    size = if last_break is some(at) {
+      unfinished + at + 1
+    } else if has_ended {
+      unfinished
+    } else {
+      0
+    }
+
+    lines = input.buffered()[..size]
+    answers.answer(
+      if is_at_start { word_list.without_byte_order_mark(lines) } else { lines },
+      text => Stdout.write(text),
+    )
+    if has_ended { return }
+
+    input.skip(size)
+    is_at_start = is_at_start and size == 0
+    unfinished = input.buffered().size
+  }
 }
 
 fn unpack(path: Path) {
@@ -91,8 +113,8 @@ fn unpack(path: Path) {
 fn run(command: Command) {
   match command {
     :pack(list, options) => pack(list.path(), options.out.path())
-    :lookup(file, words) => answer_each(file.path(), words, report.lookup_lines)
-    :explain(file, words) => answer_each(file.path(), words, report.explanation_lines)
+    :lookup(file, words) => answer_each(file.path(), words, :lookup)
+    :explain(file, words) => answer_each(file.path(), words, :explanation)
     :unpack(file) => unpack(file.path())
   }
 }

@@ -100,3 +100,18 @@ test "two commands at once act as if one ran after the other" (
 ) with scenarios {
   with_tool(() => check_concurrent(first.arguments, second.arguments))
 }
+
+test "a byte-order mark is only dropped from the start of the input" with scenarios {
+  with_tool(() => {
+    lines = run_command("lookup small.ppp", input: "\u{feff}at\n\u{feff}at").stdout
+    expect lines.starts_with("at\tlisted\tAE T\n\u{feff}at\tGUESS\t")
+  })
+}
+
+test "lines that are cut across reads are answered whole, and in order" with scenarios {
+  with_tool(() => {
+    input = "at\n{" ".repeat(3000)}read\n".repeat(30)
+    expect run_command("lookup small.ppp", input: input)
+      == printed("at\tlisted\tAE T\nread\tlisted\tR IY D\nread\tlisted\tR EH D\n".repeat(30))
+  })
+}

@@ -7,12 +7,18 @@ import ./coder { Width }
 import ./damage { Damaged }
 import ./fields
 import ./numbering { Numbering }
+import ./snippet { Snippet }
 import ./word_list { Pronunciation }
 
 // An index into one letter's readings.
 pub type Reading = u32
 
-pub type Readings { by_letter: List<List<Text>> }
+// A reading's text, which usually fits in a snippet too.
+pub type Sounds { pub readonly text: Text, pub readonly snippet: Snippet? }
+
+fn Sounds.new(take text: Text) -> Sounds { Sounds { snippet: Snippet.of(text), text } }
+
+pub type Readings { by_letter: List<List<Sounds>> }
 
 // Numbers each letter's readings as they turn up. `chosen` has the run that each of `letters`
 // makes, as an index into `texts`, and is changed to have its reading.
@@ -45,12 +51,12 @@ pub fn collect(
     for edit reading in own { reading = numbers[reading] }
   })
 
-  Readings { by_letter: known.map(own => own.keys()) }
+  Readings { by_letter: known.map(own => own.map((text, _) => Sounds(text))) }
 }
 
 const part_size = 1 << 16
 
-pub fn Readings.sounds(self, letter: Letter, reading: Reading) -> Str {
+pub inline fn Readings.sounds(self, letter: Letter, reading: Reading) -> read Sounds {
   @by_letter.get(letter)?.get(reading) else fail Damaged.malformed
 }
 
@@ -61,9 +67,14 @@ pub fn Readings.add_sounds(self, letters: [Letter], chosen: [Reading], edit out:
   start = out.size
   for at, letter in letters {
     sounds = @sounds(letter, chosen[at])
-    if not sounds.is_empty() and out.size > start { out.push(' ') }
-    out.extend(sounds)
+    if sounds.snippet is some(short) { short.add_to(edit out) } else { out.extend(sounds.text) }
+
+    // A branch for a silent letter would often be mispredicted.
+    out.push(' ')
+    out.truncate(out.size - Int(sounds.text.is_empty()))
   }
+
+  out.truncate(max(out.size - 1, start))
 }
 
 // Joins the sounds of each letter's reading.
@@ -76,7 +87,7 @@ pub fn Readings.pronounce(self, letters: [Letter], chosen: [Reading]) -> Pronunc
 pub fn put(edit writer: bits.Writer, readings: Readings) {
   var symbols = Map<Text, Int>()
   indexed = readings.by_letter.map(known => known.map(sounds => {
-    sounds.words().map(symbol => symbols.get_or_insert(symbol, symbols.size))
+    sounds.text.words().map(symbol => symbols.get_or_insert(symbol, symbols.size))
   }))
 
   fields.put_list(edit writer, symbols.keys(), fields.put_text)
@@ -91,7 +102,7 @@ pub fn put(edit writer: bits.Writer, readings: Readings) {
 
 pub fn get(edit reader: bits.Reader, letter_count: Size) -> Readings {
   symbols = fields.get_list(edit reader, fields.get_text)
-  var by_letter = List<List<Text>>()
+  var by_letter = List<List<Sounds>>()
   for _ in 0..letter_count {
     by_letter.push(fields.get_list(edit reader, (edit input) => get_run(edit input, symbols)))
   }
@@ -99,13 +110,13 @@ pub fn get(edit reader: bits.Reader, letter_count: Size) -> Readings {
   Readings { by_letter }
 }
 
-fn get_run(edit reader: bits.Reader, symbols: [Text]) -> Text {
+fn get_run(edit reader: bits.Reader, symbols: [Text]) -> Sounds {
   run = fields.get_list(edit reader, (edit input) => {
     copy symbols.get(fields.get_bits(edit input, index_width(symbols.size)))
       else fail Damaged.malformed
   })
 
-  run.join(" ")
+  Sounds(run.join(" "))
 }
 
 // It's never 0, since each item of a list has to take some room.

@@ -2,78 +2,112 @@
 import printf
 import unicode
 import ./alphabet { Letter }
-import ./answer { Answer, Source }
+import ./answer { Source }
 import ./dictionary { Dictionary }
 import ./model { Model }
-import ./phonics { Verdict }
+import ./phonics { Verdict, Word }
 import ./readings { Reading }
+import ./snippet { Snippet }
+
+pub type Style =
+  | lookup       // a line for each pronunciation, with tabs between its fields
+  | explanation  // a heading and a table for each, which show where it breaks the rules
+
+// `word` is scratch space.
+pub type Report { pub readonly text: List<u8> = [], style: Style, word: Word = Word {} }
+
+pub fn Report.new(style: Style) -> Report { Report { style } }
+
+pub fn Report.clear(edit self) { @text.clear() }
+
+// Adds all of a word's lines, or none if the dictionary turns out to be damaged.
+pub fn Report.add(edit self, opened: Dictionary, spelling: Str) {
+  size = @text.size
+  {
+    match @style {
+      :lookup => add_lookup(opened, spelling, edit @word, edit @text)
+      :explanation => add_explanation(opened, spelling, edit @word, edit @text)
+    }
+  } catch damage {
+    @text.truncate(size)
+    fail damage
+  }
+}
 
 table mark(source: Source) -> Str {
   :listed                    => "listed"
   :similar_word or :rules(_) => "GUESS"
 }
 
-// Returns a line for each pronunciation, with tabs between its fields.
-pub fn lookup_lines(opened: Dictionary, spelling: Str) -> List<Text> {
-  // Every line is marked, and it's marked as a guess exactly when the word isn't found.
-  claim if succeeds {
-    every line in result {
-      if opened.find(spelling) is none {
-        line.starts_with(line_start(spelling, "GUESS"))
-      } else {
-        line.starts_with(line_start(spelling, "listed"))
+fn add_lookup(opened: Dictionary, spelling: Str, edit word: Word, edit out: List<u8>) {
+  source = answer.look_up(opened, spelling, edit word)
+  for number in 0..word.variant_count {
+    add_safely(spelling, edit out)
+    out.push('\t')
+    out.extend(mark(source))
+    out.push('\t')
+    opened.model.readings.add_sounds(word.letters, word.variant(number), edit out)
+    add_basis('\t', opened.model, word, source, edit out)
+    out.push('\n')
+  }
+}
+
+const printable = ascii_set_where(byte => ' ' <= byte < 0x7f)
+
+inline fn is_printable_ascii(text: [u8]) -> Bool { text.skip(0, printable) == text.size }
+
+// A tab or a line break in a spelling could forge a mark, so it's replaced.
+inline fn add_safely(text: Str, edit out: List<u8>) {
+  if is_printable_ascii(text) {
+    out.extend(text)
+  } else {
+    out.extend(printf.replace_control_chars(text))
+  }
+}
+
+// Says where a guess came from, after a separator.
+inline fn add_basis(separator: u8, known: Model, word: Word, source: Source, edit out: List<u8>) {
+  match source {
+    :listed => {}
+    :similar_word => {
+      out.push(separator)
+      out.extend("like ")
+      out.extend(known.alphabet.spelling_of(word.letters))
+    }
+    :rules(skipped) => {
+      out.push(separator)
+      out.extend("by the rules")
+      if not skipped.is_empty() {
+        out.extend(", skipping \"{printf.replace_control_chars(skipped)}\"")
       }
     }
   }
-
-  // A listed word's lines have its stored pronunciations, in order, and nothing else.
-  claim if succeeds and opened.find(spelling) is some(word) {
-    stored = opened.model.entry_of(word).pronunciations
-    result.size == stored.size
-      and every at in 0..stored.size { result[at] == line_start(spelling, "listed") + stored[at] }
-  }
-
-  found = answer.look_up(opened, spelling)
-  start = line_start(spelling, mark(found.source))
-  end = if basis(opened.model, found) is some(note) { "\t{note}" } else { "" }
-  opened.model.entry_of(found.word).pronunciations.map(sounds => "{start}{sounds}{end}")
 }
 
-// A tab or a line break in the spelling could forge a mark, so it's replaced.
-fn line_start(spelling: Str, label: Str) -> Text {
-  "{printf.replace_control_chars(spelling)}\t{label}\t"
-}
-
-// Says where a guess came from.
-fn basis(known: Model, found: Answer) -> Text? {
-  match found.source {
-    :listed => none
-    :similar_word => "like {known.alphabet.spelling_of(found.word.letters)}"
-    :rules("") => "by the rules"
-    :rules(skipped) => "by the rules, skipping \"{printf.replace_control_chars(skipped)}\""
-  }
-}
-
-// Returns a heading and a table for each pronunciation, which show where it breaks the rules.
-pub fn explanation_lines(opened: Dictionary, spelling: Str) -> List<Text> {
+fn add_explanation(opened: Dictionary, spelling: Str, edit word: Word, edit out: List<u8>) {
   known = opened.model
-  found = answer.look_up(opened, spelling)
-  var source = "{mark(found.source)}"
-  if basis(known, found) is some(note) { source.add(" {note}") }
-
-  var lines = List<Text>()
-  for number in 0..found.word.variant_count {
-    variant = found.word.variant(number)
-    sounds = known.readings.pronounce(found.word.letters, variant)
-    verdicts = known.rules.verdicts(found.word.letters, variant)
-    exceptions =
-      verdicts.count(verdict => verdict.is_exception()).with_noun("exception", "exceptions")
-    lines.push("{printf.replace_control_chars(spelling)} ({source}, {exceptions}): {sounds}")
-    for row in letter_table(known, verdicts).lines() { lines.push("  {row}") }
+  source = answer.look_up(opened, spelling, edit word)
+  for number in 0..word.variant_count {
+    verdicts = known.rules.verdicts(word.letters, word.variant(number))
+    exception_count = verdicts.count(verdict => verdict.is_exception())
+    add_safely(spelling, edit out)
+    out.extend(" (")
+    out.extend(mark(source))
+    add_basis(' ', known, word, source, edit out)
+    out.extend(", ")
+    out.extend_number(exception_count, 10)
+    out.extend(if exception_count == 1 { " exception): " } else { " exceptions): " })
+    known.readings.add_sounds(word.letters, word.variant(number), edit out)
+    out.push('\n')
+    match ascii_name_width(known, verdicts) {
+      some(width) => add_ascii_table(known, verdicts, width, edit out)
+      none => for row in letter_table(known, verdicts).lines() { out.extend("  {row}\n") }
+    }
   }
-
-  lines
 }
+
+const silent_name = "(silent)"
+const exception_note = "<- the rules say "
 
 fn letter_table(known: Model, verdicts: [Verdict]) -> Text {
   var rows = List<List<Text>>()
@@ -84,7 +118,7 @@ fn letter_table(known: Model, verdicts: [Verdict]) -> Text {
     ]
 
     if verdict.is_exception() {
-      row.push("<- the rules say {reading_name(known, verdict.letter, verdict.predicted)}")
+      row.push("{exception_note}{reading_name(known, verdict.letter, verdict.predicted)}")
     }
 
     rows.push(row)
@@ -94,6 +128,48 @@ fn letter_table(known: Model, verdicts: [Verdict]) -> Text {
 }
 
 fn reading_name(known: Model, letter: Letter, reading: Reading) -> Text {
-  sounds = known.readings.sounds(letter, reading)
-  if sounds.is_empty() { "(silent)" } else { sounds }
+  sounds = known.readings.sounds(letter, reading).text
+  if sounds.is_empty() { silent_name } else { sounds }
+}
+
+// Returns the width of the readings' column, or none unless each cell is short and plain ASCII.
+fn ascii_name_width(known: Model, verdicts: [Verdict]) -> Size? {
+  var width = 0
+  for verdict in verdicts {
+    if known.alphabet.chars[verdict.letter] is not '!'..='~' { return none }
+    width = max(width, (try short_name(known, verdict.letter, verdict.actual)).size)
+    _ = try short_name(known, verdict.letter, verdict.predicted)
+  }
+
+  width
+}
+
+const short_silent_name = Snippet.of(silent_name)
+
+inline fn short_name(known: Model, letter: Letter, reading: Reading) -> Snippet? {
+  sounds = try known.readings.sounds(letter, reading).snippet
+  if sounds.size == 0 {
+    short_silent_name
+  } else if sounds.is_printable_ascii {
+    sounds
+  } else {
+    none
+  }
+}
+
+// Lays the rows out as `letter_table` would.
+fn add_ascii_table(known: Model, verdicts: [Verdict], width: Size, edit out: List<u8>) {
+  for verdict in verdicts {
+    out.extend([' ', ' ', u8(Int(known.alphabet.chars[verdict.letter])), ' ', ' '])
+    actual = short_name(known, verdict.letter, verdict.actual) else panic("it was measured")
+    actual.add_to(edit out)
+    if verdict.is_exception() {
+      predicted = short_name(known, verdict.letter, verdict.predicted) else panic("it was measured")
+      out.grow_by(width - actual.size + 2, ' ')
+      out.extend(exception_note)
+      predicted.add_to(edit out)
+    }
+
+    out.push('\n')
+  }
 }

@@ -1,6 +1,29 @@
+import sim
 import ./helpers { Glyph, Line }
 import ./packer
+import ./plain_report
 import ./word_list
+
+// Returns a word's lines, having checked that they're the plain version's.
+fn lines_in(style: Style, opened: Dictionary, spelling: Str) -> List<Text> {
+  expected = match style {
+    :lookup => plain_report.lookup_lines(opened, spelling)
+    :explanation => plain_report.explanation_lines(opened, spelling)
+  }
+
+  var answers = Report(style)
+  answers.add(opened, spelling)
+  expect answers.text.utf8_lossy() == expected.map(line => "{line}\n").join("")
+  expected
+}
+
+fn lookup_lines(opened: Dictionary, spelling: Str) -> List<Text> {
+  lines_in(:lookup, opened, spelling)
+}
+
+fn explanation_lines(opened: Dictionary, spelling: Str) -> List<Text> {
+  lines_in(:explanation, opened, spelling)
+}
 
 fn looked_up(list: [u8], spellings: [Str]) -> List<Text> {
   file = packer.pack(word_list.parse(list))
@@ -102,5 +125,31 @@ test "in a regular language, just the one planted exception is shown" {
     for at, row in explanation_lines(opened, entry.spelling)[1..] {
       expect row.contains("the rules say") == (entry.spelling == "cab" and at == planted)
     }
+  }
+}
+
+fn any_spelling() -> Text {
+  odd = ["é", "e\u{301}", "ß", "語", "'", "’", "a a", "\u{200e}", "\u{85}"]
+  List
+    .filled_by(1 + Sim.below(3), _ => if Sim.below(5) == 0 {
+      sim.one_of(odd)
+    } else {
+      sim.one_of(["a", "A", "b", "B"])
+    })
+    .join("")
+}
+
+test "words are answered as the plain version answers them" (size: u8, others: List<Text>) {
+  symbols = ["A", "A", "A", "BB1", "ʃ", "eight888", "ninenine9"]
+  list = List
+    .filled_by(1 + size % 16, _ => {
+      "{any_spelling()}\t{List.filled_by(1 + Sim.below(3), _ => sim.one_of(symbols)).join(" ")}\n"
+    })
+    .join("")
+
+  file = packer.pack(word_list.parse(list))
+  opened = dictionary.open(file)
+  for spelling in List.filled_by(20, _ => any_spelling()) + others {
+    for style in Style.all { _ = lines_in(style, opened, spelling) }
   }
 }

@@ -27,7 +27,7 @@ BadLine is Shown {
   fn text(self) -> Text { "line {@number}: {@problem.message}" }
 }
 
-const byte_order_mark = "\u{feff}"
+pub fn without_byte_order_mark(text: [u8]) -> [u8] { text.strip_prefix("\u{feff}") else text }
 
 // Both parts are UTF-8. The sounds are as they were typed, with any blanks between them.
 pub data Line { spelling: [u8], sounds: [u8] }
@@ -55,7 +55,7 @@ pub inline fn WordList.lines_of_word(self, first: Size) -> [Line] {
 
 // Each core reads whole lines, in pieces of about `piece_size` bytes.
 pub fn parse(input: [u8], piece_size: Size = 1 << 16) -> WordList {
-  text = input.strip_prefix(byte_order_mark) else input
+  text = without_byte_order_mark(input)
   pieces = whole_lines(text, piece_size)
   var bounds: List<Int> = [0]
   for count in parallel.map(pieces, piece => line_count(piece)) {

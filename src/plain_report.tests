@@ -1,0 +1,128 @@
+// The plain way to answer a word, which builds each line as a Text and knows nothing of ASCII.
+import printf
+import unicode
+import ./alphabet { Alphabet, Letter }
+import ./answer { Source }
+import ./dictionary { Dictionary }
+import ./model { Model }
+import ./phonics { Verdict, Word }
+import ./readings { Reading }
+
+table mark(source: Source) -> Str {
+  :listed                    => "listed"
+  :similar_word or :rules(_) => "GUESS"
+}
+
+// Returns a line for each pronunciation, with tabs between its fields.
+pub fn lookup_lines(opened: Dictionary, spelling: Str) -> List<Text> {
+  found = look_up(opened, spelling)
+  start = line_start(spelling, mark(found.source))
+  end = if basis(opened.model, found) is some(note) { "\t{note}" } else { "" }
+  opened.model.entry_of(found.word).pronunciations.map(sounds => "{start}{sounds}{end}")
+}
+
+// A tab or a line break in the spelling could forge a mark, so it's replaced.
+fn line_start(spelling: Str, label: Str) -> Text {
+  "{printf.replace_control_chars(spelling)}\t{label}\t"
+}
+
+// Says where a guess came from.
+fn basis(known: Model, found: Answer) -> Text? {
+  match found.source {
+    :listed => none
+    :similar_word => "like {known.alphabet.spelling_of(found.word.letters)}"
+    :rules("") => "by the rules"
+    :rules(skipped) => "by the rules, skipping \"{printf.replace_control_chars(skipped)}\""
+  }
+}
+
+// Returns a heading and a table for each pronunciation, which show where it breaks the rules.
+pub fn explanation_lines(opened: Dictionary, spelling: Str) -> List<Text> {
+  known = opened.model
+  found = look_up(opened, spelling)
+  var source = "{mark(found.source)}"
+  if basis(known, found) is some(note) { source.add(" {note}") }
+
+  var lines = List<Text>()
+  for number in 0..found.word.variant_count {
+    variant = found.word.variant(number)
+    sounds = known.readings.pronounce(found.word.letters, variant)
+    verdicts = known.rules.verdicts(found.word.letters, variant)
+    exceptions =
+      verdicts.count(verdict => verdict.is_exception()).with_noun("exception", "exceptions")
+    lines.push("{printf.replace_control_chars(spelling)} ({source}, {exceptions}): {sounds}")
+    for row in letter_table(known, verdicts).lines() { lines.push("  {row}") }
+  }
+
+  lines
+}
+
+fn letter_table(known: Model, verdicts: [Verdict]) -> Text {
+  var rows = List<List<Text>>()
+  for verdict in verdicts {
+    var row: List<Text> = [
+      known.alphabet.spelling_of([verdict.letter]),
+      reading_name(known, verdict.letter, verdict.actual),
+    ]
+
+    if verdict.is_exception() {
+      row.push("<- the rules say {reading_name(known, verdict.letter, verdict.predicted)}")
+    }
+
+    rows.push(row)
+  }
+
+  unicode.format_table(rows, [])
+}
+
+fn reading_name(known: Model, letter: Letter, reading: Reading) -> Text {
+  sounds = known.readings.sounds(letter, reading).text
+  if sounds.is_empty() { "(silent)" } else { sounds }
+}
+
+data Answer { word: Word, source: Source }
+
+fn look_up(opened: Dictionary, spelling: Str) -> Answer {
+  if opened.find(spelling) is some(word) { return Answer { word, source: :listed } }
+
+  // Print has curly apostrophes, and a scanner may give an accent as a separate character.
+  plain = unicode.nfc(spelling).replace("’", "'")
+  for similar in in_each_case(plain) {
+    if similar != spelling and opened.find(similar) is some(word) {
+      return Answer { word, source: :similar_word }
+    }
+  }
+
+  guess_by_rules(opened, plain)
+}
+
+fn in_each_case(spelling: Str) -> List<Text> {
+  lower = unicode.lower(spelling)
+  initial = unicode.first_graphemes(lower, 1)
+  [spelling, lower, unicode.upper(initial) + lower.trim_prefix(initial), unicode.upper(spelling)]
+}
+
+fn guess_by_rules(opened: Dictionary, spelling: Str) -> Answer {
+  var letters = List<Letter>(), skipped = ""
+  for char in spelling.chars {
+    match nearest_letter(opened.model.alphabet, char) {
+      some(letter) => letters.push(letter)
+      none => skipped.push_char(char)
+    }
+  }
+
+  predicted = opened.model.rules.predict(letters)
+  Answer { word: Word { letters, readings: predicted, variant_count: 1 }, source: :rules(skipped) }
+}
+
+// A character that the dictionary has never seen may be known without its accent.
+fn nearest_letter(known: Alphabet, char: Char) -> Letter? {
+  commonest_case(known, char)
+    else commonest_case(known, try unicode.nfd("{char}").char_list().first())
+}
+
+// The commonest case of a letter has the lowest number, and the best rules.
+fn commonest_case(known: Alphabet, char: Char) -> Letter? {
+  cases = [char, unicode.lower_char(char), unicode.upper_char(char)]
+  cases.filter_map(each => known.letter_of(each)).min()
+}

@@ -1,0 +1,43 @@
+// Answers the lines of an input, on all cores when many arrive together.
+import system
+import ./damage { Damaged }
+import ./dictionary { Dictionary }
+import ./report { Report, Style }
+import ./word_list
+
+// It has the answers up to any word that met damage.
+data Piece { report: Report, damage: Damaged? = none }
+
+pub type Session { opened: Dictionary, style: Style, piece_size: Size, pieces: List<Piece> = [] }
+
+// Each core answers about `piece_size` bytes of lines at a time.
+pub fn Session.new(take opened: Dictionary, style: Style, piece_size: Size = 4096) -> Session {
+  Session { opened, style, piece_size }
+}
+
+pub fn Session.answer(edit self, lines: [u8], print: fn([u8])) {
+  texts = word_list.whole_lines(lines, @piece_size)
+  @pieces.grow_to(texts.size, Piece { report: Report(@style) })
+  @pieces[..texts.size].parallel_each((at, edit piece) => {
+    piece.report.clear()
+    answer_lines(@opened, texts[at], edit piece.report) catch damage { piece.damage = damage }
+  })
+
+  for piece in @pieces[..texts.size] {
+    print(piece.report.text)
+    if piece.damage is some(damage) { fail damage }
+  }
+}
+
+simd fn answer_lines(opened: Dictionary, lines: [u8], edit answers: Report) {
+  for line in lines.split('\n') {
+    word = line.trim()
+    if word.is_empty() { continue }
+
+    // Bytes that aren't UTF-8 are escaped as in an argument. U+FFFD might match a listed word.
+    match word.utf8() {
+      some(spelling) => answers.add(opened, spelling)
+      none => answers.add(opened, system.decode_file_name(word))
+    }
+  }
+}

@@ -1,0 +1,19 @@
+// Text of up to eight bytes, which can be added to a buffer with one store and no branch.
+pub type Snippet {
+  bytes: u64,
+  pub readonly size: u8 where it <= 8,
+  pub readonly is_printable_ascii: Bool,
+}
+
+pub fn Snippet.of(text: [u8]) -> Snippet? {
+  if text.size > 8 { return none }
+
+  is_printable_ascii = text.all(byte => ' ' <= byte < 0x7f)
+  Snippet { bytes: text.load_le64_padded(), size: u8(text.size), is_printable_ascii }
+}
+
+pub inline fn Snippet.add_to(self, edit out: List<u8>) {
+  end = out.size + @size
+  out.put_le64(@bytes)
+  out.truncate(end)
+}
