@@ -6,7 +6,7 @@
 //   zeros up to a whole byte
 //   the blocks
 //
-// There's no index of spellings. A lookup does a binary search on the blocks' first words.
+// The file has no index of spellings. A lookup does a binary search on the blocks' first words.
 import parallel
 import cursor/bits
 import ./alphabet { Letter }
@@ -15,6 +15,7 @@ import ./corpus { Corpus, block_size }
 import ./damage { Damaged }
 import ./envelope
 import ./fields
+import ./index { Index }
 import ./model { Model }
 import ./phonics { Word }
 import ./word_list { Entry }
@@ -25,6 +26,7 @@ pub type Dictionary {
   pub readonly model: Model,
   pub readonly word_count: Size,
   blocks: List<Block>,
+  index: Index? = none,
 }
 
 // The model and the words have to come from one call of `model.learn`.
@@ -83,6 +85,26 @@ fn get_block_sizes(edit reader: bits.Reader, count: Size) -> List<u32> {
 
 pub fn Dictionary.add_shortcuts(edit self) { @model.add_shortcuts() }
 
+// Decodes every word now, so that a lookup needn't decode any. If a block is damaged, lookups go on
+// searching, so that only those that reach it fail.
+pub fn Dictionary.add_index(edit self) {
+  @add_shortcuts()
+  @index = some(@decode_all()) catch _ { none }
+}
+
+const blocks_per_part = 64
+
+fn Dictionary.decode_all(self) -> Index {
+  Index(parallel.filled_by(@blocks.size.ceil_div(blocks_per_part), number => {
+    var part = index.Part()
+    for block in number * blocks_per_part..min((number + 1) * blocks_per_part, @blocks.size) {
+      @each_word_in_order(block, word => part.add(word))
+    }
+
+    part
+  }))
+}
+
 pub fn Dictionary.find(self, spelling: Str) -> Word? {
   // A word that's only similar is never passed off as this one.
   claim if succeeds and result is some(word) {
@@ -96,6 +118,7 @@ pub fn Dictionary.find(self, spelling: Str) -> Word? {
 // Returns whether the spelling is listed. If it isn't, `word` is left with anything.
 pub inline fn Dictionary.find_into(self, spelling: Str, edit word: Word) -> Bool {
   if not @model.alphabet.spell(spelling, edit word.letters) { return false }
+  if @index is some(decoded) { return decoded.complete(edit word) }
 
   word = @search(word.letters) else return false
   true
@@ -129,7 +152,11 @@ pub fn Dictionary.block_count(self) -> Size { @blocks.size }
 
 // Visits a block's words. It fails unless each sorts before the next, and the last before the next
 // block, which is all that it takes for the search to find them.
-pub inline fn Dictionary.each_word_in_order(self, block: Size, visit: fn(Word) fails Damaged) {
+pub inline fn Dictionary.each_word_in_order<E>(
+  self,
+  block: Size,
+  visit: fn(Word) fails E | Damaged,
+) {
   var decoder = Decoder.new(@blocks[block].bytes), word = Word {}, previous = List<Letter>()
   for _ in 0..@blocks[block].word_count {
     shared = @model.decode_word(edit decoder, edit word)

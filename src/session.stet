@@ -8,14 +8,27 @@ import ./word_list
 // It has the answers up to any word that met damage.
 data Piece { report: Report, damage: Damaged? = none }
 
-pub type Session { opened: Dictionary, style: Style, piece_size: Size, pieces: List<Piece> = [] }
+pub type Session {
+  opened: Dictionary,
+  style: Style,
+  piece_size: Size,
+  pieces: List<Piece> = [],
+  lines_until_index: Int,
+}
 
 // Each core answers about `piece_size` bytes of lines at a time.
 pub fn Session.new(take opened: Dictionary, style: Style, piece_size: Size = 4096) -> Session {
-  Session { opened, style, piece_size }
+  // A search decodes over half a block, so one for each block costs about as much as an index.
+  lines_until_index = max(opened.block_count(), 100)
+  Session { opened, style, piece_size, lines_until_index }
 }
 
 pub fn Session.answer(edit self, lines: [u8], print: fn([u8])) {
+  if @lines_until_index > 0 {
+    @lines_until_index -= word_list.line_count(lines)
+    if @lines_until_index <= 0 { @opened.add_index() }
+  }
+
   texts = word_list.whole_lines(lines, @piece_size)
   @pieces.grow_to(texts.size, Piece { report: Report(@style) })
   @pieces[..texts.size].parallel_each((at, edit piece) => {

@@ -99,8 +99,8 @@ pub fn whole_lines(text: [u8], size: Size) -> List<[u8]> {
   pieces
 }
 
-simd fn line_count(piece: [u8]) -> Size {
-  piece.count(byte => byte == '\n') + Int(not piece.ends_with("\n"))
+pub simd fn line_count(piece: [u8]) -> Size {
+  piece.count(byte => byte == '\n') + Int((piece.last() else '\n') != '\n')
 }
 
 // Leaves a blank line or a comment as it is in `lines`.
