@@ -25,7 +25,8 @@ data Block { word_count: Size, bytes: [u8] }
 pub type Dictionary {
   pub readonly model: Model,
   pub readonly word_count: Size,
-  blocks: List<Block>,
+  blocks: [u8],
+  block_ends: List<Size>,
   index: Index? = none,
 }
 
@@ -54,33 +55,35 @@ pub fn open(file: [u8]) -> Dictionary {
   var reader = bits.reader(contents)
   loaded = model.get(edit reader)
   word_count = Int(fields.get_number(edit reader))
-  sizes = get_block_sizes(edit reader, word_count.ceil_div(block_size))
-
-  var blocks = List<Block>(), rest = contents.last_items(reader.remaining() / 8)
-  for at, size in sizes {
-    if size > rest.size { fail Damaged.malformed }
-    blocks.push(Block {
-      word_count: min(word_count - at * block_size, block_size),
-      bytes: rest[..size],
-    })
-
-    rest = rest[size..]
-  }
-
-  if not rest.is_empty() { fail Damaged.malformed }
-  Dictionary { model: loaded, word_count, blocks }
+  block_ends = get_block_ends(edit reader, word_count.ceil_div(block_size))
+  blocks = contents.last_items(reader.remaining() / 8)
+  if (block_ends.last() else 0) != blocks.size { fail Damaged.malformed }
+  Dictionary { model: loaded, word_count, blocks, block_ends }
 }
 
-fn get_block_sizes(edit reader: bits.Reader, count: Size) -> List<u32> {
+fn get_block_ends(edit reader: bits.Reader, count: Size) -> List<Size> {
   width = Width.of(fields.get_number(edit reader)) else fail Damaged.malformed
-  var sizes = List<u32>()
+  if count > reader.remaining() / 8 { fail Damaged.malformed }
+
+  var ends = List<Size>(), end: Size = 0, input = reader
+  ends.reserve_exact(count)
   for _ in 0..count {
-    size = fields.get_bits(edit reader, width)
+    size = fields.get_bits(edit input, width)
     if size == 0 { fail Damaged.malformed }
-    sizes.push(size)
+    end = Size.of(end + size) else fail Damaged.malformed
+    ends.push(end)
   }
 
-  sizes
+  reader = input
+  ends
+}
+
+fn Dictionary.block(self, number: Size) -> Block {
+  start = if number == 0 { 0 } else { @block_ends[number - 1] }
+  Block {
+    word_count: min(@word_count - number * block_size, block_size),
+    bytes: @blocks[start..@block_ends[number]],
+  }
 }
 
 pub fn Dictionary.add_shortcuts(edit self) { @model.add_shortcuts() }
@@ -95,9 +98,9 @@ pub fn Dictionary.add_index(edit self) {
 const blocks_per_part = 64
 
 fn Dictionary.decode_all(self) -> Index {
-  Index(parallel.filled_by(@blocks.size.ceil_div(blocks_per_part), number => {
+  Index(parallel.filled_by(@block_count().ceil_div(blocks_per_part), number => {
     var part = index.Part()
-    for block in number * blocks_per_part..min((number + 1) * blocks_per_part, @blocks.size) {
+    for block in number * blocks_per_part..min((number + 1) * blocks_per_part, @block_count()) {
       @each_word_in_order(block, word => part.add(word))
     }
 
@@ -125,7 +128,7 @@ pub inline fn Dictionary.find_into(self, spelling: Str, edit word: Word) -> Bool
 }
 
 fn Dictionary.search(self, wanted: [Letter]) -> Word? {
-  block = try @blocks.get(@blocks_up_to(wanted) - 1)
+  block = @block(try Size.of(@blocks_up_to(wanted) - 1))
   var decoder = Decoder.new(block.bytes), word = Word {}
   for _ in 0..block.word_count {
     _ = @model.decode_word(edit decoder, edit word)
@@ -138,17 +141,17 @@ fn Dictionary.search(self, wanted: [Letter]) -> Word? {
 
 // Counts the blocks whose first word doesn't come after this one.
 fn Dictionary.blocks_up_to(self, wanted: [Letter]) -> Size {
-  var low = 0, high = @blocks.size
+  var low = 0, high = @block_count()
   while low < high {
     middle = (low + high) / 2
-    is_after = @model.speller.starts_after(@blocks[middle].bytes, wanted)
+    is_after = @model.speller.starts_after(@block(middle).bytes, wanted)
     if is_after { high = middle } else { low = middle + 1 }
   }
 
   low
 }
 
-pub fn Dictionary.block_count(self) -> Size { @blocks.size }
+pub fn Dictionary.block_count(self) -> Size { @block_ends.size }
 
 // Visits a block's words. It fails unless each sorts before the next, and the last before the next
 // block, which is all that it takes for the search to find them.
@@ -157,8 +160,8 @@ pub inline fn Dictionary.each_word_in_order<E>(
   block: Size,
   visit: fn(Word) fails E | Damaged,
 ) {
-  var decoder = Decoder.new(@blocks[block].bytes), word = Word {}, previous = List<Letter>()
-  for _ in 0..@blocks[block].word_count {
+  var decoder = Decoder.new(@block(block).bytes), word = Word {}, previous = List<Letter>()
+  for _ in 0..@block(block).word_count {
     shared = @model.decode_word(edit decoder, edit word)
     if word.letters[shared..] <= previous[shared..] { fail Damaged.malformed }
     visit(word)
@@ -166,8 +169,8 @@ pub inline fn Dictionary.each_word_in_order<E>(
     previous.extend(word.letters)
   }
 
-  if @blocks.get(block + 1) is some(next)
-      and not @model.speller.starts_after(next.bytes, previous) {
+  if block + 1 < @block_count()
+      and not @model.speller.starts_after(@block(block + 1).bytes, previous) {
     fail Damaged.malformed
   }
 }
@@ -175,7 +178,8 @@ pub inline fn Dictionary.each_word_in_order<E>(
 // Returns all the entries, sorted by spelling.
 pub fn Dictionary.entries(self) -> List<Entry> {
   var entries = List<Entry>()
-  for block in @blocks {
+  for number in 0..@block_count() {
+    block = @block(number)
     var decoder = Decoder.new(block.bytes), word = Word {}
     for _ in 0..block.word_count {
       _ = @model.decode_word(edit decoder, edit word)

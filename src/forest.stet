@@ -1,122 +1,136 @@
-// Trees in the flat form that codes outcomes. In a file, a tree has the width of its outcomes, and
-// then its nodes from the root down, with each yes side before its no side:
+// Trees in the form that codes outcomes. In a file, a tree has the width of its outcomes, and then
+// its nodes from the root down, with each yes side before its no side:
 //
 //   a branch  a 1, the index of a feature, and the value that it asks about
 //   a leaf    a 0, and then for each choice its outcome, its confidence and whether another follows
+//
+// Only the branches are unpacked. A leaf is read from its bits each time that it's used.
+import arrays
 import cursor/bits
-import ./coder { Decoder, Encoder, Width, certain }
+import ./coder { Chance, Decoder, Encoder }
 import ./damage { Damaged }
 import ./fields
 import ./shortcut { Shortcut, Shortcuts, max_exits }
 import ./tree {
-  Context, FeatureWidths, Node, Outcome, Question, Tree, chances, confidence_width, max_features,
+  Context, FeatureWidths, Layout, Node, Outcome, Question, Tree, chances, confidence_width,
   max_questions,
 }
 
-// Cells are in the same order as in the file, so a branch's yes side is the next cell.
-type Cell =
-  | branch(question: Question, no: Place)
-  | choice(is_last: Bool, chance: ShortChance, outcome: Outcome)
+// Twice the position of a leaf's first choice in the bits, or one more than twice a branch's index.
+type Link = u32
 
-type ShortChance = u16 where 0 < it < certain
+inline fn is_branch(link: Link) -> Bool { link & 1 == 1 }
 
-// The index of a node's first cell.
-type Place = u32
+inline fn link_to(place: Size, to_branch: Bool) -> Link {
+  u32.of(2 * place + Int(to_branch)) else fail Damaged.malformed
+}
 
-data Root { place: Place, outcome_width: u8 where it <= 32, shortcut: Shortcut = shortcut.stay }
+// The no side is first, so that an answer is an index.
+data Branch { question: Question, sides: [Link; 2] = [0, 0] }
 
-// The leaf that a context leads to.
-pub type Prediction { pub readonly outcome: Outcome, tree: Size, place: Size }
+type OutcomeWidth = u8 where it <= 32
 
+// The bits of a choice that follow its outcome.
+const choice_tail = confidence_width + 1
+
+data Root { link: Link, outcome_width: OutcomeWidth, shortcut: Shortcut = shortcut.unset }
+
+// `stored` has the bits, and then enough zeros that any of them can be read with a 64-bit load.
 pub type Forest {
-  feature_widths: FeatureWidths,
-  roots: List<Root> = [],
-  cells: List<Cell> = [],
+  stored: List<u8>,
+  bit_count: Size,
+  value_count: Size,
+  roots: List<Root>,
+  branches: List<Branch>,
   shortcuts: Shortcuts = Shortcuts(),
 }
 
 pub fn Forest.new(trees: [Tree], feature_widths: FeatureWidths) -> Forest {
-  var forest = Forest { feature_widths }
-  for each in trees {
-    outcome_width = u8(each.layout.outcome_width)
-    forest.roots.push(Root { place: u32(forest.cells.size), outcome_width })
-    flatten(each.root, edit forest.cells)
-  }
-
-  forest
+  var writer = bits.Writer.new()
+  for each in trees { put_tree(edit writer, each) }
+  stored = writer.finish()
+  var reader = bits.reader(stored)
+  get(edit reader, trees.size, feature_widths) catch _ { panic("a learned tree can be read back") }
 }
 
-fn flatten(node: Node, edit cells: List<Cell>) {
-  match node {
-    :branch(question, yes, no) => {
-      place = cells.size
-      cells.push(:branch(question, 0))
-      flatten(yes, edit cells)
-      cells[place] = :branch(question, u32(cells.size))
-      flatten(no, edit cells)
-    }
-    :leaf(leaf) => for rank, choice in leaf {
-      cells.push(:choice(rank + 1 == leaf.size, u16(chances[choice.confidence]), choice.outcome))
-    }
-  }
-}
+pub fn Forest.branch_count(self) -> Size { @branches.size }
 
-pub fn Forest.branch_count(self) -> Size { @cells.count(cell => cell is :branch(_, _)) }
+// Trees for the commonest letters come first. Masks for thousands more would only take room.
+const max_masked_trees = 128
 
 // Makes predictions several times quicker, which pays if there will be many thousands of them.
 pub fn Forest.add_shortcuts(edit self) {
   if not @shortcuts.is_empty() { return }
 
-  value_count = 1 << (@feature_widths.max() else 0)
-  for tree in 0..min(@roots.size, max_shortcuts) {
-    start = @roots[tree].place
-    if @cells[start] is not :branch(_, _) { continue }
+  // A branch comes before those below it.
+  var sizes = List.filled(@branches.size, 1)
+  for at, branch in reverse @branches {
+    for side in branch.sides {
+      if is_branch(side) { sizes[at] += sizes[side / 2] }
+    }
+  }
 
+  for tree, edit root in @roots {
     // The branches with the most below them are the likeliest to be reached.
-    end: Size = if @roots.get(tree + 1) is some(next) { next.place } else { @cells.size }
-    var sizes = List<Size>()
-    list_branch_sizes(@cells, start, end, edit sizes)
-    left_out = if sizes.size < max_exits { 0 } else { sizes.sorted()[sizes.size - max_exits] }
+    own = if is_branch(root.link) { sizes[root.link / 2..][..sizes[root.link / 2]] } else { [] }
+    exit_count = if tree < max_masked_trees { max_exits } else { 1 }
+    left_out = if own.size < exit_count { 0 } else { own.sorted()[own.size - exit_count] }
 
     var top = shortcut.Top {}
-    describe_top(@cells, start, end, left_out, edit top)
-    @roots[tree].shortcut = @shortcuts.add(top, start, value_count)
+    describe_top(@branches, sizes, left_out, root.link, edit top)
+    root.shortcut = @shortcuts.add(top, @value_count)
   }
 }
 
-// Trees for the commonest letters come first. Shortcuts for thousands more would only take room.
-const max_shortcuts = 128
+// Describes the branches whose sizes are over `left_out`.
+fn describe_top(
+  branches: [Branch],
+  sizes: [Int],
+  left_out: Int,
+  link: Link,
+  edit top: shortcut.Top,
+) {
+  if not is_branch(link) or sizes[link / 2] <= left_out { return top.exits.push(link) }
 
-// Lists the number of cells in each branch of the node that's in `cells[start..end]`.
-fn list_branch_sizes(cells: [Cell], start: Size, end: Size, edit sizes: List<Size>) {
-  :branch(_, no) = cells[start] else return
-  sizes.push(end - start)
-  list_branch_sizes(cells, start + 1, no, edit sizes)
-  list_branch_sizes(cells, no, end, edit sizes)
+  Branch { question, sides } = branches[link / 2]
+  first_exit = top.exits.size
+  describe_top(branches, sizes, left_out, sides[1], edit top)
+  top.forks.push(shortcut.Fork { question, first_exit, end_exit: top.exits.size })
+  describe_top(branches, sizes, left_out, sides[0], edit top)
 }
 
-// Describes the branches that have more cells than `left_out`.
-fn describe_top(cells: [Cell], start: Size, end: Size, left_out: Size, edit top: shortcut.Top) {
-  if end - start > left_out and cells[start] is :branch(question, no) {
-    first_exit = top.exits.size
-    describe_top(cells, start + 1, no, left_out, edit top)
-    top.forks.push(shortcut.Fork { question, first_exit, end_exit: top.exits.size })
-    describe_top(cells, no, end, left_out, edit top)
-  } else {
-    top.exits.push(u32(start))
-  }
+// One of a leaf's choices, with its bits and their position. The first stands for the leaf.
+pub type Prediction { field: u64, position: u32, outcome_width: OutcomeWidth }
+
+pub inline fn Prediction.outcome(self) -> Outcome { u32.wrap(@field >> choice_tail) }
+
+inline fn Prediction.chance(self) -> Chance { chances[Int((@field >> 1) % chances.size)] }
+
+inline fn Prediction.is_last(self) -> Bool { @field & 1 == 0 }
+
+inline fn Forest.choice_at(self, position: u32, outcome_width: OutcomeWidth) -> Prediction {
+  window = @stored.load_be64(position / 8) <<% (position % 8)
+  Prediction { field: window >> (64 - choice_tail - outcome_width), position, outcome_width }
+}
+
+inline fn Forest.choice_after(self, choice: Prediction) -> Prediction {
+  @choice_at(choice.position + choice.outcome_width + choice_tail, choice.outcome_width)
 }
 
 pub inline fn Forest.predict(self, tree: Size, context: Context) -> Prediction {
   root = @roots[tree]
-  var place: Size = root.place
-  if not @shortcuts.is_empty() { place += @shortcuts.follow(root.shortcut, context) }
-  loop {
-    match @cells[place] {
-      :choice(_, _, outcome) => return Prediction { outcome, tree, place }
-      :branch(question, no) => place = if question.holds(context) { place + 1 } else { no }
-    }
+  var link = if @shortcuts.is_empty() {
+    root.link
+  } else {
+    @shortcuts.follow(root.shortcut, context)
   }
+
+  while is_branch(link) {
+    branch = @branches[link / 2]
+    link = branch.sides[Int(branch.question.holds(context))]
+  }
+
+  @choice_at(link / 2, root.outcome_width)
 }
 
 // Answers the leaf's choices in turn, and spells the outcome out if it's none of them. No bits are
@@ -128,19 +142,14 @@ pub inline fn Forest.encode(
   actual: Outcome,
   ruled_out: Outcome? = none,
 ) {
-  var place = leaf.place
-  while @cells[place] is :choice(is_last, chance, outcome) {
-    if outcome == actual {
-      encoder.put(true, chance)
-      return
-    }
-
-    if ruled_out != outcome { encoder.put(false, chance) }
-    if is_last { break }
-    place += 1
+  var choice = leaf
+  while choice.outcome() != actual {
+    if ruled_out != choice.outcome() { encoder.put(false, choice.chance()) }
+    if choice.is_last() { return encoder.put_plain(actual, leaf.outcome_width) }
+    choice = @choice_after(choice)
   }
 
-  encoder.put_plain(actual, @roots[leaf.tree].outcome_width)
+  encoder.put(true, choice.chance())
 }
 
 pub inline fn Forest.decode(
@@ -149,84 +158,133 @@ pub inline fn Forest.decode(
   leaf: Prediction,
   ruled_out: Outcome? = none,
 ) -> Outcome {
-  var place = leaf.place
-  while @cells[place] is :choice(is_last, chance, outcome) {
-    if ruled_out != outcome and decoder.get(chance) { return outcome }
-    if is_last { break }
-    place += 1
+  var choice = leaf
+  loop {
+    if ruled_out != choice.outcome() and decoder.get(choice.chance()) { return choice.outcome() }
+    if choice.is_last() { return decoder.get_plain(leaf.outcome_width) }
+    choice = @choice_after(choice)
   }
-
-  decoder.get_plain(@roots[leaf.tree].outcome_width)
 }
 
-// The number of trees and the features' widths aren't written, since whoever reads them knows
-// those.
+// The number of trees and the features' widths aren't written, since the reader knows those.
 pub fn put(edit writer: bits.Writer, forest: Forest) {
-  for root in forest.roots {
-    fields.put_number(edit writer, root.outcome_width)
-    forest.put_node(edit writer, root.place, root.outcome_width)
-  }
+  var reader = bits.reader(forest.stored)
+  copy_bits(edit reader, forest.bit_count, edit writer) catch _ { panic("the bits were counted") }
 }
 
-fn Forest.put_node(self, edit writer: bits.Writer, start: Size, outcome_width: Width) {
-  fields.put_flag(edit writer, @cells[start] is :branch(_, _))
-  if @cells[start] is :branch(question, no) {
-    writer.put(question.feature, fields.width_for(@feature_widths.size))
-    writer.put(question.value, @feature_widths[question.feature])
-    @put_node(edit writer, start + 1, outcome_width)
-    @put_node(edit writer, no, outcome_width)
-  }
+fn copy_bits(edit reader: bits.Reader, count: Size, edit writer: bits.Writer) {
+  for _ in 0..count / 32 { writer.put(fields.get_bits(edit reader, 32), 32) }
+  writer.put(fields.get_bits(edit reader, count % 32), count % 32)
+}
 
-  var place = start
-  while @cells[place] is :choice(is_last, chance, outcome) {
-    confidence = chances.find(chance) else panic("each chance came from that table")
-    writer.put(outcome, outcome_width)
-    writer.put(confidence, confidence_width)
-    fields.put_flag(edit writer, not is_last)
-    if is_last { break }
-    place += 1
+fn put_tree(edit writer: bits.Writer, tree: Tree) {
+  fields.put_number(edit writer, u32(tree.layout.outcome_width))
+  put_node(edit writer, tree.layout, tree.root)
+}
+
+fn put_node(edit writer: bits.Writer, layout: Layout, node: Node) {
+  fields.put_flag(edit writer, node is :branch(_, _, _))
+  match node {
+    :branch(question, yes, no) => {
+      writer.put(question.feature, fields.width_for(layout.feature_widths.size))
+      writer.put(question.value, layout.feature_widths[question.feature])
+      put_node(edit writer, layout, yes)
+      put_node(edit writer, layout, no)
+    }
+    :leaf(leaf) => for rank, choice in leaf {
+      writer.put(choice.outcome, layout.outcome_width)
+      writer.put(choice.confidence, confidence_width)
+      fields.put_flag(edit writer, rank + 1 < leaf.size)
+    }
   }
 }
 
 pub fn get(edit reader: bits.Reader, tree_count: Size, feature_widths: FeatureWidths) -> Forest {
-  var forest = Forest { feature_widths }
+  var start = copy reader, roots = List<Root>(), branches = List<Branch>()
+
+  // Room that isn't used costs nothing, but moving a list touches new pages.
+  branches.reserve(min(min(tree_count, 64) * 64, reader.remaining() / 16))
   for _ in 0..tree_count {
-    outcome_width = Width.of(fields.get_number(edit reader)) else fail Damaged.malformed
-    forest.roots.push(Root { place: forest.next_place(), outcome_width: u8(outcome_width) })
-    forest.get_node(edit reader, outcome_width, max_questions)
+    outcome_width = OutcomeWidth.of(fields.get_number(edit reader)) else fail Damaged.malformed
+    link = get_tree(edit reader, start.position, feature_widths, outcome_width, edit branches)
+    roots.push(Root { link, outcome_width })
   }
 
-  forest
+  bit_count = Size.of(reader.position - start.position) else fail Damaged.malformed
+  var room = List<u8>()
+  room.reserve_exact(bit_count / 8 + 16)
+  var writer = bits.Writer.append_to(room)
+  copy_bits(edit start, bit_count, edit writer)
+  var stored = writer.finish()
+  stored.put_le64(0)
+  Forest { stored, bit_count, value_count: 1 << (feature_widths.max() else 0), roots, branches }
 }
 
-fn Forest.next_place(self) -> Place { u32.of(@cells.size) else fail Damaged.malformed }
+// Positions are counted from `origin`.
+simd fn get_tree(
+  edit reader: bits.Reader,
+  origin: Size,
+  feature_widths: FeatureWidths,
+  outcome_width: OutcomeWidth,
+  edit branches: List<Branch>,
+) -> Link {
+  index_width = fields.width_for(feature_widths.size)
+  var input = reader
+  root = next_link(input, origin, branches.size)
 
-fn Forest.get_node(edit self, edit reader: bits.Reader, outcome_width: Width, questions_left: u8) {
-  decreases questions_left
-
-  if not fields.get_flag(edit reader) { return @get_leaf(edit reader, outcome_width) }
-
-  feature = fields.get_bits(edit reader, fields.width_for(@feature_widths.size))
-  if questions_left == 0 or feature >= @feature_widths.size { fail Damaged.malformed }
-  value = fields.get_bits(edit reader, @feature_widths[feature])
-  question = Question { feature: u8(feature), value: u8(value) }
-
-  place = @cells.size
-  @cells.push(:branch(question, 0))
-  @get_node(edit reader, outcome_width, questions_left - 1)
-  @cells[place] = :branch(question, @next_place())
-  @get_node(edit reader, outcome_width, questions_left - 1)
-}
-
-fn Forest.get_leaf(edit self, edit reader: bits.Reader, outcome_width: Width) {
+  // Each of these is a branch whose no side is still to come, and the questions above that side.
+  var waiting = [(0, 0); max_questions], waiting_count = 0, depth = 0, link = root
   loop {
-    stored = reader.unsigned(outcome_width + confidence_width + 1) catch _ {
-      fail Damaged.malformed
+    if is_branch(link) {
+      window = input.peek() <<% 1
+      feature = Int((window >> 1) >> (63 - index_width))
+      if depth >= max_questions or feature >= feature_widths.size { fail Damaged.malformed }
+      value = u8.wrap(
+        fields.get_bits(edit input, 1 + index_width + feature_widths[feature])
+          % (u32(1) << feature_widths[feature])
+      )
+      depth += 1
+      waiting[waiting_count] = (branches.size, depth)
+      waiting_count += 1
+      link = next_link(input, origin, branches.size + 1)
+      branches.push(Branch { question: Question { feature: u8(feature), value }, sides: [0, link] })
+    } else {
+      skip_leaf(edit input, outcome_width)
+      if waiting_count == 0 { break }
+      waiting_count -= 1
+      link = next_link(input, origin, branches.size)
+      branches[waiting[waiting_count].0].sides[0] = link
+      depth = waiting[waiting_count].1
     }
+  }
 
-    is_last = stored & 1 == 0
-    chance = chances[(stored >> 1) % chances.size]
-    @cells.push(:choice(is_last, u16(chance), u32(stored >> (confidence_width + 1))))
-    if is_last { return }
+  reader = input
+  root
+}
+
+// Returns the link that the reader's next node will have.
+inline fn next_link(reader: bits.Reader, origin: Size, branch_count: Size) -> Link {
+  to_branch = reader.peek() >> 63 == 1
+  link_to(if to_branch { branch_count } else { reader.position + 1 - origin }, to_branch)
+}
+
+// For each width of outcome, a 1 at the last bit of each choice that fits in a reader's peek.
+const choice_ends: [u64; 33] = arrays.filled_by(outcome_width => {
+  var ends = u64(0)
+  for end in 1..=57 {
+    if end % (outcome_width + choice_tail) == 0 { ends |= u64(1) << (64 - end) }
+  }
+
+  ends
+})
+
+inline fn skip_leaf(edit reader: bits.Reader, outcome_width: OutcomeWidth) {
+  ends = choice_ends[outcome_width]
+  {
+    reader.skip(1)
+    while ends & ~reader.peek() == 0 { reader.skip(64 - ends.trailing_zeros()) }
+    reader.skip((ends & ~reader.peek()).leading_zeros() + 1)
+  } catch _ {
+    fail Damaged.malformed
   }
 }

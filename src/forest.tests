@@ -1,7 +1,7 @@
 import arrays
 import random
 import ./helpers
-import ./tree { Choice, Layout, max_features }
+import ./tree { Choice, max_features }
 
 const small_layout = Layout { feature_widths: [5, 5, 2], outcome_width: 3 }
 
@@ -19,7 +19,7 @@ fn forest_of(only: Tree) -> Forest { Forest([only], only.layout.feature_widths) 
 
 fn written(tree: Tree) -> List<u8> {
   var writer = bits.Writer.new()
-  put(edit writer, forest_of(tree))
+  put_tree(edit writer, tree)
   writer.finish()
 }
 
@@ -33,8 +33,8 @@ fn small_leaf(value: u8) -> Prediction {
   forest_of(small_tree()).predict(0, tree.context_of([value; max_features]))
 }
 
-expect small_leaf(9).outcome == 1
-expect small_leaf(8).outcome == 2
+expect small_leaf(9).outcome() == 1
+expect small_leaf(8).outcome() == 2
 
 test "any outcome can be coded, whether or not its leaf expects it" {
   leaf = small_leaf(each(8, 9))
@@ -93,7 +93,7 @@ test "a shortcut leads to the leaf that the questions do" (seed: u64) {
   for _ in 0..50 {
     context = tree.context_of(arrays.map([0; max_features], _ => u8(rng.below(4))))
     for at, each in trees {
-      expect quick.predict(at, context).outcome == helpers.leaf_for(each.root, context)[0].outcome
+      expect quick.predict(at, context).outcome() == helpers.leaf_for(each.root, context)[0].outcome
     }
   }
 }

@@ -46,7 +46,7 @@ fn feature_widths(alphabet: Alphabet) -> FeatureWidths {
 // Returns the precedent's reading of a letter, if it has one that isn't the leaf's prediction.
 inline fn earlier_correction(precedent: [Reading], at: Size, leaf: Prediction) -> Reading? {
   reading = try precedent.get(at)
-  if reading == leaf.outcome { none } else { reading }
+  if reading == leaf.outcome() { none } else { reading }
 }
 
 fn repeat_context(letters: [Letter], shared: Size, at: Size) -> Context {
@@ -113,7 +113,7 @@ pub fn Rules.predict(self, letters: [Letter]) -> List<Reading> {
 
   var predicted = List.filled(letters.size, u32(0))
   each_context(letters, letters.size, (at, context) => {
-    predicted[at] = @trees.predict(letters[at], context).outcome
+    predicted[at] = @trees.predict(letters[at], context).outcome()
   })
 
   predicted

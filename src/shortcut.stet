@@ -17,42 +17,41 @@ const all_exits: Mask = [u64.max_value(); mask_words]
 // A question, and the exits on its yes side.
 pub data Fork { question: Question, first_exit: Size, end_exit: Size }
 
-// An exit is the place of a leaf, or of a branch that's left out.
+// An exit is the link to a leaf, or to a branch that's left out.
 pub data Top { forks: List<Fork> = [], exits: List<u32> = [] }
 
 pub type Shortcut { first_row: u32, first_exit: u32 }
 
-// It rules nothing out, and its first exit is where it starts.
-pub const stay = Shortcut { first_row: 0, first_exit: 0 }
+pub const unset = Shortcut { first_row: 0, first_exit: 0 }
 
-// A row has each feature's mask for one value.
-pub type Shortcuts { rows: List<[Mask; max_features]> = [], distances: List<u32> = [] }
+// A row has each feature's mask for one value. The first rows rule nothing out, for the tops that
+// have no questions. There's room after the last for any value, so that an index needs no guard.
+pub type Shortcuts {
+  rows: List<[Mask; max_features]> = [],
+  row_count: Size = 0,
+  exits: List<u32> = [],
+}
 
 pub fn Shortcuts.new() -> Shortcuts { Shortcuts {} }
 
 pub fn Shortcuts.is_empty(self) -> Bool { @rows.is_empty() }
 
 // Every feature's values have to be below `value_count`, which is the same in each call.
-pub fn Shortcuts.add(edit self, top: Top, start: u32, value_count: Size) -> Shortcut {
-  if @is_empty() { _ = @add_open([start], start, value_count) }
-
-  added = @add_open(top.exits, start, value_count)
+pub fn Shortcuts.add(edit self, top: Top, value_count: Size) -> Shortcut {
+  if not top.forks.is_empty() { @row_count += value_count }
+  first_row = if top.forks.is_empty() { 0 } else { @row_count }
+  added = Shortcut { first_row: u32(first_row), first_exit: u32(@exits.size) }
+  @rows.grow_to(first_row + 256, [all_exits; max_features])
+  @exits.extend(top.exits)
   for fork in top.forks {
     kept: Mask = arrays.filled_by(
       word => bits_below(fork.first_exit - 64 * word) | ~bits_below(fork.end_exit - 64 * word)
     )
-    for value, edit row in @rows[added.first_row..] {
+    for value, edit row in @rows[first_row..first_row + value_count] {
       if value != fork.question.value { narrow(edit row[fork.question.feature], kept) }
     }
   }
 
-  added
-}
-
-fn Shortcuts.add_open(edit self, exits: [u32], start: u32, value_count: Size) -> Shortcut {
-  added = Shortcut { first_row: u32(@rows.size), first_exit: u32(@distances.size) }
-  @rows.grow_by(value_count, [all_exits; max_features])
-  for exit in exits { @distances.push(exit - start) }
   added
 }
 
@@ -64,18 +63,15 @@ inline fn narrow(edit open: Mask, kept: Mask) {
   for word in 0..mask_words { open[word] &= kept[word] }
 }
 
-// Returns how far the context's exit is from the start of its tree.
+// Returns the context's exit.
 pub inline fn Shortcuts.follow(self, shortcut: Shortcut, context: Context) -> u32 {
-  rows = @rows[shortcut.first_row..]
+  rows = @rows[shortcut.first_row..Int(shortcut.first_row) + 256]
   var open = all_exits
   for feature in 0..max_features {
     narrow(edit open, rows[tree.value_in(context, u8(feature))][feature])
   }
 
-  var exit = 0
-  for word in reverse 0..mask_words {
-    exit = open[word].trailing_zeros() + exit * Int(open[word] == 0)
-  }
-
-  @distances[Int(shortcut.first_exit) + exit]
+  // The first word has 64 zeros exactly when the exit is in the second.
+  low = open[0].trailing_zeros()
+  @exits[Int(shortcut.first_exit) + low + (open[1].trailing_zeros() & -(low >> 6))]
 }
