@@ -4,6 +4,7 @@
 // no carries. One byte ends a message, which matters because each small block is a message.
 must not panic
 
+import hint
 import ./damage { Damaged }
 
 // The chance of a yes, out of `certain`.
@@ -41,6 +42,7 @@ inline fn Interval.narrowed<E>(
   var low = if answer { @low } else { boundary + 1 }
   var high = if answer { boundary } else { @high }
   while (low >> 24) == (high >> 24) {
+    hint.cold_path()
     settle(u8(low >> 24))
     low = low <<% 8
     high = (high <<% 8) | 0xff
@@ -59,6 +61,7 @@ pub inline fn Encoder.put(edit self, answer: Bool, chance: Chance) {
 
 // Writes the lowest bits of a number, at a cost of one bit each.
 pub fn Encoder.put_plain(edit self, number: u32, width: Width) {
+  hint.cold_path()
   for bit in reverse 0..width { @put((number >> bit) & 1 == 1, certain / 2) }
 }
 
@@ -80,17 +83,29 @@ pub fn Decoder.new(message: [u8]) -> Decoder {
 // Fails if the message has run out, so that a damaged one can't go on forever.
 pub inline fn Decoder.get(edit self, chance: Chance) -> Bool {
   boundary = @interval.boundary(chance)
-  answer = @window <= boundary
+
+  // The caller branches on the answer anyway, and this way the interval needn't wait for it.
+  if @window <= boundary {
+    @narrow(boundary, true)
+    true
+  } else {
+    @narrow(boundary, false)
+    false
+  }
+}
+
+inline fn Decoder.narrow(edit self, boundary: u32, answer: Bool) {
+  require @interval.low <= boundary < @interval.high
+
   @interval = @interval.narrowed(boundary, answer, _ => {
     if @next >= @message.size + lookahead { fail Damaged.malformed }
     @window = (@window <<% 8) | u32(@message.get(@next) else 0)
     @next += 1
   })
-
-  answer
 }
 
-pub inline fn Decoder.get_plain(edit self, width: Width) -> u32 {
+pub fn Decoder.get_plain(edit self, width: Width) -> u32 {
+  hint.cold_path()
   var number = u32(0)
   for bit in reverse 0..width {
     if @get(certain / 2) { number |= u32(1) << bit }

@@ -104,6 +104,12 @@ pub inline fn Listed.spoken(self, variant: Size) -> Spoken {
 pub fn Corpus.block_count(self) -> Size { @spans.size.ceil_div(block_size) }
 
 pub inline fn Corpus.each_word(self, block: Size, visit: fn(Listed)) {
+  // Words are stored in the order of the list, so the next block's are far apart.
+  for next in @spans[min((block + 1) * block_size, @spans.size)..].first_items(block_size) {
+    @letters.prefetch(next.start)
+    @readings.prefetch(next.start)
+  }
+
   var previous = Span { line: 0, start: 0, size: 0, variant_count: 0 }
   for word in @spans.chunk_up_to(block, block_size) {
     visit(Listed {

@@ -130,6 +130,7 @@ inline fn fill_cues(paths: Lattice, rows: [Ids], edit cues: [Ids], cue_of: fn(Le
 inline fn Shape.each_batch(self, visit: fn(Batch, [Ids])) {
   var cues = List.filled(@lattice.state_count, [u32(0); lanes])
   for at, batch in @batches {
+    @batches.prefetch(at + 3)
     if @batches.get(at + 1) is some(next) {
       for row in 0..next.rows.size by 2 { next.rows.prefetch(row) }
     }

@@ -258,7 +258,7 @@ fn Splitter.divide(edit self, run: Run, question: Question) -> (Run, Run) {
   count = min(yes_count, run.count - yes_count)
   var smaller = Run { outcome: run.outcome, count, start: end - count }
   if count > 0 {
-    @spare_contexts.grow_to(count + 1, 0)
+    @spare_contexts.grow_to(count + 8, 0)
     move_to_end(edit @contexts[run.start..end], question, is_yes_smaller, edit @spare_contexts)
     smaller.row = @new_row(smaller.start, count)
     if run.row is some(row) { @subtract(row, smaller) }
@@ -271,8 +271,36 @@ fn Splitter.divide(edit self, run: Run, question: Question) -> (Run, Run) {
 // Both the contexts that give this answer and the others stay in their order.
 fn move_to_end(edit contexts: [Context], question: Question, answer: Bool, edit spare: [Context]) {
   hint.no_inline()
-  var moved = 0
-  for at in 0..contexts.size {
+  var kept: Size = 0, moved: Size = 0
+  (mask, wanted) =
+    (u64(0xff) << (8 * question.feature), u64(question.value) << (8 * question.feature))
+  flip: u8 = if answer { 0 } else { 0xff }
+  for start in 0..contexts.size - 7 by 8 {
+    var group = [u64(0); 8], yeses = u8(0)
+    for k in 0..8 { group[k] = contexts[start + k] }
+    for k in 0..8 {
+      yeses |= if group[k] & mask == wanted { u8(1) << k } else { 0 }
+    }
+
+    // Neighbors tend to answer alike, so most groups have nothing to move.
+    moving = yeses ^ flip
+    edit front = contexts[kept..kept + 8]
+    if moving == 0 {
+      for k in 0..8 { front[k] = group[k] }
+    } else {
+      edit back = spare[moved..moved + 8]
+      for k in 0..8 {
+        moved_before = (moving & u8((1 << k) - 1)).count_ones()
+        front[k - moved_before] = group[k]
+        back[moved_before] = group[k]
+      }
+    }
+
+    moved += moving.count_ones()
+    kept = start + 8 - moved
+  }
+
+  for at in kept + moved..contexts.size {
     context = contexts[at]
     contexts[at - moved] = context
     spare[moved] = context
