@@ -133,6 +133,16 @@ pub fn Alphabet.letters_of(self, spelling: Str) -> List<Letter>? {
   if @spell(spelling, edit letters) { letters } else { none }
 }
 
+// Only a forged alphabet has two letters for one character.
+pub fn Alphabet.is_unambiguous(self) -> Bool { Set.of(@chars).size == @chars.size }
+
+pub fn Alphabet.add_spelling(self, letters: [Letter], edit out: List<u8>) {
+  for letter in letters {
+    char = @chars[letter]
+    if Int(char) < 128 { out.push(u8(Int(char))) } else { out.extend("{char}") }
+  }
+}
+
 pub fn Alphabet.spelling_of(self, letters: [Letter]) -> Text {
   var spelling = ""
   for letter in letters { spelling.push_char(@chars[letter]) }

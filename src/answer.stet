@@ -18,20 +18,23 @@ fn guess(opened: Dictionary, spelling: Str, edit word: Word) -> Source {
   claim if succeeds { result is not :listed }
 
   // Print has curly apostrophes, and a scanner may give an accent as a separate character.
-  plain: Text = if spelling.is_ascii() { spelling } else { unicode.nfc(spelling).replace("’", "'") }
+  is_ascii = spelling.is_ascii()
+  tidied: Text = if is_ascii { "" } else { unicode.nfc(spelling).replace("’", "'") }
+  plain = if is_ascii { spelling } else { tidied[..] }
+  if plain != spelling and opened.find_into(plain, edit word) { return :similar_word }
+
   for case in Case.all {
-    similar = if plain.is_ascii() { ascii_in_case(plain, case) } else { in_case(plain, case) }
+    similar = if is_ascii { ascii_in_case(plain, case) } else { in_case(plain, case) }
     if similar != spelling and opened.find_into(similar, edit word) { return :similar_word }
   }
 
   :rules(guess_by_rules(opened, plain, edit word))
 }
 
-type Case = unchanged | lower | capitalized | upper
+type Case = lower | capitalized | upper
 
 fn in_case(spelling: Str, case: Case) -> Text {
   match case {
-    :unchanged => spelling
     :lower => unicode.lower(spelling)
     :capitalized => {
       lower = unicode.lower(spelling)
@@ -44,7 +47,6 @@ fn in_case(spelling: Str, case: Case) -> Text {
 
 fn ascii_in_case(spelling: Str, case: Case) -> Text {
   match case {
-    :unchanged => spelling
     :lower => spelling.lower_ascii()
     :capitalized => {
       initial = spelling.first_bytes(1)

@@ -92,16 +92,27 @@ pub fn Dictionary.add_shortcuts(edit self) { @model.add_shortcuts() }
 // searching, so that only those that reach it fail.
 pub fn Dictionary.add_index(edit self) {
   @add_shortcuts()
-  @index = some(@decode_all()) catch _ { none }
+  if @model.alphabet.is_unambiguous() {
+    @index = some(@decode_all()) catch _ { none }
+  }
+}
+
+// Says that these will soon be looked up.
+pub inline fn Dictionary.prefetch(self, spellings: [[u8]]) {
+  if @index is some(decoded) { decoded.prefetch(spellings) }
 }
 
 const blocks_per_part = 64
 
 fn Dictionary.decode_all(self) -> Index {
   Index(parallel.filled_by(@block_count().ceil_div(blocks_per_part), number => {
-    var part = index.Part()
+    var part = index.Part(), spelling = List<u8>()
     for block in number * blocks_per_part..min((number + 1) * blocks_per_part, @block_count()) {
-      @each_word_in_order(block, word => part.add(word))
+      @each_word_in_order(block, word => {
+        spelling.clear()
+        @model.alphabet.add_spelling(word.letters, edit spelling)
+        part.add(spelling, word)
+      })
     }
 
     part
@@ -120,8 +131,8 @@ pub fn Dictionary.find(self, spelling: Str) -> Word? {
 
 // Returns whether the spelling is listed. If it isn't, `word` is left with anything.
 pub inline fn Dictionary.find_into(self, spelling: Str, edit word: Word) -> Bool {
+  if @index is some(decoded) { return decoded.find(spelling, edit word) }
   if not @model.alphabet.spell(spelling, edit word.letters) { return false }
-  if @index is some(decoded) { return decoded.complete(edit word) }
 
   word = @search(word.letters) else return false
   true

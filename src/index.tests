@@ -1,20 +1,18 @@
 test "words are found whole, with small numbers or large ones" (
-  keys: Set<List<u32>>,
-  other: List<u32>,
+  words: Map<List<u8>, u16>,
+  other: List<u8>,
 ) {
-  edges: List<u32> = [254, 255, 256]
-  words = keys.union(Set.of([edges.repeat(100)])).map(letters => {
-    Word { letters, readings: letters + letters.reversed(), variant_count: 2 }
-  })
-
-  var parts: List<Part> = [Part(), Part()]
-  for at, word in words { parts[at % 2].add(word) }
-  index = Index(parts)
-  for word in words {
-    var found = Word { letters: word.letters }
-    expect index.complete(edit found) and found == word
+  var parts: List<Part> = [Part(), Part()], expected = Map<List<u8>, Word>(), all = copy words
+  for size in [stride, stride + 1, 127, 128, 256] { all[List.filled(size, u8(1))] = 0 }
+  for spelling, number in all {
+    letters = spelling.map(byte => u32(byte) + u32(number % 2))
+    readings = letters.map(letter => letter / 2) + letters.map(_ => u32(number % 300))
+    expected[spelling] = Word { letters, readings, variant_count: 2 }
   }
 
-  var unknown = Word { letters: other }
-  expect index.complete(edit unknown) == words.any(word => word.letters == other)
+  for spelling, word in expected { parts[spelling.size % 2].add(spelling, word) }
+  index = Index(parts)
+  var found = Word {}
+  for spelling, word in expected { expect index.find(spelling, edit found) and found == word }
+  expect index.find(other, edit found) == expected.has(other)
 }

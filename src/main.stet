@@ -96,6 +96,7 @@ fn answer_input(take answers: Session) {
       if is_at_start { word_list.without_byte_order_mark(lines) } else { lines },
       text => Stdout.write(text),
     )
+    if has_ended or input.size() is none { answers.flush(text => Stdout.write(text)) }
     if has_ended { return }
 
     input.skip(size)

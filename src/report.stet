@@ -72,7 +72,7 @@ inline fn add_basis(separator: u8, known: Model, word: Word, source: Source, edi
     :similar_word => {
       out.push(separator)
       out.extend("like ")
-      out.extend(known.alphabet.spelling_of(word.letters))
+      known.alphabet.add_spelling(word.letters, edit out)
     }
     :rules(skipped) => {
       out.push(separator)

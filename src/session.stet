@@ -1,4 +1,5 @@
 // Answers the lines of an input, on all cores when many arrive together.
+import parallel
 import system
 import ./damage { Damaged }
 import ./dictionary { Dictionary }
@@ -13,6 +14,7 @@ pub type Session {
   style: Style,
   piece_size: Size,
   pieces: List<Piece> = [],
+  unprinted: List<Piece> = [],
   lines_until_index: Int,
 }
 
@@ -23,7 +25,8 @@ pub fn Session.new(take opened: Dictionary, style: Style, piece_size: Size = 409
   Session { opened, style, piece_size, lines_until_index }
 }
 
-pub fn Session.answer(edit self, lines: [u8], print: fn([u8])) {
+// Prints the last call's answers while it works out these, which wait for the next call or a flush.
+pub fn Session.answer(edit self, lines: [u8], print: nonblocking fn([u8])) {
   if @lines_until_index > 0 {
     @lines_until_index -= word_list.line_count(lines)
     if @lines_until_index <= 0 { @opened.add_index() }
@@ -31,20 +34,43 @@ pub fn Session.answer(edit self, lines: [u8], print: fn([u8])) {
 
   texts = word_list.whole_lines(lines, @piece_size)
   @pieces.grow_to(texts.size, Piece { report: Report(@style) })
-  @pieces[..texts.size].parallel_each((at, edit piece) => {
-    piece.report.clear()
-    answer_lines(@opened, texts[at], edit piece.report) catch damage { piece.damage = damage }
-  })
+  @pieces.truncate(texts.size)
+  if @unprinted.all(piece => piece.is_printed()) {
+    answer_pieces(@opened, texts, edit @pieces)
+  } else {
+    _ = parallel.both_complete(
+      () => print_pieces(edit @unprinted, print),
+      () => answer_pieces(@opened, texts, edit @pieces),
+    )
+  }
 
-  for piece in @pieces[..texts.size] {
+  swap(edit @pieces, edit @unprinted)
+}
+
+pub fn Session.flush(edit self, print: nonblocking fn([u8])) {
+  print_pieces(edit @unprinted, print)
+}
+
+fn Piece.is_printed(self) -> Bool { @report.text.is_empty() and @damage is none }
+
+fn print_pieces(edit pieces: [Piece], print: nonblocking fn([u8])) {
+  for edit piece in pieces {
     print(piece.report.text)
+    piece.report.clear()
     if piece.damage is some(damage) { fail damage }
   }
 }
 
+fn answer_pieces(opened: Dictionary, texts: [[u8]], edit pieces: [Piece]) {
+  pieces.parallel_each((at, edit piece) => {
+    answer_lines(opened, texts[at], edit piece.report) catch damage { piece.damage = damage }
+  })
+}
+
 simd fn answer_lines(opened: Dictionary, lines: [u8], edit answers: Report) {
-  for line in lines.split('\n') {
-    word = line.trim()
+  words = lines.split('\n').map(line => line.trim())
+  opened.prefetch(words)
+  for word in words {
     if word.is_empty() { continue }
 
     // Bytes that aren't UTF-8 are escaped as in an argument. U+FFFD might match a listed word.

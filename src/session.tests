@@ -17,10 +17,14 @@ fn plain_answers(opened: Dictionary, words: [Text]) -> (List<u8>, Bool) {
 
 fn session_answers(opened: Dictionary, words: [Text], at_once: Size) -> (List<u8>, Bool) {
   var answers = Session(opened, :lookup, piece_size: 20), printed = List<u8>()
-  for batch in words.chunks(at_once) {
-    answers.answer(batch.join("\n"), text => printed.extend(text)) catch _ {
-      return (printed, true)
+  {
+    for batch in words.chunks(at_once) {
+      answers.answer(batch.join("\n"), text => printed.extend(text))
     }
+
+    answers.flush(text => printed.extend(text))
+  } catch _ {
+    return (printed, true)
   }
 
   (printed, false)
