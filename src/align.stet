@@ -21,8 +21,9 @@ const min_weight = 1e-6
 // Floats are added up share by share, so the number of shares mustn't depend on the machine.
 const max_shares = 8
 
-// These only affect speed, and tests make them small.
-pub data Tuning { lines_per_share: Size = 2048, max_dense_cues: Size = 1 << 18 }
+// These only affect speed, and are for tests. By default, every possible cue has a place in the
+// tables if that takes less room than storing each batch's cues.
+pub data Tuning { lines_per_share: Size = 2048, dense_cues: Bool? = none }
 
 // Returns the text of each run, and the run that each of the spellings' letters makes.
 pub fn align(
@@ -39,7 +40,7 @@ pub fn align(
   var all_runs = Runs()
   renumberings = shares.map(each => each.runs.texts.map(text => all_runs.of_text(text)))
   first_sounds = (copy all_runs.texts).map(text => all_runs.of_text(text.cut(' ').0))
-  cues = number_cues(edit shares, renumberings, first_sounds, spellings.alphabet_size, tuning)
+  cues = number_cues(edit shares, renumberings, first_sounds, spellings, tuning)
 
   var weights = Table {
     silent: List.filled(1 << fields.width_for(spellings.alphabet_size), run_priors[0]),
@@ -79,12 +80,12 @@ fn number_cues(
   edit shares: [Share],
   renumberings: [List<Run>],
   first_sounds: [Run],
-  alphabet_size: Size,
+  spellings: Spellings,
   tuning: Tuning,
 ) -> List<Cue> {
   var singles = Numbering(), cues = List<Cue>()
-  width = fields.width_for(alphabet_size)
-  is_dense = first_sounds.size << width <= tuning.max_dense_cues
+  width = fields.width_for(spellings.alphabet_size)
+  is_dense = tuning.dense_cues else (first_sounds.size << width <= spellings.letters.size / 4)
   shares.parallel_each(
     (at, edit each) => each.renumber(renumberings[at], if is_dense { u8(width) } else { 0 })
   )

@@ -57,8 +57,8 @@ fn expect_plain_alignment(entries: [Entry]) {
   expected = plain_align.align(transcripts).map(own => own.join("|"))
   for tuning in [
     Tuning {},
-    Tuning { lines_per_share: 3 },
-    Tuning { lines_per_share: 3, max_dense_cues: 0 },
+    Tuning { lines_per_share: 3, dense_cues: true },
+    Tuning { lines_per_share: 3, dense_cues: false },
   ] {
     expect aligned(transcripts, tuning).map(own => own.join("|")) == expected
   }
