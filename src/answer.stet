@@ -11,6 +11,11 @@ pub type Source =
 
 // Sets `word` to the answer.
 pub inline fn look_up(opened: Dictionary, spelling: Str, edit word: Word) -> Source {
+  // A word is called listed exactly when that very spelling is found.
+  claim if succeeds {
+    (result is :listed) == (Dictionary.find_into(spelling: spelling) returned true)
+  }
+
   if opened.find_into(spelling, edit word) { :listed } else { guess(opened, spelling, edit word) }
 }
 

@@ -49,7 +49,7 @@ pub fn write(learned: Model, words: Corpus) -> List<u8> {
 // Loads the model. The blocks stay packed, where they are in `file`.
 pub fn open(file: [u8]) -> Dictionary {
   claim if succeeds { envelope.is_sealed(file) }
-  claim never panics except ["deep recursion"]  // A tree's depth is limited as it's read.
+  claim never panics
 
   contents = envelope.unseal(file)
   var reader = bits.reader(contents)
@@ -120,11 +120,6 @@ fn Dictionary.decode_all(self) -> Index {
 }
 
 pub fn Dictionary.find(self, spelling: Str) -> Word? {
-  // A word that's only similar is never passed off as this one.
-  claim if succeeds and result is some(word) {
-    @model.alphabet.letters_of(spelling) == word.letters
-  }
-
   var word = Word {}
   if @find_into(spelling, edit word) { word } else { none }
 }
@@ -139,6 +134,9 @@ pub inline fn Dictionary.find_into(self, spelling: Str, edit word: Word) -> Bool
 }
 
 fn Dictionary.search(self, wanted: [Letter]) -> Word? {
+  // A word that's only similar is never passed off as this one.
+  claim if succeeds and result is some(word) { word.letters == wanted }
+
   block = @block(try Size.of(@blocks_up_to(wanted) - 1))
   var decoder = Decoder.new(block.bytes), word = Word {}
   for _ in 0..block.word_count {

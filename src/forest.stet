@@ -21,7 +21,7 @@ type Link = u32
 
 inline fn is_branch(link: Link) -> Bool { link & 1 == 1 }
 
-inline fn link_to(place: Size, to_branch: Bool) -> Link {
+inline fn link_to(place: Int, to_branch: Bool) -> Link {
   u32.of(2 * place + Int(to_branch)) else fail Damaged.malformed
 }
 
@@ -235,6 +235,11 @@ simd fn get_tree(
   // Each of these is a branch whose no side is still to come, and the questions above that side.
   var waiting = [(0, 0); max_questions], waiting_count = 0, depth = 0, link = root
   loop {
+    invariant 0 <= waiting_count <= depth <= max_questions
+    invariant every at in 0..waiting_count {
+      0 <= waiting[at].0 < branches.size and at < waiting[at].1 <= max_questions
+    }
+
     if is_branch(link) {
       window = input.peek() <<% 1
       feature = Int((window >> 1) >> (63 - index_width))

@@ -1,9 +1,12 @@
 #!/usr/bin/env python3
 """Runs a made-up dictionary, as large as a full English one, through the built program."""
+import hashlib
 import lzma
 import os
+import select
 import subprocess
 import time
+from pathlib import Path
 
 from made_up import make_words
 
@@ -40,3 +43,30 @@ xz_size = len(lzma.compress("\n".join(lines).encode()))
 print(f"{right:.1%} of guesses are right, and xz takes {xz_size:,} bytes")
 assert right > 0.6
 assert os.path.getsize("packed") < xz_size / 2
+
+
+def digest(data):
+    return hashlib.sha256(data).hexdigest()[:16]
+
+
+def answers_from_file(command):
+    with open("prose") as prose:
+        return subprocess.check_output([os.environ["PROGRAM"], command, "packed"], stdin=prose)
+
+
+# The digests are of what the program wrote before it was tuned.
+forms = [str, str.capitalize, str.upper, " {}\r".format, "{}é!".format]
+Path("prose").write_bytes("\n".join(forms[at % 5](word) for at, (word, _) in enumerate(words)).encode())
+digests = [digest(Path("packed").read_bytes())]
+digests += [digest(answers_from_file(command)) for command in ["lookup", "explain"]]
+if WORD_COUNT == 135_000:
+    assert digests == ["fce9f2abbe34c553", "4a7dc387a9eb7020", "0f50c7c7b4427d58"], digests
+
+# Each line is answered before the next is sent, even if part of that has arrived.
+with subprocess.Popen(
+    [os.environ["PROGRAM"], "lookup", "packed"], stdin=subprocess.PIPE, stdout=subprocess.PIPE, bufsize=0
+) as pen:
+    for word in list(unlisted)[:3]:
+        pen.stdin.write(f"{word}\n ".encode())
+        assert select.select([pen.stdout], [], [], 30)[0], "no answer came"
+        assert pen.stdout.readline().startswith(f"{word}\tGUESS\t".encode())
