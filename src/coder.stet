@@ -4,7 +4,6 @@
 // no carries. One byte ends a message, which matters because each small block is a message.
 must not panic
 
-import hint
 import ./damage { Damaged }
 
 // The chance of a yes, out of `certain`.
@@ -42,7 +41,6 @@ inline fn Interval.narrowed<E>(
   var low = if answer { @low } else { boundary + 1 }
   var high = if answer { boundary } else { @high }
   while (low >> 24) == (high >> 24) {
-    hint.cold_path()
     settle(u8(low >> 24))
     low = low <<% 8
     high = (high <<% 8) | 0xff
@@ -61,7 +59,6 @@ pub inline fn Encoder.put(edit self, answer: Bool, chance: Chance) {
 
 // Writes the lowest bits of a number, at a cost of one bit each.
 pub fn Encoder.put_plain(edit self, number: u32, width: Width) {
-  hint.cold_path()
   for bit in reverse 0..width { @put((number >> bit) & 1 == 1, certain / 2) }
 }
 
@@ -105,7 +102,6 @@ inline fn Decoder.narrow(edit self, boundary: u32, answer: Bool) {
 }
 
 pub fn Decoder.get_plain(edit self, width: Width) -> u32 {
-  hint.cold_path()
   var number = u32(0)
   for bit in reverse 0..width {
     if @get(certain / 2) { number |= u32(1) << bit }

@@ -1,5 +1,4 @@
 // Estimates what a leaf costs, and finds a cheap one for a set of outcomes.
-import arrays
 import ./coder { certain }
 import ./tree { Choice, Confidence, Layout, Leaf, Outcome, Question, chances }
 
@@ -8,8 +7,8 @@ pub type Cost = Int where it >= 0
 
 pub const one_bit = 1 << 16
 
-const yes_costs = arrays.map(chances, chance => surprise(chance))
-const no_costs = arrays.map(chances, chance => surprise(certain - chance))
+const yes_costs = chances.map(chance => surprise(chance))
+const no_costs = chances.map(chance => surprise(certain - chance))
 
 fn surprise(chance: Int) -> u32 {
   cost = (F64(certain) / F64(chance)).log2() * F64(one_bit)

@@ -5,7 +5,6 @@
 //   a leaf    a 0, and then for each choice its outcome, its confidence and whether another follows
 //
 // Only the branches are unpacked. A leaf is read from its bits each time that it's used.
-import arrays
 import cursor/bits
 import ./coder { Chance, Decoder, Encoder }
 import ./damage { Damaged }
@@ -274,7 +273,7 @@ inline fn next_link(reader: bits.Reader, origin: Size, branch_count: Size) -> Li
 }
 
 // For each width of outcome, a 1 at the last bit of each choice that fits in a reader's peek.
-const choice_ends: [u64; 33] = arrays.filled_by(outcome_width => {
+const choice_ends = List.filled_by(33, outcome_width => {
   var ends = u64(0)
   for end in 1..=57 {
     if end % (outcome_width + choice_tail) == 0 { ends |= u64(1) << (64 - end) }

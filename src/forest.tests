@@ -1,4 +1,3 @@
-import arrays
 import random
 import ./helpers
 import ./tree { Choice, max_features }
@@ -91,7 +90,7 @@ test "a shortcut leads to the leaf that the questions do" (seed: u64) {
   var quick = Forest(trees, layout.feature_widths)
   quick.add_shortcuts()
   for _ in 0..50 {
-    context = tree.context_of(arrays.map([0; max_features], _ => u8(rng.below(4))))
+    context = List.filled_by(max_features, _ => u8(rng.below(4))).load_le64(0)
     for at, each in trees {
       expect quick.predict(at, context).outcome() == helpers.leaf_for(each.root, context)[0].outcome
     }

@@ -1,5 +1,3 @@
-import arrays
-
 // All the ways to share some sounds among some letters. Words of the same shape have the same
 // lattice, so several are searched side by side, with one in each lane of a vector.
 //
@@ -70,6 +68,12 @@ inline fn Lattice.with_rows<T: Plain>(
   )
 }
 
+inline fn look_up<T: Plain>(by_letter: [T], letters: Ids, zero: T) -> [T; lanes] {
+  var found = [zero; lanes]
+  for lane in 0..lanes { found[lane] = by_letter[letters[lane]] }
+  found
+}
+
 // Returns the numbers for one sound, and for two.
 inline fn gather<T: Plain>(spoken: [[T; max_run]], cues: Ids, zero: T) -> ([T; lanes], [T; lanes]) {
   var both = [zero; 2 * lanes], ones = [zero; lanes], twos = [zero; lanes]
@@ -109,7 +113,7 @@ pub simd fn Lattice.count_uses(
   edit counter: Counter,
 ) {
   for position, band in reverse @bands {
-    silent: Floats = arrays.filled_by(lane => weights.silent[letters[position][lane]])
+    silent = look_up(weights.silent, letters[position], 0.0)
     @with_rows(edit counter.after, position, (edit here, next) => {
       weigh_band(
         cues[band.first_state..band.end_state],
@@ -122,10 +126,14 @@ pub simd fn Lattice.count_uses(
     })
   }
 
-  counter.before[0] =
-    arrays.filled_by(lane => if lane < word_count { 1.0 / counter.after[0][lane] } else { 0.0 })
+  var scale = [0.0; lanes]
+  for lane in 0..lanes {
+    scale[lane] = if lane < word_count { 1.0 / counter.after[0][lane] } else { 0.0 }
+  }
+
+  counter.before[0] = scale
   for position, band in @bands {
-    silent: Floats = arrays.filled_by(lane => weights.silent[letters[position][lane]])
+    silent = look_up(weights.silent, letters[position], 0.0)
     @with_rows(edit counter.after, position, (edit _, next) => {
       edit before = counter.before[band.least..Int(band.end) + max_run]
       uses = count_band(
@@ -232,7 +240,7 @@ pub simd fn Lattice.find_cheapest(
   edit paths: Paths,
 ) {
   for position, band in reverse @bands {
-    silent: Ids = arrays.filled_by(lane => costs.silent[letters[position][lane]])
+    silent = look_up(costs.silent, letters[position], 0)
     edit lengths = paths.lengths[position * @row_size + band.least..]
     @with_rows(
       edit paths.least,

@@ -1,5 +1,3 @@
-import hint
-
 // Numbers keys in the order that they turn up. It's a hash table that's kept nearly empty, so that
 // a key is almost always in the first slot that's tried.
 pub type Numbering { pub readonly keys: List<u64> = [], slots: List<u32> }
@@ -24,7 +22,6 @@ inline fn Numbering.slot_of(self, key: u64) -> Size {
 }
 
 fn Numbering.add(edit self, key: u64, slot: Size) -> u32 {
-  hint.no_inline()
   @slots[slot] = u32(@keys.size)
   @keys.push(key)
   if @keys.size * slots_per_key > @slots.size {

@@ -3,7 +3,6 @@
 // The top's exits are numbered with each yes side first. For each value of each feature, a mask
 // rules out the exits on the yes side of the questions that it answers no to. A context takes the
 // first exit that none of its features rules out.
-import arrays
 import ./tree { Context, Question, max_features }
 
 pub const max_exits = 64 * mask_words
@@ -44,9 +43,11 @@ pub fn Shortcuts.add(edit self, top: Top, value_count: Size) -> Shortcut {
   @rows.grow_to(first_row + 256, [all_exits; max_features])
   @exits.extend(top.exits)
   for fork in top.forks {
-    kept: Mask = arrays.filled_by(
-      word => bits_below(fork.first_exit - 64 * word) | ~bits_below(fork.end_exit - 64 * word)
-    )
+    var kept = all_exits
+    for word, edit bits in kept {
+      bits = bits_below(fork.first_exit - 64 * word) | ~bits_below(fork.end_exit - 64 * word)
+    }
+
     for value, edit row in @rows[first_row..first_row + value_count] {
       if value != fork.question.value { narrow(edit row[fork.question.feature], kept) }
     }

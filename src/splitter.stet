@@ -5,7 +5,6 @@
 //
 // A large group keeps counts of yeses for each common outcome, so a split only has to count its
 // smaller side. In a small group each sample is one bit of a word, and nothing has to be moved.
-import hint
 import ./entropy { Answers, Few, max_few }
 import ./estimate { Costs, Fit, Pricer, Tally }
 import ./tree { Context, Layout, Outcome, Question, max_features }
@@ -270,7 +269,6 @@ fn Splitter.divide(edit self, run: Run, question: Question) -> (Run, Run) {
 
 // Both the contexts that give this answer and the others stay in their order.
 fn move_to_end(edit contexts: [Context], question: Question, answer: Bool, edit spare: [Context]) {
-  hint.no_inline()
   var kept: Size = 0, moved: Size = 0
   (mask, wanted) =
     (u64(0xff) << (8 * question.feature), u64(question.value) << (8 * question.feature))
