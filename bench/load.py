@@ -53,14 +53,14 @@ def peak_megabytes(command, source):
 
 
 def measure(program):
-    singles = Path("shuffled").read_text().split()[:1000]
+    singles = [["lookup", "packed", word] for word in Path("shuffled").read_text().split()[:1000]]
     total = 0
     for name, calls, source, result in [
         ("pack 5 times", [["pack", "list", "-o", "packed"]] * 5, os.devnull, "packed"),
         ("look up prose", [["lookup", "packed"]], "prose", "output"),
         ("look up all", [["lookup", "packed"]], "shuffled", "output"),
         ("explain all", [["explain", "packed"]], "shuffled", "output"),
-        ("start 1,000 times", [["lookup", "packed", word] for word in singles], os.devnull, "output"),
+        ("start 1,000 times", singles, os.devnull, "output"),
     ]:
         seconds = min(sum(run([program, *call], source) for call in calls) for _ in range(ROUNDS))
         peak = peak_megabytes([program, *calls[0]], source)

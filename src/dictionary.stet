@@ -186,16 +186,18 @@ pub inline fn Dictionary.each_word_in_order<E>(
 
 // Returns all the entries, sorted by spelling.
 pub fn Dictionary.entries(self) -> List<Entry> {
-  var entries = List<Entry>()
-  for number in 0..@block_count() {
+  by_block = parallel.filled_by(@block_count(), number => {
     block = @block(number)
     var decoder = Decoder.new(block.bytes), word = Word {}
-    for _ in 0..block.word_count {
+    List.filled_by(block.word_count, _ => {
       _ = @model.decode_word(edit decoder, edit word)
-      entries.push(@model.entry_of(word))
-    }
-  }
+      @model.entry_of(word)
+    })
+  })
 
+  var entries = List<Entry>()
+  entries.reserve_exact(@word_count)
+  for own in take by_block { entries.append(own) }
   entries.sort_by(entry => entry.spelling[..])
   entries
 }

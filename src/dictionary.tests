@@ -24,7 +24,12 @@ test "words are found, and others aren't, at the edges of blocks" {
   english = helpers.parsed(helpers.english)
   count = each(0, 1, block_size - 1, block_size, block_size + 1, 5 * block_size)
   file = packed(List.filled_by(count, at => english[2 * at]))
-  opened = open(file)
+  var opened = open(file)
+  if each(false, true) {
+    opened.add_index()
+    expect opened.index is not none
+  }
+
   for at, entry in english {
     is_listed = at % 2 == 0 and at < 2 * count
     expect opened.entry(entry.spelling) == if is_listed { some(entry) } else { none }
@@ -32,9 +37,10 @@ test "words are found, and others aren't, at the edges of blocks" {
 }
 
 // Reads a file in every way, and returns false if it's refused.
-fn is_readable(file: [u8]) -> Bool {
+fn is_readable(file: [u8], with_index: Bool = false) -> Bool {
   {
-    opened = open(file)
+    var opened = open(file)
+    if with_index { opened.add_index() }
     _ = opened.find("bat")
     _ = opened.entries()
   } catch _ {
@@ -54,6 +60,7 @@ test "a forged file doesn't crash or hang the reader" {
       var forged = copy contents
       forged[at] ^= u8(1) << bit
       _ = is_readable(envelope.seal(forged))
+      if bit == at % 8 { _ = is_readable(envelope.seal(forged), with_index: true) }
     }
   }
 }

@@ -81,7 +81,7 @@ pub fn Readings.add_sounds(self, letters: [Letter], chosen: [Reading], edit out:
 pub fn Readings.pronounce(self, letters: [Letter], chosen: [Reading]) -> Pronunciation {
   var joined = List<u8>()
   @add_sounds(letters, chosen, edit joined)
-  joined.into_text_lossy()
+  joined.utf8_lossy()
 }
 
 pub fn put(edit writer: bits.Writer, readings: Readings) {

@@ -56,16 +56,16 @@ def answers_from_file(command):
 
 # The digests are of what the program wrote before it was tuned.
 forms = [str, str.capitalize, str.upper, " {}\r".format, "{}é!".format]
-Path("prose").write_bytes("\n".join(forms[at % 5](word) for at, (word, _) in enumerate(words)).encode())
+asked = [forms[at % len(forms)](word) for at, (word, _) in enumerate(words)]
+Path("prose").write_bytes("\n".join(asked).encode())
 digests = [digest(Path("packed").read_bytes())]
 digests += [digest(answers_from_file(command)) for command in ["lookup", "explain"]]
 if WORD_COUNT == 135_000:
     assert digests == ["fce9f2abbe34c553", "4a7dc387a9eb7020", "0f50c7c7b4427d58"], digests
 
 # Each line is answered before the next is sent, even if part of that has arrived.
-with subprocess.Popen(
-    [os.environ["PROGRAM"], "lookup", "packed"], stdin=subprocess.PIPE, stdout=subprocess.PIPE, bufsize=0
-) as pen:
+command = [os.environ["PROGRAM"], "lookup", "packed"]
+with subprocess.Popen(command, stdin=subprocess.PIPE, stdout=subprocess.PIPE, bufsize=0) as pen:
     for word in list(unlisted)[:3]:
         pen.stdin.write(f"{word}\n ".encode())
         assert select.select([pen.stdout], [], [], 30)[0], "no answer came"
