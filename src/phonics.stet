@@ -134,6 +134,8 @@ pub fn Rules.verdicts(self, letters: [Letter], variant: [Reading]) -> List<Verdi
 }
 
 pub fn Rules.encode(self, edit encoder: Encoder, spoken: Spoken) {
+  require spoken.variant.size == spoken.letters.size
+
   Spoken { letters, variant, precedent } = spoken
   each_context(letters, letters.size, (at, context) => {
     leaf = @trees.predict(letters[at], context)
