@@ -34,8 +34,10 @@ claim before io.save(_, file, _) {
   last word_list.parse returned list and packer.holds_exactly(file, list, _) returned true
 }
 
-// Nothing is saved over a file that was found not to be a dictionary.
-claim before io.save(path, _, _) { is_replaceable(path) returned true }
+// The file that's replaced was found to be a dictionary, or empty, once the packing was done.
+claim before io.save(path, _, _) {
+  packer.pack returned _ and after packer.pack returned _ { is_replaceable(path) returned true }
+}
 
 claim never uses files except [files.read, io.save]
 
@@ -47,6 +49,9 @@ fn pack(list: Path?, out: Path) {
   if parsed.word_count == 0 { fail Refusal.no_words }
 
   file = packer.pack(parsed)
+
+  // The list may have been written there meanwhile, as in `tee list | pronounce pack - -o list`.
+  if not is_replaceable(out) { fail Refusal.foreign_output }
   io.save(out, file)
 
   words = parsed.word_count.with_noun("word", "words")
@@ -57,6 +62,12 @@ fn pack(list: Path?, out: Path) {
 
 // This protects the word list however it's named, even if it comes through standard input.
 fn is_replaceable(path: Path) -> Bool {
+  // It's missing, or empty, or starts with a byte that's never in UTF-8.
+  claim if succeeds and result {
+    (any io.stat(asked) returned found { asked == path and (found?.size else 0) == 0 })
+      or any io.read(asked, _) returned bytes { asked == path and bytes.first() == 0xf8 }
+  }
+
   stat = io.stat(path) else return true
   stat.kind is :file and (stat.size == 0 or envelope.has_signature(io.read(path)))
 }

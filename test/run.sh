@@ -26,6 +26,10 @@ diff list out
 expect_exit 2 "$PROGRAM" pack - -o list < list
 expect_text err "isn't a packed dictionary"
 
+# The list only reaches its file once the pack has begun, since a pipe can't hold this much.
+{ yes 'at AE T' | head -n 300000; cp list late; } | expect_exit 2 "$PROGRAM" pack - -o late
+diff list late
+
 head -c 20 packed > cut
 expect_exit 1 "$PROGRAM" unpack cut
 expect_text err damaged
