@@ -1,6 +1,7 @@
 // Numbers the characters that a dictionary's spellings use, from the commonest to the rarest.
 import parallel
 import cursor/bits
+import ./damage { Damaged }
 import ./fields
 import ./numbering { Numbering }
 import ./tree { FeatureWidth }
@@ -13,11 +14,49 @@ pub type Alphabet {
   ascii_ids: [Letter?; 128],
   other_ids: Map<Char, Letter>,
 }
+  claim numbers_each(@chars, @ascii_ids, @other_ids)
 
-fn Alphabet.new(take chars: List<Char>) -> Alphabet {
+spec fn id_in(ascii_ids: [Letter?; 128], other_ids: Map<Char, Letter>, char: Char) -> Letter? {
+  if Int(char) < 128 { ascii_ids[Int(char)] } else { other_ids.get(char) }
+}
+
+// Each character's letter is its position, and no other character has one.
+spec fn numbers_each(
+  chars: [Char],
+  ascii_ids: [Letter?; 128],
+  other_ids: Map<Char, Letter>,
+) -> Bool {
+  (every at, char in chars {
+    id_in(ascii_ids, other_ids, char) is some(letter) and letter == at
+  })
+    and every char: Char {
+      if id_in(ascii_ids, other_ids, char) is some(letter) { chars.get(letter) == char }
+    }
+}
+
+pub spec fn Alphabet.has_all(self, letters: [Letter]) -> Bool {
+  every letter in letters { letter < @chars.size }
+}
+
+// The text that some letters stand for.
+pub spec fn Alphabet.spelled(self, letters: [Letter]) -> [u8] {
+  letters.flat_map(letter => if letter < @chars.size { utf8_of(Int(@chars[letter])) } else { [] })
+}
+
+// Returns none if a character is there twice.
+fn Alphabet.of(take chars: List<Char>) -> Alphabet? {
   var ascii_ids: [Letter?; 128] = [none; 128], other_ids = Map<Char, Letter>()
   for id, char in chars {
-    if Int(char) < 128 { ascii_ids[Int(char)] = u32(id) } else { other_ids[char] = u32(id) }
+    invariant numbers_each(chars[..id], ascii_ids, other_ids)
+
+    letter = try Letter.of(id)
+    if Int(char) < 128 {
+      if ascii_ids[Int(char)] is not none { return none }
+      ascii_ids[Int(char)] = letter
+    } else {
+      if other_ids.has(char) { return none }
+      other_ids[char] = letter
+    }
   }
 
   Alphabet { chars, ascii_ids, other_ids }
@@ -34,7 +73,8 @@ pub fn learn(list: WordList) -> Alphabet {
     for (char, count) in part { counts.get_or_insert(char, 0) += count }
   }
 
-  Alphabet.new(counts.entry_list().sorted_by(entry => -entry.value).map(entry => entry.key))
+  Alphabet.of(counts.entry_list().sorted_by(entry => -entry.value).map(entry => entry.key))
+    else panic("a map has each key once")
 }
 
 const lines_per_part = 4096
@@ -64,6 +104,12 @@ inline fn each_char(spelling: [u8], visit: fn(Char)) {
 }
 
 inline fn char_at(bytes: [u8], at: Size) -> (Char, Size)? {
+  require at < bytes.size
+  claim (result is not none) == utf8_whole(bytes, at)
+  claim if result is some((char, size)) {
+    at + size <= bytes.size and bytes[at..at + size] == utf8_of(Int(char))
+  }
+
   if bytes[at] < 128 { (Char(bytes[at]), 1) } else { bytes.decode_char(at) }
 }
 
@@ -73,15 +119,62 @@ pub inline fn Alphabet.letter_of(self, char: Char) -> Letter? {
 
 // Replaces `letters` with a spelling's, or returns false if it has anything else.
 pub fn Alphabet.spell(self, spelling: [u8], edit letters: List<Letter>) -> Bool {
+  claim if result { @has_all(letters) and @spelled(letters) == spelling }
+
+  // Any letters that have this spelling are the ones that are found.
+  claim every stored: List<Letter> {
+    if @has_all(stored) and @spelled(stored) == spelling { result and letters == stored }
+  }
+
   letters.clear()
   var at: Size = 0
   while at < spelling.size {
+    invariant at <= spelling.size and @has_all(letters) and @spelled(letters) == spelling[..at]
+    invariant every stored: List<Letter> {
+      if @has_all(stored) and @spelled(stored) == spelling { letters.is_prefix_of(stored) }
+    }
+
+    prove every stored: List<Letter> {
+      if @has_all(stored) and @spelled(stored) == spelling {
+        letters.size < stored.size
+          and utf8_whole(spelling, at)
+          and utf8_point(spelling, at) == Int(@chars[stored[letters.size]])
+      }
+    } by {
+      next_letter_is_read(self, stored, letters.size)
+    }
+
     (char, size) = char_at(spelling, at) else return false
     letters.push(@letter_of(char) else return false)
     at += size
   }
 
+  prove every stored: List<Letter> {
+    if @has_all(stored) and @spelled(stored) == spelling { letters.size == stored.size }
+  } by {
+    next_letter_is_read(self, stored, letters.size)
+  }
+
   true
+}
+
+proof fn next_letter_is_read(known: Alphabet, letters: [Letter], done: Int) {
+  spec whole = known.spelled(letters)
+  claim if known.has_all(letters) and 0 <= done < letters.size {
+    at = known.spelled(letters[..done]).size
+    at < whole.size
+      and utf8_whole(whole, at)
+      and utf8_point(whole, at) == Int(known.chars[letters[done]])
+  }
+
+  if known.has_all(letters) and 0 <= done < letters.size {
+    prove letters == letters[..done] + [letters[done]] + letters[done + 1..]
+    prove whole
+      == known.spelled(letters[..done])
+        + utf8_of(Int(known.chars[letters[done]]))
+        + known.spelled(letters[done + 1..])
+    utf8_one(Int(known.chars[letters[done]]))
+  }
 }
 
 // The letters of line `n` are `letters[starts[n]..starts[n + 1]]`.
@@ -133,11 +226,12 @@ pub fn Alphabet.letters_of(self, spelling: Str) -> List<Letter>? {
   if @spell(spelling, edit letters) { letters } else { none }
 }
 
-// Only a forged alphabet has two letters for one character.
-pub fn Alphabet.is_unambiguous(self) -> Bool { Set.of(@chars).size == @chars.size }
-
 pub fn Alphabet.add_spelling(self, letters: [Letter], edit out: List<u8>) {
-  for letter in letters {
+  claim @has_all(letters) and out == old out + @spelled(letters)
+
+  for at, letter in letters {
+    invariant @has_all(letters[..at]) and out == old out + @spelled(letters[..at])
+
     char = @chars[letter]
     if Int(char) < 128 { out.push(u8(Int(char))) } else { out.extend("{char}") }
   }
@@ -169,5 +263,5 @@ pub fn put(edit writer: bits.Writer, alphabet: Alphabet) {
 }
 
 pub fn get(edit reader: bits.Reader) -> Alphabet {
-  Alphabet.new(fields.get_list(edit reader, fields.get_char))
+  Alphabet.of(fields.get_list(edit reader, fields.get_char)) else fail Damaged.malformed
 }

@@ -92,9 +92,7 @@ pub fn Dictionary.add_shortcuts(edit self) { @model.add_shortcuts() }
 // searching, so that only those that reach it fail.
 pub fn Dictionary.add_index(edit self) {
   @add_shortcuts()
-  if @model.alphabet.is_unambiguous() {
-    @index = some(@decode_all()) catch _ { none }
-  }
+  @index = some(@decode_all()) catch _ { none }
 }
 
 // Says that these will soon be looked up.
