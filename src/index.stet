@@ -22,58 +22,288 @@ inline fn mixed(hash: u64, bytes: u64) -> u64 {
   ((hash ^ bytes) *% 0xd134_2543_de82_ef95).rotate_left(32)
 }
 
+pub data Spelled { spelling: List<u8>, word: Word }
+
+spec fn is_widened(bytes: [u8], start: Int, numbers: [u32]) -> Bool {
+  0 <= start <= bytes.size - numbers.size
+    and every at in 0..numbers.size { numbers[at] == bytes[start + at] }
+}
+
+spec fn is_record(records: [u8], start: Int, item: Spelled) -> Bool {
+  (size, word) = (item.spelling.size, item.word)
+  numbers = start + header_size + size
+  0 <= start
+    and numbers <= records.size
+    and word.is_whole()
+    and records[start] == size
+    and records[start + 1] == word.letters.size
+    and records[start + 2] == word.variant_count
+    and records[start + header_size..numbers] == item.spelling
+    and is_widened(records, numbers, word.letters)
+    and is_widened(records, numbers + word.letters.size, word.readings)
+}
+
+proof fn record_can_move(before: [u8], records: [u8], behind: [u8], start: Int, item: Spelled) {
+  require is_record(records, start, item)
+  claim is_record(before + records + behind, before.size + start, item)
+}
+
 // Some words' records, which one core gathers.
 pub type Part {
   records: List<u8> = [],
   places: List<Place> = [],
-  oversized: List<(List<u8>, Word)> = [],
+  placed: ProofOnly<List<Spelled>> = proof_only([]),
+  oversized: List<Spelled> = [],
 }
+  claim @placed.size == @places.size
+  claim every at, place in @places {
+    place.hash == hash_of(@placed[at].spelling) and is_record(@records, place.start, @placed[at])
+  }
+
+pub spec fn Part.has(self, item: Spelled) -> Bool { @placed.has(item) or @oversized.has(item) }
 
 data Place { hash: u32, start: u32 }
 
 // Records are found by 32-bit offsets. A dictionary with more is searched without an index.
 pub data TooLarge {}
 
-pub fn Part.new() -> Part { Part {} }
+pub fn Part.new() -> Part {
+  claim every item: Spelled { not result.has(item) }
+
+  Part {}
+}
 
 pub fn Part.add(edit self, spelling: [u8], word: Word) {
+  proved require word.is_whole()
+  claim if succeeds {
+    every item: Spelled {
+      @has(item) == ((old self).has(item) or item == Spelled { spelling, word })
+    }
+  }
+
   var largest = max(spelling.size, word.readings.size)
   for letter in word.letters { largest = max(largest, letter) }
   for reading in word.readings { largest = max(largest, reading) }
-  if largest > 0xff or word.letters.is_empty() { return @oversized.push((copy spelling, word)) }
+  if largest > 0xff or word.letters.is_empty() {
+    return @oversized.push(Spelled { spelling, word })
+  }
 
   start = u32.of(@records.size) else fail TooLarge {}
+  add_record(spelling, word, edit @records)
   @places.push(Place { hash: hash_of(spelling), start })
-  @records.extend([u8(spelling.size), u8(word.letters.size), u8(word.variant_count)])
-  @records.extend(spelling)
-  for letter in word.letters { @records.push(u8(letter)) }
-  for reading in word.readings { @records.push(u8(reading)) }
+  @placed = proof_only(@placed + [Spelled { spelling, word }])
+  prove every at, place in old @places { is_record(@records, place.start, @placed[at]) } by {
+    record_can_move([], old @records, @records[start..], place.start, @placed[at])
+  }
+}
+
+inline fn add_record(spelling: [u8], word: Word, edit records: List<u8>) {
+  proved require word.is_whole()
+  claim (old records).is_prefix_of(records)
+  claim is_record(records, old records.size, Spelled { spelling, word })
+
+  records.extend([u8(spelling.size), u8(word.letters.size), u8(word.variant_count)])
+  records.extend(spelling)
+  narrow(word.letters, edit records)
+  narrow(word.readings, edit records)
+}
+
+inline fn narrow(numbers: [u32], edit bytes: List<u8>) {
+  claim (old bytes).is_prefix_of(bytes) and bytes.size == old bytes.size + numbers.size
+  claim is_widened(bytes, old bytes.size, numbers)
+
+  for number in numbers { bytes.push(u8(number)) }
 }
 
 // A slot has the offset of a record.
-pub type Index { records: List<u8>, slots: List<u32>, oversized: Map<List<u8>, Word> }
+pub type Index {
+  records: List<u8>,
+  slots: List<u32>,
+  contents: ProofOnly<List<Spelled?>>,
+  oversized: Map<List<u8>, Word>,
+}
+  claim is_table(@records, @slots, @contents)
 
 const empty = u32.max_value()
 
+// Each slot that's in use has a record of its contents, and a search for those will get that far.
+spec fn is_table(records: [u8], slots: [u32], contents: [Spelled?]) -> Bool {
+  slots.size > 0 and contents.size == slots.size and every slot in 0..slots.size {
+    if contents[slot] is some(item) {
+      slots[slot] != empty
+        and is_record(records, slots[slot], item)
+        and is_full_between(slots, first_slot(hash_of(item.spelling), slots.size), slot)
+    } else {
+      slots[slot] == empty
+    }
+  }
+}
+
+spec fn no_contents(count: Int) -> [Spelled?] {
+  claim result.size == max(count, 0) and every held in result { held is none }
+
+  if count <= 0 { [] } else { no_contents(count - 1) + [none] }
+}
+
+// Slots wrap around.
+spec fn is_between(start: Int, slot: Int, end: Int) -> Bool {
+  if start <= end { start <= slot < end } else { start <= slot or slot < end }
+}
+
+spec fn is_full_between(slots: [u32], start: Int, end: Int) -> Bool {
+  every slot in 0..slots.size {
+    if is_between(start, slot, end) { slots[slot] != empty }
+  }
+}
+
+inline fn first_slot(hash: u32, count: Size) -> Size {
+  claim count == 0 or result < count
+
+  numbering.spread(hash, count)
+}
+
+pub spec fn Index.has(self, item: Spelled) -> Bool {
+  @contents.has(item) or @oversized.get(item.spelling) == item.word
+}
+
+pub spec fn Index.has_spelling(self, spelling: [u8]) -> Bool {
+  @oversized.has(spelling)
+    or any held in @contents { held is some(item) and item.spelling == spelling }
+}
+
 // No word may be added twice.
 pub fn Index.new(take parts: List<Part>) -> Index {
-  var records = List<u8>(), oversized = Map<List<u8>, Word>()
-  records.reserve_exact(u32.of(parts.sum(part => part.records.size) + stride) else fail TooLarge {})
-
-  var slots = List.filled(3 * parts.sum(part => part.places.size) + 1, empty)
-  for part in take parts {
-    for place in part.places {
-      var slot = numbering.spread(place.hash, slots.size)
-      while slots[slot] != empty { slot = next_slot(slot, slots.size) }
-      slots[slot] = u32(records.size) + place.start
+  // It has no word that the parts didn't, and has lost none of theirs.
+  claim if succeeds {
+    every item: Spelled {
+      if result.has(item) {
+        any part in parts { part.has(item) }
+      }
     }
-
-    records.extend(part.records)
-    for (spelling, word) in part.oversized { oversized[spelling] = word }
   }
 
-  records.grow_by(stride, 0)
-  Index { records, slots, oversized }
+  claim if succeeds {
+    every part in parts {
+      every item: Spelled {
+        if part.has(item) { result.has_spelling(item.spelling) }
+      }
+    }
+  }
+
+  var records = List<u8>()
+  records.reserve_exact(u32.of(parts.sum(part => part.records.size) + stride) else fail TooLarge {})
+
+  slots = List.filled(3 * parts.sum(part => part.places.size) + 1, empty)
+  var index = Index {
+    records,
+    contents: proof_only(no_contents(slots.size)),
+    slots,
+    oversized: Map(),
+  }
+
+  spec all = parts
+  for done, part in take parts {
+    invariant every item: Spelled {
+      if index.has(item) {
+        any each in all[..done] { each.has(item) }
+      }
+    }
+
+    invariant every each in all[..done] {
+      every item: Spelled {
+        if each.has(item) { index.has_spelling(item.spelling) }
+      }
+    }
+
+    index.add(part)
+  }
+
+  _ = index.add_bytes([0; stride])
+  index
+}
+
+fn Index.add(edit self, part: Part) {
+  claim if succeeds {
+    every item: Spelled {
+      if @has(item) { (old self).has(item) or part.has(item) }
+    }
+  }
+
+  claim if succeeds {
+    every item: Spelled {
+      if (old self).has_spelling(item.spelling) or part.has(item) { @has_spelling(item.spelling) }
+    }
+  }
+
+  base = @add_bytes(part.records)
+  for at, place in part.places {
+    invariant @records == old @records + part.records and identical(@oversized, old @oversized)
+    invariant every item: Spelled {
+      @contents.has(item) == ((old @contents).has(item) or part.placed[..at].has(item))
+    }
+
+    proof record_can_move(old @records, part.records, [], place.start, part.placed[at])
+    @put(place.hash, base + place.start, proof_only(part.placed[at]))
+  }
+
+  spec filled = @contents
+  for at, item in part.oversized {
+    invariant @contents == filled
+    invariant every other: Spelled {
+      if @oversized.get(other.spelling) == other.word {
+        (old @oversized).get(other.spelling) == other.word or part.oversized.has(other)
+      }
+    }
+
+    invariant every other: Spelled {
+      if (old @oversized).has(other.spelling) or part.oversized[..at].has(other) {
+        @oversized.has(other.spelling)
+      }
+    }
+
+    @oversized[item.spelling] = item.word
+  }
+}
+
+// Returns where they start.
+fn Index.add_bytes(edit self, bytes: [u8]) -> u32 {
+  claim if succeeds {
+    result == old @records.size and @records == old @records + bytes and @records.size <= empty
+  }
+
+  claim @contents == old @contents and identical(@oversized, old @oversized)
+
+  if @records.size + bytes.size > empty { fail TooLarge {} }
+  start = u32(@records.size)
+  @records.extend(bytes)
+  prove every slot, held in @contents {
+    if held is some(item) { is_record(@records, @slots[slot], item) }
+  } by {
+    if held is some(moved) {
+      record_can_move([], old @records, bytes, @slots[slot], moved)
+    }
+  }
+
+  start
+}
+
+inline fn Index.put(edit self, hash: u32, start: u32, item: ProofOnly<Spelled>) {
+  proved require hash == hash_of(item.spelling), start != empty, is_record(@records, start, item)
+  claim every other: Spelled {
+    @contents.has(other) == ((old @contents).has(other) or other == item)
+  }
+
+  claim @records == old @records and identical(@oversized, old @oversized)
+
+  var slot = first_slot(hash, @slots.size)
+  while @slots[slot] != empty {
+    invariant slot < @slots.size and is_full_between(@slots, first_slot(hash, @slots.size), slot)
+
+    slot = next_slot(slot, @slots.size)
+  }
+
+  @slots[slot] = start
+  @contents = proof_only(@contents.with_item_at(slot, item))
 }
 
 inline fn next_slot(slot: Size, count: Size) -> Size {
@@ -83,7 +313,7 @@ inline fn next_slot(slot: Size, count: Size) -> Size {
 // Starts to load what `find` will read, so that it needn't wait for memory once for each spelling.
 pub inline fn Index.prefetch(self, spellings: [[u8]]) {
   first_slots = spellings.map(spelling => {
-    slot = numbering.spread(hash_of(spelling), @slots.size)
+    slot = first_slot(hash_of(spelling), @slots.size)
     @slots.prefetch(slot)
     slot
   })
@@ -97,8 +327,17 @@ pub inline fn Index.prefetch(self, spellings: [[u8]]) {
 
 // Sets `word` and returns true if the spelling is listed.
 pub fn Index.find(self, spelling: [u8], edit word: Word) -> Bool {
-  var slot = numbering.spread(hash_of(spelling), @slots.size)
+  claim result == @has_spelling(spelling)
+  claim if result { @has(Spelled { spelling, word }) }
+
+  spec first = first_slot(hash_of(spelling), @slots.size)
+  var slot = first_slot(hash_of(spelling), @slots.size)
   while @slots[slot] != empty {
+    invariant slot < @slots.size
+    invariant every other, held in @contents {
+      if held is some(item) and item.spelling == spelling { not is_between(first, other, slot) }
+    }
+
     record = @records[@slots[slot]..]
     if record[header_size..][..record[0]] == spelling {
       numbers = record[header_size + spelling.size..]
@@ -120,11 +359,15 @@ pub fn Index.find(self, spelling: [u8], edit word: Word) -> Bool {
 const stride = 16
 
 inline fn widen(bytes: [u8], count: Size, edit numbers: List<u32>) {
+  claim numbers.size == count and is_widened(bytes, 0, numbers)
+
   numbers.clear()
   while numbers.size < count {
-    narrow = bytes[numbers.size..numbers.size + stride]
+    invariant is_widened(bytes, 0, numbers)
+
+    next = bytes[numbers.size..numbers.size + stride]
     var wide = [u32(0); stride]
-    for k in 0..stride { wide[k] = narrow[k] }
+    for k in 0..stride { wide[k] = next[k] }
     numbers.extend(wide)
   }
 

@@ -97,6 +97,8 @@ fn Model.encode_word(self, edit encoder: Encoder, word: Listed) {
 // Turns a word into the next one in its block, and returns how many letters it kept. The first
 // follows an empty word.
 pub simd fn Model.decode_word(self, edit decoder: Decoder, edit word: Word) -> Size {
+  claim if succeeds { word.is_whole() }
+
   kept = @speller.decode(edit decoder, edit word.letters)
   var shared = kept
   size = word.letters.size
@@ -104,6 +106,8 @@ pub simd fn Model.decode_word(self, edit decoder: Decoder, edit word: Word) -> S
   word.readings.grow_to(size, 0)
   word.variant_count = 1
   loop {
+    invariant word.letters.size == size and word.is_whole()
+
     @rules.decode(edit decoder, word.letters, edit word.readings.last_items(size), shared)
     leaf = @has_another.predict(0, variant_context(word.letters, word.variant_count))
     if @has_another.decode(edit decoder, leaf) != 1 { return kept }

@@ -17,6 +17,11 @@ import ./tree { Context, FeatureWidths }
 // after another.
 pub data Word { letters: List<Letter> = [], readings: List<Reading> = [], variant_count: Size = 0 }
 
+// It has a pronunciation, and a reading for each letter of each.
+pub spec fn Word.is_whole(self) -> Bool {
+  @variant_count > 0 and @readings.size == @variant_count * @letters.size
+}
+
 pub inline fn Word.variant(self, number: Size) -> [Reading] {
   @readings.chunk(number, @letters.size)
 }
