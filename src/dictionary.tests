@@ -1,4 +1,5 @@
 import codec
+import ./corpus { block_size }
 import ./helpers { Glyph, Line }
 
 fn packed(entries: [Entry]) -> List<u8> {

@@ -1,6 +1,6 @@
 // Packs a word list, and checks every word of the result before letting it go.
 import parallel
-import ./corpus { Span, block_size }
+import ./corpus { Span }
 import ./dictionary { Dictionary }
 import ./model
 import ./phonics { Word }
@@ -20,21 +20,20 @@ pub fn pack(list: WordList) -> List<u8> {
 // needs. The spans only say which line to compare each word with, so wrong ones can't hide a fault.
 pub fn holds_exactly(file: [u8], list: WordList, spans: [Span]) -> Bool {
   var opened = dictionary.open(file) catch _ { return false }
-  if opened.word_count != list.word_count or spans.size != list.word_count { return false }
+  if opened.blocks.word_count != list.word_count or spans.size != list.word_count { return false }
 
   opened.add_shortcuts()
-  verdicts = parallel.filled_by(opened.block_count(), block => {
-    block_holds(opened, block, list, spans.chunk_up_to(block, block_size)) catch _ { false }
+  verdicts = parallel.filled_by(opened.blocks.count(), block => {
+    block_holds(opened, block, list, spans) catch _ { false }
   })
 
   verdicts.all(holds => holds)
 }
 
 fn block_holds(opened: Dictionary, block: Size, list: WordList, spans: [Span]) -> Bool {
-  var scratch = Scratch {}, count = 0, all_match = true
-  opened.each_word_in_order(block, word => {
-    all_match = all_match and matches(opened, word, list, spans[count].line, edit scratch)
-    count += 1
+  var scratch = Scratch {}, all_match = true
+  opened.blocks.each_word_in_order(opened.model, block, (number, word) => {
+    all_match = all_match and matches(opened, word, list, spans[number].line, edit scratch)
   })
 
   all_match

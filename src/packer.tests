@@ -1,3 +1,4 @@
+import ./corpus { block_size }
 import ./helpers
 
 fn survives(text: Str) -> Bool {

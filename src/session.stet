@@ -21,7 +21,7 @@ pub type Session {
 // Each core answers about `piece_size` bytes of lines at a time.
 pub fn Session.new(take opened: Dictionary, style: Style, piece_size: Size = 4096) -> Session {
   // A search decodes over half a block, so one for each block costs about as much as an index.
-  lines_until_index = max(opened.block_count(), 100)
+  lines_until_index = max(opened.blocks.count(), 100)
   Session { opened, style, piece_size, lines_until_index }
 }
 
