@@ -69,7 +69,7 @@ fn Blocks.count_up_to(self, known: Model, wanted: [Letter]) -> Size {
   var low = 0, high = @count()
   while low < high {
     middle = (low + high) / 2
-    is_after = known.speller.starts_after(@bytes_of(middle), wanted)
+    is_after = known.speller.starts_after(Decoder.new(@bytes_of(middle)), wanted)
     if is_after { high = middle } else { low = middle + 1 }
   }
 
@@ -93,7 +93,8 @@ pub inline fn Blocks.each_word_in_order<E>(
     previous.extend(word.letters)
   }
 
-  if block + 1 < @count() and not known.speller.starts_after(@bytes_of(block + 1), previous) {
+  if block + 1 < @count()
+      and not known.speller.starts_after(Decoder.new(@bytes_of(block + 1)), previous) {
     fail Damaged.malformed
   }
 }

@@ -15,7 +15,7 @@ fn through_blocks(entries: [Entry]) -> List<Entry> {
   for at, group in spellings.chunks(corpus.block_size).list() {
     block = learned.encode_block(words, at)
     for other in spellings {
-      expect loaded.speller.starts_after(block, other) == (group[0] > other)
+      expect loaded.speller.starts_after(Decoder.new(block), other) == (group[0] > other)
     }
 
     var decoder = Decoder.new(block), word = Word {}

@@ -14,7 +14,7 @@ type Edit = drop | add
 
 const stop: Outcome = 0
 
-pub type Speller { letter_count: Size, trees: Forest }
+pub type Speller { pub readonly letter_count: Size, trees: Forest }
 
 fn tree_count(alphabet: Alphabet) -> Size { Edit.all.size * alphabet.code_count() }
 
@@ -105,6 +105,16 @@ pub fn Speller.encode(self, edit encoder: Encoder, word: Listed) {
 
 // Turns a spelling into the next one, and returns how many of its letters were kept.
 pub fn Speller.decode(self, edit decoder: Decoder, edit word: List<Letter>) -> Size {
+  claim if succeeds {
+    result <= old word.size and (old word)[..result].is_prefix_of(word)
+  }
+
+  claim if succeeds {
+    every letter in word[result..] { letter < @letter_count }
+  }
+
+  claim if succeeds and old word.size == 0 { @spells(old decoder, word) }
+
   var ending = Ending.of(word), dropped = u8(0), shared: Size = word.size
   while shared > 0 {
     leaf =
@@ -116,6 +126,12 @@ pub fn Speller.decode(self, edit decoder: Decoder, edit word: List<Letter>) -> S
 
   word.truncate(shared)
   loop {
+    invariant (old word)[..shared].is_prefix_of(word)
+    invariant every letter in word[shared..] { letter < @letter_count }
+    invariant if old word.size == 0 {
+      dropped == 0 and @is_after(old decoder, word, decoder, ending)
+    }
+
     context = ending.context(word.size, word.size - shared, dropped)
     letter = @decode_letter(edit decoder, ending, context) else return shared
     word.push(letter)
@@ -124,15 +140,92 @@ pub fn Speller.decode(self, edit decoder: Decoder, edit word: List<Letter>) -> S
 }
 
 // Whether the first spelling of a block sorts after this one. It decodes only as far as they agree.
-pub fn Speller.starts_after(self, block: [u8], wanted: [Letter]) -> Bool {
-  var decoder = Decoder.new(block), ending = Ending {}
-  for size in 0..=wanted.size {
+pub fn Speller.starts_after(self, take decoder: Decoder, wanted: [Letter]) -> Bool {
+  claim every first: List<Letter> {
+    if @spells(decoder, first) { succeeds and result == (first > wanted) }
+  }
+
+  spec start = decoder
+  var ending = Ending {}
+  for size in 0..wanted.size + 1 {
+    invariant every first: List<Letter> {
+      if @spells(start, first) {
+        size <= first.size
+          and first[..min(size, wanted.size)] == wanted[..min(size, wanted.size)]
+          and @is_after(start, first[..size], decoder, ending)
+      }
+    }
+
+    prove every first: List<Letter> {
+      if @spells(start, first) {
+        @next_letter(decoder, ending, size) is some(next)
+          and next.letter == first.get(size)
+          and (size == first.size or @progress(start, first[..size + 1]) is not none)
+      }
+    } by {
+      prefix_is_decoded(self, start, first, size + 1)
+    }
+
     letter = @decode_letter(edit decoder, ending, ending.context(size, size, 0)) else return false
     if size < wanted.size and letter != wanted[size] { return letter > wanted[size] }
     ending = ending.followed_by(code_of(letter))
   }
 
   true
+}
+
+// Whether a block that the decoder is at the start of has this as its first spelling.
+pub spec fn Speller.spells(self, start: Decoder, letters: [Letter]) -> Bool {
+  letters.size <= 1 << 48
+    and @progress(start, letters) is some(done)
+    and @next_letter(done.decoder, done.ending, letters.size) is some(next)
+    and next.letter is none
+}
+
+spec fn Speller.is_after(
+  self,
+  start: Decoder,
+  letters: [Letter],
+  decoder: Decoder,
+  ending: Ending,
+) -> Bool {
+  @progress(start, letters) is some(done) and done.decoder == decoder and done.ending == ending
+}
+
+data Progress { decoder: Decoder, ending: Ending, letter: Letter? }
+
+// Returns where decoding has got to after these letters, or none if the block starts otherwise.
+spec fn Speller.progress(self, start: Decoder, letters: [Letter]) -> Progress? {
+  last = letters.last() else return Progress { decoder: start, ending: Ending {}, letter: none }
+  if letters.size > 1 << 48 { return none }
+  done = try @progress(start, letters[..letters.size - 1])
+  next = try @next_letter(done.decoder, done.ending, letters.size - 1)
+  if next.letter == last { next } else { none }
+}
+
+// This is for proofs, which can't call what edits its arguments.
+fn Speller.next_letter(self, take decoder: Decoder, ending: Ending, size: Size) -> Progress? {
+  from decoder
+
+  letter = @decode_letter(edit decoder, ending, ending.context(size, size, 0)) catch _ {
+    return none
+  }
+
+  Progress {
+    decoder,
+    ending: if letter is some(next) { ending.followed_by(code_of(next)) } else { ending },
+    letter,
+  }
+}
+
+proof fn prefix_is_decoded(speller: Speller, start: Decoder, letters: [Letter], size: Int) {
+  claim if speller.progress(start, letters) is not none and 0 <= size <= letters.size {
+    speller.progress(start, letters[..size]) is not none
+  }
+
+  if 0 <= size < letters.size {
+    prefix_is_decoded(speller, start, letters[..letters.size - 1], size)
+  }
 }
 
 // Returns none at the end of the word.
