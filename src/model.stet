@@ -98,6 +98,15 @@ fn Model.encode_word(self, edit encoder: Encoder, word: Listed) {
 // follows an empty word.
 pub simd fn Model.decode_word(self, edit decoder: Decoder, edit word: Word) -> Size {
   claim if succeeds { word.is_whole() }
+  claim if succeeds {
+    result <= old word.letters.size and (old word.letters)[..result].is_prefix_of(word.letters)
+  }
+
+  claim if succeeds {
+    every letter in word.letters[result..] { letter < @speller.letter_count }
+  }
+
+  claim if succeeds and old word.letters.size == 0 { @speller.spells(old decoder, word.letters) }
 
   kept = @speller.decode(edit decoder, edit word.letters)
   var shared = kept
