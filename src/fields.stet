@@ -6,6 +6,18 @@ import ./damage { Damaged }
 // Returns the number of bits that it takes to tell this many things apart.
 pub fn width_for(count: Size) -> Width { u32(max(count - 1, 0)).bit_width() }
 
+// Returns how many bits have been written. It's for claims, since it copies them all.
+pub fn written(take writer: bits.Writer) -> Int {
+  padding = (8 - writer.pending % 8) % 8
+  8 * writer.finish().size - padding
+}
+
+pub inline fn put_bits(edit writer: bits.Writer, value: Int, width: Width) {
+  claim written(writer) == written(old writer) + width
+
+  writer.put(value, width)
+}
+
 // Writes the Elias gamma code of the next number up, so that 0 takes one bit.
 pub fn put_number(edit writer: bits.Writer, number: u32) {
   width = (u64(number) + 1).bit_width() - 1

@@ -5,6 +5,8 @@
 //   a leaf    a 0, and then for each choice its outcome, its confidence and whether another follows
 //
 // Only the branches are unpacked. A leaf is read from its bits each time that it's used.
+part proofs/forest
+
 import cursor/bits
 import ./coder { Chance, Decoder, Encoder }
 import ./damage { Damaged }
@@ -38,11 +40,21 @@ data Root { link: Link, outcome_width: OutcomeWidth, shortcut: Shortcut = shortc
 pub type Forest {
   stored: List<u8>,
   bit_count: Size,
-  value_count: Size,
   roots: List<Root>,
   branches: List<Branch>,
-  shortcuts: Shortcuts = Shortcuts(),
+  shortcuts: Shortcuts,
 }
+  claim is_padded(@stored)
+  claim every root in @roots { is_link(root.link, @branches.size, 8 * (@stored.size - 8)) }
+  claim are_linked(@branches, @branches.size, 8 * (@stored.size - 8))
+  claim @shortcuts.is_empty() or every root in @roots {
+    is_shortcut(@shortcuts, root, @branches, 8 * (@stored.size - 8))
+  }
+
+pub spec fn Forest.tree_count(self) -> Int { @roots.size }
+
+// A link has a bit's position in 31 bits.
+const max_bit_count = 1 << 31
 
 pub fn Forest.new(trees: [Tree], feature_widths: FeatureWidths) -> Forest {
   var writer = bits.Writer.new()
@@ -59,26 +71,41 @@ const max_masked_trees = 128
 
 // Makes predictions several times quicker, which pays if there will be many thousands of them.
 pub fn Forest.add_shortcuts(edit self) {
+  claim @tree_count() == (old self).tree_count()
+
   if not @shortcuts.is_empty() { return }
 
-  // A branch comes before those below it.
-  var sizes = List.filled(@branches.size, 1)
-  for at, branch in reverse @branches {
+  sizes = branch_counts(@branches)
+  spec end = 8 * (@stored.size - 8)
+  for tree in 0..@roots.size {
+    invariant @roots.size == old @roots.size
+      and every at, root in @roots { root.link == (old @roots)[at].link }
+    invariant every done in 0..tree { is_shortcut(@shortcuts, @roots[done], @branches, end) }
+
+    // The branches with the most below them are the likeliest to be reached.
+    link = @roots[tree].link
+    own = if is_branch(link) { sizes[link / 2..][..sizes[link / 2]] } else { [] }
+    exit_count = if tree < max_masked_trees { max_exits } else { 1 }
+    left_out = if own.size < exit_count { 0 } else { own.sorted()[own.size - exit_count] }
+
+    var top = shortcut.Top {}
+    describe_top(@branches, sizes, left_out, link, edit top)
+    @roots[tree].shortcut = @shortcuts.add(top)
+  }
+}
+
+// Counts each branch along with those below it, which come after it.
+fn branch_counts(branches: [Branch]) -> List<Int> {
+  claim result.size == branches.size
+
+  var sizes = List.filled(branches.size, 1)
+  for at, branch in reverse branches {
     for side in branch.sides {
       if is_branch(side) { sizes[at] += sizes[side / 2] }
     }
   }
 
-  for tree, edit root in @roots {
-    // The branches with the most below them are the likeliest to be reached.
-    own = if is_branch(root.link) { sizes[root.link / 2..][..sizes[root.link / 2]] } else { [] }
-    exit_count = if tree < max_masked_trees { max_exits } else { 1 }
-    left_out = if own.size < exit_count { 0 } else { own.sorted()[own.size - exit_count] }
-
-    var top = shortcut.Top {}
-    describe_top(@branches, sizes, left_out, root.link, edit top)
-    root.shortcut = @shortcuts.add(top, @value_count)
-  }
+  sizes
 }
 
 // Describes the branches whose sizes are over `left_out`.
@@ -89,17 +116,56 @@ fn describe_top(
   link: Link,
   edit top: shortcut.Top,
 ) {
+  proved require every at, branch in branches {
+    is_later(branch.sides[0], at) and is_later(branch.sides[1], at)
+  }
+
+  proved require every fork in top.forks { fork.end_exit <= top.exits.size }
+  claim top.extends(old top)
+  claim every context: Context {
+    any exit in old top.exits.size..top.exits.size {
+      top.takes(context, old top.exits.size, exit)
+        and leaf_below(branches, top.exits[exit], context) == leaf_below(branches, link, context)
+        and (top.exits[exit] == link or any branch in branches {
+          top.exits[exit] == branch.sides[0] or top.exits[exit] == branch.sides[1]
+        })
+    }
+  }
+
   if not is_branch(link) or sizes[link / 2] <= left_out { return top.exits.push(link) }
 
   Branch { question, sides } = branches[link / 2]
   first_exit = top.exits.size
   describe_top(branches, sizes, left_out, sides[1], edit top)
+  spec with_yes = top
   top.forks.push(shortcut.Fork { question, first_exit, end_exit: top.exits.size })
+  spec with_fork = top
   describe_top(branches, sizes, left_out, sides[0], edit top)
+  prove every context: Context {
+    every exit in first_exit..with_yes.exits.size {
+      if question.holds(context) and with_yes.takes(context, first_exit, exit) {
+        top.takes(context, first_exit, exit)
+      }
+    }
+  }
+
+  prove every context: Context {
+    every exit in with_yes.exits.size..top.exits.size {
+      if not question.holds(context) and top.takes(context, with_yes.exits.size, exit) {
+        top.takes(context, first_exit, exit)
+      }
+    }
+  }
 }
 
 // One of a leaf's choices, with its bits and their position. The first stands for the leaf.
 pub type Prediction { field: u64, position: u32, outcome_width: OutcomeWidth }
+
+// Whether a choice is among the stored bits, and so is any that it says will follow.
+pub spec fn Forest.has_choice(self, choice: Prediction) -> Bool {
+  end = choice.position + if choice.is_last() { 0 } else { choice.outcome_width + choice_tail }
+  end <= 8 * (@stored.size - 8)
+}
 
 pub inline fn Prediction.outcome(self) -> Outcome { u32.wrap(@field >> choice_tail) }
 
@@ -108,23 +174,48 @@ inline fn Prediction.chance(self) -> Chance { chances[Int((@field >> 1) % chance
 inline fn Prediction.is_last(self) -> Bool { @field & 1 == 0 }
 
 inline fn Forest.choice_at(self, position: u32, outcome_width: OutcomeWidth) -> Prediction {
-  window = @stored.load_be64(position / 8) <<% (position % 8)
-  Prediction { field: window >> (64 - choice_tail - outcome_width), position, outcome_width }
+  proved require position <= 8 * (@stored.size - 8)
+  claim @has_choice(result)
+    and result.position == position
+    and result.outcome_width == outcome_width
+
+  field = bits_at(@stored, position, outcome_width + choice_tail)
+  Prediction { field, position, outcome_width }
+}
+
+inline fn bits_at(stored: [u8], position: u32, count: u8) -> u64 {
+  proved require position / 8 + 8 <= stored.size, 1 <= count <= 57
+  claim if result & 1 == 1 { stored[(position + count - 1) / 8] != 0 } by {
+    cases position % 8, (position % 8 + count - 1) / 8
+  }
+
+  (stored.load_be64(position / 8) <<% (position % 8)) >> (64 - count)
 }
 
 inline fn Forest.choice_after(self, choice: Prediction) -> Prediction {
+  proved require @has_choice(choice), not choice.is_last()
+  claim @has_choice(result) and result.position > choice.position
+
   @choice_at(choice.position + choice.outcome_width + choice_tail, choice.outcome_width)
 }
 
 pub inline fn Forest.predict(self, tree: Size, context: Context) -> Prediction {
+  // It's the leaf that the questions lead to, with shortcuts or without.
+  claim result
+    == @choice_at(leaf_below(@branches, @roots[tree].link, context) / 2, @roots[tree].outcome_width)
+  claim @has_choice(result)
+
   root = @roots[tree]
-  var link = if @shortcuts.is_empty() {
-    root.link
-  } else {
+  var link = if not @shortcuts.is_empty() and @shortcuts.covers(context) {
     @shortcuts.follow(root.shortcut, context)
+  } else {
+    root.link
   }
 
   while is_branch(link) {
+    invariant is_link(link, @branches.size, 8 * (@stored.size - 8))
+    invariant leaf_below(@branches, link, context) == leaf_below(@branches, root.link, context)
+
     branch = @branches[link / 2]
     link = branch.sides[Int(branch.question.holds(context))]
   }
@@ -141,8 +232,12 @@ pub inline fn Forest.encode(
   actual: Outcome,
   ruled_out: Outcome? = none,
 ) {
+  proved require @has_choice(leaf)
+
   var choice = leaf
   while choice.outcome() != actual {
+    invariant @has_choice(choice)
+
     if ruled_out != choice.outcome() { encoder.put(false, choice.chance()) }
     if choice.is_last() { return encoder.put_plain(actual, leaf.outcome_width) }
     choice = @choice_after(choice)
@@ -157,8 +252,12 @@ pub inline fn Forest.decode(
   leaf: Prediction,
   ruled_out: Outcome? = none,
 ) -> Outcome {
+  proved require @has_choice(leaf)
+
   var choice = leaf
   loop {
+    invariant @has_choice(choice)
+
     if ruled_out != choice.outcome() and decoder.get(choice.chance()) { return choice.outcome() }
     if choice.is_last() { return decoder.get_plain(leaf.outcome_width) }
     choice = @choice_after(choice)
@@ -172,8 +271,15 @@ pub fn put(edit writer: bits.Writer, forest: Forest) {
 }
 
 fn copy_bits(edit reader: bits.Reader, count: Size, edit writer: bits.Writer) {
-  for _ in 0..count / 32 { writer.put(fields.get_bits(edit reader, 32), 32) }
-  writer.put(fields.get_bits(edit reader, count % 32), count % 32)
+  claim if succeeds { fields.written(writer) == fields.written(old writer) + count }
+
+  for done in 0..count / 32 {
+    invariant fields.written(writer) == fields.written(old writer) + 32 * done
+
+    fields.put_bits(edit writer, fields.get_bits(edit reader, 32), 32)
+  }
+
+  fields.put_bits(edit writer, fields.get_bits(edit reader, count % 32), count % 32)
 }
 
 fn put_tree(edit writer: bits.Writer, tree: Tree) {
@@ -199,24 +305,36 @@ fn put_node(edit writer: bits.Writer, layout: Layout, node: Node) {
 }
 
 pub fn get(edit reader: bits.Reader, tree_count: Size, feature_widths: FeatureWidths) -> Forest {
+  claim if succeeds { result.tree_count() == tree_count }
+
   var start = copy reader, roots = List<Root>(), branches = List<Branch>()
 
   // Room that isn't used costs nothing, but moving a list touches new pages.
   branches.reserve(min(min(tree_count, 64) * 64, reader.remaining() / 16))
-  for _ in 0..tree_count {
+  for done in 0..tree_count {
+    invariant roots.size == done and start.position <= reader.position
+    invariant every root in roots {
+      is_link(root.link, branches.size, reader.position - start.position)
+    }
+
+    invariant are_linked(branches, branches.size, reader.position - start.position)
+
     outcome_width = OutcomeWidth.of(fields.get_number(edit reader)) else fail Damaged.malformed
     link = get_tree(edit reader, start.position, feature_widths, outcome_width, edit branches)
     roots.push(Root { link, outcome_width })
   }
 
   bit_count = Size.of(reader.position - start.position) else fail Damaged.malformed
+  if bit_count > max_bit_count { fail Damaged.malformed }
+
   var room = List<u8>()
   room.reserve_exact(bit_count / 8 + 16)
   var writer = bits.Writer.append_to(room)
   copy_bits(edit start, bit_count, edit writer)
   var stored = writer.finish()
+  prove stored.size == bit_count.ceil_div(8)
   stored.put_le64(0)
-  Forest { stored, bit_count, value_count: 1 << (feature_widths.max() else 0), roots, branches }
+  Forest { stored, bit_count, roots, branches, shortcuts: Shortcuts(feature_widths.max() else 0) }
 }
 
 // Positions are counted from `origin`.
@@ -227,6 +345,15 @@ simd fn get_tree(
   outcome_width: OutcomeWidth,
   edit branches: List<Branch>,
 ) -> Link {
+  proved require are_linked(branches, branches.size, reader.position - origin),
+    origin <= reader.position
+  claim if succeeds {
+    old reader.position <= reader.position
+      and old branches.size <= branches.size
+      and is_link(result, branches.size, reader.position - origin)
+      and are_linked(branches, branches.size, reader.position - origin)
+  }
+
   index_width = fields.width_for(feature_widths.size)
   var input = reader
   root = next_link(input, origin, branches.size)
@@ -238,6 +365,12 @@ simd fn get_tree(
     invariant every at in 0..waiting_count {
       0 <= waiting[at].0 < branches.size and at < waiting[at].1 <= max_questions
     }
+
+    // Only `link` may be to a node that hasn't been read.
+    invariant reader.position <= input.position and old branches.size <= branches.size
+    invariant link / 2 == if is_branch(link) { branches.size } else { input.position + 1 - origin }
+    invariant is_link(root, branches.size + link % 2, input.position + 1 - origin)
+    invariant are_linked(branches, branches.size + link % 2, input.position + 1 - origin)
 
     if is_branch(link) {
       window = input.peek() <<% 1
@@ -283,10 +416,17 @@ const choice_ends = List.filled_by(33, outcome_width => {
 })
 
 inline fn skip_leaf(edit reader: bits.Reader, outcome_width: OutcomeWidth) {
+  claim if succeeds { reader.position > old reader.position }
+
   ends = choice_ends[outcome_width]
   {
     reader.skip(1)
-    while ends & ~reader.peek() == 0 { reader.skip(64 - ends.trailing_zeros()) }
+    while ends & ~reader.peek() == 0 {
+      invariant reader.position > old reader.position
+
+      reader.skip(64 - ends.trailing_zeros())
+    }
+
     reader.skip((ends & ~reader.peek()).leading_zeros() + 1)
   } catch _ {
     fail Damaged.malformed

@@ -96,3 +96,13 @@ test "a shortcut leads to the leaf that the questions do" (seed: u64) {
     }
   }
 }
+
+test "a value that's too large for the masks doesn't reach another tree's" (value: u8) {
+  other = Node.branch(Question { feature: 1, value: 0 }, leaf_of([3]), leaf_of([4]))
+  plain = Forest([small_tree(), Tree { layout: small_layout, root: other }], [5, 5, 2])
+  var quick = copy plain
+  quick.add_shortcuts()
+  for context in [value, 32 + 9].map(second => tree.context_of([0, second])) {
+    expect quick.predict(0, context) == plain.predict(0, context)
+  }
+}

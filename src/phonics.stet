@@ -165,6 +165,8 @@ fn Rules.encode_repeat(
   earlier: Reading,
   actual: Reading,
 ) {
+  proved require @trees.has_choice(leaf)
+
   @repeats.encode(edit encoder, @repeats.predict(0, context), u32(earlier == actual))
   if earlier != actual { @trees.encode(edit encoder, leaf, actual, earlier) }
 }
@@ -196,6 +198,8 @@ fn Rules.decode_repeat(
   leaf: Prediction,
   earlier: Reading,
 ) -> Reading {
+  proved require @trees.has_choice(leaf)
+
   if @repeats.decode(edit decoder, @repeats.predict(0, context)) == 1 { return earlier }
   @trees.decode(edit decoder, leaf, earlier)
 }
