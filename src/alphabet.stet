@@ -248,6 +248,8 @@ pub inline fn code_of(letter: Letter) -> u8 { u8(min(letter, 254)) + 1 }
 
 // The code is 0 beyond the word's ends. A branch for that would often be mispredicted.
 pub inline fn code_at(letters: [Letter], at: Int) -> u8 {
+  claim result == if letters.get(at) is some(letter) { min(letter, 254) + 1 } else { 0 }
+
   if letters.is_empty() { return 0 }
 
   nearest = at.clamp(0, letters.size - 1)

@@ -86,6 +86,9 @@ fn Blocks.bytes_of(self, block: Size) -> [u8] {
 fn Blocks.end_of(self, block: Size) -> Size { min((block + 1) * block_size, @word_count) }
 
 pub fn Blocks.search(self, known: Model, wanted: [Letter]) -> Word? {
+  claim never panics
+  claim terminates
+
   // A word that's only similar is never passed off as this one.
   claim if succeeds and result is some(word) { word.letters == wanted and @stores(known, word) }
 
@@ -100,6 +103,7 @@ pub fn Blocks.search(self, known: Model, wanted: [Letter]) -> Word? {
   block = try Size.of(@count_up_to(known, wanted) - 1)
   var decoder = Decoder.new(@bytes_of(block)), word = Word {}
   for number in block * block_size..@end_of(block) {
+    invariant known.alphabet.has_all(word.letters)
     invariant @is_at(known, block, number, decoder, word)
     invariant if @is_in_order(known) {
       every earlier in 0..number { @word_at(known, earlier)?.letters != wanted }
@@ -157,6 +161,7 @@ pub inline fn Blocks.each_word_in_order<E>(
 
   var decoder = Decoder.new(@bytes_of(block)), word = Word {}, previous = List<Letter>()
   for number in block * block_size..@end_of(block) {
+    invariant known.alphabet.has_all(word.letters)
     invariant @is_at(known, block, number, decoder, word) and previous == word.letters
     invariant every earlier in block * block_size..number - 1 { @is_in_place(known, earlier) }
 
@@ -185,6 +190,8 @@ pub inline fn Blocks.map_words<T: Owned>(
 ) -> List<T> {
   var decoder = Decoder.new(@bytes_of(block)), word = Word {}
   List.filled_by(@end_of(block) - block * block_size, _ => {
+    invariant known.alphabet.has_all(word.letters)
+
     _ = known.decode_word(edit decoder, edit word)
     convert(word)
   })

@@ -41,6 +41,9 @@ inline fn Interval.narrowed<E>(
   var low = if answer { @low } else { boundary + 1 }
   var high = if answer { boundary } else { @high }
   while (low >> 24) == (high >> 24) {
+    invariant low <= high
+    decreases (1 << 32) - (high - low)
+
     settle(u8(low >> 24))
     low = low <<% 8
     high = (high <<% 8) | 0xff
@@ -77,8 +80,17 @@ pub fn Decoder.new(message: [u8]) -> Decoder {
   Decoder { message, next: 4, window }
 }
 
+// Each answer uses a byte or narrows the interval, so this limits how many more there can be.
+pub spec fn Decoder.room(self) -> Int {
+  claim result >= 0
+
+  (max(@message.size + lookahead - @next, 0) << 32) + @interval.high - @interval.low
+}
+
 // Fails if the message has run out, so that a damaged one can't go on forever.
 pub inline fn Decoder.get(edit self, chance: Chance) -> Bool {
+  claim if succeeds { @room() < (old self).room() }
+
   boundary = @interval.boundary(chance)
 
   // The caller branches on the answer anyway, and this way the interval needn't wait for it.
@@ -102,8 +114,12 @@ inline fn Decoder.narrow(edit self, boundary: u32, answer: Bool) {
 }
 
 pub fn Decoder.get_plain(edit self, width: Width) -> u32 {
+  claim if succeeds { @room() <= (old self).room() }
+
   var number = u32(0)
   for bit in reverse 0..width {
+    invariant @room() <= (old self).room()
+
     if @get(certain / 2) { number |= u32(1) << bit }
   }
 

@@ -92,6 +92,9 @@ pub inline fn Dictionary.find_into(self, spelling: Str, edit word: Word) -> Bool
 
 // Returns all the entries, sorted by spelling.
 pub fn Dictionary.entries(self) -> List<Entry> {
+  claim never panics
+  claim terminates
+
   by_block = parallel.filled_by(@blocks.count(), block => {
     @blocks.map_words(@model, block, word => @model.entry_of(word))
   })

@@ -1,5 +1,6 @@
 import codec
 import ./corpus { block_size }
+import ./damage { Damaged }
 import ./helpers { Glyph, Line }
 
 fn packed(entries: [Entry]) -> List<u8> {
@@ -64,6 +65,13 @@ test "a forged file doesn't crash or hang the reader" {
       if bit == at % 8 { _ = is_readable(envelope.seal(forged), with_index: true) }
     }
   }
+}
+
+test "a stored word with no letters is refused" {
+  (learned, _) = model.learn(word_list.parse("a AH"))
+  words = helpers.corpus_of([Word { variant_count: 1 }])
+  file = write(model.learn_trees(learned.alphabet, learned.readings, words), words)
+  expect open(file).entries() fails Damaged.malformed
 }
 
 // A round trip would still pass if the writer and the reader changed together.

@@ -57,6 +57,8 @@ pub spec fn Forest.tree_count(self) -> Int { @roots.size }
 const max_bit_count = 1 << 31
 
 pub fn Forest.new(trees: [Tree], feature_widths: FeatureWidths) -> Forest {
+  claim result.tree_count() == trees.size
+
   var writer = bits.Writer.new()
   for each in trees { put_tree(edit writer, each) }
   stored = writer.finish()
@@ -200,6 +202,10 @@ inline fn Forest.choice_after(self, choice: Prediction) -> Prediction {
 }
 
 pub inline fn Forest.predict(self, tree: Size, context: Context) -> Prediction {
+  require tree < @roots.size
+  claim never panics
+  claim terminates
+
   // It's the leaf that the questions lead to, with shortcuts or without.
   claim result
     == @choice_at(leaf_below(@branches, @roots[tree].link, context) / 2, @roots[tree].outcome_width)
@@ -215,6 +221,7 @@ pub inline fn Forest.predict(self, tree: Size, context: Context) -> Prediction {
   while is_branch(link) {
     invariant is_link(link, @branches.size, 8 * (@stored.size - 8))
     invariant leaf_below(@branches, link, context) == leaf_below(@branches, root.link, context)
+    decreases if is_branch(link) { @branches.size - link / 2 } else { 0 }
 
     branch = @branches[link / 2]
     link = branch.sides[Int(branch.question.holds(context))]
@@ -253,10 +260,17 @@ pub inline fn Forest.decode(
   ruled_out: Outcome? = none,
 ) -> Outcome {
   proved require @has_choice(leaf)
+  claim if succeeds {
+    decoder.room() <= (old decoder).room() - Int(ruled_out is none)
+  }
+
+  claim never panics
+  claim terminates
 
   var choice = leaf
   loop {
-    invariant @has_choice(choice)
+    invariant @has_choice(choice) and decoder.room() <= (old decoder).room()
+    decreases 8 * @stored.size - choice.position
 
     if ruled_out != choice.outcome() and decoder.get(choice.chance()) { return choice.outcome() }
     if choice.is_last() { return decoder.get_plain(leaf.outcome_width) }

@@ -7,6 +7,7 @@ import ./align
 import ./alphabet { Alphabet, Letter }
 import ./coder { Decoder, Encoder }
 import ./corpus { Corpus, Listed }
+import ./damage { Damaged }
 import ./forest { Forest }
 import ./phonics { Rules, Word }
 import ./readings { Readings }
@@ -15,13 +16,16 @@ import ./speller { Speller }
 import ./tree { Context, FeatureWidths }
 import ./word_list { Entry, WordList }
 
-pub data Model {
-  alphabet: Alphabet,
-  speller: Speller,
-  readings: Readings,
-  rules: Rules,
+pub type Model {
+  pub readonly alphabet: Alphabet,
+  pub readonly speller: Speller,
+  pub readonly readings: Readings,
+  pub readonly rules: Rules,
   has_another: Forest,
 }
+  claim @speller.letter_count == @alphabet.chars.size
+  claim @rules.letter_count() == @alphabet.chars.size
+  claim @has_another.tree_count() == 1
 
 // Returns the model, and the words in its terms.
 pub fn learn(list: WordList) -> (Model, Corpus) {
@@ -97,13 +101,12 @@ fn Model.encode_word(self, edit encoder: Encoder, word: Listed) {
 // Turns a word into the next one in its block, and returns how many letters it kept. The first
 // follows an empty word.
 pub simd fn Model.decode_word(self, edit decoder: Decoder, edit word: Word) -> Size {
-  claim if succeeds { word.is_whole() }
+  proved require @alphabet.has_all(word.letters)
+  claim never panics
+  claim terminates
+  claim if succeeds { word.is_whole() and @alphabet.has_all(word.letters) }
   claim if succeeds {
     result <= old word.letters.size and (old word.letters)[..result].is_prefix_of(word.letters)
-  }
-
-  claim if succeeds {
-    every letter in word.letters[result..] { letter < @speller.letter_count }
   }
 
   claim if succeeds and old word.letters.size == 0 { @speller.spells(old decoder, word.letters) }
@@ -111,11 +114,14 @@ pub simd fn Model.decode_word(self, edit decoder: Decoder, edit word: Word) -> S
   kept = @speller.decode(edit decoder, edit word.letters)
   var shared = kept
   size = word.letters.size
+  if size == 0 { fail Damaged.malformed }
+
   word.readings.truncate(size)
   word.readings.grow_to(size, 0)
   word.variant_count = 1
   loop {
-    invariant word.letters.size == size and word.is_whole()
+    invariant word.letters.size == size and word.is_whole() and shared <= size
+    decreases decoder.room()
 
     @rules.decode(edit decoder, word.letters, edit word.readings.last_items(size), shared)
     leaf = @has_another.predict(0, variant_context(word.letters, word.variant_count))

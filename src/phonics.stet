@@ -27,6 +27,9 @@ pub inline fn Word.variant(self, number: Size) -> [Reading] {
 }
 
 pub type Rules { trees: Forest, repeats: Forest }
+  claim @repeats.tree_count() == 1
+
+pub spec fn Rules.letter_count(self) -> Int { @trees.tree_count() }
 
 // A tree can ask about this many letters on either side. The nearest come first, so that they win
 // ties: the next letter, the previous one, the one after next, and so on.
@@ -63,6 +66,8 @@ fn repeat_context(letters: [Letter], shared: Size, at: Size) -> Context {
 fn repeat_widths(alphabet: Alphabet) -> FeatureWidths { [alphabet.code_width(), 2, 1] }
 
 pub fn learn(alphabet: Alphabet, words: Corpus) -> Rules {
+  claim result.letter_count() == alphabet.chars.size
+
   var trees = samples.learn_forest(
     alphabet.chars.size,
     feature_widths(alphabet),
@@ -180,8 +185,14 @@ pub fn Rules.decode(
   shared: Size,
 ) {
   require variant.size == letters.size, shared <= letters.size
+  proved require every letter in letters { letter < @letter_count() }
+  claim if succeeds { decoder.room() <= (old decoder).room() }
+  claim never panics
+  claim terminates
 
   each_context(letters, letters.size, (at, context) => {
+    invariant decoder.room() <= (old decoder).room()
+
     leaf = @trees.predict(letters[at], context)
     variant[at] = match earlier_correction(variant[..shared], at, leaf) {
       none => @trees.decode(edit decoder, leaf)
@@ -210,6 +221,8 @@ pub fn put(edit writer: bits.Writer, rules: Rules) {
 }
 
 pub fn get(edit reader: bits.Reader, alphabet: Alphabet) -> Rules {
+  claim if succeeds { result.letter_count() == alphabet.chars.size }
+
   trees = forest.get(edit reader, alphabet.chars.size, feature_widths(alphabet))
   Rules { trees, repeats: forest.get(edit reader, 1, repeat_widths(alphabet)) }
 }

@@ -49,6 +49,8 @@ pub fn learn_forest(
   block_count: Size,
   collect: pure fn(Size, edit Samples),
 ) -> Forest {
+  claim result.tree_count() == tree_count
+
   batches = parallel.filled_by(block_count.ceil_div(blocks_per_batch), batch => {
     var samples = Samples { kinds: Numbering() }
     first = batch * blocks_per_batch
@@ -59,7 +61,7 @@ pub fn learn_forest(
   // The largest trees come first, so they're handed out one at a time.
   var trees = List<Tree?>.filled(tree_count, none)
   trees.threaded_each((at, edit learned) => { learned = learn_tree(batches, at, feature_widths) })
-  Forest(trees.filter_map(learned => learned), feature_widths)
+  Forest(trees.map(learned => learned else panic("each tree was learned")), feature_widths)
 }
 
 fn learn_tree(batches: [Batch], tree: Size, feature_widths: FeatureWidths) -> Tree {

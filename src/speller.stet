@@ -15,13 +15,37 @@ type Edit = drop | add
 const stop: Outcome = 0
 
 pub type Speller { pub readonly letter_count: Size, trees: Forest }
+  claim @trees.tree_count() == Edit.all.size * (min(@letter_count, 255) + 1)
+
+pub spec fn Speller.knows(self, letters: [Letter]) -> Bool {
+  every letter in letters { letter < @letter_count }
+}
+
+spec fn Speller.has_trees_for(self, ending: Ending) -> Bool { ending.last() <= @letter_count }
 
 fn tree_count(alphabet: Alphabet) -> Size { Edit.all.size * alphabet.code_count() }
 
 // The codes of a spelling's last four letters, with the last in the lowest byte.
 data Ending { codes: u32 = 0 }
 
+// Whether it's the ending of a word's first `size` letters.
+spec fn Ending.is_of(self, word: [Letter], size: Int) -> Bool {
+  @codes
+    == code_before(word, size, 1)
+      + (code_before(word, size, 2) << 8)
+      + (code_before(word, size, 3) << 16)
+      + (code_before(word, size, 4) << 24)
+}
+
+spec fn code_before(word: [Letter], size: Int, back: Int) -> Int {
+  claim 0 <= result <= 255
+
+  if word.get(size - back) is some(letter) { min(letter, 254) + 1 } else { 0 }
+}
+
 inline fn Ending.of(word: [Letter]) -> Ending {
+  claim result.is_of(word, word.size)
+
   var ending = Ending {}
   for back in reverse 0..4 {
     ending = ending.followed_by(code_at(word, word.size - 1 - back))
@@ -38,6 +62,8 @@ inline fn Ending.followed_by(self, code: u8) -> Ending {
 
 // Turns the ending of a word's first `size + 1` letters into that of its first `size`.
 inline fn Ending.cut_to(self, word: [Letter], size: Size) -> Ending {
+  claim if @is_of(word, size + 1) { result.is_of(word, size) }
+
   Ending { codes: (@codes >> 8) | (u32(code_at(word, size - 4)) << 24) }
 }
 
@@ -79,6 +105,8 @@ inline fn each_step(word: Listed, visit: fn(Size, Context, Outcome)) {
 }
 
 pub fn learn(alphabet: Alphabet, words: Corpus) -> Speller {
+  claim result.letter_count == alphabet.chars.size
+
   trees = samples.learn_forest(
     tree_count(alphabet),
     feature_widths(alphabet),
@@ -105,18 +133,22 @@ pub fn Speller.encode(self, edit encoder: Encoder, word: Listed) {
 
 // Turns a spelling into the next one, and returns how many of its letters were kept.
 pub fn Speller.decode(self, edit decoder: Decoder, edit word: List<Letter>) -> Size {
+  proved require @knows(word)
+  claim never panics
+  claim terminates
   claim if succeeds {
     result <= old word.size and (old word)[..result].is_prefix_of(word)
   }
 
-  claim if succeeds {
-    every letter in word[result..] { letter < @letter_count }
-  }
+  claim if succeeds { @knows(word) and decoder.room() <= (old decoder).room() }
 
   claim if succeeds and old word.size == 0 { @spells(old decoder, word) }
 
   var ending = Ending.of(word), dropped = u8(0), shared: Size = word.size
   while shared > 0 {
+    invariant ending.is_of(word, shared) and decoder.room() <= (old decoder).room()
+    invariant old word.size > 0 or (decoder == old decoder and dropped == 0)
+
     leaf =
       @trees.predict(ending.tree_for(:drop), ending.context(shared, word.size - shared, dropped))
     if @trees.decode(edit decoder, leaf) == stop { break }
@@ -127,7 +159,8 @@ pub fn Speller.decode(self, edit decoder: Decoder, edit word: List<Letter>) -> S
   word.truncate(shared)
   loop {
     invariant (old word)[..shared].is_prefix_of(word)
-    invariant every letter in word[shared..] { letter < @letter_count }
+    invariant @knows(word) and @has_trees_for(ending) and decoder.room() <= (old decoder).room()
+    decreases decoder.room()
     invariant if old word.size == 0 {
       dropped == 0 and @is_after(old decoder, word, decoder, ending)
     }
@@ -141,6 +174,8 @@ pub fn Speller.decode(self, edit decoder: Decoder, edit word: List<Letter>) -> S
 
 // Whether the first spelling of a block sorts after this one. It decodes only as far as they agree.
 pub fn Speller.starts_after(self, take decoder: Decoder, wanted: [Letter]) -> Bool {
+  claim never panics
+  claim terminates
   claim every first: List<Letter> {
     if @spells(decoder, first) { succeeds and result == (first > wanted) }
   }
@@ -148,6 +183,7 @@ pub fn Speller.starts_after(self, take decoder: Decoder, wanted: [Letter]) -> Bo
   spec start = decoder
   var ending = Ending {}
   for size in 0..wanted.size + 1 {
+    invariant @has_trees_for(ending)
     invariant every first: List<Letter> {
       if @spells(start, first) {
         size <= first.size
@@ -235,6 +271,9 @@ inline fn Speller.decode_letter(
   ending: Ending,
   context: Context,
 ) -> Letter? {
+  claim if succeeds { decoder.room() < (old decoder).room() }
+  claim if succeeds and result is some(letter) { letter < @letter_count }
+
   outcome = @trees.decode(edit decoder, @trees.predict(ending.tree_for(:add), context))
   if outcome > @letter_count { fail Damaged.malformed }
   if outcome == stop { none } else { outcome - 1 }
@@ -243,6 +282,8 @@ inline fn Speller.decode_letter(
 pub fn put(edit writer: bits.Writer, speller: Speller) { forest.put(edit writer, speller.trees) }
 
 pub fn get(edit reader: bits.Reader, alphabet: Alphabet) -> Speller {
+  claim if succeeds { result.letter_count == alphabet.chars.size }
+
   trees = forest.get(edit reader, tree_count(alphabet), feature_widths(alphabet))
   Speller { letter_count: alphabet.chars.size, trees }
 }

@@ -7,6 +7,7 @@ data Cursor { decoder: Decoder, word: Word }
 fn advanced(known: Model, take decoder: Decoder, take word: Word) -> Cursor? {
   from decoder
 
+  if word.letters.any(letter => letter >= known.alphabet.chars.size) { return none }
   _ = known.decode_word(edit decoder, edit word) catch _ { return none }
   Cursor { decoder, word }
 }
