@@ -158,6 +158,26 @@ pub fn Alphabet.spell(self, spelling: [u8], edit letters: List<Letter>) -> Bool 
   true
 }
 
+// No other letters have the same text.
+pub proof fn spelling_is_unique(known: Alphabet, some_letters: [Letter], others: [Letter]) {
+  claim if known.has_all(some_letters)
+      and known.has_all(others)
+      and known.spelled(some_letters) == known.spelled(others) {
+    some_letters == others
+  }
+
+  if known.has_all(some_letters)
+      and known.has_all(others)
+      and known.spelled(some_letters) == known.spelled(others) {
+    prove every done in 0..=some_letters.size { some_letters[..done].is_prefix_of(others) } by {
+      next_letter_is_read(known, some_letters, done - 1)
+      next_letter_is_read(known, others, done - 1)
+    }
+
+    next_letter_is_read(known, others, some_letters.size)
+  }
+}
+
 proof fn next_letter_is_read(known: Alphabet, letters: [Letter], done: Int) {
   spec whole = known.spelled(letters)
   claim if known.has_all(letters) and 0 <= done < letters.size {

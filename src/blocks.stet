@@ -19,6 +19,8 @@ pub type Blocks { pub readonly word_count: Size, bytes: [u8], ends: List<Size> }
 // What a word's block decodes to at its place, or none if the block is damaged before then. Words
 // are numbered from 0, through all the blocks.
 pub spec fn Blocks.word_at(self, known: Model, number: Int) -> Word? {
+  claim if result is some(word) { word.is_whole() and known.alphabet.has_all(word.letters) }
+
   if number < 0 or number >= @word_count { return none }
   after_words(known, Decoder.new(@bytes_of(number / block_size)), number % block_size + 1)?.word
 }
@@ -152,7 +154,7 @@ pub inline fn Blocks.each_word_in_order<E>(
   self,
   known: Model,
   block: Size,
-  visit: fn(Size, Word) fails E | Damaged,
+  visit: fn(Int, Word) fails E | Damaged,
 ) {
   require block < @count()
   claim if succeeds {

@@ -5,18 +5,29 @@
 //   the width of a block's size, and then each block's size in bytes
 //   zeros up to a whole byte
 //   the blocks
+part proofs/dictionary
+
 import parallel
 import cursor/bits
 import ./blocks { Blocks }
-import ./corpus { Corpus }
+import ./corpus { Corpus, block_size }
 import ./envelope
 import ./fields
-import ./index { Index }
+import ./index { Index, Part, Spelled }
 import ./model { Model }
 import ./phonics { Word }
 import ./word_list { Entry }
 
 pub type Dictionary { pub readonly model: Model, pub readonly blocks: Blocks, index: Index? = none }
+  claim if @index is some(decoded) { is_index_of(decoded, @blocks, @model) }
+
+// Whether the blocks have this word, and it's spelled like this.
+pub spec fn Dictionary.lists(self, spelling: [u8], word: Word) -> Bool {
+  @blocks.stores(@model, word) and @model.alphabet.spelled(word.letters) == spelling
+}
+
+// Every pack is checked for this.
+pub spec fn Dictionary.is_in_order(self) -> Bool { @blocks.is_in_order(@model) }
 
 // The model and the words have to come from one call of `model.learn`.
 pub fn write(learned: Model, words: Corpus) -> List<u8> {
@@ -45,7 +56,9 @@ pub fn open(file: [u8]) -> Dictionary {
   Dictionary { model: loaded, blocks: blocks.get(edit reader, contents) }
 }
 
-pub fn Dictionary.add_shortcuts(edit self) { @model.add_shortcuts() }
+pub fn Dictionary.add_shortcuts(edit self) {
+  if @index is none { @model.add_shortcuts() }
+}
 
 // Decodes every word now, so that a lookup needn't decode any. If a block is damaged, lookups go on
 // searching, so that only those that reach it fail.
@@ -60,20 +73,69 @@ pub inline fn Dictionary.prefetch(self, spellings: [[u8]]) {
 }
 
 const blocks_per_part = 64
+const part_size = blocks_per_part * block_size
 
 fn Dictionary.decode_all(self) -> Index {
-  Index(parallel.filled_by(@blocks.count().ceil_div(blocks_per_part), number => {
-    var part = index.Part(), spelling = List<u8>()
-    for block in number * blocks_per_part..min((number + 1) * blocks_per_part, @blocks.count()) {
-      @blocks.each_word_in_order(@model, block, (_, word) => {
-        spelling.clear()
-        @model.alphabet.add_spelling(word.letters, edit spelling)
-        part.add(spelling, word)
-      })
-    }
+  claim if succeeds { is_index_of(result, @blocks, @model) }
 
-    part
-  }))
+  parts = parallel.filled_by(
+    @blocks.count().ceil_div(blocks_per_part),
+    number => decode_part(@blocks, @model, number),
+  )
+  prove every number, part in parts {
+    is_part_of(
+      part,
+      @blocks,
+      @model,
+      number * part_size,
+      min((number + 1) * part_size, @blocks.word_count),
+    )
+  }
+
+  prove every number in 0..@blocks.word_count {
+    parts.get(number / part_size) is some(part) and has_word(part, @blocks, @model, number)
+  }
+
+  Index(parts)
+}
+
+fn decode_part(stored: Blocks, known: Model, number: Size) -> Part {
+  claim if succeeds {
+    is_part_of(
+      result,
+      stored,
+      known,
+      number * part_size,
+      min((number + 1) * part_size, stored.word_count),
+    )
+  }
+
+  var part = Part(), spelling = List<u8>()
+  first = number * blocks_per_part
+  for block in first..min(first + blocks_per_part, stored.count()) {
+    invariant is_part_of(
+      part,
+      stored,
+      known,
+      first * block_size,
+      min(block * block_size, stored.word_count),
+    )
+
+    stored.each_word_in_order(known, block, (at, word) => {
+      invariant is_part_of(part, stored, known, first * block_size, at)
+
+      spelling.clear()
+      known.alphabet.add_spelling(word.letters, edit spelling)
+      spec before = part
+      part.add(spelling, word)
+      proof part_takes_a_word(before, part, stored, known, first * block_size, at, Spelled {
+        spelling,
+        word,
+      })
+    })
+  }
+
+  part
 }
 
 pub fn Dictionary.find(self, spelling: Str) -> Word? {
@@ -83,6 +145,17 @@ pub fn Dictionary.find(self, spelling: Str) -> Word? {
 
 // Returns whether the spelling is listed. If it isn't, `word` is left with anything.
 pub inline fn Dictionary.find_into(self, spelling: Str, edit word: Word) -> Bool {
+  // With the index or without, a word that's found is stored, and has the letters asked for.
+  claim if succeeds and result { @lists(spelling, word) }
+
+  // If the blocks are in order, every stored word is found.
+  claim if @is_in_order() {
+    succeeds and every stored: Word {
+      if @lists(spelling, stored) { result and word == stored }
+    }
+  }
+
+  proof spellings_are_unique(self, spelling)
   if @index is some(decoded) { return decoded.find(spelling, edit word) }
   if not @model.alphabet.spell(spelling, edit word.letters) { return false }
 

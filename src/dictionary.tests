@@ -1,5 +1,4 @@
 import codec
-import ./corpus { block_size }
 import ./damage { Damaged }
 import ./helpers { Glyph, Line }
 

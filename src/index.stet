@@ -74,7 +74,7 @@ pub fn Part.new() -> Part {
 }
 
 pub fn Part.add(edit self, spelling: [u8], word: Word) {
-  proved require word.is_whole()
+  require word.variant_count > 0, word.readings.size == word.variant_count * word.letters.size
   claim if succeeds {
     every item: Spelled {
       @has(item) == ((old self).has(item) or item == Spelled { spelling, word })

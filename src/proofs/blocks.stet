@@ -79,7 +79,7 @@ pub proof fn words_are_sorted(stored: Blocks, known: Model) {
   }
 }
 
-spec fn Blocks.sorts_before(self, known: Model, earlier: Int, later: Int) -> Bool {
+pub spec fn Blocks.sorts_before(self, known: Model, earlier: Int, later: Int) -> Bool {
   @word_at(known, earlier) is some(a)
     and @word_at(known, later) is some(b)
     and a.letters < b.letters
