@@ -9,18 +9,29 @@ pub type Source =
   | similar_word          // such as "cat", when "Cat" was asked for
   | rules(skipped: Text)  // without the characters that there's no rule for
 
+// Whether this is a right answer: only a stored word is called listed, and if the blocks are in
+// order, none is called anything else.
+pub spec fn is_answer(opened: Dictionary, spelling: [u8], source: Source, word: Word) -> Bool {
+  word.is_whole()
+    and (source is not :listed or opened.lists(spelling, word))
+    and every stored: Word {
+      if opened.is_in_order() and opened.lists(spelling, stored) {
+        source is :listed and word == stored
+      }
+    }
+}
+
 // Sets `word` to the answer.
 pub inline fn look_up(opened: Dictionary, spelling: Str, edit word: Word) -> Source {
-  // A word is called listed exactly when that very spelling is found.
-  claim if succeeds {
-    (result is :listed) == (Dictionary.find_into(spelling: spelling) returned true)
-  }
+  claim if succeeds { is_answer(opened, spelling, result, word) }
+  claim if opened.is_in_order() { succeeds }
 
   if opened.find_into(spelling, edit word) { :listed } else { guess(opened, spelling, edit word) }
 }
 
 fn guess(opened: Dictionary, spelling: Str, edit word: Word) -> Source {
-  claim if succeeds { result is not :listed }
+  claim if succeeds { result is not :listed and word.is_whole() }
+  claim if opened.is_in_order() { succeeds }
 
   // Print has curly apostrophes, and a scanner may give an accent as a separate character.
   is_ascii = spelling.is_ascii()
@@ -63,6 +74,8 @@ fn ascii_in_case(spelling: Str, case: Case) -> Text {
 
 // Returns the characters that were skipped.
 fn guess_by_rules(opened: Dictionary, spelling: Str, edit word: Word) -> Text {
+  claim word.is_whole()
+
   var skipped = ""
   word.letters.clear()
   for char in spelling.chars {

@@ -22,7 +22,13 @@ pub spec fn Word.is_whole(self) -> Bool {
   @variant_count > 0 and @readings.size == @variant_count * @letters.size
 }
 
+pub spec fn Word.readings_of(self, number: Int) -> [Reading] {
+  @readings.slice(number * @letters.size, number * @letters.size + @letters.size) else []
+}
+
 pub inline fn Word.variant(self, number: Size) -> [Reading] {
+  claim result == @readings_of(number)
+
   @readings.chunk(number, @letters.size)
 }
 

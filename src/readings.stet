@@ -15,6 +15,7 @@ pub type Reading = u32
 
 // A reading's text, which usually fits in a snippet too.
 pub type Sounds { pub readonly text: Text, pub readonly snippet: Snippet? }
+  claim if @snippet is some(short) { short.has_text(@text) }
 
 fn Sounds.new(take text: Text) -> Sounds { Sounds { snippet: Snippet.of(text), text } }
 
@@ -60,12 +61,40 @@ pub inline fn Readings.sounds(self, letter: Letter, reading: Reading) -> read So
   @by_letter.get(letter)?.get(reading) else fail Damaged.malformed
 }
 
+// Whether each letter has the reading that's chosen for it, as it does unless the file is forged.
+pub spec fn Readings.has_all(self, letters: [Letter], chosen: [Reading]) -> Bool {
+  every at in 0..letters.size {
+    at < chosen.size and @by_letter.get(letters[at])?.get(chosen[at]) is not none
+  }
+}
+
+pub spec fn Readings.text_of(self, letter: Letter, reading: Reading) -> [u8] {
+  if @by_letter.get(letter)?.get(reading) is some(sounds) { sounds.text.bytes } else { [] }
+}
+
+// The sounds of the letters that aren't silent, with a space between each two.
+pub spec fn Readings.spoken(self, letters: [Letter], chosen: [Reading]) -> [u8] {
+  spaced = @spaced(letters, chosen, letters.size)
+  spaced[..max(spaced.size - 1, 0)]
+}
+
+spec fn Readings.spaced(self, letters: [Letter], chosen: [Reading], count: Int) -> [u8] {
+  if count <= 0 or count > letters.size or count > chosen.size { return [] }
+  text = @text_of(letters[count - 1], chosen[count - 1])
+  @spaced(letters, chosen, count - 1) + if text.size == 0 { [] } else { text + [' '] }
+}
+
 // Adds the sounds of each letter's reading to `out`, with spaces between them.
 pub fn Readings.add_sounds(self, letters: [Letter], chosen: [Reading], edit out: List<u8>) {
   require chosen.size == letters.size
+  claim (old out).is_prefix_of(out)
+  claim succeeds == @has_all(letters, chosen)
+  claim if succeeds { out == old out + @spoken(letters, chosen) }
 
   start = out.size
   for at, letter in letters {
+    invariant @has_all(letters[..at], chosen) and out == old out + @spaced(letters, chosen, at)
+
     sounds = @sounds(letter, chosen[at])
     if sounds.snippet is some(short) { short.add_to(edit out) } else { out.extend(sounds.text) }
 

@@ -1,4 +1,6 @@
 // Shows answers to the reader.
+part proofs/report
+
 import printf
 import unicode
 import ./alphabet { Letter }
@@ -22,6 +24,34 @@ pub fn Report.clear(edit self) { @text.clear() }
 
 // Adds all of a word's lines, or none if the dictionary turns out to be damaged.
 pub fn Report.add(edit self, opened: Dictionary, spelling: Str) {
+  claim if fails { @text == old @text }
+
+  // A listed word's lines are marked as listed, and have its stored pronunciations, in order.
+  claim every stored: Word {
+    if succeeds
+        and old @style is :lookup
+        and opened.is_in_order()
+        and opened.lists(spelling, stored) {
+      @text == old @text + lookup_text(opened.model, shown(spelling), "listed", stored, "")
+    }
+  }
+
+  // Any other word has at least one line, and each is marked as a guess.
+  claim if succeeds
+      and old @style is :lookup
+      and not (any stored: Word { opened.lists(spelling, stored) }) {
+    @word.variant_count > 0 and any source: Source {
+      @text
+        == old @text + lookup_text(
+          opened.model,
+          shown(spelling),
+          "GUESS",
+          @word,
+          basis('\t', opened.model, @word, source),
+        )
+    }
+  }
+
   size = @text.size
   {
     match @style {
@@ -40,8 +70,33 @@ table mark(source: Source) -> Str {
 }
 
 fn add_lookup(opened: Dictionary, spelling: Str, edit word: Word, edit out: List<u8>) {
+  claim (old out).is_prefix_of(out)
+  claim if succeeds {
+    any source: Source {
+      answer.is_answer(opened, spelling, source, word)
+        and out
+          == old out + lookup_text(
+            opened.model,
+            shown(spelling),
+            mark_for(source),
+            word,
+            basis('\t', opened.model, word, source),
+          )
+    }
+  }
+
   source = answer.look_up(opened, spelling, edit word)
   for number in 0..word.variant_count {
+    invariant out
+      == old out + first_lines(
+        opened.model,
+        shown(spelling),
+        mark_for(source),
+        word,
+        basis('\t', opened.model, word, source),
+        number,
+      )
+
     add_safely(spelling, edit out)
     out.push('\t')
     out.extend(mark(source))
@@ -58,6 +113,9 @@ inline fn is_printable_ascii(text: [u8]) -> Bool { text.skip(0, printable) == te
 
 // A tab or a line break in a spelling could forge a mark, so it's replaced.
 inline fn add_safely(text: Str, edit out: List<u8>) {
+  claim out == old out + shown(text)
+  claim every byte in out[old out.size..] { byte >= ' ' }
+
   if is_printable_ascii(text) {
     out.extend(text)
   } else {
@@ -67,6 +125,8 @@ inline fn add_safely(text: Str, edit out: List<u8>) {
 
 // Says where a guess came from, after a separator.
 inline fn add_basis(separator: u8, known: Model, word: Word, source: Source, edit out: List<u8>) {
+  claim out == old out + basis(separator, known, word, source)
+
   match source {
     :listed => {}
     :similar_word => {
@@ -85,9 +145,13 @@ inline fn add_basis(separator: u8, known: Model, word: Word, source: Source, edi
 }
 
 fn add_explanation(opened: Dictionary, spelling: Str, edit word: Word, edit out: List<u8>) {
+  claim (old out).is_prefix_of(out)
+
   known = opened.model
   source = answer.look_up(opened, spelling, edit word)
   for number in 0..word.variant_count {
+    invariant (old out).is_prefix_of(out)
+
     verdicts = known.rules.verdicts(word.letters, word.variant(number))
     exception_count = verdicts.count(verdict => verdict.is_exception())
     add_safely(spelling, edit out)
@@ -101,9 +165,15 @@ fn add_explanation(opened: Dictionary, spelling: Str, edit word: Word, edit out:
     out.push('\n')
     match ascii_name_width(known, verdicts) {
       some(width) => add_ascii_table(known, verdicts, width, edit out)
-      none => for row in letter_table(known, verdicts).lines() { out.extend("  {row}\n") }
+      none => add_indented(letter_table(known, verdicts), edit out)
     }
   }
+}
+
+fn add_indented(text: Str, edit out: List<u8>) {
+  claim out == old out + text.lines().flat_map(line => "  ".bytes + line.bytes + ['\n'])
+
+  for line in text.lines() { out.extend("  {line}\n") }
 }
 
 const silent_name = "(silent)"
@@ -159,7 +229,11 @@ inline fn short_name(known: Model, letter: Letter, reading: Reading) -> Snippet?
 
 // Lays the rows out as `letter_table` would.
 fn add_ascii_table(known: Model, verdicts: [Verdict], width: Size, edit out: List<u8>) {
+  claim (old out).is_prefix_of(out)
+
   for verdict in verdicts {
+    invariant (old out).is_prefix_of(out)
+
     out.extend([' ', ' ', u8(Int(known.alphabet.chars[verdict.letter])), ' ', ' '])
     actual = short_name(known, verdict.letter, verdict.actual) else panic("it was measured")
     actual.add_to(edit out)

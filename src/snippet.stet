@@ -5,7 +5,13 @@ pub type Snippet {
   pub readonly is_printable_ascii: Bool,
 }
 
+pub spec fn Snippet.has_text(self, text: [u8]) -> Bool {
+  @size == text.size and every at in 0..8 { at >= @size or text[at] == u8.wrap(@bytes >> (8 * at)) }
+}
+
 pub fn Snippet.of(text: [u8]) -> Snippet? {
+  claim if result is some(short) { short.has_text(text) }
+
   if text.size > 8 { return none }
 
   is_printable_ascii = text.all(byte => ' ' <= byte < 0x7f)
@@ -13,6 +19,11 @@ pub fn Snippet.of(text: [u8]) -> Snippet? {
 }
 
 pub inline fn Snippet.add_to(self, edit out: List<u8>) {
+  claim (old out).is_prefix_of(out)
+  claim every text: List<u8> {
+    if @has_text(text) { out == old out + text }
+  }
+
   end = out.size + @size
   out.put_le64(@bytes)
   out.truncate(end)
