@@ -258,8 +258,15 @@ pub fn Alphabet.add_spelling(self, letters: [Letter], edit out: List<u8>) {
 }
 
 pub fn Alphabet.spelling_of(self, letters: [Letter]) -> Text {
+  claim result == @spelled(letters)
+
   var spelling = ""
-  for letter in letters { spelling.push_char(@chars[letter]) }
+  for at, letter in letters {
+    invariant spelling == @spelled(letters[..at])
+
+    spelling.push_char(@chars[letter])
+  }
+
   spelling
 }
 

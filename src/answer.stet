@@ -74,7 +74,8 @@ fn ascii_in_case(spelling: Str, case: Case) -> Text {
 
 // Returns the characters that were skipped.
 fn guess_by_rules(opened: Dictionary, spelling: Str, edit word: Word) -> Text {
-  claim word.is_whole()
+  // So a guess by the rules has no exceptions.
+  claim word.is_whole() and word.readings == opened.model.rules.predict(word.letters)
 
   var skipped = ""
   word.letters.clear()

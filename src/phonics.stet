@@ -142,6 +142,11 @@ pub fn Verdict.is_exception(self) -> Bool { @actual != @predicted }
 
 pub fn Rules.verdicts(self, letters: [Letter], variant: [Reading]) -> List<Verdict> {
   require variant.size == letters.size
+  claim result.size == letters.size
+  claim every at, verdict in result {
+    verdict
+      == Verdict { letter: letters[at], predicted: @predict(letters)[at], actual: variant[at] }
+  }
 
   predicted = @predict(letters)
   List.filled_by(letters.size, at => {

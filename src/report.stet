@@ -147,31 +147,75 @@ inline fn add_basis(separator: u8, known: Model, word: Word, source: Source, edi
 fn add_explanation(opened: Dictionary, spelling: Str, edit word: Word, edit out: List<u8>) {
   claim (old out).is_prefix_of(out)
 
-  known = opened.model
+  // Each of the answer's pronunciations is explained once, in order.
+  claim before explain(known, asked, source, explained, number, _) {
+    identical(known, opened.model)
+      and asked == spelling
+      and answer.is_answer(opened, spelling, source, explained)
+      and number == explain.calls.size
+  }
+
+  claim if succeeds { explain.calls.size == word.variant_count }
+
   source = answer.look_up(opened, spelling, edit word)
   for number in 0..word.variant_count {
-    invariant (old out).is_prefix_of(out)
+    invariant (old out).is_prefix_of(out) and explain.calls.size == number
 
-    verdicts = known.rules.verdicts(word.letters, word.variant(number))
-    exception_count = verdicts.count(verdict => verdict.is_exception())
-    add_safely(spelling, edit out)
-    out.extend(" (")
-    out.extend(mark(source))
-    add_basis(' ', known, word, source, edit out)
-    out.extend(", ")
-    out.extend_number(exception_count, 10)
-    out.extend(if exception_count == 1 { " exception): " } else { " exceptions): " })
-    known.readings.add_sounds(word.letters, word.variant(number), edit out)
-    out.push('\n')
-    match ascii_name_width(known, verdicts) {
-      some(width) => add_ascii_table(known, verdicts, width, edit out)
-      none => add_indented(letter_table(known, verdicts), edit out)
-    }
+    explain(opened.model, spelling, source, word, number, edit out)
+  }
+}
+
+inline fn explain(
+  known: Model,
+  spelling: Str,
+  source: Source,
+  word: Word,
+  number: Size,
+  edit out: List<u8>,
+) {
+  claim (old out).is_prefix_of(out)
+
+  // The heading counts the readings that aren't what the rules predict, and the table shows them.
+  claim if succeeds {
+    judged = known.rules.verdicts(word.letters, word.variant(number))
+    start = old out + heading(
+      known,
+      spelling,
+      source,
+      word,
+      number,
+      judged.count(verdict => verdict.actual != verdict.predicted),
+    )
+    start.is_prefix_of(out) and is_table(known, judged, out[start.size..])
+  }
+
+  verdicts = known.rules.verdicts(word.letters, word.variant(number))
+  exception_count = verdicts.count(verdict => verdict.is_exception())
+  add_safely(spelling, edit out)
+  out.extend(" (")
+  out.extend(mark(source))
+  add_basis(' ', known, word, source, edit out)
+  out.extend(", ")
+  out.extend_number(exception_count, 10)
+  out.extend(if exception_count == 1 { " exception): " } else { " exceptions): " })
+  known.readings.add_sounds(word.letters, word.variant(number), edit out)
+  out.push('\n')
+  prove out == old out + heading(known, spelling, source, word, number, exception_count)
+  add_table(known, verdicts, edit out)
+}
+
+inline fn add_table(known: Model, verdicts: [Verdict], edit out: List<u8>) {
+  claim (old out).is_prefix_of(out)
+  claim if succeeds { is_table(known, verdicts, out[old out.size..]) }
+
+  match ascii_name_width(known, verdicts) {
+    some(width) => add_ascii_table(known, verdicts, width, edit out)
+    none => add_indented(unicode.format_table(table_rows(known, verdicts), []), edit out)
   }
 }
 
 fn add_indented(text: Str, edit out: List<u8>) {
-  claim out == old out + text.lines().flat_map(line => "  ".bytes + line.bytes + ['\n'])
+  claim out == old out + indented(text)
 
   for line in text.lines() { out.extend("  {line}\n") }
 }
@@ -179,9 +223,13 @@ fn add_indented(text: Str, edit out: List<u8>) {
 const silent_name = "(silent)"
 const exception_note = "<- the rules say "
 
-fn letter_table(known: Model, verdicts: [Verdict]) -> Text {
+fn table_rows(known: Model, verdicts: [Verdict]) -> List<List<Text>> {
+  claim if succeeds { are_rows(known, verdicts, result) }
+
   var rows = List<List<Text>>()
-  for verdict in verdicts {
+  for done, verdict in verdicts {
+    invariant are_rows(known, verdicts[..done], rows)
+
     var row: List<Text> = [
       known.alphabet.spelling_of([verdict.letter]),
       reading_name(known, verdict.letter, verdict.actual),
@@ -194,16 +242,22 @@ fn letter_table(known: Model, verdicts: [Verdict]) -> Text {
     rows.push(row)
   }
 
-  unicode.format_table(rows, [])
+  rows
 }
 
 fn reading_name(known: Model, letter: Letter, reading: Reading) -> Text {
+  claim if succeeds { result == name_of(known, letter, reading) }
+
   sounds = known.readings.sounds(letter, reading).text
   if sounds.is_empty() { silent_name } else { sounds }
 }
 
 // Returns the width of the readings' column, or none unless each cell is short and plain ASCII.
 fn ascii_name_width(known: Model, verdicts: [Verdict]) -> Size? {
+  claim if succeeds and result is not none {
+    every verdict in verdicts { known.alphabet.chars.get(verdict.letter) is some('!'..='~') }
+  }
+
   var width = 0
   for verdict in verdicts {
     if known.alphabet.chars[verdict.letter] is not '!'..='~' { return none }
@@ -217,6 +271,8 @@ fn ascii_name_width(known: Model, verdicts: [Verdict]) -> Size? {
 const short_silent_name = Snippet.of(silent_name)
 
 inline fn short_name(known: Model, letter: Letter, reading: Reading) -> Snippet? {
+  claim if succeeds and result is some(short) { short.has_text(name_of(known, letter, reading)) }
+
   sounds = try known.readings.sounds(letter, reading).snippet
   if sounds.size == 0 {
     short_silent_name
@@ -227,12 +283,19 @@ inline fn short_name(known: Model, letter: Letter, reading: Reading) -> Snippet?
   }
 }
 
-// Lays the rows out as `letter_table` would.
+// Lays the rows out as `unicode.format_table` would.
 fn add_ascii_table(known: Model, verdicts: [Verdict], width: Size, edit out: List<u8>) {
-  claim (old out).is_prefix_of(out)
+  proved require every verdict in verdicts {
+    known.alphabet.chars.get(verdict.letter) is some('!'..='~')
+  }
 
-  for verdict in verdicts {
-    invariant (old out).is_prefix_of(out)
+  claim (old out).is_prefix_of(out)
+  claim if succeeds {
+    out == old out + verdicts.flat_map(verdict => ascii_row(known, verdict, width))
+  }
+
+  for done, verdict in verdicts {
+    invariant out == old out + verdicts[..done].flat_map(each => ascii_row(known, each, width))
 
     out.extend([' ', ' ', u8(Int(known.alphabet.chars[verdict.letter])), ' ', ' '])
     actual = short_name(known, verdict.letter, verdict.actual) else panic("it was measured")

@@ -153,3 +153,16 @@ test "words are answered as the plain version answers them" (size: u8, others: L
     for style in Style.all { _ = lines_in(style, opened, spelling) }
   }
 }
+
+// The claims compare readings by their numbers, but a reader only sees their sounds.
+test "an exception never has the sound that the rules say" (lines: List<Line>) {
+  text = concat([helpers.text_of(lines), "ab B AH0\nba B AH0\nabab AH0 B B AH0\n"])
+  file = packer.pack(word_list.parse(text))
+  opened = dictionary.open(file)
+  for entry in helpers.parsed(text) {
+    for row in explanation_lines(opened, entry.spelling) {
+      (cells, some(predicted)) = row.cut_text(exception_note) else continue
+      expect cells.words().list()[1..] != predicted.words().list()
+    }
+  }
+}
