@@ -57,12 +57,16 @@ pub fn open(file: [u8]) -> Dictionary {
 }
 
 pub fn Dictionary.add_shortcuts(edit self) {
+  claim @blocks == old @blocks and @model.has_trees_of(old @model)
+
   if @index is none { @model.add_shortcuts() }
 }
 
 // Decodes every word now, so that a lookup needn't decode any. If a block is damaged, lookups go on
 // searching, so that only those that reach it fail.
 pub fn Dictionary.add_index(edit self) {
+  claim @blocks == old @blocks and @model.has_trees_of(old @model)
+
   @add_shortcuts()
   @index = some(@decode_all()) catch _ { none }
 }

@@ -53,6 +53,16 @@ pub type Forest {
 
 pub spec fn Forest.tree_count(self) -> Int { @roots.size }
 
+// Whether the two differ only in their shortcuts.
+pub spec fn Forest.has_trees_of(self, other: Forest) -> Bool {
+  @stored == other.stored
+    and @branches == other.branches
+    and @roots.size == other.roots.size
+    and every at, root in @roots {
+      root.link == other.roots[at].link and root.outcome_width == other.roots[at].outcome_width
+    }
+}
+
 // A link has a bit's position in 31 bits.
 const max_bit_count = 1 << 31
 
@@ -73,15 +83,17 @@ const max_masked_trees = 128
 
 // Makes predictions several times quicker, which pays if there will be many thousands of them.
 pub fn Forest.add_shortcuts(edit self) {
-  claim @tree_count() == (old self).tree_count()
+  claim @has_trees_of(old self)
 
   if not @shortcuts.is_empty() { return }
 
   sizes = branch_counts(@branches)
   spec end = 8 * (@stored.size - 8)
   for tree in 0..@roots.size {
-    invariant @roots.size == old @roots.size
-      and every at, root in @roots { root.link == (old @roots)[at].link }
+    invariant @roots.size == old @roots.size and every at, root in @roots {
+      root.link == (old @roots)[at].link and root.outcome_width == (old @roots)[at].outcome_width
+    }
+
     invariant every done in 0..tree { is_shortcut(@shortcuts, @roots[done], @branches, end) }
 
     // The branches with the most below them are the likeliest to be reached.

@@ -27,6 +27,15 @@ pub type Model {
   claim @rules.letter_count() == @alphabet.chars.size
   claim @has_another.tree_count() == 1
 
+// Whether the two differ only in their shortcuts.
+pub spec fn Model.has_trees_of(self, other: Model) -> Bool {
+  identical(@alphabet, other.alphabet)
+    and @readings == other.readings
+    and @speller.has_trees_of(other.speller)
+    and @rules.has_trees_of(other.rules)
+    and @has_another.has_trees_of(other.has_another)
+}
+
 // Returns the model, and the words in its terms.
 pub fn learn(list: WordList) -> (Model, Corpus) {
   known = alphabet.learn(list)
@@ -78,6 +87,8 @@ fn variant_context(letters: [Letter], done: Size) -> Context {
 
 // See `Forest.add_shortcuts`.
 pub fn Model.add_shortcuts(edit self) {
+  claim @has_trees_of(old self)
+
   @speller.add_shortcuts()
   @rules.add_shortcuts()
   @has_another.add_shortcuts()

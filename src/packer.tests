@@ -1,4 +1,3 @@
-import ./corpus { block_size }
 import ./helpers
 
 fn survives(text: Str) -> Bool {

@@ -35,6 +35,10 @@ pub inline fn Word.variant(self, number: Size) -> [Reading] {
 pub type Rules { trees: Forest, repeats: Forest }
   claim @repeats.tree_count() == 1
 
+pub spec fn Rules.has_trees_of(self, other: Rules) -> Bool {
+  @trees.has_trees_of(other.trees) and @repeats.has_trees_of(other.repeats)
+}
+
 pub spec fn Rules.letter_count(self) -> Int { @trees.tree_count() }
 
 // A tree can ask about this many letters on either side. The nearest come first, so that they win
@@ -120,6 +124,8 @@ simd fn add_repeat_samples(trees: Forest, words: Corpus, block: Size, edit found
 }
 
 pub fn Rules.add_shortcuts(edit self) {
+  claim @has_trees_of(old self)
+
   @trees.add_shortcuts()
   @repeats.add_shortcuts()
 }

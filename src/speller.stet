@@ -17,6 +17,10 @@ const stop: Outcome = 0
 pub type Speller { pub readonly letter_count: Size, trees: Forest }
   claim @trees.tree_count() == Edit.all.size * (min(@letter_count, 255) + 1)
 
+pub spec fn Speller.has_trees_of(self, other: Speller) -> Bool {
+  @letter_count == other.letter_count and @trees.has_trees_of(other.trees)
+}
+
 pub spec fn Speller.knows(self, letters: [Letter]) -> Bool {
   every letter in letters { letter < @letter_count }
 }
@@ -123,7 +127,11 @@ simd fn add_samples(words: Corpus, block: Size, edit found: Samples) {
   })
 }
 
-pub fn Speller.add_shortcuts(edit self) { @trees.add_shortcuts() }
+pub fn Speller.add_shortcuts(edit self) {
+  claim @has_trees_of(old self)
+
+  @trees.add_shortcuts()
+}
 
 pub fn Speller.encode(self, edit encoder: Encoder, word: Listed) {
   each_step(word, (at, context, outcome) => {

@@ -33,7 +33,13 @@ pub fn without_byte_order_mark(text: [u8]) -> [u8] { text.strip_prefix("\u{feff}
 pub data Line { spelling: [u8], sounds: [u8] }
 
 // Whether the line has these sounds, which have one space between them.
+pub spec fn Line.says(self, sounds: [u8]) -> Bool {
+  sounds == @sounds or sounds.parts(' ') == @sounds.word_list()
+}
+
 pub inline fn Line.has_sounds(self, sounds: [u8]) -> Bool {
+  claim result == @says(sounds)
+
   sounds == @sounds or sounds.split(' ').list() == @sounds.words().list()
 }
 
@@ -41,13 +47,28 @@ pub inline fn Line.has_sounds(self, sounds: [u8]) -> Bool {
 pub type WordList {
   pub readonly lines: List<Line>,
   pub readonly word_count: Size,
-  is_first: List<Bool>,
+  pub readonly is_first: List<Bool>,
+}
+  claim @is_first.size == @lines.size and @word_count == @is_first.count(first => first)
+  claim every at, first in @is_first {
+    first == (at == 0 or @lines[at].spelling != @lines[at - 1].spelling)
+  }
+
+// Whether these are the lines of one word: a run with the same spelling, which can't be longer.
+pub spec fn WordList.has_word_at(self, first: Int, end: Int) -> Bool {
+  0 <= first < end <= @lines.size
+    and @is_first[first]
+    and (every at in first + 1..end { not @is_first[at] })
+    and (end == @lines.size or @is_first[end])
 }
 
 pub fn WordList.starts_word(self, line: Size) -> Bool { @is_first[line] }
 
 // Returns this line, and those after it that have the same spelling.
 pub inline fn WordList.lines_of_word(self, first: Size) -> [Line] {
+  claim result == @lines[first..first + result.size]
+  claim if @is_first[first] { @has_word_at(first, first + result.size) }
+
   var end = first + 1
   while @is_first.get(end) == false { end += 1 }
   @lines[first..end]

@@ -49,3 +49,14 @@ spec fn is_shortcut(
     }
   }
 }
+
+// Nothing but `predict` follows the shortcuts.
+pub proof fn shortcuts_change_no_prediction(
+  quick: Forest,
+  plain: Forest,
+  number: Size,
+  context: Context,
+) {
+  require quick.has_trees_of(plain), number < plain.tree_count()
+  claim quick.predict(number, context) == plain.predict(number, context)
+}
