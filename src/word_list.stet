@@ -6,6 +6,8 @@
 //   ice cream<TAB>AY1 S K R IY2 M
 //
 // If a line has a tab, its spelling ends there, and # is a sound like any other.
+part proofs/word_list
+
 import parallel
 import ./sorting
 
@@ -49,6 +51,7 @@ pub type WordList {
   pub readonly word_count: Size,
   pub readonly is_first: List<Bool>,
 }
+  claim is_sorted(@lines)
   claim @is_first.size == @lines.size and @word_count == @is_first.count(first => first)
   claim every at, first in @is_first {
     first == (at == 0 or @lines[at].spelling != @lines[at - 1].spelling)
@@ -90,21 +93,45 @@ pub fn parse(input: [u8], piece_size: Size = 1 << 16) -> WordList {
     (at, edit part) => parse_piece(pieces[at], bounds[at], edit part),
   )
   lines.retain(line => not line.spelling.is_empty())
-  if parallel
-      .filled_by(lines.size, at => at > 0 and lines[at].spelling < lines[at - 1].spelling)
-      .has(true) {
-    order = sorting.sorted_indexes(
-      lines.size,
-      at => lines[at].spelling.load_le64_padded().swap_bytes(),
-      (a, b) => lines[a].spelling < lines[b].spelling,
-    )
-
-    lines = parallel.map(order, at => lines[at])
-  }
-
+  lines = sorted_by_spelling(lines)
   is_first =
     parallel.filled_by(lines.size, at => at == 0 or lines[at].spelling != lines[at - 1].spelling)
   WordList { lines, word_count: is_first.count(first => first), is_first }
+}
+
+fn sorted_by_spelling(take lines: List<Line>) -> List<Line> {
+  claim is_sorted(result)
+  claim every spelling: List<u8> { lines_for(result, spelling) == lines_for(lines, spelling) }
+
+  is_early =
+    parallel.filled_by(lines.size, at => at > 0 and lines[at].spelling < lines[at - 1].spelling)
+  if not is_early.has(true) { return lines }
+
+  order = sorting.sorted_indexes(
+    lines.size,
+    at => lines[at].spelling.load_le64_padded().swap_bytes(),
+    (a, b) => lines[a].spelling < lines[b].spelling,
+  )
+
+  // The check on a pack starts from these lines, so it wouldn't notice if two had changed places.
+  is_in_place =
+    parallel.filled_by(order.size, at => at == 0 or goes_before(lines, order[at - 1], order[at]))
+  if is_in_place.has(false) { panic("the sort is stable") }
+
+  prove every at in 1..order.size { goes_before(lines, order[at - 1], order[at]) } by {
+    prove is_in_place[at]
+  }
+
+  sorted = parallel.map(order, at => lines[at])
+  prove every spelling: List<u8> { lines_for(sorted, spelling) == lines_for(lines, spelling) } by {
+    order_is_kept(lines, order, sorted, spelling)
+  }
+
+  sorted
+}
+
+inline fn goes_before(lines: [Line], a: Size, b: Size) -> Bool {
+  if a < b { lines[a].spelling <= lines[b].spelling } else { lines[a].spelling < lines[b].spelling }
 }
 
 // Cuts text after a line break, about every `size` bytes.
