@@ -180,6 +180,12 @@ const control = ascii_set_where(byte => (byte < ' ' and byte != '\t') or byte ==
 
 // Returns none for a blank line or a comment.
 inline fn parse_line(bytes: [u8], is_ordinary: Bool) -> Line? {
+  proved require not is_ordinary or is_plain(bytes)
+  claim succeeds == is_acceptable(bytes)
+  claim if succeeds { (result is none) == is_ignored(bytes) }
+  claim if succeeds and result is some(line) { is_read_as(bytes, line) and line.spelling.size > 0 }
+
+  proof if is_ordinary { plain_line_needs_no_check(bytes) }
   trimmed = bytes.trim()
   if trimmed.is_empty() or trimmed.starts_with(";;;") { return none }
 
@@ -192,6 +198,11 @@ inline fn parse_line(bytes: [u8], is_ordinary: Bool) -> Line? {
 
 // Returns a line's spelling, and its sounds without any comment.
 fn checked_cut(bytes: [u8]) -> ([u8], [u8]?) {
+  claim succeeds == is_clean(bytes)
+  claim if succeeds {
+    result.0 == numbered_spelling_in(bytes) and (result.1 else []).trim() == sounds_in(bytes)
+  }
+
   line = bytes.strip_suffix("\r") else bytes
   if line.utf8() is none { fail Problem.not_utf8 }
   if line.find_in(control) is not none { fail Problem.control_character }
@@ -202,13 +213,30 @@ fn checked_cut(bytes: [u8]) -> ([u8], [u8]?) {
 }
 
 fn without_comment(sounds: [u8]) -> [u8] {
+  claim result == before_comment(sounds)
+
   if sounds == "#" or sounds.starts_with("# ") { return sounds[..0] }
-  if sounds.cut_bytes(" # ") is (before, some(_)) { return before }
+  if sounds.cut_bytes(" # ") is (before, some(_)) {
+    prove is_lone_hash(sounds, before.size + 1)
+    prove every at in 0..=before.size { not is_lone_hash(sounds, at) } by {
+      prove not appears_at(sounds, " # ".bytes, at - 1)
+    }
+
+    return before
+  }
+
+  prove every at in 0..sounds.size - 1 { not is_lone_hash(sounds, at) } by {
+    prove not appears_at(sounds, " # ".bytes, at - 1)
+  }
+
+  prove is_lone_hash(sounds, sounds.size - 1) == sounds.ends_with(" #")
   sounds.strip_suffix(" #") else sounds
 }
 
 // Turns "read(2)" into "read".
 inline fn without_variant_number(spelling: [u8]) -> [u8] {
+  claim result == unnumbered(spelling)
+
   unclosed = spelling.strip_suffix(")") else return spelling
   (word, some(digits)) = unclosed.cut_last('(') else return spelling
   is_number = not digits.is_empty() and digits.all(byte => byte.is_digit())

@@ -1,6 +1,92 @@
 // What a word list's text says, and why reading it in pieces and sorting it changes nothing.
 part of word_list
 
+// A blank line or a comment.
+spec fn is_ignored(row: [u8]) -> Bool {
+  row.trim().size == 0 or appears_at(row.trim(), ";;;".bytes, 0)
+}
+
+spec fn is_acceptable(row: [u8]) -> Bool {
+  is_ignored(row)
+    or (is_clean(row) and numbered_spelling_in(row).size > 0 and sounds_in(row).size > 0)
+}
+
+spec fn is_clean(row: [u8]) -> Bool {
+  is_utf8(without_return(row))
+    and every byte in without_return(row) { byte == '\t' or (byte >= ' ' and byte != 0x7f) }
+}
+
+spec fn is_read_as(row: [u8], line: Line) -> Bool {
+  line.spelling == spelling_in(row) and line.sounds == sounds_in(row)
+}
+
+spec fn without_return(row: [u8]) -> [u8] {
+  if row.last() == '\r' { row[..row.size - 1] } else { row }
+}
+
+spec fn spelling_in(row: [u8]) -> [u8] { unnumbered(numbered_spelling_in(row)) }
+
+spec fn numbered_spelling_in(row: [u8]) -> [u8] {
+  body = without_return(row)
+  if body.has('\t') { body.cut('\t').0.trim() } else { body.trim().cut(' ').0 }
+}
+
+spec fn sounds_in(row: [u8]) -> [u8] {
+  body = without_return(row)
+  if body.has('\t') { return (body.cut('\t').1 else []).trim() }
+  before_comment(body.trim().cut(' ').1 else []).trim()
+}
+
+spec fn is_lone_hash(sounds: [u8], at: Int) -> Bool {
+  sounds.get(at) == '#'
+    and (sounds.get(at - 1) else ' ') == ' '
+    and (sounds.get(at + 1) else ' ') == ' '
+}
+
+spec fn before_comment(sounds: [u8]) -> [u8] {
+  at = first_lone_hash(sounds, 0)
+  if at == sounds.size { sounds } else { sounds[..max(at - 1, 0)] }
+}
+
+spec fn first_lone_hash(sounds: [u8], start: Int) -> Int {
+  require 0 <= start <= sounds.size
+  decreases sounds.size - start
+  claim start <= result <= sounds.size and (result == sounds.size or is_lone_hash(sounds, result))
+  claim every at in start..result { not is_lone_hash(sounds, at) }
+
+  if start == sounds.size or is_lone_hash(sounds, start) {
+    start
+  } else {
+    first_lone_hash(sounds, start + 1)
+  }
+}
+
+const blanks = ascii_set(" \t\n\r\u{c}")
+
+spec fn unnumbered(spelling: [u8]) -> [u8] {
+  open = spelling.find_last_where(byte => byte == '(') else return spelling
+  close = spelling.size - 1
+  is_numbered = 0 < open < close - 1
+    and spelling[close] == ')'
+    and every at in open + 1..close { '0' <= spelling[at] <= '9' }
+  if is_numbered { spelling[..open].trim_end_chars(blanks) } else { spelling }
+}
+
+spec fn is_plain(row: [u8]) -> Bool {
+  every byte in without_return(row) { ' ' <= byte < 0x7f and byte != '#' }
+}
+
+proof fn plain_line_needs_no_check(row: [u8]) {
+  require is_plain(row)
+  claim is_clean(row)
+  claim numbered_spelling_in(row) == row.trim().cut(' ').0
+  claim sounds_in(row) == (row.trim().cut(' ').1 else []).trim()
+
+  utf8_ascii(without_return(row))
+  prove row.trim() == without_return(row).trim()
+  prove not row.trim().has('#')
+}
+
 spec fn is_sorted(lines: [Line]) -> Bool {
   every at in 1..lines.size { lines[at - 1].spelling <= lines[at].spelling }
 }
