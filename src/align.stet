@@ -31,6 +31,9 @@ pub fn align(
   spellings: Spellings,
   tuning: Tuning = Tuning {},
 ) -> (List<Text>, List<Run>) {
+  // Without a letter, a line's sounds would have nowhere to go.
+  proved require every line in lines { line.spelling.size > 0 }
+
   count = min(lines.size.ceil_div(tuning.lines_per_share), max_shares)
   var shares = parallel.filled_by(
     count,

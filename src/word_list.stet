@@ -52,6 +52,7 @@ pub type WordList {
   pub readonly is_first: List<Bool>,
 }
   claim is_sorted(@lines)
+  claim every line in @lines { line.spelling.size > 0 }
   claim @is_first.size == @lines.size and @word_count == @is_first.count(first => first)
   claim every at, first in @is_first {
     first == (at == 0 or @lines[at].spelling != @lines[at - 1].spelling)
@@ -79,28 +80,70 @@ pub inline fn WordList.lines_of_word(self, first: Size) -> [Line] {
 
 // Each core reads whole lines, in pieces of about `piece_size` bytes.
 pub fn parse(input: [u8], piece_size: Size = 1 << 16) -> WordList {
-  text = without_byte_order_mark(input)
-  pieces = whole_lines(text, piece_size)
-  var bounds: List<Int> = [0]
-  for count in parallel.map(pieces, piece => line_count(piece)) {
-    bounds.push(bounds[bounds.size - 1] + count)
+  spec rows = rows_in(if appears_at(input, [0xef, 0xbb, 0xbf], 0) { input[3..] } else { input })
+  claim succeeds == are_acceptable(rows)
+
+  // Each spelling has the sounds of just its own rows of the text, in the order that they're typed.
+  claim if succeeds {
+    every spelling: List<u8> {
+      lines_for(result.lines, spelling).map(line => line.sounds)
+        == sounds_typed(entry_rows(rows), spelling)
+    }
   }
 
-  var lines = List.filled(bounds[pieces.size], Line { spelling: text[..0], sounds: text[..0] })
-  parallel.parts(
-    edit lines,
-    bounds,
-    (at, edit part) => parse_piece(pieces[at], bounds[at], edit part),
-  )
-  lines.retain(line => not line.spelling.is_empty())
-  lines = sorted_by_spelling(lines)
+  typed = read_lines(without_byte_order_mark(input), piece_size)
+  prove every spelling: List<u8> {
+    lines_for(typed, spelling).map(line => line.sounds) == sounds_typed(entry_rows(rows), spelling)
+  } by {
+    sounds_are_as_typed(entry_rows(rows), typed, spelling)
+  }
+
+  lines = sorted_by_spelling(typed)
   is_first =
     parallel.filled_by(lines.size, at => at == 0 or lines[at].spelling != lines[at - 1].spelling)
   WordList { lines, word_count: is_first.count(first => first), is_first }
 }
 
+fn read_lines(text: [u8], piece_size: Size) -> List<Line> {
+  claim succeeds == are_acceptable(rows_in(text))
+  claim if succeeds { are_read_as(rows_in(text), result) }
+
+  pieces = whole_lines(text, piece_size)
+  proof pieces_are_acceptable(pieces)
+  parts = parse_pieces(pieces)
+  var lines = List<Line>()
+  lines.reserve_exact(parts.sum(part => part.size))
+  for done, part in parts {
+    invariant are_read_as(pieces[..done].flat_map(piece => rows_in(piece)), lines)
+
+    proof readings_join(
+      pieces[..done].flat_map(piece => rows_in(piece)),
+      lines,
+      rows_in(pieces[done]),
+      part,
+    )
+    lines.extend(part)
+  }
+
+  lines
+}
+
+fn parse_pieces(pieces: [[u8]]) -> List<List<Line>> {
+  claim succeeds == every piece in pieces { are_acceptable(rows_in(piece)) }
+  claim if succeeds {
+    result.size == pieces.size
+      and every at, piece in pieces { are_read_as(rows_in(piece), result[at]) }
+  }
+
+  counts = parallel.map(pieces, piece => line_count(piece))
+  var firsts: List<Size> = [0]
+  for count in counts { firsts.push(firsts[firsts.size - 1] + count) }
+  parallel.filled_by(pieces.size, at => parse_piece(pieces[at], firsts[at], counts[at]))
+}
+
 fn sorted_by_spelling(take lines: List<Line>) -> List<Line> {
   claim is_sorted(result)
+  claim every line in result { lines.has(line) }
   claim every spelling: List<u8> { lines_for(result, spelling) == lines_for(lines, spelling) }
 
   is_early =
@@ -136,10 +179,15 @@ inline fn goes_before(lines: [Line], a: Size, b: Size) -> Bool {
 
 // Cuts text after a line break, about every `size` bytes.
 pub fn whole_lines(text: [u8], size: Size) -> List<[u8]> {
+  claim result.flat_map(piece => rows_in(piece)) == rows_in(text)
+
   var pieces = List<[u8]>(), rest = text
   while not rest.is_empty() {
+    invariant pieces.flat_map(each => rows_in(each)) + rows_in(rest) == rows_in(text)
+
     least = min(size, rest.size)
     piece = rest.first_items(least + rest[least..].find_or_end('\n') + 1)
+    proof rows_join(piece, rest[piece.size..])
     pieces.push(piece)
     rest = rest[piece.size..]
   }
@@ -151,12 +199,17 @@ pub simd fn line_count(piece: [u8]) -> Size {
   piece.count(byte => byte == '\n') + Int((piece.last() else '\n') != '\n')
 }
 
-// Leaves a blank line or a comment as it is in `lines`.
-simd fn parse_piece(piece: [u8], lines_before: Size, edit lines: [Line]) {
-  from piece
+simd fn parse_piece(piece: [u8], lines_before: Size, row_count: Size) -> List<Line> {
+  claim succeeds == are_acceptable(rows_in(piece))
+  claim if succeeds { are_read_as(rows_in(piece), result) }
 
-  var rest = piece
-  for at, edit line in lines {
+  spec rows = rows_in(piece)
+  var lines = List<Line>(), rest = piece, at: Size = 0
+  lines.reserve_exact(row_count)
+  while not rest.is_empty() {
+    invariant at <= rows.size and rows_in(rest) == rows[at..]
+    invariant are_acceptable(rows[..at]) and are_read_as(rows[..at], lines)
+
     // Most lines have only these bytes, and so needn't be checked again.
     ordinary_size = rest.skip(0, ordinary)
     is_ordinary = rest[ordinary_size..] is ['\n', ..] | ['\r', '\n', ..]
@@ -166,13 +219,18 @@ simd fn parse_piece(piece: [u8], lines_before: Size, edit lines: [Line]) {
       rest.find_or_end('\n')
     }
 
+    prove end == rest.find_or_end('\n')
+    prove at < rows.size and rows[at] == rest[..end]
     parsed = parse_line(rest[..end], is_ordinary) catch problem {
       fail BadLine { number: lines_before + at + 1, problem }
     }
 
-    if parsed is some(found) { line = found }
+    if parsed is some(line) { lines.push(line) }
     rest = rest[min(end + 1, rest.size)..]
+    at += 1
   }
+
+  lines
 }
 
 const ordinary = ascii_set_where(byte => ' ' <= byte < 0x7f and byte != '#')

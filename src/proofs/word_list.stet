@@ -1,6 +1,19 @@
 // What a word list's text says, and why reading it in pieces and sorting it changes nothing.
 part of word_list
 
+// The text between line breaks. The last row needn't end in one.
+spec fn rows_in(text: [u8]) -> [[u8]] {
+  decreases text.size
+
+  if text.size == 0 { return [] }
+  end = text.find_or_end('\n')
+  [text[..end]] + rows_in(text[min(end + 1, text.size)..])
+}
+
+spec fn sounds_typed(rows: [[u8]], spelling: [u8]) -> [[u8]] {
+  rows.filter(row => spelling_in(row) == spelling).map(row => sounds_in(row))
+}
+
 // A blank line or a comment.
 spec fn is_ignored(row: [u8]) -> Bool {
   row.trim().size == 0 or appears_at(row.trim(), ";;;".bytes, 0)
@@ -85,6 +98,53 @@ proof fn plain_line_needs_no_check(row: [u8]) {
   utf8_ascii(without_return(row))
   prove row.trim() == without_return(row).trim()
   prove not row.trim().has('#')
+}
+
+spec fn are_acceptable(rows: [[u8]]) -> Bool {
+  every row in rows { is_acceptable(row) }
+}
+
+spec fn entry_rows(rows: [[u8]]) -> [[u8]] { rows.filter(row => not is_ignored(row)) }
+
+// There's a line for each row that isn't ignored, in order.
+spec fn are_read_as(rows: [[u8]], lines: [Line]) -> Bool {
+  lines.size == entry_rows(rows).size and every at, line in lines {
+    line.spelling.size > 0 and is_read_as(entry_rows(rows)[at], line)
+  }
+}
+
+proof fn readings_join(rows: [[u8]], lines: [Line], more_rows: [[u8]], more_lines: [Line]) {
+  require are_read_as(rows, lines), are_read_as(more_rows, more_lines)
+  claim are_read_as(rows + more_rows, lines + more_lines)
+}
+
+proof fn pieces_are_acceptable(pieces: [[u8]]) {
+  claim are_acceptable(pieces.flat_map(piece => rows_in(piece)))
+    == every piece in pieces { are_acceptable(rows_in(piece)) }
+
+  if pieces.size > 0 { pieces_are_acceptable(pieces[..pieces.size - 1]) }
+}
+
+proof fn rows_join(first: [u8], second: [u8]) {
+  require first.size == 0 or second.size == 0 or first[first.size - 1] == '\n'
+  decreases first.size
+  claim rows_in(first + second) == rows_in(first) + rows_in(second)
+
+  if first.size > 0 and second.size > 0 {
+    spec end = first.find_or_end('\n')
+    prove (first + second).find_or_end('\n') == end
+    prove (first + second)[end + 1..] == first[end + 1..] + second
+    rows_join(first[end + 1..], second)
+  }
+}
+
+proof fn sounds_are_as_typed(rows: [[u8]], lines: [Line], spelling: [u8]) {
+  require lines.size == rows.size, every at, line in lines { is_read_as(rows[at], line) }
+  claim lines_for(lines, spelling).map(line => line.sounds) == sounds_typed(rows, spelling)
+
+  if rows.size > 0 {
+    sounds_are_as_typed(rows[..rows.size - 1], lines[..rows.size - 1], spelling)
+  }
 }
 
 spec fn is_sorted(lines: [Line]) -> Bool {
