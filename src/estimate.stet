@@ -20,13 +20,21 @@ pub data Tally { outcome: Outcome, count: Size }
 // `size` is what the leaf occupies, and `coded` is what its samples take when it codes them.
 pub data Fit { leaf: Leaf, size: Cost, coded: Cost }
 
+pub spec fn Fit.has_true_size(self, layout: Layout) -> Bool {
+  @size == layout.stored_leaf_size(@leaf.size) * one_bit
+}
+
 // Returns a leaf that lists the commonest outcomes, and as many of them as is cheapest in all.
 pub fn fit_leaf(tallies: [Tally], layout: Layout) -> Fit {
   require tallies.size > 0
+  claim result.has_true_size(layout)
 
   var choices = List<Choice>(), unlisted = tallies.sum(tally => tally.count), answers = 0
   var best_count = 0, best_size = 0, best_coded = 0
   for tally in tallies.sorted_by(tally => -tally.count) {
+    invariant 0 <= best_count <= choices.size
+      and (best_count == 0 or best_size == layout.stored_leaf_size(best_count) * one_bit)
+
     unlisted -= tally.count
     (confidence, cost) = best_confidence(tally.count, unlisted)
     choices.push(Choice { outcome: tally.outcome, confidence })

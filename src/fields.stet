@@ -35,7 +35,7 @@ pub fn get_bits(edit reader: bits.Reader, width: Width) -> u32 {
   u32(reader.unsigned(width) catch _ { fail Damaged.malformed })
 }
 
-pub fn put_flag(edit writer: bits.Writer, flag: Bool) { writer.put(Int(flag), 1) }
+pub fn put_flag(edit writer: bits.Writer, flag: Bool) { put_bits(edit writer, Int(flag), 1) }
 
 pub fn get_flag(edit reader: bits.Reader) -> Bool { get_bits(edit reader, 1) == 1 }
 

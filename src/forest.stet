@@ -314,17 +314,22 @@ fn put_tree(edit writer: bits.Writer, tree: Tree) {
 }
 
 fn put_node(edit writer: bits.Writer, layout: Layout, node: Node) {
+  // Pruning goes by this size.
+  claim fields.written(writer) == fields.written(old writer) + layout.stored_size(node)
+
   fields.put_flag(edit writer, node is :branch(_, _, _))
   match node {
     :branch(question, yes, no) => {
-      writer.put(question.feature, fields.width_for(layout.feature_widths.size))
-      writer.put(question.value, layout.feature_widths[question.feature])
+      fields.put_bits(edit writer, question.feature, fields.width_for(layout.feature_widths.size))
+      fields.put_bits(edit writer, question.value, layout.feature_widths[question.feature])
       put_node(edit writer, layout, yes)
       put_node(edit writer, layout, no)
     }
     :leaf(leaf) => for rank, choice in leaf {
-      writer.put(choice.outcome, layout.outcome_width)
-      writer.put(choice.confidence, confidence_width)
+      invariant fields.written(writer) == fields.written(old writer) + layout.stored_leaf_size(rank)
+
+      fields.put_bits(edit writer, choice.outcome, layout.outcome_width)
+      fields.put_bits(edit writer, choice.confidence, confidence_width)
       fields.put_flag(edit writer, rank + 1 < leaf.size)
     }
   }

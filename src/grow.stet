@@ -15,10 +15,12 @@ pub fn learn(
   outcome_count = if tallies.last() is some(last) { Int(last.outcome) + 1 } else { 0 }
   layout = Layout { feature_widths, outcome_width: fields.width_for(outcome_count) }
   (pruned, _) = prune.prune(grow(contexts, tallies, layout))
-  Tree { layout, root: pruned.without_estimates() }
+  Tree { layout, root: pruned.without_estimates(proof_only(layout)) }
 }
 
 fn grow(take contexts: List<Context>, tallies: [Tally], layout: Layout) -> Draft {
+  claim prune.has_true_sizes(result, layout)
+
   // Even a tree that's never used has to predict something.
   if tallies.is_empty() {
     return :leaf(estimate.fit_leaf([Tally { outcome: 0, count: 0 }], layout))
@@ -40,6 +42,9 @@ fn best_branch(
   limit: Int,
   questions_left: u8,
 ) -> (Draft?, Cost) {
+  claim samples.layout == old samples.layout
+  claim if result.0 is some(branch) { prune.has_true_sizes(branch, samples.layout) }
+
   as_leaf = group.costs.as_leaf
   to_beat = min(as_leaf, limit)
   if group.costs.branch_floor >= to_beat or questions_left == 0 { return (none, as_leaf) }

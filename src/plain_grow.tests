@@ -16,7 +16,7 @@ pub fn learn(samples: [Sample], feature_widths: FeatureWidths) -> Tree {
 
   var grower = Grower { layout }
   (pruned, _) = prune.prune(grower.grow(edit sorted, max_questions))
-  Tree { layout, root: pruned.without_estimates() }
+  Tree { layout, root: pruned.without_estimates(proof_only(layout)) }
 }
 
 // Every possible question has a slot in the grower's tables.

@@ -1,6 +1,6 @@
 // Cuts a grown tree back to the branches that pay for themselves.
-import ./estimate { Cost, Fit }
-import ./tree { Node, Question }
+import ./estimate { Cost, Fit, one_bit }
+import ./tree { Layout, Node, Question }
 
 // `size` is what the question occupies, and `unsplit` is the leaf that could stand in its place.
 pub data Split { question: Question, size: Cost, unsplit: Fit }
@@ -33,6 +33,17 @@ pub spec fn every_branch_pays(draft: Draft) -> Bool {
   saved > occupied(draft) and every_branch_pays(yes) and every_branch_pays(no)
 }
 
+// Whether each size in a draft is what its node would take in a file.
+pub spec fn has_true_sizes(draft: Draft, layout: Layout) -> Bool {
+  match draft {
+    :leaf(fit) => fit.has_true_size(layout)
+    :branch(split, yes, no) => split.size == layout.stored_question_size(split.question) * one_bit
+      and split.unsplit.has_true_size(layout)
+      and has_true_sizes(yes, layout)
+      and has_true_sizes(no, layout)
+  }
+}
+
 // Whether `cut` is `grown`, with any number of its branches replaced by their leaves.
 pub spec fn is_pruning_of(cut: Draft, grown: Draft) -> Bool {
   :branch(split, yes, no) = grown else return cut == grown
@@ -48,6 +59,9 @@ pub fn prune(grown: Draft) -> (Draft, Cost) {
   claim every_branch_pays(result.0)
   claim is_pruning_of(result.0, grown)
   claim result.1 == total(result.0)
+  claim every layout: Layout {
+    if has_true_sizes(grown, layout) { has_true_sizes(result.0, layout) }
+  }
 
   // Nothing useful is cut: no other pruning is smaller, and nor is the whole tree.
   claim every other: Draft {
@@ -67,13 +81,16 @@ pub fn prune(grown: Draft) -> (Draft, Cost) {
   }
 }
 
-pub fn Draft.without_estimates(self) -> Node {
+pub fn Draft.without_estimates(self, layout: ProofOnly<Layout>) -> Node {
   // This is how a draft becomes a tree that can be stored, so none escapes pruning.
-  proved require every_branch_pays(self)
+  proved require every_branch_pays(self), has_true_sizes(self, layout)
+
+  // So what a branch pays for is the bits that are written.
+  claim occupied(self) == layout.stored_size(result) * one_bit
 
   match self {
     :leaf(fit) => :leaf(fit.leaf)
     :branch(split, yes, no) =>
-      :branch(split.question, yes.without_estimates(), no.without_estimates())
+      :branch(split.question, yes.without_estimates(layout), no.without_estimates(layout))
   }
 }

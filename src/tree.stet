@@ -60,6 +60,23 @@ pub fn Layout.leaf_size(self, choice_count: Size) -> Size {
   1 + choice_count * (@outcome_width + confidence_width + 1)
 }
 
+// The bits that a node and all below it take in a file.
+pub spec fn Layout.stored_size(self, node: Node) -> Int {
+  match node {
+    :leaf(leaf) => @stored_leaf_size(leaf.size)
+    :branch(question, yes, no) =>
+      @stored_question_size(question) + @stored_size(yes) + @stored_size(no)
+  }
+}
+
+pub spec fn Layout.stored_leaf_size(self, choice_count: Int) -> Int {
+  1 + choice_count * (@outcome_width + 5)
+}
+
+pub spec fn Layout.stored_question_size(self, question: Question) -> Int {
+  1 + @index_width() + (@feature_widths.get(question.feature) else 0)
+}
+
 fn Layout.index_width(self) -> Width { fields.width_for(@feature_widths.size) }
 
 // No leaf is behind more questions than this, which bounds a lookup's time and stack.
