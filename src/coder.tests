@@ -32,12 +32,11 @@ test "a long message reads back, and is within a thousandth of its ideal size" {
 }
 
 test "an interval that's squeezed around a byte's edge still reads back" (chance: Chance) {
-  var interval = Interval {}, answers = List<(Bool, Chance)>()
+  var encoder = Encoder.new(), answers = List<(Bool, Chance)>()
   for _ in 0..200 {
-    boundary = interval.boundary(chance)
-    answer = boundary >= 0x8000_0000
+    answer = encoder.interval.boundary(chance) >= 0x8000_0000
     answers.push((answer, chance))
-    interval = interval.narrowed(boundary, answer, _ => {})
+    encoder.put(answer, chance)
   }
 
   expect reads_back(answers)
