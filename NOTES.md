@@ -21,5 +21,5 @@
 - The rules read each letter of a guess in its commonest case, and drop an accent that they don't know. They skip any other unknown character and say so, which can leave a guess with no sounds.
 - A letter that should be silent and isn't, or the reverse, counts as an exception.
 - Pruning estimates each word's corrections as if it stood alone. In the file, one that repeats its neighbor's usually costs less.
-- `unpack` sorts by spelling. It adds `(1)` to a spelling that really ends in a number in brackets, so that its output packs again.
+- `unpack` sorts by spelling. It adds `(1)` to a spelling that really ends in a number in brackets, and a byte-order mark before a first spelling that really starts with one, so that its output packs again.
 - Lines, and a tree's samples, are counted in 32 bits, so a list of over four billion stops the pack. A file with over 256 MB of trees of one kind is refused as damaged.

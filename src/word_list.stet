@@ -303,7 +303,13 @@ inline fn without_variant_number(spelling: [u8]) -> [u8] {
 
 // Returns lines that `parse` reads back as the same entries.
 pub fn format(entries: [Entry]) -> Text {
-  var text = ""
+  // A byte-order mark at the very start would be dropped, so a spelling's own needs another.
+  var text = if entries.first() is some(first) and first.spelling.starts_with("\u{feff}") {
+    "\u{feff}"
+  } else {
+    ""
+  }
+
   for entry in entries {
     // A spelling that really ends in something like "(2)" needs another number to protect it.
     number = if without_variant_number(entry.spelling) == entry.spelling.bytes { "" } else { "(1)" }

@@ -49,7 +49,20 @@ test "each word gets the pronunciations of its own lines" (lines: List<(Spelling
 }
 
 const scraps: [Str] = [
-  "a", "b", "longer-than-a-key", "é", " ", " ", "  ", " A", " #", "#", "\t", "(2)", ";;;",
+  "\u{feff}",
+  "a",
+  "b",
+  "longer-than-a-key",
+  "é",
+  " ",
+  " ",
+  "  ",
+  " A",
+  " #",
+  "#",
+  "\t",
+  "(2)",
+  ";;;",
 ]
 
 const rare_scraps: [List<u8>] = [['\r'], [0x0c], [0x7f], [0xff], ['\n']]
@@ -81,4 +94,15 @@ test "any text is read as the plain parser reads it" (line_count: u8, piece_size
 
   list = parse(text, piece_size)
   expect helpers.entries_in(list) == expected and list.word_count == expected.size
+}
+
+test "what's unpacked reads back as the same entries" (line_count: u8) {
+  text = List.filled_by(line_count % 4, _ => any_line()).flatten()
+  entries = parsed(text) catch _ { return }
+  expect parsed(format(entries)) == entries
+}
+
+test "so does a first word that starts with a byte-order mark" {
+  entries = parsed("\n\u{feff}a AH")
+  expect entries[0].spelling == "\u{feff}a" and parsed(format(entries)) == entries
 }
