@@ -9,6 +9,8 @@ import ./packer
 import ./report { Report, Style }
 import ./session { Session }
 import ./word_list { BadLine }
+import ./shortcut
+import ./forest
 
 // Packs a pronouncing dictionary into a small file, and looks words up in it.
 type Command =
@@ -40,6 +42,10 @@ claim before io.save(path, _, _) {
 }
 
 claim never uses files except [files.read, io.save]
+
+// A pack is checked with shortcuts, and one word is looked up without. Only a prediction may follow
+// them, since that's what is proved to come out the same.
+claim never uses shortcut.Shortcuts.follow except [forest.Forest.predict]
 
 fn pack(list: Path?, out: Path) {
   if not is_replaceable(out) { fail Refusal.foreign_output }

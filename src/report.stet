@@ -26,6 +26,16 @@ pub fn Report.clear(edit self) { @text.clear() }
 pub fn Report.add(edit self, opened: Dictionary, spelling: Str) {
   claim if fails { @text == old @text }
 
+  // A lookup isn't refused if the word's readings exist, as a pack's check shows that they do.
+  claim every stored: Word {
+    if old @style is :lookup
+        and opened.is_in_order()
+        and opened.lists(spelling, stored)
+        and can_be_said(opened.model, stored) {
+      succeeds
+    }
+  }
+
   // A listed word's lines are marked as listed, and have its stored pronunciations, in order.
   claim every stored: Word {
     if succeeds
@@ -71,6 +81,14 @@ table mark(source: Source) -> Str {
 
 fn add_lookup(opened: Dictionary, spelling: Str, edit word: Word, edit out: List<u8>) {
   claim (old out).is_prefix_of(out)
+  claim every stored: Word {
+    if opened.is_in_order()
+        and opened.lists(spelling, stored)
+        and can_be_said(opened.model, stored) {
+      succeeds
+    }
+  }
+
   claim if succeeds {
     any source: Source {
       answer.is_answer(opened, spelling, source, word)

@@ -20,6 +20,12 @@ spec fn basis(separator: u8, known: Model, word: Word, source: Source) -> [u8] {
   }
 }
 
+spec fn can_be_said(known: Model, word: Word) -> Bool {
+  every number in 0..word.variant_count {
+    known.readings.has_all(word.letters, word.readings_of(number))
+  }
+}
+
 // A line for each of a word's pronunciations, in order.
 spec fn lookup_text(known: Model, spelling: [u8], label: [u8], word: Word, note: [u8]) -> [u8] {
   first_lines(known, spelling, label, word, note, word.variant_count)
