@@ -1,3 +1,4 @@
+import sim
 import ./envelope
 import ./helpers
 import ./packer
@@ -49,5 +50,32 @@ test "a forged file is answered as it would be without an index" {
     sealed = envelope.seal(forged)
     opened = dictionary.open(sealed) catch _ { continue }
     expect session_answers(opened, words, words.size) == plain_answers(opened, words)
+  }
+}
+
+// Returns the text for each word, or none if it's refused.
+fn each_answer(opened: Dictionary, style: Style, words: [Text]) -> List<List<u8>?> {
+  words.map(word => {
+    var answers = Report(style)
+    answers.add(opened, word) catch _ { return none }
+    some(copy answers.text)
+  })
+}
+
+// Building the shortcuts and the index, and printing an answer, aren't proved not to panic.
+test "a file that's forged anywhere is answered the same with an index" (change_count: u8) {
+  entries = copy helpers.parsed(helpers.english)[..70]
+  file = packer.pack(word_list.parse(word_list.format(entries)))
+  words = entries.map(entry => entry.spelling) + ["Bat", "zebra", "é", ""]
+  for _ in 0..10 {
+    var forged = copy envelope.unseal(file)
+    for _ in 0..=change_count % 3 { forged[Sim.below(forged.size)] ^= u8(1 + Sim.below(255)) }
+
+    sealed = envelope.seal(forged)
+    plain = dictionary.open(sealed) catch _ { continue }
+    var indexed = copy plain
+    indexed.add_index()
+    style = sim.one_of(Style.all)
+    expect each_answer(indexed, style, words) == each_answer(plain, style, words)
   }
 }

@@ -28,9 +28,13 @@ lines = [f"{word}\t{sounds}" for word in sorted(listed) for sounds in listed[wor
 
 print(*run("pack", "-", "-o", "packed", lines=lines))
 assert run("unpack", "packed") == lines
-assert run("lookup", "packed", lines=listed) == [
-    f"{word}\tlisted\t{sounds}" for word in listed for sounds in listed[word]
-]
+answers = [f"{word}\tlisted\t{sounds}" for word in listed for sounds in listed[word]]
+assert run("lookup", "packed", lines=listed) == answers
+
+# Arguments are answered by the search, with no index and no shortcuts, unlike the check on a pack.
+spellings = list(listed)
+batches = (spellings[at:at + 20_000] for at in range(0, len(spellings), 20_000))
+assert [line for batch in batches for line in run("lookup", "packed", *batch)] == answers
 
 headings = [line for line in run("explain", "packed", lines=listed) if not line.startswith(" ")]
 assert len(headings) == len(lines)
