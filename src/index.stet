@@ -3,6 +3,8 @@
 //
 // A word's record has its spelling, its letters and its readings, after three bytes with their
 // sizes. The rare word whose numbers don't fit in bytes is kept as it is.
+part proofs/index
+
 import ./numbering
 import ./phonics { Word }
 
@@ -23,30 +25,6 @@ inline fn mixed(hash: u64, bytes: u64) -> u64 {
 }
 
 pub data Spelled { spelling: List<u8>, word: Word }
-
-spec fn is_widened(bytes: [u8], start: Int, numbers: [u32]) -> Bool {
-  0 <= start <= bytes.size - numbers.size
-    and every at in 0..numbers.size { numbers[at] == bytes[start + at] }
-}
-
-spec fn is_record(records: [u8], start: Int, item: Spelled) -> Bool {
-  (size, word) = (item.spelling.size, item.word)
-  numbers = start + header_size + size
-  0 <= start
-    and numbers <= records.size
-    and word.is_whole()
-    and records[start] == size
-    and records[start + 1] == word.letters.size
-    and records[start + 2] == word.variant_count
-    and records[start + header_size..numbers] == item.spelling
-    and is_widened(records, numbers, word.letters)
-    and is_widened(records, numbers + word.letters.size, word.readings)
-}
-
-proof fn record_can_move(before: [u8], records: [u8], behind: [u8], start: Int, item: Spelled) {
-  require is_record(records, start, item)
-  claim is_record(before + records + behind, before.size + start, item)
-}
 
 // Some words' records, which one core gathers.
 pub type Part {
@@ -125,36 +103,6 @@ pub type Index {
   claim is_table(@records, @slots, @contents)
 
 const empty = u32.max_value()
-
-// Each slot that's in use has a record of its contents, and a search for those will get that far.
-spec fn is_table(records: [u8], slots: [u32], contents: [Spelled?]) -> Bool {
-  slots.size > 0 and contents.size == slots.size and every slot in 0..slots.size {
-    if contents[slot] is some(item) {
-      slots[slot] != empty
-        and is_record(records, slots[slot], item)
-        and is_full_between(slots, first_slot(hash_of(item.spelling), slots.size), slot)
-    } else {
-      slots[slot] == empty
-    }
-  }
-}
-
-spec fn no_contents(count: Int) -> [Spelled?] {
-  claim result.size == max(count, 0) and every held in result { held is none }
-
-  if count <= 0 { [] } else { no_contents(count - 1) + [none] }
-}
-
-// Slots wrap around.
-spec fn is_between(start: Int, slot: Int, end: Int) -> Bool {
-  if start <= end { start <= slot < end } else { start <= slot or slot < end }
-}
-
-spec fn is_full_between(slots: [u32], start: Int, end: Int) -> Bool {
-  every slot in 0..slots.size {
-    if is_between(start, slot, end) { slots[slot] != empty }
-  }
-}
 
 inline fn first_slot(hash: u32, count: Size) -> Size {
   claim count == 0 or result < count

@@ -1,5 +1,7 @@
 // Codes a spelling as an edit of the one before it: drop some letters from its end, and add others.
 // Trees predict each step. There's one of each kind for each letter that the word ends in so far.
+part proofs/speller
+
 import cursor/bits
 import ./alphabet { Alphabet, Letter, code_at, code_of }
 import ./coder { Decoder, Encoder }
@@ -25,27 +27,10 @@ pub spec fn Speller.knows(self, letters: [Letter]) -> Bool {
   every letter in letters { letter < @letter_count }
 }
 
-spec fn Speller.has_trees_for(self, ending: Ending) -> Bool { ending.last() <= @letter_count }
-
 fn tree_count(alphabet: Alphabet) -> Size { Edit.all.size * alphabet.code_count() }
 
 // The codes of a spelling's last four letters, with the last in the lowest byte.
 data Ending { codes: u32 = 0 }
-
-// Whether it's the ending of a word's first `size` letters.
-spec fn Ending.is_of(self, word: [Letter], size: Int) -> Bool {
-  @codes
-    == code_before(word, size, 1)
-      + (code_before(word, size, 2) << 8)
-      + (code_before(word, size, 3) << 16)
-      + (code_before(word, size, 4) << 24)
-}
-
-spec fn code_before(word: [Letter], size: Int, back: Int) -> Int {
-  claim 0 <= result <= 255
-
-  if word.get(size - back) is some(letter) { min(letter, 254) + 1 } else { 0 }
-}
 
 inline fn Ending.of(word: [Letter]) -> Ending {
   claim result.is_of(word, word.size)
@@ -224,52 +209,6 @@ pub spec fn Speller.spells(self, start: Decoder, letters: [Letter]) -> Bool {
     and @progress(start, letters) is some(done)
     and @next_letter(done.decoder, done.ending, letters.size) is some(next)
     and next.letter is none
-}
-
-spec fn Speller.is_after(
-  self,
-  start: Decoder,
-  letters: [Letter],
-  decoder: Decoder,
-  ending: Ending,
-) -> Bool {
-  @progress(start, letters) is some(done) and done.decoder == decoder and done.ending == ending
-}
-
-data Progress { decoder: Decoder, ending: Ending, letter: Letter? }
-
-// Returns where decoding has got to after these letters, or none if the block starts otherwise.
-spec fn Speller.progress(self, start: Decoder, letters: [Letter]) -> Progress? {
-  last = letters.last() else return Progress { decoder: start, ending: Ending {}, letter: none }
-  if letters.size > 1 << 48 { return none }
-  done = try @progress(start, letters[..letters.size - 1])
-  next = try @next_letter(done.decoder, done.ending, letters.size - 1)
-  if next.letter == last { next } else { none }
-}
-
-// This is for proofs, which can't call what edits its arguments.
-fn Speller.next_letter(self, take decoder: Decoder, ending: Ending, size: Size) -> Progress? {
-  from decoder
-
-  letter = @decode_letter(edit decoder, ending, ending.context(size, size, 0)) catch _ {
-    return none
-  }
-
-  Progress {
-    decoder,
-    ending: if letter is some(next) { ending.followed_by(code_of(next)) } else { ending },
-    letter,
-  }
-}
-
-proof fn prefix_is_decoded(speller: Speller, start: Decoder, letters: [Letter], size: Int) {
-  claim if speller.progress(start, letters) is not none and 0 <= size <= letters.size {
-    speller.progress(start, letters[..size]) is not none
-  }
-
-  if 0 <= size < letters.size {
-    prefix_is_decoded(speller, start, letters[..letters.size - 1], size)
-  }
 }
 
 // Returns none at the end of the word.
