@@ -31,8 +31,6 @@ pub spec fn Alphabet.spelled(self, letters: [Letter]) -> [u8] {
 fn Alphabet.of(take chars: List<Char>) -> Alphabet? {
   var ascii_ids: [Letter?; 128] = [none; 128], other_ids = Map<Char, Letter>()
   for id, char in chars {
-    invariant numbers_each(chars[..id], ascii_ids, other_ids)
-
     letter = try Letter.of(id)
     if Int(char) < 128 {
       if ascii_ids[Int(char)] is not none { return none }
@@ -194,9 +192,7 @@ pub fn Alphabet.letters_of(self, spelling: Str) -> List<Letter>? {
 pub fn Alphabet.add_spelling(self, letters: [Letter], edit out: List<u8>) {
   claim @has_all(letters) and out == old out + @spelled(letters)
 
-  for at, letter in letters {
-    invariant @has_all(letters[..at]) and out == old out + @spelled(letters[..at])
-
+  for letter in letters {
     char = @chars[letter]
     if Int(char) < 128 { out.push(u8(Int(char))) } else { out.extend("{char}") }
   }

@@ -66,7 +66,6 @@ fn get_ends(edit reader: bits.Reader, count: Size) -> List<Size> {
   ends.reserve_exact(count)
   for done in 0..count {
     invariant ends.size == done and end == (ends.last() else 0)
-    invariant every at, each in ends { each <= end and (at == 0 or ends[at - 1] <= each) }
 
     size = fields.get_bits(edit input, width)
     if size == 0 { fail Damaged.malformed }
@@ -140,7 +139,6 @@ fn Blocks.count_up_to(self, known: Model, wanted: [Letter]) -> Size {
 
     middle = (low + high) / 2
     proof first_word_is_spelled(self, known, middle)
-    prove if @is_in_order(known) { @is_in_place(known, middle * block_size) }
     is_after = known.speller.starts_after(Decoder.new(@bytes_of(middle)), wanted)
     if is_after { high = middle } else { low = middle + 1 }
   }

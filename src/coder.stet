@@ -135,13 +135,6 @@ inline fn Decoder.narrow(edit self, boundary: u32, answer: Bool) {
 
   var ends = @interval.side(boundary, answer)
   while ends.is_settled() {
-    invariant @next >= old @next and @window == window_at(@message, @next - 4)
-    invariant if @next == old @next {
-      ends == (old @interval).side(boundary, answer)
-    } else {
-      @next <= @message.size + lookahead
-    }
-
     invariant if written.admits(@message) {
       ends.following(bytes_before(@message, @next - 4)).settled() == written
     }
@@ -166,8 +159,6 @@ pub fn Decoder.get_plain(edit self, width: Width) -> u32 {
 
   var number = u32(0)
   for bit in reverse 0..width {
-    invariant @room() <= (old self).room()
-
     if @get(certain / 2) { number |= u32(1) << bit }
   }
 

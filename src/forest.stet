@@ -151,25 +151,8 @@ fn describe_top(
   Branch { question, sides } = branches[link / 2]
   first_exit = top.exits.size
   describe_top(branches, sizes, left_out, sides[1], edit top)
-  spec with_yes = top
   top.forks.push(shortcut.Fork { question, first_exit, end_exit: top.exits.size })
-  spec with_fork = top
   describe_top(branches, sizes, left_out, sides[0], edit top)
-  prove every context: Context {
-    every exit in first_exit..with_yes.exits.size {
-      if question.holds(context) and with_yes.takes(context, first_exit, exit) {
-        top.takes(context, first_exit, exit)
-      }
-    }
-  }
-
-  prove every context: Context {
-    every exit in with_yes.exits.size..top.exits.size {
-      if not question.holds(context) and top.takes(context, with_yes.exits.size, exit) {
-        top.takes(context, first_exit, exit)
-      }
-    }
-  }
 }
 
 // One of a leaf's choices, with its bits and their position. The first stands for the leaf.
@@ -255,8 +238,6 @@ pub inline fn Forest.encode(
 
   var choice = leaf
   while choice.outcome() != actual {
-    invariant @has_choice(choice)
-
     if ruled_out != choice.outcome() { encoder.put(false, choice.chance()) }
     if choice.is_last() { return encoder.put_plain(actual, leaf.outcome_width) }
     choice = @choice_after(choice)
@@ -344,9 +325,6 @@ pub fn get(edit reader: bits.Reader, tree_count: Size, feature_widths: FeatureWi
   branches.reserve(min(min(tree_count, 64) * 64, reader.remaining() / 16))
   for done in 0..tree_count {
     invariant roots.size == done and start.position <= reader.position
-    invariant every root in roots {
-      is_link(root.link, branches.size, reader.position - start.position)
-    }
 
     invariant are_linked(branches, branches.size, reader.position - start.position)
 

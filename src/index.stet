@@ -70,9 +70,6 @@ pub fn Part.add(edit self, spelling: [u8], word: Word) {
   add_record(spelling, word, edit @records)
   @places.push(Place { hash: hash_of(spelling), start })
   @placed = proof_only(@placed + [Spelled { spelling, word }])
-  prove every at, place in old @places { is_record(@records, place.start, @placed[at]) } by {
-    record_can_move([], old @records, @records[start..], place.start, @placed[at])
-  }
 }
 
 inline fn add_record(spelling: [u8], word: Word, edit records: List<u8>) {
@@ -185,24 +182,14 @@ fn Index.add(edit self, part: Part) {
 
   base = @add_bytes(part.records)
   for at, place in part.places {
-    invariant @records == old @records + part.records and identical(@oversized, old @oversized)
     invariant every item: Spelled {
       @contents.has(item) == ((old @contents).has(item) or part.placed[..at].has(item))
     }
 
-    proof record_can_move(old @records, part.records, [], place.start, part.placed[at])
     @put(place.hash, base + place.start, proof_only(part.placed[at]))
   }
 
-  spec filled = @contents
   for at, item in part.oversized {
-    invariant @contents == filled
-    invariant every other: Spelled {
-      if @oversized.get(other.spelling) == other.word {
-        (old @oversized).get(other.spelling) == other.word or part.oversized.has(other)
-      }
-    }
-
     invariant every other: Spelled {
       if (old @oversized).has(other.spelling) or part.oversized[..at].has(other) {
         @oversized.has(other.spelling)
@@ -224,13 +211,6 @@ fn Index.add_bytes(edit self, bytes: [u8]) -> u32 {
   if @records.size + bytes.size > empty { fail TooLarge {} }
   start = u32(@records.size)
   @records.extend(bytes)
-  prove every slot, held in @contents {
-    if held is some(item) { is_record(@records, @slots[slot], item) }
-  } by {
-    if held is some(moved) {
-      record_can_move([], old @records, bytes, @slots[slot], moved)
-    }
-  }
 
   start
 }
@@ -245,6 +225,7 @@ inline fn Index.put(edit self, hash: u32, start: u32, item: ProofOnly<Spelled>) 
 
   var slot = first_slot(hash, @slots.size)
   while @slots[slot] != empty {
+    // A search for it will pass over the same slots.
     invariant slot < @slots.size and is_full_between(@slots, first_slot(hash, @slots.size), slot)
 
     slot = next_slot(slot, @slots.size)
@@ -281,7 +262,6 @@ pub fn Index.find(self, spelling: [u8], edit word: Word) -> Bool {
   spec first = first_slot(hash_of(spelling), @slots.size)
   var slot = first_slot(hash_of(spelling), @slots.size)
   while @slots[slot] != empty {
-    invariant slot < @slots.size
     invariant every other, held in @contents {
       if held is some(item) and item.spelling == spelling { not is_between(first, other, slot) }
     }
@@ -311,8 +291,6 @@ inline fn widen(bytes: [u8], count: Size, edit numbers: List<u32>) {
 
   numbers.clear()
   while numbers.size < count {
-    invariant is_widened(bytes, 0, numbers)
-
     next = bytes[numbers.size..numbers.size + stride]
     var wide = [u32(0); stride]
     for k in 0..stride { wide[k] = next[k] }

@@ -114,7 +114,6 @@ fn matches(known: Model, word: Word, list: WordList, first: Size, edit scratch: 
   if not known.alphabet.spell(lines[0].spelling, edit scratch.letters) { return false }
 
   for at, line in lines {
-    invariant known.alphabet.spelled(scratch.letters) == list.lines[first].spelling
     invariant every done in 0..at {
       known.readings.has_all(word.letters, word.readings_of(done))
         and list.lines[first + done].says(

@@ -92,28 +92,13 @@ fn add_lookup(opened: Dictionary, spelling: Str, edit word: Word, edit out: List
   claim if succeeds {
     any source: Source {
       answer.is_answer(opened, spelling, source, word)
-        and out
-          == old out + lookup_text(
-            opened.model,
-            shown(spelling),
-            mark_for(source),
-            word,
-            basis('\t', opened.model, word, source),
-          )
+        and out == old out + answer_lines(opened.model, spelling, source, word, word.variant_count)
     }
   }
 
   source = answer.look_up(opened, spelling, edit word)
   for number in 0..word.variant_count {
-    invariant out
-      == old out + first_lines(
-        opened.model,
-        shown(spelling),
-        mark_for(source),
-        word,
-        basis('\t', opened.model, word, source),
-        number,
-      )
+    invariant out == old out + answer_lines(opened.model, spelling, source, word, number)
 
     add_safely(spelling, edit out)
     out.push('\t')
@@ -177,8 +162,6 @@ fn add_explanation(opened: Dictionary, spelling: Str, edit word: Word, edit out:
 
   source = answer.look_up(opened, spelling, edit word)
   for number in 0..word.variant_count {
-    invariant (old out).is_prefix_of(out) and explain.calls.size == number
-
     explain(opened.model, spelling, source, word, number, edit out)
   }
 }
@@ -245,9 +228,7 @@ fn table_rows(known: Model, verdicts: [Verdict]) -> List<List<Text>> {
   claim if succeeds { are_rows(known, verdicts, result) }
 
   var rows = List<List<Text>>()
-  for done, verdict in verdicts {
-    invariant are_rows(known, verdicts[..done], rows)
-
+  for verdict in verdicts {
     var row: List<Text> = [
       known.alphabet.spelling_of([verdict.letter]),
       reading_name(known, verdict.letter, verdict.actual),

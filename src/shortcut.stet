@@ -71,11 +71,6 @@ pub fn Shortcuts.new(value_width: FeatureWidth) -> Shortcuts {
 
   value_count = 1 << value_width
   excess_bits = 0x0101_0101_0101_0101 * u64(256 - value_count)
-  prove every context: Context {
-    if context & excess_bits == 0 { has_values_below(context, value_count) }
-  } by {
-    cases value_width
-  }
 
   Shortcuts { value_count, excess_bits }
 }
@@ -139,10 +134,6 @@ pub fn Shortcuts.add(edit self, top: Top) -> Shortcut {
     }
   }
 
-  prove every at in 0..min(old @row_count + @value_count, old @rows.size) {
-    @rows[at] == (old @rows)[at]
-  }
-
   prove every value in 0..@value_count { is_row_for(top.forks, value, @rows[first_row + value]) }
   prove every context: Context {
     every exit in 0..max_exits {
@@ -169,16 +160,7 @@ fn rule_out(forks: [Fork], edit rows: [Row]) {
     for value in 0..rows.size {
       invariant every at, row in rows { is_row_for(forks[..done + Int(at < value)], at, row) }
 
-      spec before = rows[value]
       if value != fork.question.value { narrow(edit rows[value][fork.question.feature], kept) }
-      prove every feature in 0..max_features {
-        every exit in 0..max_exits {
-          has_exit(rows[value][feature], exit)
-            == (has_exit(before[feature], exit) and not fork.rules_out(feature, value, exit))
-        }
-      }
-
-      proof row_takes_a_fork(forks, done, value, before, rows[value])
     }
   }
 }

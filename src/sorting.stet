@@ -14,7 +14,6 @@ pub fn sorted_indexes(
 
   var keyed = parallel.filled_by(count, index => Keyed { key: key_of(index), index })
   spec unsorted = keyed
-  prove every at, item in unsorted { item.index == at }
   prove unsorted.map(item => item.index) == range_list(0, count)
   parallel.sort_with(edit keyed, (a, b) => if a.key == b.key {
     is_before(a.index, b.index)
@@ -22,6 +21,5 @@ pub fn sorted_indexes(
     a.key < b.key
   })
 
-  proof permutation_map(keyed, unsorted, item => item.index)
   keyed.map(item => item.index)
 }

@@ -151,7 +151,6 @@ pub fn Speller.decode(self, edit decoder: Decoder, edit word: List<Letter>) -> S
 
   word.truncate(shared)
   loop {
-    invariant (old word)[..shared].is_prefix_of(word)
     invariant @knows(word) and @has_trees_for(ending) and decoder.room() <= (old decoder).room()
     decreases decoder.room()
     invariant if old word.size == 0 {

@@ -116,12 +116,6 @@ fn read_lines(text: [u8], piece_size: Size) -> List<Line> {
   for done, part in parts {
     invariant are_read_as(pieces[..done].flat_map(piece => rows_in(piece)), lines)
 
-    proof readings_join(
-      pieces[..done].flat_map(piece => rows_in(piece)),
-      lines,
-      rows_in(pieces[done]),
-      part,
-    )
     lines.extend(part)
   }
 
@@ -160,10 +154,6 @@ fn sorted_by_spelling(take lines: List<Line>) -> List<Line> {
   is_in_place =
     parallel.filled_by(order.size, at => at == 0 or goes_before(lines, order[at - 1], order[at]))
   if is_in_place.has(false) { panic("the sort is stable") }
-
-  prove every at in 1..order.size { goes_before(lines, order[at - 1], order[at]) } by {
-    prove is_in_place[at]
-  }
 
   sorted = parallel.map(order, at => lines[at])
   prove every spelling: List<u8> { lines_for(sorted, spelling) == lines_for(lines, spelling) } by {
@@ -220,7 +210,6 @@ simd fn parse_piece(piece: [u8], lines_before: Size, row_count: Size) -> List<Li
     }
 
     prove end == rest.find_or_end('\n')
-    prove at < rows.size and rows[at] == rest[..end]
     parsed = parse_line(rest[..end], is_ordinary) catch problem {
       fail BadLine { number: lines_before + at + 1, problem }
     }
@@ -275,7 +264,6 @@ fn without_comment(sounds: [u8]) -> [u8] {
 
   if sounds == "#" or sounds.starts_with("# ") { return sounds[..0] }
   if sounds.cut_bytes(" # ") is (before, some(_)) {
-    prove is_lone_hash(sounds, before.size + 1)
     prove every at in 0..=before.size { not is_lone_hash(sounds, at) } by {
       prove not appears_at(sounds, " # ".bytes, at - 1)
     }
@@ -287,7 +275,6 @@ fn without_comment(sounds: [u8]) -> [u8] {
     prove not appears_at(sounds, " # ".bytes, at - 1)
   }
 
-  prove is_lone_hash(sounds, sounds.size - 1) == sounds.ends_with(" #")
   sounds.strip_suffix(" #") else sounds
 }
 

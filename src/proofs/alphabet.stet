@@ -49,11 +49,9 @@ proof fn next_letter_is_read(known: Alphabet, letters: [Letter], done: Int) {
   }
 
   if known.has_all(letters) and 0 <= done < letters.size {
-    prove letters == letters[..done] + [letters[done]] + letters[done + 1..]
     prove whole
       == known.spelled(letters[..done])
         + utf8_of(Int(known.chars[letters[done]]))
         + known.spelled(letters[done + 1..])
-    utf8_one(Int(known.chars[letters[done]]))
   }
 }

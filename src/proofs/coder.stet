@@ -116,8 +116,6 @@ proof fn answer_is_in_window(state: State, answer: Bool, chance: Chance, message
       and answer == (window_at(message, state.output.size) <= state.boundary(chance))
   }
 
-  prove state.low <= state.boundary(chance) < state.high
-
   settling_only_narrows(state.side(state.boundary(chance), answer), message)
 }
 

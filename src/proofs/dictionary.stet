@@ -61,10 +61,5 @@ proof fn part_takes_a_word(
   require every item: Spelled { part.has(item) == (before.has(item) or item == added) }
   claim is_part_of(part, stored, known, first, number + 1)
 
-  prove part.has(added)
-    and has_word(part, stored, known, number)
-    and stored.stores(known, added.word)
-  prove every earlier in first..number { has_word(part, stored, known, earlier) } by {
-    prove has_word(before, stored, known, earlier)
-  }
+  prove every earlier in first..number { has_word(part, stored, known, earlier) }
 }

@@ -20,11 +20,6 @@ spec fn is_record(records: [u8], start: Int, item: Spelled) -> Bool {
     and is_widened(records, numbers + word.letters.size, word.readings)
 }
 
-proof fn record_can_move(before: [u8], records: [u8], behind: [u8], start: Int, item: Spelled) {
-  require is_record(records, start, item)
-  claim is_record(before + records + behind, before.size + start, item)
-}
-
 // Each slot that's in use has a record of its contents, and a search for those will get that far.
 spec fn is_table(records: [u8], slots: [u32], contents: [Spelled?]) -> Bool {
   slots.size > 0 and contents.size == slots.size and every slot in 0..slots.size {

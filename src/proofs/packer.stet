@@ -40,10 +40,6 @@ proof fn no_word_is_missing(opened: Dictionary, list: WordList, spans: [Span]) {
     )
   }
 
-  prove every number in 0..spans.size { list.is_first.get(spans[number].line) == true } by {
-    prove is_checked(opened, list, spans, number)
-  }
-
   all_are_taken(list.is_first, spans)
 }
 

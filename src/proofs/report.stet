@@ -31,6 +31,17 @@ spec fn lookup_text(known: Model, spelling: [u8], label: [u8], word: Word, note:
   first_lines(known, spelling, label, word, note, word.variant_count)
 }
 
+spec fn answer_lines(known: Model, spelling: Str, source: Source, word: Word, count: Int) -> [u8] {
+  first_lines(
+    known,
+    shown(spelling),
+    mark_for(source),
+    word,
+    basis('\t', known, word, source),
+    count,
+  )
+}
+
 spec fn first_lines(
   known: Model,
   spelling: [u8],

@@ -33,18 +33,6 @@ spec fn is_row_for(forks: [Fork], value: Int, row: Row) -> Bool {
   }
 }
 
-proof fn row_takes_a_fork(forks: [Fork], done: Int, value: Int, before: Row, after: Row) {
-  require 0 <= done < forks.size, is_row_for(forks[..done], value, before)
-  require every feature in 0..max_features {
-    every exit in 0..max_exits {
-      has_exit(after[feature], exit)
-        == (has_exit(before[feature], exit) and not forks[done].rules_out(feature, value, exit))
-    }
-  }
-
-  claim is_row_for(forks[..done + 1], value, after)
-}
-
 proof fn masks_agree(
   top: Top,
   rows: [Row],
@@ -60,18 +48,6 @@ proof fn masks_agree(
   }
 
   if has_values_below(context, value_count) {
-    prove every feature in 0..max_features {
-      has_exit(mask_for(rows, first_row, context, feature), exit) == not any fork in top.forks {
-        fork.rules_out(feature, tree.value_in(context, u8(feature)), exit)
-      }
-    } by {
-      prove is_row_for(
-        top.forks,
-        tree.value_in(context, u8(feature)),
-        rows[first_row + tree.value_in(context, u8(feature))],
-      )
-    }
-
     prove every fork in top.forks {
       if fork.first_exit <= exit < fork.end_exit and not fork.question.holds(context) {
         not has_exit(mask_for(rows, first_row, context, fork.question.feature), exit)

@@ -95,7 +95,6 @@ proof fn plain_line_needs_no_check(row: [u8]) {
   claim numbered_spelling_in(row) == row.trim().cut(' ').0
   claim sounds_in(row) == (row.trim().cut(' ').1 else []).trim()
 
-  utf8_ascii(without_return(row))
   prove row.trim() == without_return(row).trim()
   prove not row.trim().has('#')
 }
@@ -113,11 +112,6 @@ spec fn are_read_as(rows: [[u8]], lines: [Line]) -> Bool {
   }
 }
 
-proof fn readings_join(rows: [[u8]], lines: [Line], more_rows: [[u8]], more_lines: [Line]) {
-  require are_read_as(rows, lines), are_read_as(more_rows, more_lines)
-  claim are_read_as(rows + more_rows, lines + more_lines)
-}
-
 proof fn pieces_are_acceptable(pieces: [[u8]]) {
   claim are_acceptable(pieces.flat_map(piece => rows_in(piece)))
     == every piece in pieces { are_acceptable(rows_in(piece)) }
@@ -132,8 +126,6 @@ proof fn rows_join(first: [u8], second: [u8]) {
 
   if first.size > 0 and second.size > 0 {
     spec end = first.find_or_end('\n')
-    prove (first + second).find_or_end('\n') == end
-    prove (first + second)[end + 1..] == first[end + 1..] + second
     rows_join(first[end + 1..], second)
   }
 }
