@@ -33,7 +33,9 @@ table Refusal    | message: Str {
 
 // Whatever is saved has been checked against the word list that was read.
 claim before io.save(_, file, _) {
-  last word_list.parse returned list and packer.holds_exactly(file, list, _) returned true
+  last word_list.parse(text) returned list
+    and io.Reader.read_all returned text
+    and packer.holds_exactly(file, list, _) returned true
 }
 
 // The file that's replaced was found to be a dictionary, or empty, once the packing was done.

@@ -45,13 +45,33 @@ pub spec fn Rules.letter_count(self) -> Int { @trees.tree_count() }
 // ties: the next letter, the previous one, the one after next, and so on.
 const reach = 4
 
+// What a letter's tree is shown: a byte for each neighbor, from the nearest outward.
+spec fn context_at(letters: [Letter], at: Int) -> Context {
+  u64(every_other(letters, at, 1)) | u64(every_other(letters, at, -1) << 8)
+}
+
+spec fn every_other(letters: [Letter], at: Int, step: Int) -> Int {
+  code_or_0(letters, at + step)
+    + (code_or_0(letters, at + 2 * step) << 16)
+    + (code_or_0(letters, at + 3 * step) << 32)
+    + (code_or_0(letters, at + 4 * step) << 48)
+}
+
+spec fn code_or_0(letters: [Letter], at: Int) -> u8 {
+  if letters.get(at) is some(letter) { u8(min(letter, 254) + 1) } else { 0 }
+}
+
 // Visits each letter's position and context. From one letter to the next, those ahead each move
 // two features down, and those behind move two up.
-inline fn each_context<E>(letters: [Letter], count: Size, visit: fn(Size, Context) fails E) {
+inline fn each_context<E>(letters: [Letter], count: Size, visit: fn(Int, Context) fails E) {
   var ahead = u64(0), behind = u64(0)
   for at in 1..reach { ahead = (ahead >> 16) | (u64(code_at(letters, at)) << 48) }
   for at, letter in letters[..count] {
+    invariant ahead >> 16 == every_other(letters, at, 1) % (1 << 48)
+      and behind == every_other(letters, at, -1) << 8
+
     ahead = (ahead >> 16) | (u64(code_at(letters, at + reach)) << 48)
+    prove ahead == every_other(letters, at, 1)
     visit(at, ahead | behind)
     behind = (behind <<% 16) | (u64(code_of(letter)) << 8)
   }
@@ -133,8 +153,17 @@ pub fn Rules.add_shortcuts(edit self) {
 pub fn Rules.predict(self, letters: [Letter]) -> List<Reading> {
   claim result.size == letters.size
 
+  // Each is what its letter's tree says, given the four letters on either side.
+  claim every at, reading in result {
+    reading == @trees.predict(letters[at], context_at(letters, at)).outcome()
+  }
+
   var predicted = List.filled(letters.size, u32(0))
   each_context(letters, letters.size, (at, context) => {
+    invariant predicted.size == letters.size and every done in 0..at {
+      predicted[done] == @trees.predict(letters[done], context_at(letters, done)).outcome()
+    }
+
     predicted[at] = @trees.predict(letters[at], context).outcome()
   })
 
