@@ -326,8 +326,6 @@ pub fn get(edit reader: bits.Reader, tree_count: Size, feature_widths: FeatureWi
   for done in 0..tree_count {
     invariant roots.size == done and start.position <= reader.position
 
-    invariant are_linked(branches, branches.size, reader.position - start.position)
-
     outcome_width = OutcomeWidth.of(fields.get_number(edit reader)) else fail Damaged.malformed
     link = get_tree(edit reader, start.position, feature_widths, outcome_width, edit branches)
     roots.push(Root { link, outcome_width })

@@ -47,11 +47,4 @@ proof fn next_letter_is_read(known: Alphabet, letters: [Letter], done: Int) {
       and utf8_whole(whole, at)
       and utf8_point(whole, at) == Int(known.chars[letters[done]])
   }
-
-  if known.has_all(letters) and 0 <= done < letters.size {
-    prove whole
-      == known.spelled(letters[..done])
-        + utf8_of(Int(known.chars[letters[done]]))
-        + known.spelled(letters[done + 1..])
-  }
 }

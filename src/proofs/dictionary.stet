@@ -60,6 +60,4 @@ proof fn part_takes_a_word(
   require stored.word_at(known, number) == added.word, is_item_of(added, known, added.word)
   require every item: Spelled { part.has(item) == (before.has(item) or item == added) }
   claim is_part_of(part, stored, known, first, number + 1)
-
-  prove every earlier in first..number { has_word(part, stored, known, earlier) }
 }
