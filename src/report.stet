@@ -62,6 +62,11 @@ pub fn Report.add(edit self, opened: Dictionary, spelling: Str) {
     }
   }
 
+  // An explanation is of this word, too.
+  claim if succeeds and old @style is :explanation {
+    add_explanation(spelling: spelling) returned _
+  }
+
   size = @text.size
   {
     match @style {
