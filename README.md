@@ -36,7 +36,7 @@ A word list is UTF-8, in the style of CMUdict. Each line has a spelling and then
 1. `align` finds which sounds each letter makes.
 2. `grow` builds a decision tree for each letter, which asks about the four letters on either side, and `prune` cuts it back.
 3. `phonics` codes each pronunciation as corrections to the trees' predictions. A sound that follows the rules takes a small fraction of a bit. `speller` codes the spellings, with trees of its own.
-4. `dictionary` stores the words in blocks of 32, so a lookup is a binary search and part of one block. Its first comment describes the file.
+4. `dictionary` stores the words in blocks of 32, so a lookup is a binary search and part of one block. Its first comment describes the file, and `blocks` has the search.
 5. Once standard input has brought about as many words as there are blocks, `index` decodes them all into a hash table.
 
 ## Speed
@@ -53,21 +53,28 @@ test/made_up.py makes up 135,000 English-like words, which take 4.2 MB as text a
 | Start, and look up one word | 0.8 ms | 3 MB |
 
 ## What's proved, checked and tested
-**Proved**
-- Every branch that survives pruning saves more estimated bits than it occupies, and no other pruning of the branches that were grown has a smaller estimate. The estimates themselves are only tested, against the coder and a plain recount.
-- A word is treated as listed exactly when that very spelling is found, and otherwise as a guess. A search of the blocks never returns a word with other letters than it was asked for.
-- A dictionary with any one byte changed is refused. No file can crash the code that opens it.
-- `pack` saves nothing that hasn't passed the check below.
+The claims stand beside the code, and their definitions and lemmas are in src/proofs/.
 
-**Checked on every pack**
-- The new dictionary has the list's words and no others, in the strict order that the search needs. Each has exactly its pronunciations, in their order.
+**Proved**
+- **Reading the list.** A list is refused as bad exactly when one of its lines is. Otherwise each spelling gets the sounds of just its own lines, in their order. This rests on a check of the sort, which runs whenever a list needs sorting.
+- **The check on a pack.** `pack` saves nothing that hasn't passed it. If it passes, the dictionary has the list's words and no others, each with exactly its pronunciations, and in the order that a lookup needs.
+- **Finding a word.** In a dictionary that's in that order, the search and the index each find every stored word. In any file, a word that's found is stored, and has the very spelling that was asked for.
+- **What `lookup` prints for a word.** A stored word of such a dictionary has a line for each pronunciation, in order, marked `listed`. Any other word's lines are marked `GUESS`. A word that meets damage has no lines.
+- **What `explain` prints for a word.** It has the same mark and pronunciations. A reading is counted and noted as an exception exactly when it isn't the one that its letter's tree predicts. If a table isn't short and plain ASCII, the proof stops at the cells that are given to the library to lay out.
+- **Shortcuts.** The check and the index speed the trees up with masks, and a single lookup doesn't. Every prediction is the same either way, and nothing else follows the masks. The last step, that a whole word then decodes the same, is only tested.
+- **Pruning.** Every branch that survives saves more estimated bits than it occupies, and what it occupies is the bits that are written for it. No other pruning of the branches that were grown has a smaller estimate. The estimates of what's saved are only tested, against the coder and a plain recount.
+- **The arithmetic coder** reads back any answers that it wrote. That the trees and the words read back isn't proved, which is why each pack is checked.
+- **Damage.** A dictionary with any one byte changed is refused. No file, even a forged one, can crash the code that opens it, or crash or hang the code that searches its blocks or decodes them for `unpack`. That doesn't limit time or memory: one forged byte can stand for thousands of letters.
+- **Saving.** After packing, the output was found to be missing, empty, or to start with a byte that no text has. Another program could still write there in the moment before the save.
 
 **Only tested**
-- Reading the word list's text, and that packing always passes its check.
-- That the search finds every stored word, and that the index gives the same answers.
-- That the printed lines have the right mark, `listed` or `GUESS`, and a word's pronunciations in order.
+- That packing always passes its check, and which line number and reason a bad line gets.
+- Cutting standard input into words, and printing their answers in order.
+- That a guess or an explanation is never refused, which word a guess borrows from, and how good the guesses are.
+- That two of a letter's readings never have the same sounds, so that an exception always sounds different.
+- The text that `unpack` prints, and that it packs again.
+- That a tree is loaded as it was written.
 - That the grower only gives up early on branches that pruning would cut.
-- That the tuned parser, aligner, grower and report agree with their plain versions, which are in src/plain_*.tests. The aligner adds its floats in another order, so rounding could in principle settle a near tie the other way. That could change a guess or which sounds are exceptions, but not a listed pronunciation.
-- What `explain` shows, and how good the guesses are.
-- That other damage is refused, and that decoding the blocks of a forged file doesn't crash or hang.
-- That `pack` never overwrites a word list, and that a crash or a power cut leaves the old dictionary or the new one.
+- That the tuned aligner and grower agree with their plain versions, which are in src/plain_*.tests along with the parser's and the report's. The aligner adds its floats in another order, so rounding could in principle settle a near tie the other way. That could change a guess or which sounds are exceptions, but not a listed pronunciation.
+- That other damage is refused, and that a forged file can't crash or hang the building of the masks, the index, a guess or the printing of an answer.
+- That a crash or a power cut leaves the old dictionary or the new one.
