@@ -1,7 +1,8 @@
 // These tests run the real main on a simulated machine.
+import sim
 import server/scenarios {
-  CommandResult, check_all_or_nothing, check_concurrent, read_file, read_file_bytes, run_command,
-  write_file,
+  CommandResult, check_all_or_nothing, check_concurrent, main_host, read_file, read_file_bytes,
+  run_command, write_file,
 }
 
 const small_list = "read R IY D\nat AE T\nread(2) R EH D\n"
@@ -73,6 +74,35 @@ test "only a dictionary is ever overwritten" with scenarios {
     ) == refused(2, "the output file exists, and isn't a packed dictionary")
     expect read_file("small.txt") == small_list
   })
+}
+
+// Writes a list to the output before each of a pack's file operations in turn.
+fn expect_late_list_is_kept(out: Str, is_too_late: fn() -> Bool) {
+  operation = each(1..=30)
+  (_, was_too_late) = sim.pause_at_file_operation(
+    operation,
+    1m,
+    () => run_command("pack other.txt -o {out}"),
+    _ => {
+      write_file(out, small_list)
+      is_too_late()
+    },
+  )
+
+  if operation == 30 { expect was_too_late is none }  // So no operation was left out.
+  if was_too_late == false { expect saved(out) == small_list.bytes }
+}
+
+test "a list that's written to a new output during a pack is kept" with scenarios {
+  with_tool(() => expect_late_list_is_kept("new.ppp", () => false))
+}
+
+// No system call both compares a file and replaces it, so there's a gap just before the rename.
+test "so is one that replaces a dictionary, until the new one is on the disk" with scenarios {
+  file = packer.pack(word_list.parse("ox AA K S"))
+  with_tool(() => expect_late_list_is_kept("small.ppp", () => {
+    main_host().edit_disk(disk => disk.files.any((_, bytes) => bytes == file))
+  }))
 }
 
 test "a damaged dictionary is refused" with scenarios {
