@@ -1,5 +1,6 @@
 // The command line. This is the only module that reads or writes anything.
 import cli
+import file_changes { Snapshot }
 import io
 import system
 import ./damage { Damaged }
@@ -32,18 +33,24 @@ table Refusal    | message: Str {
 }
 
 // Whatever is saved has been checked against the word list that was read.
-claim before io.save(_, file, _) {
+claim before io.save_new(_, file, _) {
   last word_list.parse(text) returned list
     and io.Reader.read_all returned text
     and packer.holds_exactly(file, list, _) returned true
 }
 
-// The file that's replaced was found to be a dictionary, or empty, once the packing was done.
-claim before io.save(path, _, _) {
-  packer.pack returned _ and after packer.pack returned _ { is_replaceable(path) returned true }
+claim before Snapshot.replace_if_unchanged(_, _, file, _) {
+  last word_list.parse(text) returned list
+    and io.Reader.read_all returned text
+    and packer.holds_exactly(file, list, _) returned true
 }
 
-claim never uses files except [files.read, io.save]
+// A file is only replaced while it's still empty, or starts with a byte that's never in UTF-8.
+claim before Snapshot.replace_if_unchanged(replaced, _, _, _) {
+  if replaced.bytes is some(bytes) { bytes.size == 0 or bytes[0] == 0xf8 }
+}
+
+claim never uses files except [files.read, io.save_new, Snapshot.replace_if_unchanged]
 
 // A pack is checked with shortcuts, and one word is looked up without. Only a prediction may follow
 // them, since that's what is proved to come out the same.
