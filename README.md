@@ -65,7 +65,7 @@ The claims stand beside the code, and their definitions and lemmas are in src/pr
 - **Pruning.** Every branch that survives saves more estimated bits than it occupies, and what it occupies is the bits that are written for it. No other pruning of the branches that were grown has a smaller estimate. The estimates of what's saved are only tested, against the coder and a plain recount.
 - **The arithmetic coder** reads back any answers that it wrote. That the trees and the words read back isn't proved, which is why each pack is checked.
 - **Damage.** A dictionary with any one byte changed is refused. No file, even a forged one, can crash the code that opens it, or crash or hang the code that searches its blocks or decodes them for `unpack`. That doesn't limit time or memory: one forged byte can stand for thousands of letters.
-- **Saving.** After packing, the output was found to be missing, empty, or to start with a byte that no text has. Another program could still write there in the moment before the save.
+- **Saving.** The output is only created while its name is free, and only replaced while it's still empty or starts with a byte that no text has. That's last compared once the new dictionary is on the disk. What another program writes over an existing output between then and the rename is lost.
 
 **Only tested**
 - That packing always passes its check, and which line number and reason a bad line gets.
@@ -77,4 +77,4 @@ The claims stand beside the code, and their definitions and lemmas are in src/pr
 - That the grower only gives up early on branches that pruning would cut.
 - That the tuned aligner and grower agree with their plain versions, which are in src/plain_*.tests along with the parser's and the report's. The aligner adds its floats in another order, so rounding could in principle settle a near tie the other way. That could change a guess or which sounds are exceptions, but not a listed pronunciation.
 - That other damage is refused, and that a forged file can't crash or hang the building of the masks, the index, a guess or the printing of an answer.
-- That a crash or a power cut leaves the old dictionary or the new one.
+- That a crash or a power cut leaves the old dictionary or the new one. That needs a disk with a journal: on FAT or exFAT, a power cut during the rename can lose both.

@@ -57,17 +57,15 @@ claim never uses files except [files.read, io.save_new, Snapshot.replace_if_unch
 claim never uses shortcut.Shortcuts.follow except [forest.Forest.predict]
 
 fn pack(list: Path?, out: Path) {
-  if not is_replaceable(out) { fail Refusal.foreign_output }
+  // Refuse a wrong output before doing any work.
+  _ = replaceable_output(out)
 
   text = io.reader_or_stdin(list).read_all()
   parsed = word_list.parse(text)
   if parsed.word_count == 0 { fail Refusal.no_words }
 
   file = packer.pack(parsed)
-
-  // The list may have been written there meanwhile, as in `tee list | pronounce pack - -o list`.
-  if not is_replaceable(out) { fail Refusal.foreign_output }
-  io.save(out, file)
+  save(out, file)
 
   words = parsed.word_count.with_noun("word", "words")
   Console.print(
@@ -75,16 +73,30 @@ fn pack(list: Path?, out: Path) {
   )
 }
 
+// The list may reach the output at any time, as in `tee list | pronounce pack - -o list`.
+fn save(out: Path, file: [u8]) {
+  io.save_new(out, file) catch io.Error { reason: :exists, .. } { save_over(out, file) }
+}
+
+fn save_over(out: Path, file: [u8]) {
+  loop {
+    found = replaceable_output(out)
+    found.replace_if_unchanged(out, file) catch io.Error { reason: :changed, .. } { continue }
+    return
+  }
+}
+
 // This protects the word list however it's named, even if it comes through standard input.
-fn is_replaceable(path: Path) -> Bool {
-  // It's missing, or empty, or starts with a byte that's never in UTF-8.
-  claim if succeeds and result {
-    (any io.stat(asked) returned found { asked == path and (found?.size else 0) == 0 })
-      or any io.read(asked, _) returned bytes { asked == path and bytes.first() == 0xf8 }
+fn replaceable_output(path: Path) -> Snapshot {
+  // Reading a pipe or a device might never end.
+  if io.stat(path) is some(stat) and stat.kind is not :file { fail Refusal.foreign_output }
+
+  found = file_changes.snapshot(path)
+  if found.bytes is some(bytes) and not bytes.is_empty() and not envelope.has_signature(bytes) {
+    fail Refusal.foreign_output
   }
 
-  stat = io.stat(path) else return true
-  stat.kind is :file and (stat.size == 0 or envelope.has_signature(io.read(path)))
+  found
 }
 
 // With no words, it answers each line of standard input as that arrives.
