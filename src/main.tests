@@ -49,6 +49,16 @@ test "input that isn't UTF-8 is a guess" with scenarios {
   })
 }
 
+test "a word isn't confused with the bytes that it escapes" with scenarios {
+  with_tool(() => {
+    word = "a\u{10feff}"
+    _ = run_command("pack - -o new.ppp", input: "{word} AH")
+    expect run_command("lookup new.ppp", input: ['a', 0xff]).stdout.contains("\tGUESS\t")
+    expect run_command("lookup new.ppp {system.decode_file_name(word)}").stdout
+      .contains("\tlisted\t")
+  })
+}
+
 test "a word is explained" with scenarios {
   with_tool(() => {
     expect run_command("explain small.ppp at").stdout.starts_with("at (listed, ")
