@@ -59,6 +59,40 @@ test "a word isn't confused with the bytes that it escapes" with scenarios {
   })
 }
 
+// These are bytes that aren't UTF-8, and the characters that a decoder might put in their place.
+const lookalikes: [List<u8>] = [
+  [0xff],
+  [0x80],
+  [0xc3],
+  concat(["ÿ"]),
+  concat(["\u{fffd}"]),
+  concat(["\u{10feff}"]),
+  concat(["\u{10fe80}"]),
+  concat(["\u{10fec3}\u{10febf}"]),
+  [],
+]
+
+test "a word is listed exactly when the list has its bytes" (picks: List<u8>) with scenarios {
+  words = lookalikes.map(ending => concat(["a", ending]))
+  listed = picks.map(pick => copy words[pick % words.size]).filter(word => word.utf8() is not none)
+  with_tool(() => {
+    list = concat([small_list, listed.flat_map(word => concat([word, " AH\n"]))])
+    write_file("new.ppp", packer.pack(word_list.parse(list)))
+    expected = words.flat_map(word => match listed.count(other => other == word) {
+      0 => List.filled(1, "GUESS")
+      count => List.filled(count, "listed")
+    })
+
+    arguments = words.map(word => system.decode_file_name(word)).join(" ")
+    for answers in [
+      run_command("lookup new.ppp {arguments}"),
+      run_command("lookup new.ppp", input: words.join("\n".bytes)),
+    ] {
+      expect answers.stdout.lines().filter_map(line => line.split('\t').get(1)) == expected
+    }
+  })
+}
+
 test "a word is explained" with scenarios {
   with_tool(() => {
     expect run_command("explain small.ppp at").stdout.starts_with("at (listed, ")
