@@ -22,11 +22,12 @@ pub spec fn is_answer(opened: Dictionary, spelling: [u8], source: Source, word: 
 }
 
 // Sets `word` to the answer.
-pub inline fn look_up(opened: Dictionary, spelling: Str, edit word: Word) -> Source {
+pub inline fn look_up(opened: Dictionary, spelling: [u8], edit word: Word) -> Source {
   claim if succeeds { is_answer(opened, spelling, result, word) }
   claim if opened.is_in_order() { succeeds }
 
-  if opened.find_into(spelling, edit word) { :listed } else { guess(opened, spelling, edit word) }
+  if opened.find_into(spelling, edit word) { return :listed }
+  guess(opened, spelling.utf8_lossy(), edit word)
 }
 
 fn guess(opened: Dictionary, spelling: Str, edit word: Word) -> Source {

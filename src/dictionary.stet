@@ -148,7 +148,7 @@ pub fn Dictionary.find(self, spelling: Str) -> Word? {
 }
 
 // Returns whether the spelling is listed. If it isn't, `word` is left with anything.
-pub inline fn Dictionary.find_into(self, spelling: Str, edit word: Word) -> Bool {
+pub inline fn Dictionary.find_into(self, spelling: [u8], edit word: Word) -> Bool {
   // With the index or without, a word that's found is stored, and has the letters asked for.
   claim if succeeds and result { @lists(spelling, word) }
 

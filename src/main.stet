@@ -108,7 +108,7 @@ fn answer_each(path: Path, words: [Text], style: Style) {
   var answers = Report(style)
   for word in words {
     answers.clear()
-    answers.add(opened, word)
+    answers.add(opened, system.raw_name_bytes(word))
     Stdout.write(answers.text)
   }
 }

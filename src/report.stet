@@ -22,8 +22,9 @@ pub fn Report.new(style: Style) -> Report { Report { style } }
 
 pub fn Report.clear(edit self) { @text.clear() }
 
-// Adds all of a word's lines, or none if the dictionary turns out to be damaged.
-pub fn Report.add(edit self, opened: Dictionary, spelling: Str) {
+// Adds all of a word's lines, or none if the dictionary turns out to be damaged. The spelling is
+// the very bytes that were asked for, since decoding them could turn one word into another.
+pub fn Report.add(edit self, opened: Dictionary, spelling: [u8]) {
   claim if fails { @text == old @text }
 
   // A lookup isn't refused if the word's readings exist, as a pack's check shows that they do.
@@ -84,7 +85,7 @@ table mark(source: Source) -> Str {
   :similar_word or :rules(_) => "GUESS"
 }
 
-fn add_lookup(opened: Dictionary, spelling: Str, edit word: Word, edit out: List<u8>) {
+fn add_lookup(opened: Dictionary, spelling: [u8], edit word: Word, edit out: List<u8>) {
   claim (old out).is_prefix_of(out)
   claim every stored: Word {
     if opened.is_in_order()
@@ -120,14 +121,14 @@ const printable = ascii_set_where(byte => ' ' <= byte < 0x7f)
 inline fn is_printable_ascii(text: [u8]) -> Bool { text.skip(0, printable) == text.size }
 
 // A tab or a line break in a spelling could forge a mark, so it's replaced.
-inline fn add_safely(text: Str, edit out: List<u8>) {
+inline fn add_safely(text: [u8], edit out: List<u8>) {
   claim out == old out + shown(text)
   claim every byte in out[old out.size..] { byte >= ' ' }
 
   if is_printable_ascii(text) {
     out.extend(text)
   } else {
-    out.extend(printf.replace_control_chars(text))
+    out.extend(printf.replace_control_chars(text.utf8_lossy()))
   }
 }
 
@@ -146,13 +147,15 @@ inline fn add_basis(separator: u8, known: Model, word: Word, source: Source, edi
       out.push(separator)
       out.extend("by the rules")
       if not skipped.is_empty() {
-        out.extend(", skipping \"{printf.replace_control_chars(skipped)}\"")
+        out.extend(", skipping \"")
+        add_safely(skipped, edit out)
+        out.push('"')
       }
     }
   }
 }
 
-fn add_explanation(opened: Dictionary, spelling: Str, edit word: Word, edit out: List<u8>) {
+fn add_explanation(opened: Dictionary, spelling: [u8], edit word: Word, edit out: List<u8>) {
   claim (old out).is_prefix_of(out)
 
   // Each of the answer's pronunciations is explained once, in order.
@@ -173,7 +176,7 @@ fn add_explanation(opened: Dictionary, spelling: Str, edit word: Word, edit out:
 
 inline fn explain(
   known: Model,
-  spelling: Str,
+  spelling: [u8],
   source: Source,
   word: Word,
   number: Size,

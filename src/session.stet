@@ -1,6 +1,5 @@
 // Answers the lines of an input, on all cores when many arrive together.
 import parallel
-import system
 import ./damage { Damaged }
 import ./dictionary { Dictionary }
 import ./report { Report, Style }
@@ -71,12 +70,6 @@ simd fn answer_lines(opened: Dictionary, lines: [u8], edit answers: Report) {
   words = lines.split('\n').map(line => line.trim())
   opened.prefetch(words)
   for word in words {
-    if word.is_empty() { continue }
-
-    // Bytes that aren't UTF-8 are escaped as in an argument. U+FFFD might match a listed word.
-    match word.utf8() {
-      some(spelling) => answers.add(opened, spelling)
-      none => answers.add(opened, system.decode_file_name(word))
-    }
+    if not word.is_empty() { answers.add(opened, word) }
   }
 }

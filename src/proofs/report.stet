@@ -1,9 +1,10 @@
 // What a report has to say, as the claims put it.
 part of report
 
-spec fn shown(text: Str) -> [u8] {
-  if every byte in text.bytes { ' ' <= byte < 0x7f } { return text.bytes }
-  printf.replace_control_chars(text).bytes
+spec fn shown(text: [u8]) -> [u8] {
+  if every byte in text { ' ' <= byte < 0x7f } { return text }
+  decoded = text.utf8_lossy()
+  if decoded.size <= Size.max_items() { printf.replace_control_chars(decoded).bytes } else { [] }
 }
 
 spec fn mark_for(source: Source) -> [u8] {
@@ -31,7 +32,7 @@ spec fn lookup_text(known: Model, spelling: [u8], label: [u8], word: Word, note:
   first_lines(known, spelling, label, word, note, word.variant_count)
 }
 
-spec fn answer_lines(known: Model, spelling: Str, source: Source, word: Word, count: Int) -> [u8] {
+spec fn answer_lines(known: Model, spelling: [u8], source: Source, word: Word, count: Int) -> [u8] {
   first_lines(
     known,
     shown(spelling),
@@ -63,7 +64,7 @@ spec fn first_lines(
 
 spec fn heading(
   known: Model,
-  spelling: Str,
+  spelling: [u8],
   source: Source,
   word: Word,
   number: Int,
