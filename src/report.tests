@@ -53,6 +53,21 @@ test "another case of a listed word is only a guess" {
   ]
 }
 
+test "a guess uses a list's curly apostrophes and separate accents" {
+  list = "don’t D OW N T\ncafe\u{301} K AE F EY"
+  expect looked_up(list, ["Don’t", "don't", "café"]) == [
+    "Don’t\tGUESS\tD OW N T\tlike don’t",
+    "don't\tGUESS\tD OW N T\tlike don’t",
+    "café\tGUESS\tK AE F EY\tlike cafe\u{301}",
+  ]
+}
+
+test "a guess doesn't quietly read just the start of a Korean syllable" {
+  list = "\u{1112} h\n\u{1161} a\n\u{11ab} n"
+  expect looked_up(list, ["한", "호"])
+    == ["한\tGUESS\th a n\tby the rules", "호\tGUESS\t\tby the rules, skipping \"호\""]
+}
+
 test "a guess says which characters it had no rule for" {
   expect looked_up(helpers.english, ["FLÏP", "flip2!", "語", ""]) == [
     "FLÏP\tGUESS\tF L IH P\tby the rules",
