@@ -68,6 +68,39 @@ test "a guess doesn't quietly read just the start of a Korean syllable" {
     == ["한\tGUESS\th a n\tby the rules", "호\tGUESS\t\tby the rules, skipping \"호\""]
 }
 
+// One way to type the same words.
+data Typing { is_composed: Bool, is_curly: Bool }
+
+fn Typing.of(self, text: Str) -> Text {
+  normal = if @is_composed { unicode.nfc(text) } else { unicode.nfd(text) }
+  if @is_curly { normal.replace("'", "’") } else { normal }
+}
+
+test "a guess is the same however the list and the word are typed" (
+  picks: List<u8>,
+  in_list: Typing,
+  in_print: Typing,
+  is_in_capitals: Bool,
+) {
+  letters = ["a", "'", "é", "ế", "ñ", "й", "한", "が"]
+  word = "a" + picks.first_items(6).map(pick => letters[pick % letters.size]).join("")
+  listed = in_list.of(word)
+  asked = in_print.of(if is_in_capitals { unicode.upper(word) } else { word })
+
+  // Each character has a sound of its own, so the sounds show which ones were read.
+  chars = listed.char_list()
+  sounds = chars.map(char => "S{Int(char)}").join(" ")
+  list = chars.map(char => "{char} S{Int(char)}\n").join("") + "{listed} {sounds}"
+  answers = looked_up(list, ["{asked}{asked}", asked])
+  expect answers[0] == "{asked}{asked}\tGUESS\t{sounds} {sounds}\tby the rules"
+  expect answers[1]
+    == if asked == listed {
+      "{asked}\tlisted\t{sounds}"
+    } else {
+      "{asked}\tGUESS\t{sounds}\tlike {listed}"
+    }
+}
+
 test "a guess says which characters it had no rule for" {
   expect looked_up(helpers.english, ["FLÏP", "flip2!", "語", ""]) == [
     "FLÏP\tGUESS\tF L IH P\tby the rules",
