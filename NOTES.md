@@ -18,8 +18,8 @@
 - A line with no sounds, a control character or bytes that aren't UTF-8 stops the pack. So does a list with no words.
 - `pack` replaces an existing file only if it's empty or a packed dictionary, both when it starts and as it saves.
 - A file whose checksum is right is still refused as damaged if its alphabet has a character twice, or when a word with no letters is reached.
-- A guess borrows from a listed word if it matches once it's in lower case, capitalized or in capitals, with its accents composed and its apostrophes straight. Otherwise it follows the rules.
-- The rules read each letter of a guess in its commonest case, and drop an accent that they don't know. They skip any other unknown character and say so, which can leave a guess with no sounds.
+- A guess borrows from a listed word if it matches once it's in lower case, capitalized or in capitals, with its accents composed or separate, and its apostrophes straight or curly. Otherwise it follows the rules.
+- The rules read each letter of a guess in its commonest case, and typed as the list types it. They drop a letter's accents if they don't know it with them. They skip any other unknown character and say so, which can leave a guess with no sounds.
 - A letter that should be silent and isn't, or the reverse, counts as an exception.
 - Pruning estimates each word's corrections as if it stood alone. In the file, one that repeats its neighbor's usually costs less.
 - `unpack` sorts by spelling. It adds `(1)` to a spelling that really ends in a number in brackets, and a byte-order mark before a first spelling that really starts with one, so that its output packs again.

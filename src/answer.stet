@@ -34,18 +34,34 @@ fn guess(opened: Dictionary, spelling: Str, edit word: Word) -> Source {
   claim if succeeds { result is not :listed and word.is_whole() }
   claim if opened.is_in_order() { succeeds }
 
-  // Print has curly apostrophes, and a scanner may give an accent as a separate character.
-  is_ascii = spelling.is_ascii()
-  tidied: Text = if is_ascii { "" } else { unicode.nfc(spelling).replace("’", "'") }
-  plain = if is_ascii { spelling } else { tidied[..] }
-  if plain != spelling and opened.find_into(plain, edit word) { return :similar_word }
-
-  for case in Case.all {
-    similar = if is_ascii { ascii_in_case(plain, case) } else { in_case(plain, case) }
-    if similar != spelling and opened.find_into(similar, edit word) { return :similar_word }
+  forms = forms_of(spelling)
+  for form in forms {
+    if form != spelling and opened.find_into(form, edit word) { return :similar_word }
   }
 
-  :rules(guess_by_rules(opened, plain, edit word))
+  for case in Case.all {
+    for form in forms {
+      similar = if form.is_ascii() { ascii_in_case(form, case) } else { in_case(form, case) }
+      if similar != spelling and opened.find_into(similar, edit word) { return :similar_word }
+    }
+  }
+
+  :rules(guess_by_rules(opened, spelling, edit word))
+}
+
+// In print and in a list, an accent may be composed or separate, and an apostrophe straight or
+// curly. Returns the ways that some text might be typed, with the most usual first.
+fn forms_of(text: Str) -> List<Text> {
+  if text.is_ascii() and not text.has('\'') { return [text] }
+
+  var forms = List<Text>()
+  for normal in [unicode.nfc(text), unicode.nfd(text)] {
+    forms.push_unique(normal.replace("’", "'"))
+    forms.push_unique(normal.replace("'", "’"))
+  }
+
+  forms.push_unique(text)
+  forms
 }
 
 type Case = lower | capitalized | upper
@@ -80,10 +96,10 @@ fn guess_by_rules(opened: Dictionary, spelling: Str, edit word: Word) -> Text {
 
   var skipped = ""
   word.letters.clear()
-  for char in spelling.chars {
-    match nearest_letter(opened.model.alphabet, char) {
-      some(letter) => word.letters.push(letter)
-      none => skipped.push_char(char)
+  known = opened.model.alphabet
+  if not (spelling.is_ascii() and add_letters(known, spelling, edit word.letters)) {
+    for grapheme in unicode.graphemes(spelling) {
+      add_nearest_letters(known, grapheme, edit word.letters, edit skipped)
     }
   }
 
@@ -92,10 +108,44 @@ fn guess_by_rules(opened: Dictionary, spelling: Str, edit word: Word) -> Text {
   skipped
 }
 
-// A character that the dictionary has never seen may be known without its accent.
-fn nearest_letter(known: Alphabet, char: Char) -> Letter? {
-  commonest_case(known, char)
-    else commonest_case(known, try unicode.nfd("{char}").char_list().first())
+fn add_nearest_letters(
+  known: Alphabet,
+  grapheme: Str,
+  edit letters: List<Letter>,
+  edit skipped: Text,
+) {
+  for form in forms_of(grapheme) {
+    if add_letters(known, form, edit letters) { return }
+  }
+
+  // A character that the dictionary has never seen may be known without its accents.
+  for char in unicode.nfc(grapheme).chars {
+    match commonest_case(known, char) else commonest_case(known, without_accents(char)) {
+      some(letter) => letters.push(letter)
+      none => skipped.push_char(char)
+    }
+  }
+}
+
+// Adds nothing, and returns false, unless each of the characters is known in some case.
+fn add_letters(known: Alphabet, text: Str, edit letters: List<Letter>) -> Bool {
+  size = letters.size
+  for char in text.chars {
+    letter = commonest_case(known, char) else {
+      letters.truncate(size)
+      return false
+    }
+
+    letters.push(letter)
+  }
+
+  true
+}
+
+// A Korean syllable has parts too, but those are all letters.
+fn without_accents(char: Char) -> Char {
+  parts = unicode.nfd("{char}").char_list()
+  if parts[1..].any(part => unicode.is_letter(part)) { char } else { parts[0] }
 }
 
 // The commonest case of a letter has the lowest number, and the best rules.

@@ -85,15 +85,21 @@ data Answer { word: Word, source: Source }
 fn look_up(opened: Dictionary, spelling: Str) -> Answer {
   if opened.find(spelling) is some(word) { return Answer { word, source: :listed } }
 
-  // Print has curly apostrophes, and a scanner may give an accent as a separate character.
-  plain = unicode.nfc(spelling).replace("’", "'")
-  for similar in in_each_case(plain) {
-    if similar != spelling and opened.find(similar) is some(word) {
-      return Answer { word, source: :similar_word }
+  for case in 0..4 {
+    for form in each_form(spelling) {
+      similar = in_each_case(form)[case]
+      if similar != spelling and opened.find(similar) is some(word) {
+        return Answer { word, source: :similar_word }
+      }
     }
   }
 
-  guess_by_rules(opened, plain)
+  guess_by_rules(opened, spelling)
+}
+
+fn each_form(text: Str) -> List<Text> {
+  (straight, curly) = (text.replace("’", "'"), text.replace("'", "’"))
+  [unicode.nfc(straight), unicode.nfc(curly), unicode.nfd(straight), unicode.nfd(curly), text]
 }
 
 fn in_each_case(spelling: Str) -> List<Text> {
@@ -104,10 +110,17 @@ fn in_each_case(spelling: Str) -> List<Text> {
 
 fn guess_by_rules(opened: Dictionary, spelling: Str) -> Answer {
   var letters = List<Letter>(), skipped = ""
-  for char in spelling.chars {
-    match nearest_letter(opened.model.alphabet, char) {
-      some(letter) => letters.push(letter)
-      none => skipped.push_char(char)
+  known = opened.model.alphabet
+  for grapheme in unicode.graphemes(spelling) {
+    forms = each_form(grapheme).filter(form => {
+      form.char_list().all(char => commonest_case(known, char) is not none)
+    }) + [unicode.nfc(grapheme)]
+
+    for char in forms[0].chars {
+      match nearest_letter(known, char) {
+        some(letter) => letters.push(letter)
+        none => skipped.push_char(char)
+      }
     }
   }
 
@@ -117,6 +130,7 @@ fn guess_by_rules(opened: Dictionary, spelling: Str) -> Answer {
 
 // A character that the dictionary has never seen may be known without its accent.
 fn nearest_letter(known: Alphabet, char: Char) -> Letter? {
+  if char is '가'..='힣' { return commonest_case(known, char) }
   commonest_case(known, char)
     else commonest_case(known, try unicode.nfd("{char}").char_list().first())
 }
