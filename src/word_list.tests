@@ -33,6 +33,7 @@ test "a bad line is refused by its number" {
   expect parsed("b # B IY") fails BadLine { number: 1, problem: :no_sounds }
   expect parsed("\tB IY") fails BadLine { number: 1, problem: :no_spelling }
   expect parsed("a AH\rb B IY") fails BadLine { number: 1, problem: :control_character }
+  expect parsed("a AH\u{85}b B IY") fails BadLine { number: 1, problem: :control_character }
   expect parsed([0xff, ' ', 'A']) fails BadLine { number: 1, problem: :not_utf8 }
 }
 
