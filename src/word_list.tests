@@ -1,4 +1,5 @@
 import sim
+import unicode
 import ./helpers { parsed }
 import ./plain_word_list
 
@@ -35,6 +36,18 @@ test "a bad line is refused by its number" {
   expect parsed("a AH\rb B IY") fails BadLine { number: 1, problem: :control_character }
   expect parsed("a AH\u{85}b B IY") fails BadLine { number: 1, problem: :control_character }
   expect parsed([0xff, ' ', 'A']) fails BadLine { number: 1, problem: :not_utf8 }
+}
+
+test "a line is refused for just the characters that Unicode calls controls" {
+  char = Char.of(u32(each(0..0x180))) else panic("these are all Latin")
+  if char is '\t' | '\n' { return }
+
+  line = each("a{char}b AH", "a AH{char}B")
+  if unicode.category(char) is :control {
+    expect parsed(line) fails BadLine { number: 1, problem: :control_character }
+  } else {
+    expect parsed(line).size == 1
+  }
 }
 
 type Spelling = a | ab | b

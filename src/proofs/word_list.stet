@@ -25,8 +25,14 @@ spec fn is_acceptable(row: [u8]) -> Bool {
 }
 
 spec fn is_clean(row: [u8]) -> Bool {
-  is_utf8(without_return(row))
-    and every byte in without_return(row) { byte == '\t' or (byte >= ' ' and byte != 0x7f) }
+  body = without_return(row)
+  is_utf8(body) and every at, byte in body { byte == '\t' or not is_control_at(body, at) }
+}
+
+// Unicode's control characters are U+0000 to U+001F, and U+007F to U+009F.
+spec fn is_control_at(text: [u8], at: Int) -> Bool {
+  text.get(at) is some(0..=0x1f | 0x7f)
+    or (text.get(at) == 0xc2 and text.get(at + 1) is some(0x80..=0x9f))
 }
 
 spec fn is_read_as(row: [u8], line: Line) -> Bool {
