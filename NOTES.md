@@ -15,7 +15,7 @@
 
 ## Other rules
 - A word's pronunciations are in the order of their lines, whatever numbers such as `(2)` say. One that's listed twice is kept twice.
-- A line with no sounds, a control character or bytes that aren't UTF-8 stops the pack. So does a list with no words.
+- A line with no sounds, a control character or bytes that aren't UTF-8 stops the pack, unless it starts with `;;;`. So does a list with no words.
 - `pack` replaces an existing file only if it's empty or a packed dictionary, both when it starts and as it saves.
 - A file whose checksum is right is still refused as damaged if its alphabet has a character twice, or when a word with no letters is reached.
 - A guess borrows from a listed word if it matches once it's in lower case, capitalized or in capitals, with its accents composed or separate, and its apostrophes straight or curly. Otherwise it follows the rules.

@@ -1,4 +1,5 @@
 // The plain way to read a word list, which copies each entry out of the text.
+import unicode
 import ./word_list { BadLine, Entry, Problem, Pronunciation }
 
 const byte_order_mark = "\u{feff}"
@@ -31,7 +32,7 @@ pub fn parse(input: [u8]) -> List<Entry> {
 fn parse_line(bytes: [u8]) -> (Str, Pronunciation)? {
   if bytes.trim().is_empty() or bytes.trim().starts_with(";;;") { return none }
   line = (bytes.utf8() else fail Problem.not_utf8).trim_suffix("\r")
-  if line.bytes.any(byte => (byte < ' ' and byte != '\t') or byte == 0x7f) {
+  if line.char_list().any(char => unicode.category(char) is :control and char != '\t') {
     fail Problem.control_character
   }
 

@@ -176,8 +176,9 @@ test "in a regular language, just the one planted exception is shown" {
   }
 }
 
-fn any_spelling() -> Text {
-  odd = ["é", "e\u{301}", "ß", "語", "'", "’", "a a", "\u{200e}", "\u{85}"]
+const odd_letters: List<Text> = ["é", "e\u{301}", "ß", "語", "'", "’", "a a", "\u{200e}"]
+
+fn any_spelling(odd: [Text]) -> Text {
   List
     .filled_by(1 + Sim.below(3), _ => if Sim.below(5) == 0 {
       sim.one_of(odd)
@@ -191,13 +192,13 @@ test "words are answered as the plain version answers them" (size: u8, others: L
   symbols = ["A", "A", "A", "BB1", "ʃ", "eight888", "ninenine9"]
   list = List
     .filled_by(1 + size % 16, _ => {
-      "{any_spelling()}\t{List.filled_by(1 + Sim.below(3), _ => sim.one_of(symbols)).join(" ")}\n"
+      "{any_spelling(odd_letters)}\t{List.filled_by(1 + Sim.below(3), _ => sim.one_of(symbols)).join(" ")}\n"
     })
     .join("")
 
   file = packer.pack(word_list.parse(list))
   opened = dictionary.open(file)
-  for spelling in List.filled_by(20, _ => any_spelling()) + others {
+  for spelling in List.filled_by(20, _ => any_spelling(odd_letters + ["\u{85}"])) + others {
     for style in Style.all { _ = lines_in(style, opened, spelling) }
   }
 }

@@ -252,11 +252,20 @@ fn checked_cut(bytes: [u8]) -> ([u8], [u8]?) {
 
   line = bytes.strip_suffix("\r") else bytes
   if line.utf8() is none { fail Problem.not_utf8 }
-  if line.find_in(control) is not none { fail Problem.control_character }
+  if has_control_character(line) { fail Problem.control_character }
   if line.cut('\t') is (spelling, some(rest)) { return (spelling.trim(), rest) }
 
   (spelling, rest) = line.trim().cut(' ')
   (spelling, without_comment(rest else []))
+}
+
+// A tab doesn't count.
+fn has_control_character(line: [u8]) -> Bool {
+  for at, byte in line {
+    if control.has(byte) or line[at..] is [0xc2, 0x80..=0x9f, ..] { return true }
+  }
+
+  false
 }
 
 fn without_comment(sounds: [u8]) -> [u8] {

@@ -79,7 +79,7 @@ const scraps: [Str] = [
   ";;;",
 ]
 
-const rare_scraps: [List<u8>] = [['\r'], [0x0c], [0x7f], [0xff], ['\n']]
+const rare_scraps: [List<u8>] = [['\r'], [0x0c], [0x7f], [0xc2, 0x85], [0xff], ['\n']]
 
 fn any_line() -> List<u8> {
   var line = List<u8>()
