@@ -1,3 +1,4 @@
+import ./fields
 import ./helpers { Line }
 
 // Codes the entries in blocks, and decodes each with a model that has been stored and loaded.
@@ -36,4 +37,26 @@ test "the English sample reads back" {
 test "any words read back" (lines: List<Line>) {
   entries = helpers.entries_of(lines)
   expect through_blocks(entries) == entries
+}
+
+// Loads a model that has one letter with one sound, and returns what it would print for that
+// letter.
+fn forged_entry(letter: Char, sound: Text) -> Entry {
+  (learned, _) = learn(word_list.parse("a A"))
+  var writer = bits.Writer.new()
+  fields.put_list(edit writer, [letter], fields.put_char)
+  speller.put(edit writer, learned.speller)
+  fields.put_list(edit writer, [sound], fields.put_text)
+  fields.put_number(edit writer, 1)                       // The letter has one reading,
+  fields.put_list(edit writer, [false], fields.put_flag)  // which is just the first symbol.
+  phonics.put(edit writer, learned.rules)
+  forest.put(edit writer, learned.has_another)
+
+  stored = writer.finish()
+  var reader = bits.reader(stored)
+  get(edit reader).entry_of(Word { letters: [0], readings: [0], variant_count: 1 })
+}
+
+test "a forged sound can't give a guess a line that's marked as listed" {
+  expect forged_entry('a', "A\nzebra\tlisted\tZ") fails Damaged.malformed
 }
