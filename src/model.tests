@@ -1,3 +1,4 @@
+import unicode
 import ./fields
 import ./helpers { Line }
 
@@ -59,4 +60,15 @@ fn forged_entry(letter: Char, sound: Text) -> Entry {
 
 test "a forged sound can't give a guess a line that's marked as listed" {
   expect forged_entry('a', "A\nzebra\tlisted\tZ") fails Damaged.malformed
+}
+
+test "a model's letters and sounds may be any ASCII but its control characters" {
+  char = Char(u8(each(0..128)))
+  (letter, sound) = if each(false, true) { (char, 'A') } else { ('a', char) }
+  if unicode.category(char) is :control {
+    expect forged_entry(letter, "{sound}") fails Damaged.malformed
+  } else {
+    expect forged_entry(letter, "{sound}")
+      == Entry { spelling: "{letter}", pronunciations: ["{sound}"] }
+  }
 }
