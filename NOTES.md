@@ -17,7 +17,7 @@
 - A word's pronunciations are in the order of their lines, whatever numbers such as `(2)` say. One that's listed twice is kept twice.
 - A line with no sounds, a control character or bytes that aren't UTF-8 stops the pack, unless it starts with `;;;`. So does a list with no words.
 - `pack` replaces an existing file only if it's empty or a packed dictionary, both when it starts and as it saves.
-- A file whose checksum is right is still refused as damaged if its alphabet has a character twice, or when a word with no letters is reached.
+- A file whose checksum is right is still refused as damaged if its alphabet has a character twice, if a letter or a sound has an ASCII control character, or when a word with no letters is reached.
 - A guess borrows from a listed word if it matches once it's in lower case, capitalized or in capitals, with its accents composed or separate, and its apostrophes straight or curly. Otherwise it follows the rules.
 - The rules read each letter of a guess in its commonest case, and typed as the list types it. They drop a letter's accents if they don't know it with them. They skip any other unknown character and say so, which can leave a guess with no sounds.
 - A letter that should be silent and isn't, or the reverse, counts as an exception.

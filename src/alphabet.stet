@@ -233,5 +233,5 @@ pub fn put(edit writer: bits.Writer, alphabet: Alphabet) {
 }
 
 pub fn get(edit reader: bits.Reader) -> Alphabet {
-  Alphabet.of(fields.get_list(edit reader, fields.get_char)) else fail Damaged.malformed
+  Alphabet.of(fields.get_list(edit reader, fields.get_printable_char)) else fail Damaged.malformed
 }

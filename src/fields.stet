@@ -41,8 +41,16 @@ pub fn get_flag(edit reader: bits.Reader) -> Bool { get_bits(edit reader, 1) == 
 
 pub fn put_char(edit writer: bits.Writer, char: Char) { put_number(edit writer, u32(Int(char))) }
 
-pub fn get_char(edit reader: bits.Reader) -> Char {
+fn get_char(edit reader: bits.Reader) -> Char {
   Char.of(get_number(edit reader)) else fail Damaged.malformed
+}
+
+// Letters and sounds are printed as they are, so a tab, a line break or an escape could forge a
+// mark. No pack writes those.
+pub fn get_printable_char(edit reader: bits.Reader) -> Char {
+  char = get_char(edit reader)
+  if char < ' ' or char == '\u{7f}' { fail Damaged.malformed }
+  char
 }
 
 pub fn put_text(edit writer: bits.Writer, text: Text) {
@@ -51,7 +59,7 @@ pub fn put_text(edit writer: bits.Writer, text: Text) {
 
 pub fn get_text(edit reader: bits.Reader) -> Text {
   var text = ""
-  for _ in 0..get_number(edit reader) { text.push_char(get_char(edit reader)) }
+  for _ in 0..get_number(edit reader) { text.push_char(get_printable_char(edit reader)) }
   text
 }
 
