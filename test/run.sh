@@ -37,5 +37,10 @@ expect_text err damaged
 expect_exit 2 "$PROGRAM" unpack missing
 expect_text err 'no such file or folder'
 
+to_full_disk() { "$PROGRAM" "$@" > /dev/full; }
+
+expect_exit 2 to_full_disk lookup packed at
+expect_text err 'the disk is full'
+
 expect_exit 0 "$PROGRAM" --help
 expect_text out usage
