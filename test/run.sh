@@ -39,8 +39,13 @@ expect_text err 'no such file or folder'
 
 to_full_disk() { "$PROGRAM" "$@" > /dev/full; }
 
-expect_exit 2 to_full_disk lookup packed at
-expect_text err 'the disk is full'
+for command in 'pack list -o packed' 'unpack packed' 'lookup packed' 'lookup packed at' \
+    'explain packed' 'explain packed at'; do
+  expect_exit 2 to_full_disk $command < list
+  expect_text err 'the disk is full'
+  yes at | expect_exit 2 to_full_disk $command
+  expect_text err 'the disk is full'
+done
 
 expect_exit 0 "$PROGRAM" --help
 expect_text out usage
