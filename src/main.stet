@@ -135,6 +135,7 @@ fn answer_input(take answers: Session) {
       text => Stdout.write(text),
     )
     if has_ended or input.size() is none { answers.flush(text => Stdout.write(text)) }
+    flush_output()
     if has_ended { return }
 
     input.skip(size)
@@ -156,6 +157,13 @@ fn run(command: Command) {
     :explain(file, words) => answer_each(file.path(), words, :explanation)
     :unpack(file) => unpack(file.path())
   }
+
+  flush_output()
+}
+
+// Fails if anything that has been printed was lost.
+fn flush_output() {
+  if Stdout.flush() is :failed(reason) { fail io.Error { path: "standard output", reason } }
 }
 
 const bad_data: u8 = 1
