@@ -4,6 +4,10 @@
 - **What does a branch save?** We count the corrections that it avoids, and the one leaf that would be stored in its place. It occupies its question and all that's below it. A tie is pruned.
 - **Is "Cat" listed if only "cat" is?** We say no, since "Polish" and "polish" differ. It's marked as a guess.
 - **Does "original order" cover the words too?** We keep the order of each word's pronunciations, but not the order of the words.
+- **May a line have a second tab, or a tab before a comment?** We take the first tab to end the spelling, and all the rest as sounds. So a column of counts is read aloud, and `cat K AE T<TAB># pet` lists the word "cat K AE T". We could refuse such lines.
+- **Should "yacht," borrow from "yacht"?** We leave punctuation to the caller, so it's guessed by the rules, which get an irregular word wrong.
+- **Will the pen load dictionaries from strangers?** We set no limit on the size of a word or a sound, so a forged file of 29 KB can take 2 GB to open. A limit would stop that, but would refuse some lists too.
+- **Is a dictionary packed straight onto the pen?** We save by a rename, and on a FAT card a power cut then can lose both the old file and the new. We could keep a spare copy.
 
 ## Rules that must always hold
 1. A word that I listed gives back exactly the pronunciations that I supplied, in my order.
@@ -18,6 +22,7 @@
 - A line with no sounds, a control character or bytes that aren't UTF-8 stops the pack, unless it starts with `;;;`. So does a list with no words.
 - `pack` replaces an existing file only if it's empty or a packed dictionary, both when it starts and as it saves.
 - A file whose checksum is right is still refused as damaged if its alphabet has a character twice, if a letter or a sound has an ASCII control character, or when a word with no letters is reached.
+- Blanks around a line of standard input are dropped, but an argument is looked up as it is. In an answer, the word's control characters, direction marks and bad bytes are shown as U+FFFD.
 - A guess borrows from a listed word if it matches once it's in lower case, capitalized or in capitals, with its accents composed or separate, and its apostrophes straight or curly. Otherwise it follows the rules.
 - The rules read each letter of a guess in its commonest case, and typed as the list types it. They drop a letter's accents if they don't know it with them. They skip any other unknown character and say so, which can leave a guess with no sounds.
 - A letter that should be silent and isn't, or the reverse, counts as an exception.

@@ -23,7 +23,7 @@
     a	AH
     a	EY
 
-With no words, `lookup` and `explain` answer each line of standard input as it arrives. The exit code is 0 even for a guess, 1 for a bad line or a damaged dictionary, and 2 if the command can't be carried out.
+With no words, `lookup` and `explain` answer each line of standard input as it arrives. Put `--` before words that may start with a dash. The exit code is 0 even for a guess, 1 for a bad line or a damaged dictionary, and 2 if the command can't be carried out or its output is lost. A closed pipe ends it quietly, with 141.
 
 ## Word lists
 A word list is UTF-8, in the style of CMUdict. Each line has a spelling and then its sounds, with spaces between them. Any letters and any sound symbols will do.
@@ -57,23 +57,25 @@ The claims stand beside the code, and their definitions and lemmas are in src/pr
 
 **Proved**
 - **Reading the list.** A list is refused as bad exactly when one of its lines is. Otherwise each spelling gets the sounds of just its own lines, in their order. This rests on a check of the sort, which runs whenever a list needs sorting.
-- **The check on a pack.** `pack` saves nothing that hasn't passed it. If it passes, the dictionary has the list's words and no others, each with exactly its pronunciations, and in the order that a lookup needs.
+- **The check on a pack.** `pack` saves nothing that hasn't passed it. If it passes, the dictionary has the list's words and no others, each with exactly its pronunciations, and in the order that a lookup needs. That's as the check decodes it, with the shortcuts below.
 - **Finding a word.** In a dictionary that's in that order, the search and the index each find every stored word. In any file, a word that's found is stored, and has the very spelling that was asked for.
 - **What `lookup` prints for a word.** A stored word of such a dictionary has a line for each pronunciation, in order, marked `listed`. Any other word's lines are marked `GUESS`. A word that meets damage has no lines.
-- **What `explain` prints for a word.** It has the same mark and pronunciations. A reading is counted and noted as an exception exactly when it isn't the one that its letter's tree predicts. If a table isn't short and plain ASCII, the proof stops at the cells that are given to the library to lay out.
+- **What `explain` makes of a word.** Each pronunciation gets a heading and a table, in order, with the same mark and sounds as in a lookup. A reading is counted and noted as an exception exactly when it isn't the one that its letter's tree predicts. If a table isn't short and plain ASCII, the proof stops at the cells that are given to the library to lay out.
 - **Shortcuts.** The check and the index speed the trees up with masks, and a single lookup doesn't. Every prediction is the same either way, and nothing else follows the masks. The last step, that a whole word then decodes the same, is only tested.
-- **Pruning.** Every branch that survives saves more estimated bits than it occupies, and what it occupies is the bits that are written for it. No other pruning of the branches that were grown has a smaller estimate. The estimates of what's saved are only tested, against the coder and a plain recount.
+- **Pruning.** Every branch that the pruner keeps saves more estimated bits than it occupies, and what it occupies is the bits that are written for it. No other pruning of the branches that were grown has a smaller estimate. The estimates of what's saved are only tested, against the coder and a plain recount.
 - **The arithmetic coder** reads back any answers that it wrote. That the trees and the words read back isn't proved, which is why each pack is checked.
 - **Damage.** A dictionary with any one byte changed is refused. No file, even a forged one, can crash the code that opens it, or crash or hang the code that searches its blocks or decodes them for `unpack`. That doesn't limit time or memory: one forged byte can stand for thousands of letters.
 - **Saving.** The output is only created while its name is free, and only replaced while it's still empty or starts with a byte that no text has. That's last compared once the new dictionary is on the disk. What another program writes over an existing output between then and the rename is lost.
 
 **Only tested**
 - That packing always passes its check, and which line number and reason a bad line gets.
-- Cutting standard input into words, and printing their answers in order.
+- Cutting standard input into words, taking them from the arguments, and printing their answers in order.
+- That an explanation has all of its headings and tables, and nothing else.
+- That no stored letter or sound has a tab or a line break, which would split an answer's line.
 - That a guess or an explanation is never refused, which word a guess borrows from, and how good the guesses are.
 - That two of a letter's readings never have the same sounds, so that an exception always sounds different.
 - The text that `unpack` prints, and that it packs again.
-- That a tree is loaded as it was written.
+- That the trees that are stored are the pruner's, and are loaded as they were written.
 - That the grower only gives up early on branches that pruning would cut.
 - That the tuned aligner and grower agree with their plain versions, which are in src/plain_*.tests along with the parser's and the report's. The aligner adds its floats in another order, so rounding could in principle settle a near tie the other way. That could change a guess or which sounds are exceptions, but not a listed pronunciation.
 - That other damage is refused, and that a forged file can't crash or hang the building of the masks, the index, a guess or the printing of an answer.

@@ -82,7 +82,7 @@ pub fn prune(grown: Draft) -> (Draft, Cost) {
 }
 
 pub fn Draft.without_estimates(self, layout: ProofOnly<Layout>) -> Node {
-  // This is how a draft becomes a tree that can be stored, so none escapes pruning.
+  // Only a pruned draft can become a tree this way.
   proved require every_branch_pays(self), has_true_sizes(self, layout)
 
   // So what a branch pays for is the bits that are written.
