@@ -192,7 +192,8 @@ test "words are answered as the plain version answers them" (size: u8, others: L
   symbols = ["A", "A", "A", "BB1", "ʃ", "eight888", "ninenine9"]
   list = List
     .filled_by(1 + size % 16, _ => {
-      "{any_spelling(odd_letters)}\t{List.filled_by(1 + Sim.below(3), _ => sim.one_of(symbols)).join(" ")}\n"
+      sounds = List.filled_by(1 + Sim.below(3), _ => sim.one_of(symbols)).join(" ")
+      "{any_spelling(odd_letters)}\t{sounds}\n"
     })
     .join("")
 
