@@ -1,16 +1,10 @@
 # Notes
 
 ## Open questions
-- **What does a branch save?** We count the corrections that it avoids, and the one leaf that would be stored in its place. It occupies its question and all that's below it. A tie is pruned.
-- **Is "Cat" listed if only "cat" is?** We say no, since "Polish" and "polish" differ. It's marked as a guess.
-- **Does "original order" cover the words too?** We keep the order of each word's pronunciations, but not the order of the words.
-- **May a line have a second tab, or a tab before a comment?** We take the first tab to end the spelling, and all the rest as sounds. So a column of counts is read aloud, and `cat K AE T<TAB># pet` lists the word "cat K AE T". We could refuse such lines.
-- **Should "yacht," borrow from "yacht"?** We leave punctuation to the caller, so it's guessed by the rules, which get an irregular word wrong.
-- **Will the pen load dictionaries from strangers?** We set no limit on the size of a word or a sound, so a forged file of 29 KB can take 2 GB to open. A limit would stop that, but would refuse some lists too.
-- **Is a dictionary packed straight onto the pen?** We save by a rename, and on a FAT card a power cut then can lose both the old file and the new. We could keep a spare copy.
+None.
 
 ## Rules that must always hold
-1. A word that I listed gives back exactly the pronunciations that I supplied, in my order.
+1. A word that I listed gives back exactly the pronunciations that I supplied, in my order, whether I look it up alone or among thousands.
 2. A word that I didn't list is always marked as a guess, and a listed word never is.
 3. A branch of a tree survives only if it saves more estimated bits than it occupies.
 4. A sound is shown as an exception exactly when it isn't what the rules predict.
@@ -18,14 +12,17 @@
 6. Packing never destroys my word list, or leaves me with half a dictionary.
 
 ## Other rules
-- A word's pronunciations are in the order of their lines, whatever numbers such as `(2)` say. One that's listed twice is kept twice.
+- A word's pronunciations are in the order of their lines, whatever numbers such as `(2)` say. One that's listed twice is kept twice. The order of the words isn't kept.
 - A line with no sounds, a control character or bytes that aren't UTF-8 stops the pack, unless it starts with `;;;`. So does a list with no words.
-- `pack` replaces an existing file only if it's empty or a packed dictionary, both when it starts and as it saves.
+- `pack` replaces an existing file only if it's empty or a packed dictionary, both when it starts and as it saves. It keeps no spare copy, since a dictionary is packed on a computer and then copied to the pen.
 - A file whose checksum is right is still refused as damaged if its alphabet has a character twice, if a letter or a sound has an ASCII control character, or when a word with no letters is reached.
 - Blanks around a line of standard input are dropped, but an argument is looked up as it is. In an answer, the word's control characters, direction marks and bad bytes are shown as U+FFFD.
+- "Cat" is a guess if only "cat" is listed, since "Polish" and "polish" differ.
+- `lookup` and `explain` leave a word's punctuation on it, so "yacht," doesn't borrow from "yacht".
 - A guess borrows from a listed word if it matches once it's in lower case, capitalized or in capitals, with its accents composed or separate, and its apostrophes straight or curly. Otherwise it follows the rules.
 - The rules read each letter of a guess in its commonest case, and typed as the list types it. They drop a letter's accents if they don't know it with them. They skip any other unknown character and say so, which can leave a guess with no sounds.
 - A letter that should be silent and isn't, or the reverse, counts as an exception.
+- A branch saves the corrections that it avoids, and the one leaf that would be stored in its place. It occupies its question and all that's below it. A tie is pruned.
 - Pruning estimates each word's corrections as if it stood alone. In the file, one that repeats its neighbor's usually costs less.
 - `unpack` sorts by spelling. It adds `(1)` to a spelling that really ends in a number in brackets, and a byte-order mark before a first spelling that really starts with one, so that its output packs again.
-- Lines, and a tree's samples, are counted in 32 bits, so a list of over four billion stops the pack. A file with over 256 MB of trees of one kind is refused as damaged.
+- Lines, and a tree's samples, are counted in 32 bits, so a list of over four billion stops the pack. A file with over 256 MB of trees of one kind is refused as damaged. There's no limit on the size of a word or a sound, since the pen loads only dictionaries that its owner trusts.

@@ -25,6 +25,8 @@
 
 With no words, `lookup` and `explain` answer each line of standard input as it arrives. Put `--` before words that may start with a dash. The exit code is 0 even for a guess, 1 for a bad line or a damaged dictionary, and 2 if the command can't be carried out or its output is lost. A closed pipe ends it quietly, with 141.
 
+Pack a dictionary on a computer, and then copy it to the pen. `pack` keeps no spare copy, so a power cut while it saves straight onto a FAT or exFAT card can lose both the old dictionary and the new.
+
 ## Word lists
 A word list is UTF-8, in the style of CMUdict. Each line has a spelling and then its sounds, with spaces between them. Any letters and any sound symbols will do.
 
