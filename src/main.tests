@@ -1,4 +1,5 @@
 // These tests run the real main on a simulated machine.
+import codec
 import sim
 import server/scenarios {
   CommandResult, check_all_or_nothing, check_concurrent, main_host, read_file, read_file_bytes,
@@ -107,6 +108,57 @@ test "a list that's refused leaves the files as they were" with scenarios {
     expect run_command("pack - -o small.ppp") == refused(2, "the word list is empty")
     expect run_command("pack gone -o small.ppp") == refused(2, "\"gone\": no such file or folder")
     expect saved("small.ppp") == before
+  })
+}
+
+test "a stray tab stops the pack, and nothing is saved" with scenarios {
+  between = "there's a tab between sounds: remove any extra column or comment, "
+    + "and separate sounds with spaces"
+  comment = "there's a tab before a # comment: remove the comment and its tab"
+  (list, message) = each(
+    ("dog\tD AO G\ncat\tK AE T\t512\n", "line 2: {between}"),
+    ("cat\t0.99\t0.12\tK AE T\n", "line 1: {between}"),
+    ("cat\tK AE T \t # pet\r\n", "line 1: {between}"),
+    ("dog D AO G\ncat K AE T\t# pet\n", "line 2: {comment}"),
+    ("cat  K AE T \t\t #", "line 1: {comment}"),
+  )
+
+  with_tool(() => {
+    before = saved("small.ppp")
+    out = each("small.ppp", "new.ppp")
+    expect run_command("pack - -o {out}", input: list) == refused(1, message)
+    expect saved("small.ppp") == before and read_file_bytes("new.ppp") is none
+  })
+}
+
+test "tabs may line up the sounds, follow them or be in a comment" with scenarios {
+  list = ";;; word\tsounds\tcount\nread\t\tR IY D\t\ncat \t \tK AE T\t \r\nread(2)\tR EH D\n"
+    + "ice cream\tAY S # K R IY M\n uh \t# AH #\na lot\t#1 AH L AA T\ndog D AO G # pet\n"
+  unpacked = "a lot\t#1 AH L AA T\ncat\tK AE T\ndog\tD AO G\nice cream\tAY S # K R IY M\n"
+    + "read\tR IY D\nread\tR EH D\nuh\t# AH #\n"
+  answers = "read\tlisted\tR IY D\nread\tlisted\tR EH D\ncat\tlisted\tK AE T\n"
+    + "ice cream\tlisted\tAY S # K R IY M\nuh\tlisted\t# AH #\n"
+  with_tool(() => {
+    expect run_command("pack - -o new.ppp", input: list)
+      == printed("packed 6 words from 142 bytes into 176\n")
+    expect run_command("unpack new.ppp") == printed(unpacked)
+    expect run_command("lookup new.ppp read cat 'ice cream' uh") == printed(answers)
+  })
+}
+
+test "a dictionary that was packed from lines with stray tabs still answers" with scenarios {
+  // Its list was "cat\tK AE T\t512\ndog D AO G\t# pet\n".
+  base64 = """
+    +FBQARgIQMgGIDqBlA4AaAIoEICgBIgEJUAqEJ835PiJ5Pr0AjegEf0BPoCfQCq9AT6BeOgJjAhARkBVIDYGQM0CQgHE
+    DMB1VIJlJNKKqqqVvXr169evXr169AvNwE6qRPXdRQ==
+    """
+
+  file = try codec.from_base64(base64)
+  with_tool(() => {
+    write_file("old.ppp", file)
+    expect run_command("unpack old.ppp") == printed("cat\tK AE T 512\ndog D AO G\t# pet\n")
+    expect run_command("lookup old.ppp cat 'dog D AO G'")
+      == printed("cat\tlisted\tK AE T 512\ndog D AO G\tlisted\t# pet\n")
   })
 }
 
