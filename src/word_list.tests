@@ -38,6 +38,38 @@ test "a bad line is refused by its number" {
   expect parsed([0xff, ' ', 'A']) fails BadLine { number: 1, problem: :not_utf8 }
 }
 
+// Every line that can be made of up to six of these pieces.
+fn short_lines() -> List<Text> {
+  var lines: List<Text> = [""]
+  for _ in 0..6 {
+    lines = lines.flat_map(line => ["a", "#", " ", "\t", "(2)"].map(piece => line + piece))
+    lines.push("")
+  }
+
+  lines
+}
+
+test "a line with a tab lists a word just when it has a spelling and one column of sounds" {
+  ending = each("", "\r\n")
+  misjudged = short_lines().filter(line => {
+    (spelling, some(rest)) = line.cut('\t') else return false
+    columns = rest.split('\t').filter(column => not column.is_blank())
+    is_comment = spelling.words().count() > 1 and rest.words().first() == "#"
+    is_good = not spelling.is_blank() and columns.size == 1 and not is_comment
+    entries = parsed(line + ending) catch _ { [] }
+    entries.size != Int(is_good)
+  })
+
+  expect misjudged.last_items(3) == []
+}
+
+test "a short line that's accepted isn't refused once it's unpacked" {
+  for line in short_lines() {
+    entries = parsed(line) catch _ { continue }
+    expect parsed(format(entries)) == entries
+  }
+}
+
 test "a line is refused for just the characters that Unicode calls controls" {
   char = Char.of(u32(each(0..0x180))) else panic("these are all Latin")
   if char is '\t' | '\n' { return }

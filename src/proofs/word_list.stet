@@ -21,7 +21,25 @@ spec fn is_ignored(row: [u8]) -> Bool {
 
 spec fn is_acceptable(row: [u8]) -> Bool {
   is_ignored(row)
-    or (is_clean(row) and numbered_spelling_in(row).size > 0 and sounds_in(row).size > 0)
+    or (is_clean(row)
+      and numbered_spelling_in(row).size > 0
+      and sounds_in(row).size > 0
+      and not has_stray_tab(row))
+}
+
+// It has an extra column, or what looks like a word and its sounds and then a comment.
+spec fn has_stray_tab(row: [u8]) -> Bool {
+  (spelling, some(sounds)) = without_return(row).cut('\t') else return false
+  has_tab_between_words(sounds)
+    or (spelling.trim().has(' ') and sounds.trim() is ['#'] | ['#', ' ' | '\t', ..])
+}
+
+spec fn has_tab_between_words(text: [u8]) -> Bool {
+  any tab in 0..text.size {
+    text[tab] == '\t'
+      and (any left in 0..tab { not blanks.has(text[left]) })
+      and (any right in tab + 1..text.size { not blanks.has(text[right]) })
+  }
 }
 
 spec fn is_clean(row: [u8]) -> Bool {
