@@ -10,10 +10,14 @@ None.
 4. A sound is shown as an exception exactly when it isn't what the rules predict.
 5. A damaged dictionary is refused, and isn't read aloud wrongly.
 6. Packing never destroys my word list, or leaves me with half a dictionary.
+7. A line with a stray tab, of either kind that README.md gives, always stops the pack, and my old dictionary stays as it was.
+8. What `unpack` prints from a newly packed dictionary packs again, to the same words and sounds.
 
 ## Other rules
 - A word's pronunciations are in the order of their lines, whatever numbers such as `(2)` say. One that's listed twice is kept twice. The order of the words isn't kept.
 - A line with no sounds, a control character or bytes that aren't UTF-8 stops the pack, unless it starts with `;;;`. So does a list with no words.
+- The message names a list's first bad line, with one reason. A stray tab is only the reason if nothing else is wrong with the line, and a tab between sounds is named before a tab before a comment.
+- A dictionary that an older version packed from lines with stray tabs still answers with them. If it has a phrase whose first sound is a lone `#`, that line of `unpack`'s output has to be mended before it packs again.
 - `pack` replaces an existing file only if it's empty or a packed dictionary, both when it starts and as it saves. It keeps no spare copy, since a dictionary is packed on a computer and then copied to the pen.
 - A file whose checksum is right is still refused as damaged if its alphabet has a character twice, if a letter or a sound has an ASCII control character, or when a word with no letters is reached.
 - Blanks around a line of standard input are dropped, but an argument is looked up as it is. In an answer, the word's control characters, direction marks and bad bytes are shown as U+FFFD.

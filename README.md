@@ -32,7 +32,9 @@ A word list is UTF-8, in the style of CMUdict. Each line has a spelling and then
 
 - For another pronunciation, list the word again, either as `read` or as `read(2)`.
 - A line that starts with `;;;` is a comment, and so is whatever follows a lone `#` after the spelling.
-- If a line has a tab, the spelling ends there. It may then have spaces, and `#` is an ordinary sound.
+- If a line has a tab, the spelling ends there. It may then have spaces, and `#` is an ordinary sound. More tabs may line the sounds up, or follow the last one.
+- A line is refused if another tab stands between two sounds, as in `cat<TAB>K AE T<TAB>512`. It's also refused if the text before its first tab has a space inside it and its first sound is a lone `#`, as in `cat K AE T<TAB># pet`.
+- `cat K AE T<TAB>512` can't be told from a phrase with one sound, so it's accepted, and lists "cat K AE T". Remove such a column before you pack.
 
 ## How it works
 1. `align` finds which sounds each letter makes.

@@ -39,6 +39,12 @@ fn parse_line(bytes: [u8]) -> (Str, Pronunciation)? {
   (spelling, sounds) = split_line(line)
   if spelling.is_empty() { fail Problem.no_spelling }
   if sounds.is_empty() { fail Problem.no_sounds }
+  if line.cut('\t') is (before, some(after)) {
+    columns = after.split('\t').filter(column => not column.trim().is_empty())
+    if columns.size > 1 { fail Problem.tab_between_sounds }
+    if before.words().count() > 1 and sounds[0] == "#" { fail Problem.tab_before_comment }
+  }
+
   (without_variant_number(spelling), sounds.join(" "))
 }
 

@@ -5,7 +5,8 @@
 //   read(2) R EH1 D  # another comment
 //   ice cream<TAB>AY1 S K R IY2 M
 //
-// If a line has a tab, its spelling ends there, and # is a sound like any other.
+// If a line has a tab, its spelling ends there, and # is a sound like any other. But the line is
+// refused if a tab seems to start an extra column or a comment.
 part proofs/word_list
 
 import parallel
@@ -16,11 +17,15 @@ pub type Pronunciation = Text
 
 pub data Entry { spelling: Text, pronunciations: List<Pronunciation> }
 
-pub table Problem   | message: Str {
-  not_utf8          | "it isn't UTF-8"
-  control_character | "it has a control character"
-  no_spelling       | "there's no spelling before the tab"
-  no_sounds         | "there are no sounds after the spelling"
+pub table Problem    | message: Str {
+  not_utf8           | "it isn't UTF-8"
+  control_character  | "it has a control character"
+  no_spelling        | "there's no spelling before the tab"
+  no_sounds          | "there are no sounds after the spelling"
+  tab_between_sounds
+    | "there's a tab between sounds: remove any extra column or comment, "
+      + "and separate sounds with spaces"
+  tab_before_comment | "there's a tab before a # comment: remove the comment and its tab"
 }
 
 pub data BadLine { number: Int, problem: Problem }
@@ -240,6 +245,7 @@ inline fn parse_line(bytes: [u8], is_ordinary: Bool) -> Line? {
   sounds = (rest else []).trim()
   if spelling.is_empty() { fail Problem.no_spelling }
   if sounds.is_empty() { fail Problem.no_sounds }
+  if not is_ordinary { check_tabs(spelling, sounds) }
   Line { spelling: without_variant_number(spelling), sounds }
 }
 
@@ -257,6 +263,12 @@ fn checked_cut(bytes: [u8]) -> ([u8], [u8]?) {
 
   (spelling, rest) = line.trim().cut(' ')
   (spelling, without_comment(rest else []))
+}
+
+// Both are trimmed, so a tab in the sounds is between two. A spelling with a space ended at a tab.
+fn check_tabs(spelling: [u8], sounds: [u8]) {
+  if sounds.has('\t') { fail Problem.tab_between_sounds }
+  if sounds is ['#'] | ['#', ' ', ..] and spelling.has(' ') { fail Problem.tab_before_comment }
 }
 
 // A tab doesn't count.

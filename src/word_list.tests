@@ -38,6 +38,20 @@ test "a bad line is refused by its number" {
   expect parsed([0xff, ' ', 'A']) fails BadLine { number: 1, problem: :not_utf8 }
 }
 
+test "the first bad line is named, whatever its kind and whichever core reads it" {
+  bad_lines: [(Str, Problem)] = [
+    ("b", :no_sounds),
+    ("b\tB IY\t7", :tab_between_sounds),
+    ("b\t\u{feff}\tB IY", :tab_between_sounds),
+    ("b B IY\t# bee", :tab_before_comment),
+    ("b (2)\t# B IY", :tab_before_comment),
+  ]
+
+  (first, problem) = each(bad_lines)
+  text = "a AH\n;;; a\tb\tc\n{first}\n{each(bad_lines).0}\n"
+  expect parse(text, each(1, 1000)) fails BadLine { number: 3, problem }
+}
+
 // Every line that can be made of up to six of these pieces.
 fn short_lines() -> List<Text> {
   var lines: List<Text> = [""]
