@@ -50,7 +50,7 @@ test/made_up.py makes up 135,000 English-like words, which take 4.2 MB as text a
 
 | Job | Time | Memory |
 |-|-|-|
-| Pack the list | 0.14 s | 53 MB |
+| Pack the list | 0.18 s | 53 MB |
 | Look up 1,000,000 words of prose | 0.07 s | 15 MB |
 | Look up every word | 0.04 s | 15 MB |
 | Explain every word | 0.05 s | 16 MB |
@@ -61,11 +61,11 @@ The claims stand beside the code, and their definitions and lemmas are in src/pr
 
 **Proved**
 - **Reading the list.** A list is refused as bad exactly when one of its lines is. Otherwise each spelling gets the sounds of just its own lines, in their order. This rests on a check of the sort, which runs whenever a list needs sorting.
-- **The check on a pack.** `pack` saves nothing that hasn't passed it. If it passes, the dictionary has the list's words and no others, each with exactly its pronunciations, and in the order that a lookup needs. That's as the check decodes it, with the shortcuts below.
+- **The check on a pack.** `pack` saves nothing that hasn't passed it. If it passes, the dictionary has the list's words and no others, each with exactly its pronunciations, and in the order that a lookup needs. That holds both ways: without the shortcuts below, as one lookup decodes it, and with the very shortcuts that the index uses. So a listed word is found with exactly its pronunciations, with the index or without.
 - **Finding a word.** In a dictionary that's in that order, the search and the index each find every stored word. In any file, a word that's found is stored, and has the very spelling that was asked for.
 - **What `lookup` prints for a word.** A stored word of such a dictionary has a line for each pronunciation, in order, marked `listed`. Any other word's lines are marked `GUESS`. A word that meets damage has no lines.
 - **What `explain` makes of a word.** Each pronunciation gets a heading and a table, in order, with the same mark and sounds as in a lookup. A reading is counted and noted as an exception exactly when it isn't the one that its letter's tree predicts. If a table isn't short and plain ASCII, the proof stops at the cells that are given to the library to lay out.
-- **Shortcuts.** The check and the index speed the trees up with masks, and a single lookup doesn't. Every prediction is the same either way, and nothing else follows the masks. The last step, that a whole word then decodes the same, is only tested.
+- **Shortcuts.** The index speeds the trees up with masks, and a single lookup doesn't. Every prediction is the same either way, and nothing else follows the masks.
 - **Pruning.** Every branch that the pruner keeps saves more estimated bits than it occupies, and what it occupies is the bits that are written for it. No other pruning of the branches that were grown has a smaller estimate. The estimates of what's saved are only tested, against the coder and a plain recount.
 - **The arithmetic coder** reads back any answers that it wrote. That the trees and the words read back isn't proved, which is why each pack is checked.
 - **Damage.** A dictionary with any one byte changed is refused. No file, even a forged one, can crash the code that opens it, or crash or hang the code that searches its blocks or decodes them for `unpack`. That doesn't limit time or memory: one forged byte can stand for thousands of letters.
@@ -73,6 +73,7 @@ The claims stand beside the code, and their definitions and lemmas are in src/pr
 
 **Only tested**
 - That packing always passes its check, and which line number and reason a bad line gets.
+- That a dictionary from an older version, which was only checked with shortcuts, decodes the same without them. Pack its list again to have it checked both ways.
 - Cutting standard input into words, taking them from the arguments, and printing their answers in order.
 - That an explanation has all of its headings and tables, and nothing else.
 - That no stored letter or sound has a tab or a line break, which would split an answer's line.

@@ -56,16 +56,25 @@ pub fn open(file: [u8]) -> Dictionary {
   Dictionary { model: loaded, blocks: blocks.get(edit reader, contents) }
 }
 
-pub fn Dictionary.add_shortcuts(edit self) {
+fn Dictionary.add_shortcuts(edit self) {
   claim @blocks == old @blocks and @model.has_trees_of(old @model)
 
   if @index is none { @model.add_shortcuts() }
+}
+
+// Returns the dictionary as it's decoded for an index.
+pub fn Dictionary.with_shortcuts(take self) -> Dictionary {
+  @add_shortcuts()
+  self
 }
 
 // Decodes every word now, so that a lookup needn't decode any. If a block is damaged, lookups go on
 // searching, so that only those that reach it fail.
 pub fn Dictionary.add_index(edit self) {
   claim @blocks == old @blocks and @model.has_trees_of(old @model)
+
+  // It decodes with the very shortcuts that a pack is checked with.
+  claim identical(@model, (old self).with_shortcuts().model)
 
   @add_shortcuts()
   @index = some(@decode_all()) catch _ { none }

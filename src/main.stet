@@ -52,8 +52,8 @@ claim before Snapshot.replace_if_unchanged(replaced, _, _, _) {
 
 claim never uses files except [files.read, io.save_new, Snapshot.replace_if_unchanged]
 
-// A pack is checked with shortcuts, and one word is looked up without. Only a prediction may follow
-// them, since that's what is proved to come out the same.
+// A guess or an explanation may be made with shortcuts or without, and no pack is checked for
+// those. So only a prediction may follow them, since that's what is proved to come out the same.
 claim never uses shortcut.Shortcuts.follow except [forest.Forest.predict]
 
 fn pack(list: Path?, out: Path) {

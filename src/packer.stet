@@ -21,42 +21,43 @@ pub fn pack(list: WordList) -> List<u8> {
 // Whether the file has the list's words and no others, in the strict order that a lookup's search
 // needs. The spans only say which line to compare each word with, so wrong ones can't hide a fault.
 pub fn holds_exactly(file: [u8], list: WordList, spans: [Span]) -> Bool {
-  // What passed is this file's dictionary, with shortcuts added.
+  // That's so both as one lookup decodes it, and as the index for many lookups does.
   claim if result {
-    dictionary.open(file) returns plain and any dictionary_holds(checked, listed, _) returned true {
-      listed == list and checked.blocks == plain.blocks and checked.model.has_trees_of(plain.model)
-    }
+    dictionary.open(file) returns opened
+      and is_exact(opened, list)
+      and is_exact(opened.with_shortcuts(), list)
   }
 
-  var opened = dictionary.open(file) catch _ { return false }
-  opened.add_shortcuts()
-  dictionary_holds(opened, list, spans)
+  opened = dictionary.open(file) catch _ { return false }
+  dictionary_holds(opened, list, spans) and dictionary_holds(opened.with_shortcuts(), list, spans)
+}
+
+spec fn is_exact(opened: Dictionary, list: WordList) -> Bool {
+  opened.is_in_order() and has_every_word(opened, list) and has_no_other_word(opened, list)
+}
+
+// Each of the list's words is stored, with just its own pronunciations, in their order.
+spec fn has_every_word(opened: Dictionary, list: WordList) -> Bool {
+  every first in 0..list.lines.size {
+    if list.is_first[first] {
+      any word: Word {
+        opened.lists(list.lines[first].spelling, word)
+          and is_as_listed(opened.model, word, list, first)
+      }
+    }
+  }
+}
+
+spec fn has_no_other_word(opened: Dictionary, list: WordList) -> Bool {
+  every word: Word {
+    if opened.blocks.stores(opened.model, word) {
+      any first in 0..list.lines.size { is_as_listed(opened.model, word, list, first) }
+    }
+  }
 }
 
 fn dictionary_holds(opened: Dictionary, list: WordList, spans: [Span]) -> Bool {
-  // A lookup will find each word that's stored.
-  claim if result { opened.is_in_order() }
-
-  // Each of the list's words is stored, with just its own pronunciations, in their order.
-  claim if result {
-    every first in 0..list.lines.size {
-      if list.is_first[first] {
-        any word: Word {
-          opened.lists(list.lines[first].spelling, word)
-            and is_as_listed(opened.model, word, list, first)
-        }
-      }
-    }
-  }
-
-  // No other word is.
-  claim if result {
-    every word: Word {
-      if opened.blocks.stores(opened.model, word) {
-        any first in 0..list.lines.size { is_as_listed(opened.model, word, list, first) }
-      }
-    }
-  }
+  claim if result { is_exact(opened, list) }
 
   if opened.blocks.word_count != list.word_count or spans.size != list.word_count { return false }
 

@@ -31,7 +31,7 @@ assert run("unpack", "packed") == lines
 answers = [f"{word}\tlisted\t{sounds}" for word in listed for sounds in listed[word]]
 assert run("lookup", "packed", lines=listed) == answers
 
-# Arguments are answered by the search, with no index and no shortcuts, unlike the check on a pack.
+# Arguments are answered by the search, with no index and no shortcuts.
 spellings = list(listed)
 batches = (spellings[at:at + 20_000] for at in range(0, len(spellings), 20_000))
 assert [line for batch in batches for line in run("lookup", "packed", *batch)] == answers

@@ -4,6 +4,26 @@ part of packer
 import ../alphabet
 import ../blocks
 
+// Once a file has passed the check, looking up a listed word gives just its pronunciations, with an
+// index or without. This is never run, but a lemma couldn't make calls that edit their arguments.
+pub fn listed_word_is_exact(
+  file: [u8],
+  list: WordList,
+  spans: [Span],
+  first: Size,
+  is_indexed: Bool,
+) -> ProofOnly<Bool> {
+  require first < list.lines.size, list.starts_word(first)
+  claim succeeds and result
+
+  if not holds_exactly(file, list, spans) { return proof_only(true) }
+
+  var opened = dictionary.open(file), word = Word {}
+  if is_indexed { opened.add_index() }
+  is_found = opened.find_into(list.lines[first].spelling, edit word)
+  proof_only(is_found and is_as_listed(opened.model, word, list, first))
+}
+
 spec fn is_matched(opened: Dictionary, list: WordList, spans: [Span], number: Int) -> Bool {
   0 <= number < spans.size
     and opened.blocks.word_at(opened.model, number) is some(word)
