@@ -60,7 +60,7 @@ test/made_up.py makes up 135,000 English-like words, which take 4.2 MB as text a
 The claims stand beside the code, and their definitions and lemmas are in src/proofs/.
 
 **Proved**
-- **Reading the list.** A list is refused as bad exactly when one of its lines is. Otherwise each spelling gets the sounds of just its own lines, in their order. This rests on a check of the sort, which runs whenever a list needs sorting.
+- **Reading the list.** A list is refused as bad exactly when one of its lines is, which includes a stray tab of either kind, and then nothing is saved. Otherwise each spelling gets the sounds of just its own lines, in their order. This rests on a check of the sort, which runs whenever a list needs sorting.
 - **The check on a pack.** `pack` saves nothing that hasn't passed it. If it passes, the dictionary has the list's words and no others, each with exactly its pronunciations, and in the order that a lookup needs. That holds both ways: without the shortcuts below, as one lookup decodes it, and with the very shortcuts that the index uses. So a listed word is found with exactly its pronunciations, with the index or without.
 - **Finding a word.** In a dictionary that's in that order, the search and the index each find every stored word. In any file, a word that's found is stored, and has the very spelling that was asked for.
 - **What `lookup` prints for a word.** A stored word of such a dictionary has a line for each pronunciation, in order, marked `listed`. Any other word's lines are marked `GUESS`. A word that meets damage has no lines.
