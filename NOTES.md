@@ -1,7 +1,8 @@
 # Notes
 
 ## Open questions
-None.
+- Should an invisible character inside a word, such as a soft hyphen or the zero-width non-joiner of Persian, be part of it? The ticket makes it a sign, so `read` says the two halves apart unless the whole is known with that character in it.
+- If a known stretch has a direction mark, the ticket asks both for exactly `lookup`'s lines and for the text as it was scanned. `read` follows `lookup`, and shows the mark as U+FFFD, since it could reorder a line on a screen. Is that right?
 
 ## Rules that must always hold
 1. A word that I listed gives back exactly the pronunciations that I supplied, in my order, whether I look it up alone or among thousands.
@@ -12,6 +13,10 @@ None.
 6. Packing never destroys my word list, or leaves me with half a dictionary.
 7. A line with a stray tab, of either kind that README.md gives, always stops the pack, and my old dictionary stays as it was.
 8. What `unpack` prints from a newly packed dictionary packs again, to the same words and sounds.
+9. Every word that I scan is answered exactly once, alone or within a stretch, in the order of the line. None is dropped, repeated or cut in two.
+10. What `read` marks `listed` is spelled just as I listed it, and has exactly my pronunciations, in my order. Everything else that it says is marked `GUESS`. A stretch is marked as a whole, so "Ice cream" can be a guess though "Ice" is listed.
+11. `read` never leaves a known word to the rules, whatever signs stand around it, unless an apostrophe joins it into a longer word.
+12. What `read` says for a line never depends on other lines, or on how it arrived.
 
 ## Other rules
 - A word's pronunciations are in the order of their lines, whatever numbers such as `(2)` say. One that's listed twice is kept twice. The order of the words isn't kept.
@@ -20,11 +25,14 @@ None.
 - A dictionary that an older version packed from lines with stray tabs still answers with them. If it has a phrase whose first sound is a lone `#`, that line of `unpack`'s output has to be mended before it packs again.
 - `pack` replaces an existing file only if it's empty or a packed dictionary, both when it starts and as it saves. It keeps no spare copy, since a dictionary is packed on a computer and then copied to the pen.
 - A file whose checksum is right is still refused as damaged if its alphabet has a character twice, if a letter or a sound has an ASCII control character, or when a word with no letters is reached.
-- Blanks around a line of standard input are dropped, but an argument is looked up as it is. In an answer, the word's control characters, direction marks and bad bytes are shown as U+FFFD.
+- `lookup` and `explain` drop the blanks around a line of standard input, but look an argument up as it is. In an answer, the word's control characters, direction marks and bad bytes are shown as U+FFFD.
 - "Cat" is a guess if only "cat" is listed, since "Polish" and "polish" differ.
 - `lookup` and `explain` leave a word's punctuation on it, so "yacht," doesn't borrow from "yacht".
 - A guess borrows from a listed word if it matches once it's in lower case, capitalized or in capitals, with its accents composed or separate, and its apostrophes straight or curly. Otherwise it follows the rules.
 - The rules read each letter of a guess in its commonest case, and typed as the list types it. They drop a letter's accents if they don't know it with them. They skip any other unknown character and say so, which can leave a guess with no sounds.
+- For `read`, only a line feed ends a line of standard input, and the last line needs none. Inside an argument, a line feed is a blank.
+- For `read`, a combining mark that doesn't continue a word is a sign. So is a byte-order mark, even at the start of the input.
+- If `read` meets damage in a line, it prints the earlier lines' answers and none of that line's, not even the empty line.
 - A letter that should be silent and isn't, or the reverse, counts as an exception.
 - A branch saves the corrections that it avoids, and the one leaf that would be stored in its place. It occupies its question and all that's below it. A tie is pruned.
 - Pruning estimates each word's corrections as if it stood alone. In the file, one that repeats its neighbor's usually costs less.
