@@ -1,0 +1,75 @@
+// Cuts a line that the pen has scanned into pieces, each of which is a word or a sign.
+import unicode
+
+pub data Piece { start: Size, end: Size, is_word: Bool }
+
+// The text has one space for each run of blanks between two pieces.
+pub type Scanned { text: Text = "", pub readonly pieces: List<Piece> = [] }
+
+pub fn Scanned.new(bytes: [u8]) -> Scanned {
+  var line = Scanned {}, at: Size = 0, previous_end: Size = 0
+  while at < bytes.size {
+    (kind, size) = kind_at(bytes, at)
+    if kind is :blank {
+      at += size
+      continue
+    }
+
+    if 0 < previous_end < at { line.text.push(' ') }
+    is_word = kind is :letter_or_digit
+    end = if is_word { word_end(bytes, at) } else { at + size }
+    line.add(bytes[at..end].utf8() else panic("bad bytes are blanks"), is_word)
+    at = end
+    previous_end = end
+  }
+
+  line
+}
+
+fn Scanned.add(edit self, piece: Str, is_word: Bool) {
+  start = @text.size
+  @text.add(piece)
+  @pieces.push(Piece { start, end: @text.size, is_word })
+}
+
+// The text of `pieces[first..end]`.
+pub fn Scanned.stretch(self, first: Size, end: Size) -> Str {
+  require first < end <= @pieces.size
+
+  @text[@pieces[first].start..@pieces[end - 1].end]
+}
+
+fn word_end(bytes: [u8], start: Size) -> Size {
+  var end = start
+  loop {
+    (kind, size) = kind_at(bytes, end)
+    is_in_word = match kind {
+      :letter_or_digit | :combining_mark => true
+      :apostrophe => kind_at(bytes, end + size).0 is :letter_or_digit
+      :blank | :other => false
+    }
+
+    if not is_in_word { return end }
+    end += size
+  }
+}
+
+type Kind = letter_or_digit | combining_mark | apostrophe | blank | other
+
+// Returns a character's kind and size. A byte that isn't UTF-8 is a blank, as is the line's end.
+inline fn kind_at(bytes: [u8], at: Size) -> (Kind, Size) {
+  (char, size) = bytes.decode_char(at) else return (:blank, 1)
+  (kind_of(char), size)
+}
+
+fn kind_of(char: Char) -> Kind {
+  if unicode.is_letter(char) or unicode.is_digit(char) { return :letter_or_digit }
+  if char.is_space() { return :blank }
+  if char is '\'' | '’' { return :apostrophe }
+
+  match unicode.category(char) {
+    :nonspacing_mark | :spacing_mark | :enclosing_mark => :combining_mark
+    :control => :blank
+    else => :other
+  }
+}
