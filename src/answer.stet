@@ -30,23 +30,41 @@ pub inline fn look_up(opened: Dictionary, spelling: [u8], edit word: Word) -> So
   guess(opened, spelling.utf8_lossy(), edit word)
 }
 
+// Answers as `look_up` does, but returns none where that would turn to the rules.
+pub fn look_up_known(opened: Dictionary, spelling: Str, edit word: Word) -> Source? {
+  if opened.find_into(spelling, edit word) { return :listed }
+  if find_similar(opened, spelling, edit word) { :similar_word } else { none }
+}
+
+pub fn guess_unknown(opened: Dictionary, spelling: Str, edit word: Word) -> Source {
+  :rules(guess_by_rules(opened, spelling, edit word))
+}
+
 fn guess(opened: Dictionary, spelling: Str, edit word: Word) -> Source {
   claim if succeeds { result is not :listed and word.is_whole() }
   claim if opened.is_in_order() { succeeds }
 
+  if find_similar(opened, spelling, edit word) { return :similar_word }
+  :rules(guess_by_rules(opened, spelling, edit word))
+}
+
+fn find_similar(opened: Dictionary, spelling: Str, edit word: Word) -> Bool {
+  claim if succeeds and result { word.is_whole() }
+  claim if opened.is_in_order() { succeeds }
+
   forms = forms_of(spelling)
   for form in forms {
-    if form != spelling and opened.find_into(form, edit word) { return :similar_word }
+    if form != spelling and opened.find_into(form, edit word) { return true }
   }
 
   for case in Case.all {
     for form in forms {
       similar = if form.is_ascii() { ascii_in_case(form, case) } else { in_case(form, case) }
-      if similar != spelling and opened.find_into(similar, edit word) { return :similar_word }
+      if similar != spelling and opened.find_into(similar, edit word) { return true }
     }
   }
 
-  :rules(guess_by_rules(opened, spelling, edit word))
+  false
 }
 
 // In print and in a list, an accent may be composed or separate, and an apostrophe straight or

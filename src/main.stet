@@ -18,6 +18,7 @@ type Command =
   | pack(list: cli.FileOrDash, PackOptions)           // learn rules from a word list, and pack it
   | lookup(dictionary: cli.File, words: List<Text>)   // pronounce words, or each line of the input
   | explain(dictionary: cli.File, words: List<Text>)  // show which sounds are exceptions
+  | read(dictionary: cli.File, text: List<Text>)      // read lines of text, or each line of input
   | unpack(dictionary: cli.File)                      // print the whole word list
 
 data PackOptions {
@@ -104,6 +105,7 @@ fn answer_each(path: Path, words: [Text], style: Style) {
   file = io.read(path)
   opened = dictionary.open(file)
   if words.is_empty() { return answer_input(Session(opened, style)) }
+  if style is :prose { return read_arguments(Session(opened, style), words) }
 
   var answers = Report(style)
   for word in words {
@@ -113,8 +115,18 @@ fn answer_each(path: Path, words: [Text], style: Style) {
   }
 }
 
+// An argument can hold enough text to need an index. Each is one line, whatever blanks it has.
+fn read_arguments(take answers: Session, lines: [Text]) {
+  joined = lines.flat_map(line => system.raw_name_bytes(line.replace("\n", " ") + "\n"))
+  answers.answer(joined, text => Stdout.write(text))
+  answers.flush(text => Stdout.write(text))
+}
+
 fn answer_input(take answers: Session) {
-  var input = io.stdin(), unfinished = 0, is_at_start = true
+  var input = io.stdin(), unfinished = 0
+
+  // In prose, a byte-order mark is a sign, so that the first line is read like any other.
+  var may_drop_mark = answers.style is not :prose
 
   // A file is read ahead, but a stream's lines are answered before it's waited for again.
   read_ahead = if input.size() is none { 1 } else { 1 << 17 }
@@ -131,7 +143,7 @@ fn answer_input(take answers: Session) {
 
     lines = input.buffered()[..size]
     answers.answer(
-      if is_at_start { word_list.without_byte_order_mark(lines) } else { lines },
+      if may_drop_mark { word_list.without_byte_order_mark(lines) } else { lines },
       text => Stdout.write(text),
     )
     if has_ended or input.size() is none { answers.flush(text => Stdout.write(text)) }
@@ -139,7 +151,7 @@ fn answer_input(take answers: Session) {
     if has_ended { return }
 
     input.skip(size)
-    is_at_start = is_at_start and size == 0
+    may_drop_mark = may_drop_mark and size == 0
     unfinished = input.buffered().size
   }
 }
@@ -155,6 +167,7 @@ fn run(command: Command) {
     :pack(list, options) => pack(list.path(), options.out.path())
     :lookup(file, words) => answer_each(file.path(), words, :lookup)
     :explain(file, words) => answer_each(file.path(), words, :explanation)
+    :read(file, text) => answer_each(file.path(), text, :prose)
     :unpack(file) => unpack(file.path())
   }
 

@@ -203,9 +203,10 @@ test "so is one that replaces a dictionary, until the new one is on the disk" wi
 
 test "a damaged dictionary is refused" with scenarios {
   with_tool(() => {
-    expect run_command("unpack small.txt") == refused(1, "the file isn't a packed dictionary")
+    expect run_command(each("unpack small.txt", "read small.txt 'the cat'"))
+      == refused(1, "the file isn't a packed dictionary")
     write_file("small.ppp", saved("small.ppp") + [0])
-    expect run_command(each("unpack small.ppp", "lookup small.ppp at"))
+    expect run_command(each("unpack small.ppp", "lookup small.ppp at", "read small.ppp at"))
       == refused(1, "the dictionary is damaged: its checksum doesn't match")
   })
 }
@@ -239,5 +240,105 @@ test "lines that are cut across reads are answered whole, and in order" with sce
     input = "at\n{" ".repeat(3000)}read\n".repeat(30)
     expect run_command("lookup small.ppp", input: input)
       == printed("at\tlisted\tAE T\nread\tlisted\tR IY D\nread\tlisted\tR EH D\n".repeat(30))
+  })
+}
+
+const prose_list = "the DH AH\nthe(2) DH IY\nsaid S EH D\ntwo T UW\nat AE T\na AH\ncat K AE T\n"
+  + "cats K AE T S\nsat S AE T\nfriend F R EH N D\nit IH T\nit's IH T S\ncat's K AE T S\n"
+  + "let's L EH T S\nread R IY D\nread(2) R EH D\nwell W EH L\nknown N OW N\n"
+  + "well-known W EH L N OW N\nice AY S\nIce AY S\ncream K R IY M\nice cream\tAY S K R IY M\n"
+  + "a.m. EY EH M\n'em AH M\n& AE N D\ncafé K AE F EY\nt.t.t.t. T IY T IY T IY T IY\n"
+  + "a-a-a-a-a AA\n0 Z IH R OW\n0(2) OW\n2 T UW\n4 F AO R\n20 T W EH N T IY\n"
+
+// Reads the lines from the arguments, and from standard input with each kind of ending. The answers
+// have bars for tabs, and leave out the last empty line.
+fn expect_read(lines: [Str], answers: Str) {
+  expect run_command("pack - -o d.ppp", input: prose_list)
+    == printed("packed 31 words from 437 bytes into 367\n")
+
+  expected = printed(answers.replace("|", "\t") + "\n\n")
+  expect run_command("read d.ppp -- {lines.map(line => "\"{line}\"").join(" ")}") == expected
+  for input in [lines.join("\n"), lines.join("\n") + "\n", lines.join("\r\n")] {
+    expect run_command("read d.ppp", input: input) == expected
+  }
+}
+
+test "signs around a word are silent, and each line ends with an empty one" with scenarios {
+  with_tool(() => expect_read(["“The cat,” said two.", "", "... $ !", "'friend'—(tat)"], """
+    The|GUESS|DH AH|like the
+    The|GUESS|DH IY|like the
+    cat|listed|K AE T
+    said|listed|S EH D
+    two|listed|T UW
+
+
+
+    friend|listed|F R EH N D
+    tat|GUESS|T AE T|by the rules
+    """))
+}
+
+test "the longest known stretch of a line is read, even if it borrows" with scenarios {
+  lines = ["ice \t\u{a0}cream & Ice cream; ice, cream", "ice creams at ice", "cream"]
+  with_tool(() => expect_read(lines, """
+    ice cream|listed|AY S K R IY M
+    &|listed|AE N D
+    Ice cream|GUESS|AY S K R IY M|like ice cream
+    ice|listed|AY S
+    cream|listed|K R IY M
+
+    ice|listed|AY S
+    creams|GUESS|K R M S|by the rules
+    at|listed|AE T
+    ice|listed|AY S
+
+    cream|listed|K R IY M
+    """))
+}
+
+test "a stretch may start or end with a sign" with scenarios {
+  lines = ["-well-known, well-read", "", "read ’em at 2 A.M., Cafe\u{301}!"]
+  with_tool(() => expect_read(lines, """
+    well-known|listed|W EH L N OW N
+    well|listed|W EH L
+    read|listed|R IY D
+    read|listed|R EH D
+
+
+    read|listed|R IY D
+    read|listed|R EH D
+    ’em|GUESS|AH M|like 'em
+    at|listed|AE T
+    2|listed|T UW
+    A.M.|GUESS|EY EH M|like a.m.
+    Cafe\u{301}|GUESS|K AE F EY|like café
+    """))
+}
+
+test "a stretch has at most eight pieces" with scenarios {
+  answers = "t.t.t.t.|listed|T IY T IY T IY T IY" + "\na|listed|AH".repeat(5)
+  with_tool(() => expect_read(["t.t.t.t. a-a-a-a-a"], answers))
+}
+
+test "an argument is one line, even with a line feed or a bad byte in it" with scenarios {
+  with_tool(() => {
+    _ = run_command("pack - -o d.ppp", input: prose_list)
+    line = system.decode_file_name(concat(["ice", [each(u8(0x0a), 0xff)], "cream"]))
+    expect run_command("read d.ppp '{line}'") == printed("ice cream\tlisted\tAY S K R IY M\n\n")
+  })
+}
+
+test "no input has no lines to read, and an empty line is one" with scenarios {
+  input = each("", "\n", "\n\n")
+  with_tool(() => {
+    expect run_command("read small.ppp", input: input) == printed(input)
+  })
+}
+
+test "a byte-order mark is read the same in the first line as in any other" with scenarios {
+  with_tool(() => {
+    _ = run_command("pack - -o d.ppp", input: "at AE T\n\u{feff}at B")
+    expect run_command("read d.ppp", input: "\u{feff}at\n\u{feff}at")
+      == printed("\u{feff}at\tlisted\tB\n\n".repeat(2))
   })
 }

@@ -6,6 +6,7 @@ import ./answer { Source }
 import ./dictionary { Dictionary }
 import ./model { Model }
 import ./phonics { Verdict, Word }
+import ./plain_scanned
 import ./readings { Reading }
 
 table mark(source: Source) -> Str {
@@ -79,6 +80,34 @@ fn reading_name(known: Model, letter: Letter, reading: Reading) -> Text {
   sounds = known.readings.sounds(letter, reading).text
   if sounds.is_empty() { "(silent)" } else { sounds }
 }
+
+// Returns what's said for a scanned line, working only from what `lookup` and `explain` print.
+pub fn prose_lines(opened: Dictionary, line: Str) -> List<Text> {
+  pieces = plain_scanned.pieces_of(line)
+  var lines = List<Text>(), rest = pieces[..]
+  while not rest.is_empty() {
+    stretches = List.filled_by(min(rest.size, 8), last => plain_scanned.text_of(rest[..last + 1]))
+    longest = stretches.find_last_where(text => is_known(opened, text))
+    match longest {
+      some(last) => lines.append(lookup_lines(opened, stretches[last]))
+      none => if rest[0].is_word { lines.append(unknown_word_lines(opened, rest[0].text)) }
+    }
+
+    rest = rest[(longest else 0) + 1..]
+  }
+
+  lines + [""]
+}
+
+fn lookup_fields(opened: Dictionary, text: Str) -> List<List<Text>> {
+  lookup_lines(opened, text).map(line => line.split('\t').map(field => copy field))
+}
+
+fn is_known(opened: Dictionary, text: Str) -> Bool {
+  lookup_fields(opened, text).all(fields => fields[1] == "listed" or fields[3].starts_with("like "))
+}
+
+fn unknown_word_lines(opened: Dictionary, word: Str) -> List<Text> { lookup_lines(opened, word) }
 
 data Answer { word: Word, source: Source }
 

@@ -9,21 +9,29 @@ import ./dictionary { Dictionary }
 import ./model { Model }
 import ./phonics { Verdict, Word }
 import ./readings { Reading }
+import ./scanned { Scanned }
 import ./snippet { Snippet }
+import ./stretch
 
 pub type Style =
   | lookup       // a line for each pronunciation, with tabs between its fields
   | explanation  // a heading and a table for each, which show where it breaks the rules
+  | prose        // a lookup's lines for each stretch of a scanned line, and then an empty one
 
 // `word` is scratch space.
-pub type Report { pub readonly text: List<u8> = [], style: Style, word: Word = Word {} }
+pub type Report {
+  pub readonly text: List<u8> = [],
+  pub readonly style: Style,
+  word: Word = Word {},
+}
 
 pub fn Report.new(style: Style) -> Report { Report { style } }
 
 pub fn Report.clear(edit self) { @text.clear() }
 
 // Adds all of a word's lines, or none if the dictionary turns out to be damaged. The spelling is
-// the very bytes that were asked for, since decoding them could turn one word into another.
+// the very bytes that were asked for, since decoding them could turn one word into another. For
+// prose, it's a whole line of text.
 pub fn Report.add(edit self, opened: Dictionary, spelling: [u8]) {
   claim if fails { @text == old @text }
 
@@ -73,6 +81,7 @@ pub fn Report.add(edit self, opened: Dictionary, spelling: [u8]) {
     match @style {
       :lookup => add_lookup(opened, spelling, edit @word, edit @text)
       :explanation => add_explanation(opened, spelling, edit @word, edit @text)
+      :prose => add_prose(opened, Scanned(spelling), edit @word, edit @text)
     }
   } catch damage {
     @text.truncate(size)
@@ -103,15 +112,35 @@ fn add_lookup(opened: Dictionary, spelling: [u8], edit word: Word, edit out: Lis
   }
 
   source = answer.look_up(opened, spelling, edit word)
+  add_lines(opened.model, spelling, source, word, edit out)
+}
+
+fn add_prose(opened: Dictionary, line: Scanned, edit word: Word, edit out: List<u8>) {
+  claim (old out).is_prefix_of(out)
+
+  var first: Size = 0
+  while first < line.pieces.size {
+    (end, source) = stretch.answer_from(opened, line, first, edit word)
+    if source is some(said) {
+      add_lines(opened.model, line.stretch(first, end), said, word, edit out)
+    }
+
+    first = end
+  }
+
+  out.push('\n')
+}
+
+inline fn add_lines(known: Model, spelling: [u8], source: Source, word: Word, edit out: List<u8>) {
   for number in 0..word.variant_count {
-    invariant out == old out + answer_lines(opened.model, spelling, source, word, number)
+    invariant out == old out + answer_lines(known, spelling, source, word, number)
 
     add_safely(spelling, edit out)
     out.push('\t')
     out.extend(mark(source))
     out.push('\t')
-    opened.model.readings.add_sounds(word.letters, word.variant(number), edit out)
-    add_basis('\t', opened.model, word, source, edit out)
+    known.readings.add_sounds(word.letters, word.variant(number), edit out)
+    add_basis('\t', known, word, source, edit out)
     out.push('\n')
   }
 }

@@ -9,6 +9,7 @@ fn lines_in(style: Style, opened: Dictionary, spelling: Str) -> List<Text> {
   expected = match style {
     :lookup => plain_report.lookup_lines(opened, spelling)
     :explanation => plain_report.explanation_lines(opened, spelling)
+    :prose => plain_report.prose_lines(opened, spelling)
   }
 
   var answers = Report(style)

@@ -10,25 +10,26 @@ data Piece { report: Report, damage: Damaged? = none }
 
 pub type Session {
   opened: Dictionary,
-  style: Style,
+  pub readonly style: Style,
   piece_size: Size,
   pieces: List<Piece> = [],
   unprinted: List<Piece> = [],
-  lines_until_index: Int,
+  lookups_until_index: Int,
 }
 
 // Each core answers about `piece_size` bytes of lines at a time.
 pub fn Session.new(take opened: Dictionary, style: Style, piece_size: Size = 4096) -> Session {
   // A search decodes over half a block, so one for each block costs about as much as an index.
-  lines_until_index = max(opened.blocks.count(), 100)
-  Session { opened, style, piece_size, lines_until_index }
+  lookups_until_index = max(opened.blocks.count(), 100)
+  Session { opened, style, piece_size, lookups_until_index }
 }
 
 // Prints the last call's answers while it works out these, which wait for the next call or a flush.
 pub fn Session.answer(edit self, lines: [u8], print: nonblocking fn([u8])) {
-  if @lines_until_index > 0 {
-    @lines_until_index -= word_list.line_count(lines)
-    if @lines_until_index <= 0 { @opened.add_index() }
+  if @lookups_until_index > 0 {
+    // Prose has about as many stretches to look up as it has bytes.
+    @lookups_until_index -= if @style is :prose { lines.size } else { word_list.line_count(lines) }
+    if @lookups_until_index <= 0 { @opened.add_index() }
   }
 
   texts = word_list.whole_lines(lines, @piece_size)
@@ -67,6 +68,11 @@ fn answer_pieces(opened: Dictionary, texts: [[u8]], edit pieces: [Piece]) {
 }
 
 simd fn answer_lines(opened: Dictionary, lines: [u8], edit answers: Report) {
+  if answers.style is :prose {
+    for line in (lines.strip_suffix("\n") else lines).split('\n') { answers.add(opened, line) }
+    return
+  }
+
   words = lines.split('\n').map(line => line.trim())
   opened.prefetch(words)
   for word in words {

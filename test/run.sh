@@ -40,7 +40,7 @@ expect_text err 'no such file or folder'
 to_full_disk() { "$PROGRAM" "$@" > /dev/full; }
 
 for command in 'pack list -o packed' 'unpack packed' 'lookup packed' 'lookup packed at' \
-    'explain packed' 'explain packed at'; do
+    'explain packed' 'explain packed at' 'read packed' 'read packed at'; do
   expect_exit 2 to_full_disk $command < list
   expect_text err 'the disk is full'
   yes at | expect_exit 2 to_full_disk $command
@@ -49,3 +49,4 @@ done
 
 expect_exit 0 "$PROGRAM" --help
 expect_text out usage
+expect_text out 'read DICTIONARY [TEXT...]'
