@@ -6,8 +6,9 @@ import ./phonics { Word }
 
 pub type Source =
   | listed
-  | similar_word          // such as "cat", when "Cat" was asked for
-  | rules(skipped: Text)  // without the characters that there's no rule for
+  | similar_word                           // such as "cat", when "Cat" was asked for
+  | rules(skipped: Text)                   // without the characters that there's no rule for
+  | possessive(stem: Text, skipped: Text)  // a listed stem, and then its 's by the rules
 
 // Whether this is a right answer: only a stored word is called listed, and if the blocks are in
 // order, none is called anything else.
@@ -36,8 +37,45 @@ pub fn look_up_known(opened: Dictionary, spelling: Str, edit word: Word) -> Sour
   if find_similar(opened, spelling, edit word) { :similar_word } else { none }
 }
 
+// Guesses a scanned word from its known parts if it can, which `look_up` doesn't do.
 pub fn guess_unknown(opened: Dictionary, spelling: Str, edit word: Word) -> Source {
+  var stem = Word {}
+  if stem_of(spelling) is some(text) and look_up_known(opened, text, edit stem) is not none {
+    return guess_possessive(opened, spelling, text, stem, edit word)
+  }
+
   :rules(guess_by_rules(opened, spelling, edit word))
+}
+
+fn stem_of(spelling: Str) -> Str? {
+  rest = try (spelling.strip_suffix("s") else spelling.strip_suffix("S"))
+  rest.strip_suffix("'") else rest.strip_suffix("’")
+}
+
+fn guess_possessive(
+  opened: Dictionary,
+  spelling: Str,
+  scanned_stem: Str,
+  stem: Word,
+  edit word: Word,
+) -> Source {
+  // The rules may skip the apostrophe or the s, and may not spell the stem as the list does.
+  var by_rules = Word {}
+  _ = guess_by_rules(opened, scanned_stem, edit by_rules)
+  ending = by_rules.letters.size
+  skipped = guess_by_rules(opened, spelling, edit by_rules)
+
+  word = Word {
+    letters: stem.letters + by_rules.letters[ending..],
+    variant_count: stem.variant_count,
+  }
+
+  for number in 0..stem.variant_count {
+    word.readings.extend(stem.variant(number))
+    word.readings.extend(by_rules.readings[ending..])
+  }
+
+  :possessive(opened.model.alphabet.spelling_of(stem.letters), skipped)
 }
 
 fn guess(opened: Dictionary, spelling: Str, edit word: Word) -> Source {

@@ -315,6 +315,20 @@ test "a stretch may start or end with a sign" with scenarios {
     """))
 }
 
+test "a known word keeps its sounds before an apostrophe and an s" with scenarios {
+  with_tool(() => expect_read(["it's the friend's, Friend’s READ'S tat's cats'"], """
+    it's|listed|IH T S
+    the|listed|DH AH
+    the|listed|DH IY
+    friend's|GUESS|F R EH N D S|like friend, then by the rules
+    Friend’s|GUESS|F R EH N D S|like friend, then by the rules
+    READ'S|GUESS|R IY D S|like read, then by the rules
+    READ'S|GUESS|R EH D S|like read, then by the rules
+    tat's|GUESS|T AE T S|by the rules
+    cats|listed|K AE T S
+    """))
+}
+
 test "a stretch has at most eight pieces" with scenarios {
   answers = "t.t.t.t.|listed|T IY T IY T IY T IY" + "\na|listed|AH".repeat(5)
   with_tool(() => expect_read(["t.t.t.t. a-a-a-a-a"], answers))

@@ -2,12 +2,13 @@
 import printf
 import unicode
 import ./alphabet { Alphabet, Letter }
-import ./answer { Source }
 import ./dictionary { Dictionary }
 import ./model { Model }
 import ./phonics { Verdict, Word }
 import ./plain_scanned
 import ./readings { Reading }
+
+type Source = listed | similar_word | rules(skipped: Text)
 
 table mark(source: Source) -> Str {
   :listed                    => "listed"
@@ -107,7 +108,29 @@ fn is_known(opened: Dictionary, text: Str) -> Bool {
   lookup_fields(opened, text).all(fields => fields[1] == "listed" or fields[3].starts_with("like "))
 }
 
-fn unknown_word_lines(opened: Dictionary, word: Str) -> List<Text> { lookup_lines(opened, word) }
+fn unknown_word_lines(opened: Dictionary, word: Str) -> List<Text> {
+  for ending in ["'s", "'S", "’s", "’S"] {
+    if word.strip_suffix(ending) is some(stem) and is_known(opened, stem) {
+      return possessive_lines(opened, stem, ending)
+    }
+  }
+
+  lookup_lines(opened, word)
+}
+
+fn possessive_lines(opened: Dictionary, stem: Str, ending: Str) -> List<Text> {
+  word = stem + ending
+  rows = explanation_lines(opened, word)
+  ending_sounds = rows.last_items(explanation_lines(opened, ending).size - 1)
+    .flat_map(row => row.words().list()[1..].map(sound => " {sound}"))
+    .filter(sound => sound != " (silent)")
+    .join("")
+  note = lookup_fields(opened, word)[0][3]
+  lookup_fields(opened, stem).map(fields => {
+    like = if fields[1] == "listed" { "like {stem}" } else { fields[3] }
+    "{word}\tGUESS\t{fields[2]}{ending_sounds}\t{like}, then {note}"
+  })
+}
 
 data Answer { word: Word, source: Source }
 

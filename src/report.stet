@@ -90,8 +90,8 @@ pub fn Report.add(edit self, opened: Dictionary, spelling: [u8]) {
 }
 
 table mark(source: Source) -> Str {
-  :listed                    => "listed"
-  :similar_word or :rules(_) => "GUESS"
+  :listed => "listed"
+  else    => "GUESS"
 }
 
 fn add_lookup(opened: Dictionary, spelling: [u8], edit word: Word, edit out: List<u8>) {
@@ -174,13 +174,24 @@ inline fn add_basis(separator: u8, known: Model, word: Word, source: Source, edi
     }
     :rules(skipped) => {
       out.push(separator)
-      out.extend("by the rules")
-      if not skipped.is_empty() {
-        out.extend(", skipping \"")
-        add_safely(skipped, edit out)
-        out.push('"')
-      }
+      add_rules_note(skipped, edit out)
     }
+    :possessive(stem, skipped) => {
+      out.push(separator)
+      out.extend("like {stem}, then ")
+      add_rules_note(skipped, edit out)
+    }
+  }
+}
+
+fn add_rules_note(skipped: Str, edit out: List<u8>) {
+  claim out == old out + rules_note(skipped)
+
+  out.extend("by the rules")
+  if not skipped.is_empty() {
+    out.extend(", skipping \"")
+    add_safely(skipped, edit out)
+    out.push('"')
   }
 }
 

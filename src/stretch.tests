@@ -1,12 +1,13 @@
 import sim
 import unicode
+import ./helpers
 import ./packer
 import ./plain_report
 import ./report { Report }
 import ./word_list
 
 // Returns what's said for a line, having checked that the plain version says the same.
-fn said(list: Str, line: Str) -> List<Text> {
+fn said(list: [u8], line: Str) -> List<Text> {
   file = packer.pack(word_list.parse(list))
   opened = dictionary.open(file)
   expected = plain_report.prose_lines(opened, line)
@@ -34,6 +35,7 @@ const words: List<Text> = [
 ]
 
 const signs: List<Text> = ["-", ".", "'", "’", "&", "≠", "\u{200e}"]
+const endings: List<Text> = ["", "", "", "'s", "’S"]
 
 fn any_text(parts: [Text], count: Size) -> Text {
   List.filled_by(count, _ => sim.one_of(parts)).join("")
@@ -44,7 +46,10 @@ test "lines are read as the plain version reads them" (size: u8) {
   spellings = List.filled_by(1 + size % 24, _ => any_text(parts, 1 + Sim.below(3)))
   list = spellings.map(spelling => "{spelling}\t{any_text(["A ", "B ", "Z "], 1 + Sim.below(3))}\n")
   near = spellings + spellings.map(spelling => unicode.upper(unicode.nfd(spelling)))
-  line = List.filled_by(40, _ => sim.one_of(near + parts) + any_text([" ", "\t"], Sim.below(3)))
+  line = List.filled_by(
+    40,
+    _ => sim.one_of(near + parts) + sim.one_of(endings) + any_text([" ", "\t"], Sim.below(3)),
+  )
   _ = said(list.join(""), line.join(""))
 }
 
@@ -66,4 +71,38 @@ test "a stretch never ends inside a word" {
 
 test "a direction mark is shown as a lookup shows it" {
   expect said("a\u{200e}b X", "a\u{200e}b") == ["a\u{fffd}b\tlisted\tX"]
+}
+
+test "an ending has just the letters that the rules know" {
+  expect said(helpers.english, "Friend's")
+    == ["Friend's\tGUESS\tF R EH N D S\tlike friend, then by the rules, skipping \"'\""]
+  expect said("at AE T", "at's")
+    == ["at's\tGUESS\tAE T\tlike at, then by the rules, skipping \"'s\""]
+  expect said("at AE T\n’ Q", "at'S")
+    == ["at'S\tGUESS\tAE T Q\tlike at, then by the rules, skipping \"S\""]
+}
+
+test "a stem may have other letters than its listed spelling" {
+  expect said("' IH\ns Z\nFIG F I G\ncafé K A F E", "ﬁg's Cafe\u{301}’s") == [
+    "ﬁg's\tGUESS\tF I G IH Z\tlike FIG, then by the rules, skipping \"ﬁ\"",
+    "Cafe\u{301}’s\tGUESS\tK A F E IH Z\tlike café, then by the rules",
+  ]
+}
+
+test "an ending sounds as it does in the whole word" {
+  starts =
+    "bcdfhjkl".char_list().flat_map(first => "aeiou".char_list().map(next => "{first} {next}"))
+  list = starts.map(start => {
+    letters = start.replace(" ", "")
+    "{letters}t's {start} T S\n{letters}g's {start} G Z\n"
+  })
+
+  expect said(list.join("") + "beat b i T\nbeag b i G", "beat's beag's") == [
+    "beat's\tGUESS\tb i T S\tlike beat, then by the rules",
+    "beag's\tGUESS\tb i G Z\tlike beag, then by the rules",
+  ]
+}
+
+test "only one ending is taken off" {
+  expect said("a A\n' Q\ns S", "a's's") == ["a's's\tGUESS\tA Q S Q S\tby the rules"]
 }

@@ -15,10 +15,15 @@ spec fn basis(separator: u8, known: Model, word: Word, source: Source) -> [u8] {
   match source {
     :listed => []
     :similar_word => [separator] + "like ".bytes + known.alphabet.spelled(word.letters)
-    :rules(skipped) => [separator]
-      + "by the rules".bytes
-      + if skipped.is_empty() { [] } else { ", skipping \"".bytes + shown(skipped) + ['"'] }
+    :rules(skipped) => [separator] + rules_note(skipped)
+    :possessive(stem, skipped) =>
+      [separator] + "like ".bytes + stem.bytes + ", then ".bytes + rules_note(skipped)
   }
+}
+
+spec fn rules_note(skipped: Str) -> [u8] {
+  "by the rules".bytes
+    + if skipped.is_empty() { [] } else { ", skipping \"".bytes + shown(skipped) + ['"'] }
 }
 
 spec fn can_be_said(known: Model, word: Word) -> Bool {
