@@ -9,6 +9,7 @@ pub type Source =
   | similar_word                           // such as "cat", when "Cat" was asked for
   | rules(skipped: Text)                   // without the characters that there's no rule for
   | possessive(stem: Text, skipped: Text)  // a listed stem, and then its 's by the rules
+  | digits                                 // each of which is listed by itself
 
 // Whether this is a right answer: only a stored word is called listed, and if the blocks are in
 // order, none is called anything else.
@@ -44,6 +45,7 @@ pub fn guess_unknown(opened: Dictionary, spelling: Str, edit word: Word) -> Sour
     return guess_possessive(opened, spelling, text, stem, edit word)
   }
 
+  if join_digits(opened, spelling, edit word) { return :digits }
   :rules(guess_by_rules(opened, spelling, edit word))
 }
 
@@ -76,6 +78,20 @@ fn guess_possessive(
   }
 
   :possessive(opened.model.alphabet.spelling_of(stem.letters), skipped)
+}
+
+// Returns false unless each character is a digit that's listed.
+fn join_digits(opened: Dictionary, spelling: Str, edit word: Word) -> Bool {
+  if not spelling.chars.all(char => unicode.is_digit(char)) { return false }
+
+  word = Word { variant_count: 1 }
+  for char in spelling.chars {
+    digit = opened.find("{char}") else return false
+    word.letters.extend(digit.letters)
+    word.readings.extend(digit.variant(0))
+  }
+
+  true
 }
 
 fn guess(opened: Dictionary, spelling: Str, edit word: Word) -> Source {

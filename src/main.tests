@@ -329,6 +329,17 @@ test "a known word keeps its sounds before an apostrophe and an s" with scenario
     """))
 }
 
+test "an unlisted number is read digit by digit, if those are listed" with scenarios {
+  with_tool(() => expect_read(["20 204 4.02 47 2a"], """
+    20|listed|T W EH N T IY
+    204|GUESS|T UW Z IH R OW F AO R|digit by digit
+    4|listed|F AO R
+    02|GUESS|Z IH R OW T UW|digit by digit
+    47|GUESS|F AO R|by the rules, skipping "7"
+    2a|GUESS|T UW|by the rules
+    """))
+}
+
 test "a stretch has at most eight pieces" with scenarios {
   answers = "t.t.t.t.|listed|T IY T IY T IY T IY" + "\na|listed|AH".repeat(5)
   with_tool(() => expect_read(["t.t.t.t. a-a-a-a-a"], answers))

@@ -115,6 +115,12 @@ fn unknown_word_lines(opened: Dictionary, word: Str) -> List<Text> {
     }
   }
 
+  firsts = word.char_list().map(char => copy lookup_fields(opened, "{char}")[0])
+  if word.char_list().all(char => unicode.category(char).label == "Nd")
+      and firsts.all(fields => fields[1] == "listed") {
+    return ["{word}\tGUESS\t{firsts.map(fields => copy fields[2]).join(" ")}\tdigit by digit"]
+  }
+
   lookup_lines(opened, word)
 }
 

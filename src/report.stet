@@ -181,6 +181,10 @@ inline fn add_basis(separator: u8, known: Model, word: Word, source: Source, edi
       out.extend("like {stem}, then ")
       add_rules_note(skipped, edit out)
     }
+    :digits => {
+      out.push(separator)
+      out.extend("digit by digit")
+    }
   }
 }
 

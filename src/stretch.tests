@@ -106,3 +106,9 @@ test "an ending sounds as it does in the whole word" {
 test "only one ending is taken off" {
   expect said("a A\n' Q\ns S", "a's's") == ["a's's\tGUESS\tA Q S Q S\tby the rules"]
 }
+
+test "digits of any script are read one by one, but not with a mark or an apostrophe" {
+  lines = said("4 F\n٢ T\n' Q\n\u{301} M", "4٢4 4'4 4\u{301}")
+  expect lines[0] == "4٢4\tGUESS\tF T F\tdigit by digit"
+  expect lines[1..] == ["4'4\tGUESS\tF Q F\tby the rules", "4\u{301}\tGUESS\tF M\tby the rules"]
+}

@@ -18,6 +18,7 @@ spec fn basis(separator: u8, known: Model, word: Word, source: Source) -> [u8] {
     :rules(skipped) => [separator] + rules_note(skipped)
     :possessive(stem, skipped) =>
       [separator] + "like ".bytes + stem.bytes + ", then ".bytes + rules_note(skipped)
+    :digits => [separator] + "digit by digit".bytes
   }
 }
 
