@@ -38,6 +38,10 @@ def make_inputs():
     write_lines("prose", (word.capitalize() if rng.random() < 0.1 else word for word in prose))
     write_lines("shuffled", listed)
 
+    forms = ["{}"] * 12 + ["{},", "{}.", "“{}", "{}”", "{}’s"]
+    book = (rng.choice(forms).format(word) for word in Path("prose").read_text().split())
+    write_lines("book", [" ".join(book)])
+
 
 def run(command, source):
     with open(source) as stdin, open("output", "w") as stdout:
@@ -60,6 +64,7 @@ def measure(program):
         ("look up prose", [["lookup", "packed"]], "prose", "output"),
         ("look up all", [["lookup", "packed"]], "shuffled", "output"),
         ("explain all", [["explain", "packed"]], "shuffled", "output"),
+        ("read a book", [["read", "packed"]], "book", "output"),
         ("start 1,000 times", singles, os.devnull, "output"),
     ]:
         seconds = min(sum(run([program, *call], source) for call in calls) for _ in range(ROUNDS))
@@ -74,7 +79,7 @@ def measure(program):
 programs = [os.path.abspath(program) for program in sys.argv[2:]]
 os.makedirs(sys.argv[1], exist_ok=True)
 os.chdir(sys.argv[1])
-if not os.path.exists("shuffled"):
+if not os.path.exists("book"):
     make_inputs()
 for program in programs:
     print(program)

@@ -13,12 +13,18 @@ import ./blocks { Blocks }
 import ./corpus { Corpus, block_size }
 import ./envelope
 import ./fields
+import ./fingerprint { Fingerprint }
 import ./index { Index, Part, Spelled }
 import ./model { Model }
 import ./phonics { Word }
 import ./word_list { Entry }
 
-pub type Dictionary { pub readonly model: Model, pub readonly blocks: Blocks, index: Index? = none }
+pub type Dictionary {
+  pub readonly model: Model,
+  pub readonly blocks: Blocks,
+  index: Index? = none,
+  fingerprints: Set<Fingerprint>? = none,
+}
   claim if @index is some(decoded) { is_index_of(decoded, @blocks, @model) }
 
 // Whether the blocks have this word, and it's spelled like this.
@@ -78,6 +84,26 @@ pub fn Dictionary.add_index(edit self) {
 
   @add_shortcuts()
   @index = some(@decode_all()) catch _ { none }
+}
+
+// Decodes every word now, for `may_know`. If a block is damaged, that goes on ruling nothing out.
+pub fn Dictionary.add_fingerprints(edit self) {
+  by_block = parallel.filled_by(@blocks.count(), block => {
+    @blocks.map_words(
+      @model,
+      block,
+      word => fingerprint.of(@model.alphabet.spelling_of(word.letters)),
+    )
+  }) catch _ {
+    return
+  }
+
+  @fingerprints = Set.of(by_block.join([]))
+}
+
+// If this is false, no text with this fingerprint is listed, or can borrow from a listed word.
+pub fn Dictionary.may_know(self, wanted: Fingerprint) -> Bool {
+  @fingerprints?.has(wanted) else true
 }
 
 // Says that these will soon be looked up.

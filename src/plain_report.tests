@@ -7,12 +7,21 @@ import ./model { Model }
 import ./phonics { Verdict, Word }
 import ./plain_scanned
 import ./readings { Reading }
+import ./report { Style }
 
 type Source = listed | similar_word | rules(skipped: Text)
 
 table mark(source: Source) -> Str {
   :listed                    => "listed"
   :similar_word or :rules(_) => "GUESS"
+}
+
+pub fn lines_in(style: Style, opened: Dictionary, text: Str) -> List<Text> {
+  match style {
+    :lookup => lookup_lines(opened, text)
+    :explanation => explanation_lines(opened, text)
+    :prose => prose_lines(opened, text)
+  }
 }
 
 // Returns a line for each pronunciation, with tabs between its fields.
@@ -115,10 +124,11 @@ fn unknown_word_lines(opened: Dictionary, word: Str) -> List<Text> {
     }
   }
 
-  firsts = word.char_list().map(char => copy lookup_fields(opened, "{char}")[0])
-  if word.char_list().all(char => unicode.category(char).label == "Nd")
-      and firsts.all(fields => fields[1] == "listed") {
-    return ["{word}\tGUESS\t{firsts.map(fields => copy fields[2]).join(" ")}\tdigit by digit"]
+  chars = word.char_list()
+  if chars.all(char => unicode.category(char).label == "Nd")
+      and chars.all(char => lookup_fields(opened, "{char}")[0][1] == "listed") {
+    sounds = chars.map(char => copy lookup_fields(opened, "{char}")[0][2])
+    return ["{word}\tGUESS\t{sounds.join(" ")}\tdigit by digit"]
   }
 
   lookup_lines(opened, word)

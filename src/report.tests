@@ -6,12 +6,7 @@ import ./word_list
 
 // Returns a word's lines, having checked that they're the plain version's.
 fn lines_in(style: Style, opened: Dictionary, spelling: Str) -> List<Text> {
-  expected = match style {
-    :lookup => plain_report.lookup_lines(opened, spelling)
-    :explanation => plain_report.explanation_lines(opened, spelling)
-    :prose => plain_report.prose_lines(opened, spelling)
-  }
-
+  expected = plain_report.lines_in(style, opened, spelling)
   var answers = Report(style)
   answers.add(opened, spelling)
   expect answers.text.utf8_lossy() == expected.map(line => "{line}\n").join("")

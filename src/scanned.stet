@@ -1,7 +1,8 @@
 // Cuts a line that the pen has scanned into pieces, each of which is a word or a sign.
 import unicode
+import ./fingerprint { Fingerprint }
 
-pub data Piece { start: Size, end: Size, is_word: Bool }
+pub data Piece { start: Size, end: Size, is_word: Bool, fingerprint: Fingerprint }
 
 // The text has one space for each run of blanks between two pieces.
 pub type Scanned { text: Text = "", pub readonly pieces: List<Piece> = [] }
@@ -29,7 +30,7 @@ pub fn Scanned.new(bytes: [u8]) -> Scanned {
 fn Scanned.add(edit self, piece: Str, is_word: Bool) {
   start = @text.size
   @text.add(piece)
-  @pieces.push(Piece { start, end: @text.size, is_word })
+  @pieces.push(Piece { start, end: @text.size, is_word, fingerprint: fingerprint.of(piece) })
 }
 
 // The text of `pieces[first..end]`.
@@ -37,6 +38,12 @@ pub fn Scanned.stretch(self, first: Size, end: Size) -> Str {
   require first < end <= @pieces.size
 
   @text[@pieces[first].start..@pieces[end - 1].end]
+}
+
+pub fn Scanned.fingerprint_of(self, first: Size, end: Size) -> Fingerprint {
+  var sum = u64(0)
+  for piece in @pieces[first..end] { sum +%= piece.fingerprint }
+  sum
 }
 
 fn word_end(bytes: [u8], start: Size) -> Size {

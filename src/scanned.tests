@@ -37,6 +37,7 @@ fn expect_plain_pieces(text: Str) {
   for end in 1..=plain.size {
     for first in max(end - 3, 0)..end {
       expect line.stretch(first, end) == plain_scanned.text_of(plain[first..end])
+      expect line.fingerprint_of(first, end) == fingerprint.of(line.stretch(first, end))
     }
   }
 }

@@ -29,7 +29,10 @@ pub fn Session.answer(edit self, lines: [u8], print: nonblocking fn([u8])) {
   if @lookups_until_index > 0 {
     // Prose has about as many stretches to look up as it has bytes.
     @lookups_until_index -= if @style is :prose { lines.size } else { word_list.line_count(lines) }
-    if @lookups_until_index <= 0 { @opened.add_index() }
+    if @lookups_until_index <= 0 {
+      @opened.add_index()
+      if @style is :prose { @opened.add_fingerprints() }
+    }
   }
 
   texts = word_list.whole_lines(lines, @piece_size)

@@ -5,10 +5,10 @@ import ./packer
 import ./plain_report
 
 // Returns what's printed, and whether damage cut it short.
-fn plain_answers(opened: Dictionary, words: [Text]) -> (List<u8>, Bool) {
+fn plain_answers(opened: Dictionary, words: [Text], style: Style = :lookup) -> (List<u8>, Bool) {
   var printed = List<u8>()
   for word in words {
-    for line in plain_report.lookup_lines(opened, word) catch _ { return (printed, true) } {
+    for line in plain_report.lines_in(style, opened, word) catch _ { return (printed, true) } {
       printed.extend("{line}\n")
     }
   }
@@ -16,8 +16,13 @@ fn plain_answers(opened: Dictionary, words: [Text]) -> (List<u8>, Bool) {
   (printed, false)
 }
 
-fn session_answers(opened: Dictionary, words: [Text], at_once: Size) -> (List<u8>, Bool) {
-  var answers = Session(opened, :lookup, piece_size: 20), printed = List<u8>()
+fn session_answers(
+  opened: Dictionary,
+  words: [Text],
+  at_once: Size,
+  style: Style = :lookup,
+) -> (List<u8>, Bool) {
+  var answers = Session(opened, style, piece_size: 20), printed = List<u8>()
   {
     for batch in words.chunks(at_once) {
       answers.answer(batch.join("\n"), text => printed.extend(text))
@@ -53,6 +58,44 @@ test "a forged file is answered as it would be without an index" {
   }
 }
 
+// Some of the sample's words, and each two neighbors as a phrase and with a hyphen.
+fn phrases() -> List<Text> {
+  words = helpers.parsed(helpers.english)[..25].map(entry => entry.spelling)
+  words + [" ", "-"].flat_map(joint => List.filled_by(24, at => words[at..at + 2].join(joint)))
+}
+
+fn packed_phrases() -> List<u8> {
+  packer.pack(word_list.parse(phrases().map(phrase => "{phrase}\tF R EY Z\n").join("")))
+}
+
+fn scanned_lines() -> List<Text> {
+  phrases().flat_map(phrase => ["{phrase}, “{phrase.upper_ascii()}” {phrase}’s", " "])
+}
+
+test "a line is read the same however many arrive with it" {
+  file = packed_phrases()
+  opened = dictionary.open(file)
+  expect session_answers(opened, scanned_lines(), each(1, 7, 5000), :prose)
+    == plain_answers(opened, scanned_lines(), :prose)
+}
+
+test "reading stops before the first line that meets damage" {
+  file = packed_phrases()
+  contents = envelope.unseal(file)
+  var cut_short = 0
+  for at in contents.size - 30..contents.size {
+    var forged = copy contents
+    forged[at] ^= 4
+    sealed = envelope.seal(forged)
+    opened = dictionary.open(sealed)
+    (printed, is_damaged) = session_answers(opened, scanned_lines(), 5000, :prose)
+    expect (printed, is_damaged) == plain_answers(opened, scanned_lines(), :prose)
+    cut_short += Int(is_damaged and not printed.is_empty())
+  }
+
+  expect cut_short > 0
+}
+
 // Returns the text for each word, or none if it's refused.
 fn each_answer(opened: Dictionary, style: Style, words: [Text]) -> List<List<u8>?> {
   words.map(word => {
@@ -66,7 +109,7 @@ fn each_answer(opened: Dictionary, style: Style, words: [Text]) -> List<List<u8>
 test "a file that's forged anywhere is answered the same with an index" (change_count: u8) {
   entries = copy helpers.parsed(helpers.english)[..70]
   file = packer.pack(word_list.parse(word_list.format(entries)))
-  words = entries.map(entry => entry.spelling) + ["Bat", "zebra", "é", ""]
+  words = entries.map(entry => entry.spelling) + ["Bat", "zebra", "é", "", "a bat's 42"]
   for _ in 0..10 {
     var forged = copy envelope.unseal(file)
     for _ in 0..=change_count % 3 { forged[Sim.below(forged.size)] ^= u8(1 + Sim.below(255)) }
@@ -75,6 +118,7 @@ test "a file that's forged anywhere is answered the same with an index" (change_
     plain = dictionary.open(sealed) catch _ { continue }
     var indexed = copy plain
     indexed.add_index()
+    indexed.add_fingerprints()
     style = sim.one_of(Style.all)
     expect each_answer(indexed, style, words) == each_answer(plain, style, words)
   }

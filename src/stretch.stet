@@ -16,12 +16,15 @@ pub fn answer_from(
 ) -> (Size, Source?) {
   require first < line.pieces.size
 
-  for end in reverse first + 1..min(first + max_pieces, line.pieces.size) + 1 {
+  next = first + 1
+  for end in reverse next..min(first + max_pieces, line.pieces.size) + 1 {
+    // A lone piece is always looked up, so no known word depends on its fingerprint.
+    if end > next and not opened.may_know(line.fingerprint_of(first, end)) { continue }
+
     source = answer.look_up_known(opened, line.stretch(first, end), edit word)
     if source is not none { return (end, source) }
   }
 
-  next = first + 1
   if not line.pieces[first].is_word { return (next, none) }
   (next, answer.guess_unknown(opened, line.stretch(first, next), edit word))
 }

@@ -9,11 +9,19 @@ import ./word_list
 // Returns what's said for a line, having checked that the plain version says the same.
 fn said(list: [u8], line: Str) -> List<Text> {
   file = packer.pack(word_list.parse(list))
-  opened = dictionary.open(file)
+  var opened = dictionary.open(file)
   expected = plain_report.prose_lines(opened, line)
-  var answers = Report(:prose)
-  answers.add(opened, line)
-  expect answers.text.utf8_lossy() == expected.map(text => "{text}\n").join("")
+  for is_indexed in [false, true] {
+    if is_indexed {
+      opened.add_index()
+      opened.add_fingerprints()
+    }
+
+    var answers = Report(:prose)
+    answers.add(opened, line)
+    expect answers.text.utf8_lossy() == expected.map(text => "{text}\n").join("")
+  }
+
   expected.filter(text => not text.is_empty())
 }
 

@@ -6,6 +6,7 @@ import os
 import select
 import subprocess
 import time
+from itertools import cycle
 from pathlib import Path
 
 from made_up import make_words
@@ -74,3 +75,26 @@ with subprocess.Popen(command, stdin=subprocess.PIPE, stdout=subprocess.PIPE, bu
         pen.stdin.write(f"{word}\n ".encode())
         assert select.select([pen.stdout], [], [], 30)[0], "no answer came"
         assert pen.stdout.readline().startswith(f"{word}\tGUESS\t".encode())
+
+# So is each line that's read, up to its empty line.
+command = [os.environ["PROGRAM"], "read", "packed"]
+with subprocess.Popen(command, stdin=subprocess.PIPE, stdout=subprocess.PIPE, bufsize=0) as pen:
+    for word in list(unlisted)[:3]:
+        pen.stdin.write(f"{word}.\n(".encode())
+        assert select.select([pen.stdout], [], [], 30)[0], "no answer came"
+        assert pen.stdout.readline().startswith(f"{word}\tGUESS\t".encode())
+        assert pen.stdout.readline() == b"\n"
+
+# No sign or phrase is listed, so a book is read as its words are looked up.
+vocabulary = spellings + [word for word in unlisted if not word.endswith("'s")]
+cases = [str, str, str.capitalize, str.upper]
+book = [cases[at % len(cases)](word) for at, word in zip(range(1_000_000), cycle(vocabulary))]
+punctuated = [form.format(word) for word, form in zip(book, cycle(["{}", "“{},", "{}.”"]))]
+book_answers = run("lookup", "packed", lines=book)
+assert run("read", "packed", lines=[" ".join(punctuated)]) == book_answers + [""]
+
+scans = [" ".join(punctuated[at:at + 10]) for at in range(0, len(book), 10)]
+said = run("read", "packed", lines=scans)
+assert [line for line in said if line] == book_answers and said.count("") == len(scans)
+from_arguments = run("read", "packed", *scans[:2_000])
+assert from_arguments == said[:len(from_arguments)] and from_arguments.count("") == 2_000
