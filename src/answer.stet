@@ -11,6 +11,9 @@ pub type Source =
   | possessive(stem: Text, skipped: Text)  // a listed stem, and then its 's by the rules
   | digits                                 // each of which is listed by itself
 
+// Only `read` has the others.
+pub spec fn Source.is_for_lookup(self) -> Bool { self is :listed | :similar_word | :rules(_) }
+
 // Whether this is a right answer: only a stored word is called listed, and if the blocks are in
 // order, none is called anything else.
 pub spec fn is_answer(opened: Dictionary, spelling: [u8], source: Source, word: Word) -> Bool {
@@ -25,7 +28,10 @@ pub spec fn is_answer(opened: Dictionary, spelling: [u8], source: Source, word: 
 
 // Sets `word` to the answer.
 pub inline fn look_up(opened: Dictionary, spelling: [u8], edit word: Word) -> Source {
-  claim if succeeds { is_answer(opened, spelling, result, word) }
+  claim if succeeds {
+    is_answer(opened, spelling, result, word) and result.is_for_lookup()
+  }
+
   claim if opened.is_in_order() { succeeds }
 
   if opened.find_into(spelling, edit word) { return :listed }
@@ -34,12 +40,24 @@ pub inline fn look_up(opened: Dictionary, spelling: [u8], edit word: Word) -> So
 
 // Answers as `look_up` does, but returns none where that would turn to the rules.
 pub fn look_up_known(opened: Dictionary, spelling: Str, edit word: Word) -> Source? {
+  claim if succeeds and result is some(source) {
+    source is :listed | :similar_word and is_answer(opened, spelling, source, word)
+  }
+
+  claim if opened.is_in_order() {
+    succeeds and every stored: Word { result is not none or not opened.lists(spelling, stored) }
+  }
+
+  claim if succeeds and result is none { find_similar(spelling: spelling) returned false }
+
   if opened.find_into(spelling, edit word) { return :listed }
   if find_similar(opened, spelling, edit word) { :similar_word } else { none }
 }
 
 // Guesses a scanned word from its known parts if it can, which `look_up` doesn't do.
 pub fn guess_unknown(opened: Dictionary, spelling: Str, edit word: Word) -> Source {
+  claim if succeeds { result is not :listed and word.is_whole() }
+
   var stem = Word {}
   if stem_of(spelling) is some(text) and look_up_known(opened, text, edit stem) is not none {
     return guess_possessive(opened, spelling, text, stem, edit word)
@@ -61,6 +79,9 @@ fn guess_possessive(
   stem: Word,
   edit word: Word,
 ) -> Source {
+  proved require stem.is_whole()
+  claim result is not :listed and word.is_whole()
+
   // The rules may skip the apostrophe or the s, and may not spell the stem as the list does.
   var by_rules = Word {}
   _ = guess_by_rules(opened, scanned_stem, edit by_rules)
@@ -82,6 +103,8 @@ fn guess_possessive(
 
 // Returns false unless each character is a digit that's listed.
 fn join_digits(opened: Dictionary, spelling: Str, edit word: Word) -> Bool {
+  claim if succeeds and result { word.is_whole() }
+
   if not spelling.chars.all(char => unicode.is_digit(char)) { return false }
 
   word = Word { variant_count: 1 }
@@ -95,7 +118,10 @@ fn join_digits(opened: Dictionary, spelling: Str, edit word: Word) -> Bool {
 }
 
 fn guess(opened: Dictionary, spelling: Str, edit word: Word) -> Source {
-  claim if succeeds { result is not :listed and word.is_whole() }
+  claim if succeeds {
+    result is not :listed and result.is_for_lookup() and word.is_whole()
+  }
+
   claim if opened.is_in_order() { succeeds }
 
   if find_similar(opened, spelling, edit word) { return :similar_word }

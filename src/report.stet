@@ -60,14 +60,15 @@ pub fn Report.add(edit self, opened: Dictionary, spelling: [u8]) {
       and old @style is :lookup
       and not (any stored: Word { opened.lists(spelling, stored) }) {
     @word.variant_count > 0 and any source: Source {
-      @text
-        == old @text + lookup_text(
-          opened.model,
-          shown(spelling),
-          "GUESS",
-          @word,
-          basis('\t', opened.model, @word, source),
-        )
+      source.is_for_lookup()
+        and @text
+          == old @text + lookup_text(
+            opened.model,
+            shown(spelling),
+            "GUESS",
+            @word,
+            basis('\t', opened.model, @word, source),
+          )
     }
   }
 
@@ -75,6 +76,9 @@ pub fn Report.add(edit self, opened: Dictionary, spelling: [u8]) {
   claim if succeeds and old @style is :explanation {
     add_explanation(spelling: spelling) returned _
   }
+
+  // And prose is of this line.
+  claim if succeeds and old @style is :prose { add_prose(line: Scanned(spelling)) returned _ }
 
   size = @text.size
   {
@@ -107,6 +111,7 @@ fn add_lookup(opened: Dictionary, spelling: [u8], edit word: Word, edit out: Lis
   claim if succeeds {
     any source: Source {
       answer.is_answer(opened, spelling, source, word)
+        and source.is_for_lookup()
         and out == old out + answer_lines(opened.model, spelling, source, word, word.variant_count)
     }
   }
@@ -118,13 +123,26 @@ fn add_lookup(opened: Dictionary, spelling: [u8], edit word: Word, edit out: Lis
 fn add_prose(opened: Dictionary, line: Scanned, edit word: Word, edit out: List<u8>) {
   claim (old out).is_prefix_of(out)
 
+  // Each piece is in just one stretch, and all that's printed is their answers, in order.
+  claim if succeeds {
+    any said: List<Said> {
+      are_answers(opened, line, said, line.pieces.size)
+        and out == old out + prose_text(opened.model, line, said) + ['\n']
+    }
+  }
+
   var first: Size = 0
+  spec var done = List<Said>()
   while first < line.pieces.size {
+    invariant first <= line.pieces.size and are_answers(opened, line, done, first)
+    invariant out == old out + prose_text(opened.model, line, done)
+
     (end, source) = stretch.answer_from(opened, line, first, edit word)
     if source is some(said) {
       add_lines(opened.model, line.stretch(first, end), said, word, edit out)
     }
 
+    spec done = done + [Said { first, end, source, word }]
     first = end
   }
 
@@ -207,6 +225,7 @@ fn add_explanation(opened: Dictionary, spelling: [u8], edit word: Word, edit out
     identical(known, opened.model)
       and asked == spelling
       and answer.is_answer(opened, spelling, source, explained)
+      and source.is_for_lookup()
       and number == explain.calls.size
   }
 

@@ -34,8 +34,14 @@ fn Scanned.add(edit self, piece: Str, is_word: Bool) {
 }
 
 // The text of `pieces[first..end]`.
+pub spec fn Scanned.text_of(self, first: Int, end: Int) -> [u8] {
+  if not (0 <= first < end <= @pieces.size) { return [] }
+  @text.bytes.slice(@pieces[first].start, @pieces[end - 1].end) else []
+}
+
 pub fn Scanned.stretch(self, first: Size, end: Size) -> Str {
   require first < end <= @pieces.size
+  claim result == @text_of(first, end)
 
   @text[@pieces[first].start..@pieces[end - 1].end]
 }
