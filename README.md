@@ -19,13 +19,38 @@
       v  V
       e  (silent)
 
+    $ out/pronounce read out/english.ppp "“Friend's yacht,” said two."
+    Friend's	GUESS	F R EH N D S	like friend, then by the rules, skipping "'"
+    yacht	listed	Y AA T
+    said	listed	S EH D
+    two	listed	T UW
+
     $ out/pronounce unpack out/english.ppp | head -n 2
     a	AH
     a	EY
 
-With no words, `lookup` and `explain` answer each line of standard input as it arrives. Put `--` before words that may start with a dash. The exit code is 0 even for a guess, 1 for a bad line or a damaged dictionary, and 2 if the command can't be carried out or its output is lost. A closed pipe ends it quietly, with 141.
+With no words or text, `lookup`, `explain` and `read` answer each line of standard input as it arrives. Put `--` before words that may start with a dash. The exit code is 0 even for a guess, 1 for a bad line or a damaged dictionary, and 2 if the command can't be carried out or its output is lost. A closed pipe ends it quietly, with 141.
 
 Pack a dictionary on a computer, and then copy it to the pen. `pack` keeps no spare copy, so a power cut while it saves straight onto a FAT or exFAT card can lose both the old dictionary and the new.
+
+## Reading a line
+`pronounce read DICTIONARY [TEXT...]` reads lines as the pen scans them. Each argument is a line, and each line's answer ends with one empty line, even if nothing was said.
+
+A line is cut into *pieces*, which are words and signs. A word is a run of letters and decimal digits of any script, with their combining marks, and a single apostrophe (' or ’) joins two runs. White space, control characters and bytes that aren't UTF-8 are blanks, and a run of them counts as one space. Every other character is a sign.
+
+Text is *known* if `lookup` calls it listed, or borrows a listed word for it. From left to right, `read` uses the first of these that fits:
+1. The longest known stretch of one to eight pieces, such as "ice cream", "a.m." or "&", gets `lookup`'s lines. A longer one that borrows beats a shorter one that's listed.
+2. A sign is silent.
+3. A known word followed by 's gets a `GUESS` line for each of its pronunciations, with the ending by the rules.
+4. A number whose digits are each listed gets one `GUESS` line, `digit by digit`.
+5. Any other word is guessed by the rules, as in `lookup`.
+
+It has these limits:
+- Unlisted signs, such as $, are silent, and numbers need their digits listed.
+- A listed "no." wins even where the full stop only ends a sentence.
+- A spelling of more than eight pieces isn't matched.
+- Writing that has no spaces isn't cut into its words.
+- A phrase is only matched if it's listed with single, ordinary spaces.
 
 ## Word lists
 A word list is UTF-8, in the style of CMUdict. Each line has a spelling and then its sounds, with spaces between them. Any letters and any sound symbols will do.
@@ -42,6 +67,7 @@ A word list is UTF-8, in the style of CMUdict. Each line has a spelling and then
 3. `phonics` codes each pronunciation as corrections to the trees' predictions. A sound that follows the rules takes a small fraction of a bit. `speller` codes the spellings, with trees of its own.
 4. `dictionary` stores the words in blocks of 32, so a lookup is a binary search and part of one block. Its first comment describes the file, and `blocks` has the search.
 5. Once standard input has brought about as many words as there are blocks, `index` decodes them all into a hash table.
+6. For `read`, `scanned` cuts a line into pieces, and `stretch` chooses what to say. Once there have been about as many bytes of text as there are blocks, it uses the index too, and a `fingerprint` of each listed word rules out most stretches without a lookup.
 
 ## Speed
 test/made_up.py makes up 135,000 English-like words, which take 4.2 MB as text and about 820 KB under xz. They pack into about 200 KB. Real English is less regular, so expect a larger file. No full-size real dictionary has been measured.
@@ -54,6 +80,7 @@ test/made_up.py makes up 135,000 English-like words, which take 4.2 MB as text a
 | Look up 1,000,000 words of prose | 0.07 s | 15 MB |
 | Look up every word | 0.04 s | 15 MB |
 | Explain every word | 0.05 s | 16 MB |
+| Read 1,000,000 words on one line | 0.5 s | 92 MB |
 | Start, and look up one word | 0.8 ms | 3 MB |
 
 ## What's proved, checked and tested
@@ -65,6 +92,7 @@ The claims stand beside the code, and their definitions and lemmas are in src/pr
 - **Finding a word.** In a dictionary that's in that order, the search and the index each find every stored word. In any file, a word that's found is stored, and has the very spelling that was asked for.
 - **What `lookup` prints for a word.** A stored word of such a dictionary has a line for each pronunciation, in order, marked `listed`. Any other word's lines are marked `GUESS`. A word that meets damage has no lines.
 - **What `explain` makes of a word.** Each pronunciation gets a heading and a table, in order, with the same mark and sounds as in a lookup. A reading is counted and noted as an exception exactly when it isn't the one that its letter's tree predicts. If a table isn't short and plain ASCII, the proof stops at the cells that are given to the library to lay out.
+- **What `read` prints for a line,** once it's cut into pieces. Each word is answered exactly once, in order, alone or in a stretch of up to eight whole pieces, and nothing else is printed but the empty line. A stretch that's marked `listed` is stored with that very spelling, and has a line for each of its pronunciations, in order. All else is marked `GUESS`. A word is only guessed by the rules, by its stem or by its digits after it was looked for by itself, and neither it nor a word to borrow was found.
 - **Shortcuts.** The index speeds the trees up with masks, and a single lookup doesn't. Every prediction is the same either way, and nothing else follows the masks.
 - **Pruning.** Every branch that the pruner keeps saves more estimated bits than it occupies, and what it occupies is the bits that are written for it. No other pruning of the branches that were grown has a smaller estimate. The estimates of what's saved are only tested, against the coder and a plain recount.
 - **The arithmetic coder** reads back any answers that it wrote. That the trees and the words read back isn't proved, which is why each pack is checked.
@@ -75,13 +103,15 @@ The claims stand beside the code, and their definitions and lemmas are in src/pr
 - That packing always passes its check, and which line number and reason a bad line gets.
 - That a dictionary from an older version, which was only checked with shortcuts, decodes the same without them. Pack its list again to have it checked both ways.
 - Cutting standard input into words, taking them from the arguments, and printing their answers in order.
+- Cutting a line into words and signs, that `read` takes the longest known stretch, and what it says for an 's or for digits.
+- That a line is read the same however it arrives. That needs a fingerprint never to rule out a known stretch, which is tried on every Unicode character. A lone word or sign is looked up whatever its fingerprint.
 - That an explanation has all of its headings and tables, and nothing else.
 - That no stored letter or sound has a tab or a line break, which would split an answer's line.
-- That a guess or an explanation is never refused, which word a guess borrows from, and how good the guesses are.
+- That a guess, an explanation or a scanned line is never refused, which word a guess borrows from, and how good the guesses are.
 - That two of a letter's readings never have the same sounds, so that an exception always sounds different.
 - The text that `unpack` prints, and that it packs again.
 - That the trees that are stored are the pruner's, and are loaded as they were written.
 - That the grower only gives up early on branches that pruning would cut.
 - That the tuned aligner and grower agree with their plain versions, which are in src/plain_*.tests along with the parser's and the report's. The aligner adds its floats in another order, so rounding could in principle settle a near tie the other way. That could change a guess or which sounds are exceptions, but not a listed pronunciation.
-- That other damage is refused, and that a forged file can't crash or hang the building of the masks, the index, a guess or the printing of an answer.
+- That other damage is refused, and that a forged file can't crash or hang the building of the masks, the index, the fingerprints, a guess or the printing of an answer.
 - That a crash or a power cut leaves the old dictionary or the new one. That needs a disk with a journal: on FAT or exFAT, a power cut during the rename can lose both.
