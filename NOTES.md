@@ -1,8 +1,9 @@
 # Notes
 
 ## Open questions
-- Should an invisible character inside a word, such as a soft hyphen or the zero-width non-joiner of Persian, be part of it? The ticket makes it a sign, so `read` says the two halves apart unless the whole is known with that character in it.
-- If a known stretch has a direction mark, the ticket asks both for exactly `lookup`'s lines and for the text as it was scanned. `read` follows `lookup`, and shows the mark as U+FFFD, since it could reorder a line on a screen. Is that right?
+- A word can be cut twice, as "re-", "sign-" and "ation". If "re-sign" is known and "resign" isn't, the ticket's rule keeps the first hyphen, but then a listed "resignation" isn't said whole, as rule 13 demands. So `read` also drops a hyphen if the next line is only a word and a hyphen, and a longer listed spelling starts with the two words. Is that right?
+- "cat-" and then "sat" is guessed by the rules as "catsat", though both halves are known. That's the ticket's rule, and rule 11 is taken to be about the joined word. Should two known halves be said apart if their whole is unknown?
+- Should U+2010 or a soft hyphen at a line's end stand for a listed "-"? The two words are looked up with the hyphen as it was scanned, so "well‐" (U+2010) and then "known" is guessed as "wellknown", even if "well-known" is listed.
 
 ## Rules that must always hold
 1. A word that I listed gives back exactly the pronunciations that I supplied, in my order, whether I look it up alone or among thousands.
@@ -16,7 +17,9 @@
 9. Every word that I scan is answered exactly once, alone or within a stretch, in the order of the line. None is dropped, repeated or cut in two.
 10. What `read` marks `listed` is spelled just as I listed it, and has exactly my pronunciations, in my order. Everything else that it says is marked `GUESS`. A stretch is marked as a whole, so "Ice cream" can be a guess though "Ice" is listed.
 11. `read` never leaves a known word to the rules, whatever signs stand around it, unless an apostrophe joins it into a longer word.
-12. What `read` says for a line never depends on other lines, or on how it arrived.
+12. What `read` says for a line depends on earlier lines only through the word and hyphen that a broken line leaves held. A text with no broken line is read a line at a time, each as if it stood alone.
+13. A word that I listed, made only of letters, is said whole, with my pronunciations, wherever a line break and its hyphen cut it.
+14. A text gets the same answers as arguments, from a file, or a line at a time, however long it is.
 
 ## Other rules
 - A word's pronunciations are in the order of their lines, whatever numbers such as `(2)` say. One that's listed twice is kept twice. The order of the words isn't kept.
@@ -32,7 +35,9 @@
 - The rules read each letter of a guess in its commonest case, and typed as the list types it. They drop a letter's accents if they don't know it with them. They skip any other unknown character and say so, which can leave a guess with no sounds.
 - For `read`, only a line feed ends a line of standard input, and the last line needs none. Inside an argument, a line feed is a blank.
 - For `read`, a combining mark that doesn't continue a word is a sign. So is a byte-order mark, even at the start of the input.
-- If `read` meets damage in a line, it prints the earlier lines' answers and none of that line's, not even the empty line.
+- If `read` meets damage in a line, it prints the earlier lines' answers and none of that line's, not even the empty line or a word that was held for it.
+- In a broken line, a digit is a decimal digit of any script, and blanks may follow the hyphen.
+- `read` shows a direction mark inside a known stretch as U+FFFD, as `lookup` does.
 - A letter that should be silent and isn't, or the reverse, counts as an exception.
 - A branch saves the corrections that it avoids, and the one leaf that would be stored in its place. It occupies its question and all that's below it. A tie is pruned.
 - Pruning estimates each word's corrections as if it stood alone. In the file, one that repeats its neighbor's usually costs less.
