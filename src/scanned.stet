@@ -52,6 +52,49 @@ pub fn Scanned.fingerprint_of(self, first: Size, end: Size) -> Fingerprint {
   sum
 }
 
+// Keeps the first `count` pieces.
+pub fn Scanned.truncate(edit self, count: Size) {
+  require count <= @pieces.size
+
+  @pieces.truncate(count)
+  @text.truncate(@pieces.last()?.end else 0)
+}
+
+// Removes the pieces from `first` on, and returns them.
+pub fn Scanned.split_off(edit self, first: Size) -> Scanned {
+  require first < @pieces.size
+
+  // A word that grows over many lines mustn't be copied for each.
+  if first == 0 { return replace(edit self, Scanned {}) }
+
+  start = @pieces[first].start
+  rest = Scanned {
+    text: @text[start..],
+    pieces: @pieces[first..].map(piece => piece.moved(-start)),
+  }
+
+  @truncate(first)
+  rest
+}
+
+// Adds another line with no blank before it, so two words that meet become one.
+pub fn Scanned.join(edit self, rest: Scanned) {
+  offset = @text.size
+  var added = rest.pieces[..]
+  if edit @pieces.last() is some(front) and front.is_word and added is [back, ..] and back.is_word {
+    front.end = offset + back.end
+    front.fingerprint +%= back.fingerprint
+    added = added[1..]
+  }
+
+  @text.add(rest.text)
+  @pieces.append(added.map(piece => piece.moved(offset)))
+}
+
+fn Piece.moved(self, offset: Int) -> Piece {
+  Piece { ..self, start: @start + offset, end: @end + offset }
+}
+
 fn word_end(bytes: [u8], start: Size) -> Size {
   var end = start
   loop {

@@ -50,3 +50,19 @@ test "every short line is cut as the plain version cuts it" {
 }
 
 test "so is any other" (text: Text) { expect_plain_pieces(text) }
+
+test "a line that's split has the pieces of its two parts" {
+  texts = ["“", "Cafe\u{301}", " ’", "ΟΔΟΣ", "-", " \t4", "\u{ad}"]
+  first = each(0..7)
+  var line = Scanned(texts.join(""))
+  rest = line.split_off(first)
+  expect line == Scanned(texts[..first].join("")) and rest == Scanned(texts[first..].join(""))
+}
+
+test "two lines that are joined have the pieces of their joined text" {
+  front = each("", "is", "a ΟΔΟΣ", "e\u{301}", "well-")
+  back = each("", "land’s, 4", "ς", "(a) b")
+  var line = Scanned("{front} ")
+  line.join(Scanned(" {back}"))
+  expect line == Scanned(front + back)
+}
