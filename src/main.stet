@@ -119,7 +119,7 @@ fn answer_each(path: Path, words: [Text], style: Style) {
 fn read_arguments(take answers: Session, lines: [Text]) {
   joined = lines.flat_map(line => system.raw_name_bytes(line.replace("\n", " ") + "\n"))
   answers.answer(joined, text => Stdout.write(text))
-  answers.flush(text => Stdout.write(text))
+  answers.finish(text => Stdout.write(text))
 }
 
 fn answer_input(take answers: Session) {
@@ -146,7 +146,12 @@ fn answer_input(take answers: Session) {
       if may_drop_mark { word_list.without_byte_order_mark(lines) } else { lines },
       text => Stdout.write(text),
     )
-    if has_ended or input.size() is none { answers.flush(text => Stdout.write(text)) }
+    if has_ended {
+      answers.finish(text => Stdout.write(text))
+    } else if input.size() is none {
+      answers.flush(text => Stdout.write(text))
+    }
+
     flush_output()
     if has_ended { return }
 

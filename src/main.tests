@@ -250,12 +250,15 @@ const prose_list = "the DH AH\nthe(2) DH IY\nsaid S EH D\ntwo T UW\nat AE T\na A
   + "a.m. EY EH M\n'em AH M\n& AE N D\ncafé K AE F EY\nt.t.t.t. T IY T IY T IY T IY\n"
   + "a-a-a-a-a AA\n0 Z IH R OW\n0(2) OW\n2 T UW\n4 F AO R\n20 T W EH N T IY\n"
 
-// Reads the lines from the arguments, and from standard input with each kind of ending. The answers
-// have bars for tabs, and leave out the last empty line.
 fn expect_read(lines: [Str], answers: Str) {
   expect run_command("pack - -o d.ppp", input: prose_list)
     == printed("packed 31 words from 437 bytes into 367\n")
+  expect_answers(lines, answers)
+}
 
+// Reads the lines from the arguments, and from standard input with each kind of ending. The answers
+// have bars for tabs, and leave out the last empty line.
+fn expect_answers(lines: [Str], answers: Str) {
   expected = printed(answers.replace("|", "\t") + "\n\n")
   expect run_command("read d.ppp -- {lines.map(line => "\"{line}\"").join(" ")}") == expected
   for input in [lines.join("\n"), lines.join("\n") + "\n", lines.join("\r\n")] {
@@ -365,5 +368,113 @@ test "a byte-order mark is read the same in the first line as in any other" with
     _ = run_command("pack - -o d.ppp", input: "at AE T\n\u{feff}at B")
     expect run_command("read d.ppp", input: "\u{feff}at\n\u{feff}at")
       == printed("\u{feff}at\tlisted\tB\n\n".repeat(2))
+  })
+}
+
+const broken_list = "the DH AH\nsaid S EH D\nat AE T\ncat K AE T\nsat S AE T\ncats K AE T S\n"
+  + "cat's K AE T S\nis IH Z\nland L AE N D\nisland AY L AH N D\ncolonel K ER N AH L\n"
+  + "record R EH K ER D\nrecord(2) R IH K AO R D\nwell W EH L\nknown N OW N\n"
+  + "well-known W EH L N OW N\nresign R IH Z AY N\nre-sign R IY S AY N\n"
+  + "international IH N T ER N AE SH AH N AH L\npost P OW S T\npost office\tP OW S T AO F IH S\n"
+  + "pre- P R IY\n2 T UW\n4 F AO R\n"
+
+fn expect_mended(lines: [Str], answers: Str) {
+  with_tool(() => {
+    expect run_command("pack - -o d.ppp", input: broken_list)
+      == printed("packed 23 words from 389 bytes into 326\n")
+    expect_answers(lines, answers)
+  })
+}
+
+test "a broken word is said whole, with the next line" with scenarios {
+  expect_mended(["the is-", "land, the rec- \r", "  ord"], """
+    the|listed|DH AH
+
+    island|listed|AY L AH N D
+    the|listed|DH AH
+
+    record|listed|R EH K ER D
+    record|listed|R IH K AO R D
+    """)
+}
+
+test "any of the three hyphens breaks a word" with scenarios {
+  expect_mended(["said Colo\u{2010}", "nel, “is\u{ad}", "land’s”"], """
+    said|listed|S EH D
+
+    Colonel|GUESS|K ER N AH L|like colonel
+
+    island’s|GUESS|AY L AH N D S|like island, then by the rules
+    """)
+}
+
+test "a hyphen is kept if the words are only known with it" with scenarios {
+  expect_mended(["well-", "known re-", "sign Well-", "Known"], """
+
+    well-known|listed|W EH L N OW N
+
+    resign|listed|R IH Z AY N
+
+    Well-Known|GUESS|W EH L N OW N|like well-known
+    """)
+}
+
+test "a joined line is read as usual, and may be broken in turn" with scenarios {
+  expect_mended(["in-", "ter-", "national po-", "st office ta-", "t"], """
+
+
+    international|listed|IH N T ER N AE SH AH N AH L
+
+    post office|listed|P OW S T AO F IH S
+
+    tat|GUESS|T AE T|by the rules
+    """)
+}
+
+test "a dash, or a hyphen after a blank or a digit, breaks no word" with scenarios {
+  expect_mended(["is -", "land is--", "land is—", "land 2-", "4"], """
+    is|listed|IH Z
+
+    land|listed|L AE N D
+    is|listed|IH Z
+
+    land|listed|L AE N D
+    is|listed|IH Z
+
+    land|listed|L AE N D
+    2|listed|T UW
+
+    4|listed|F AO R
+    """)
+}
+
+test "held pieces are read by themselves if the next line can't take them" with scenarios {
+  expect_mended(["the is-", "", "land pre-", "(land) cat-", "2"], """
+    the|listed|DH AH
+
+    is|listed|IH Z
+
+    land|listed|L AE N D
+
+    pre-|listed|P R IY
+    land|listed|L AE N D
+
+    cat|listed|K AE T
+    2|listed|T UW
+    """)
+}
+
+test "or as one more line, if there's no next one" with scenarios {
+  expect_mended(["the cat sat-"], """
+    the|listed|DH AH
+    cat|listed|K AE T
+
+    sat|listed|S AE T
+    """)
+}
+
+test "only read joins a broken word" with scenarios {
+  with_tool(() => {
+    expect run_command("lookup small.ppp", input: "a-\nat").stdout.ends_with("\nat\tlisted\tAE T\n")
   })
 }

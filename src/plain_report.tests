@@ -5,7 +5,7 @@ import ./alphabet { Alphabet, Letter }
 import ./dictionary { Dictionary }
 import ./model { Model }
 import ./phonics { Verdict, Word }
-import ./plain_scanned
+import ./plain_scanned { Piece }
 import ./readings { Reading }
 import ./report { Style }
 
@@ -20,7 +20,10 @@ pub fn lines_in(style: Style, opened: Dictionary, text: Str) -> List<Text> {
   match style {
     :lookup => lookup_lines(opened, text)
     :explanation => explanation_lines(opened, text)
-    :prose => prose_lines(opened, text)
+    :prose => {
+      var held = List<Piece>()
+      prose_lines(opened, text, edit held)
+    }
   }
 }
 
@@ -92,8 +95,35 @@ fn reading_name(known: Model, letter: Letter, reading: Reading) -> Text {
 }
 
 // Returns what's said for a scanned line, working only from what `lookup` and `explain` print.
-pub fn prose_lines(opened: Dictionary, line: Str) -> List<Text> {
-  pieces = plain_scanned.pieces_of(line)
+pub fn prose_lines(opened: Dictionary, line: Str, edit held: List<Piece>) -> List<Text> {
+  var pieces = plain_scanned.pieces_of(line)
+  if held is [front, hyphen] and pieces is [back, ..] and has_no_digits(back) {
+    is_kept = is_known(opened, front.text + hyphen.text + back.text)
+      and not is_known(opened, front.text + back.text)
+    start = if is_kept { front.text + hyphen.text } else { front.text }
+    pieces = plain_scanned.pieces_of(start + plain_scanned.text_of(pieces))
+    held = []
+  }
+
+  unjoined = stretch_lines(opened, held)
+  is_broken = pieces is [.., word, sign]
+    and has_no_digits(word)
+    and sign.text is "-" | "\u{2010}" | "\u{ad}"
+    and not sign.follows_blank
+  held = if is_broken { pieces.split_off(pieces.size - 2) } else { [] }
+  unjoined + stretch_lines(opened, pieces) + [""]
+}
+
+// Returns what's said once the text has ended.
+pub fn last_lines(opened: Dictionary, held: [Piece]) -> List<Text> {
+  if held.is_empty() { [] } else { stretch_lines(opened, held) + [""] }
+}
+
+fn has_no_digits(piece: Piece) -> Bool {
+  piece.is_word and piece.text.chars.all(char => unicode.category(char).label != "Nd")
+}
+
+fn stretch_lines(opened: Dictionary, pieces: [Piece]) -> List<Text> {
   var lines = List<Text>(), rest = pieces[..]
   while not rest.is_empty() {
     stretches = List.filled_by(min(rest.size, 8), last => plain_scanned.text_of(rest[..last + 1]))
@@ -106,7 +136,7 @@ pub fn prose_lines(opened: Dictionary, line: Str) -> List<Text> {
     rest = rest[(longest else 0) + 1..]
   }
 
-  lines + [""]
+  lines
 }
 
 fn lookup_fields(opened: Dictionary, text: Str) -> List<List<Text>> {

@@ -5,6 +5,7 @@ import printf
 import unicode
 import ./alphabet { Letter }
 import ./answer { Source }
+import ./broken { Held, Mended }
 import ./dictionary { Dictionary }
 import ./model { Model }
 import ./phonics { Verdict, Word }
@@ -22,6 +23,7 @@ pub type Style =
 pub type Report {
   pub readonly text: List<u8> = [],
   pub readonly style: Style,
+  pub held: Held = Held(),  // for the next line of prose
   word: Word = Word {},
 }
 
@@ -77,15 +79,19 @@ pub fn Report.add(edit self, opened: Dictionary, spelling: [u8]) {
     add_explanation(spelling: spelling) returned _
   }
 
-  // And prose is of this line.
-  claim if succeeds and old @style is :prose { add_prose(line: Scanned(spelling)) returned _ }
+  // And prose is of this line, once it's mended.
+  claim if succeeds and old @style is :prose {
+    any Held.mend(_, _, next) returned mended {
+      next == Scanned(spelling) and add_prose(mended: mended) returned _
+    }
+  }
 
   size = @text.size
   {
     match @style {
       :lookup => add_lookup(opened, spelling, edit @word, edit @text)
       :explanation => add_explanation(opened, spelling, edit @word, edit @text)
-      :prose => add_prose(opened, Scanned(spelling), edit @word, edit @text)
+      :prose => add_prose(opened, @held.mend(opened, Scanned(spelling)), edit @word, edit @text)
     }
   } catch damage {
     @text.truncate(size)
@@ -120,14 +126,35 @@ fn add_lookup(opened: Dictionary, spelling: [u8], edit word: Word, edit out: Lis
   add_lines(opened.model, spelling, source, word, edit out)
 }
 
-fn add_prose(opened: Dictionary, line: Scanned, edit word: Word, edit out: List<u8>) {
+fn add_prose(opened: Dictionary, mended: Mended, edit word: Word, edit out: List<u8>) {
+  claim (old out).is_prefix_of(out)
+
+  // No stretch spans the two parts, and one empty line follows them.
+  claim if succeeds {
+    any unjoined: List<Said>, said: List<Said> {
+      are_answers(opened, mended.unjoined, unjoined, mended.unjoined.pieces.size)
+        and are_answers(opened, mended.line, said, mended.line.pieces.size)
+        and out
+          == old out
+            + prose_text(opened.model, mended.unjoined, unjoined)
+            + prose_text(opened.model, mended.line, said)
+            + ['\n']
+    }
+  }
+
+  add_stretches(opened, mended.unjoined, edit word, edit out)
+  add_stretches(opened, mended.line, edit word, edit out)
+  out.push('\n')
+}
+
+fn add_stretches(opened: Dictionary, line: Scanned, edit word: Word, edit out: List<u8>) {
   claim (old out).is_prefix_of(out)
 
   // Each piece is in just one stretch, and all that's printed is their answers, in order.
   claim if succeeds {
     any said: List<Said> {
       are_answers(opened, line, said, line.pieces.size)
-        and out == old out + prose_text(opened.model, line, said) + ['\n']
+        and out == old out + prose_text(opened.model, line, said)
     }
   }
 
@@ -145,8 +172,6 @@ fn add_prose(opened: Dictionary, line: Scanned, edit word: Word, edit out: List<
     spec done = done + [Said { first, end, source, word }]
     first = end
   }
-
-  out.push('\n')
 }
 
 inline fn add_lines(known: Model, spelling: [u8], source: Source, word: Word, edit out: List<u8>) {

@@ -95,6 +95,16 @@ fn Piece.moved(self, offset: Int) -> Piece {
   Piece { ..self, start: @start + offset, end: @end + offset }
 }
 
+// Returns the last character that isn't a blank, if any, without reading what's before it.
+pub fn last_nonblank(bytes: [u8]) -> [u8] {
+  for at in reverse 0..bytes.size {
+    (kind, size) = kind_at(bytes, at)
+    if kind is not :blank { return bytes[at..at + size] }
+  }
+
+  []
+}
+
 fn word_end(bytes: [u8], start: Size) -> Size {
   var end = start
   loop {

@@ -1,5 +1,6 @@
 // Answers the lines of an input, on all cores when many arrive together.
 import parallel
+import ./broken { Held }
 import ./damage { Damaged }
 import ./dictionary { Dictionary }
 import ./report { Report, Style }
@@ -14,6 +15,7 @@ pub type Session {
   piece_size: Size,
   pieces: List<Piece> = [],
   unprinted: List<Piece> = [],
+  held: Held = Held(),
   lookups_until_index: Int,
 }
 
@@ -35,9 +37,15 @@ pub fn Session.answer(edit self, lines: [u8], print: nonblocking fn([u8])) {
     }
   }
 
-  texts = word_list.whole_lines(lines, @piece_size)
+  texts = if @style is :prose {
+    passages(lines, @piece_size)
+  } else {
+    word_list.whole_lines(lines, @piece_size)
+  }
+
   @pieces.grow_to(texts.size, Piece { report: Report(@style) })
   @pieces.truncate(texts.size)
+  if edit @pieces.first() is some(first) { swap(edit @held, edit first.report.held) }
   if @unprinted.all(piece => piece.is_printed()) {
     answer_pieces(@opened, texts, edit @pieces)
   } else {
@@ -47,11 +55,32 @@ pub fn Session.answer(edit self, lines: [u8], print: nonblocking fn([u8])) {
     )
   }
 
+  if edit @pieces.last() is some(last) { swap(edit @held, edit last.report.held) }
   swap(edit @pieces, edit @unprinted)
 }
 
 pub fn Session.flush(edit self, print: nonblocking fn([u8])) {
   print_pieces(edit @unprinted, print)
+}
+
+// Prints the last of the answers. A word that's still held is said as if an empty line followed.
+pub fn Session.finish(edit self, print: nonblocking fn([u8])) {
+  if not @held.is_empty() { @answer("\n", print) }
+  @flush(print)
+}
+
+// Cuts prose only where no word is held, so that no core needs what another has read.
+fn passages(lines: [u8], size: Size) -> List<[u8]> {
+  var texts = List<[u8]>(), start: Size = 0, end: Size = 0
+  for text in word_list.whole_lines(lines, size) {
+    end += text.size
+    if end < lines.size and broken.may_end_broken(text) { continue }
+
+    texts.push(lines[start..end])
+    start = end
+  }
+
+  texts
 }
 
 fn Piece.is_printed(self) -> Bool { @report.text.is_empty() and @damage is none }

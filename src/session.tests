@@ -3,14 +3,25 @@ import ./envelope
 import ./helpers
 import ./packer
 import ./plain_report
+import ./plain_scanned
 
 // Returns what's printed, and whether damage cut it short.
 fn plain_answers(opened: Dictionary, words: [Text], style: Style = :lookup) -> (List<u8>, Bool) {
-  var printed = List<u8>()
-  for word in words {
-    for line in plain_report.lines_in(style, opened, word) catch _ { return (printed, true) } {
-      printed.extend("{line}\n")
+  var printed = List<u8>(), held = List<plain_scanned.Piece>()
+  {
+    for word in words {
+      lines = if style is :prose {
+        plain_report.prose_lines(opened, word, edit held)
+      } else {
+        plain_report.lines_in(style, opened, word)
+      }
+
+      for line in lines { printed.extend("{line}\n") }
     }
+
+    for line in plain_report.last_lines(opened, held) { printed.extend("{line}\n") }
+  } catch _ {
+    return (printed, true)
   }
 
   (printed, false)
@@ -28,7 +39,7 @@ fn session_answers(
       answers.answer(batch.join("\n"), text => printed.extend(text))
     }
 
-    answers.flush(text => printed.extend(text))
+    answers.finish(text => printed.extend(text))
   } catch _ {
     return (printed, true)
   }
@@ -69,7 +80,8 @@ fn packed_phrases() -> List<u8> {
 }
 
 fn scanned_lines() -> List<Text> {
-  phrases().flat_map(phrase => ["{phrase}, “{phrase.upper_ascii()}” {phrase}’s", " "])
+  whole = phrases().flat_map(phrase => ["{phrase}, “{phrase.upper_ascii()}” {phrase}’s", " "])
+  whole + phrases().flat_map(phrase => phrase.replace("-", "-\n").lines().map(line => copy line))
 }
 
 test "a line is read the same however many arrive with it" {
@@ -94,6 +106,30 @@ test "reading stops before the first line that meets damage" {
   }
 
   expect cut_short > 0
+}
+
+const halves: List<Text> = ["a", "b", "ab", "B", "é", "e\u{301}", "Σ", "b's", "a4", "٢"]
+const hyphens: List<Text> = ["-", "-", "\u{2010}", "\u{ad}"]
+
+test "broken lines are read as the plain version reads them, however many arrive" (size: u8) {
+  list = List.filled_by(1 + size % 60, _ => {
+    "{sim.one_of(halves)}{sim.one_of(hyphens + ["", "", " "])}{sim.one_of(halves + [""])}\tS{Sim.below(9)}\n"
+  })
+
+  lines = List.filled_by(60, _ => {
+    words =
+      List.filled_by(Sim.below(3), _ => sim.one_of(["", " ", " ", "(", "-"]) + sim.one_of(halves))
+    words.join("") + sim.one_of(hyphens + ["", " -", "--", "—"]) + sim.one_of(["", "\r", " \u{a0}"])
+  })
+
+  // A batch's last line needs no line feed, so it can't be empty.
+  padded = lines.map(line => if line.is_empty() { " " } else { copy line })
+  file = packer.pack(word_list.parse(list.join("")))
+  opened = dictionary.open(file)
+  expected = plain_answers(opened, lines, :prose)
+  for at_once in [1, 7, 60] {
+    expect session_answers(opened, padded, at_once, :prose) == expected
+  }
 }
 
 // Returns the text for each word, or none if it's refused.

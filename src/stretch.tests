@@ -10,7 +10,7 @@ import ./word_list
 fn said(list: [u8], line: Str) -> List<Text> {
   file = packer.pack(word_list.parse(list))
   var opened = dictionary.open(file)
-  expected = plain_report.prose_lines(opened, line)
+  expected = plain_report.lines_in(:prose, opened, line)
   for is_indexed in [false, true] {
     if is_indexed {
       opened.add_index()

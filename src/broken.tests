@@ -1,0 +1,55 @@
+import ./helpers
+import ./packer
+import ./report { Report }
+import ./word_list
+
+// Returns the answers to some lines, with bars for tabs.
+fn said(opened: Dictionary, lines: [Text]) -> Text {
+  var answers = Report(:prose)
+  for line in lines { answers.add(opened, line) }
+  answers.text.utf8_lossy().replace("\t", "|")
+}
+
+fn said_with(list: Str, lines: [Text]) -> Text {
+  file = packer.pack(word_list.parse(list))
+  said(dictionary.open(file), lines)
+}
+
+test "a listed word is said whole wherever it's cut, even if it's listed with that hyphen too" {
+  hyphen = each("-", "\u{2010}", "\u{ad}")
+  entries = helpers.parsed(concat([helpers.english, "ΟΔΟΣ O DH O S\n日本語 N I H O N G O\n"]))
+    .filter(entry => entry.spelling.chars.all(char => unicode.is_letter(char)))
+  cuts = entries.flat_map(entry => {
+    word = entry.spelling
+    List.filled_by(word.char_count() - 1, at => (copy entry, word.first_chars(at + 1).size))
+  })
+
+  rivals = cuts.map(((entry, at)) => "{entry.spelling[..at]}{hyphen}{entry.spelling[at..]} X\n")
+  file = packer.pack(word_list.parse(concat([word_list.format(entries), rivals.join("")])))
+  var opened = dictionary.open(file)
+  opened.add_index()
+  opened.add_fingerprints()
+  for (entry, at) in cuts {
+    word = entry.spelling
+    lines = entry.pronunciations.map(sounds => "{word}|listed|{sounds}\n")
+    expect said(opened, ["“{word[..at]}{hyphen}", "{word[at..]},”"]) == "\n{lines.join("")}\n"
+  }
+}
+
+test "no stretch spans held pieces and a line that didn't take them" {
+  expect said_with("a A\n2 T\na-2 X\na- 2\tY", ["a-", "2"]) == "\na|listed|A\n2|listed|T\n\n"
+}
+
+test "after a kept hyphen, only the second word is held" {
+  expect said_with("a A\nb B\na-b X\nbc Y", ["a-", "b-", "c"]) == "\na|listed|A\n\nbc|listed|Y\n\n"
+}
+
+test "the hyphen is looked up as it was scanned" {
+  expect said_with("a A\nb B\na-b A B", ["a\u{2010}", "b"]) == "\nab|GUESS|A B|by the rules\n\n"
+}
+
+test "a hyphen is found behind any blanks" {
+  blanks: List<u8> = each([], [0x80], [0xe2, 0x80], concat(["\u{a0}\r\n"]))
+  expect may_end_broken(concat(["a", each("-", "\u{2010}", "\u{ad}"), blanks]))
+  expect not may_end_broken(concat([each("", "a-a", "í", "—"), blanks]))
+}
