@@ -40,7 +40,12 @@ fn keeps_hyphen(opened: Dictionary, tail: Scanned, next: Scanned) -> Bool {
   if not opened.may_know(tail.fingerprint_of(0, 2) +% next.fingerprint_of(0, 1)) { return false }
 
   back = next.stretch(0, 1)
-  is_known(opened, tail.stretch(0, 2) + back) and not is_known(opened, tail.stretch(0, 1) + back)
+  whole = tail.stretch(0, 1) + back
+  if not is_known(opened, tail.stretch(0, 2) + back) or is_known(opened, whole) { return false }
+
+  // A listed word may be cut twice, as in "re-", "sign-" and "ation".
+  is_cut_again = next.pieces.size == 2 and is_broken(next)
+  not (is_cut_again and opened.continues(whole))
 }
 
 fn is_known(opened: Dictionary, text: Str) -> Bool {

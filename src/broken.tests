@@ -36,6 +36,22 @@ test "a listed word is said whole wherever it's cut, even if it's listed with th
   }
 }
 
+test "so is one that's cut many times, even if its start is only listed with a hyphen" {
+  word = "abcde"
+  rivals = ["a-b", "a-bc", "ab-c", "a-bcd", "ab-cd", "abc-d"].map(rival => "{rival} X\n")
+  cuts = each(0..16)
+  text =
+    List.filled_by(4, at => "{word[at..at + 1]}{if ((cuts >> at) & 1) == 1 { "-\n" } else { "" }}")
+  lines = (text.join("") + "e").lines().map(line => copy line)
+  expect said_with("{word} W\n{rivals.join("")}", lines)
+    == "\n".repeat(lines.size - 1) + "abcde|listed|W\n\n"
+}
+
+test "but a hyphen is kept if the second word isn't cut again" {
+  expect said_with("a-b X\nabc Y\nc C", ["a-", each("b", "b -", "b c-")])
+    .starts_with("\na-b|listed|X\n")
+}
+
 test "no stretch spans held pieces and a line that didn't take them" {
   expect said_with("a A\n2 T\na-2 X\na- 2\tY", ["a-", "2"]) == "\na|listed|A\n2|listed|T\n\n"
 }

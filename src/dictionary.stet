@@ -9,6 +9,7 @@ part proofs/dictionary
 
 import parallel
 import cursor/bits
+import ./alphabet { Letter }
 import ./blocks { Blocks }
 import ./corpus { Corpus, block_size }
 import ./envelope
@@ -200,6 +201,12 @@ pub inline fn Dictionary.find_into(self, spelling: [u8], edit word: Word) -> Boo
 
   word = @blocks.search(@model, word.letters) else return false
   true
+}
+
+// Whether a longer listed spelling starts with this text.
+pub fn Dictionary.continues(self, start: Str) -> Bool {
+  var letters = List<Letter>()
+  @model.alphabet.spell(start, edit letters) and @blocks.continues(@model, letters)
 }
 
 // Returns all the entries, sorted by spelling.

@@ -100,23 +100,33 @@ pub fn prose_lines(opened: Dictionary, line: Str, edit held: List<Piece>) -> Lis
   if held is [front, hyphen] and pieces is [back, ..] and has_no_digits(back) {
     is_kept = is_known(opened, front.text + hyphen.text + back.text)
       and not is_known(opened, front.text + back.text)
+      and not (pieces.size == 2
+        and is_broken(pieces)
+        and is_continued(opened, front.text + back.text))
     start = if is_kept { front.text + hyphen.text } else { front.text }
     pieces = plain_scanned.pieces_of(start + plain_scanned.text_of(pieces))
     held = []
   }
 
   unjoined = stretch_lines(opened, held)
-  is_broken = pieces is [.., word, sign]
-    and has_no_digits(word)
-    and sign.text is "-" | "\u{2010}" | "\u{ad}"
-    and not sign.follows_blank
-  held = if is_broken { pieces.split_off(pieces.size - 2) } else { [] }
+  held = if is_broken(pieces) { pieces.split_off(pieces.size - 2) } else { [] }
   unjoined + stretch_lines(opened, pieces) + [""]
 }
 
 // Returns what's said once the text has ended.
 pub fn last_lines(opened: Dictionary, held: [Piece]) -> List<Text> {
   if held.is_empty() { [] } else { stretch_lines(opened, held) + [""] }
+}
+
+fn is_broken(pieces: [Piece]) -> Bool {
+  pieces is [.., word, sign]
+    and has_no_digits(word)
+    and sign.text is "-" | "\u{2010}" | "\u{ad}"
+    and not sign.follows_blank
+}
+
+fn is_continued(opened: Dictionary, start: Str) -> Bool {
+  opened.entries().any(entry => entry.spelling != start and entry.spelling.starts_with(start))
 }
 
 fn has_no_digits(piece: Piece) -> Bool {
