@@ -98,3 +98,40 @@ said = run("read", "packed", lines=scans)
 assert [line for line in said if line] == book_answers and said.count("") == len(scans)
 from_arguments = run("read", "packed", *scans[:2_000])
 assert from_arguments == said[:len(from_arguments)] and from_arguments.count("") == 2_000
+
+# A broken line is answered at once too, and its last word comes with the next.
+word = next(word for word in listed if word.isalpha() and len(listed[word]) == 1)
+with subprocess.Popen(command, stdin=subprocess.PIPE, stdout=subprocess.PIPE, bufsize=0) as pen:
+    whole = f"{word}\tlisted\t{listed[word][0]}\n"
+    for sent, expected in [(f"{word[0]}-", ["\n"]), (f"{word[1:]} {word}-", [whole, "\n"])]:
+        pen.stdin.write(f"{sent}\n".encode())
+        assert select.select([pen.stdout], [], [], 30)[0], "no answer came"
+        assert [pen.stdout.readline().decode() for _ in expected] == expected
+    pen.stdin.close()
+    assert pen.stdout.read().decode() == whole + "\n"
+
+
+def with_breaks(every):
+    """Sets the book ten words to a line, and breaks the last word of every so many lines."""
+    broken, rest = [], ""
+    for number, at in enumerate(range(0, len(book), 10)):
+        *line, last = book[at:at + 10]
+        is_broken = number % every == 0 and last.isalpha() and at + 10 < len(book)
+        cut = 1 + number % (len(last) - 1)
+        end = last[:cut] + "-\u2010\u00ad"[number % 3] if is_broken else last
+        broken.append(" ".join([rest, *line, end]))
+        rest = last[cut:] if is_broken else ""
+    return broken
+
+
+# Breaking a book's words changes none of them, wherever a read or a core's share ends.
+for scans in [with_breaks(1), with_breaks(4)]:
+    said = run("read", "packed", lines=scans)
+    assert [line for line in said if line] == book_answers and said.count("") == len(scans)
+    Path("prose").write_bytes("\n".join(scans).encode())
+    assert answers_from_file("read").decode().splitlines() == said
+    assert run("read", "packed", *scans[:2_000]) == run("read", "packed", lines=scans[:2_000])
+
+# One word may go on for a million lines, which mustn't take time for each pair of them.
+said = run("read", "packed", lines=["ab-"] * 1_000_000)
+assert said == [""] * 1_000_000 + run("read", "packed", lines=["ab" * 1_000_000 + "-"])[1:]
