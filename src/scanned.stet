@@ -6,6 +6,11 @@ pub data Piece { start: Size, end: Size, is_word: Bool, fingerprint: Fingerprint
 
 // The text has one space for each run of blanks between two pieces.
 pub type Scanned { text: Text = "", pub readonly pieces: List<Piece> = [] }
+  claim (@pieces.first()?.start else 0) == 0 and (@pieces.last()?.end else 0) == @text.size
+  claim every at, piece in @pieces {
+    piece.start <= piece.end <= @text.size
+      and every earlier in 0..at { @pieces[earlier].end <= piece.start }
+  }
 
 pub fn Scanned.new(bytes: [u8]) -> Scanned {
   var line = Scanned {}, at: Size = 0, previous_end: Size = 0
@@ -16,10 +21,13 @@ pub fn Scanned.new(bytes: [u8]) -> Scanned {
       continue
     }
 
-    if 0 < previous_end < at { line.text.push(' ') }
     is_word = kind is :letter_or_digit
     end = if is_word { word_end(bytes, at) } else { at + size }
-    line.add(bytes[at..end].utf8() else panic("bad bytes are blanks"), is_word)
+    line.add(
+      bytes[at..end].utf8() else panic("bad bytes are blanks"),
+      is_word,
+      follows_blank: previous_end < at,
+    )
     at = end
     previous_end = end
   }
@@ -27,7 +35,8 @@ pub fn Scanned.new(bytes: [u8]) -> Scanned {
   line
 }
 
-fn Scanned.add(edit self, piece: Str, is_word: Bool) {
+fn Scanned.add(edit self, piece: Str, is_word: Bool, follows_blank: Bool) {
+  if follows_blank and not @pieces.is_empty() { @text.push(' ') }
   start = @text.size
   @text.add(piece)
   @pieces.push(Piece { start, end: @text.size, is_word, fingerprint: fingerprint.of(piece) })
@@ -37,6 +46,13 @@ fn Scanned.add(edit self, piece: Str, is_word: Bool) {
 pub spec fn Scanned.text_of(self, first: Int, end: Int) -> [u8] {
   if not (0 <= first < end <= @pieces.size) { return [] }
   @text.bytes.slice(@pieces[first].start, @pieces[end - 1].end) else []
+}
+
+// The text of each piece.
+pub spec fn Scanned.texts(self) -> [[u8]] {
+  claim result.size == @pieces.size
+
+  range_list(0, @pieces.size).map(at => @text_of(at, at + 1))
 }
 
 pub fn Scanned.stretch(self, first: Size, end: Size) -> Str {
@@ -55,6 +71,7 @@ pub fn Scanned.fingerprint_of(self, first: Size, end: Size) -> Fingerprint {
 // Keeps the first `count` pieces.
 pub fn Scanned.truncate(edit self, count: Size) {
   require count <= @pieces.size
+  claim @pieces == (old @pieces)[..count] and @texts() == (old self).texts()[..count]
 
   @pieces.truncate(count)
   @text.truncate(@pieces.last()?.end else 0)
@@ -63,6 +80,8 @@ pub fn Scanned.truncate(edit self, count: Size) {
 // Removes the pieces from `first` on, and returns them.
 pub fn Scanned.split_off(edit self, first: Size) -> Scanned {
   require first < @pieces.size
+  claim @texts() == (old self).texts()[..first] and result.texts() == (old self).texts()[first..]
+  claim result.pieces[0].is_word == (old @pieces)[first].is_word
 
   // A word that grows over many lines mustn't be copied for each.
   if first == 0 { return replace(edit self, Scanned {}) }
@@ -79,6 +98,16 @@ pub fn Scanned.split_off(edit self, first: Size) -> Scanned {
 
 // Adds another line with no blank before it, so two words that meet become one.
 pub fn Scanned.join(edit self, rest: Scanned) {
+  claim {
+    before = (old self).texts()
+    after = rest.texts()
+    if (old @pieces).last()?.is_word == true and rest.pieces.first()?.is_word == true {
+      @texts() == before[..before.size - 1] + [before[before.size - 1] + after[0]] + after[1..]
+    } else {
+      @texts() == before + after
+    }
+  }
+
   offset = @text.size
   var added = rest.pieces[..]
   if edit @pieces.last() is some(front) and front.is_word and added is [back, ..] and back.is_word {
