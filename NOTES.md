@@ -36,7 +36,7 @@
 - For `read`, only a line feed ends a line of standard input, and the last line needs none. Inside an argument, a line feed is a blank.
 - For `read`, a combining mark that doesn't continue a word is a sign. So is a byte-order mark, even at the start of the input.
 - If `read` meets damage in a line, it prints the earlier lines' answers and none of that line's, not even the empty line or a word that was held for it.
-- In a broken line, a digit is a decimal digit of any script, and blanks may follow the hyphen.
+- In a broken word, a digit is a decimal digit of any script. Blanks may follow the hyphen.
 - `read` shows a direction mark inside a known stretch as U+FFFD, as `lookup` does.
 - A letter that should be silent and isn't, or the reverse, counts as an exception.
 - A branch saves the corrections that it avoids, and the one leaf that would be stored in its place. It occupies its question and all that's below it. A tie is pruned.

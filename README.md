@@ -51,6 +51,23 @@ It has these limits:
 - A spelling of more than eight pieces isn't matched.
 - Writing that has no spaces isn't cut into its words.
 - A phrase is only matched if it's listed with single, ordinary spaces.
+- An invisible character inside a line, such as a soft hyphen or a zero-width non-joiner, is a sign. So a word that has one is said in two halves, unless it's known with that character.
+
+### A word that's broken across lines
+    $ out/pronounce read out/english.ppp "said is-" "land"
+    said	listed	S EH D
+
+    island	listed	AY L AH N D
+
+A line is *broken* if its last two pieces are a word without digits and a hyphen (-, U+2010 or U+00AD), with no blank between them. It's answered at once without those two, which are held for the next line. This is the only way in which a line's answer depends on earlier lines.
+- If the next line starts with a word without digits, the held word is joined to its front, and that line is read as usual. It may be broken in turn.
+- The hyphen is dropped, unless the two words are known with it and not without it, like "well-known". Even then it's dropped if the next line is only a word and a hyphen, and a longer listed spelling starts with the two words. So "re-", "sign-" and "ation" always make a listed "resignation".
+- If the next line starts with anything else, or is empty, the held word and hyphen are read by themselves at the start of its answer. If there's no next line, they're read as one more.
+
+It has these limits:
+- If "resign" and "re-sign" are both listed, "re-" and then "sign" is "resign".
+- Two words that aren't known together are guessed as one, even if each is known: "cat-" and then "sat" is "catsat".
+- The hyphen is looked up as it was scanned, so U+2010 doesn't match a listed "-".
 
 ## Word lists
 A word list is UTF-8, in the style of CMUdict. Each line has a spelling and then its sounds, with spaces between them. Any letters and any sound symbols will do.
@@ -67,7 +84,7 @@ A word list is UTF-8, in the style of CMUdict. Each line has a spelling and then
 3. `phonics` codes each pronunciation as corrections to the trees' predictions. A sound that follows the rules takes a small fraction of a bit. `speller` codes the spellings, with trees of its own.
 4. `dictionary` stores the words in blocks of 32, so a lookup is a binary search and part of one block. Its first comment describes the file, and `blocks` has the search.
 5. Once standard input has brought about as many words as there are blocks, `index` decodes them all into a hash table.
-6. For `read`, `scanned` cuts a line into pieces, and `stretch` chooses what to say. Once there have been about as many bytes of text as there are blocks, it uses the index too, and a `fingerprint` of each listed word rules out most stretches without a lookup.
+6. For `read`, `scanned` cuts a line into pieces, `broken` joins a word across lines, and `stretch` chooses what to say. Once there have been about as many bytes of text as there are blocks, it uses the index too, and a `fingerprint` of each listed word rules out most stretches without a lookup.
 
 ## Speed
 test/made_up.py makes up 135,000 English-like words, which take 4.2 MB as text and about 820 KB under xz. They pack into about 200 KB. Real English is less regular, so expect a larger file. No full-size real dictionary has been measured.
@@ -92,7 +109,8 @@ The claims stand beside the code, and their definitions and lemmas are in src/pr
 - **Finding a word.** In a dictionary that's in that order, the search and the index each find every stored word. In any file, a word that's found is stored, and has the very spelling that was asked for.
 - **What `lookup` prints for a word.** A stored word of such a dictionary has a line for each pronunciation, in order, marked `listed`. Any other word's lines are marked `GUESS`. A word that meets damage has no lines.
 - **What `explain` makes of a word.** Each pronunciation gets a heading and a table, in order, with the same mark and sounds as in a lookup. A reading is counted and noted as an exception exactly when it isn't the one that its letter's tree predicts. If a table isn't short and plain ASCII, the proof stops at the cells that are given to the library to lay out.
-- **What `read` prints for a line,** once it's cut into pieces. Each word is answered exactly once, in order, alone or in a stretch of up to eight whole pieces, and nothing else is printed but the empty line. A stretch that's marked `listed` is stored with that very spelling, and has a line for each of its pronunciations, in order. All else is marked `GUESS`. A word is only guessed by the rules, by its stem or by its digits after it was looked for by itself, and neither it nor a word to borrow was found.
+- **What `read` prints for a line,** once it's cut into pieces and any broken word is joined or held. Each word is answered exactly once, in order, alone or in a stretch of up to eight whole pieces, and nothing else is printed but the empty line. A stretch that's marked `listed` is stored with that very spelling, and has a line for each of its pronunciations, in order. All else is marked `GUESS`. A word is only guessed by the rules, by its stem or by its digits after it was looked for by itself, and neither it nor a word to borrow was found.
+- **Joining and holding a broken word,** once a line is cut into pieces. The pieces that are read and then held are the ones that were held and then scanned, in order, except that two words may be joined without their hyphen. They always are if they spell a stored word, in a dictionary that's in order, and the second has no digits. With nothing held, a line that isn't broken is read just as it was scanned. Telling which lines are broken, and which words have digits, is only tested.
 - **Shortcuts.** The index speeds the trees up with masks, and a single lookup doesn't. Every prediction is the same either way, and nothing else follows the masks.
 - **Pruning.** Every branch that the pruner keeps saves more estimated bits than it occupies, and what it occupies is the bits that are written for it. No other pruning of the branches that were grown has a smaller estimate. The estimates of what's saved are only tested, against the coder and a plain recount.
 - **The arithmetic coder** reads back any answers that it wrote. That the trees and the words read back isn't proved, which is why each pack is checked.
@@ -104,7 +122,8 @@ The claims stand beside the code, and their definitions and lemmas are in src/pr
 - That a dictionary from an older version, which was only checked with shortcuts, decodes the same without them. Pack its list again to have it checked both ways.
 - Cutting standard input into words, taking them from the arguments, and printing their answers in order.
 - Cutting a line into words and signs, that `read` takes the longest known stretch, and what it says for an 's or for digits.
-- That a line is read the same however it arrives. That needs a fingerprint never to rule out a known stretch, which is tried on every Unicode character. A lone word or sign is looked up whatever its fingerprint.
+- When a broken word keeps its hyphen, that other halves are joined, that a word that's cut more than once is said whole, and that what's held reaches the next line or is said at the end.
+- That a text is read the same however it arrives. That needs a fingerprint never to rule out a known stretch, which is tried on every Unicode character. A lone word or sign is looked up whatever its fingerprint.
 - That an explanation has all of its headings and tables, and nothing else.
 - That no stored letter or sound has a tab or a line break, which would split an answer's line.
 - That a guess, an explanation or a scanned line is never refused, which word a guess borrows from, and how good the guesses are.
