@@ -103,34 +103,45 @@ test/made_up.py makes up 135,000 English-like words, which take 4.2 MB as text a
 ## What's proved, checked and tested
 The claims stand beside the code, and their definitions and lemmas are in src/proofs/.
 
+A lookup either searches the packed blocks, or uses the *index* that's built for many lookups. The index is decoded with *shortcuts*, which are masks that speed the trees up. A *checked* dictionary is one that has passed the check on a pack.
+
 **Proved**
-- **Reading the list.** A list is refused as bad exactly when one of its lines is, which includes a stray tab of either kind, and then nothing is saved. Otherwise each spelling gets the sounds of just its own lines, in their order. This rests on a check of the sort, which runs whenever a list needs sorting.
-- **The check on a pack.** `pack` saves nothing that hasn't passed it. If it passes, the dictionary has the list's words and no others, each with exactly its pronunciations, and in the order that a lookup needs. That holds both ways: without the shortcuts below, as one lookup decodes it, and with the very shortcuts that the index uses. So a listed word is found with exactly its pronunciations, with the index or without.
-- **Finding a word.** In a dictionary that's in that order, the search and the index each find every stored word. In any file, a word that's found is stored, and has the very spelling that was asked for.
-- **What `lookup` prints for a word.** A stored word of such a dictionary has a line for each pronunciation, in order, marked `listed`. Any other word's lines are marked `GUESS`. A word that meets damage has no lines.
-- **What `explain` makes of a word.** Each pronunciation gets a heading and a table, in order, with the same mark and sounds as in a lookup. A reading is counted and noted as an exception exactly when it isn't the one that its letter's tree predicts. If a table isn't short and plain ASCII, the proof stops at the cells that are given to the library to lay out.
-- **What `read` prints for a line,** once it's cut into pieces and any broken word is joined or held. Each word is answered exactly once, in order, alone or in a stretch of up to eight whole pieces, and nothing else is printed but the empty line. A stretch that's marked `listed` is stored with that very spelling, and has a line for each of its pronunciations, in order. All else is marked `GUESS`. A word is only guessed by the rules, by its stem or by its digits after it was looked for by itself, and neither it nor a word to borrow was found.
-- **Joining and holding a broken word,** once a line is cut into pieces. The pieces that are read and then held are the ones that were held and then scanned, in order, except that two words may be joined without their hyphen. They always are if they spell a stored word, in a dictionary that's in order, and the second has no digits. With nothing held, a line that isn't broken is read just as it was scanned. Telling which lines are broken, and which words have digits, is only tested.
-- **Shortcuts.** The index speeds the trees up with masks, and a single lookup doesn't. Every prediction is the same either way, and nothing else follows the masks.
-- **Pruning.** Every branch that the pruner keeps saves more estimated bits than it occupies, and what it occupies is the bits that are written for it. No other pruning of the branches that were grown has a smaller estimate. The estimates of what's saved are only tested, against the coder and a plain recount.
-- **The arithmetic coder** reads back any answers that it wrote. That the trees and the words read back isn't proved, which is why each pack is checked.
-- **Damage.** A dictionary with any one byte changed is refused. No file, even a forged one, can crash the code that opens it, or crash or hang the code that searches its blocks or decodes them for `unpack`. That doesn't limit time or memory: one forged byte can stand for thousands of letters.
-- **Saving.** The output is only created while its name is free, and only replaced while it's still empty or starts with a byte that no text has. That's last compared once the new dictionary is on the disk. What another program writes over an existing output between then and the rename is lost.
+- **Reading the list.** A list is refused as bad exactly when one of its lines is, as with a stray tab of either kind, and then nothing is saved. Otherwise each spelling gets the sounds of just its own lines, in their order. The sorting of the lines is checked each time that it's needed.
+- **The check on a pack.** `pack` decodes each new dictionary, with shortcuts and without, and saves nothing that fails this check. A dictionary that passes has the list's words and no others, each with exactly its pronunciations, in their order.
+- **Finding a word.** Every word of a checked dictionary is found, with the index or without. In any file, a word that's found is stored there, with the very spelling that was asked for.
+- **`lookup`.** A word of a checked dictionary gets a line for each pronunciation, in order, marked `listed`. Any other word's lines are marked `GUESS`. A word that meets damage gets no lines.
+- **`explain`.** A word of a checked dictionary is explained with its own pronunciations, in order, marked `listed`. Any other word is marked `GUESS`. A letter's sound is counted and noted as an exception exactly when it isn't the one that the letter's tree predicts.
+- **`read`,** once a line is cut into pieces and any broken word is joined or held.
+  - Each word is answered exactly once, in order, alone or in a stretch of up to eight whole pieces. Nothing else is printed but the empty line.
+  - A stretch that's marked `listed` is stored with that very spelling, and gets a line for each of its pronunciations, in order. All else is marked `GUESS`.
+  - A word of a checked dictionary that's said by itself is never a guess. Which stretches are chosen is only tested, and so is that a listed phrase or sign is said at all.
+- **Broken words,** once a line is cut into pieces.
+  - Holding and joining lose, repeat and move no piece, except for the hyphen between two halves that are joined.
+  - Two halves that spell a word of a checked dictionary are always joined, if the second has no digits. That the joined word is then said is only tested.
+  - With nothing held, a line that isn't broken is read just as it was scanned.
+- **Shortcuts** change no prediction of a tree, and nothing else uses them.
+- **Pruning.** Every branch that the pruner keeps saves more estimated bits than are written for it. No other pruning of the branches that were grown has a smaller estimate. The estimates of what's saved are only tested, against the coder and a plain recount.
+- **The arithmetic coder** reads back any yes-or-no answers that it wrote. That the trees and the words read back isn't proved, which is why each pack is checked.
+- **Damage.** A dictionary with any one byte changed is refused. No file, even a forged one, can crash the code that opens it, or crash or hang the search for a whole word or the decoding for `unpack`. That doesn't limit time or memory: one forged byte can stand for thousands of letters.
+- **Saving.** `pack` only replaces a file that's empty, or that starts with a byte that's never in UTF-8, so it can't replace a word list. The file is last looked at just before the new dictionary is renamed over it. What another program writes in between is lost.
 
 **Only tested**
 - That packing always passes its check, and which line number and reason a bad line gets.
 - That a dictionary from an older version, which was only checked with shortcuts, decodes the same without them. Pack its list again to have it checked both ways.
 - Cutting standard input into words, taking them from the arguments, and printing their answers in order.
 - Cutting a line into words and signs, that `read` takes the longest known stretch, and what it says for an 's or for digits.
+- Telling which lines are broken, and which words have digits.
 - When a broken word keeps its hyphen, that other halves are joined, that a word that's cut more than once is said whole, and that what's held reaches the next line or is said at the end.
 - That a text is read the same however it arrives. That needs a fingerprint never to rule out a known stretch, which is tried on every Unicode character. A lone word or sign is looked up whatever its fingerprint.
-- That an explanation has all of its headings and tables, and nothing else.
+- That `explain` prints every heading and table that it makes, and nothing else, and that it guesses the same sounds as `lookup`.
+- The layout of a table whose cells aren't short and plain ASCII.
 - That no stored letter or sound has a tab or a line break, which would split an answer's line.
-- That a guess, an explanation or a scanned line is never refused, which word a guess borrows from, and how good the guesses are.
+- That a guess, an explanation or a scanned line is never refused.
+- Whether a guess borrows from a listed word, as "Yacht" does from "yacht", which word it borrows from, and how good the guesses are.
 - That two of a letter's readings never have the same sounds, so that an exception always sounds different.
 - The text that `unpack` prints, and that it packs again.
 - That the trees that are stored are the pruner's, and are loaded as they were written.
 - That the grower only gives up early on branches that pruning would cut.
 - That the tuned aligner and grower agree with their plain versions, which are in src/plain_*.tests along with the parser's and the report's. The aligner adds its floats in another order, so rounding could in principle settle a near tie the other way. That could change a guess or which sounds are exceptions, but not a listed pronunciation.
-- That other damage is refused, and that a forged file can't crash or hang the building of the masks, the index, the fingerprints, a guess or the printing of an answer.
+- That other damage is refused, and that a forged file can't crash or hang the building of the shortcuts, the index, the fingerprints, a guess or the printing of an answer.
 - That a crash or a power cut leaves the old dictionary or the new one. That needs a disk with a journal: on FAT or exFAT, a power cut during the rename can lose both.
