@@ -146,6 +146,14 @@ test "tabs may line up the sounds, follow them or be in a comment" with scenario
   })
 }
 
+test "joined lists may each start with a byte-order mark" with scenarios {
+  with_tool(() => {
+    _ = run_command("pack - -o new.ppp", input: "\u{feff}read R IY D\n\u{feff}read R EH D\n")
+    expect run_command("lookup new.ppp read")
+      == printed("read\tlisted\tR IY D\nread\tlisted\tR EH D\n")
+  })
+}
+
 test "a dictionary that was packed from lines with stray tabs still answers" with scenarios {
   // Its list was "cat\tK AE T\t512\ndog D AO G\t# pet\n".
   base64 = """
