@@ -109,6 +109,17 @@ pub fn parse(input: [u8], piece_size: Size = 1 << 16) -> WordList {
   WordList { lines, word_count: is_first.count(first => first), is_first }
 }
 
+// Lists that are joined keep every word and pronunciation that they had apart, in order.
+pub proof fn joined_lists_lose_nothing(first: [u8], second: [u8], joined: [u8], spelling: [u8]) {
+  require first.last() == '\n', joined == first + second
+  claim if accepted(first) is some(front) and accepted(second) is some(back) {
+    accepted(joined) is some(whole)
+      and whole.sounds_of(spelling) == front.sounds_of(spelling) + back.sounds_of(spelling)
+  }
+
+  rows_join(first, second)
+}
+
 fn read_lines(text: [u8], piece_size: Size) -> List<Line> {
   claim succeeds == are_acceptable(rows_in(text))
   claim if succeeds { are_read_as(rows_in(text), result) }

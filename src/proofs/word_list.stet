@@ -14,6 +14,15 @@ spec fn sounds_typed(rows: [[u8]], spelling: [u8]) -> [[u8]] {
   rows.filter(row => spelling_in(row) == spelling).map(row => sounds_in(row))
 }
 
+// A claim can't catch a failure itself.
+fn accepted(text: [u8]) -> WordList? {
+  some(parse(text)) catch _ { none }
+}
+
+spec fn WordList.sounds_of(self, spelling: [u8]) -> [[u8]] {
+  lines_for(@lines, spelling).map(line => line.sounds)
+}
+
 // A blank line or a comment.
 spec fn is_ignored(row: [u8]) -> Bool {
   row.trim().size == 0 or appears_at(row.trim(), ";;;".bytes, 0)
