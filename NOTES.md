@@ -20,6 +20,7 @@
 12. What `read` says for a line depends on earlier lines only through the word and hyphen that a broken line leaves held. A text with no broken line is read a line at a time, each as if it stood alone.
 13. A word that I listed, made only of letters, is said whole, with my pronunciations, wherever a line break and its hyphen cut it.
 14. A text gets the same answers as arguments, from a file, or a line at a time, however long it is.
+15. Lists that I join, each ending with a line break, keep every word and pronunciation that they had apart, in order.
 
 ## Other rules
 - A word's pronunciations are in the order of their lines, whatever numbers such as `(2)` say. One that's listed twice is kept twice. The order of the words isn't kept.
@@ -41,5 +42,5 @@
 - A letter that should be silent and isn't, or the reverse, counts as an exception.
 - A branch saves the corrections that it avoids, and the one leaf that would be stored in its place. It occupies its question and all that's below it. A tie is pruned.
 - Pruning estimates each word's corrections as if it stood alone. In the file, one that repeats its neighbor's usually costs less.
-- `unpack` sorts by spelling. It adds `(1)` to a spelling that really ends in a number in brackets, and a byte-order mark before a first spelling that really starts with one, so that its output packs again.
+- `unpack` sorts by spelling. It adds `(1)` to a spelling that really ends in a number in brackets, and a byte-order mark to each line whose spelling really starts with one, so that its output packs again.
 - Lines, and a tree's samples, are counted in 32 bits, so a list of over four billion stops the pack. A file with over 256 MB of trees of one kind is refused as damaged. There's no limit on the size of a word or a sound, since the pen loads only dictionaries that its owner trusts.

@@ -74,6 +74,7 @@ A word list is UTF-8, in the style of CMUdict. Each line has a spelling and then
 
 - For another pronunciation, list the word again, either as `read` or as `read(2)`.
 - A line that starts with `;;;` is a comment, and so is whatever follows a lone `#` after the spelling.
+- One byte-order mark is dropped from the start of every line, so lists that end with a line break can be joined with `cat`.
 - If a line has a tab, the spelling ends there. It may then have spaces, and `#` is an ordinary sound. More tabs may line the sounds up, or follow the last one.
 - A line is refused if another tab stands between two sounds, as in `cat<TAB>K AE T<TAB>512`. It's also refused if the text before its first tab has a space inside it and its first sound is a lone `#`, as in `cat K AE T<TAB># pet`.
 - `cat K AE T<TAB>512` can't be told from a phrase with one sound, so it's accepted, and lists "cat K AE T". Remove such a column before you pack.
@@ -106,7 +107,7 @@ The claims stand beside the code, and their definitions and lemmas are in src/pr
 A lookup either searches the packed blocks, or uses the *index* that's built for many lookups. The index is decoded with *shortcuts*, which are masks that speed the trees up. A *checked* dictionary is one that has passed the check on a pack.
 
 **Proved**
-- **Reading the list.** A list is refused as bad exactly when one of its lines is, as with a stray tab of either kind, and then nothing is saved. Otherwise each spelling gets the sounds of just its own lines, in their order. The sorting of the lines is checked each time that it's needed.
+- **Reading the list.** A list is refused as bad exactly when one of its lines is, as with a stray tab of either kind, and then nothing is saved. Otherwise each spelling gets the sounds of just its own lines, in their order. Two good lists that are joined after a line break make a good one, in which each spelling has the first's pronunciations and then the second's. The sorting of the lines is checked each time that it's needed.
 - **The check on a pack.** `pack` decodes each new dictionary, with shortcuts and without, and saves nothing that fails this check. A dictionary that passes has the list's words and no others, each with exactly its pronunciations, in their order.
 - **Finding a word.** Every word of a checked dictionary is found, with the index or without. In any file, a word that's found is stored there, with the very spelling that was asked for.
 - **`lookup`.** A word of a checked dictionary gets a line for each pronunciation, in order, marked `listed`. Any other word's lines are marked `GUESS`. A word that meets damage gets no lines.

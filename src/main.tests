@@ -373,7 +373,7 @@ test "no input has no lines to read, and an empty line is one" with scenarios {
 
 test "a byte-order mark is read the same in the first line as in any other" with scenarios {
   with_tool(() => {
-    _ = run_command("pack - -o d.ppp", input: "at AE T\n\u{feff}at B")
+    _ = run_command("pack - -o d.ppp", input: "at AE T\n\u{feff}\u{feff}at B")
     expect run_command("read d.ppp", input: "\u{feff}at\n\u{feff}at")
       == printed("\u{feff}at\tlisted\tB\n\n".repeat(2))
   })

@@ -7,8 +7,9 @@ const byte_order_mark = "\u{feff}"
 // Returns one entry for each spelling, sorted by spelling.
 pub fn parse(input: [u8]) -> List<Entry> {
   var lines = List<(Str, Pronunciation)>(), number = 0
-  for line in (input.strip_prefix(byte_order_mark) else input).split('\n') {
+  for marked in input.split('\n') {
     number += 1
+    line = marked.strip_prefix(byte_order_mark) else marked
     parsed = parse_line(line) catch problem { fail BadLine { number, problem } }
     if parsed is some(pair) { lines.push(pair) }
   }

@@ -6,7 +6,8 @@
 //   ice cream<TAB>AY1 S K R IY2 M
 //
 // If a line has a tab, its spelling ends there, and # is a sound like any other. But the line is
-// refused if a tab seems to start an extra column or a comment.
+// refused if a tab seems to start an extra column or a comment. Any line may start with a
+// byte-order mark, since it may once have been the first of a list.
 part proofs/word_list
 
 import parallel
@@ -85,7 +86,7 @@ pub inline fn WordList.lines_of_word(self, first: Size) -> [Line] {
 
 // Each core reads whole lines, in pieces of about `piece_size` bytes.
 pub fn parse(input: [u8], piece_size: Size = 1 << 16) -> WordList {
-  spec rows = rows_in(if appears_at(input, [0xef, 0xbb, 0xbf], 0) { input[3..] } else { input })
+  spec rows = rows_in(input)
   claim succeeds == are_acceptable(rows)
 
   // Each spelling has the sounds of just its own rows of the text, in the order that they're typed.
@@ -96,7 +97,7 @@ pub fn parse(input: [u8], piece_size: Size = 1 << 16) -> WordList {
     }
   }
 
-  typed = read_lines(without_byte_order_mark(input), piece_size)
+  typed = read_lines(input, piece_size)
   prove every spelling: List<u8> {
     lines_for(typed, spelling).map(line => line.sounds) == sounds_typed(entry_rows(rows), spelling)
   } by {
@@ -112,12 +113,15 @@ pub fn parse(input: [u8], piece_size: Size = 1 << 16) -> WordList {
 // Lists that are joined keep every word and pronunciation that they had apart, in order.
 pub proof fn joined_lists_lose_nothing(first: [u8], second: [u8], joined: [u8], spelling: [u8]) {
   require first.last() == '\n', joined == first + second
-  claim if accepted(first) is some(front) and accepted(second) is some(back) {
-    accepted(joined) is some(whole)
+  claim if accepted(first) returns some(front)
+      and accepted(second) returns some(back)
+      and accepted(joined) returns both {
+    both is some(whole)
       and whole.sounds_of(spelling) == front.sounds_of(spelling) + back.sounds_of(spelling)
   }
 
   rows_join(first, second)
+  rows_add_up(rows_in(first), rows_in(second), spelling)
 }
 
 fn read_lines(text: [u8], piece_size: Size) -> List<Line> {
@@ -226,7 +230,7 @@ simd fn parse_piece(piece: [u8], lines_before: Size, row_count: Size) -> List<Li
     }
 
     prove end == rest.find_or_end('\n')
-    parsed = parse_line(rest[..end], is_ordinary) catch problem {
+    parsed = parse_line(without_byte_order_mark(rest[..end]), is_ordinary) catch problem {
       fail BadLine { number: lines_before + at + 1, problem }
     }
 
@@ -322,17 +326,13 @@ inline fn without_variant_number(spelling: [u8]) -> [u8] {
 
 // Returns lines that `parse` reads back as the same entries.
 pub fn format(entries: [Entry]) -> Text {
-  // A byte-order mark at the very start would be dropped, so a spelling's own needs another.
-  var text = if entries.first() is some(first) and first.spelling.starts_with("\u{feff}") {
-    "\u{feff}"
-  } else {
-    ""
-  }
-
+  var text = ""
   for entry in entries {
-    // A spelling that really ends in something like "(2)" needs another number to protect it.
+    // A spelling that really starts with a byte-order mark, or ends in something like "(2)", needs
+    // another to protect it.
+    mark = if entry.spelling.starts_with("\u{feff}") { "\u{feff}" } else { "" }
     number = if without_variant_number(entry.spelling) == entry.spelling.bytes { "" } else { "(1)" }
-    for sounds in entry.pronunciations { text.add("{entry.spelling}{number}\t{sounds}\n") }
+    for sounds in entry.pronunciations { text.add("{mark}{entry.spelling}{number}\t{sounds}\n") }
   }
 
   text

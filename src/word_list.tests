@@ -162,7 +162,14 @@ test "what's unpacked reads back as the same entries" (line_count: u8) {
   expect parsed(format(entries)) == entries
 }
 
-test "so does a first word that starts with a byte-order mark" {
-  entries = parsed("\n\u{feff}a AH")
-  expect entries[0].spelling == "\u{feff}a" and parsed(format(entries)) == entries
+test "so does each word that starts with a byte-order mark" {
+  text = "\u{feff}\u{feff}a\tAH\n\u{feff}\u{feff}a\tEY\n\u{feff}\u{feff}\u{feff}b\tB\n"
+  entries = parsed(text)
+  expect entries.map(entry => entry.spelling) == ["\u{feff}a", "\u{feff}\u{feff}b"]
+  expect format(entries) == text
+}
+
+test "a byte-order mark is dropped before a comment or an empty line, but not after a blank" {
+  expect tidied("a AH\n\u{feff};;; names\n\u{feff}\r\n\u{feff}\n\u{feff}") == "a\tAH\n"
+  expect parsed(" \u{feff}a AH")[0].spelling == "\u{feff}a"
 }

@@ -1,13 +1,17 @@
 // What a word list's text says, and why reading it in pieces and sorting it changes nothing.
 part of word_list
 
-// The text between line breaks. The last row needn't end in one.
+// The text between line breaks, less one byte-order mark. The last row needn't end in a break.
 spec fn rows_in(text: [u8]) -> [[u8]] {
   decreases text.size
 
   if text.size == 0 { return [] }
   end = text.find_or_end('\n')
-  [text[..end]] + rows_in(text[min(end + 1, text.size)..])
+  [unmarked(text[..end])] + rows_in(text[min(end + 1, text.size)..])
+}
+
+spec fn unmarked(row: [u8]) -> [u8] {
+  if row is [0xef, 0xbb, 0xbf, ..] { row[3..] } else { row }
 }
 
 spec fn sounds_typed(rows: [[u8]], spelling: [u8]) -> [[u8]] {
@@ -161,6 +165,12 @@ proof fn rows_join(first: [u8], second: [u8]) {
     spec end = first.find_or_end('\n')
     rows_join(first[end + 1..], second)
   }
+}
+
+proof fn rows_add_up(first: [[u8]], second: [[u8]], spelling: [u8]) {
+  claim if are_acceptable(first) and are_acceptable(second) { are_acceptable(first + second) }
+  claim sounds_typed(entry_rows(first + second), spelling)
+    == sounds_typed(entry_rows(first), spelling) + sounds_typed(entry_rows(second), spelling)
 }
 
 proof fn sounds_are_as_typed(rows: [[u8]], lines: [Line], spelling: [u8]) {
