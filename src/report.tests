@@ -58,6 +58,17 @@ test "a guess uses a list's curly apostrophes and separate accents" {
   ]
 }
 
+test "a guess borrows whichever letters are capitals, and however a dot is typed" {
+  (asked, listed) = each(
+    ("İSTANBUL", "İstanbul"),
+    ("NEW YORK", "New York"),
+    ("O'BRIEN", "O'Brien"),
+    ("\u{91c}\u{93c}रा", "\u{95b}रा"),
+  )
+
+  expect looked_up("{listed}\tS", [asked]) == ["{asked}\tGUESS\tS\tlike {listed}"]
+}
+
 test "a guess doesn't quietly read just the start of a Korean syllable" {
   list = "\u{1112} h\n\u{1161} a\n\u{11ab} n"
   expect looked_up(list, ["한", "호"])
