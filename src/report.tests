@@ -108,6 +108,51 @@ test "a guess is the same however the list and the word are typed" (
     }
 }
 
+// Each row has some ways to type one letter.
+const typings: List<List<Text>> = [
+  ["a", "A"],
+  ["k", "K", "\u{212a}"],
+  ["o'a", "O’a", "o’A"],
+  ["á", "Á", "a\u{301}", "A\u{341}"],
+  ["ậ", "Ậ", "â\u{323}", "Ạ\u{302}", "a\u{323}\u{302}", "A\u{302}\u{323}"],
+  ["İ", "I\u{307}", "i\u{307}"],
+  ["ǆ", "ǅ", "Ǆ"],
+  ["ǰ", "J\u{30c}"],
+  ["ß", "ẞ"],
+  ["σα", "ΣΑ"],
+  ["ος-", "ΟΣ-", "οΣ-"],
+  ["\u{95b}", "\u{91c}\u{93c}"],
+  ["한", "하\u{11ab}", "\u{1112}\u{1161}\u{11ab}"],
+]
+
+fn any_typing(letters: [Int]) -> Text {
+  letters.map(letter => sim.one_of(typings[letter])).join("")
+}
+
+test "no way of typing a listed word leaves it to the rules" (size: u8, style: Style) {
+  words = List.filled_by(
+    1 + Int(size),
+    _ => List.filled_by(1 + Sim.below(4), _ => Sim.below(typings.size)),
+  )
+  list = words.map(word => "{any_typing(word)}\tS{word.map(letter => "{letter}").join("_")}\n")
+  file = packer.pack(word_list.parse(list.join("")))
+  var opened = dictionary.open(file)
+  for is_indexed in [false, true] {
+    if is_indexed {
+      opened.add_index()
+      opened.add_fingerprints()
+    }
+
+    for at, word in words {
+      var answers = Report(style)
+      answers.add(opened, any_typing(word))
+      first_line = answers.text.cut('\n').0.utf8_lossy()
+      expect first_line.words().has(try list[at].words().last())
+      expect not first_line.contains("by the rules")
+    }
+  }
+}
+
 test "a guess says which characters it had no rule for" {
   expect looked_up(helpers.english, ["FLÏP", "flip2!", "語", ""]) == [
     "FLÏP\tGUESS\tF L IH P\tby the rules",
