@@ -21,6 +21,7 @@
 13. A word that I listed, made only of letters, is said whole, with my pronunciations, wherever a line break and its hyphen cut it.
 14. A text gets the same answers as arguments, from a file, or a line at a time, however long it is.
 15. Lists that I join, each ending with a line break, keep every word and pronunciation that they had apart, in order.
+16. A listed word is never left to the rules because of which letters are capitals (within the rule for borrowing, below), or how its accents and apostrophes are typed, whether I ask for it alone or among thousands.
 
 ## Other rules
 - A word's pronunciations are in the order of their lines, whatever numbers such as `(2)` say. One that's listed twice is kept twice. The order of the words isn't kept.
@@ -32,7 +33,8 @@
 - `lookup` and `explain` drop the blanks around a line of standard input, but look an argument up as it is. In an answer, the word's control characters, direction marks and bad bytes are shown as U+FFFD.
 - "Cat" is a guess if only "cat" is listed, since "Polish" and "polish" differ.
 - `lookup` and `explain` leave a word's punctuation on it, so "yacht," doesn't borrow from "yacht".
-- A guess borrows from a listed word if it matches once it's in lower case, capitalized or in capitals, with its accents composed or separate, and its apostrophes straight or curly. Otherwise it follows the rules.
+- A guess borrows from a listed word if it matches once it's in lower case, capitalized or in capitals, with its accents composed or separate, and its apostrophes straight or curly. Failing that, it borrows from the first spelling in `unpack`'s order that's the same once both are in lower case, with their accents separate and their apostrophes straight. Otherwise it follows the rules.
+- In lower case, Σ is ς at the end of a word and σ elsewhere, and those two are different letters.
 - The rules read each letter of a guess in its commonest case, and typed as the list types it. They drop a letter's accents if they don't know it with them. They skip any other unknown character and say so, which can leave a guess with no sounds.
 - For `read`, only a line feed ends a line of standard input, and the last line needs none. Inside an argument, a line feed is a blank.
 - For `read`, a combining mark that doesn't continue a word is a sign. So is a byte-order mark, even at the start of the input.

@@ -33,6 +33,11 @@ With no words or text, `lookup`, `explain` and `read` answer each line of standa
 
 Pack a dictionary on a computer, and then copy it to the pen. `pack` keeps no spare copy, so a power cut while it saves straight onto a FAT or exFAT card can lose both the old dictionary and the new.
 
+## Borrowing
+Text that isn't listed *borrows* from a spelling that differs only in its capitals, or in how its accents and apostrophes are typed, as "O’BRIEN" does from "O'Brien". It's marked `GUESS` and `like`. NOTES.md says which is taken if there are several.
+
+Capitals don't follow Turkish rules, so "Işık" doesn't borrow from "ışık".
+
 ## Reading a line
 `pronounce read DICTIONARY [TEXT...]` reads lines as the pen scans them. Each argument is a line, and each line's answer ends with one empty line, even if nothing was said.
 
@@ -85,7 +90,8 @@ A word list is UTF-8, in the style of CMUdict. Each line has a spelling and then
 3. `phonics` codes each pronunciation as corrections to the trees' predictions. A sound that follows the rules takes a small fraction of a bit. `speller` codes the spellings, with trees of its own.
 4. `dictionary` stores the words in blocks of 32, so a lookup is a binary search and part of one block. Its first comment describes the file, and `blocks` has the search.
 5. Once standard input has brought about as many words as there are blocks, `index` decodes them all into a hash table.
-6. For `read`, `scanned` cuts a line into pieces, `broken` joins a word across lines, and `stretch` chooses what to say. Once there have been about as many bytes of text as there are blocks, it uses the index too, and a `fingerprint` of each listed word rules out most stretches without a lookup.
+6. To borrow, `answer` tries the usual ways of typing a word. Then `alike` finds any other, by decoding just the blocks that could have one, or with the index.
+7. For `read`, `scanned` cuts a line into pieces, `broken` joins a word across lines, and `stretch` chooses what to say. Once there have been about as many bytes of text as there are blocks, it uses the index too, and a `fingerprint` of each listed word rules out most stretches without a lookup.
 
 ## Speed
 test/made_up.py makes up 135,000 English-like words, which take 4.2 MB as text and about 820 KB under xz. They pack into about 200 KB. Real English is less regular, so expect a larger file. No full-size real dictionary has been measured.

@@ -128,6 +128,7 @@ fn guess(opened: Dictionary, spelling: Str, edit word: Word) -> Source {
   :rules(guess_by_rules(opened, spelling, edit word))
 }
 
+// The spelling itself is never borrowed, since a U+FFFD in it may stand for a bad byte.
 fn find_similar(opened: Dictionary, spelling: Str, edit word: Word) -> Bool {
   claim if succeeds and result { word.is_whole() }
   claim if opened.is_in_order() { succeeds }
@@ -144,7 +145,10 @@ fn find_similar(opened: Dictionary, spelling: Str, edit word: Word) -> Bool {
     }
   }
 
-  false
+  // A spelling that's typed in any other way comes last.
+  opened.first_alike(spelling) is some(alike)
+    and alike != spelling
+    and opened.find_into(alike, edit word)
 }
 
 // In print and in a list, an accent may be composed or separate, and an apostrophe straight or

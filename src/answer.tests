@@ -1,7 +1,9 @@
+import ./alike
 import ./fingerprint
 
 fn expect_one_fingerprint(text: Str) {
   expected = fingerprint.of(text)
+  expect fingerprint.of(alike.key_of(text)) == expected
   for form in forms_of(text) {
     expect fingerprint.of(form) == expected
     for case in Case.all { expect fingerprint.of(in_case(form, case)) == expected }

@@ -120,6 +120,36 @@ pub fn Blocks.search(self, known: Model, wanted: [Letter]) -> Word? {
   none
 }
 
+// Visits the words of some blocks. It leaves out only words that sort between some letters and what
+// `skip_from` returns for them, or anywhere after them if that's none.
+pub inline fn Blocks.skim(
+  self,
+  known: Model,
+  skip_from: fn([Letter]) -> List<Letter>?,
+  visit: fn([Letter]),
+) {
+  claim if @is_in_order(known) { succeeds }
+
+  var word = Word {}, block: Size = 0
+  while skip_from(word.letters) is some(wanted) {
+    block = max(block, @count_up_to(known, wanted) - 1)
+    if block >= @count() { return }
+
+    var decoder = Decoder.new(@bytes_of(block))
+    word = Word {}
+    for number in block * block_size..@end_of(block) {
+      invariant known.alphabet.has_all(word.letters)
+      invariant @is_at(known, block, number, decoder, word)
+
+      proof next_word_is_decoded(self, known, block, number, decoder, word)
+      _ = known.decode_word(edit decoder, edit word)
+      visit(word.letters)
+    }
+
+    block += 1
+  }
+}
+
 // Whether a longer word starts with these letters.
 pub fn Blocks.continues(self, known: Model, start: [Letter]) -> Bool {
   // The first word that sorts after them is in their block, or begins the next.

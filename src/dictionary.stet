@@ -9,6 +9,7 @@ part proofs/dictionary
 
 import parallel
 import cursor/bits
+import ./alike { Pattern, Unusual, Variants }
 import ./alphabet { Letter }
 import ./blocks { Blocks }
 import ./corpus { Corpus, block_size }
@@ -23,7 +24,9 @@ import ./word_list { Entry }
 pub type Dictionary {
   pub readonly model: Model,
   pub readonly blocks: Blocks,
+  variants: Variants,
   index: Index? = none,
+  unusual: Unusual? = none,
   fingerprints: Set<Fingerprint>? = none,
 }
   claim if @index is some(decoded) { is_index_of(decoded, @blocks, @model) }
@@ -60,7 +63,11 @@ pub fn open(file: [u8]) -> Dictionary {
   contents = envelope.unseal(file)
   var reader = bits.reader(contents)
   loaded = model.get(edit reader)
-  Dictionary { model: loaded, blocks: blocks.get(edit reader, contents) }
+  Dictionary {
+    variants: Variants(loaded.alphabet),
+    model: loaded,
+    blocks: blocks.get(edit reader, contents),
+  }
 }
 
 fn Dictionary.add_shortcuts(edit self) {
@@ -85,6 +92,7 @@ pub fn Dictionary.add_index(edit self) {
 
   @add_shortcuts()
   @index = some(@decode_all()) catch _ { none }
+  @unusual = @index.map(decoded => Unusual(decoded))
 }
 
 // Decodes every word now, for `may_know`. If a block is damaged, that goes on ruling nothing out.
@@ -201,6 +209,27 @@ pub inline fn Dictionary.find_into(self, spelling: [u8], edit word: Word) -> Boo
 
   word = @blocks.search(@model, word.letters) else return false
   true
+}
+
+// Of the listed spellings that are like this text, returns the one that `entries` has first.
+pub fn Dictionary.first_alike(self, text: Str) -> Text? {
+  claim if @is_in_order() { succeeds }
+
+  key = alike.key_of(text)
+  if @index is some(decoded) and @unusual is some(others) { return others.first_with(decoded, key) }
+
+  pattern = Pattern(@model.alphabet, @variants, text)
+  var found = List<Text>()
+  @blocks.skim(
+    @model,
+    passed => pattern.skip_from(passed),
+    letters => {
+      spelling = @model.alphabet.spelling_of(letters)
+      if alike.key_of(spelling) == key { found.push(spelling) }
+    },
+  )
+
+  found.min()
 }
 
 // Whether a longer listed spelling starts with this text.

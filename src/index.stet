@@ -5,6 +5,7 @@
 // sizes. The rare word whose numbers don't fit in bytes is kept as it is.
 part proofs/index
 
+import parallel
 import ./numbering
 import ./phonics { Word }
 
@@ -282,6 +283,23 @@ pub fn Index.find(self, spelling: [u8], edit word: Word) -> Bool {
   word = @oversized.get(spelling) else return false
   true
 }
+
+const slots_per_core = 1 << 14
+
+// Converts the spellings on all cores, and returns the results in no particular order.
+pub fn Index.filter_map_spellings<T: Owned>(self, convert: pure fn(Str) -> T?) -> List<T> {
+  parts = parallel.filled_by(@slots.size.ceil_div(slots_per_core), part => {
+    @slots.chunk_up_to(part, slots_per_core).filter(start => start != empty).filter_map(start => {
+      convert(as_text(@records[start + header_size..][..@records[start]]))
+    })
+  })
+
+  var found = @oversized.filter_map((spelling, _) => convert(as_text(spelling)))
+  for part in take parts { found.append(part) }
+  found
+}
+
+fn as_text(spelling: [u8]) -> Str { spelling.utf8() else panic("letters are whole characters") }
 
 // Bytes are widened this many at a time, so the last record is followed by as many more.
 const stride = 16

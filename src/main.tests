@@ -46,7 +46,8 @@ test "words are looked up from the arguments or standard input" with scenarios {
 test "input that isn't UTF-8 is a guess" with scenarios {
   with_tool(() => {
     _ = run_command("pack - -o new.ppp", input: "a\u{fffd} AH")
-    expect run_command("lookup new.ppp", input: ['a', 0xff]).stdout.contains("\tGUESS\t")
+    said = run_command("lookup new.ppp", input: ['a', 0xff]).stdout
+    expect said.contains("\tGUESS\t") and said.contains("\tby the rules")
   })
 }
 

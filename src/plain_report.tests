@@ -202,6 +202,10 @@ fn look_up(opened: Dictionary, spelling: Str) -> Answer {
     }
   }
 
+  if opened.first_alike(spelling) is some(alike) and opened.find(alike) is some(word) {
+    return Answer { word, source: :similar_word }
+  }
+
   guess_by_rules(opened, spelling)
 }
 

@@ -69,6 +69,11 @@ test "a guess borrows whichever letters are capitals, and however a dot is typed
   expect looked_up("{listed}\tS", [asked]) == ["{asked}\tGUESS\tS\tlike {listed}"]
 }
 
+test "a usual case is borrowed before any other, and otherwise the first that's unpacked" {
+  expect looked_up("MacKay A\nMackay B\nmEq C\nMeQ D", ["MACKAY", "MEQ"])
+    == ["MACKAY\tGUESS\tB\tlike Mackay", "MEQ\tGUESS\tD\tlike MeQ"]
+}
+
 test "a guess doesn't quietly read just the start of a Korean syllable" {
   list = "\u{1112} h\n\u{1161} a\n\u{11ab} n"
   expect looked_up(list, ["한", "호"])
@@ -120,7 +125,7 @@ const typings: List<List<Text>> = [
   ["ǰ", "J\u{30c}"],
   ["ß", "ẞ"],
   ["σα", "ΣΑ"],
-  ["ος-", "ΟΣ-", "οΣ-"],
+  ["ος,", "ΟΣ,", "οΣ,"],
   ["\u{95b}", "\u{91c}\u{93c}"],
   ["한", "하\u{11ab}", "\u{1112}\u{1161}\u{11ab}"],
 ]

@@ -3,6 +3,7 @@
 import hashlib
 import lzma
 import os
+import random
 import select
 import subprocess
 import time
@@ -135,3 +136,13 @@ for scans in [with_breaks(1), with_breaks(4)]:
 # One word may go on for a million lines, which mustn't take time for each pair of them.
 said = run("read", "packed", lines=["ab-"] * 1_000_000)
 assert said == [""] * 1_000_000 + run("read", "packed", lines=["ab" * 1_000_000 + "-"])[1:]
+
+# A word borrows whichever of its letters are capitals, by the search and by the index.
+rng = random.Random(3)
+mixed = {"".join(rng.choice([each, each.upper()]) for each in word): word for word in listed}
+run("pack", "-", "-o", "mixed", lines=[f"{word}\t{listed[mixed[word]][0]}" for word in mixed])
+asked = [word.swapcase() for word in mixed]
+answers = [f"{word.swapcase()}\tGUESS\t{listed[mixed[word]][0]}\tlike {word}" for word in mixed]
+assert run("lookup", "mixed", *asked[:3_000]) == answers[:3_000]
+assert run("lookup", "mixed", lines=asked) == answers
+assert run("read", "mixed", lines=[" ".join(asked)]) == answers + [""]
