@@ -487,3 +487,87 @@ test "only read joins a broken word" with scenarios {
     expect run_command("lookup small.ppp", input: "a-\nat").stdout.ends_with("\nat\tlisted\tAE T\n")
   })
 }
+
+// Four lists, each of which starts with a byte-order mark.
+const joined_list = "\u{feff}read R IY D\nat AE T\ncat K AE T\nsat S AE T\ncat's K AE T S\n"
+  + "colonel K ER N AH L\nfriend F R EH N D\none W AH N\nto T UW\nis IH Z\nland L AE N D\n"
+  + "island AY L AH N D\nwell W EH L\nknown N OW N\nwell-known W EH L N OW N\n"
+  + "mother-in-law M AH DH ER IH N L AO\nre-sign R IY S AY N\n"
+  + "resignation R EH Z IH G N EY SH AH N\n\u{feff}read R EH D\n\u{feff};;; names\n"
+  + "Puerto Rico\tP W EH R T OW R IY K OW\nNew York\tN UW Y AO R K\nO'Brien OW B R AY AH N\n"
+  + "İstanbul IH S T AA N B UW L\nMacKay M AH K AY\nMackay M AE K IY\nmEq M EH K\nMeQ M IY K\n"
+  + "\u{feff}\r\n\u{95b}रा z a r aa\n"
+
+fn expect_joined(lines: [Str], answers: Str) {
+  with_tool(() => {
+    expect run_command("pack - -o d.ppp", input: joined_list)
+      == printed("packed 27 words from 519 bytes into 514\n")
+    expect_answers(lines, answers)
+  })
+}
+
+test "a line break doesn't join a known word to its neighbor" with scenarios {
+  expect_joined(
+    ["colonel-", "friend mother-", "in-law one-", "tat tat-", "one well\u{2010}", "known"],
+    """
+
+      colonel|listed|K ER N AH L
+      friend|listed|F R EH N D
+
+      mother-in-law|listed|M AH DH ER IH N L AO
+
+      one|listed|W AH N
+      tat|GUESS|T T|by the rules
+
+      tat|GUESS|T T|by the rules
+      one|listed|W AH N
+
+      well|listed|W EH L
+      known|listed|N OW N
+      """,
+  )
+}
+
+test "a word's parts are all held until it ends" with scenarios {
+  expect_joined(["Re-", "sign-", "ation is-", "land-", "cat we-", "ll-", "known re-", "sign-"], """
+
+
+    Resignation|GUESS|R EH Z IH G N EY SH AH N|like resignation
+
+
+    island|listed|AY L AH N D
+    cat|listed|K AE T
+
+
+    well-known|listed|W EH L N OW N
+
+
+    re-sign|listed|R IY S AY N
+    """)
+}
+
+test "parts are joined for an 's or a stretch, or if neither is known" with scenarios {
+  expect_joined(["is-", "land's Puer-", "to Rico ta-", "t tat-", "friend's"], """
+
+    island's|GUESS|AY L AH N D S|like island, then by the rules
+
+    Puerto Rico|listed|P W EH R T OW R IY K OW
+
+    tat|GUESS|T T|by the rules
+
+    tat|GUESS|T T|by the rules
+    friend's|GUESS|F R EH N D S|like friend, then by the rules
+    """)
+}
+
+test "a stretch or a broken word borrows as any other does" with scenarios {
+  expect_joined(["O’BRIEN IS AT NEW YORK, İSTAN-", "BUL (\u{91c}\u{93c}रा)"], """
+    O’BRIEN|GUESS|OW B R AY AH N|like O'Brien
+    IS|GUESS|IH Z|like is
+    AT|GUESS|AE T|like at
+    NEW YORK|GUESS|N UW Y AO R K|like New York
+
+    İSTANBUL|GUESS|IH S T AA N B UW L|like İstanbul
+    \u{91c}\u{93c}रा|GUESS|z a r aa|like \u{95b}रा
+    """)
+}
