@@ -1,3 +1,4 @@
+import sim
 import ./helpers
 import ./packer
 import ./report { Report }
@@ -45,6 +46,37 @@ test "so is one that's cut many times, even if its start is only listed with a h
   lines = (text.join("") + "e").lines().map(line => copy line)
   expect said_with("{word} W\n{rivals.join("")}", lines)
     == "\n".repeat(lines.size - 1) + "abcde|listed|W\n\n"
+}
+
+fn any_parts(count: Size) -> List<Text> {
+  List.filled_by(count, _ => sim.one_of(["a", "b", "c", "A"]))
+}
+
+// Two known words may share a part, and then only one of them can be said whole.
+test "no parts that spell a known word are all left to the rules" (size: u8) {
+  spellings = List.filled_by(1 + size % 12, _ => {
+    List.filled_by(1 + Sim.below(2), _ => any_parts(1 + Sim.below(3)).join("")).join("-")
+  })
+
+  file = packer.pack(word_list.parse(Set.of(spellings).map(spelling => "{spelling} S\n").join("")))
+  var opened = dictionary.open(file)
+  if Sim.below(2) == 1 { opened.add_fingerprints() }
+  for _ in 0..10 {
+    parts = any_parts(2 + Sim.below(6))
+    text = parts.join("-\n") + sim.one_of(["", "-\n.", "-c-\n."])
+    is_by_rules = said(opened, text.lines().map(line => copy line)).lines().flat_map(line => {
+      List.filled(line.cut('|').0.replace("-", "").size, line.contains("|by the rules"))
+    })
+
+    for end in 1..=parts.size {
+      for first in 0..end {
+        word = parts[first..end].join("")
+        if spellings.any(spelling => spelling.equals_no_case_ascii(word)) {
+          expect is_by_rules[first..end].has(false)
+        }
+      }
+    }
+  }
 }
 
 test "but a hyphen is kept if the second word isn't cut again" {
