@@ -1,9 +1,9 @@
 # Notes
 
 ## Open questions
-- A word can be cut twice, as "re-", "sign-" and "ation". If "re-sign" is known and "resign" isn't, the ticket's rule keeps the first hyphen, but then a listed "resignation" isn't said whole, as rule 13 demands. So `read` also drops a hyphen if the next line is only a word and a hyphen, and a longer listed spelling starts with the two words. Is that right?
-- "cat-" and then "sat" is guessed by the rules as "catsat", though both halves are known. That's the ticket's rule, and rule 11 is taken to be about the joined word. Should two known halves be said apart if their whole is unknown?
-- Should U+2010 or a soft hyphen at a line's end stand for a listed "-"? The two words are looked up with the hyphen as it was scanned, so "well‐" (U+2010) and then "known" is guessed as "wellknown", even if "well-known" is listed.
+A / stands for a line break.
+- Does rule 17 cover a listed phrase or compound? It's taken to be about single words, since only a broken line's last word is held. So "mother-in-/law" and "New Yo-/rk" aren't said whole, and "mother" or "New" goes to the rules unless it's known alone. Saying them whole would mean holding more of the line.
+- Two known words can share a part, as "cart" and "ton" do in "car-/t-/on". The first is joined, and what's left of the second may go to the rules. Is that within rule 17?
 
 ## Rules that must always hold
 1. A word that I listed gives back exactly the pronunciations that I supplied, in my order, whether I look it up alone or among thousands.
@@ -17,11 +17,12 @@
 9. Every word that I scan is answered exactly once, alone or within a stretch, in the order of the line. None is dropped, repeated or cut in two.
 10. What `read` marks `listed` is spelled just as I listed it, and has exactly my pronunciations, in my order. Everything else that it says is marked `GUESS`. A stretch is marked as a whole, so "Ice cream" can be a guess though "Ice" is listed.
 11. `read` never leaves a known word to the rules, whatever signs stand around it, unless an apostrophe joins it into a longer word.
-12. What `read` says for a line depends on earlier lines only through the word and hyphen that a broken line leaves held. A text with no broken line is read a line at a time, each as if it stood alone.
+12. What `read` says for a line depends on earlier lines only through the parts and hyphens that broken lines leave held. A text with no broken line is read a line at a time, each as if it stood alone.
 13. A word that I listed, made only of letters, is said whole, with my pronunciations, wherever a line break and its hyphen cut it.
 14. A text gets the same answers as arguments, from a file, or a line at a time, however long it is.
 15. Lists that I join, each ending with a line break, keep every word and pronunciation that they had apart, in order.
 16. A listed word is never left to the rules because of which letters are capitals (within the rule for borrowing, below), or how its accents and apostrophes are typed, whether I ask for it alone or among thousands.
+17. A line break never leaves a known word to the rules. It's said from my list, alone or within something longer that is.
 
 ## Other rules
 - A word's pronunciations are in the order of their lines, whatever numbers such as `(2)` say. One that's listed twice is kept twice. The order of the words isn't kept.
@@ -40,6 +41,8 @@
 - For `read`, a combining mark that doesn't continue a word is a sign. So is a byte-order mark, even at the start of the input.
 - If `read` meets damage in a line, it prints the earlier lines' answers and none of that line's, not even the empty line or a word that was held for it.
 - In a broken word, a digit is a decimal digit of any script. Blanks may follow the hyphen.
+- A broken word's parts are only joined as the start of a stretch that would really be said: with the later parts joined, and without a word that's held for the next line.
+- Two parts that are left to the rules keep their hyphen after all if dropping such hyphens would leave to the rules a word that was joined for a stretch, since rule 17 comes first.
 - `read` shows a direction mark inside a known stretch as U+FFFD, as `lookup` does.
 - A letter that should be silent and isn't, or the reverse, counts as an exception.
 - A branch saves the corrections that it avoids, and the one leaf that would be stored in its place. It occupies its question and all that's below it. A tie is pruned.

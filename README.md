@@ -65,14 +65,19 @@ It has these limits:
     island	listed	AY L AH N D
 
 A line is *broken* if its last two pieces are a word without digits and a hyphen (-, U+2010 or U+00AD), with no blank between them. It's answered at once without those two, which are held for the next line. This is the only way in which a line's answer depends on earlier lines.
-- If the next line starts with a word without digits, the held word is joined to its front, and that line is read as usual. It may be broken in turn.
-- The hyphen is dropped, unless the two words are known with it and not without it, like "well-known". Even then it's dropped if the next line is only a word and a hyphen, and a longer listed spelling starts with the two words. So "re-", "sign-" and "ation" always make a listed "resignation".
-- If the next line starts with anything else, or is empty, the held word and hyphen are read by themselves at the start of its answer. If there's no next line, they're read as one more.
+- While a line is only another *part* of the word and a hyphen, it's held too, and its answer is just the empty line.
+- If the next line starts with a word without digits, that's the last part, and the held ones go before it with their hyphens. That line may be broken in turn.
+- If the next line starts with anything else, or is empty, the held parts and hyphens are read by themselves at the start of its answer. If there's no next line, they're read as one more.
+
+Either way, some hyphens are dropped, and then the line is read as usual:
+1. From the left, the most parts are joined that make a known word, the start of a known stretch, or a known word with 's. So "Re-", "sign-" and "ation" make "Resignation".
+2. Each other break keeps its hyphen, as in "well-known" or "colonel-friend", unless the words on both sides would be left wholly to the rules.
 
 It has these limits:
 - If "resign" and "re-sign" are both listed, "re-" and then "sign" is "resign".
-- Two words that aren't known together are guessed as one, even if each is known: "cat-" and then "sat" is "catsat".
-- The hyphen is looked up as it was scanned, so U+2010 doesn't match a listed "-".
+- An unlisted word is said in parts if one of them is known: "cat-" and then "kin" is "cat" and "kin".
+- The hyphen is looked up as it was scanned, so U+2010 and a soft hyphen don't match a listed "-".
+- A listed phrase or compound isn't said whole if it starts before the held word, as with "mother-in-" and then "law".
 
 ## Word lists
 A word list is UTF-8, in the style of CMUdict. Each line has a spelling and then its sounds, with spaces between them. Any letters and any sound symbols will do.
@@ -91,7 +96,7 @@ A word list is UTF-8, in the style of CMUdict. Each line has a spelling and then
 4. `dictionary` stores the words in blocks of 32, so a lookup is a binary search and part of one block. Its first comment describes the file, and `blocks` has the search.
 5. Once standard input has brought about as many words as there are blocks, `index` decodes them all into a hash table.
 6. To borrow, `answer` tries the usual ways of typing a word. Then `alike` finds any other, by decoding just the blocks that could have one, or with the index.
-7. For `read`, `scanned` cuts a line into pieces, `broken` joins a word across lines, and `stretch` chooses what to say. Once there have been about as many bytes of text as there are blocks, it uses the index too, and a `fingerprint` of each listed word rules out most stretches without a lookup.
+7. For `read`, `scanned` cuts a line into pieces, `broken` holds a word across lines, `hyphens` decides which of its parts to join, and `stretch` chooses what to say. Once there have been about as many bytes of text as there are blocks, or a few dozen broken lines, it uses the index too, and a `fingerprint` of each listed word rules out most stretches and joins without a lookup.
 
 ## Speed
 test/made_up.py makes up 135,000 English-like words, which take 4.2 MB as text and about 820 KB under xz. They pack into about 200 KB. Real English is less regular, so expect a larger file. No full-size real dictionary has been measured.
@@ -106,6 +111,8 @@ test/made_up.py makes up 135,000 English-like words, which take 4.2 MB as text a
 | Explain every word | 0.05 s | 16 MB |
 | Read 1,000,000 words on one line | 0.5 s | 92 MB |
 | Start, and look up one word | 0.8 ms | 3 MB |
+
+A word that isn't listed takes up to a millisecond more. That grows with the number of listed spellings that start like it but for capitals and accents: a list of nothing but one word in 131,072 mixes of capitals takes 90 ms. A million lines of "b-" are read in under 2 s and 120 MB, or in up to 8 s with a list that's made to nearly match them at every line.
 
 ## What's proved, checked and tested
 The claims stand beside the code, and their definitions and lemmas are in src/proofs/.
@@ -123,8 +130,8 @@ A lookup either searches the packed blocks, or uses the *index* that's built for
   - A stretch that's marked `listed` is stored with that very spelling, and gets a line for each of its pronunciations, in order. All else is marked `GUESS`.
   - A word of a checked dictionary that's said by itself is never a guess. Which stretches are chosen is only tested, and so is that a listed phrase or sign is said at all.
 - **Broken words,** once a line is cut into pieces.
-  - Holding and joining lose, repeat and move no piece, except for the hyphen between two halves that are joined.
-  - Two halves that spell a word of a checked dictionary are always joined, if the second has no digits. That the joined word is then said is only tested.
+  - Holding and joining lose, repeat and move no piece, except for the hyphen between two parts that are joined.
+  - If all of a broken word's parts together spell a word of a checked dictionary, they're joined as soon as it ends. That the joined word is then said is only tested.
   - With nothing held, a line that isn't broken is read just as it was scanned.
 - **Shortcuts** change no prediction of a tree, and nothing else uses them.
 - **Pruning.** Every branch that the pruner keeps saves more estimated bits than are written for it. No other pruning of the branches that were grown has a smaller estimate. The estimates of what's saved are only tested, against the coder and a plain recount.
@@ -138,13 +145,13 @@ A lookup either searches the packed blocks, or uses the *index* that's built for
 - Cutting standard input into words, taking them from the arguments, and printing their answers in order.
 - Cutting a line into words and signs, that `read` takes the longest known stretch, and what it says for an 's or for digits.
 - Telling which lines are broken, and which words have digits.
-- When a broken word keeps its hyphen, that other halves are joined, that a word that's cut more than once is said whole, and that what's held reaches the next line or is said at the end.
-- That a text is read the same however it arrives. That needs a fingerprint never to rule out a known stretch, which is tried on every Unicode character. A lone word or sign is looked up whatever its fingerprint.
+- Which other parts of a broken word are joined, that a line break leaves no known word to the rules, and that what's held reaches the next line or is said at the end.
+- That a text is read the same however it arrives. That needs a fingerprint never to rule out a known stretch, which is tried on every Unicode character. A lone word or sign, or the whole of a broken word, is looked up whatever its fingerprint.
 - That `explain` prints every heading and table that it makes, and nothing else, and that it guesses the same sounds as `lookup`.
 - The layout of a table whose cells aren't short and plain ASCII.
 - That no stored letter or sound has a tab or a line break, which would split an answer's line.
 - That a guess, an explanation or a scanned line is never refused.
-- Whether a guess borrows from a listed word, as "Yacht" does from "yacht", which word it borrows from, and how good the guesses are.
+- Whether a guess borrows from a listed word, as "Yacht" does from "yacht", which word it borrows from, that this is the same with the index and without, and how good the guesses are.
 - That two of a letter's readings never have the same sounds, so that an exception always sounds different.
 - The text that `unpack` prints, and that it packs again.
 - That the trees that are stored are the pruner's, and are loaded as they were written.

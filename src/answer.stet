@@ -67,7 +67,7 @@ pub fn guess_unknown(opened: Dictionary, spelling: Str, edit word: Word) -> Sour
   :rules(guess_by_rules(opened, spelling, edit word))
 }
 
-fn stem_of(spelling: Str) -> Str? {
+pub fn stem_of(spelling: Str) -> Str? {
   rest = try (spelling.strip_suffix("s") else spelling.strip_suffix("S"))
   rest.strip_suffix("'") else rest.strip_suffix("’")
 }

@@ -1,12 +1,16 @@
 import ./alike
 import ./fingerprint
+import ./scanned
+
+fn typings_of(text: Str) -> List<Text> {
+  forms = forms_of(text)
+  forms + forms.flat_map(form => Case.all.map(case => in_case(form, case))) + [alike.key_of(text)]
+}
 
 fn expect_one_fingerprint(text: Str) {
-  expected = fingerprint.of(text)
-  expect fingerprint.of(alike.key_of(text)) == expected
-  for form in forms_of(text) {
-    expect fingerprint.of(form) == expected
-    for case in Case.all { expect fingerprint.of(in_case(form, case)) == expected }
+  expected = (fingerprint.of(text), fingerprint.size_of(text))
+  for typed in typings_of(text) {
+    expect (fingerprint.of(typed), fingerprint.size_of(typed)) == expected
   }
 }
 
@@ -28,4 +32,19 @@ test "so has any text, and it's the sum of its characters'" (picks: List<u8>, ot
   var sum = u64(0)
   for char in text.replace(" ", "").chars { sum +%= fingerprint.of("{char}") }
   expect fingerprint.of(text) == sum
+  expect fingerprint.size_of(text) == text.char_list().sum(char => fingerprint.size_of("{char}"))
+}
+
+test "a stretch's first word ends at the same place in any spelling that it borrows from" {
+  start = each("a", "a'")
+  for code in 0..=0x10ffff {
+    char = Char.of(u32(code)) else continue
+    if unicode.category(char).label is "Cn" | "Co" { continue }
+
+    text = "{start}{char}b"
+    expected = scanned.Scanned(text).pieces[0].fingerprint
+    for typed in typings_of(text) {
+      expect scanned.first_words(typed).any(word => fingerprint.of(word) == expected)
+    }
+  }
 }

@@ -150,21 +150,6 @@ pub inline fn Blocks.skim(
   }
 }
 
-// Whether a longer word starts with these letters.
-pub fn Blocks.continues(self, known: Model, start: [Letter]) -> Bool {
-  // The first word that sorts after them is in their block, or begins the next.
-  next = @count_up_to(known, start)
-  for block in max(next - 1, 0)..min(next + 1, @count()) {
-    are_longer = @map_words(known, block, word => {
-      word.letters.size > start.size and word.letters[..start.size] == start
-    })
-
-    if are_longer.has(true) { return true }
-  }
-
-  false
-}
-
 // Counts the blocks whose first word doesn't come after this one.
 fn Blocks.count_up_to(self, known: Model, wanted: [Letter]) -> Size {
   claim if succeeds { result <= @ends.size }

@@ -1,94 +1,84 @@
 // Puts a word that's broken across lines together again.
 import unicode
-import ./answer
 import ./dictionary { Dictionary }
+import ./hyphens
 import ./phonics { Word }
 import ./scanned { Scanned }
 
-// The word and the hyphen that end a broken line, or nothing.
+// The parts of a broken word so far, each with its hyphen.
 pub type Held { tail: Scanned = Scanned("") }
-  claim @tail.pieces.size == 0
-    or (@tail.pieces.size == 2 and @tail.pieces[0].is_word and not @tail.pieces[1].is_word)
+  claim @tail.pieces.size % 2 == 0 and @tail.alternates(@tail.pieces.size)
 
 // What a line's answer is made from. `unjoined` has any held pieces that the line didn't take up.
-pub data Mended { unjoined: Scanned, line: Scanned }
+pub data Mended { unjoined: Scanned = Scanned(""), line: Scanned = Scanned("") }
 
-// Whether these are the next line's pieces, with the held word on the front of the first.
-spec fn is_joined(tail: Scanned, next: Scanned, pieces: [[u8]]) -> Bool {
-  tail.pieces.size == 2
-    and next.pieces.size > 0
-    and next.pieces[0].is_word
-    and pieces == [tail.text_of(0, 1) + next.text_of(0, 1)] + next.texts()[1..]
-}
-
-// Whether the held word and the next line's first piece spell a word that a lookup finds.
-spec fn halves_spell(opened: Dictionary, tail: Scanned, next: Scanned, stored: Word) -> Bool {
-  tail.pieces.size > 0
-    and opened.is_in_order()
-    and opened.lists(tail.text_of(0, 1) + next.text_of(0, 1), stored)
-}
+spec fn Mended.texts(self) -> [[u8]] { @unjoined.texts() + @line.texts() }
 
 pub fn Held.new() -> Held { Held {} }
 
 pub fn Held.is_empty(self) -> Bool { @tail.pieces.is_empty() }
 
+pub fn Held.part_count(self) -> Size { @tail.pieces.size / 2 }
+
 // Takes the next line, and returns what can be said now.
 pub fn Held.mend(edit self, opened: Dictionary, take next: Scanned) -> Mended {
-  // No piece is lost, repeated or moved, except that two words may take their hyphen's place.
+  spec given = (old @tail).texts() + (old next).texts()
+  spec part_count = (old self).part_count() + Int(is_word_without_digits(old next, 0))
+  spec goes_on = is_broken(old next) and (old next).pieces.size == 2
+
+  // No piece is lost, repeated or moved, except that two parts may take their hyphen's place.
   claim if succeeds {
-    pieces = result.unjoined.texts() + result.line.texts() + @tail.texts()
-    pieces == (old @tail).texts() + (old next).texts() or is_joined(old @tail, old next, pieces)
+    any is_dropped: List<Bool> {
+      is_dropped.size < max(part_count, 1)
+        and result.texts() + @tail.texts() == scanned.closed_up(given, is_dropped)
+    }
   }
 
-  // They do whenever they spell a listed word.
+  // Once the word ends, they all do if they spell a listed word.
   claim every stored: Word {
     if succeeds
-        and halves_spell(opened, old @tail, old next, stored)
-        and is_word_without_digits(old next, 0) {
-      is_joined(old @tail, old next, result.unjoined.texts() + result.line.texts() + @tail.texts())
+        and not goes_on
+        and part_count > 0
+        and hyphens.parts_spell(opened, given, part_count, stored) {
+      any is_dropped: List<Bool> {
+        is_dropped.size == part_count - 1
+          and not is_dropped.has(false)
+          and result.texts() + @tail.texts() == scanned.closed_up(given, is_dropped)
+      }
     }
   }
 
   // Only a broken line is held back, and with nothing held, any other is left as it is.
   claim if succeeds { @is_empty() != is_broken(old next) }
+  claim if succeeds and not goes_on { @part_count() <= 1 }
   claim if (old self).is_empty() and not is_broken(old next) {
     succeeds and result.line == old next and result.unjoined.pieces.is_empty()
   }
 
-  // A join doesn't change this, and asking now doesn't read a growing word again for each line.
   holds_end = is_broken(next)
-  var mended = if not @is_empty() and is_word_without_digits(next, 0) {
-    Mended { unjoined: Scanned(""), line: joined(opened, replace(edit @tail, Scanned("")), next) }
-  } else {
-    Mended { unjoined: replace(edit @tail, Scanned("")), line: next }
+  if holds_end and next.pieces.size == 2 {
+    @tail.join(next)
+    return Mended {}
   }
 
-  if holds_end { @tail = mended.line.split_off(mended.line.pieces.size - 2) }
-  mended
+  (count, takes_parts) = (@part_count(), is_word_without_digits(next, 0))
+  end = if holds_end { next.split_off(next.pieces.size - 2) } else { Scanned("") }
+  var parts = replace(edit @tail, end)
+  if count == 0 { return Mended { line: next } }
+  if takes_parts {
+    parts.join(next)
+    proof hyphens.rest_spells_nothing(parts.texts(), given, count + 1)
+    return Mended { line: joined(opened, parts, count + 1) }
+  }
+
+  proof hyphens.rest_spells_nothing(parts.texts(), given, count)
+  Mended { unjoined: joined(opened, parts, count), line: next }
 }
 
-fn joined(opened: Dictionary, take tail: Scanned, next: Scanned) -> Scanned {
-  if not keeps_hyphen(opened, tail, next) { tail.truncate(1) }
-  tail.join(next)
-  tail
-}
+fn joined(opened: Dictionary, line: Scanned, part_count: Size) -> Scanned {
+  proved require part_count > 0, line.alternates(2 * part_count - 1)
 
-fn keeps_hyphen(opened: Dictionary, tail: Scanned, next: Scanned) -> Bool {
-  // This also saves copying a word that has grown over many lines.
-  if not opened.may_know(tail.fingerprint_of(0, 2) +% next.fingerprint_of(0, 1)) { return false }
-
-  back = next.stretch(0, 1)
-  whole = tail.stretch(0, 1) + back
-  if not is_known(opened, tail.stretch(0, 2) + back) or is_known(opened, whole) { return false }
-
-  // A listed word may be cut twice, as in "re-", "sign-" and "ation".
-  is_cut_again = next.pieces.size == 2 and is_broken(next)
-  not (is_cut_again and opened.continues(whole))
-}
-
-fn is_known(opened: Dictionary, text: Str) -> Bool {
-  var word = Word {}
-  answer.look_up_known(opened, text, edit word) is not none
+  line.without_hyphens(hyphens.dropped(opened, line, part_count))
 }
 
 fn is_broken(line: Scanned) -> Bool {

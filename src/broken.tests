@@ -13,7 +13,11 @@ fn said(opened: Dictionary, lines: [Text]) -> Text {
 
 fn said_with(list: Str, lines: [Text]) -> Text {
   file = packer.pack(word_list.parse(list))
-  said(dictionary.open(file), lines)
+  var opened = dictionary.open(file)
+  answers = said(opened, lines)
+  opened.add_fingerprints()
+  expect said(opened, lines) == answers
+  answers
 }
 
 test "a listed word is said whole wherever it's cut, even if it's listed with that hyphen too" {
@@ -88,12 +92,40 @@ test "no stretch spans held pieces and a line that didn't take them" {
   expect said_with("a A\n2 T\na-2 X\na- 2\tY", ["a-", "2"]) == "\na|listed|A\n2|listed|T\n\n"
 }
 
-test "after a kept hyphen, only the second word is held" {
-  expect said_with("a A\nb B\na-b X\nbc Y", ["a-", "b-", "c"]) == "\na|listed|A\n\nbc|listed|Y\n\n"
+test "a known word is joined, even if its first part would end a known stretch" {
+  expect said_with("a A\nb B\na-b X\nbc Y", ["a-", "b-", "c"]) == "\n\na|listed|A\nbc|listed|Y\n\n"
+}
+
+test "of two known words that share a part, the first is joined" {
+  expect said_with("ab X\nbc Y\nc C", ["a-", "b-", "c"]) == "\n\nab|listed|X\nc|listed|C\n\n"
+}
+
+test "parts aren't joined for a stretch that loses its end to another word" {
+  lines: List<Text> = each(["a-", "b-", "c-", "d"], ["a-", "b-c-", "d"])
+  expect said_with("a A\nb B\nab-c X\ncd Y", lines).words().list()
+    == ["a|listed|A", "b|listed|B", "cd|listed|Y"]
+}
+
+test "they are for one whose other words are cut too, or that ends with the last hyphen" {
+  expect said_with("a A\nab-cd X\ncd Y", ["a-", "b-", "c-", "d"]) == "\n\n\nab-cd|listed|X\n\n"
+  expect said_with("a A\nab-c-d-e- X", ["a-", "b-", "c-", "d-", "e-", ""])
+    == "\n\n\n\n\nab-c-d-e-|listed|X\n\n"
+}
+
+test "unknown words stay apart if joining them would leave a known one to the rules" {
+  // "a-bc-d" would take the d from "d-ef", and "gh" the g from "ef-g".
+  answers =
+    said_with("a A\ne E\na-bc-d X\nd-ef Y\nef-g Z", ["a-", "b-", "c-", "d-", "e-", "f-", "g-", "h"])
+  expect answers.contains("\nd-ef|listed|Y\n")
+}
+
+test "an unknown word isn't joined to the end of a known stretch" {
+  expect said_with("a-b X", ["a-", "b-", "c-", "d"]).starts_with("\n\n\na-b|listed|X\ncd|GUESS|")
 }
 
 test "the hyphen is looked up as it was scanned" {
-  expect said_with("a A\nb B\na-b A B", ["a\u{2010}", "b"]) == "\nab|GUESS|A B|by the rules\n\n"
+  expect said_with("a A\nb B\na-b X", [each("a\u{2010}", "a\u{ad}"), "b"])
+    == "\na|listed|A\nb|listed|B\n\n"
 }
 
 test "a hyphen is found behind any blanks" {

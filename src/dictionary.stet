@@ -19,6 +19,7 @@ import ./fingerprint { Fingerprint }
 import ./index { Index, Part, Spelled }
 import ./model { Model }
 import ./phonics { Word }
+import ./sieve { Sieve }
 import ./word_list { Entry }
 
 pub type Dictionary {
@@ -27,7 +28,7 @@ pub type Dictionary {
   variants: Variants,
   index: Index? = none,
   unusual: Unusual? = none,
-  fingerprints: Set<Fingerprint>? = none,
+  fingerprints: Sieve? = none,
 }
   claim if @index is some(decoded) { is_index_of(decoded, @blocks, @model) }
 
@@ -95,24 +96,30 @@ pub fn Dictionary.add_index(edit self) {
   @unusual = @index.map(decoded => Unusual(decoded))
 }
 
-// Decodes every word now, for `may_know`. If a block is damaged, that goes on ruling nothing out.
+// Decodes every word now, for the next three. If a block is damaged, they go on ruling nothing out.
 pub fn Dictionary.add_fingerprints(edit self) {
   by_block = parallel.filled_by(@blocks.count(), block => {
-    @blocks.map_words(
-      @model,
-      block,
-      word => fingerprint.of(@model.alphabet.spelling_of(word.letters)),
-    )
+    sieve.Part(@blocks.map_words(@model, block, word => @model.alphabet.spelling_of(word.letters)))
   }) catch _ {
     return
   }
 
-  @fingerprints = Set.of(by_block.join([]))
+  @fingerprints = Sieve(by_block)
 }
 
 // If this is false, no text with this fingerprint is listed, or can borrow from a listed word.
 pub fn Dictionary.may_know(self, wanted: Fingerprint) -> Bool {
-  @fingerprints?.has(wanted) else true
+  @fingerprints?.spellings.has(wanted) else true
+}
+
+// If this is false, no word with this fingerprint starts a longer stretch that's known.
+pub fn Dictionary.may_start(self, wanted: Fingerprint) -> Bool {
+  @fingerprints?.starts.has(wanted) else true
+}
+
+// The sizes that a word's fingerprint may have, if it's known or starts a known stretch.
+pub fn Dictionary.first_word_sizes(self, up_to: Size) -> List<Size> {
+  @fingerprints?.sizes.filter(size => size <= up_to) else List.filled_by(up_to, at => at + 1)
 }
 
 // Says that these will soon be looked up.
@@ -230,12 +237,6 @@ pub fn Dictionary.first_alike(self, text: Str) -> Text? {
   )
 
   found.min()
-}
-
-// Whether a longer listed spelling starts with this text.
-pub fn Dictionary.continues(self, start: Str) -> Bool {
-  var letters = List<Letter>()
-  @model.alphabet.spell(start, edit letters) and @blocks.continues(@model, letters)
 }
 
 // Returns all the entries, sorted by spelling.

@@ -37,21 +37,6 @@ test "words are found, and others aren't, at the edges of blocks" {
   }
 }
 
-test "a spelling's start is found, even if the word begins the next block" {
-  english = helpers.parsed(helpers.english)
-  listed =
-    List.filled_by(each(1, block_size, block_size + 1, 5 * block_size), at => english[2 * at])
-  file = packed(listed)
-  opened = open(file)
-  for entry in english {
-    for size in 1..=entry.spelling.size {
-      start = entry.spelling[..size]
-      expect opened.continues(start)
-        == listed.any(other => other.spelling.size > size and other.spelling.starts_with(start))
-    }
-  }
-}
-
 // Reads a file in every way, and returns false if it's refused.
 fn is_readable(file: [u8], with_index: Bool = false) -> Bool {
   {

@@ -8,18 +8,21 @@ import unicode
 pub type Fingerprint = u64
 
 pub fn of(text: Str) -> Fingerprint {
-  plain = if text.is_ascii() {
-    text.upper_ascii()
-  } else {
-    unicode.nfd(unicode.upper(unicode.lower(text)))
-  }
-
   var sum = u64(0)
-  for char in plain.chars {
+  for char in plain(text).chars {
     sum +%= weight(if char == '’' { '\'' } else { char })
   }
 
   sum
+}
+
+// The number of characters in that sum, which is the same for the same texts.
+pub fn size_of(text: Str) -> Size {
+  if text.is_ascii() { text.size } else { plain(text).char_count() }
+}
+
+fn plain(text: Str) -> Text {
+  if text.is_ascii() { text.upper_ascii() } else { unicode.nfd(unicode.upper(unicode.lower(text))) }
 }
 
 // A space is in no piece, so it weighs nothing.

@@ -97,26 +97,61 @@ fn reading_name(known: Model, letter: Letter, reading: Reading) -> Text {
 // Returns what's said for a scanned line, working only from what `lookup` and `explain` print.
 pub fn prose_lines(opened: Dictionary, line: Str, edit held: List<Piece>) -> List<Text> {
   var pieces = plain_scanned.pieces_of(line)
-  if held is [front, hyphen] and pieces is [back, ..] and has_no_digits(back) {
-    is_kept = is_known(opened, front.text + hyphen.text + back.text)
-      and not is_known(opened, front.text + back.text)
-      and not (pieces.size == 2
-        and is_broken(pieces)
-        and is_continued(opened, front.text + back.text))
-    start = if is_kept { front.text + hyphen.text } else { front.text }
-    pieces = plain_scanned.pieces_of(start + plain_scanned.text_of(pieces))
-    held = []
+  if pieces.size == 2 and is_broken(pieces) {
+    held = plain_scanned.pieces_of(plain_scanned.text_of(held) + plain_scanned.text_of(pieces))
+    return [""]
   }
 
-  unjoined = stretch_lines(opened, held)
-  held = if is_broken(pieces) { pieces.split_off(pieces.size - 2) } else { [] }
-  unjoined + stretch_lines(opened, pieces) + [""]
+  takes_parts = pieces is [back, ..] and has_no_digits(back)
+  parts = replace(edit held, if is_broken(pieces) { pieces.split_off(pieces.size - 2) } else { [] })
+  if not takes_parts {
+    return mended_lines(opened, parts, parts.size / 2) + stretch_lines(opened, pieces) + [""]
+  }
+
+  pieces[0].follows_blank = false
+  mended_lines(opened, parts + pieces, parts.size / 2 + 1) + [""]
 }
 
 // Returns what's said once the text has ended.
 pub fn last_lines(opened: Dictionary, held: [Piece]) -> List<Text> {
-  if held.is_empty() { [] } else { stretch_lines(opened, held) + [""] }
+  if held.is_empty() { [] } else { mended_lines(opened, held, held.size / 2) + [""] }
 }
+
+// The pieces start with a broken word's parts, and their hyphens.
+fn mended_lines(opened: Dictionary, pieces: [Piece], part_count: Int) -> List<Text> {
+  var kept = with_words_joined(opened, pieces, part_count)
+  by_piece = lines_by_piece(opened, kept)
+  last_word = kept.size - (pieces.size - 2 * (part_count - 1))
+  for at in reverse 0..last_word {
+    if at % 2 == 1 and is_by_rules(by_piece[at - 1]) and is_by_rules(by_piece[at + 1]) {
+      _ = kept.remove(at)
+    }
+  }
+
+  stretch_lines(opened, plain_scanned.pieces_of(plain_scanned.text_of(kept)))
+}
+
+fn with_words_joined(opened: Dictionary, pieces: [Piece], part_count: Int) -> List<Piece> {
+  // What the line would be from each part on.
+  var lines = List.filled(part_count, List<Piece>())
+  for first in reverse 0..part_count {
+    for last in reverse first..part_count {
+      text = pieces[2 * first..2 * last + 1].filter(piece => piece.is_word).map(piece => piece.text)
+      rest = if lines.get(last + 1) is some(line) {
+        [pieces[2 * last + 1]] + line
+      } else {
+        copy pieces[2 * last + 1..]
+      }
+
+      lines[first] = [Piece { text: text.join(""), is_word: true, follows_blank: false }] + rest
+      if last == first or not is_by_rules(first_stretch(opened, lines[first]).1) { break }
+    }
+  }
+
+  lines.first() else []
+}
+
+fn is_by_rules(lines: [Text]) -> Bool { lines.any(line => line.contains("\tby the rules")) }
 
 fn is_broken(pieces: [Piece]) -> Bool {
   pieces is [.., word, sign]
@@ -125,28 +160,33 @@ fn is_broken(pieces: [Piece]) -> Bool {
     and not sign.follows_blank
 }
 
-fn is_continued(opened: Dictionary, start: Str) -> Bool {
-  opened.entries().any(entry => entry.spelling != start and entry.spelling.starts_with(start))
-}
-
 fn has_no_digits(piece: Piece) -> Bool {
   piece.is_word and piece.text.chars.all(char => unicode.category(char).label != "Nd")
 }
 
 fn stretch_lines(opened: Dictionary, pieces: [Piece]) -> List<Text> {
-  var lines = List<Text>(), rest = pieces[..]
-  while not rest.is_empty() {
-    stretches = List.filled_by(min(rest.size, 8), last => plain_scanned.text_of(rest[..last + 1]))
-    longest = stretches.find_last_where(text => is_known(opened, text))
-    match longest {
-      some(last) => lines.append(lookup_lines(opened, stretches[last]))
-      none => if rest[0].is_word { lines.append(unknown_word_lines(opened, rest[0].text)) }
-    }
+  lines_by_piece(opened, pieces).flatten()
+}
 
-    rest = rest[(longest else 0) + 1..]
+// A stretch's lines go with its first piece.
+fn lines_by_piece(opened: Dictionary, pieces: [Piece]) -> List<List<Text>> {
+  var by_piece = List<List<Text>>()
+  while by_piece.size < pieces.size {
+    (size, lines) = first_stretch(opened, pieces[by_piece.size..])
+    by_piece.push(lines)
+    by_piece.grow_by(size - 1, [])
   }
 
-  lines
+  by_piece
+}
+
+// Returns its number of pieces, and its lines.
+fn first_stretch(opened: Dictionary, pieces: [Piece]) -> (Size, List<Text>) {
+  stretches = List.filled_by(min(pieces.size, 8), last => plain_scanned.text_of(pieces[..last + 1]))
+  match stretches.find_last_where(text => is_known(opened, text)) {
+    some(last) => (last + 1, lookup_lines(opened, stretches[last]))
+    none => (1, if pieces[0].is_word { unknown_word_lines(opened, pieces[0].text) } else { [] })
+  }
 }
 
 fn lookup_fields(opened: Dictionary, text: Str) -> List<List<Text>> {

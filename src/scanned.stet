@@ -69,7 +69,7 @@ pub fn Scanned.fingerprint_of(self, first: Size, end: Size) -> Fingerprint {
 }
 
 // Keeps the first `count` pieces.
-pub fn Scanned.truncate(edit self, count: Size) {
+fn Scanned.truncate(edit self, count: Size) {
   require count <= @pieces.size
   claim @pieces == (old @pieces)[..count] and @texts() == (old self).texts()[..count]
 
@@ -83,17 +83,20 @@ pub fn Scanned.split_off(edit self, first: Size) -> Scanned {
   claim @texts() == (old self).texts()[..first] and result.texts() == (old self).texts()[first..]
   claim result.pieces[0].is_word == (old @pieces)[first].is_word
 
-  // A word that grows over many lines mustn't be copied for each.
-  if first == 0 { return replace(edit self, Scanned {}) }
-
-  start = @pieces[first].start
-  rest = Scanned {
-    text: @text[start..],
-    pieces: @pieces[first..].map(piece => piece.moved(-start)),
-  }
-
+  rest = @slice(first, @pieces.size)
   @truncate(first)
   rest
+}
+
+fn Scanned.slice(self, first: Size, end: Size) -> Scanned {
+  require first < end <= @pieces.size
+  claim result.texts() == @texts()[first..end]
+  claim every at, piece in result.pieces { piece.is_word == @pieces[first + at].is_word }
+
+  Scanned {
+    text: @stretch(first, end),
+    pieces: @pieces[first..end].map(piece => piece.moved(-@pieces[first].start)),
+  }
 }
 
 // Adds another line with no blank before it, so two words that meet become one.
@@ -120,6 +123,44 @@ pub fn Scanned.join(edit self, rest: Scanned) {
   @pieces.append(added.map(piece => piece.moved(offset)))
 }
 
+// Whether the first pieces are words and signs in turn.
+pub spec fn Scanned.alternates(self, count: Int) -> Bool {
+  count <= @pieces.size and every at in 0..count { @pieces[at].is_word == (at % 2 == 0) }
+}
+
+// Piece 2n + 1 is dropped if `is_dropped[n]`, and then the two beside it become one.
+pub spec fn closed_up(pieces: [[u8]], is_dropped: [Bool]) -> [[u8]] {
+  decreases is_dropped.size
+  claim pieces.size == 0 or result.size > 0
+
+  hyphen = 2 * is_dropped.size - 1
+  if not (0 < hyphen < pieces.size - 1) { return pieces }
+
+  front = closed_up(pieces[..hyphen], is_dropped[..is_dropped.size - 1])
+  if not is_dropped[is_dropped.size - 1] { return front + pieces[hyphen..] }
+  front[..front.size - 1] + [front[front.size - 1] + pieces[hyphen + 1]] + pieces[hyphen + 2..]
+}
+
+pub fn Scanned.without_hyphens(self, is_dropped: [Bool]) -> Scanned {
+  proved require @alternates(2 * is_dropped.size + 1)
+  claim result.texts() == closed_up(@texts(), is_dropped)
+
+  if is_dropped.is_empty() { return self }
+
+  var line = @slice(0, 1), hyphen: Size = 1
+  for at, drops in is_dropped {
+    invariant hyphen == if at == is_dropped.size { @pieces.size } else { 2 * at + 1 }
+    invariant line.texts() == closed_up(@texts()[..hyphen], is_dropped[..at])
+    invariant at == is_dropped.size or line.pieces.last()?.is_word == true
+
+    end = if at + 1 == is_dropped.size { @pieces.size } else { hyphen + 2 }
+    line.join(@slice(hyphen + Int(drops), end))
+    hyphen = end
+  }
+
+  line
+}
+
 fn Piece.moved(self, offset: Int) -> Piece {
   Piece { ..self, start: @start + offset, end: @end + offset }
 }
@@ -132,6 +173,20 @@ pub fn last_nonblank(bytes: [u8]) -> [u8] {
   }
 
   []
+}
+
+// Returns what a spelling may have in place of the first word of a stretch that borrows from it.
+pub fn first_words(spelling: Str) -> List<Str> {
+  word = spelling[..word_end(spelling, 0)]
+  if word.is_empty() { return [] }
+
+  // The mark U+0345 is a letter in capitals, and only then does an apostrophe join it to a word.
+  var words: List<Str> = [word]
+  for at in 1..word.size {
+    if ["'Ι", "’Ι"].any(joint => word.bytes[at..].starts_with(joint)) { words.push(word[..at]) }
+  }
+
+  words
 }
 
 fn word_end(bytes: [u8], start: Size) -> Size {

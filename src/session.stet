@@ -4,6 +4,7 @@ import ./broken { Held }
 import ./damage { Damaged }
 import ./dictionary { Dictionary }
 import ./report { Report, Style }
+import ./stretch
 import ./word_list
 
 // It has the answers up to any word that met damage.
@@ -29,8 +30,7 @@ pub fn Session.new(take opened: Dictionary, style: Style, piece_size: Size = 409
 // Prints the last call's answers while it works out these, which wait for the next call or a flush.
 pub fn Session.answer(edit self, lines: [u8], print: nonblocking fn([u8])) {
   if @lookups_until_index > 0 {
-    // Prose has about as many stretches to look up as it has bytes.
-    @lookups_until_index -= if @style is :prose { lines.size } else { word_list.line_count(lines) }
+    @lookups_until_index -= @lookups_for(lines)
     if @lookups_until_index <= 0 {
       @opened.add_index()
       if @style is :prose { @opened.add_fingerprints() }
@@ -57,6 +57,15 @@ pub fn Session.answer(edit self, lines: [u8], print: nonblocking fn([u8])) {
 
   if edit @pieces.last() is some(last) { swap(edit @held, edit last.report.held) }
   swap(edit @pieces, edit @unprinted)
+}
+
+fn Session.lookups_for(self, lines: [u8]) -> Int {
+  if @style is not :prose { return word_list.line_count(lines) }
+
+  // Prose has about as many stretches to look up as it has bytes. But until there are fingerprints,
+  // every run of a broken word's parts is tried as the start of each stretch, and some twice.
+  parts = @held.part_count() + lines.split('\n').filter(line => broken.may_end_broken(line)).size
+  lines.size + stretch.max_pieces * parts * parts
 }
 
 pub fn Session.flush(edit self, print: nonblocking fn([u8])) {

@@ -132,6 +132,23 @@ test "broken lines are read as the plain version reads them, however many arrive
   }
 }
 
+test "so is a word of many parts" (size: u8) {
+  parts: List<Text> = ["a", "a", "b", "b", "B", "ß", "ss", "a's"]
+  list = List.filled_by(1 + size % 20, _ => {
+    rest =
+      List.filled_by(Sim.below(4), _ => sim.one_of(["", "", "", "-", "-", " "]) + sim.one_of(parts))
+    "{sim.one_of(parts)}{rest.join("")}\tS{Sim.below(9)}\n"
+  })
+
+  lines = List.filled_by(40, _ => sim.one_of(parts) + sim.one_of(hyphens + ["-", "-", " a", "-b-"]))
+  file = packer.pack(word_list.parse(list.join("")))
+  opened = dictionary.open(file)
+  expected = plain_answers(opened, lines, :prose)
+  for at_once in [1, 40] {
+    expect session_answers(opened, lines, at_once, :prose) == expected
+  }
+}
+
 // Returns the text for each word, or none if it's refused.
 fn each_answer(opened: Dictionary, style: Style, words: [Text]) -> List<List<u8>?> {
   words.map(word => {

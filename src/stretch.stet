@@ -4,7 +4,7 @@ import ./dictionary { Dictionary }
 import ./phonics { Word }
 import ./scanned { Scanned }
 
-const max_pieces = 8
+pub const max_pieces = 8
 
 // Whether this is a right answer for `pieces[first..end]`. Only a lone sign may go unsaid.
 pub spec fn is_answer(

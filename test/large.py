@@ -113,8 +113,11 @@ with subprocess.Popen(command, stdin=subprocess.PIPE, stdout=subprocess.PIPE, bu
 
 
 def with_breaks(every):
-    """Sets the book ten words to a line, and breaks the last word of every so many lines."""
-    broken, rest = [], ""
+    """Sets the book ten words to a line, and breaks the last word of every so many lines.
+
+    Returns those lines, and the words that should be said for them.
+    """
+    broken, spoken, rest = [], [], ""
     for number, at in enumerate(range(0, len(book), 10)):
         *line, last = book[at:at + 10]
         is_broken = number % every == 0 and last.isalpha() and at + 10 < len(book)
@@ -122,13 +125,18 @@ def with_breaks(every):
         end = last[:cut] + "-\u2010\u00ad"[number % 3] if is_broken else last
         broken.append(" ".join([rest, *line, end]))
         rest = last[cut:] if is_broken else ""
-    return broken
+        halves = [last[:cut], last[cut:]]
+        is_apart = last.lower() not in listed and any(half.lower() in listed for half in halves)
+        spoken += line + (halves if is_broken and is_apart else [last])
+    return broken, spoken
 
 
-# Breaking a book's words changes none of them, wherever a read or a core's share ends.
-for scans in [with_breaks(1), with_breaks(4)]:
+# Breaking a book's words changes only the unlisted ones with a known half, wherever a read or a
+# core's share ends.
+for scans, spoken in [with_breaks(1), with_breaks(4)]:
     said = run("read", "packed", lines=scans)
-    assert [line for line in said if line] == book_answers and said.count("") == len(scans)
+    assert [line for line in said if line] == run("lookup", "packed", lines=spoken)
+    assert said.count("") == len(scans)
     Path("prose").write_bytes("\n".join(scans).encode())
     assert answers_from_file("read").decode().splitlines() == said
     assert run("read", "packed", *scans[:2_000]) == run("read", "packed", lines=scans[:2_000])
@@ -136,6 +144,16 @@ for scans in [with_breaks(1), with_breaks(4)]:
 # One word may go on for a million lines, which mustn't take time for each pair of them.
 said = run("read", "packed", lines=["ab-"] * 1_000_000)
 assert said == [""] * 1_000_000 + run("read", "packed", lines=["ab" * 1_000_000 + "-"])[1:]
+
+# Nor may a shorter one, whose text alone is too small to call for an index.
+said = run("read", "packed", *["b-"] * 1_000)
+assert said == [""] * 1_000 + run("read", "packed", "b" * 1_000)
+
+# A listed word may have any number of parts, and each stretch may depend on the next.
+for spelling, expected in [("b" * 5_000, ["b" * 5_000] * 200), ("bb-c", ["b"] * 1_000_000)]:
+    run("pack", "-", "-o", "parts", lines=["b B", f"{spelling} B"])
+    said = run("read", "parts", lines=["b-"] * 1_000_000)
+    assert said == [""] * 1_000_000 + [f"{word}\tlisted\tB" for word in expected] + [""]
 
 # A word borrows whichever of its letters are capitals, by the search and by the index.
 rng = random.Random(3)
