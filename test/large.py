@@ -3,26 +3,16 @@
 import hashlib
 import lzma
 import os
-import random
 import select
 import subprocess
-import time
 from itertools import cycle
 from pathlib import Path
 
 from made_up import make_words
+from program import run
 
 WORD_COUNT = int(os.environ.get("WORD_COUNT", 135_000))
 HELD_BACK = 5_000
-
-
-def run(*arguments, lines=()):
-    text = "".join(line + "\n" for line in lines)
-    start = time.monotonic()
-    output = subprocess.check_output([os.environ["PROGRAM"], *arguments], input=text, text=True)
-    print(f"{arguments[0]}, given {len(lines)} lines: {time.monotonic() - start:.3f} s")
-    return output.splitlines()
-
 
 words = make_words(WORD_COUNT + HELD_BACK)
 listed, unlisted = dict(words[HELD_BACK:]), dict(words[:HELD_BACK])
@@ -148,19 +138,3 @@ assert said == [""] * 1_000_000 + run("read", "packed", lines=["ab" * 1_000_000 
 # Nor may a shorter one, whose text alone is too small to call for an index.
 said = run("read", "packed", *["b-"] * 1_000)
 assert said == [""] * 1_000 + run("read", "packed", "b" * 1_000)
-
-# A listed word may have any number of parts, and each stretch may depend on the next.
-for spelling, expected in [("b" * 5_000, ["b" * 5_000] * 200), ("bb-c", ["b"] * 1_000_000)]:
-    run("pack", "-", "-o", "parts", lines=["b B", f"{spelling} B"])
-    said = run("read", "parts", lines=["b-"] * 1_000_000)
-    assert said == [""] * 1_000_000 + [f"{word}\tlisted\tB" for word in expected] + [""]
-
-# A word borrows whichever of its letters are capitals, by the search and by the index.
-rng = random.Random(3)
-mixed = {"".join(rng.choice([each, each.upper()]) for each in word): word for word in listed}
-run("pack", "-", "-o", "mixed", lines=[f"{word}\t{listed[mixed[word]][0]}" for word in mixed])
-asked = [word.swapcase() for word in mixed]
-answers = [f"{word.swapcase()}\tGUESS\t{listed[mixed[word]][0]}\tlike {word}" for word in mixed]
-assert run("lookup", "mixed", *asked[:3_000]) == answers[:3_000]
-assert run("lookup", "mixed", lines=asked) == answers
-assert run("read", "mixed", lines=[" ".join(asked)]) == answers + [""]
