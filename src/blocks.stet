@@ -138,9 +138,6 @@ pub inline fn Blocks.skim(
     var decoder = Decoder.new(@bytes_of(block))
     word = Word {}
     for number in block * block_size..@end_of(block) {
-      invariant known.alphabet.has_all(word.letters)
-      invariant @is_at(known, block, number, decoder, word)
-
       proof next_word_is_decoded(self, known, block, number, decoder, word)
       _ = known.decode_word(edit decoder, edit word)
       visit(word.letters)

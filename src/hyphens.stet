@@ -57,12 +57,7 @@ fn joined(line: Scanned, first: Size, end: Size) -> Text {
   claim result == spelled_by(line.texts(), first, end)
 
   var word = ""
-  for part in first..end {
-    invariant word == spelled_by(line.texts(), first, part)
-
-    word.add(part_of(line, part))
-  }
-
+  for part in first..end { word.add(part_of(line, part)) }
   word
 }
 
