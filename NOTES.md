@@ -1,28 +1,23 @@
 # Notes
 
-## Open questions
-A / stands for a line break.
-- Does rule 17 cover a listed phrase or compound? It's taken to be about single words, since only a broken line's last word is held. So "mother-in-/law" and "New Yo-/rk" aren't said whole, and "mother" or "New" goes to the rules unless it's known alone. Saying them whole would mean holding more of the line.
-- Two known words can share a part, as "cart" and "ton" do in "car-/t-/on". The first is joined, and what's left of the second may go to the rules. Is that within rule 17?
-
 ## Rules that must always hold
-1. A word that I listed gives back exactly the pronunciations that I supplied, in my order, whether I look it up alone or among thousands.
-2. A word that I didn't list is always marked as a guess, and a listed word never is.
+README.md says what *borrowing*, a *known* word, a *stretch* and a broken word's *parts* are.
+
+1. A word that I listed gives back exactly the pronunciations that I supplied, in my order, whether I look it up alone or among thousands, or scan it.
+2. What's marked `listed` is spelled just as I listed it. Everything else is marked `GUESS`, and a listed word never is. A stretch is marked as a whole, so "Ice cream" can be a guess though "Ice" is listed.
 3. A branch of a tree survives only if it saves more estimated bits than it occupies.
 4. A sound is shown as an exception exactly when it isn't what the rules predict.
 5. A damaged dictionary is refused, and isn't read aloud wrongly.
 6. Packing never destroys my word list, or leaves me with half a dictionary.
 7. A line with a stray tab, of either kind that README.md gives, always stops the pack, and my old dictionary stays as it was.
 8. What `unpack` prints from a newly packed dictionary packs again, to the same words and sounds.
-9. Every word that I scan is answered exactly once, alone or within a stretch, in the order of the line. None is dropped, repeated or cut in two.
-10. What `read` marks `listed` is spelled just as I listed it, and has exactly my pronunciations, in my order. Everything else that it says is marked `GUESS`. A stretch is marked as a whole, so "Ice cream" can be a guess though "Ice" is listed.
-11. `read` never leaves a known word to the rules, whatever signs stand around it, unless an apostrophe joins it into a longer word.
-12. What `read` says for a line depends on earlier lines only through the parts and hyphens that broken lines leave held. A text with no broken line is read a line at a time, each as if it stood alone.
-13. A word that I listed, made only of letters, is said whole, with my pronunciations, wherever a line break and its hyphen cut it.
-14. A text gets the same answers as arguments, from a file, or a line at a time, however long it is.
-15. Lists that I join, each ending with a line break, keep every word and pronunciation that they had apart, in order.
-16. A listed word is never left to the rules because of which letters are capitals (within the rule for borrowing, below), or how its accents and apostrophes are typed, whether I ask for it alone or among thousands.
-17. A line break never leaves a known word to the rules. It's said from my list, alone or within something longer that is.
+9. Lists that I join, each ending with a line break, keep every word and pronunciation that they had apart, in order.
+10. Every word that I scan is answered exactly once, alone or within a stretch, in the order of the line. None is dropped, repeated or cut in two.
+11. A known word is never left to the rules, whether I ask for it alone or among thousands. It's said from my list, by itself or within something longer that is:
+    - whichever letters are capitals, and however its accents and apostrophes are typed, within the rule for borrowing below
+    - whatever signs stand around it in a scanned line, unless an apostrophe joins it into a longer word
+    - wherever a line break and its hyphen cut it. If I listed it and it's made only of letters, it's said whole, with my pronunciations. This is about single words, and not phrases or compounds. Of two known words that share a part, the first wins.
+12. A text gets the same answers as arguments, from a file, or a line at a time, however long it is. Each line is read as if it stood alone, except for the parts and hyphens that broken lines leave held.
 
 ## Other rules
 - A word's pronunciations are in the order of their lines, whatever numbers such as `(2)` say. One that's listed twice is kept twice. The order of the words isn't kept.
