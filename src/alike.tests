@@ -1,12 +1,11 @@
 import sim
 import ./dictionary
-import ./packer
-import ./word_list
+import ./helpers
 
 fn plain_key(text: Str) -> Text { unicode.lower(unicode.nfd(text.replace("’", "'"))) }
 
 fn expect_first_is_found(spellings: [Text], texts: [Text]) {
-  file = packer.pack(word_list.parse(spellings.map(spelling => "{spelling}\tS\n").join("")))
+  file = helpers.packed(spellings.map(spelling => "{spelling}\tS\n").join(""))
   var opened = dictionary.open(file), firsts = Map<Text, Text>()
   for entry in opened.entries() {
     _ = firsts.get_or_insert(plain_key(entry.spelling), entry.spelling)

@@ -1,6 +1,5 @@
 import sim
 import ./helpers
-import ./packer
 import ./report { Report }
 import ./word_list
 
@@ -12,7 +11,7 @@ fn said(opened: Dictionary, lines: [Text]) -> Text {
 }
 
 fn said_with(list: Str, lines: [Text]) -> Text {
-  file = packer.pack(word_list.parse(list))
+  file = helpers.packed(list)
   var opened = dictionary.open(file)
   answers = said(opened, lines)
   opened.add_fingerprints()
@@ -30,7 +29,7 @@ test "a listed word is said whole wherever it's cut, even if it's listed with th
   })
 
   rivals = cuts.map(((entry, at)) => "{entry.spelling[..at]}{hyphen}{entry.spelling[at..]} X\n")
-  file = packer.pack(word_list.parse(concat([word_list.format(entries), rivals.join("")])))
+  file = helpers.packed(concat([word_list.format(entries), rivals.join("")]))
   var opened = dictionary.open(file)
   opened.add_index()
   opened.add_fingerprints()
@@ -62,7 +61,7 @@ test "no parts that spell a known word are all left to the rules" (size: u8) {
     List.filled_by(1 + Sim.below(2), _ => any_parts(1 + Sim.below(3)).join("")).join("-")
   })
 
-  file = packer.pack(word_list.parse(Set.of(spellings).map(spelling => "{spelling} S\n").join("")))
+  file = helpers.packed(Set.of(spellings).map(spelling => "{spelling} S\n").join(""))
   var opened = dictionary.open(file)
   if Sim.below(2) == 1 { opened.add_fingerprints() }
   for _ in 0..10 {

@@ -1,5 +1,6 @@
 import ./alphabet { Alphabet }
 import ./corpus { Corpus, Span }
+import ./packer
 import ./phonics { Word }
 import ./tree { Context, Leaf, Node }
 import ./word_list { Entry, WordList }
@@ -49,6 +50,9 @@ pub fn entries_in(list: WordList) -> List<Entry> {
 }
 
 pub fn parsed(text: [u8]) -> List<Entry> { entries_in(word_list.parse(text)) }
+
+// Returns the dictionary's file, which has to outlive what's opened from it.
+pub fn packed(list: [u8]) -> List<u8> { packer.pack(word_list.parse(list)) }
 
 pub fn alphabet_of(spellings: [Str]) -> Alphabet {
   alphabet.learn(word_list.parse(spellings.map(spelling => "{spelling}\tS\n").join("")))

@@ -5,6 +5,7 @@ import server/scenarios {
   CommandResult, check_all_or_nothing, check_concurrent, main_host, read_file, read_file_bytes,
   run_command, write_file,
 }
+import ./helpers
 
 const small_list = "read R IY D\nat AE T\nread(2) R EH D\n"
 
@@ -13,7 +14,7 @@ fn with_tool(scene: fn()) {
   scenarios.run(main, autostart: false, () => {
     write_file("small.txt", small_list)
     write_file("other.txt", "ox AA K S\n")
-    write_file("small.ppp", packer.pack(word_list.parse(small_list)))
+    write_file("small.ppp", helpers.packed(small_list))
     scene()
   })
 }
@@ -79,7 +80,7 @@ test "a word is listed exactly when the list has its bytes" (picks: List<u8>) wi
   listed = picks.map(pick => copy words[pick % words.size]).filter(word => word.utf8() is not none)
   with_tool(() => {
     list = concat([small_list, listed.flat_map(word => concat([word, " AH\n"]))])
-    write_file("new.ppp", packer.pack(word_list.parse(list)))
+    write_file("new.ppp", helpers.packed(list))
     expected = words.flat_map(word => match listed.count(other => other == word) {
       0 => List.filled(1, "GUESS")
       count => List.filled(count, "listed")
@@ -204,7 +205,7 @@ test "a list that's written to a new output during a pack is kept" with scenario
 
 // No system call both compares a file and replaces it, so there's a gap just before the rename.
 test "so is one that replaces a dictionary, until the new one is on the disk" with scenarios {
-  file = packer.pack(word_list.parse("ox AA K S"))
+  file = helpers.packed("ox AA K S")
   with_tool(() => expect_late_list_is_kept("small.ppp", () => {
     main_host().edit_disk(disk => disk.files.any((_, bytes) => bytes == file))
   }))

@@ -1,7 +1,7 @@
 import ./helpers
 
 fn survives(text: Str) -> Bool {
-  file = pack(word_list.parse(text))
+  file = helpers.packed(text)
   dictionary.open(file).entries() == helpers.parsed(text)
 }
 
@@ -20,7 +20,7 @@ fn can_pass(file: [u8], text: Str) -> Bool {
 }
 
 test "the check notices any difference" {
-  file = pack(word_list.parse("at AE T\nread R IY D\nread R EH D"))
+  file = helpers.packed("at AE T\nread R IY D\nread R EH D")
   expect can_pass(file, "at AE T\nread R IY D\nread R EH D")
   expect not can_pass(file[1..], "")
 

@@ -1,8 +1,6 @@
 import sim
 import ./helpers { Glyph, Line }
-import ./packer
 import ./plain_report
-import ./word_list
 
 // Returns a word's lines, having checked that they're the plain version's.
 fn lines_in(style: Style, opened: Dictionary, spelling: Str) -> List<Text> {
@@ -22,7 +20,7 @@ fn explanation_lines(opened: Dictionary, spelling: Str) -> List<Text> {
 }
 
 fn looked_up(list: [u8], spellings: [Str]) -> List<Text> {
-  file = packer.pack(word_list.parse(list))
+  file = helpers.packed(list)
   opened = dictionary.open(file)
   spellings.flat_map(spelling => lookup_lines(opened, spelling))
 }
@@ -140,7 +138,7 @@ test "no way of typing a listed word leaves it to the rules" (size: u8, style: S
     _ => List.filled_by(1 + Sim.below(4), _ => Sim.below(typings.size)),
   )
   list = words.map(word => "{any_typing(word)}\tS{word.map(letter => "{letter}").join("_")}\n")
-  file = packer.pack(word_list.parse(list.join("")))
+  file = helpers.packed(list.join(""))
   var opened = dictionary.open(file)
   for is_indexed in [false, true] {
     if is_indexed {
@@ -173,7 +171,7 @@ test "a spelling can't forge a mark" {
 }
 
 test "the lines match a search of the word list" (lines: List<Line>, other: List<Glyph>) {
-  file = packer.pack(word_list.parse(helpers.text_of(lines)))
+  file = helpers.packed(helpers.text_of(lines))
   opened = dictionary.open(file)
   for glyphs in lines.map(line => copy line.glyphs[..]) + [other] {
     spelling = helpers.spelled(glyphs)
@@ -188,7 +186,7 @@ test "the lines match a search of the word list" (lines: List<Line>, other: List
 }
 
 fn explained(spelling: Str) -> List<Text> {
-  file = packer.pack(word_list.parse(helpers.english))
+  file = helpers.packed(helpers.english)
   explanation_lines(dictionary.open(file), spelling)
 }
 
@@ -224,7 +222,7 @@ test "in a regular language, just the one planted exception is shown" {
   }
 
   entries = helpers.parsed(list)
-  file = packer.pack(word_list.parse(list))
+  file = helpers.packed(list)
   opened = dictionary.open(file)
   for entry in entries {
     for at, row in explanation_lines(opened, entry.spelling)[1..] {
@@ -254,7 +252,7 @@ test "words are answered as the plain version answers them" (size: u8, others: L
     })
     .join("")
 
-  file = packer.pack(word_list.parse(list))
+  file = helpers.packed(list)
   opened = dictionary.open(file)
   for spelling in List.filled_by(20, _ => any_spelling(odd_letters + ["\u{85}"])) + others {
     for style in Style.all { _ = lines_in(style, opened, spelling) }
@@ -264,7 +262,7 @@ test "words are answered as the plain version answers them" (size: u8, others: L
 // The claims compare readings by their numbers, but a reader only sees their sounds.
 test "an exception never has the sound that the rules say" (lines: List<Line>) {
   text = concat([helpers.text_of(lines), "ab B AH0\nba B AH0\nabab AH0 B B AH0\n"])
-  file = packer.pack(word_list.parse(text))
+  file = helpers.packed(text)
   opened = dictionary.open(file)
   for entry in helpers.parsed(text) {
     for row in explanation_lines(opened, entry.spelling) {

@@ -1,7 +1,6 @@
 import sim
 import ./envelope
 import ./helpers
-import ./packer
 import ./plain_report
 import ./plain_scanned
 
@@ -48,7 +47,7 @@ fn session_answers(
 }
 
 test "answers are the same before and after the index is built" {
-  file = packer.pack(word_list.parse(helpers.english))
+  file = helpers.packed(helpers.english)
   opened = dictionary.open(file)
   words = helpers.parsed(helpers.english)
     .flat_map(entry => [entry.spelling, entry.spelling.upper_ascii(), "{entry.spelling}s"])
@@ -57,7 +56,7 @@ test "answers are the same before and after the index is built" {
 
 test "a forged file is answered as it would be without an index" {
   entries = copy helpers.parsed(helpers.english)[..40]
-  file = packer.pack(word_list.parse(word_list.format(entries)))
+  file = helpers.packed(word_list.format(entries))
   words = entries.map(entry => entry.spelling).repeat(4)
   contents = envelope.unseal(file)
   for at in contents.size - 60..contents.size {
@@ -76,7 +75,7 @@ fn phrases() -> List<Text> {
 }
 
 fn packed_phrases() -> List<u8> {
-  packer.pack(word_list.parse(phrases().map(phrase => "{phrase}\tF R EY Z\n").join("")))
+  helpers.packed(phrases().map(phrase => "{phrase}\tF R EY Z\n").join(""))
 }
 
 fn scanned_lines() -> List<Text> {
@@ -124,7 +123,7 @@ test "broken lines are read as the plain version reads them, however many arrive
 
   // A batch's last line needs no line feed, so it can't be empty.
   padded = lines.map(line => if line.is_empty() { " " } else { copy line })
-  file = packer.pack(word_list.parse(list.join("")))
+  file = helpers.packed(list.join(""))
   opened = dictionary.open(file)
   expected = plain_answers(opened, lines, :prose)
   for at_once in [1, 7, 60] {
@@ -141,7 +140,7 @@ test "so is a word of many parts" (size: u8) {
   })
 
   lines = List.filled_by(40, _ => sim.one_of(parts) + sim.one_of(hyphens + ["-", "-", " a", "-b-"]))
-  file = packer.pack(word_list.parse(list.join("")))
+  file = helpers.packed(list.join(""))
   opened = dictionary.open(file)
   expected = plain_answers(opened, lines, :prose)
   for at_once in [1, 40] {
@@ -161,7 +160,7 @@ fn each_answer(opened: Dictionary, style: Style, words: [Text]) -> List<List<u8>
 // Building the shortcuts and the index, and printing an answer, aren't proved not to panic.
 test "a file that's forged anywhere is answered the same with an index" (change_count: u8) {
   entries = copy helpers.parsed(helpers.english)[..70]
-  file = packer.pack(word_list.parse(word_list.format(entries)))
+  file = helpers.packed(word_list.format(entries))
   words = entries.map(entry => entry.spelling) + ["Bat", "zebra", "é", "", "a bat's 42"]
   for _ in 0..10 {
     var forged = copy envelope.unseal(file)

@@ -1,14 +1,12 @@
 import sim
 import unicode
 import ./helpers
-import ./packer
 import ./plain_report
 import ./report { Report }
-import ./word_list
 
 // Returns what's said for a line, having checked that the plain version says the same.
 fn said(list: [u8], line: Str) -> List<Text> {
-  file = packer.pack(word_list.parse(list))
+  file = helpers.packed(list)
   var opened = dictionary.open(file)
   expected = plain_report.lines_in(:prose, opened, line)
   for is_indexed in [false, true] {
