@@ -204,7 +204,8 @@ test "a list that's written to a new output during a pack is kept" with scenario
 }
 
 // No system call both compares a file and replaces it, so there's a gap just before the rename.
-test "so is one that replaces a dictionary, until the new one is on the disk" with scenarios {
+test "a list that replaces the old dictionary is kept, until the new one is on the disk"
+    with scenarios {
   file = helpers.packed("ox AA K S")
   with_tool(() => expect_late_list_is_kept("small.ppp", () => {
     main_host().edit_disk(disk => disk.files.any((_, bytes) => bytes == file))
@@ -253,31 +254,42 @@ test "lines that are cut across reads are answered whole, and in order" with sce
   })
 }
 
-const prose_list = "the DH AH\nthe(2) DH IY\nsaid S EH D\ntwo T UW\nat AE T\na AH\ncat K AE T\n"
-  + "cats K AE T S\nsat S AE T\nfriend F R EH N D\nit IH T\nit's IH T S\ncat's K AE T S\n"
-  + "let's L EH T S\nread R IY D\nread(2) R EH D\nwell W EH L\nknown N OW N\n"
-  + "well-known W EH L N OW N\nice AY S\nIce AY S\ncream K R IY M\nice cream\tAY S K R IY M\n"
-  + "a.m. EY EH M\n'em AH M\n& AE N D\ncafé K AE F EY\nt.t.t.t. T IY T IY T IY T IY\n"
-  + "a-a-a-a-a AA\n0 Z IH R OW\n0(2) OW\n2 T UW\n4 F AO R\n20 T W EH N T IY\n"
-
-fn expect_read(lines: [Str], answers: Str) {
-  expect run_command("pack - -o d.ppp", input: prose_list)
-    == printed("packed 31 words from 437 bytes into 367\n")
-  expect_answers(lines, answers)
+const prose_list = SampleList {
+  text: "the DH AH\nthe(2) DH IY\nsaid S EH D\ntwo T UW\nat AE T\na AH\ncat K AE T\n"
+    + "cats K AE T S\nsat S AE T\nfriend F R EH N D\nit IH T\nit's IH T S\ncat's K AE T S\n"
+    + "let's L EH T S\nread R IY D\nread(2) R EH D\nwell W EH L\nknown N OW N\n"
+    + "well-known W EH L N OW N\nice AY S\nIce AY S\ncream K R IY M\nice cream\tAY S K R IY M\n"
+    + "a.m. EY EH M\n'em AH M\n& AE N D\ncafé K AE F EY\nt.t.t.t. T IY T IY T IY T IY\n"
+    + "a-a-a-a-a AA\n0 Z IH R OW\n0(2) OW\n2 T UW\n4 F AO R\n20 T W EH N T IY\n",
+  summary: "packed 31 words from 437 bytes into 367",
 }
 
-// Reads the lines from the arguments, and from standard input with each kind of ending. The answers
-// have bars for tabs, and leave out the last empty line.
-fn expect_answers(lines: [Str], answers: Str) {
+// Packs a list, and reads the lines from the arguments, and from standard input with each kind of
+// ending. The answers have bars for tabs, and leave out the last empty line.
+fn expect_read(list: SampleList, lines: [Str], answers: Str) {
   expected = printed(answers.replace("|", "\t") + "\n\n")
-  expect run_command("read d.ppp -- {lines.map(line => "\"{line}\"").join(" ")}") == expected
-  for input in [lines.join("\n"), lines.join("\n") + "\n", lines.join("\r\n")] {
-    expect run_command("read d.ppp", input: input) == expected
-  }
+  with_list(list, () => {
+    expect run_command("read d.ppp -- {lines.map(line => "\"{line}\"").join(" ")}") == expected
+    for input in [lines.join("\n"), lines.join("\n") + "\n", lines.join("\r\n")] {
+      expect run_command("read d.ppp", input: input) == expected
+    }
+  })
+}
+
+// A word list, and what `pack` prints for it.
+data SampleList { text: Str, summary: Str }
+
+// Runs commands on a machine that also has this list, in list.txt, and has packed it into d.ppp.
+fn with_list(list: SampleList, scene: fn()) {
+  with_tool(() => {
+    write_file("list.txt", list.text)
+    expect run_command("pack list.txt -o d.ppp") == printed("{list.summary}\n")
+    scene()
+  })
 }
 
 test "signs around a word are silent, and each line ends with an empty one" with scenarios {
-  with_tool(() => expect_read(["“The cat,” said two.", "", "... $ !", "'friend'—(tat)"], """
+  expect_read(prose_list, ["“The cat,” said two.", "", "... $ !", "'friend'—(tat)"], """
     The|GUESS|DH AH|like the
     The|GUESS|DH IY|like the
     cat|listed|K AE T
@@ -288,12 +300,12 @@ test "signs around a word are silent, and each line ends with an empty one" with
 
     friend|listed|F R EH N D
     tat|GUESS|T AE T|by the rules
-    """))
+    """)
 }
 
 test "the longest known stretch of a line is read, even if it borrows" with scenarios {
   lines = ["ice \t\u{a0}cream & Ice cream; ice, cream", "ice creams at ice", "cream"]
-  with_tool(() => expect_read(lines, """
+  expect_read(prose_list, lines, """
     ice cream|listed|AY S K R IY M
     &|listed|AE N D
     Ice cream|GUESS|AY S K R IY M|like ice cream
@@ -306,12 +318,12 @@ test "the longest known stretch of a line is read, even if it borrows" with scen
     ice|listed|AY S
 
     cream|listed|K R IY M
-    """))
+    """)
 }
 
 test "a stretch may start or end with a sign" with scenarios {
   lines = ["-well-known, well-read", "", "read ’em at 2 A.M., Cafe\u{301}!"]
-  with_tool(() => expect_read(lines, """
+  expect_read(prose_list, lines, """
     well-known|listed|W EH L N OW N
     well|listed|W EH L
     read|listed|R IY D
@@ -325,11 +337,11 @@ test "a stretch may start or end with a sign" with scenarios {
     2|listed|T UW
     A.M.|GUESS|EY EH M|like a.m.
     Cafe\u{301}|GUESS|K AE F EY|like café
-    """))
+    """)
 }
 
 test "a known word keeps its sounds before an apostrophe and an s" with scenarios {
-  with_tool(() => expect_read(["it's the friend's, Friend’s READ'S tat's cats'"], """
+  expect_read(prose_list, ["it's the friend's, Friend’s READ'S tat's cats'"], """
     it's|listed|IH T S
     the|listed|DH AH
     the|listed|DH IY
@@ -339,28 +351,27 @@ test "a known word keeps its sounds before an apostrophe and an s" with scenario
     READ'S|GUESS|R EH D S|like read, then by the rules
     tat's|GUESS|T AE T S|by the rules
     cats|listed|K AE T S
-    """))
+    """)
 }
 
 test "an unlisted number is read digit by digit, if those are listed" with scenarios {
-  with_tool(() => expect_read(["20 204 4.02 47 2a"], """
+  expect_read(prose_list, ["20 204 4.02 47 2a"], """
     20|listed|T W EH N T IY
     204|GUESS|T UW Z IH R OW F AO R|digit by digit
     4|listed|F AO R
     02|GUESS|Z IH R OW T UW|digit by digit
     47|GUESS|F AO R|by the rules, skipping "7"
     2a|GUESS|T UW|by the rules
-    """))
+    """)
 }
 
 test "a stretch has at most eight pieces" with scenarios {
   answers = "t.t.t.t.|listed|T IY T IY T IY T IY" + "\na|listed|AH".repeat(5)
-  with_tool(() => expect_read(["t.t.t.t. a-a-a-a-a"], answers))
+  expect_read(prose_list, ["t.t.t.t. a-a-a-a-a"], answers)
 }
 
 test "an argument is one line, even with a line feed or a bad byte in it" with scenarios {
-  with_tool(() => {
-    _ = run_command("pack - -o d.ppp", input: prose_list)
+  with_list(prose_list, () => {
     line = system.decode_file_name(concat(["ice", [each(u8(0x0a), 0xff)], "cream"]))
     expect run_command("read d.ppp '{line}'") == printed("ice cream\tlisted\tAY S K R IY M\n\n")
   })
@@ -381,23 +392,18 @@ test "a byte-order mark is read the same in the first line as in any other" with
   })
 }
 
-const broken_list = "the DH AH\nsaid S EH D\nat AE T\ncat K AE T\nsat S AE T\ncats K AE T S\n"
-  + "cat's K AE T S\nis IH Z\nland L AE N D\nisland AY L AH N D\ncolonel K ER N AH L\n"
-  + "record R EH K ER D\nrecord(2) R IH K AO R D\nwell W EH L\nknown N OW N\n"
-  + "well-known W EH L N OW N\nresign R IH Z AY N\nre-sign R IY S AY N\n"
-  + "international IH N T ER N AE SH AH N AH L\npost P OW S T\npost office\tP OW S T AO F IH S\n"
-  + "pre- P R IY\n2 T UW\n4 F AO R\n"
-
-fn expect_mended(lines: [Str], answers: Str) {
-  with_tool(() => {
-    expect run_command("pack - -o d.ppp", input: broken_list)
-      == printed("packed 23 words from 389 bytes into 326\n")
-    expect_answers(lines, answers)
-  })
+const broken_list = SampleList {
+  text: "the DH AH\nsaid S EH D\nat AE T\ncat K AE T\nsat S AE T\ncats K AE T S\n"
+    + "cat's K AE T S\nis IH Z\nland L AE N D\nisland AY L AH N D\ncolonel K ER N AH L\n"
+    + "record R EH K ER D\nrecord(2) R IH K AO R D\nwell W EH L\nknown N OW N\n"
+    + "well-known W EH L N OW N\nresign R IH Z AY N\nre-sign R IY S AY N\n"
+    + "international IH N T ER N AE SH AH N AH L\npost P OW S T\npost office\tP OW S T AO F IH S\n"
+    + "pre- P R IY\n2 T UW\n4 F AO R\n",
+  summary: "packed 23 words from 389 bytes into 326",
 }
 
 test "a broken word is said whole, with the next line" with scenarios {
-  expect_mended(["the is-", "land, the rec- \r", "  ord"], """
+  expect_read(broken_list, ["the is-", "land, the rec- \r", "  ord"], """
     the|listed|DH AH
 
     island|listed|AY L AH N D
@@ -409,7 +415,7 @@ test "a broken word is said whole, with the next line" with scenarios {
 }
 
 test "any of the three hyphens breaks a word" with scenarios {
-  expect_mended(["said Colo\u{2010}", "nel, “is\u{ad}", "land’s”"], """
+  expect_read(broken_list, ["said Colo\u{2010}", "nel, “is\u{ad}", "land’s”"], """
     said|listed|S EH D
 
     Colonel|GUESS|K ER N AH L|like colonel
@@ -419,7 +425,7 @@ test "any of the three hyphens breaks a word" with scenarios {
 }
 
 test "a hyphen is kept if the words are only known with it" with scenarios {
-  expect_mended(["well-", "known re-", "sign Well-", "Known"], """
+  expect_read(broken_list, ["well-", "known re-", "sign Well-", "Known"], """
 
     well-known|listed|W EH L N OW N
 
@@ -430,7 +436,7 @@ test "a hyphen is kept if the words are only known with it" with scenarios {
 }
 
 test "a joined line is read as usual, and may be broken in turn" with scenarios {
-  expect_mended(["in-", "ter-", "national po-", "st office ta-", "t"], """
+  expect_read(broken_list, ["in-", "ter-", "national po-", "st office ta-", "t"], """
 
 
     international|listed|IH N T ER N AE SH AH N AH L
@@ -442,7 +448,7 @@ test "a joined line is read as usual, and may be broken in turn" with scenarios 
 }
 
 test "a dash, or a hyphen after a blank or a digit, breaks no word" with scenarios {
-  expect_mended(["is -", "land is--", "land is—", "land 2-", "4"], """
+  expect_read(broken_list, ["is -", "land is--", "land is—", "land 2-", "4"], """
     is|listed|IH Z
 
     land|listed|L AE N D
@@ -459,7 +465,7 @@ test "a dash, or a hyphen after a blank or a digit, breaks no word" with scenari
 }
 
 test "held pieces are read by themselves if the next line can't take them" with scenarios {
-  expect_mended(["the is-", "", "land pre-", "(land) cat-", "2"], """
+  expect_read(broken_list, ["the is-", "", "land pre-", "(land) cat-", "2"], """
     the|listed|DH AH
 
     is|listed|IH Z
@@ -474,8 +480,8 @@ test "held pieces are read by themselves if the next line can't take them" with 
     """)
 }
 
-test "or as one more line, if there's no next one" with scenarios {
-  expect_mended(["the cat sat-"], """
+test "held pieces are read as one more line if there's no next one" with scenarios {
+  expect_read(broken_list, ["the cat sat-"], """
     the|listed|DH AH
     cat|listed|K AE T
 
@@ -489,26 +495,23 @@ test "only read joins a broken word" with scenarios {
   })
 }
 
-// Four lists, each of which starts with a byte-order mark.
-const joined_list = "\u{feff}read R IY D\nat AE T\ncat K AE T\nsat S AE T\ncat's K AE T S\n"
-  + "colonel K ER N AH L\nfriend F R EH N D\none W AH N\nto T UW\nis IH Z\nland L AE N D\n"
-  + "island AY L AH N D\nwell W EH L\nknown N OW N\nwell-known W EH L N OW N\n"
-  + "mother-in-law M AH DH ER IH N L AO\nre-sign R IY S AY N\n"
-  + "resignation R EH Z IH G N EY SH AH N\n\u{feff}read R EH D\n\u{feff};;; names\n"
-  + "Puerto Rico\tP W EH R T OW R IY K OW\nNew York\tN UW Y AO R K\nO'Brien OW B R AY AH N\n"
-  + "İstanbul IH S T AA N B UW L\nMacKay M AH K AY\nMackay M AE K IY\nmEq M EH K\nMeQ M IY K\n"
-  + "\u{feff}\r\n\u{95b}रा z a r aa\n"
-
-fn expect_joined(lines: [Str], answers: Str) {
-  with_tool(() => {
-    expect run_command("pack - -o d.ppp", input: joined_list)
-      == printed("packed 27 words from 519 bytes into 514\n")
-    expect_answers(lines, answers)
-  })
+// Its words are known with hyphens, without them, or in other capitals. It's joined from four
+// lists, each of which starts with a byte-order mark.
+const hyphen_list = SampleList {
+  text: "\u{feff}read R IY D\nat AE T\ncat K AE T\nsat S AE T\ncat's K AE T S\n"
+    + "colonel K ER N AH L\nfriend F R EH N D\none W AH N\nto T UW\nis IH Z\nland L AE N D\n"
+    + "island AY L AH N D\nwell W EH L\nknown N OW N\nwell-known W EH L N OW N\n"
+    + "mother-in-law M AH DH ER IH N L AO\nre-sign R IY S AY N\n"
+    + "resignation R EH Z IH G N EY SH AH N\n\u{feff}read R EH D\n\u{feff};;; names\n"
+    + "Puerto Rico\tP W EH R T OW R IY K OW\nNew York\tN UW Y AO R K\nO'Brien OW B R AY AH N\n"
+    + "İstanbul IH S T AA N B UW L\nMacKay M AH K AY\nMackay M AE K IY\nmEq M EH K\nMeQ M IY K\n"
+    + "\u{feff}\r\n\u{95b}रा z a r aa\n",
+  summary: "packed 27 words from 519 bytes into 514",
 }
 
 test "a line break doesn't join a known word to its neighbor" with scenarios {
-  expect_joined(
+  expect_read(
+    hyphen_list,
     ["colonel-", "friend mother-", "in-law one-", "tat tat-", "one well\u{2010}", "known"],
     """
 
@@ -530,25 +533,29 @@ test "a line break doesn't join a known word to its neighbor" with scenarios {
 }
 
 test "a word's parts are all held until it ends" with scenarios {
-  expect_joined(["Re-", "sign-", "ation is-", "land-", "cat we-", "ll-", "known re-", "sign-"], """
+  expect_read(
+    hyphen_list,
+    ["Re-", "sign-", "ation is-", "land-", "cat we-", "ll-", "known re-", "sign-"],
+    """
 
 
-    Resignation|GUESS|R EH Z IH G N EY SH AH N|like resignation
+      Resignation|GUESS|R EH Z IH G N EY SH AH N|like resignation
 
 
-    island|listed|AY L AH N D
-    cat|listed|K AE T
+      island|listed|AY L AH N D
+      cat|listed|K AE T
 
 
-    well-known|listed|W EH L N OW N
+      well-known|listed|W EH L N OW N
 
 
-    re-sign|listed|R IY S AY N
-    """)
+      re-sign|listed|R IY S AY N
+      """,
+  )
 }
 
 test "parts are joined for an 's or a stretch, or if neither is known" with scenarios {
-  expect_joined(["is-", "land's Puer-", "to Rico ta-", "t tat-", "friend's"], """
+  expect_read(hyphen_list, ["is-", "land's Puer-", "to Rico ta-", "t tat-", "friend's"], """
 
     island's|GUESS|AY L AH N D S|like island, then by the rules
 
@@ -562,7 +569,7 @@ test "parts are joined for an 's or a stretch, or if neither is known" with scen
 }
 
 test "a stretch or a broken word borrows as any other does" with scenarios {
-  expect_joined(["O’BRIEN IS AT NEW YORK, İSTAN-", "BUL (\u{91c}\u{93c}रा)"], """
+  expect_read(hyphen_list, ["O’BRIEN IS AT NEW YORK, İSTAN-", "BUL (\u{91c}\u{93c}रा)"], """
     O’BRIEN|GUESS|OW B R AY AH N|like O'Brien
     IS|GUESS|IH Z|like is
     AT|GUESS|AE T|like at
