@@ -579,3 +579,103 @@ test "a stretch or a broken word borrows as any other does" with scenarios {
     \u{91c}\u{93c}रा|GUESS|z a r aa|like \u{95b}रा
     """)
 }
+
+// It has spellings that `unpack` has to protect, and words that `read` can't always say whole.
+const awkward_list = SampleList {
+  text: "at AE T\ncat K AE T\nsat S AE T\nmat M AE T\nas AE Z\nsass S AE S\ncart K AA R T\n"
+    + "ton T AH N\nnot N AA T\non AA N\non(2) AO N\nis IH Z\nland L AE N D\nisland AY L AH N D\n"
+    + "in IH N\nlaw L AO\nmother M AH DH ER\nmother-in-law M AH DH ER IH N L AO\nnew N UW\n"
+    + "york Y AO R K\nNew York\tN UW Y AO R K\n1 W AH N\n2 T UW\n5 F AY V\nt(2)(1) T IY T UW\n"
+    + "\u{feff}\u{feff}at AH T\n",
+  summary: "packed 25 words from 330 bytes into 320",
+}
+
+test "a refused pack changes no file, and unpack sorts and protects the spellings" with scenarios {
+  unpacked = "1\tW AH N\n2\tT UW\n5\tF AY V\nNew York\tN UW Y AO R K\nas\tAE Z\nat\tAE T\n"
+    + "cart\tK AA R T\ncat\tK AE T\nin\tIH N\nis\tIH Z\nisland\tAY L AH N D\nland\tL AE N D\n"
+    + "law\tL AO\nmat\tM AE T\nmother\tM AH DH ER\nmother-in-law\tM AH DH ER IH N L AO\nnew\tN UW\n"
+    + "not\tN AA T\non\tAA N\non\tAO N\nsass\tS AE S\nsat\tS AE T\nt(2)(1)\tT IY T UW\nton\tT AH N\n"
+    + "york\tY AO R K\n\u{feff}\u{feff}at\tAH T\n"
+  with_list(awkward_list, () => {
+    expect run_command("pack - -o list.txt", input: "at AE T\n")
+      == refused(2, "the output file exists, and isn't a packed dictionary")
+    expect read_file("list.txt") == awkward_list.text
+    expect run_command("pack - -o d.ppp", input: ";;; no words\n\n")
+      == refused(2, "the word list is empty")
+    expect run_command("unpack d.ppp") == printed(unpacked)
+  })
+}
+
+test "listed, borrowed and guessed words each get a heading and a table" with scenarios {
+  expected = """
+    on (listed, 1 exception): AA N
+      o  AA  <- the rules say AO
+      n  N
+    on (listed, 0 exceptions): AO N
+      o  AO
+      n  N
+    As (GUESS like as, 1 exception): AE Z
+      a  AE
+      s  Z   <- the rules say S
+    tam (GUESS by the rules, 0 exceptions): T AE M
+      t  T
+      a  AE
+      m  M
+    """
+
+  with_list(awkward_list, () => {
+    expect run_command("explain d.ppp on As tam") == printed("{expected}\n")
+  })
+}
+
+test "a line that's looked up loses its blanks, but keeps its signs" with scenarios {
+  expected = """
+    on|listed|AA N
+    on|listed|AO N
+    Cat|GUESS|K AE T|like cat
+    cat,|GUESS|K AE T|by the rules, skipping ","
+    語|GUESS||by the rules, skipping "語"
+    t(2)|listed|T IY T UW
+    """
+
+  with_list(awkward_list, () => {
+    expect run_command("lookup d.ppp", input: "\u{feff}  on \r\n\nCat\ncat,\n語\nt(2)")
+      == printed(expected.replace("|", "\t") + "\n")
+  })
+}
+
+test "only a line's last word is held, and the first word to claim a part gets it" with scenarios {
+  expect_read(awkward_list, ["mother-in-", "law New Yo-", "rk car-", "t-", "on"], """
+    mother|listed|M AH DH ER
+
+    in|listed|IH N
+    law|listed|L AO
+    New|GUESS|N UW|like new
+
+    York|GUESS|Y AO R K|like york
+
+
+    cart|listed|K AA R T
+    on|listed|AA N
+    on|listed|AO N
+    """)
+}
+
+test "a number's unlisted signs are silent" with scenarios {
+  expect_read(awkward_list, ["-5 1.5 2½"], """
+    5|listed|F AY V
+    1|listed|W AH N
+    5|listed|F AY V
+    2|listed|T UW
+    """)
+}
+
+test "a non-breaking hyphen or a lone carriage return joins no word" with scenarios {
+  expect_read(awkward_list, ["is\u{2011}", "land is-\rland"], """
+    is|listed|IH Z
+
+    land|listed|L AE N D
+    is|listed|IH Z
+    land|listed|L AE N D
+    """)
+}
