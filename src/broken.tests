@@ -1,13 +1,10 @@
 import sim
 import ./helpers
-import ./report { Report }
 import ./word_list
 
 // Returns the answers to some lines, with bars for tabs.
 fn said(opened: Dictionary, lines: [Text]) -> Text {
-  var answers = Report(:prose)
-  for line in lines { answers.add(opened, line) }
-  answers.text.utf8_lossy().replace("\t", "|")
+  helpers.answers(:prose, opened, lines).replace("\t", "|")
 }
 
 fn said_with(list: Str, lines: [Text]) -> Text {

@@ -1,7 +1,9 @@
 import ./alphabet { Alphabet }
 import ./corpus { Corpus, Span }
+import ./dictionary { Dictionary }
 import ./packer
 import ./phonics { Word }
+import ./report { Report, Style }
 import ./tree { Context, Leaf, Node }
 import ./word_list { Entry, WordList }
 
@@ -53,6 +55,13 @@ pub fn parsed(text: [u8]) -> List<Entry> { entries_in(word_list.parse(text)) }
 
 // Returns the dictionary's file, which has to outlive what's opened from it.
 pub fn packed(list: [u8]) -> List<u8> { packer.pack(word_list.parse(list)) }
+
+// Returns what's printed for some words, or for some lines of prose.
+pub fn answers(style: Style, opened: Dictionary, texts: [Text]) -> Text {
+  var printed = Report(style)
+  for text in texts { printed.add(opened, text) }
+  printed.text.utf8() else panic("an answer shows bad bytes as U+FFFD")
+}
 
 pub fn alphabet_of(spellings: [Str]) -> Alphabet {
   alphabet.learn(word_list.parse(spellings.map(spelling => "{spelling}\tS\n").join("")))

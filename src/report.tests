@@ -5,9 +5,7 @@ import ./plain_report
 // Returns a word's lines, having checked that they're the plain version's.
 fn lines_in(style: Style, opened: Dictionary, spelling: Str) -> List<Text> {
   expected = plain_report.lines_in(style, opened, spelling)
-  var answers = Report(style)
-  answers.add(opened, spelling)
-  expect answers.text.utf8_lossy() == expected.map(line => "{line}\n").join("")
+  expect helpers.answers(style, opened, [spelling]) == expected.map(line => "{line}\n").join("")
   expected
 }
 
@@ -147,9 +145,8 @@ test "no way of typing a listed word leaves it to the rules" (size: u8, style: S
     }
 
     for at, word in words {
-      var answers = Report(style)
-      answers.add(opened, any_typing(word))
-      first_line = answers.text.cut('\n').0.utf8_lossy()
+      answers = helpers.answers(style, opened, [any_typing(word)])
+      first_line = answers.cut('\n').0
       expect first_line.words().has(try list[at].words().last())
       expect not first_line.contains("by the rules")
     }

@@ -149,12 +149,8 @@ test "so is a word of many parts" (size: u8) {
 }
 
 // Returns the text for each word, or none if it's refused.
-fn each_answer(opened: Dictionary, style: Style, words: [Text]) -> List<List<u8>?> {
-  words.map(word => {
-    var answers = Report(style)
-    answers.add(opened, word) catch _ { return none }
-    some(copy answers.text)
-  })
+fn each_answer(opened: Dictionary, style: Style, words: [Text]) -> List<Text?> {
+  words.map(word => some(helpers.answers(style, opened, [word])) catch _ { none })
 }
 
 // Building the shortcuts and the index, and printing an answer, aren't proved not to panic.

@@ -2,7 +2,6 @@ import sim
 import unicode
 import ./helpers
 import ./plain_report
-import ./report { Report }
 
 // Returns what's said for a line, having checked that the plain version says the same.
 fn said(list: [u8], line: Str) -> List<Text> {
@@ -15,9 +14,7 @@ fn said(list: [u8], line: Str) -> List<Text> {
       opened.add_fingerprints()
     }
 
-    var answers = Report(:prose)
-    answers.add(opened, line)
-    expect answers.text.utf8_lossy() == expected.map(text => "{text}\n").join("")
+    expect helpers.answers(:prose, opened, [line]) == expected.map(text => "{text}\n").join("")
   }
 
   expected.filter(text => not text.is_empty())
