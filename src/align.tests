@@ -68,6 +68,6 @@ test "English is aligned as the plain version aligns it" {
   expect_plain_alignment(helpers.parsed(concat([helpers.english, "box B a-long-vowel K S\n"])))
 }
 
-test "so is anything else" (lines: List<helpers.Line>) {
+test "any list is aligned as the plain version aligns it" (lines: List<helpers.Line>) {
   expect_plain_alignment(helpers.entries_of(lines))
 }

@@ -43,7 +43,7 @@ test "the first spelling that's alike is found, however the blocks fall" (size: 
   )
 }
 
-test "so is one that's too long for the index's records" {
+test "a spelling that's too long for the index's records is found in other capitals" {
   expect_first_is_found(["Ab".repeat(200)], ["aB".repeat(200), "aB".repeat(201), ""])
 }
 

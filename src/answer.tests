@@ -24,7 +24,7 @@ test "every character has one fingerprint, in each form and case that a guess tr
 // These change with their neighbors, or change places with them.
 const unsteady = "aAΣςİıßẞŉǅᾳᾼ한\u{1112}\u{1161}\u{11ab}\u{301}\u{307}\u{323}\u{345}=\u{338}'’ "
 
-test "so has any text, and it's the sum of its characters'" (picks: List<u8>, other: Text) {
+test "any text has one fingerprint, the sum of its characters'" (picks: List<u8>, other: Text) {
   chars = unsteady.char_list()
   text = picks.map(pick => "{chars[pick % chars.size]}").join("") + other
   expect_one_fingerprint(text)

@@ -16,6 +16,8 @@ fn said_with(list: Str, lines: [Text]) -> Text {
   answers
 }
 
+// Known words
+
 test "a listed word is said whole wherever it's cut, even if it's listed with that hyphen too" {
   hyphen = each("-", "\u{2010}", "\u{ad}")
   entries = helpers.parsed(concat([helpers.english, "ΟΔΟΣ O DH O S\n日本語 N I H O N G O\n"]))
@@ -37,7 +39,7 @@ test "a listed word is said whole wherever it's cut, even if it's listed with th
   }
 }
 
-test "so is one that's cut many times, even if its start is only listed with a hyphen" {
+test "a word that's cut many times is said whole, even if its start is listed with a hyphen" {
   word = "abcde"
   rivals = ["a-b", "a-bc", "ab-c", "a-bcd", "ab-cd", "abc-d"].map(rival => "{rival} X\n")
   cuts = each(0..16)
@@ -79,15 +81,6 @@ test "no parts that spell a known word are all left to the rules" (size: u8) {
   }
 }
 
-test "but a hyphen is kept if the second word isn't cut again" {
-  expect said_with("a-b X\nabc Y\nc C", ["a-", each("b", "b -", "b c-")])
-    .starts_with("\na-b|listed|X\n")
-}
-
-test "no stretch spans held pieces and a line that didn't take them" {
-  expect said_with("a A\n2 T\na-2 X\na- 2\tY", ["a-", "2"]) == "\na|listed|A\n2|listed|T\n\n"
-}
-
 test "a known word is joined, even if its first part would end a known stretch" {
   expect said_with("a A\nb B\na-b X\nbc Y", ["a-", "b-", "c"]) == "\n\na|listed|A\nbc|listed|Y\n\n"
 }
@@ -96,16 +89,38 @@ test "of two known words that share a part, the first is joined" {
   expect said_with("ab X\nbc Y\nc C", ["a-", "b-", "c"]) == "\n\nab|listed|X\nc|listed|C\n\n"
 }
 
+// Known stretches
+
+test "a listed hyphen is kept if the word ends there, though a longer one starts the same" {
+  expect said_with("a-b X\nabc Y\nc C", ["a-", each("b", "b -", "b c-")])
+    .starts_with("\na-b|listed|X\n")
+}
+
+test "the hyphen is looked up as it was scanned" {
+  expect said_with("a A\nb B\na-b X", [each("a\u{2010}", "a\u{ad}"), "b"])
+    == "\na|listed|A\nb|listed|B\n\n"
+}
+
+test "parts are joined for a stretch whose other words are cut, or that ends with the last hyphen" {
+  expect said_with("a A\nab-cd X\ncd Y", ["a-", "b-", "c-", "d"]) == "\n\n\nab-cd|listed|X\n\n"
+  expect said_with("a A\nab-c-d-e- X", ["a-", "b-", "c-", "d-", "e-", ""])
+    == "\n\n\n\n\nab-c-d-e-|listed|X\n\n"
+}
+
 test "parts aren't joined for a stretch that loses its end to another word" {
   lines: List<Text> = each(["a-", "b-", "c-", "d"], ["a-", "b-c-", "d"])
   expect said_with("a A\nb B\nab-c X\ncd Y", lines).words().list()
     == ["a|listed|A", "b|listed|B", "cd|listed|Y"]
 }
 
-test "they are for one whose other words are cut too, or that ends with the last hyphen" {
-  expect said_with("a A\nab-cd X\ncd Y", ["a-", "b-", "c-", "d"]) == "\n\n\nab-cd|listed|X\n\n"
-  expect said_with("a A\nab-c-d-e- X", ["a-", "b-", "c-", "d-", "e-", ""])
-    == "\n\n\n\n\nab-c-d-e-|listed|X\n\n"
+test "no stretch spans held pieces and a line that didn't take them" {
+  expect said_with("a A\n2 T\na-2 X\na- 2\tY", ["a-", "2"]) == "\na|listed|A\n2|listed|T\n\n"
+}
+
+// Unknown words
+
+test "an unknown word isn't joined to the end of a known stretch" {
+  expect said_with("a-b X", ["a-", "b-", "c-", "d"]).starts_with("\n\n\na-b|listed|X\ncd|GUESS|")
 }
 
 test "unknown words stay apart if joining them would leave a known one to the rules" {
@@ -115,14 +130,7 @@ test "unknown words stay apart if joining them would leave a known one to the ru
   expect answers.contains("\nd-ef|listed|Y\n")
 }
 
-test "an unknown word isn't joined to the end of a known stretch" {
-  expect said_with("a-b X", ["a-", "b-", "c-", "d"]).starts_with("\n\n\na-b|listed|X\ncd|GUESS|")
-}
-
-test "the hyphen is looked up as it was scanned" {
-  expect said_with("a A\nb B\na-b X", [each("a\u{2010}", "a\u{ad}"), "b"])
-    == "\na|listed|A\nb|listed|B\n\n"
-}
+// Telling where a line may be broken
 
 test "a hyphen is found behind any blanks" {
   blanks: List<u8> = each([], [0x80], [0xe2, 0x80], concat(["\u{a0}\r\n"]))

@@ -135,7 +135,7 @@ test "the tree is the one that growing in full would give" (
   expect learn_from(samples, feature_widths) == plain_grow.learn(samples, feature_widths)
 }
 
-test "so is one with too many samples for the tables of entropies" {
+test "a tree with too many samples for the tables of entropies is the one grown in full" {
   samples = noisy_samples(3, 50_000, 5)
   expect learn_from(samples, widths) == plain_grow.learn(samples, widths)
 }

@@ -49,7 +49,7 @@ test "every short line is cut as the plain version cuts it" {
   }
 }
 
-test "so is any other" (text: Text) { expect_plain_pieces(text) }
+test "any line is cut as the plain version cuts it" (text: Text) { expect_plain_pieces(text) }
 
 test "a line that's split has the pieces of its two parts" {
   texts = ["“", "Cafe\u{301}", " ’", "ΟΔΟΣ", "-", " \t4", "\u{ad}"]

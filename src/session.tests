@@ -131,7 +131,7 @@ test "broken lines are read as the plain version reads them, however many arrive
   }
 }
 
-test "so is a word of many parts" (size: u8) {
+test "a word of many parts is read as the plain version reads it" (size: u8) {
   parts: List<Text> = ["a", "a", "b", "b", "B", "ß", "ss", "a's"]
   list = List.filled_by(1 + size % 20, _ => {
     rest =

@@ -162,7 +162,7 @@ test "what's unpacked reads back as the same entries" (line_count: u8) {
   expect parsed(format(entries)) == entries
 }
 
-test "so does each word that starts with a byte-order mark" {
+test "a word that starts with a byte-order mark is unpacked as it was listed" {
   text = "\u{feff}\u{feff}a\tAH\n\u{feff}\u{feff}a\tEY\n\u{feff}\u{feff}\u{feff}b\tB\n"
   entries = parsed(text)
   expect entries.map(entry => entry.spelling) == ["\u{feff}a", "\u{feff}\u{feff}b"]
