@@ -6,7 +6,7 @@ import ./prune { Draft, Split }
 import ./splitter { Group, Splitter }
 import ./tree { Context, FeatureWidths, Layout, Tree, max_questions }
 
-// The contexts are sorted by outcome, and `tallies` has the length of each outcome's run.
+// The contexts are sorted by outcome, and `tallies` has how many there are of each.
 pub fn learn(
   take contexts: List<Context>,
   tallies: [Tally],

@@ -19,17 +19,19 @@ pub inline fn Samples.add(edit self, tree: Size, context: Context, outcome: Outc
 }
 
 // Samples that are sorted by their keys.
-data Batch { contexts: List<Context>, runs: List<Run> }
-data Run { key: u64, start: Size, end: Size }
+data Batch { contexts: List<Context>, buckets: List<Bucket> }
+
+// Where a batch has the samples of one kind.
+data Bucket { key: u64, start: Size, end: Size }
 
 fn Samples.sorted(self) -> Batch {
-  var runs = @kinds.keys.map(key => Run { key, start: 0, end: 0 })
-  var places = List.filled(runs.size, 0), total = 0
+  var buckets = @kinds.keys.map(key => Bucket { key, start: 0, end: 0 })
+  var places = List.filled(buckets.size, 0), total = 0
   for kind in @kind_of { places[kind] += 1 }
-  for kind, edit run in runs {
-    run.start = total
+  for kind, edit bucket in buckets {
+    bucket.start = total
     total += replace(edit places[kind], total)
-    run.end = total
+    bucket.end = total
   }
 
   var contexts = List.filled(total, u64(0))
@@ -38,8 +40,8 @@ fn Samples.sorted(self) -> Batch {
     places[kind] += 1
   }
 
-  runs.sort_by_int(run => Int(run.key))
-  Batch { contexts, runs }
+  buckets.sort_by_int(bucket => Int(bucket.key))
+  Batch { contexts, buckets }
 }
 
 // `collect` adds the samples of one block of words.
@@ -65,21 +67,23 @@ pub fn learn_forest(
 }
 
 fn learn_tree(batches: [Batch], tree: Size, feature_widths: FeatureWidths) -> Tree {
-  var pieces = List<(Outcome, [Context])>()
+  var slices = List<(Outcome, [Context])>()
   for batch in batches {
-    for run in batch.runs[batch.runs.partition_point(run => run.key < key_of(tree, 0))..] {
-      if run.key >= key_of(tree + 1, 0) { break }
-      pieces.push((u32(run.key - key_of(tree, 0)), batch.contexts[run.start..run.end]))
+    for bucket in batch.buckets[
+      batch.buckets.partition_point(bucket => bucket.key < key_of(tree, 0))..
+    ] {
+      if bucket.key >= key_of(tree + 1, 0) { break }
+      slices.push((u32(bucket.key - key_of(tree, 0)), batch.contexts[bucket.start..bucket.end]))
     }
   }
 
-  pieces.sort_by_int(piece => piece.0)
+  slices.sort_by_int(slice => slice.0)
   var contexts = List<Context>()
-  contexts.reserve_exact(pieces.sum(piece => piece.1.size))
-  for piece in pieces { contexts.extend(piece.1) }
+  contexts.reserve_exact(slices.sum(slice => slice.1.size))
+  for slice in slices { contexts.extend(slice.1) }
 
-  tallies = pieces
-    .chunks_by(piece => piece.0)
-    .map(same => Tally { outcome: same[0].0, count: same.sum(piece => piece.1.size) })
+  tallies = slices
+    .chunks_by(slice => slice.0)
+    .map(same => Tally { outcome: same[0].0, count: same.sum(slice => slice.1.size) })
   grow.learn(contexts, tallies, feature_widths)
 }

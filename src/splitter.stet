@@ -28,17 +28,17 @@ fn question_in(slot: Slot) -> Question {
 
 // A group's samples that have one outcome. In a large group, they're the contexts from `start` on,
 // and `row` is where their counts of yeses are. In a small one, they're the bits of `members`.
-data Run { outcome: Outcome, count: Size, start: Size = 0, row: Size? = none, members: u64 = 0 }
+data Cohort { outcome: Outcome, count: Size, start: Size = 0, row: Size? = none, members: u64 = 0 }
 
 // A part of one of the splitter's stacks.
 data Span { start: Size, end: Size }
 
 // `questions` has all those that might divide the group. It's a span of `small_questions` if the
-// group's runs are bits, and otherwise of `large_questions`.
+// group's cohorts are bits, and otherwise of `large_questions`.
 pub type Group {
   pub readonly size: Size,
   pub readonly costs: Costs,
-  runs: Span,
+  cohorts: Span,
   questions: Span,
   has_bits: Bool,
 }
@@ -56,15 +56,15 @@ pub type Splitter {
   contexts: List<Context>,
 
   // Each split adds to these.
-  runs: List<Run> = [],
+  cohorts: List<Cohort> = [],
   rows: Stack<u32> = Stack {},
   large_questions: Stack<Slot> = Stack {},
   small_questions: Stack<SmallQuestion> = Stack {},
 
-  // These are scratch space. `in_run` is all zeros between uses.
+  // These are scratch space. `in_cohort` is all zeros between uses.
   spare_contexts: List<Context> = [],
-  spare_runs: List<Run> = [],
-  in_run: [u32; slot_count] = [0; slot_count],
+  spare_cohorts: List<Cohort> = [],
+  in_cohort: [u32; slot_count] = [0; slot_count],
   yeses: [u64; slot_count] = [0; slot_count],
   noise: [F64; slot_count] = [0.0; slot_count],
   gains: [F64; slot_count] = [0.0; slot_count],
@@ -81,11 +81,11 @@ pub fn Splitter.new(take contexts: List<Context>, layout: Layout) -> Splitter {
   Splitter { layout, pricer: Pricer(layout), question_sizes, row_size, contexts }
 }
 
-// Returns the group of all the samples, given the length of each outcome's run.
+// Returns the group of all the samples, given how many have each outcome.
 pub fn Splitter.start(edit self, tallies: [Tally]) -> Group {
   var start = 0
   for Tally { outcome, count } in tallies {
-    @runs.push(Run { outcome, count, start, row: @new_row(start, count) })
+    @cohorts.push(Cohort { outcome, count, start, row: @new_row(start, count) })
     start += count
   }
 
@@ -97,28 +97,31 @@ pub fn Splitter.start(edit self, tallies: [Tally]) -> Group {
   @group_from(0, Span { start: 0, end: @large_questions.size }, false)
 }
 
-// Makes a group of the last runs on the stack.
+// Makes a group of the last cohorts on the stack.
 inline fn Splitter.group_from(edit self, start: Size, questions: Span, has_bits: Bool) -> Group {
-  runs = @runs[start..]
+  cohorts = @cohorts[start..]
   Group {
-    size: runs.sum(run => run.count),
-    costs: @pricer.costs(runs, run => run.count),
-    runs: Span { start, end: @runs.size },
+    size: cohorts.sum(cohort => cohort.count),
+    costs: @pricer.costs(cohorts, cohort => cohort.count),
+    cohorts: Span { start, end: @cohorts.size },
     questions,
     has_bits,
   }
 }
 
 pub fn Splitter.fit_leaf(self, group: Group) -> Fit {
-  runs = @runs[group.runs.start..group.runs.end]
-  estimate.fit_leaf(runs.map(run => Tally { outcome: run.outcome, count: run.count }), @layout)
+  cohorts = @cohorts[group.cohorts.start..group.cohorts.end]
+  estimate.fit_leaf(
+    cohorts.map(cohort => Tally { outcome: cohort.outcome, count: cohort.count }),
+    @layout,
+  )
 }
 
-pub type Mark { runs: Size, rows: Size, large_questions: Size, small_questions: Size }
+pub type Mark { cohorts: Size, rows: Size, large_questions: Size, small_questions: Size }
 
 pub fn Splitter.mark(self) -> Mark {
   Mark {
-    runs: @runs.size,
+    cohorts: @cohorts.size,
     rows: @rows.size,
     large_questions: @large_questions.size,
     small_questions: @small_questions.size,
@@ -127,7 +130,7 @@ pub fn Splitter.mark(self) -> Mark {
 
 // Forgets the groups that were made since the mark.
 pub fn Splitter.release(edit self, mark: Mark) {
-  @runs.truncate(mark.runs)
+  @cohorts.truncate(mark.cohorts)
   @rows.size = mark.rows
   @large_questions.size = mark.large_questions
   @small_questions.size = mark.small_questions
@@ -140,24 +143,24 @@ pub simd fn Splitter.split(edit self, group: Group) -> (Question, Group, Group)?
   @split_small(group, if group.has_bits { group.questions } else { @turn_into_bits(group) })
 }
 
-// Has `divide` make a yes run and a no run of each of the group's.
+// Has `divide` make a yes cohort and a no cohort of each of the group's.
 inline fn Splitter.sides(
   edit self,
   group: Group,
   questions: Span,
-  divide: fn(edit Splitter, Run) -> (Run, Run),
+  divide: fn(edit Splitter, Cohort) -> (Cohort, Cohort),
 ) -> (Group, Group) {
-  yes_start = @runs.size
-  @spare_runs.clear()
-  for at in group.runs.start..group.runs.end {
-    (yes, no) = divide(edit self, @runs[at])
-    if yes.count > 0 { @runs.push(yes) }
-    if no.count > 0 { @spare_runs.push(no) }
+  yes_start = @cohorts.size
+  @spare_cohorts.clear()
+  for at in group.cohorts.start..group.cohorts.end {
+    (yes, no) = divide(edit self, @cohorts[at])
+    if yes.count > 0 { @cohorts.push(yes) }
+    if no.count > 0 { @spare_cohorts.push(no) }
   }
 
   yes_group = @group_from(yes_start, questions, group.size <= max_few)
-  @runs.extend(@spare_runs)
-  (yes_group, @group_from(yes_group.runs.end, questions, group.size <= max_few))
+  @cohorts.extend(@spare_cohorts)
+  (yes_group, @group_from(yes_group.cohorts.end, questions, group.size <= max_few))
 }
 
 // Large groups
@@ -186,7 +189,7 @@ fn Splitter.split_large(edit self, group: Group) -> (Question, Group, Group)? {
   tied = @large_questions.items[start..end].filter(slot => @gains[slot] == best_gain)
   question = @first_to_hold(group, tied)
   (yes, no) =
-    @sides(group, Span { start, end }, (edit samples, run) => samples.divide(run, question))
+    @sides(group, Span { start, end }, (edit samples, cohort) => samples.divide(cohort, question))
   (question, yes, no)
 }
 
@@ -195,21 +198,21 @@ fn Splitter.count_yeses(edit self, group: Group) {
   slots = @large_questions.items[group.questions.start..group.questions.end]
   @yeses[..@row_size].fill(0)
   @noise[..@row_size].fill(0.0)
-  for run in @runs[group.runs.start..group.runs.end] {
-    answers = Answers(run.count)
-    contexts = @contexts[run.start..run.start + run.count]
-    if run.row is some(row) {
+  for cohort in @cohorts[group.cohorts.start..group.cohorts.end] {
+    answers = Answers(cohort.count)
+    contexts = @contexts[cohort.start..cohort.start + cohort.count]
+    if cohort.row is some(row) {
       counts = @rows.items[row..row + slot_count]
       for slot in slots {
         @yeses[slot] += counts[slot]
         @noise[slot] += answers.entropy(counts[slot])
       }
-    } else if run.count == 1 {
+    } else if cohort.count == 1 {
       each_slot(contexts, slot => { @yeses[slot] += 1 })
     } else {
-      each_slot(contexts, slot => { @in_run[slot] += 1 })
+      each_slot(contexts, slot => { @in_cohort[slot] += 1 })
       each_slot(contexts, slot => {
-        count = replace(edit @in_run[slot], 0)
+        count = replace(edit @in_cohort[slot], 0)
         @yeses[slot] += count
         @noise[slot] += answers.entropy(count)
       })
@@ -221,8 +224,8 @@ fn Splitter.first_to_hold(self, group: Group, tied: [Slot]) -> Question {
   if tied is [only] { return question_in(only) }
 
   questions = tied.map(question_in).sorted_by(question => question.feature)
-  for run in @runs[group.runs.start..group.runs.end] {
-    for context in @contexts[run.start..run.start + run.count] {
+  for cohort in @cohorts[group.cohorts.start..group.cohorts.end] {
+    for context in @contexts[cohort.start..cohort.start + cohort.count] {
       if questions.first_where(question => question.holds(context)) is some(first) { return first }
     }
   }
@@ -244,26 +247,26 @@ fn Splitter.new_row(edit self, start: Size, count: Size) -> Size? {
   row
 }
 
-// Returns the parts of a run that answer yes and no. The larger takes over the run's row.
-fn Splitter.divide(edit self, run: Run, question: Question) -> (Run, Run) {
-  end = run.start + run.count
-  yes_count = if run.row is some(row) {
+// Returns the parts of a cohort that answer yes and no. The larger takes over the cohort's row.
+fn Splitter.divide(edit self, cohort: Cohort, question: Question) -> (Cohort, Cohort) {
+  end = cohort.start + cohort.count
+  yes_count = if cohort.row is some(row) {
     Int(@rows.items[row + Int(question.value) * max_features + question.feature])
   } else {
-    @contexts[run.start..end].count(context => question.holds(context))
+    @contexts[cohort.start..end].count(context => question.holds(context))
   }
 
-  is_yes_smaller = 2 * yes_count < run.count
-  count = min(yes_count, run.count - yes_count)
-  var smaller = Run { outcome: run.outcome, count, start: end - count }
+  is_yes_smaller = 2 * yes_count < cohort.count
+  count = min(yes_count, cohort.count - yes_count)
+  var smaller = Cohort { outcome: cohort.outcome, count, start: end - count }
   if count > 0 {
     @spare_contexts.grow_to(count + 8, 0)
-    move_to_end(edit @contexts[run.start..end], question, is_yes_smaller, edit @spare_contexts)
+    move_to_end(edit @contexts[cohort.start..end], question, is_yes_smaller, edit @spare_contexts)
     smaller.row = @new_row(smaller.start, count)
-    if run.row is some(row) { @subtract(row, smaller) }
+    if cohort.row is some(row) { @subtract(row, smaller) }
   }
 
-  larger = Run { ..run, count: run.count - count }
+  larger = Cohort { ..cohort, count: cohort.count - count }
   if is_yes_smaller { (smaller, larger) } else { (larger, smaller) }
 }
 
@@ -308,22 +311,24 @@ fn move_to_end(edit contexts: [Context], question: Question, answer: Bool, edit 
   contexts.last_items(moved).copy_from(spare[..moved])
 }
 
-fn Splitter.subtract(edit self, row: Size, part: Run) {
-  if part.row is some(later) {
+fn Splitter.subtract(edit self, row: Size, removed: Cohort) {
+  if removed.row is some(later) {
     subtract_each(
       edit @rows.items[..later][row..row + @row_size],
       @rows.items[later..][..@row_size],
     )
   } else {
     edit counts = @rows.items[row..row + slot_count]
-    each_slot(@contexts[part.start..part.start + part.count], slot => { counts[slot] -= 1 })
+    each_slot(@contexts[removed.start..removed.start + removed.count], slot => {
+      counts[slot] -= 1
+    })
   }
 }
 
-fn subtract_each(edit counts: [u32], part: [u32]) {
-  require counts.size == part.size
+fn subtract_each(edit counts: [u32], removed: [u32]) {
+  require counts.size == removed.size
 
-  for at in 0..counts.size { counts[at] -= part[at] }
+  for at in 0..counts.size { counts[at] -= removed[at] }
 }
 
 // Small groups
@@ -332,11 +337,11 @@ fn subtract_each(edit counts: [u32], part: [u32]) {
 fn Splitter.turn_into_bits(edit self, group: Group) -> Span {
   @yeses[..@row_size].fill(0)
   var used = 0
-  for edit run in @runs[group.runs.start..group.runs.end] {
-    for context in @contexts[run.start..run.start + run.count] {
+  for edit cohort in @cohorts[group.cohorts.start..group.cohorts.end] {
+    for context in @contexts[cohort.start..cohort.start + cohort.count] {
       bit = u64(1) << used
       each_slot([context], slot => { @yeses[slot] |= bit })
-      run.members |= bit
+      cohort.members |= bit
       used += 1
     }
   }
@@ -355,9 +360,9 @@ fn Splitter.turn_into_bits(edit self, group: Group) -> Span {
 const no_question = SmallQuestion { yeses: 0, slot: 0 }
 
 fn Splitter.split_small(edit self, group: Group, inherited: Span) -> (Question, Group, Group)? {
-  runs = @runs[group.runs.start..group.runs.end]
+  cohorts = @cohorts[group.cohorts.start..group.cohorts.end]
   var members = u64(0)
-  for run in runs { members |= run.members }
+  for cohort in cohorts { members |= cohort.members }
 
   edit stack = @small_questions
   start = stack.size
@@ -372,7 +377,7 @@ fn Splitter.split_small(edit self, group: Group, inherited: Span) -> (Question, 
 
   best = best_small(
     @small_questions.items[start..end],
-    runs,
+    cohorts,
     group.size,
     @question_sizes,
     edit @noise[..end - start],
@@ -380,14 +385,14 @@ fn Splitter.split_small(edit self, group: Group, inherited: Span) -> (Question, 
   (yes, no) = @sides(
     group,
     Span { start, end },
-    (edit _, run) => (run.within(best.yeses), run.within(~best.yeses)),
+    (edit _, cohort) => (cohort.within(best.yeses), cohort.within(~best.yeses)),
   )
   (question_in(best.slot), yes, no)
 }
 
-fn Run.within(self, chosen: u64) -> Run {
+fn Cohort.within(self, chosen: u64) -> Cohort {
   members = @members & chosen
-  Run { outcome: @outcome, count: members.count_ones(), members }
+  Cohort { outcome: @outcome, count: members.count_ones(), members }
 }
 
 // Copies the questions that these samples don't all answer alike, and returns how many there are.
@@ -407,7 +412,7 @@ fn keep_dividing(questions: [SmallQuestion], members: u64, edit kept: [SmallQues
 // `scores` is scratch space, which holds each question's noise and then its gain.
 fn best_small(
   questions: [SmallQuestion],
-  runs: [Run],
+  cohorts: [Cohort],
   size: Few,
   question_sizes: [F64; max_features],
   edit scores: [F64],
@@ -415,9 +420,9 @@ fn best_small(
   require scores.size == questions.size
 
   scores.fill(0.0)
-  for run in runs {
-    count: Few = run.count
-    members = run.members
+  for cohort in cohorts {
+    count: Few = cohort.count
+    members = cohort.members
     if count == 1 { continue }
     for at, question in questions {
       scores[at] += entropy.of_few((question.yeses & members).count_ones(), count)
