@@ -16,7 +16,7 @@ import ./corpus { Corpus, block_size }
 import ./envelope
 import ./fields
 import ./fingerprint { Fingerprint }
-import ./index { Index, Part, Spelled }
+import ./index { Index, Shard, Spelled }
 import ./model { Model }
 import ./phonics { Word }
 import ./sieve { Sieve }
@@ -99,7 +99,9 @@ pub fn Dictionary.add_index(edit self) {
 // Decodes every word now, for the next three. If a block is damaged, they go on ruling nothing out.
 pub fn Dictionary.add_fingerprints(edit self) {
   by_block = parallel.filled_by(@blocks.count(), block => {
-    sieve.Part(@blocks.map_words(@model, block, word => @model.alphabet.spelling_of(word.letters)))
+    sieve.Gathered(
+      @blocks.map_words(@model, block, word => @model.alphabet.spelling_of(word.letters))
+    )
   }) catch _ {
     return
   }
@@ -127,49 +129,49 @@ pub inline fn Dictionary.prefetch(self, spellings: [[u8]]) {
   if @index is some(decoded) { decoded.prefetch(spellings) }
 }
 
-const blocks_per_part = 64
-const part_size = blocks_per_part * block_size
+const blocks_per_shard = 64
+const shard_size = blocks_per_shard * block_size
 
 fn Dictionary.decode_all(self) -> Index {
   claim if succeeds { is_index_of(result, @blocks, @model) }
 
-  parts = parallel.filled_by(
-    @blocks.count().ceil_div(blocks_per_part),
-    number => decode_part(@blocks, @model, number),
+  shards = parallel.filled_by(
+    @blocks.count().ceil_div(blocks_per_shard),
+    number => decode_shard(@blocks, @model, number),
   )
-  prove every number, part in parts {
-    is_part_of(
-      part,
+  prove every number, shard in shards {
+    is_shard_of(
+      shard,
       @blocks,
       @model,
-      number * part_size,
-      min((number + 1) * part_size, @blocks.word_count),
+      number * shard_size,
+      min((number + 1) * shard_size, @blocks.word_count),
     )
   }
 
   prove every number in 0..@blocks.word_count {
-    parts.get(number / part_size) is some(part) and has_word(part, @blocks, @model, number)
+    shards.get(number / shard_size) is some(shard) and has_word(shard, @blocks, @model, number)
   }
 
-  Index(parts)
+  Index(shards)
 }
 
-fn decode_part(stored: Blocks, known: Model, number: Size) -> Part {
+fn decode_shard(stored: Blocks, known: Model, number: Size) -> Shard {
   claim if succeeds {
-    is_part_of(
+    is_shard_of(
       result,
       stored,
       known,
-      number * part_size,
-      min((number + 1) * part_size, stored.word_count),
+      number * shard_size,
+      min((number + 1) * shard_size, stored.word_count),
     )
   }
 
-  var part = Part(), spelling = List<u8>()
-  first = number * blocks_per_part
-  for block in first..min(first + blocks_per_part, stored.count()) {
-    invariant is_part_of(
-      part,
+  var shard = Shard(), spelling = List<u8>()
+  first = number * blocks_per_shard
+  for block in first..min(first + blocks_per_shard, stored.count()) {
+    invariant is_shard_of(
+      shard,
       stored,
       known,
       first * block_size,
@@ -177,20 +179,20 @@ fn decode_part(stored: Blocks, known: Model, number: Size) -> Part {
     )
 
     stored.each_word_in_order(known, block, (at, word) => {
-      invariant is_part_of(part, stored, known, first * block_size, at)
+      invariant is_shard_of(shard, stored, known, first * block_size, at)
 
       spelling.clear()
       known.alphabet.add_spelling(word.letters, edit spelling)
-      spec before = part
-      part.add(spelling, word)
-      proof part_takes_a_word(before, part, stored, known, first * block_size, at, Spelled {
+      spec before = shard
+      shard.add(spelling, word)
+      proof shard_takes_a_word(before, shard, stored, known, first * block_size, at, Spelled {
         spelling,
         word,
       })
     })
   }
 
-  part
+  shard
 }
 
 pub fn Dictionary.find(self, spelling: Str) -> Word? {

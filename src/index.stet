@@ -28,7 +28,7 @@ inline fn mixed(hash: u64, bytes: u64) -> u64 {
 pub data Spelled { spelling: List<u8>, word: Word }
 
 // Some words' records, which one core gathers.
-pub type Part {
+pub type Shard {
   records: List<u8> = [],
   places: List<Place> = [],
   placed: ProofOnly<List<Spelled>> = proof_only([]),
@@ -39,20 +39,20 @@ pub type Part {
     place.hash == hash_of(@placed[at].spelling) and is_record(@records, place.start, @placed[at])
   }
 
-pub spec fn Part.has(self, item: Spelled) -> Bool { @placed.has(item) or @oversized.has(item) }
+pub spec fn Shard.has(self, item: Spelled) -> Bool { @placed.has(item) or @oversized.has(item) }
 
 data Place { hash: u32, start: u32 }
 
 // Records are found by 32-bit offsets. A dictionary with more is searched without an index.
 pub data TooLarge {}
 
-pub fn Part.new() -> Part {
+pub fn Shard.new() -> Shard {
   claim every item: Spelled { not result.has(item) }
 
-  Part {}
+  Shard {}
 }
 
-pub fn Part.add(edit self, spelling: [u8], word: Word) {
+pub fn Shard.add(edit self, spelling: [u8], word: Word) {
   require word.variant_count > 0, word.readings.size == word.variant_count * word.letters.size
   claim if succeeds {
     every item: Spelled {
@@ -118,28 +118,30 @@ pub spec fn Index.has_spelling(self, spelling: [u8]) -> Bool {
 }
 
 // No word may be added twice.
-pub fn Index.new(take parts: List<Part>) -> Index {
-  // It has no word that the parts didn't, and has lost none of theirs.
+pub fn Index.new(take shards: List<Shard>) -> Index {
+  // It has no word that the shards didn't, and has lost none of theirs.
   claim if succeeds {
     every item: Spelled {
       if result.has(item) {
-        any part in parts { part.has(item) }
+        any shard in shards { shard.has(item) }
       }
     }
   }
 
   claim if succeeds {
-    every part in parts {
+    every shard in shards {
       every item: Spelled {
-        if part.has(item) { result.has_spelling(item.spelling) }
+        if shard.has(item) { result.has_spelling(item.spelling) }
       }
     }
   }
 
   var records = List<u8>()
-  records.reserve_exact(u32.of(parts.sum(part => part.records.size) + stride) else fail TooLarge {})
+  records.reserve_exact(
+    u32.of(shards.sum(shard => shard.records.size) + stride) else fail TooLarge {}
+  )
 
-  slots = List.filled(3 * parts.sum(part => part.places.size) + 1, empty)
+  slots = List.filled(3 * shards.sum(shard => shard.places.size) + 1, empty)
   var index = Index {
     records,
     contents: proof_only(no_contents(slots.size)),
@@ -147,8 +149,8 @@ pub fn Index.new(take parts: List<Part>) -> Index {
     oversized: Map(),
   }
 
-  spec all = parts
-  for done, part in take parts {
+  spec all = shards
+  for done, shard in take shards {
     invariant every item: Spelled {
       if index.has(item) {
         any each in all[..done] { each.has(item) }
@@ -161,38 +163,38 @@ pub fn Index.new(take parts: List<Part>) -> Index {
       }
     }
 
-    index.add(part)
+    index.add(shard)
   }
 
   _ = index.add_bytes([0; stride])
   index
 }
 
-fn Index.add(edit self, part: Part) {
+fn Index.add(edit self, shard: Shard) {
   claim if succeeds {
     every item: Spelled {
-      if @has(item) { (old self).has(item) or part.has(item) }
+      if @has(item) { (old self).has(item) or shard.has(item) }
     }
   }
 
   claim if succeeds {
     every item: Spelled {
-      if (old self).has_spelling(item.spelling) or part.has(item) { @has_spelling(item.spelling) }
+      if (old self).has_spelling(item.spelling) or shard.has(item) { @has_spelling(item.spelling) }
     }
   }
 
-  base = @add_bytes(part.records)
-  for at, place in part.places {
+  base = @add_bytes(shard.records)
+  for at, place in shard.places {
     invariant every item: Spelled {
-      @contents.has(item) == ((old @contents).has(item) or part.placed[..at].has(item))
+      @contents.has(item) == ((old @contents).has(item) or shard.placed[..at].has(item))
     }
 
-    @put(place.hash, base + place.start, proof_only(part.placed[at]))
+    @put(place.hash, base + place.start, proof_only(shard.placed[at]))
   }
 
-  for at, item in part.oversized {
+  for at, item in shard.oversized {
     invariant every other: Spelled {
-      if (old @oversized).has(other.spelling) or part.oversized[..at].has(other) {
+      if (old @oversized).has(other.spelling) or shard.oversized[..at].has(other) {
         @oversized.has(other.spelling)
       }
     }
@@ -288,14 +290,14 @@ const slots_per_core = 1 << 14
 
 // Converts the spellings on all cores, and returns the results in no particular order.
 pub fn Index.filter_map_spellings<T: Owned>(self, convert: pure fn(Str) -> T?) -> List<T> {
-  parts = parallel.filled_by(@slots.size.ceil_div(slots_per_core), part => {
-    @slots.chunk_up_to(part, slots_per_core).filter(start => start != empty).filter_map(start => {
+  shards = parallel.filled_by(@slots.size.ceil_div(slots_per_core), shard => {
+    @slots.chunk_up_to(shard, slots_per_core).filter(start => start != empty).filter_map(start => {
       convert(as_text(@records[start + header_size..][..@records[start]]))
     })
   })
 
   var found = @oversized.filter_map((spelling, _) => convert(as_text(spelling)))
-  for part in take parts { found.append(part) }
+  for shard in take shards { found.append(shard) }
   found
 }
 

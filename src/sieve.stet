@@ -8,29 +8,29 @@ pub type Sieve {
   pub readonly sizes: List<Size>,         // of all the first words
 }
 
-// Some spellings' part of a sieve, which one core gathers.
-pub type Part {
+// What one core gathers for a sieve from some of the spellings.
+pub type Gathered {
   spellings: List<Fingerprint> = [],
   starts: List<Fingerprint> = [],
   sizes: List<Size> = [],
 }
 
-pub fn Part.new(spellings: [Text]) -> Part {
-  var part = Part { spellings: spellings.map(spelling => fingerprint.of(spelling)) }
+pub fn Gathered.new(spellings: [Text]) -> Gathered {
+  var gathered = Gathered { spellings: spellings.map(spelling => fingerprint.of(spelling)) }
   for spelling in spellings {
     for word in scanned.first_words(spelling) {
-      part.sizes.push_unique(fingerprint.size_of(word))
-      if word != spelling { part.starts.push(fingerprint.of(word)) }
+      gathered.sizes.push_unique(fingerprint.size_of(word))
+      if word != spelling { gathered.starts.push(fingerprint.of(word)) }
     }
   }
 
-  part
+  gathered
 }
 
-pub fn Sieve.new(parts: [Part]) -> Sieve {
+pub fn Sieve.new(gathered: [Gathered]) -> Sieve {
   Sieve {
-    spellings: Set.of(parts.flat_map(part => part.spellings)),
-    starts: Set.of(parts.flat_map(part => part.starts)),
-    sizes: Set.of(parts.flat_map(part => part.sizes)).keys(),
+    spellings: Set.of(gathered.flat_map(each => each.spellings)),
+    starts: Set.of(gathered.flat_map(each => each.starts)),
+    sizes: Set.of(gathered.flat_map(each => each.sizes)).keys(),
   }
 }

@@ -20,18 +20,18 @@ spec fn is_index_of(decoded: Index, stored: Blocks, known: Model) -> Bool {
     }
 }
 
-// A part has stored words under their own spellings, and has all those in a range.
-spec fn is_part_of(part: Part, stored: Blocks, known: Model, first: Int, end: Int) -> Bool {
+// A shard has stored words under their own spellings, and has all those in a range.
+spec fn is_shard_of(shard: Shard, stored: Blocks, known: Model, first: Int, end: Int) -> Bool {
   (every item: Spelled {
-    if part.has(item) {
+    if shard.has(item) {
       stored.stores(known, item.word) and is_item_of(item, known, item.word)
     }
-  }) and every number in first..end { has_word(part, stored, known, number) }
+  }) and every number in first..end { has_word(shard, stored, known, number) }
 }
 
-spec fn has_word(part: Part, stored: Blocks, known: Model, number: Int) -> Bool {
+spec fn has_word(shard: Shard, stored: Blocks, known: Model, number: Int) -> Bool {
   stored.word_at(known, number) is some(word)
-    and any item: Spelled { part.has(item) and is_item_of(item, known, word) }
+    and any item: Spelled { shard.has(item) and is_item_of(item, known, word) }
 }
 
 proof fn spellings_are_unique(opened: Dictionary, spelling: [u8]) {
@@ -47,17 +47,17 @@ proof fn spellings_are_unique(opened: Dictionary, spelling: [u8]) {
   }
 }
 
-proof fn part_takes_a_word(
-  before: Part,
-  part: Part,
+proof fn shard_takes_a_word(
+  before: Shard,
+  shard: Shard,
   stored: Blocks,
   known: Model,
   first: Int,
   number: Int,
   added: Spelled,
 ) {
-  require is_part_of(before, stored, known, first, number)
+  require is_shard_of(before, stored, known, first, number)
   require stored.word_at(known, number) == added.word, is_item_of(added, known, added.word)
-  require every item: Spelled { part.has(item) == (before.has(item) or item == added) }
-  claim is_part_of(part, stored, known, first, number + 1)
+  require every item: Spelled { shard.has(item) == (before.has(item) or item == added) }
+  claim is_shard_of(shard, stored, known, first, number + 1)
 }
