@@ -183,12 +183,6 @@ fn char_count(spelling: [u8]) -> Int {
   if spelling.is_ascii() { spelling.size } else { spelling.count(byte => byte & 0xc0 != 0x80) }
 }
 
-// Returns none if one of the characters isn't in the alphabet.
-pub fn Alphabet.letters_of(self, spelling: Str) -> List<Letter>? {
-  var letters = List<Letter>()
-  if @spell(spelling, edit letters) { letters } else { none }
-}
-
 pub fn Alphabet.add_spelling(self, letters: [Letter], edit out: List<u8>) {
   claim @has_all(letters) and out == old out + @spelled(letters)
 

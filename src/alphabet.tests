@@ -2,9 +2,9 @@ import ./helpers
 
 test "letters are numbered by how common they are" {
   alphabet = helpers.alphabet_of(["béé", "éa", "a"])
-  expect alphabet.letters_of("abé") == [1, 2, 0]
+  expect helpers.letters_of(alphabet, "abé") == [1, 2, 0]
   expect alphabet.spelling_of([1, 2, 0]) == "abé"
-  expect alphabet.letters_of("abc") is none
+  expect helpers.letters_of(alphabet, "abc") is none
 }
 
 expect [-1, 0, 1, 2, 3].map(at => code_at([0, 254, 9000], at)) == [0, 1, 255, 255, 0]

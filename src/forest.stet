@@ -76,8 +76,6 @@ pub fn Forest.new(trees: [Tree], feature_widths: FeatureWidths) -> Forest {
   get(edit reader, trees.size, feature_widths) catch _ { panic("a learned tree can be read back") }
 }
 
-pub fn Forest.branch_count(self) -> Size { @branches.size }
-
 // Trees for the commonest letters come first. Masks for thousands more would only take room.
 const max_masked_trees = 128
 

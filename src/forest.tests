@@ -14,6 +14,8 @@ fn small_tree() -> Tree {
   Tree { layout: small_layout, root: :branch(question, leaf_of([1]), leaf_of([2, 5])) }
 }
 
+pub fn branch_count(learned: Forest) -> Size { learned.branches.size }
+
 fn forest_of(only: Tree) -> Forest { Forest([only], only.layout.feature_widths) }
 
 fn written(tree: Tree) -> List<u8> {

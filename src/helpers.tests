@@ -1,4 +1,4 @@
-import ./alphabet { Alphabet }
+import ./alphabet { Alphabet, Letter }
 import ./corpus { Corpus, Span }
 import ./dictionary { Dictionary }
 import ./packer
@@ -65,6 +65,12 @@ pub fn answers(style: Style, opened: Dictionary, texts: [Text]) -> Text {
 
 pub fn alphabet_of(spellings: [Str]) -> Alphabet {
   alphabet.learn(word_list.parse(spellings.map(spelling => "{spelling}\tS\n").join("")))
+}
+
+// Returns none if one of the characters isn't in the alphabet.
+pub fn letters_of(known: Alphabet, spelling: Str) -> List<Letter>? {
+  var letters = List<Letter>()
+  if known.spell(spelling, edit letters) { letters } else { none }
 }
 
 pub fn branch_count(node: Node) -> Int {

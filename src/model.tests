@@ -13,7 +13,8 @@ fn through_blocks(entries: [Entry]) -> List<Entry> {
   var loaded = get(edit reader)
   loaded.add_shortcuts()
   expect loaded == learned
-  spellings = entries.filter_map(entry => learned.alphabet.letters_of(entry.spelling)).sorted()
+  spellings =
+    entries.filter_map(entry => helpers.letters_of(learned.alphabet, entry.spelling)).sorted()
   for at, group in spellings.chunks(corpus.block_size).list() {
     block = learned.encode_block(words, at)
     for other in spellings {

@@ -7,7 +7,7 @@ const soft: Reading = 1
 fn toy_alphabet() -> Alphabet { helpers.alphabet_of([toy_letters]) }
 
 fn lettered(spelling: Str) -> List<Letter> {
-  toy_alphabet().letters_of(spelling) else panic("the tests keep to the alphabet")
+  helpers.letters_of(toy_alphabet(), spelling) else panic("the tests keep to the alphabet")
 }
 
 // Learns a language in which c is soft before e or i, and each other letter has one reading.
@@ -29,7 +29,7 @@ fn toy_rules() -> Rules {
 
 test "a rule carries over to words that it wasn't learned from" {
   expect toy_rules().predict(lettered("accent")) == [0, hard, soft, 0, 0, 0]
-  expect toy_rules().trees.branch_count() == 2
+  expect forest.branch_count(toy_rules().trees) == 2
 }
 
 // Codes one pronunciation, checks that it reads back, and returns its size.

@@ -4,7 +4,8 @@ import ./phonics { Word }
 // Codes the spellings in blocks, checks that they read back, and returns their size.
 fn coded_size(spellings: [Str]) -> Size {
   known = helpers.alphabet_of(spellings)
-  letters = spellings.map(spelling => known.letters_of(spelling) else panic("it was learned"))
+  letters =
+    spellings.map(spelling => helpers.letters_of(known, spelling) else panic("it was learned"))
   words =
     helpers.corpus_of(letters.map(each => Word { letters: each, variant_count: 1, readings: each }))
   learned = learn(known, words)
