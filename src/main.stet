@@ -7,6 +7,7 @@ import ./damage { Damaged }
 import ./dictionary
 import ./envelope
 import ./packer
+import ./raw_text
 import ./report { Report, Style }
 import ./session { Session }
 import ./word_list { BadLine }
@@ -143,7 +144,7 @@ fn answer_input(take answers: Session) {
 
     lines = input.buffered()[..size]
     answers.answer(
-      if may_drop_mark { word_list.without_byte_order_mark(lines) } else { lines },
+      if may_drop_mark { raw_text.without_byte_order_mark(lines) } else { lines },
       text => Stdout.write(text),
     )
     if has_ended {

@@ -3,9 +3,9 @@ import parallel
 import ./broken { Held }
 import ./damage { Damaged }
 import ./dictionary { Dictionary }
+import ./raw_text
 import ./report { Report, Style }
 import ./stretch
-import ./word_list
 
 // It has the answers up to any word that met damage.
 data Piece { report: Report, damage: Damaged? = none }
@@ -40,7 +40,7 @@ pub fn Session.answer(edit self, lines: [u8], print: nonblocking fn([u8])) {
   texts = if @style is :prose {
     passages(lines, @piece_size)
   } else {
-    word_list.whole_lines(lines, @piece_size)
+    raw_text.chunks_of(lines, @piece_size)
   }
 
   @pieces.grow_to(texts.size, Piece { report: Report(@style) })
@@ -60,7 +60,7 @@ pub fn Session.answer(edit self, lines: [u8], print: nonblocking fn([u8])) {
 }
 
 fn Session.lookups_for(self, lines: [u8]) -> Int {
-  if @style is not :prose { return word_list.line_count(lines) }
+  if @style is not :prose { return raw_text.line_count(lines) }
 
   // Prose has about as many stretches to look up as it has bytes. But until there are fingerprints,
   // every run of a broken word's parts is tried as the start of each stretch, and some twice.
@@ -81,7 +81,7 @@ pub fn Session.finish(edit self, print: nonblocking fn([u8])) {
 // Cuts prose only where no word is held, so that no core needs what another has read.
 fn passages(lines: [u8], size: Size) -> List<[u8]> {
   var texts = List<[u8]>(), start: Size = 0, end: Size = 0
-  for text in word_list.whole_lines(lines, size) {
+  for text in raw_text.chunks_of(lines, size) {
     end += text.size
     if end < lines.size and broken.may_end_broken(text) { continue }
 

@@ -3,6 +3,7 @@ import ./envelope
 import ./helpers
 import ./plain_report
 import ./plain_scanned
+import ./word_list
 
 // Returns what's printed, and whether damage cut it short.
 fn plain_answers(opened: Dictionary, words: [Text], style: Style = :lookup) -> (List<u8>, Bool) {

@@ -11,6 +11,7 @@
 part proofs/word_list
 
 import parallel
+import ./raw_text
 import ./sorting
 
 // Sound symbols, with one space between them.
@@ -35,9 +36,7 @@ BadLine is Shown {
   fn text(self) -> Text { "line {@number}: {@problem.message}" }
 }
 
-pub fn without_byte_order_mark(text: [u8]) -> [u8] { text.strip_prefix("\u{feff}") else text }
-
-// Both parts are UTF-8. The sounds are as they were typed, with any blanks between them.
+// Both fields are UTF-8. The sounds are as they were typed, with any blanks between them.
 pub data Line { spelling: [u8], sounds: [u8] }
 
 // Whether the line has these sounds, which have one space between them.
@@ -84,8 +83,8 @@ pub inline fn WordList.lines_of_word(self, first: Size) -> [Line] {
   @lines[first..end]
 }
 
-// Each core reads whole lines, in pieces of about `piece_size` bytes.
-pub fn parse(input: [u8], piece_size: Size = 1 << 16) -> WordList {
+// Each core reads whole lines, in chunks of about `chunk_size` bytes.
+pub fn parse(input: [u8], chunk_size: Size = 1 << 16) -> WordList {
   spec rows = rows_in(input)
   claim succeeds == are_acceptable(rows)
 
@@ -97,7 +96,7 @@ pub fn parse(input: [u8], piece_size: Size = 1 << 16) -> WordList {
     }
   }
 
-  typed = read_lines(input, piece_size)
+  typed = read_lines(input, chunk_size)
   prove every spelling: List<u8> {
     lines_for(typed, spelling).map(line => line.sounds) == sounds_typed(entry_rows(rows), spelling)
   } by {
@@ -124,35 +123,36 @@ pub proof fn joined_lists_lose_nothing(first: [u8], second: [u8], joined: [u8], 
   rows_add_up(rows_in(first), rows_in(second), spelling)
 }
 
-fn read_lines(text: [u8], piece_size: Size) -> List<Line> {
+fn read_lines(text: [u8], chunk_size: Size) -> List<Line> {
   claim succeeds == are_acceptable(rows_in(text))
   claim if succeeds { are_read_as(rows_in(text), result) }
 
-  pieces = whole_lines(text, piece_size)
-  proof pieces_are_acceptable(pieces)
-  parts = parse_pieces(pieces)
+  chunks = raw_text.chunks_of(text, chunk_size)
+  proof chunks_keep_the_rows(chunks)
+  proof chunks_are_acceptable(chunks)
+  by_chunk = parse_chunks(chunks)
   var lines = List<Line>()
-  lines.reserve_exact(parts.sum(part => part.size))
-  for done, part in parts {
-    invariant are_read_as(pieces[..done].flat_map(piece => rows_in(piece)), lines)
+  lines.reserve_exact(by_chunk.sum(own => own.size))
+  for done, own in by_chunk {
+    invariant are_read_as(chunks[..done].flat_map(chunk => rows_in(chunk)), lines)
 
-    lines.extend(part)
+    lines.extend(own)
   }
 
   lines
 }
 
-fn parse_pieces(pieces: [[u8]]) -> List<List<Line>> {
-  claim succeeds == every piece in pieces { are_acceptable(rows_in(piece)) }
+fn parse_chunks(chunks: [[u8]]) -> List<List<Line>> {
+  claim succeeds == every chunk in chunks { are_acceptable(rows_in(chunk)) }
   claim if succeeds {
-    result.size == pieces.size
-      and every at, piece in pieces { are_read_as(rows_in(piece), result[at]) }
+    result.size == chunks.size
+      and every at, chunk in chunks { are_read_as(rows_in(chunk), result[at]) }
   }
 
-  counts = parallel.map(pieces, piece => line_count(piece))
+  counts = parallel.map(chunks, chunk => raw_text.line_count(chunk))
   var firsts: List<Size> = [0]
   for count in counts { firsts.push(firsts[firsts.size - 1] + count) }
-  parallel.filled_by(pieces.size, at => parse_piece(pieces[at], firsts[at], counts[at]))
+  parallel.filled_by(chunks.size, at => parse_chunk(chunks[at], firsts[at], counts[at]))
 }
 
 fn sorted_by_spelling(take lines: List<Line>) -> List<Line> {
@@ -187,34 +187,12 @@ inline fn goes_before(lines: [Line], a: Size, b: Size) -> Bool {
   if a < b { lines[a].spelling <= lines[b].spelling } else { lines[a].spelling < lines[b].spelling }
 }
 
-// Cuts text after a line break, about every `size` bytes.
-pub fn whole_lines(text: [u8], size: Size) -> List<[u8]> {
-  claim result.flat_map(piece => rows_in(piece)) == rows_in(text)
+simd fn parse_chunk(chunk: [u8], lines_before: Size, row_count: Size) -> List<Line> {
+  claim succeeds == are_acceptable(rows_in(chunk))
+  claim if succeeds { are_read_as(rows_in(chunk), result) }
 
-  var pieces = List<[u8]>(), rest = text
-  while not rest.is_empty() {
-    invariant pieces.flat_map(each => rows_in(each)) + rows_in(rest) == rows_in(text)
-
-    least = min(size, rest.size)
-    piece = rest.first_items(least + rest[least..].find_or_end('\n') + 1)
-    proof rows_join(piece, rest[piece.size..])
-    pieces.push(piece)
-    rest = rest[piece.size..]
-  }
-
-  pieces
-}
-
-pub simd fn line_count(piece: [u8]) -> Size {
-  piece.count(byte => byte == '\n') + Int((piece.last() else '\n') != '\n')
-}
-
-simd fn parse_piece(piece: [u8], lines_before: Size, row_count: Size) -> List<Line> {
-  claim succeeds == are_acceptable(rows_in(piece))
-  claim if succeeds { are_read_as(rows_in(piece), result) }
-
-  spec rows = rows_in(piece)
-  var lines = List<Line>(), rest = piece, at: Size = 0
+  spec rows = rows_in(chunk)
+  var lines = List<Line>(), rest = chunk, at: Size = 0
   lines.reserve_exact(row_count)
   while not rest.is_empty() {
     invariant at <= rows.size and rows_in(rest) == rows[at..]
@@ -230,7 +208,7 @@ simd fn parse_piece(piece: [u8], lines_before: Size, row_count: Size) -> List<Li
     }
 
     prove end == rest.find_or_end('\n')
-    parsed = parse_line(without_byte_order_mark(rest[..end]), is_ordinary) catch problem {
+    parsed = parse_line(raw_text.without_byte_order_mark(rest[..end]), is_ordinary) catch problem {
       fail BadLine { number: lines_before + at + 1, problem }
     }
 

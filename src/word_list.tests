@@ -140,11 +140,11 @@ fn any_line() -> List<u8> {
   concat([sim.one_of(["", "a", "b"]), line, sim.one_of(["a B\n", "b B \r\n", "a B #\n", " C D\n"])])
 }
 
-test "any text is read as the plain parser reads it" (line_count: u8, piece_size: u8) {
+test "any text is read as the plain parser reads it" (line_count: u8, chunk_size: u8) {
   whole = List.filled_by(line_count % 8, _ => any_line()).flatten()
   text = whole[..max(whole.size - Sim.below(3), 0)]
   expected = plain_word_list.parse(text) catch refusal {
-    _ = parse(text, piece_size) catch own {
+    _ = parse(text, chunk_size) catch own {
       expect own == refusal
       return
     }
@@ -152,7 +152,7 @@ test "any text is read as the plain parser reads it" (line_count: u8, piece_size
     panic("a bad line was accepted")
   }
 
-  list = parse(text, piece_size)
+  list = parse(text, chunk_size)
   expect helpers.entries_in(list) == expected and list.word_count == expected.size
 }
 

@@ -1,4 +1,4 @@
-// What a word list's text says, and why reading it in pieces and sorting it changes nothing.
+// What a word list's text says, and why reading it in chunks and sorting it changes nothing.
 part of word_list
 
 // The text between line breaks, less one byte-order mark. The last row needn't end in a break.
@@ -149,11 +149,22 @@ spec fn are_read_as(rows: [[u8]], lines: [Line]) -> Bool {
   }
 }
 
-proof fn pieces_are_acceptable(pieces: [[u8]]) {
-  claim are_acceptable(pieces.flat_map(piece => rows_in(piece)))
-    == every piece in pieces { are_acceptable(rows_in(piece)) }
+proof fn chunks_keep_the_rows(chunks: [[u8]]) {
+  require every at in 0..chunks.size - 1 { chunks[at].last() == '\n' }
+  claim chunks.flat_map(chunk => rows_in(chunk)) == rows_in(chunks.flat_map(chunk => chunk))
 
-  if pieces.size > 0 { pieces_are_acceptable(pieces[..pieces.size - 1]) }
+  if chunks.size > 0 {
+    spec earlier = chunks[..chunks.size - 1]
+    chunks_keep_the_rows(earlier)
+    rows_join(earlier.flat_map(chunk => chunk), chunks[chunks.size - 1])
+  }
+}
+
+proof fn chunks_are_acceptable(chunks: [[u8]]) {
+  claim are_acceptable(chunks.flat_map(chunk => rows_in(chunk)))
+    == every chunk in chunks { are_acceptable(rows_in(chunk)) }
+
+  if chunks.size > 0 { chunks_are_acceptable(chunks[..chunks.size - 1]) }
 }
 
 proof fn rows_join(first: [u8], second: [u8]) {
