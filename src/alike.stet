@@ -3,28 +3,9 @@
 // them apart, so this has a pattern for searching the blocks, and a table to go with the index.
 import unicode
 import ./alphabet { Alphabet, Letter }
+import ./borrow/typing
 import ./index { Index }
 import ./phonics { Word }
-
-// Two texts are alike if they have the same key.
-pub fn key_of(text: Str) -> Text {
-  if text.is_ascii() {
-    text.lower_ascii()
-  } else {
-    unicode.nfd(unicode.lower(text)).replace("’", "'")
-  }
-}
-
-// Adds the code points that a character has in a key. Its neighbors may move an accent, and decide
-// which small sigma is written, so both of those are taken as one.
-fn add_codes(char: Char, edit codes: List<Int>) {
-  match char {
-    '’' => codes.push(Int('\''))
-    'ς' => codes.push(Int('σ'))
-    'İ' => codes.extend([Int('i'), 0x307])  // No other capital is two characters in lower case.
-    else => unicode.push_nfd_codes(edit codes, unicode.lower_char(char))
-  }
-}
 
 data Coded { letter: Letter, codes: List<Int> }
 
@@ -35,7 +16,7 @@ pub fn Variants.new(known: Alphabet) -> Variants {
   var by_first_code = Map<Int, List<Coded>>(), codes = List<Int>()
   for char in known.chars {
     codes.clear()
-    add_codes(char, edit codes)
+    typing.add_key_codes(char, edit codes)
     if codes is [first, ..] and first != Int(char) and known.letter_of(char) is some(letter) {
       by_first_code.get_or_insert(first, []).push(Coded { letter, codes })
     }
@@ -54,7 +35,7 @@ pub type Pattern {
 
 pub fn Pattern.new(known: Alphabet, variants: Variants, text: Str) -> Pattern {
   var codes = List<Int>()
-  for char in text.chars { add_codes(char, edit codes) }
+  for char in text.chars { typing.add_key_codes(char, edit codes) }
   Pattern { known, variants, accents: Set.of(codes.filter(is_accent)).keys(), codes }
 }
 
@@ -125,21 +106,13 @@ pub fn Pattern.skip_from(self, passed: [Letter]) -> List<Letter>? {
   none
 }
 
-// Most of a list is typed in one of these ways, which the index can be asked for.
-fn usual_spellings(key: Str) -> List<Text> {
-  if key.is_ascii() { return [key, key.upper_ascii()] }
-
-  composed = unicode.nfc(key)
-  [key, unicode.upper(composed), composed]
-}
-
 // For each key, the first of an index's spellings that isn't typed in a usual way.
 pub type Unusual { by_key: Map<Text, Text> }
 
 pub fn Unusual.new(decoded: Index) -> Unusual {
   found = decoded.filter_map_spellings(spelling => {
-    key = key_of(spelling)
-    if key == spelling or usual_spellings(key).has(spelling) {
+    key = typing.key_of(spelling)
+    if key == spelling or typing.usual_spellings(key).has(spelling) {
       none
     } else {
       some((key, copy spelling))
@@ -157,8 +130,8 @@ pub fn Unusual.new(decoded: Index) -> Unusual {
 // Returns the first of the index's spellings that has this key.
 pub fn Unusual.first_with(self, decoded: Index, key: Str) -> Text? {
   var word = Word {}
-  var found =
-    usual_spellings(key).filter(usual => decoded.find(usual, edit word) and key_of(usual) == key)
+  var found = typing.usual_spellings(key)
+    .filter(usual => decoded.find(usual, edit word) and typing.key_of(usual) == key)
   if @by_key.get(key) is some(spelling) { found.push(spelling) }
   found.min()
 }

@@ -1,6 +1,7 @@
 // Answers a lookup from the dictionary if the word is listed, and otherwise with a guess.
 import unicode
 import ./alphabet { Alphabet, Letter }
+import ./borrow/typing { Case }
 import ./dictionary { Dictionary }
 import ./phonics { Word }
 
@@ -133,14 +134,14 @@ fn find_similar(opened: Dictionary, spelling: Str, edit word: Word) -> Bool {
   claim if succeeds and result { word.is_whole() }
   claim if opened.is_in_order() { succeeds }
 
-  forms = forms_of(spelling)
+  forms = typing.forms_of(spelling)
   for form in forms {
     if form != spelling and opened.find_into(form, edit word) { return true }
   }
 
   for case in Case.all {
     for form in forms {
-      similar = if form.is_ascii() { ascii_in_case(form, case) } else { in_case(form, case) }
+      similar = typing.in_case(form, case)
       if similar != spelling and opened.find_into(similar, edit word) { return true }
     }
   }
@@ -149,46 +150,6 @@ fn find_similar(opened: Dictionary, spelling: Str, edit word: Word) -> Bool {
   opened.first_alike(spelling) is some(alike)
     and alike != spelling
     and opened.find_into(alike, edit word)
-}
-
-// In print and in a list, an accent may be composed or separate, and an apostrophe straight or
-// curly. Returns the ways that some text might be typed, with the most usual first.
-fn forms_of(text: Str) -> List<Text> {
-  if text.is_ascii() and not text.has('\'') { return [text] }
-
-  var forms = List<Text>()
-  for normal in [unicode.nfc(text), unicode.nfd(text)] {
-    forms.push_unique(normal.replace("’", "'"))
-    forms.push_unique(normal.replace("'", "’"))
-  }
-
-  forms.push_unique(text)
-  forms
-}
-
-type Case = lower | capitalized | upper
-
-fn in_case(spelling: Str, case: Case) -> Text {
-  match case {
-    :lower => unicode.lower(spelling)
-    :capitalized => {
-      lower = unicode.lower(spelling)
-      initial = unicode.first_graphemes(lower, 1)
-      unicode.upper(initial) + lower.trim_prefix(initial)
-    }
-    :upper => unicode.upper(spelling)
-  }
-}
-
-fn ascii_in_case(spelling: Str, case: Case) -> Text {
-  match case {
-    :lower => spelling.lower_ascii()
-    :capitalized => {
-      initial = spelling.first_bytes(1)
-      initial.upper_ascii() + spelling[initial.size..].lower_ascii()
-    }
-    :upper => spelling.upper_ascii()
-  }
 }
 
 // Returns the characters that were skipped.
@@ -216,7 +177,7 @@ fn add_nearest_letters(
   edit letters: List<Letter>,
   edit skipped: Text,
 ) {
-  for form in forms_of(grapheme) {
+  for form in typing.forms_of(grapheme) {
     if add_letters(known, form, edit letters) { return }
   }
 

@@ -12,6 +12,7 @@ import cursor/bits
 import ./alike { Pattern, Unusual, Variants }
 import ./alphabet { Letter }
 import ./blocks { Blocks }
+import ./borrow/typing
 import ./corpus { Corpus, block_size }
 import ./envelope
 import ./fields
@@ -224,7 +225,7 @@ pub inline fn Dictionary.find_into(self, spelling: [u8], edit word: Word) -> Boo
 pub fn Dictionary.first_alike(self, text: Str) -> Text? {
   claim if @is_in_order() { succeeds }
 
-  key = alike.key_of(text)
+  key = typing.key_of(text)
   if @index is some(decoded) and @unusual is some(others) { return others.first_with(decoded, key) }
 
   pattern = Pattern(@model.alphabet, @variants, text)
@@ -234,7 +235,7 @@ pub fn Dictionary.first_alike(self, text: Str) -> Text? {
     passed => pattern.skip_from(passed),
     letters => {
       spelling = @model.alphabet.spelling_of(letters)
-      if alike.key_of(spelling) == key { found.push(spelling) }
+      if typing.key_of(spelling) == key { found.push(spelling) }
     },
   )
 

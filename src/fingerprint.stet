@@ -3,26 +3,20 @@
 //
 // It's a sum over the characters, so a stretch's fingerprint is the sum of its pieces', and the
 // order of a letter's accents doesn't matter.
-import unicode
+import ./borrow/typing
 
 pub type Fingerprint = u64
 
 pub fn of(text: Str) -> Fingerprint {
   var sum = u64(0)
-  for char in plain(text).chars {
-    sum +%= weight(if char == '’' { '\'' } else { char })
-  }
+  for char in typing.folded(text).chars { sum +%= weight(typing.straightened(char)) }
 
   sum
 }
 
 // The number of characters in that sum, which is the same for the same texts.
 pub fn size_of(text: Str) -> Size {
-  if text.is_ascii() { text.size } else { plain(text).char_count() }
-}
-
-fn plain(text: Str) -> Text {
-  if text.is_ascii() { text.upper_ascii() } else { unicode.nfd(unicode.upper(unicode.lower(text))) }
+  if text.is_ascii() { text.size } else { typing.folded(text).char_count() }
 }
 
 // A space is in no piece, so it weighs nothing.

@@ -1,17 +1,17 @@
-import ./alike
-import ./fingerprint
+import unicode
+import ./borrow/typing { Case }
 import ./scanned
 
 fn typings_of(text: Str) -> List<Text> {
-  forms = forms_of(text)
-  forms + forms.flat_map(form => Case.all.map(case => in_case(form, case))) + [alike.key_of(text)]
+  forms = typing.forms_of(text)
+  forms
+    + forms.flat_map(form => Case.all.map(case => typing.in_case(form, case)))
+    + [typing.key_of(text)]
 }
 
 fn expect_one_fingerprint(text: Str) {
-  expected = (fingerprint.of(text), fingerprint.size_of(text))
-  for typed in typings_of(text) {
-    expect (fingerprint.of(typed), fingerprint.size_of(typed)) == expected
-  }
+  expected = (of(text), size_of(text))
+  for typed in typings_of(text) { expect (of(typed), size_of(typed)) == expected }
 }
 
 test "every character has one fingerprint, in each form and case that a guess tries" {
@@ -30,9 +30,9 @@ test "any text has one fingerprint, the sum of its characters'" (picks: List<u8>
   expect_one_fingerprint(text)
 
   var sum = u64(0)
-  for char in text.replace(" ", "").chars { sum +%= fingerprint.of("{char}") }
-  expect fingerprint.of(text) == sum
-  expect fingerprint.size_of(text) == text.char_list().sum(char => fingerprint.size_of("{char}"))
+  for char in text.replace(" ", "").chars { sum +%= of("{char}") }
+  expect of(text) == sum
+  expect size_of(text) == text.char_list().sum(char => size_of("{char}"))
 }
 
 test "a stretch's first word ends at the same place in any spelling that it borrows from" {
@@ -44,7 +44,7 @@ test "a stretch's first word ends at the same place in any spelling that it borr
     text = "{start}{char}b"
     expected = scanned.Scanned(text).pieces[0].fingerprint
     for typed in typings_of(text) {
-      expect scanned.first_words(typed).any(word => fingerprint.of(word) == expected)
+      expect scanned.first_words(typed).any(word => of(word) == expected)
     }
   }
 }
