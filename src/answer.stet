@@ -1,19 +1,20 @@
 // Answers a lookup from the dictionary if the word is listed, and otherwise with a guess.
 import unicode
 import ./alphabet { Alphabet, Letter }
-import ./borrow/typing { Case }
+import ./borrow
+import ./borrow/typing
 import ./dictionary { Dictionary }
 import ./phonics { Word }
 
 pub type Source =
   | listed
-  | similar_word                           // such as "cat", when "Cat" was asked for
+  | borrowed                               // from "cat", say, when "Cat" was asked for
   | rules(skipped: Text)                   // without the characters that there's no rule for
   | possessive(stem: Text, skipped: Text)  // a listed stem, and then its 's by the rules
   | digits                                 // each of which is listed by itself
 
 // Only `read` has the others.
-pub spec fn Source.is_for_lookup(self) -> Bool { self is :listed | :similar_word | :rules(_) }
+pub spec fn Source.is_for_lookup(self) -> Bool { self is :listed | :borrowed | :rules(_) }
 
 // Whether this is a right answer: only a stored word is called listed, and if the blocks are in
 // order, none is called anything else.
@@ -42,17 +43,17 @@ pub inline fn look_up(opened: Dictionary, spelling: [u8], edit word: Word) -> So
 // Answers as `look_up` does, but returns none where that would turn to the rules.
 pub fn look_up_known(opened: Dictionary, spelling: Str, edit word: Word) -> Source? {
   claim if succeeds and result is some(source) {
-    source is :listed | :similar_word and is_answer(opened, spelling, source, word)
+    source is :listed | :borrowed and is_answer(opened, spelling, source, word)
   }
 
   claim if opened.is_in_order() {
     succeeds and every stored: Word { result is not none or not opened.lists(spelling, stored) }
   }
 
-  claim if succeeds and result is none { find_similar(spelling: spelling) returned false }
+  claim if succeeds and result is none { borrow.find(text: spelling) returned false }
 
   if opened.find_into(spelling, edit word) { return :listed }
-  if find_similar(opened, spelling, edit word) { :similar_word } else { none }
+  if borrow.find(opened, spelling, edit word) { :borrowed } else { none }
 }
 
 // Guesses a scanned word from its known parts if it can, which `look_up` doesn't do.
@@ -125,31 +126,8 @@ fn guess(opened: Dictionary, spelling: Str, edit word: Word) -> Source {
 
   claim if opened.is_in_order() { succeeds }
 
-  if find_similar(opened, spelling, edit word) { return :similar_word }
+  if borrow.find(opened, spelling, edit word) { return :borrowed }
   :rules(guess_by_rules(opened, spelling, edit word))
-}
-
-// The spelling itself is never borrowed, since a U+FFFD in it may stand for a bad byte.
-fn find_similar(opened: Dictionary, spelling: Str, edit word: Word) -> Bool {
-  claim if succeeds and result { word.is_whole() }
-  claim if opened.is_in_order() { succeeds }
-
-  forms = typing.forms_of(spelling)
-  for form in forms {
-    if form != spelling and opened.find_into(form, edit word) { return true }
-  }
-
-  for case in Case.all {
-    for form in forms {
-      similar = typing.in_case(form, case)
-      if similar != spelling and opened.find_into(similar, edit word) { return true }
-    }
-  }
-
-  // A spelling that's typed in any other way comes last.
-  opened.first_alike(spelling) is some(alike)
-    and alike != spelling
-    and opened.find_into(alike, edit word)
 }
 
 // Returns the characters that were skipped.

@@ -90,7 +90,7 @@ pub fn Blocks.search(self, known: Model, wanted: [Letter]) -> Word? {
   claim never panics
   claim terminates
 
-  // A word that's only similar is never passed off as this one.
+  // No other word is ever passed off as this one.
   claim if succeeds and result is some(word) { word.letters == wanted and @stores(known, word) }
 
   // If the words are in order, none is missed.

@@ -9,10 +9,11 @@ part proofs/dictionary
 
 import parallel
 import cursor/bits
-import ./alike { Pattern, Unusual, Variants }
 import ./alphabet { Letter }
 import ./blocks { Blocks }
+import ./borrow/pattern { Pattern, Variants }
 import ./borrow/typing
+import ./borrow/unusual { Unusual }
 import ./corpus { Corpus, block_size }
 import ./envelope
 import ./fields
@@ -221,18 +222,18 @@ pub inline fn Dictionary.find_into(self, spelling: [u8], edit word: Word) -> Boo
   true
 }
 
-// Of the listed spellings that are like this text, returns the one that `entries` has first.
-pub fn Dictionary.first_alike(self, text: Str) -> Text? {
+// Of the listed spellings that have this text's key, returns the one that `entries` has first.
+pub fn Dictionary.first_with_key_of(self, text: Str) -> Text? {
   claim if @is_in_order() { succeeds }
 
   key = typing.key_of(text)
   if @index is some(decoded) and @unusual is some(others) { return others.first_with(decoded, key) }
 
-  pattern = Pattern(@model.alphabet, @variants, text)
+  wanted = Pattern(@model.alphabet, @variants, text)
   var found = List<Text>()
   @blocks.skim(
     @model,
-    passed => pattern.skip_from(passed),
+    passed => wanted.skip_from(passed),
     letters => {
       spelling = @model.alphabet.spelling_of(letters)
       if typing.key_of(spelling) == key { found.push(spelling) }

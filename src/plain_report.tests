@@ -9,11 +9,11 @@ import ./plain_scanned { Piece }
 import ./readings { Reading }
 import ./report { Style }
 
-type Source = listed | similar_word | rules(skipped: Text)
+type Source = listed | borrowed | rules(skipped: Text)
 
 table mark(source: Source) -> Str {
-  :listed                    => "listed"
-  :similar_word or :rules(_) => "GUESS"
+  :listed                => "listed"
+  :borrowed or :rules(_) => "GUESS"
 }
 
 pub fn lines_in(style: Style, opened: Dictionary, text: Str) -> List<Text> {
@@ -44,7 +44,7 @@ fn line_start(spelling: Str, label: Str) -> Text {
 fn basis(known: Model, found: Answer) -> Text? {
   match found.source {
     :listed => none
-    :similar_word => "like {known.alphabet.spelling_of(found.word.letters)}"
+    :borrowed => "like {known.alphabet.spelling_of(found.word.letters)}"
     :rules("") => "by the rules"
     :rules(skipped) => "by the rules, skipping \"{printf.replace_control_chars(skipped)}\""
   }
@@ -235,15 +235,15 @@ fn look_up(opened: Dictionary, spelling: Str) -> Answer {
 
   for case in 0..4 {
     for form in each_form(spelling) {
-      similar = in_each_case(form)[case]
-      if similar != spelling and opened.find(similar) is some(word) {
-        return Answer { word, source: :similar_word }
+      typed = in_each_case(form)[case]
+      if typed != spelling and opened.find(typed) is some(word) {
+        return Answer { word, source: :borrowed }
       }
     }
   }
 
-  if opened.first_alike(spelling) is some(alike) and opened.find(alike) is some(word) {
-    return Answer { word, source: :similar_word }
+  if opened.first_with_key_of(spelling) is some(first) and opened.find(first) is some(word) {
+    return Answer { word, source: :borrowed }
   }
 
   guess_by_rules(opened, spelling)

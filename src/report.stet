@@ -210,7 +210,7 @@ inline fn add_basis(separator: u8, known: Model, word: Word, source: Source, edi
 
   match source {
     :listed => {}
-    :similar_word => {
+    :borrowed => {
       out.push(separator)
       out.extend("like ")
       known.alphabet.add_spelling(word.letters, edit out)

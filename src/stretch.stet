@@ -33,7 +33,7 @@ pub fn answer_from(
   claim if succeeds { is_answer(opened, line, first, result.0, result.1, word) }
 
   // Anything that's neither listed nor borrowed is one word, which was looked for and isn't known.
-  claim if succeeds and result.1 is some(source) and source is not :listed | :similar_word {
+  claim if succeeds and result.1 is some(source) and source is not :listed | :borrowed {
     result.0 == first + 1 and any answer.look_up_known(_, asked, _) returned found {
       found is none and asked == line.text_of(first, first + 1)
     }

@@ -14,7 +14,7 @@ spec fn mark_for(source: Source) -> [u8] {
 spec fn basis(separator: u8, known: Model, word: Word, source: Source) -> [u8] {
   match source {
     :listed => []
-    :similar_word => [separator] + "like ".bytes + known.alphabet.spelled(word.letters)
+    :borrowed => [separator] + "like ".bytes + known.alphabet.spelled(word.letters)
     :rules(skipped) => [separator] + rules_note(skipped)
     :possessive(stem, skipped) =>
       [separator] + "like ".bytes + stem.bytes + ", then ".bytes + rules_note(skipped)

@@ -1,11 +1,8 @@
-// Spellings are alike if they differ only in their capitals, or in how their accents and
-// apostrophes are typed. A word can be typed in too many ways to try each, and a dictionary sorts
-// them apart, so this has a pattern for searching the blocks, and a table to go with the index.
+// Finds a spelling to borrow from in the packed blocks. A word can be typed in too many ways to try
+// each, and a dictionary sorts them apart, so a pattern says which blocks can be skipped.
 import unicode
-import ./alphabet { Alphabet, Letter }
-import ./borrow/typing
-import ./index { Index }
-import ./phonics { Word }
+import ../alphabet { Alphabet, Letter }
+import ./typing
 
 data Coded { letter: Letter, codes: List<Int> }
 
@@ -25,7 +22,7 @@ pub fn Variants.new(known: Alphabet) -> Variants {
   Variants { by_first_code }
 }
 
-// It fits every spelling that's like some text, and few others.
+// It fits every spelling that has some text's key, and few others.
 pub type Pattern {
   known: read Alphabet,
   variants: read Variants,
@@ -104,34 +101,4 @@ pub fn Pattern.skip_from(self, passed: [Letter]) -> List<Letter>? {
   }
 
   none
-}
-
-// For each key, the first of an index's spellings that isn't typed in a usual way.
-pub type Unusual { by_key: Map<Text, Text> }
-
-pub fn Unusual.new(decoded: Index) -> Unusual {
-  found = decoded.filter_map_spellings(spelling => {
-    key = typing.key_of(spelling)
-    if key == spelling or typing.usual_spellings(key).has(spelling) {
-      none
-    } else {
-      some((key, copy spelling))
-    }
-  })
-
-  var by_key = Map<Text, Text>()
-  for (key, spelling) in take found {
-    if not (by_key.get(key) is some(other) and other < spelling) { by_key[key] = spelling }
-  }
-
-  Unusual { by_key }
-}
-
-// Returns the first of the index's spellings that has this key.
-pub fn Unusual.first_with(self, decoded: Index, key: Str) -> Text? {
-  var word = Word {}
-  var found = typing.usual_spellings(key)
-    .filter(usual => decoded.find(usual, edit word) and typing.key_of(usual) == key)
-  if @by_key.get(key) is some(spelling) { found.push(spelling) }
-  found.min()
 }
