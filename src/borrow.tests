@@ -107,7 +107,7 @@ test "no way of typing a listed word leaves it to the rules" (size: u8, style: S
   for is_indexed in [false, true] {
     if is_indexed {
       opened.add_index()
-      opened.add_fingerprints()
+      opened.add_sieve()
     }
 
     for at, word in words {

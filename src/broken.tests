@@ -11,7 +11,7 @@ fn said_with(list: Str, lines: [Text]) -> Text {
   file = helpers.packed(list)
   var opened = dictionary.open(file)
   answers = said(opened, lines)
-  opened.add_fingerprints()
+  opened.add_sieve()
   expect said(opened, lines) == answers
   answers
 }
@@ -31,7 +31,7 @@ test "a listed word is said whole wherever it's cut, even if it's listed with th
   file = helpers.packed(concat([word_list.format(entries), rivals.join("")]))
   var opened = dictionary.open(file)
   opened.add_index()
-  opened.add_fingerprints()
+  opened.add_sieve()
   for (entry, at) in cuts {
     word = entry.spelling
     lines = entry.pronunciations.map(sounds => "{word}|listed|{sounds}\n")
@@ -62,7 +62,7 @@ test "no parts that spell a known word are all left to the rules" (size: u8) {
 
   file = helpers.packed(Set.of(spellings).map(spelling => "{spelling} S\n").join(""))
   var opened = dictionary.open(file)
-  if Sim.below(2) == 1 { opened.add_fingerprints() }
+  if Sim.below(2) == 1 { opened.add_sieve() }
   for _ in 0..10 {
     parts = any_parts(2 + Sim.below(6))
     text = parts.join("-\n") + sim.one_of(["", "-\n.", "-c-\n."])

@@ -28,11 +28,13 @@ pub type Dictionary {
   pub readonly model: Model,
   pub readonly blocks: Blocks,
   variants: Variants,
-  index: Index? = none,
-  unusual: Unusual? = none,
-  fingerprints: Sieve? = none,
+  indexes: Indexes? = none,
+  sieve: Sieve? = none,
 }
-  claim if @index is some(decoded) { is_index_of(decoded, @blocks, @model) }
+  claim if @indexes is some(built) { is_index_of(built.exact, @blocks, @model) }
+
+// Every word by its exact spelling, and what borrowing needs besides.
+data Indexes { exact: Index, unusual: Unusual }
 
 // Whether the blocks have this word, and it's spelled like this.
 pub spec fn Dictionary.lists(self, spelling: [u8], word: Word) -> Bool {
@@ -76,7 +78,7 @@ pub fn open(file: [u8]) -> Dictionary {
 fn Dictionary.add_shortcuts(edit self) {
   claim @blocks == old @blocks and @model.has_trees_of(old @model)
 
-  if @index is none { @model.add_shortcuts() }
+  if @indexes is none { @model.add_shortcuts() }
 }
 
 // Returns the dictionary as it's decoded for an index.
@@ -94,12 +96,13 @@ pub fn Dictionary.add_index(edit self) {
   claim identical(@model, (old self).with_shortcuts().model)
 
   @add_shortcuts()
-  @index = some(@decode_all()) catch _ { none }
-  @unusual = @index.map(decoded => Unusual(decoded))
+  exact = @decode_all() catch _ { return }
+  @indexes = Indexes { unusual: Unusual(exact), exact }
 }
 
-// Decodes every word now, for the next three. If a block is damaged, they go on ruling nothing out.
-pub fn Dictionary.add_fingerprints(edit self) {
+// Decodes every word now, so that most text that isn't known can be ruled out by its fingerprint.
+// If a block is damaged, there's no sieve, and nothing is ruled out.
+pub fn Dictionary.add_sieve(edit self) {
   by_block = parallel.filled_by(@blocks.count(), block => {
     sieve.Gathered(
       @blocks.map_words(@model, block, word => @model.alphabet.spelling_of(word.letters))
@@ -108,27 +111,27 @@ pub fn Dictionary.add_fingerprints(edit self) {
     return
   }
 
-  @fingerprints = Sieve(by_block)
+  @sieve = Sieve(by_block)
 }
 
 // If this is false, no text with this fingerprint is listed, or can borrow from a listed word.
 pub fn Dictionary.may_know(self, wanted: Fingerprint) -> Bool {
-  @fingerprints?.spellings.has(wanted) else true
+  @sieve?.spellings.has(wanted) else true
 }
 
 // If this is false, no word with this fingerprint starts a longer stretch that's known.
 pub fn Dictionary.may_start(self, wanted: Fingerprint) -> Bool {
-  @fingerprints?.starts.has(wanted) else true
+  @sieve?.starts.has(wanted) else true
 }
 
 // The sizes that a word's fingerprint may have, if it's known or starts a known stretch.
 pub fn Dictionary.first_word_sizes(self, up_to: Size) -> List<Size> {
-  @fingerprints?.sizes.filter(size => size <= up_to) else List.filled_by(up_to, at => at + 1)
+  @sieve?.sizes.filter(size => size <= up_to) else List.filled_by(up_to, at => at + 1)
 }
 
 // Says that these will soon be looked up.
 pub inline fn Dictionary.prefetch(self, spellings: [[u8]]) {
-  if @index is some(decoded) { decoded.prefetch(spellings) }
+  if @indexes is some(built) { built.exact.prefetch(spellings) }
 }
 
 const blocks_per_shard = 64
@@ -215,7 +218,7 @@ pub inline fn Dictionary.find_into(self, spelling: [u8], edit word: Word) -> Boo
   }
 
   proof spellings_are_unique(self, spelling)
-  if @index is some(decoded) { return decoded.find(spelling, edit word) }
+  if @indexes is some(built) { return built.exact.find(spelling, edit word) }
   if not @model.alphabet.spell(spelling, edit word.letters) { return false }
 
   word = @blocks.search(@model, word.letters) else return false
@@ -227,7 +230,7 @@ pub fn Dictionary.first_with_key_of(self, text: Str) -> Text? {
   claim if @is_in_order() { succeeds }
 
   key = typing.key_of(text)
-  if @index is some(decoded) and @unusual is some(others) { return others.first_with(decoded, key) }
+  if @indexes is some(built) { return built.unusual.first_with(built.exact, key) }
 
   wanted = Pattern(@model.alphabet, @variants, text)
   var found = List<Text>()

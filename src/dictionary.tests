@@ -28,7 +28,7 @@ test "words are found, and others aren't, at the edges of blocks" {
   var opened = open(file)
   if each(false, true) {
     opened.add_index()
-    expect opened.index is not none
+    expect opened.indexes is not none
   }
 
   for at, entry in english {

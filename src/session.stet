@@ -33,7 +33,7 @@ pub fn Session.answer(edit self, lines: [u8], print: nonblocking fn([u8])) {
     @lookups_until_index -= @lookups_for(lines)
     if @lookups_until_index <= 0 {
       @opened.add_index()
-      if @style is :prose { @opened.add_fingerprints() }
+      if @style is :prose { @opened.add_sieve() }
     }
   }
 

@@ -167,7 +167,7 @@ test "a file that's forged anywhere is answered the same with an index" (change_
     plain = dictionary.open(sealed) catch _ { continue }
     var indexed = copy plain
     indexed.add_index()
-    indexed.add_fingerprints()
+    indexed.add_sieve()
     style = sim.one_of(Style.all)
     expect each_answer(indexed, style, words) == each_answer(plain, style, words)
   }

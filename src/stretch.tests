@@ -11,7 +11,7 @@ fn said(list: [u8], line: Str) -> List<Text> {
   for is_indexed in [false, true] {
     if is_indexed {
       opened.add_index()
-      opened.add_fingerprints()
+      opened.add_sieve()
     }
 
     expect helpers.answers(:prose, opened, [line]) == expected.map(text => "{text}\n").join("")
