@@ -1,7 +1,7 @@
 import sim
 import unicode
-import ./helpers
-import ./report { Style, looked_up }
+import ./helpers { Asking }
+import ./report { looked_up }
 
 // Which word is borrowed
 
@@ -96,7 +96,7 @@ fn any_typing(letters: [Int]) -> Text {
   letters.map(letter => sim.one_of(typings[letter])).join("")
 }
 
-test "no way of typing a listed word leaves it to the rules" (size: u8, style: Style) {
+test "no way of typing a listed word leaves it to the rules" (size: u8, asking: Asking) {
   words = List.filled_by(
     1 + Int(size),
     _ => List.filled_by(1 + Sim.below(4), _ => Sim.below(typings.size)),
@@ -111,7 +111,7 @@ test "no way of typing a listed word leaves it to the rules" (size: u8, style: S
     }
 
     for at, word in words {
-      answers = helpers.answers(style, opened, [any_typing(word)])
+      answers = helpers.answers(asking, opened, [any_typing(word)])
       first_line = answers.cut('\n').0
       expect first_line.words().has(try list[at].words().last())
       expect not first_line.contains("by the rules")

@@ -4,7 +4,7 @@ import ./word_list
 
 // Returns the answers to some lines, with bars for tabs.
 fn said(opened: Dictionary, lines: [Text]) -> Text {
-  helpers.answers(:prose, opened, lines).replace("\t", "|")
+  helpers.answers(:read, opened, lines).replace("\t", "|")
 }
 
 fn said_with(list: Str, lines: [Text]) -> Text {

@@ -87,6 +87,9 @@ pub fn Dictionary.with_shortcuts(take self) -> Dictionary {
   self
 }
 
+// A search decodes over half a block, so one for each block costs about as much as an index.
+pub fn Dictionary.lookups_worth_an_index(self) -> Int { max(@blocks.count(), 100) }
+
 // Decodes every word now, so that a lookup needn't decode any. If a block is damaged, lookups go on
 // searching, so that only those that reach it fail.
 pub fn Dictionary.add_index(edit self) {

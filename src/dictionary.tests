@@ -1,6 +1,7 @@
 import codec
+import sim
 import ./damage { Damaged }
-import ./helpers { Glyph, Line }
+import ./helpers { Asking, Glyph, Line }
 
 fn packed(entries: [Entry]) -> List<u8> {
   (learned, words) = model.learn(word_list.parse(word_list.format(entries)))
@@ -63,6 +64,30 @@ test "a forged file doesn't crash or hang the reader" {
       _ = is_readable(envelope.seal(forged))
       if bit == at % 8 { _ = is_readable(envelope.seal(forged), with_index: true) }
     }
+  }
+}
+
+// Returns the text for each word, or none if it's refused.
+fn each_answer(opened: Dictionary, asking: Asking, words: [Text]) -> List<Text?> {
+  words.map(word => some(helpers.answers(asking, opened, [word])) catch _ { none })
+}
+
+// Building the shortcuts and the index, and printing an answer, aren't proved not to panic.
+test "a file that's forged anywhere is answered the same with an index" (change_count: u8) {
+  entries = copy helpers.parsed(helpers.english)[..70]
+  file = helpers.packed(word_list.format(entries))
+  words = entries.map(entry => entry.spelling) + ["Bat", "zebra", "é", "", "a bat's 42"]
+  for _ in 0..10 {
+    var forged = copy envelope.unseal(file)
+    for _ in 0..=change_count % 3 { forged[Sim.below(forged.size)] ^= u8(1 + Sim.below(255)) }
+
+    sealed = envelope.seal(forged)
+    plain = open(sealed) catch _ { continue }
+    var indexed = copy plain
+    indexed.add_index()
+    indexed.add_sieve()
+    asking = sim.one_of(Asking.all)
+    expect each_answer(indexed, asking, words) == each_answer(plain, asking, words)
   }
 }
 

@@ -1,9 +1,12 @@
 import ./alphabet { Alphabet, Letter }
+import ./broken { Held }
 import ./corpus { Corpus, Span }
+import ./damage { Damaged }
 import ./dictionary { Dictionary }
 import ./packer
 import ./phonics { Word }
-import ./report { Report, Style }
+import ./prose
+import ./report
 import ./tree { Context, Leaf, Node }
 import ./word_list { Entry, WordList }
 
@@ -56,11 +59,28 @@ pub fn parsed(text: [u8]) -> List<Entry> { entries_in(word_list.parse(text)) }
 // Returns the dictionary's file, which has to outlive what's opened from it.
 pub fn packed(list: [u8]) -> List<u8> { packer.pack(word_list.parse(list)) }
 
-// Returns what's printed for some words, or for some lines of prose.
-pub fn answers(style: Style, opened: Dictionary, texts: [Text]) -> Text {
-  var printed = Report(style)
-  for text in texts { printed.add(opened, text) }
-  printed.text.utf8() else panic("an answer shows bad bytes as U+FFFD")
+// The commands that answer words or lines.
+pub type Asking = lookup | explain | read
+
+// Returns what one of them prints for these words or lines, apart from a word that's still held.
+pub fn answers(asking: Asking, opened: Dictionary, texts: [Text]) -> Text {
+  var held = Held(), word = Word {}, out = List<u8>()
+  for text in texts {
+    match asking {
+      :lookup => report.add_word(:lookup, opened, text, edit word, edit out)
+      :explain => report.add_word(:explanation, opened, text, edit word, edit out)
+      :read => prose.add_line(opened, text, edit held, edit word, edit out)
+    }
+  }
+
+  out.utf8() else panic("an answer shows bad bytes as U+FFFD")
+}
+
+// Returns what `work` prints, and whether damage cut it short.
+pub fn until_damage(work: fn(edit List<u8>) fails Damaged) -> (List<u8>, Bool) {
+  var printed = List<u8>()
+  work(edit printed) catch _ { return (printed, true) }
+  (printed, false)
 }
 
 pub fn alphabet_of(spellings: [Str]) -> Alphabet {

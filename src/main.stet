@@ -6,13 +6,14 @@ import system
 import ./damage { Damaged }
 import ./dictionary
 import ./envelope
-import ./packer
-import ./raw_text
-import ./report { Report, Style }
-import ./session { Session }
-import ./word_list { BadLine }
-import ./shortcut
 import ./forest
+import ./packer
+import ./phonics { Word }
+import ./prose_session { ProseSession }
+import ./report { Style }
+import ./shortcut
+import ./word_list { BadLine }
+import ./word_session { WordSession }
 
 // Packs a pronouncing dictionary into a small file, and looks words up in it.
 type Command =
@@ -102,62 +103,61 @@ fn replaceable_output(path: Path) -> Snapshot {
 }
 
 // With no words, it answers each line of standard input as that arrives.
-fn answer_each(path: Path, words: [Text], style: Style) {
+fn look_up(path: Path, spellings: [Text], style: Style) {
   file = io.read(path)
   opened = dictionary.open(file)
-  if words.is_empty() { return answer_input(Session(opened, style)) }
-  if style is :prose { return read_arguments(Session(opened, style), words) }
+  if spellings.is_empty() { return look_up_input(WordSession(opened, style)) }
 
-  var answers = Report(style)
-  for word in words {
-    answers.clear()
-    answers.add(opened, system.raw_name_bytes(word))
-    Stdout.write(answers.text)
+  var word = Word {}, answer = List<u8>()
+  for spelling in spellings {
+    answer.clear()
+    report.add_word(style, opened, system.raw_name_bytes(spelling), edit word, edit answer)
+    Stdout.write(answer)
   }
 }
 
-// An argument can hold enough text to need an index. Each is one line, whatever blanks it has.
-fn read_arguments(take answers: Session, lines: [Text]) {
-  joined = lines.flat_map(line => system.raw_name_bytes(line.replace("\n", " ") + "\n"))
-  answers.answer(joined, text => Stdout.write(text))
-  answers.finish(text => Stdout.write(text))
+fn look_up_input(take session: WordSession) {
+  each_input_batch((lines, is_awaited) => {
+    session.answer(lines, text => Stdout.write(text))
+    if is_awaited { session.flush(text => Stdout.write(text)) }
+  })
+
+  session.flush(text => Stdout.write(text))
 }
 
-fn answer_input(take answers: Session) {
+// With no arguments, it reads each line of standard input as that arrives.
+fn read_prose(path: Path, arguments: [Text]) {
+  file = io.read(path)
+  var session = ProseSession(dictionary.open(file))
+  if arguments.is_empty() {
+    each_input_batch((lines, is_awaited) => {
+      session.answer(lines, text => Stdout.write(text))
+      if is_awaited { session.flush(text => Stdout.write(text)) }
+    })
+  } else {
+    // An argument can hold enough text to need an index. Each is one line, whatever blanks it has.
+    lines = arguments.flat_map(line => system.raw_name_bytes(line.replace("\n", " ") + "\n"))
+    session.answer(lines, text => Stdout.write(text))
+  }
+
+  session.finish(text => Stdout.write(text))
+}
+
+// Passes on standard input as whole lines, and says whether their answers are awaited. A file is
+// read ahead, but a stream's lines have to be answered before it's waited for again.
+fn each_input_batch<E>(handle: fn([u8], Bool) fails E) {
   var input = io.stdin(), unfinished = 0
-
-  // In prose, a byte-order mark is a sign, so that the first line is read like any other.
-  var may_drop_mark = answers.style is not :prose
-
-  // A file is read ahead, but a stream's lines are answered before it's waited for again.
   read_ahead = if input.size() is none { 1 } else { 1 << 17 }
   loop {
     has_ended = input.fill(unfinished + read_ahead) == unfinished
+    if has_ended { return handle(input.buffered(), false) }
+
     last_break = input.buffered()[unfinished..].find_last('\n')
-    size = if last_break is some(at) {
-      unfinished + at + 1
-    } else if has_ended {
-      unfinished
-    } else {
-      0
-    }
-
-    lines = input.buffered()[..size]
-    answers.answer(
-      if may_drop_mark { raw_text.without_byte_order_mark(lines) } else { lines },
-      text => Stdout.write(text),
-    )
-    if has_ended {
-      answers.finish(text => Stdout.write(text))
-    } else if input.size() is none {
-      answers.flush(text => Stdout.write(text))
-    }
-
+    size = if last_break is some(at) { unfinished + at + 1 } else { 0 }
+    handle(input.buffered()[..size], input.size() is none)
     flush_output()
-    if has_ended { return }
 
     input.skip(size)
-    may_drop_mark = may_drop_mark and size == 0
     unfinished = input.buffered().size
   }
 }
@@ -171,9 +171,9 @@ fn unpack(path: Path) {
 fn run(command: Command) {
   match command {
     :pack(list, options) => pack(list.path(), options.out.path())
-    :lookup(file, words) => answer_each(file.path(), words, :lookup)
-    :explain(file, words) => answer_each(file.path(), words, :explanation)
-    :read(file, text) => answer_each(file.path(), text, :prose)
+    :lookup(file, words) => look_up(file.path(), words, :lookup)
+    :explain(file, words) => look_up(file.path(), words, :explanation)
+    :read(file, text) => read_prose(file.path(), text)
     :unpack(file) => unpack(file.path())
   }
 

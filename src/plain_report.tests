@@ -3,11 +3,11 @@ import printf
 import unicode
 import ./alphabet { Alphabet, Letter }
 import ./dictionary { Dictionary }
+import ./helpers { Asking }
 import ./model { Model }
 import ./phonics { Verdict, Word }
 import ./plain_scanned { Piece }
 import ./readings { Reading }
-import ./report { Style }
 
 type Source = listed | borrowed | rules(skipped: Text)
 
@@ -16,11 +16,11 @@ table mark(source: Source) -> Str {
   :borrowed or :rules(_) => "GUESS"
 }
 
-pub fn lines_in(style: Style, opened: Dictionary, text: Str) -> List<Text> {
-  match style {
+pub fn lines_in(asking: Asking, opened: Dictionary, text: Str) -> List<Text> {
+  match asking {
     :lookup => lookup_lines(opened, text)
-    :explanation => explanation_lines(opened, text)
-    :prose => {
+    :explain => explanation_lines(opened, text)
+    :read => {
       var held = List<Piece>()
       prose_lines(opened, text, edit held)
     }

@@ -1,45 +1,35 @@
-// Shows answers to the reader.
+// Shows the answer for one word, as `lookup` and `explain` print it.
 part proofs/report
 
 import printf
 import unicode
 import ./alphabet { Letter }
 import ./answer { Source }
-import ./broken { Held, Mended }
 import ./dictionary { Dictionary }
 import ./model { Model }
 import ./phonics { Verdict, Word }
 import ./readings { Reading }
-import ./scanned { Scanned }
 import ./snippet { Snippet }
-import ./stretch
 
 pub type Style =
   | lookup       // a line for each pronunciation, with tabs between its fields
   | explanation  // a heading and a table for each, which show where it breaks the rules
-  | prose        // a lookup's lines for each stretch of a scanned line, and then an empty one
-
-// `word` is scratch space.
-pub type Report {
-  pub readonly text: List<u8> = [],
-  pub readonly style: Style,
-  pub held: Held = Held(),  // for the next line of prose
-  word: Word = Word {},
-}
-
-pub fn Report.new(style: Style) -> Report { Report { style } }
-
-pub fn Report.clear(edit self) { @text.clear() }
 
 // Adds all of a word's lines, or none if the dictionary turns out to be damaged. The spelling is
-// the very bytes that were asked for, since decoding them could turn one word into another. For
-// prose, it's a whole line of text.
-pub fn Report.add(edit self, opened: Dictionary, spelling: [u8]) {
-  claim if fails { @text == old @text }
+// the very bytes that were asked for, since decoding them could turn one word into another. `word`
+// is scratch space.
+pub fn add_word(
+  style: Style,
+  opened: Dictionary,
+  spelling: [u8],
+  edit word: Word,
+  edit out: List<u8>,
+) {
+  claim if fails { out == old out }
 
   // A lookup isn't refused if the word's readings exist, as a pack's check shows that they do.
   claim every stored: Word {
-    if old @style is :lookup
+    if style is :lookup
         and opened.is_in_order()
         and opened.lists(spelling, stored)
         and can_be_said(opened.model, stored) {
@@ -49,52 +39,39 @@ pub fn Report.add(edit self, opened: Dictionary, spelling: [u8]) {
 
   // A listed word's lines are marked as listed, and have its stored pronunciations, in order.
   claim every stored: Word {
-    if succeeds
-        and old @style is :lookup
-        and opened.is_in_order()
-        and opened.lists(spelling, stored) {
-      @text == old @text + lookup_text(opened.model, shown(spelling), "listed", stored, "")
+    if succeeds and style is :lookup and opened.is_in_order() and opened.lists(spelling, stored) {
+      out == old out + lookup_text(opened.model, shown(spelling), "listed", stored, "")
     }
   }
 
   // Any other word has at least one line, and each is marked as a guess.
   claim if succeeds
-      and old @style is :lookup
+      and style is :lookup
       and not (any stored: Word { opened.lists(spelling, stored) }) {
-    @word.variant_count > 0 and any source: Source {
+    word.variant_count > 0 and any source: Source {
       source.is_for_lookup()
-        and @text
-          == old @text + lookup_text(
+        and out
+          == old out + lookup_text(
             opened.model,
             shown(spelling),
             "GUESS",
-            @word,
-            basis('\t', opened.model, @word, source),
+            word,
+            basis('\t', opened.model, word, source),
           )
     }
   }
 
   // An explanation is of this word, too.
-  claim if succeeds and old @style is :explanation {
-    add_explanation(spelling: spelling) returned _
-  }
+  claim if succeeds and style is :explanation { add_explanation(spelling: spelling) returned _ }
 
-  // And prose is of this line, once it's mended.
-  claim if succeeds and old @style is :prose {
-    any Held.mend(_, _, next) returned mended {
-      next == Scanned(spelling) and add_prose(mended: mended) returned _
-    }
-  }
-
-  size = @text.size
+  size = out.size
   {
-    match @style {
-      :lookup => add_lookup(opened, spelling, edit @word, edit @text)
-      :explanation => add_explanation(opened, spelling, edit @word, edit @text)
-      :prose => add_prose(opened, @held.mend(opened, Scanned(spelling)), edit @word, edit @text)
+    match style {
+      :lookup => add_lookup(opened, spelling, edit word, edit out)
+      :explanation => add_explanation(opened, spelling, edit word, edit out)
     }
   } catch damage {
-    @text.truncate(size)
+    out.truncate(size)
     fail damage
   }
 }
@@ -126,55 +103,14 @@ fn add_lookup(opened: Dictionary, spelling: [u8], edit word: Word, edit out: Lis
   add_lines(opened.model, spelling, source, word, edit out)
 }
 
-fn add_prose(opened: Dictionary, mended: Mended, edit word: Word, edit out: List<u8>) {
-  claim (old out).is_prefix_of(out)
-
-  // No stretch spans the two parts, and one empty line follows them.
-  claim if succeeds {
-    any unjoined: List<Said>, said: List<Said> {
-      are_answers(opened, mended.unjoined, unjoined, mended.unjoined.pieces.size)
-        and are_answers(opened, mended.line, said, mended.line.pieces.size)
-        and out
-          == old out
-            + prose_text(opened.model, mended.unjoined, unjoined)
-            + prose_text(opened.model, mended.line, said)
-            + ['\n']
-    }
-  }
-
-  add_stretches(opened, mended.unjoined, edit word, edit out)
-  add_stretches(opened, mended.line, edit word, edit out)
-  out.push('\n')
-}
-
-fn add_stretches(opened: Dictionary, line: Scanned, edit word: Word, edit out: List<u8>) {
-  claim (old out).is_prefix_of(out)
-
-  // Each piece is in just one stretch, and all that's printed is their answers, in order.
-  claim if succeeds {
-    any said: List<Said> {
-      are_answers(opened, line, said, line.pieces.size)
-        and out == old out + prose_text(opened.model, line, said)
-    }
-  }
-
-  var first: Size = 0
-  spec var done = List<Said>()
-  while first < line.pieces.size {
-    invariant first <= line.pieces.size and are_answers(opened, line, done, first)
-    invariant out == old out + prose_text(opened.model, line, done)
-
-    (end, source) = stretch.answer_from(opened, line, first, edit word)
-    if source is some(said) {
-      add_lines(opened.model, line.stretch(first, end), said, word, edit out)
-    }
-
-    spec done = done + [Said { first, end, source, word }]
-    first = end
-  }
-}
-
-inline fn add_lines(known: Model, spelling: [u8], source: Source, word: Word, edit out: List<u8>) {
+// Adds a line for each pronunciation.
+pub inline fn add_lines(
+  known: Model,
+  spelling: [u8],
+  source: Source,
+  word: Word,
+  edit out: List<u8>,
+) {
   for number in 0..word.variant_count {
     invariant out == old out + answer_lines(known, spelling, source, word, number)
 

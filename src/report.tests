@@ -1,11 +1,11 @@
 import sim
-import ./helpers { Glyph, Line }
+import ./helpers { Asking, Glyph, Line }
 import ./plain_report
 
 // Returns a word's lines, having checked that they're the plain version's.
-fn lines_in(style: Style, opened: Dictionary, spelling: Str) -> List<Text> {
-  expected = plain_report.lines_in(style, opened, spelling)
-  expect helpers.answers(style, opened, [spelling]) == expected.map(line => "{line}\n").join("")
+fn lines_in(asking: Asking, opened: Dictionary, spelling: Str) -> List<Text> {
+  expected = plain_report.lines_in(asking, opened, spelling)
+  expect helpers.answers(asking, opened, [spelling]) == expected.map(line => "{line}\n").join("")
   expected
 }
 
@@ -14,7 +14,7 @@ fn lookup_lines(opened: Dictionary, spelling: Str) -> List<Text> {
 }
 
 fn explanation_lines(opened: Dictionary, spelling: Str) -> List<Text> {
-  lines_in(:explanation, opened, spelling)
+  lines_in(:explain, opened, spelling)
 }
 
 pub fn looked_up(list: [u8], spellings: [Str]) -> List<Text> {
@@ -74,7 +74,7 @@ test "words are answered as the plain version answers them" (size: u8, others: L
   file = helpers.packed(list)
   opened = dictionary.open(file)
   for spelling in List.filled_by(20, _ => any_spelling(odd_letters + ["\u{85}"])) + others {
-    for style in Style.all { _ = lines_in(style, opened, spelling) }
+    for asking in Asking.all { _ = lines_in(asking, opened, spelling) }
   }
 }
 

@@ -7,14 +7,14 @@ import ./plain_report
 fn said(list: [u8], line: Str) -> List<Text> {
   file = helpers.packed(list)
   var opened = dictionary.open(file)
-  expected = plain_report.lines_in(:prose, opened, line)
+  expected = plain_report.lines_in(:read, opened, line)
   for is_indexed in [false, true] {
     if is_indexed {
       opened.add_index()
       opened.add_sieve()
     }
 
-    expect helpers.answers(:prose, opened, [line]) == expected.map(text => "{text}\n").join("")
+    expect helpers.answers(:read, opened, [line]) == expected.map(text => "{text}\n").join("")
   }
 
   expected.filter(text => not text.is_empty())
