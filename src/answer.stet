@@ -5,6 +5,7 @@ import ./borrow
 import ./borrow/typing
 import ./dictionary { Dictionary }
 import ./phonics { Word }
+import ./possessive
 
 pub type Source =
   | listed
@@ -61,17 +62,13 @@ pub fn guess_unknown(opened: Dictionary, spelling: Str, edit word: Word) -> Sour
   claim if succeeds { result is not :listed and word.is_whole() }
 
   var stem = Word {}
-  if stem_of(spelling) is some(text) and look_up_known(opened, text, edit stem) is not none {
+  if possessive.stem_of(spelling) is some(text)
+      and look_up_known(opened, text, edit stem) is not none {
     return guess_possessive(opened, spelling, text, stem, edit word)
   }
 
   if join_digits(opened, spelling, edit word) { return :digits }
   :rules(guess_by_rules(opened, spelling, edit word))
-}
-
-pub fn stem_of(spelling: Str) -> Str? {
-  rest = try (spelling.strip_suffix("s") else spelling.strip_suffix("S"))
-  rest.strip_suffix("'") else rest.strip_suffix("’")
 }
 
 fn guess_possessive(

@@ -5,6 +5,7 @@ import ./answer
 import ./dictionary { Dictionary }
 import ./fingerprint { Fingerprint }
 import ./phonics { Word }
+import ./possessive
 import ./scanned { Scanned }
 import ./stretch { max_pieces }
 
@@ -96,8 +97,6 @@ type Parts {
   ends: List<Size?>,  // of the word that would start at each part, once that's worked out
 }
 
-const possessive = "'s"
-
 fn Parts.new(opened: Dictionary, line: Scanned, count: Size) -> Parts {
   var totals: List<Total> = [Total {}]
   for part in 0..count {
@@ -108,7 +107,7 @@ fn Parts.new(opened: Dictionary, line: Scanned, count: Size) -> Parts {
   }
 
   stems = opened.first_word_sizes(totals[count].size)
-  var sizes = stems + stems.map(size => size + possessive.size)
+  var sizes = stems + stems.map(size => size + possessive.added_size)
   sizes.sort_by(size => -size)
   sizes.dedup()
   Parts { opened, line, totals, sizes, ends: List.filled(count, none) }
@@ -162,9 +161,9 @@ fn Parts.most_from(self, first: Size) -> Size {
 fn Parts.is_said_from_list(self, first: Size, end: Size) -> Bool {
   sum = @totals[end].fingerprint -% @totals[first].fingerprint
   if @opened.may_know(sum) and is_known(@opened, joined(@line, first, end)) { return true }
-  if answer.stem_of(part_of(@line, end - 1)) is not none
-      and @opened.may_know(sum -% fingerprint.of(possessive))
-      and answer.stem_of(joined(@line, first, end)) is some(stem)
+  if possessive.stem_of(part_of(@line, end - 1)) is not none
+      and @opened.may_know(sum -% possessive.added_fingerprint)
+      and possessive.stem_of(joined(@line, first, end)) is some(stem)
       and is_known(@opened, stem) {
     return true
   }
