@@ -1,13 +1,14 @@
 // Puts a word that's broken across lines together again.
 import unicode
+import ./broken_word { Parts, pieces_per_part }
 import ./dictionary { Dictionary }
 import ./hyphens
 import ./phonics { Word }
 import ./scanned { Scanned }
 
 // The parts of a broken word so far, each with its hyphen.
-pub type Held { tail: Scanned = Scanned("") }
-  claim @tail.pieces.size % 2 == 0 and @tail.alternates(@tail.pieces.size)
+pub type Held { parts: Parts = Parts() }
+  claim @parts.is_open()
 
 // What a line's answer is made from. `unjoined` has any held pieces that the line didn't take up.
 pub data Mended { unjoined: Scanned = Scanned(""), line: Scanned = Scanned("") }
@@ -16,13 +17,13 @@ spec fn Mended.texts(self) -> [[u8]] { @unjoined.texts() + @line.texts() }
 
 pub fn Held.new() -> Held { Held {} }
 
-pub fn Held.is_empty(self) -> Bool { @tail.pieces.is_empty() }
+pub fn Held.is_empty(self) -> Bool { @parts.count == 0 }
 
-pub fn Held.part_count(self) -> Size { @tail.pieces.size / 2 }
+pub fn Held.part_count(self) -> Size { @parts.count }
 
 // Takes the next line, and returns what can be said now.
 pub fn Held.mend(edit self, opened: Dictionary, take next: Scanned) -> Mended {
-  spec given = (old @tail).texts() + (old next).texts()
+  spec given = (old @parts.line).texts() + (old next).texts()
   spec part_count = (old self).part_count() + Int(is_word_without_digits(old next, 0))
   spec goes_on = is_broken(old next) and (old next).pieces.size == 2
 
@@ -30,7 +31,7 @@ pub fn Held.mend(edit self, opened: Dictionary, take next: Scanned) -> Mended {
   claim if succeeds {
     any is_dropped: List<Bool> {
       is_dropped.size < max(part_count, 1)
-        and result.texts() + @tail.texts() == scanned.closed_up(given, is_dropped)
+        and result.texts() + @parts.line.texts() == scanned.closed_up(given, is_dropped)
     }
   }
 
@@ -43,7 +44,7 @@ pub fn Held.mend(edit self, opened: Dictionary, take next: Scanned) -> Mended {
       any is_dropped: List<Bool> {
         is_dropped.size == part_count - 1
           and not is_dropped.has(false)
-          and result.texts() + @tail.texts() == scanned.closed_up(given, is_dropped)
+          and result.texts() + @parts.line.texts() == scanned.closed_up(given, is_dropped)
       }
     }
   }
@@ -56,29 +57,28 @@ pub fn Held.mend(edit self, opened: Dictionary, take next: Scanned) -> Mended {
   }
 
   holds_end = is_broken(next)
-  if holds_end and next.pieces.size == 2 {
-    @tail.join(next)
+  if holds_end and next.pieces.size == pieces_per_part {
+    @parts.add(next)
     return Mended {}
   }
 
-  (count, takes_parts) = (@part_count(), is_word_without_digits(next, 0))
-  end = if holds_end { next.split_off(next.pieces.size - 2) } else { Scanned("") }
-  var parts = replace(edit @tail, end)
-  if count == 0 { return Mended { line: next } }
-  if takes_parts {
-    parts.join(next)
-    proof hyphens.rest_spells_nothing(parts.texts(), given, count + 1)
-    return Mended { line: joined(opened, parts, count + 1) }
+  has_last_part = is_word_without_digits(next, 0)
+  var ended = replace(edit @parts, if holds_end { Parts.from_end_of(edit next) } else { Parts() })
+  if ended.count == 0 { return Mended { line: next } }
+  if has_last_part {
+    ended.add(next)
+    proof broken_word.rest_spells_nothing(ended.line.texts(), given, ended.count)
+    return Mended { line: mended_line(opened, ended) }
   }
 
-  proof hyphens.rest_spells_nothing(parts.texts(), given, count)
-  Mended { unjoined: joined(opened, parts, count), line: next }
+  proof broken_word.rest_spells_nothing(ended.line.texts(), given, ended.count)
+  Mended { unjoined: mended_line(opened, ended), line: next }
 }
 
-fn joined(opened: Dictionary, line: Scanned, part_count: Size) -> Scanned {
-  proved require part_count > 0, line.alternates(2 * part_count - 1)
+fn mended_line(opened: Dictionary, parts: Parts) -> Scanned {
+  proved require parts.count > 0
 
-  line.without_hyphens(hyphens.dropped(opened, line, part_count))
+  parts.line.without_hyphens(hyphens.dropped(opened, parts))
 }
 
 fn is_broken(line: Scanned) -> Bool {

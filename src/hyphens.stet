@@ -1,7 +1,6 @@
 // Decides which hyphens are dropped from a broken word.
-//
-// Its parts start a line, with a hyphen between each two. So part n is piece 2n.
 import ./answer
+import ./broken_word { Parts }
 import ./dictionary { Dictionary }
 import ./fingerprint { Fingerprint }
 import ./phonics { Word }
@@ -9,57 +8,37 @@ import ./possessive
 import ./scanned { Scanned }
 import ./stretch { max_pieces }
 
-spec fn spelled_by(pieces: [[u8]], first: Int, end: Int) -> [u8] {
-  range_list(first, end).flat_map(part => pieces.get(2 * part) else [])
-}
-
-pub proof fn rest_spells_nothing(front: [[u8]], pieces: [[u8]], part_count: Int) {
-  require front.is_prefix_of(pieces), 0 <= 2 * part_count <= front.size + 1
-  claim spelled_by(pieces, 0, part_count) == spelled_by(front, 0, part_count)
-
-  if part_count > 0 { rest_spells_nothing(front, pieces, part_count - 1) }
-}
-
 // Whether all the parts together spell a word that a lookup finds.
 pub spec fn parts_spell(opened: Dictionary, pieces: [[u8]], part_count: Int, stored: Word) -> Bool {
-  opened.is_in_order() and opened.lists(spelled_by(pieces, 0, part_count), stored)
+  opened.is_in_order() and opened.lists(broken_word.spelled_by(pieces, 0, part_count), stored)
 }
 
 // Returns whether each hyphen between the parts is dropped.
-pub fn dropped(opened: Dictionary, line: Scanned, part_count: Size) -> List<Bool> {
-  proved require part_count > 0, line.alternates(2 * part_count - 1)
-  claim if succeeds { result.size == part_count - 1 }
+pub fn dropped(opened: Dictionary, parts: Parts) -> List<Bool> {
+  proved require parts.count > 0
+  claim if succeeds { result.size == parts.count - 1 }
   claim every stored: Word {
-    if succeeds and parts_spell(opened, line.texts(), part_count, stored) { not result.has(false) }
+    if succeeds and parts_spell(opened, parts.line.texts(), parts.count, stored) {
+      not result.has(false)
+    }
   }
 
   // The whole is always looked up, so no listed word depends on its fingerprint.
-  if is_known(opened, joined(line, 0, part_count)) { return List.filled(part_count - 1, true) }
+  if is_known(opened, parts.spelling(0, parts.count)) { return List.filled(parts.count - 1, true) }
 
-  is_joined = Parts(opened, line, part_count).joins()
-  is_guessed = left_to_rules(opened, line, is_joined)
+  is_joined = Joiner(opened, parts).joins()
+  is_guessed = left_to_rules(opened, parts, is_joined)
   is_dropped =
-    List.filled_by(part_count - 1, at => is_joined[at] or (is_guessed[at] and is_guessed[at + 1]))
+    List.filled_by(parts.count - 1, at => is_joined[at] or (is_guessed[at] and is_guessed[at + 1]))
 
   // Two guesses that become one may complete a stretch, which takes the start of the next.
   if is_dropped != is_joined and is_joined.has(true) {
-    for at, is_lost in left_to_rules(opened, line, is_dropped)[1..] {
+    for at, is_lost in left_to_rules(opened, parts, is_dropped)[1..] {
       if is_lost and is_joined[at] { return is_joined }
     }
   }
 
   is_dropped
-}
-
-fn part_of(line: Scanned, part: Size) -> Str { line.stretch(2 * part, 2 * part + 1) }
-
-fn joined(line: Scanned, first: Size, end: Size) -> Text {
-  require first <= end
-  claim result == spelled_by(line.texts(), first, end)
-
-  var word = ""
-  for part in first..end { word.add(part_of(line, part)) }
-  word
 }
 
 fn is_known(opened: Dictionary, text: Str) -> Bool {
@@ -68,13 +47,13 @@ fn is_known(opened: Dictionary, text: Str) -> Bool {
 }
 
 // Returns whether each part would be said wholly by the rules, without these hyphens.
-fn left_to_rules(opened: Dictionary, broken: Scanned, is_dropped: [Bool]) -> List<Bool> {
-  proved require broken.alternates(2 * is_dropped.size + 1)
+fn left_to_rules(opened: Dictionary, parts: Parts, is_dropped: [Bool]) -> List<Bool> {
+  proved require is_dropped.size == parts.count - 1
 
-  line = broken.without_hyphens(is_dropped)
+  line = parts.line.without_hyphens(is_dropped)
   var by_piece = List<Bool>(), by_part = List<Bool>(), piece = 0, word = Word {}
-  for part in 0..=is_dropped.size {
-    if part > 0 and not is_dropped[part - 1] { piece += 2 }
+  for part in 0..parts.count {
+    if part > 0 and not is_dropped[part - 1] { piece += broken_word.pieces_per_part }
     while by_piece.size <= piece {
       (end, source) = stretch.answer_from(opened, line, by_piece.size, edit word)
       by_piece.grow_to(end, source is some(:rules(_)))
@@ -89,34 +68,34 @@ fn left_to_rules(opened: Dictionary, broken: Scanned, is_dropped: [Bool]) -> Lis
 // The sum of the parts before one.
 data Total { size: Size = 0, fingerprint: Fingerprint = 0 }
 
-type Parts {
+type Joiner {
   opened: read Dictionary,
-  line: read Scanned,
+  parts: read Parts,
   totals: List<Total>,
   sizes: List<Size>,  // that a word from the list may have, from the largest down
   ends: List<Size?>,  // of the word that would start at each part, once that's worked out
 }
 
-fn Parts.new(opened: Dictionary, line: Scanned, count: Size) -> Parts {
+fn Joiner.new(opened: Dictionary, parts: Parts) -> Joiner {
   var totals: List<Total> = [Total {}]
-  for part in 0..count {
+  for part in 0..parts.count {
     totals.push(Total {
-      size: totals[part].size + fingerprint.size_of(part_of(line, part)),
-      fingerprint: totals[part].fingerprint +% line.pieces[2 * part].fingerprint,
+      size: totals[part].size + fingerprint.size_of(parts.text(part)),
+      fingerprint: totals[part].fingerprint +% parts.fingerprint(part),
     })
   }
 
-  stems = opened.first_word_sizes(totals[count].size)
+  stems = opened.first_word_sizes(totals[parts.count].size)
   var sizes = stems + stems.map(size => size + possessive.added_size)
   sizes.sort_by(size => -size)
   sizes.dedup()
-  Parts { opened, line, totals, sizes, ends: List.filled(count, none) }
+  Joiner { opened, parts, totals, sizes, ends: List.filled(parts.count, none) }
 }
 
 // Returns whether each break is inside a word that's said from the list.
-fn Parts.joins(take self) -> List<Bool> {
-  var is_joined = List.filled(@ends.size - 1, true), end = @word_end(0)
-  while end < @ends.size {
+fn Joiner.joins(take self) -> List<Bool> {
+  var is_joined = List.filled(@parts.count - 1, true), end = @word_end(0)
+  while end < @parts.count {
     is_joined[end - 1] = false
     end = @word_end(end)
   }
@@ -128,7 +107,7 @@ fn Parts.joins(take self) -> List<Bool> {
 data Undecided { part: Size }
 
 // Calls `most_from`, once it has worked out what that depends on. This may go too deep to recurse.
-fn Parts.word_end(edit self, first: Size) -> Size {
+fn Joiner.word_end(edit self, first: Size) -> Size {
   var part = first, waiting = List<Size>()
   loop {
     end = (@ends[part] else @most_from(part)) catch Undecided(later) {
@@ -143,8 +122,8 @@ fn Parts.word_end(edit self, first: Size) -> Size {
 
 // Returns the end of the most parts, from this one on, that make a word that's said from the list.
 // If none do, the part stands alone.
-fn Parts.most_from(self, first: Size) -> Size {
-  var end = @ends.size
+fn Joiner.most_from(self, first: Size) -> Size {
+  var end = @parts.count
   for size in @sizes {
     // Each part has a character or more, which leaves few ends to search.
     wanted = @totals[first].size + size
@@ -158,12 +137,12 @@ fn Parts.most_from(self, first: Size) -> Size {
   first + 1
 }
 
-fn Parts.is_said_from_list(self, first: Size, end: Size) -> Bool {
+fn Joiner.is_said_from_list(self, first: Size, end: Size) -> Bool {
   sum = @totals[end].fingerprint -% @totals[first].fingerprint
-  if @opened.may_know(sum) and is_known(@opened, joined(@line, first, end)) { return true }
-  if possessive.stem_of(part_of(@line, end - 1)) is not none
+  if @opened.may_know(sum) and is_known(@opened, @parts.spelling(first, end)) { return true }
+  if possessive.stem_of(@parts.text(end - 1)) is not none
       and @opened.may_know(sum -% possessive.added_fingerprint)
-      and possessive.stem_of(joined(@line, first, end)) is some(stem)
+      and possessive.stem_of(@parts.spelling(first, end)) is some(stem)
       and is_known(@opened, stem) {
     return true
   }
@@ -174,17 +153,15 @@ fn Parts.is_said_from_list(self, first: Size, end: Size) -> Bool {
 }
 
 // Returns some parts as one word, and as much of what would follow as a stretch can have.
-fn Parts.line_from(self, first: Size, end: Size) -> Scanned {
-  var text = joined(@line, first, end), next = end
-  for _ in 0..max_pieces / 2 {
-    if next == @ends.size { break }
+fn Joiner.line_from(self, first: Size, end: Size) -> Scanned {
+  var text = @parts.spelling(first, end), next = end
+  for _ in 0..max_pieces / broken_word.pieces_per_part {
+    if next == @parts.count { break }
 
     after = @ends[next] else fail Undecided { part: next }
-    text.add(@line.stretch(2 * next - 1, 2 * next) + joined(@line, next, after))
+    text.add(@parts.hyphen_before(next) + @parts.spelling(next, after))
     next = after
   }
 
-  last = 2 * next - 2
-  following = @line.stretch(last, min(last + max_pieces, @line.pieces.size))
-  Scanned(text + following.trim_prefix(part_of(@line, next - 1)))
+  Scanned(text + @parts.text_after(next - 1, max_pieces - 1))
 }
