@@ -57,6 +57,12 @@ pub fn look_up_known(opened: Dictionary, spelling: Str, edit word: Word) -> Sour
   if borrow.find(opened, spelling, edit word) { :borrowed } else { none }
 }
 
+// Whether the text is listed, or can borrow.
+pub fn is_known(opened: Dictionary, text: Str) -> Bool {
+  var word = Word {}
+  look_up_known(opened, text, edit word) is not none
+}
+
 // Guesses a scanned word from its known parts if it can, which `look_up` doesn't do.
 pub fn guess_unknown(opened: Dictionary, spelling: Str, edit word: Word) -> Source {
   claim if succeeds { result is not :listed and word.is_whole() }
