@@ -3,8 +3,8 @@
 ## Rules that must always hold
 README.md says what *borrowing*, a *known* word, a *stretch* and a broken word's *parts* are.
 
-1. A word that I listed gives back exactly the pronunciations that I supplied, in my order, whether I look it up alone or among thousands, or scan it.
-2. What's marked `listed` is spelled just as I listed it. Everything else is marked `GUESS`, and a listed word never is. A stretch is marked as a whole, so "Ice cream" can be a guess though "Ice" is listed.
+1. A word that I listed gives back exactly the pronunciations that I supplied, in my order, whether I look it up alone or among thousands.
+2. What's marked `listed` is spelled just as I listed it, and has exactly my pronunciations, in my order. Everything else is marked `GUESS`, and a listed word never is. A stretch is marked as a whole, so "Ice cream" can be a guess though "Ice" is listed.
 3. A branch of a tree survives only if it saves more estimated bits than it occupies.
 4. A sound is shown as an exception exactly when it isn't what the rules predict.
 5. A damaged dictionary is refused, and isn't read aloud wrongly.

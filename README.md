@@ -103,7 +103,7 @@ Reading has these limits:
 - An unlisted sign, such as $, is silent, even in a number. So "-5" is said as "5", "1.5" as "1" and "5", and "2½" as "2", with no note of what was lost.
 - A number needs its digits to be listed.
 - A misread apostrophe, such as ‘ or ´, splits a word in two, and so does text that isn't UTF-8.
-- Only a single word's 's is taken off, so "e-mail's" and "yacht'll" don't use a listed "e-mail" or "yacht".
+- The only ending that's taken off is 's, and only from a single word. So "e-mail's" and "yacht'll" don't use a listed "e-mail" or "yacht".
 - A listed "no." wins even where the full stop only ends a sentence.
 - A spelling of more than eight pieces isn't matched.
 - Writing that has no spaces isn't cut into its words.
